@@ -1,0 +1,79 @@
+// Joins the lines that one side sent into whole commands or responses, and sets their counted
+// strings aside, so that nothing later can mistake those bytes for syntax.
+import ./problem { Problem }
+
+// Stands in a Statement's text for a counted string. No line can hold this byte.
+pub const string_mark: u8 = '\n'
+
+// A whole command or response, which begins on `line`. `strings` has an item for each mark in
+// `text`.
+pub data Statement { line: Int, text: List<u8>, strings: List<List<u8>> }
+
+pub type Assembler {
+  pub readonly unfinished: Statement? = none,
+  pub readonly owed: Size = 0,  // The bytes of the current counted string that are still to come.
+  // Whether the last line ended in `{n}`, after which a client waits to be told to go on. It
+  // doesn't after `{n+}`.
+  pub readonly asked_to_go_on: Bool = false,
+}
+
+pub fn Assembler.new() -> Assembler { Assembler {} }
+
+// Takes a line without its LF, and returns the statement if the line completes one.
+pub fn Assembler.add_line(edit self, number: Int, line: [u8]) -> Statement? {
+  var statement = @unfinished.take() else Statement { line: number, text: [], strings: [] }
+  @asked_to_go_on = false
+
+  counted = min(@owed, line.size)
+  if edit statement.strings.last() is some(string) {
+    string.extend(line[..counted])
+    if @owed > line.size { string.push('\n') }
+  }
+
+  if @owed > line.size {
+    @owed -= line.size + 1
+    @unfinished = statement
+    return none
+  }
+
+  @owed = 0
+  syntax = line[counted..].strip_suffix("\r") else line[counted..]
+  statement.text.extend(syntax)
+  count = trailing_count(syntax) else return statement
+  if ends_in_prose(statement.text) { return statement }
+
+  size = count.digits.parse_digits(10)
+  @owed = (if size is some(n) { Size.of(n) } else { none })
+    else fail Problem { line: number, message: "a counted string is impossibly long" }
+  @asked_to_go_on = not count.has_plus
+  statement.text.truncate(statement.text.size - count.width)
+  statement.text.push(string_mark)
+  statement.strings.push([])
+  @unfinished = statement
+  none
+}
+
+// A count as it's written: `{12}`, `{12+}` or, for binary data, `~{12}`.
+data Count { digits: [u8], has_plus: Bool, width: Int }
+
+fn trailing_count(syntax: [u8]) -> Count? {
+  (before, braced) = (try syntax.strip_suffix("}")).cut_last('{')
+  inside = try braced
+  digits = inside.strip_suffix("+") else inside
+  if digits.is_empty() or not digits.all(byte => byte.is_digit()) { return none }
+
+  width = syntax.size - before.size + Int(before.ends_with("~"))
+  Count { digits, has_plus: inside.ends_with("+"), width }
+}
+
+// A status response or a continuation request ends in free text, where `{3}` announces nothing.
+// Only the bracketed code before that text can hold a counted string.
+fn ends_in_prose(text: [u8]) -> Bool {
+  if text.starts_with("+ ") { return true }
+  [_, word, rest] = text.words_n(3) else return false
+  is_status_word(word) and (not rest.starts_with("[") or rest.has(']'))
+}
+
+pub fn is_status_word(word: [u8]) -> Bool {
+  ["OK", "NO", "BAD", "BYE", "PREAUTH"].any(status => word.equals_no_case_ascii(status))
+}
