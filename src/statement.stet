@@ -77,3 +77,6 @@ fn ends_in_prose(text: [u8]) -> Bool {
 pub fn is_status_word(word: [u8]) -> Bool {
   ["OK", "NO", "BAD", "BYE", "PREAUTH"].any(status => word.equals_no_case_ascii(status))
 }
+
+// The first word: a command's tag, the same tag on its completion, `*` or `+`.
+pub fn Statement.tag(self) -> [u8] { @text.cut(' ').0 }

@@ -1,0 +1,105 @@
+// Works out who sent each line of a saved session, and returns whole statements in order.
+import ./problem { Problem }
+import ./statement { Assembler, Statement, is_status_word }
+
+pub table Side | label: Str {
+  client       | "C:"
+  server       | "S:"
+}
+
+pub type Transcript {
+  line: Int = 0,
+  has_labels: Bool? = none,  // The first line that isn't blank decides this.
+  client: Assembler = Assembler.new(),
+  server: Assembler = Assembler.new(),
+  is_client_waiting: Bool = false,  // For the server's `+`, before it sends a counted string.
+}
+
+pub fn Transcript.new() -> Transcript { Transcript {} }
+
+// Takes the file's next line, without its LF.
+pub fn Transcript.add_line(edit self, line: [u8]) -> (Side, Statement)? {
+  @line += 1
+  bytes = if @line == 1 { line.strip_prefix("\u{feff}") else line } else { line }
+  (side, content) = try @attribute(bytes)
+  match side {
+    :client => {
+      statement = @client.add_line(@line, content)
+      @is_client_waiting = @client.asked_to_go_on
+      (side, try statement)
+    }
+    :server => {
+      statement = try @server.add_line(@line, content)
+      if @is_client_waiting { @answer_waiting_client(statement) }
+      (side, statement)
+    }
+  }
+}
+
+// Fails if the file ended partway through a statement.
+pub fn Transcript.finish(self) {
+  if @server.unfinished is some(statement) {
+    fail Problem { line: statement.line, message: "the session ends inside this response" }
+  }
+
+  if @client.unfinished is some(statement) {
+    fail Problem { line: statement.line, message: "the session ends inside this command" }
+  }
+}
+
+// Returns who sent the line and what they sent, or none if it only spaces the file out.
+fn Transcript.attribute(edit self, line: [u8]) -> (Side, [u8])? {
+  if @has_labels != true {
+    if @server.unfinished is not none { return (:server, line) }
+    if @client.unfinished is not none and not @is_client_waiting { return (:client, line) }
+  }
+
+  if line.trim().is_empty() { return none }
+
+  labeled = split_label(line)
+  if @has_labels is none { @has_labels = labeled is not none }
+  if @has_labels == true {
+    return labeled else fail Problem { line: @line, message: "expected \"C: \" or \"S: \"" }
+  }
+
+  if looks_like_response(line) { return (:server, line) }
+  if @is_client_waiting {
+    fail Problem { line: @line, message: "expected the server's \"+\" before a counted string" }
+  }
+
+  (:client, line)
+}
+
+// The server either asks for the counted string, or refuses the command without hearing the rest.
+fn Transcript.answer_waiting_client(edit self, response: Statement) {
+  command = @client.unfinished else panic("a waiting client is partway through a command")
+  if response.tag() == "+".bytes {
+    @is_client_waiting = false
+  } else if response.tag() == command.tag() {
+    if response.text.words().get(1) is some(status) and status.equals_no_case_ascii("OK") {
+      fail Problem { line: response.line, message: "the server accepts an unfinished command" }
+    }
+
+    @is_client_waiting = false
+    @client = Assembler.new()
+  }
+}
+
+// An editor may have trimmed the space after the label of an empty line.
+fn split_label(line: [u8]) -> (Side, [u8])? {
+  for side in Side.all {
+    rest = line.strip_prefix(side.label) else continue
+    return (side, rest.strip_prefix(" ") else rest)
+  }
+
+  none
+}
+
+// A `*` by itself is the client's, which cancels AUTHENTICATE with it.
+fn looks_like_response(line: [u8]) -> Bool {
+  match line.words_n(3) {
+    [first, ..] if first == "+".bytes => true
+    [first, second, ..] => first == "*".bytes or is_status_word(second)
+    else => false
+  }
+}

@@ -1,0 +1,55 @@
+// Shows each statement as "LINE SIDE TEXT", with `#` for a counted string, and then those strings.
+fn split(lines: [Str]) -> List<Text> {
+  var transcript = Transcript.new(), shown = List<Text>()
+  for line in lines {
+    (side, statement) = transcript.add_line(line) else continue
+    strings = statement.strings.map(string => " <{string.utf8_lossy()}>").join("")
+    shown.push(
+      "{statement.line} {side.name} {statement.text.utf8_lossy().replace("\n", "#")}{strings}"
+    )
+  }
+
+  transcript.finish()
+  shown
+}
+
+test "without labels, a line's shape says who sent it" {
+  expect split(["* OK hi", "", "a IDLE", "+", "DONE", "a ok done", "+abc=", "*"]) == [
+    "1 server * OK hi",
+    "3 client a IDLE",
+    "4 server +",
+    "5 client DONE",
+    "6 server a ok done",
+    "7 client +abc=",
+    "8 client *",
+  ]
+}
+
+test "labels aren't part of a counted string, and the two sides may overlap" {
+  lines = ["\u{feff}S: * 1 FETCH (A \{9}", "S: C: x", "C: b NOOP", "", "S:", "S: end)"]
+  expect split(lines) == ["3 client b NOOP", "1 server * 1 FETCH (A #) <C: x\n\nend>"]
+}
+
+test "an uploaded message isn't taken for a response" {
+  expect split(["a APPEND X \{13}", "* 4 EXISTS", "+ go", "* 1 EXPUNGE", "", "", "a OK"]) == [
+    "2 server * 4 EXISTS",
+    "3 server + go",
+    "1 client a APPEND X # <* 1 EXPUNGE\n\n>",
+    "7 server a OK",
+  ]
+  expect split(["a APPEND X \{11+}", "* 1 EXPUNGE"]) == ["1 client a APPEND X # <* 1 EXPUNGE>"]
+}
+
+test "a refused upload has no counted string" {
+  expected: List<Text> = ["2 server a NO full", "3 client b NOOP"]
+  expect split(["a APPEND X \{99}", "a NO full", "b NOOP"]) == expected
+  expect split(["C: a APPEND X \{99}", "S: a NO full", "C: b NOOP"]) == expected
+}
+
+test "a missing label, go-ahead or ending is a problem" {
+  expect split(["S: * OK", "* 1 EXISTS"]) fails Problem { line: 2, .. }
+  expect split(["a APPEND X \{5}", "hello"]) fails Problem { line: 2, .. }
+  expect split(["a APPEND X \{11}", "* 1 EXPUNGE", "a OK"]) fails Problem { line: 3, .. }
+  expect split(["* OK", "* 1 FETCH (A \{50}", "short)"]) fails Problem { line: 2, .. }
+  expect split(["* OK", "a APPEND X \{50+}", "short"]) fails Problem { line: 2, .. }
+}
