@@ -42,6 +42,9 @@ pub fn Tokens.eat_atom(edit self) -> [u8]? {
 
 pub fn Tokens.atom(edit self, what: Str) -> [u8] { @eat_atom() else fail @expected(what) }
 
+// Reads an atom whose case doesn't matter, and returns it in capitals.
+pub fn Tokens.keyword(edit self, what: Str) -> Text { @atom(what).upper_ascii().into_text_lossy() }
+
 // Reads an atom, a quoted string or a counted string.
 pub fn Tokens.string(edit self, what: Str) -> List<u8> {
   match take @next(what) {

@@ -1,0 +1,54 @@
+// A message's flags. IMAP ignores their case, so they're compared that way.
+import ./tokens { Tokens }
+
+pub const seen = `\Seen`
+pub const deleted = `\Deleted`
+const recent = `\Recent`
+const system_flags: List<Text> = [`\Answered`, deleted, `\Draft`, `\Flagged`, recent, seen]
+
+// Sorted, and with no flag twice.
+pub type FlagSet { pub readonly names: List<Text> = [] }
+
+pub fn FlagSet.of(written: [Str]) -> FlagSet { tidy(written.map(usual_spelling)) }
+
+// Reads a list in parentheses.
+pub fn FlagSet.read_list(edit tokens: Tokens) -> FlagSet {
+  if not tokens.eat("(") { fail tokens.expected("a list of flags") }
+  flags = FlagSet.read_atoms(edit tokens)
+  if not tokens.eat(")") { fail tokens.expected("a flag or \")\"") }
+  flags
+}
+
+pub fn FlagSet.read_atoms(edit tokens: Tokens) -> FlagSet {
+  var names = List<Text>()
+  while tokens.eat_atom() is some(atom) {
+    names.push(usual_spelling(atom.utf8() else fail tokens.expected("a flag in UTF-8")))
+  }
+
+  tidy(names)
+}
+
+pub fn FlagSet.has(self, flag: Str) -> Bool { @names.any(name => name.equals_no_case_ascii(flag)) }
+
+pub fn FlagSet.union(self, other: FlagSet) -> FlagSet { tidy(@names + other.names) }
+
+pub fn FlagSet.without(self, other: FlagSet) -> FlagSet {
+  FlagSet { names: @names.filter(name => not other.has(name)) }
+}
+
+fn usual_spelling(flag: Str) -> Text {
+  system_flags.first_where(name => name.equals_no_case_ascii(flag)) else flag
+}
+
+fn tidy(take names: List<Text>) -> FlagSet {
+  names.sort_by(name => name.lower_ascii())
+  names.dedup_by(name => name.lower_ascii())
+  FlagSet { names }
+}
+
+test "flags are sorted, and their case doesn't matter" {
+  flags = FlagSet.of([`\SEEN`, "Work", "$Junk", "work", `\seen`])
+  expect flags.names == ["$Junk", `\Seen`, "Work"]
+  expect flags.without(FlagSet.of(["WORK", "other"])).names == ["$Junk", `\Seen`]
+  expect flags.union(FlagSet.of(["$junk", deleted])).names == ["$Junk", deleted, seen, "Work"]
+}

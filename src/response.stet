@@ -1,0 +1,102 @@
+// Parses the responses that say something about a mailbox, and passes over the others.
+import ./flags { FlagSet }
+import ./numbers { Count, Position, Uid, parse_count, parse_position, parse_uid }
+import ./statement { Statement, is_status_word }
+import ./tokens { Tokens }
+
+pub type Response =
+  | exists(Count)
+  | expunge(Position)
+  | fetch(Fetch)
+  | status(Code)            // An untagged OK.
+  | completion(Completion)  // The tagged response that ends a command.
+  | other
+
+pub data Fetch { position: Position, uid: Uid? = none, flags: FlagSet? = none }
+
+pub data Completion { tag: List<u8>, is_ok: Bool, code: Code }
+
+// What's in the brackets that may follow OK.
+pub type Code = validity(Count) | other
+
+pub fn parse(statement: Statement) -> Response {
+  var tokens = Tokens.new(statement)
+  tag = tokens.atom("a response")
+  if tag == "+".bytes { return :other }
+
+  word = tokens.atom("a response")
+  is_ok = word.equals_no_case_ascii("OK")
+  if tag != "*".bytes {
+    if not is_status_word(word) { fail tokens.expected("OK, NO or BAD after a tag") }
+    return :completion(Completion { tag, is_ok, code: parse_code(edit tokens) })
+  }
+
+  if word[0].is_digit() { return parse_numbered(word, edit tokens) }
+  if not word[0].is_letter() { fail tokens.expected("a number or a name after \"*\"") }
+  if is_ok { :status(parse_code(edit tokens)) } else { :other }
+}
+
+fn parse_numbered(number: [u8], edit tokens: Tokens) -> Response {
+  count = parse_count(number) else fail tokens.expected("a number of at most 32 bits")
+  names = "EXISTS, RECENT, EXPUNGE or FETCH"
+  response: Response = match tokens.keyword(names) {
+    "EXISTS" => :exists(count)
+    "RECENT" => :other
+    "EXPUNGE" => :expunge(position_of(count, tokens))
+    "FETCH" => :fetch(parse_fetch(position_of(count, tokens), edit tokens))
+    else => fail tokens.expected(names)
+  }
+
+  tokens.expect_end()
+  response
+}
+
+fn position_of(number: Count, tokens: Tokens) -> Position {
+  Position.of(number) else fail tokens.expected("a position, which counts from 1")
+}
+
+fn parse_fetch(position: Position, edit tokens: Tokens) -> Fetch {
+  if not tokens.eat("(") { fail tokens.expected("a list after FETCH") }
+
+  var fetch = Fetch { position }
+  while not tokens.eat(")") {
+    name = tokens.keyword("an item's name or \")\"")
+    match name {
+      "UID" => {
+        uid = parse_uid(tokens.atom("a UID")) else fail tokens.expected("a UID")
+        if fetch.uid is some(first) and first != uid { fail tokens.expected("only one UID") }
+        fetch.uid = uid
+      }
+      "FLAGS" => fetch.flags = FlagSet.read_list(edit tokens)
+      else => {
+        if name.has('[') and not name.has(']') { skip_rest_of_section(edit tokens) }
+        tokens.skip_value()
+      }
+    }
+  }
+
+  fetch
+}
+
+// An item's name can hold spaces and a list, as BODY[HEADER.FIELDS (To From)]<0> does.
+fn skip_rest_of_section(edit tokens: Tokens) {
+  loop {
+    if tokens.eat_atom() is some(atom) {
+      if atom.has(']') { return }
+    } else {
+      tokens.skip_value()
+    }
+  }
+}
+
+// Leaves the free text after the code unread, since its quotes and parentheses needn't balance.
+fn parse_code(edit tokens: Tokens) -> Code {
+  name = (tokens.eat_atom() else return :other).upper_ascii().utf8_lossy()
+  match name {
+    "[UIDVALIDITY" => {
+      (digits, _) = tokens.atom("a validity number").cut(']')
+      :validity(parse_count(digits) else fail tokens.expected("a validity number"))
+    }
+    else => :other
+  }
+}

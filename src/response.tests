@@ -1,0 +1,63 @@
+import ./problem { Problem }
+
+// Each LF in the text stands for a counted string that looks like part of a response.
+fn parsed(text: Str) -> Response {
+  strings = List.filled(text.count("\n"), copy ") UID 9".bytes)
+  parse(Statement { line: 1, text: text.bytes, strings })
+}
+
+test parsed {
+  "* 0 exists"                       => :exists(0)
+  "* 3 EXPUNGE"                      => :expunge(3)
+  "* 2 RECENT"                       => :other
+  `* LIST () "/" "unbalanced (`      => :other
+  "+ * 1 EXPUNGE"                    => :other
+  "* ok [uidvalidity 77] it's \"(ok" => :status(:validity(77))
+  "* OK see [UIDVALIDITY 77]"        => :status(:other)
+  "* NO [UIDVALIDITY 77]"            => :other
+}
+
+test "a tagged response ends a command" {
+  tag = copy "a1".bytes
+  expect parsed("a1 OK") == :completion(Completion { tag, is_ok: true, code: :other })
+  expect parsed("a1 NO :(") == :completion(Completion { tag, is_ok: false, code: :other })
+}
+
+test "FETCH gives its UID and flags in any order" {
+  flags = FlagSet.of([`\Seen`, "$Junk"])
+  expect parsed(
+    each(`* 2 FETCH (UID 7 FLAGS (\Seen $Junk))`, `* 2 fetch (flags ($Junk \seen) uid 7)`)
+  ) == :fetch(Fetch { position: 2, uid: 7, flags })
+}
+
+test "a UID or flags inside another item aren't the message's" {
+  item = each(
+    `ENVELOPE ("UID 9" ((NIL "FLAGS (\\Seen)")) (UID 9 FLAGS (x)))`,
+    "BODY[HEADER.FIELDS (UID FLAGS \"a]\" \n)]<0> \n",
+    "X-LABEL UID",
+  )
+  expect parsed("* 2 FETCH ({item} UID 7)") == :fetch(Fetch { position: 2, uid: 7 })
+}
+
+test "a malformed response is a problem" {
+  text = each(
+    "*",
+    "* (",
+    "* -1 EXPUNGE",
+    "* 0 EXPUNGE",
+    "* 1 EXPUN",
+    "* 1 EXPUNGE 2",
+    "* 4294967296 EXISTS",
+    "* 1 FETCH UID 1",
+    "* 1 FETCH (UID 0)",
+    "* 1 FETCH (UID 1 UID 2)",
+    "* 1 FETCH (UID 1",
+    "* 1 FETCH (UID 1))",
+    "* 1 FETCH (FLAGS NIL)",
+    "* 1 FETCH (FLAGS (a (b)))",
+    "* 1 FETCH (BODY[HEADER (a) NIL)",
+    "* OK [UIDVALIDITY x]",
+    "a1 FETCH",
+  )
+  expect parsed(text) fails Problem { .. }
+}
