@@ -1,0 +1,16 @@
+// What the session has shown of one message.
+import ./flags { FlagSet }
+import ./numbers { Position, Uid }
+
+pub data Message { uid: Uid? = none, history: List<Event> = [] }
+
+// `position` is where the message was at the time, if the line named it that way.
+pub data Event { line: Int, position: Position?, action: Action }
+
+pub type Action = reported(FlagSet) | removed
+
+// Returns the event that ended the message's life, if it has ended.
+pub fn Message.removal(self) -> read Event? {
+  last = try @history.last()
+  if last.action is :removed { last } else { none }
+}

@@ -1,0 +1,143 @@
+// One mailbox under one validity number: its messages, their positions and their UIDs.
+import sorted { SortedMap }
+import ./history { Event, Message }
+import ./numbers { Count, Position, Uid }
+import ./positions { Positions, Serial }
+import ./problem { Problem }
+
+pub type Mailbox {
+  pub readonly validity: Count? = none,
+  pub readonly positions: Positions = Positions.new(),
+  // Until the server says how many messages there are, the count is the least that there can be.
+  pub readonly is_count_known: Bool = false,
+  // Every message that the session has mentioned, including those that have lost their positions.
+  pub readonly messages: SortedMap<Serial, Message> = SortedMap.new(),
+  pub readonly by_uid: SortedMap<Uid, Serial> = SortedMap.new(),
+  // The part of `by_uid` whose messages have positions now.
+  pub readonly placed: SortedMap<Uid, Serial> = SortedMap.new(),
+}
+
+pub fn Mailbox.new() -> Mailbox { Mailbox {} }
+
+pub fn Mailbox.count(self) -> Count { @positions.count }
+
+// Takes in an EXISTS response. Only a removal can lower the count.
+pub fn Mailbox.set_count(edit self, count: Count) {
+  require count >= @count()
+
+  @positions.grow_to(count)
+  @is_count_known = true
+}
+
+// Unties every message from its position, for when the server may have renumbered them unseen.
+// A message keeps its UID, by which it can be found again.
+pub fn Mailbox.lose_positions(edit self) {
+  @positions.remove(1, @count())
+  @placed.clear()
+  @is_count_known = false
+}
+
+// If the number has changed, this becomes a mailbox of strangers, and returns what it was before.
+pub fn Mailbox.set_validity(edit self, validity: Count) -> Mailbox? {
+  if @validity is none or @validity == validity {
+    @validity = validity
+    return none
+  }
+
+  var positions = Positions.new()
+  positions.grow_to(@count())
+  fresh = Mailbox { validity, positions, is_count_known: @is_count_known }
+  replace(edit self, fresh)
+}
+
+// Checks a position that the server has named.
+pub fn Mailbox.admit(edit self, line: Int, position: Position) {
+  if position <= @count() { return }
+  if @is_count_known {
+    fail Problem { line, message: "there is no position {position} in a mailbox of {@count()}" }
+  }
+
+  @positions.grow_to(position)
+}
+
+// Adds to the history of the message that's at a position now.
+pub fn Mailbox.record(edit self, position: Position, take event: Event) {
+  require position <= @count()
+
+  @messages.get_or_insert(@positions.serial_at(position), Message {}).history.push(event)
+}
+
+pub fn Mailbox.expunge(edit self, line: Int, position: Position) {
+  require position <= @count()
+
+  @record(position, Event { line, position, action: :removed })
+  if @uid_at(position) is some(uid) { _ = @placed.remove(uid) }
+  @positions.remove(position, 1)
+}
+
+pub fn Mailbox.uid_at(self, position: Position) -> Uid? {
+  require position <= @count()
+
+  (try @messages.get(@positions.serial_at(position))).uid
+}
+
+// Gives a UID to the message at a position. If that UID was seen before the positions were lost,
+// the two histories become one.
+pub fn Mailbox.tie(edit self, line: Int, position: Position, uid: Uid) {
+  require position <= @count()
+
+  if @uid_at(position) == uid { return }
+  if @objection(position, uid) is some(reason) {
+    fail Problem { line, message: "position {position} can't be UID {uid}, since {reason}" }
+  }
+
+  serial = @positions.serial_at(position)
+  var history = List<Event>()
+  if @by_uid.put(uid, serial) is some(earlier) {
+    history = (@messages.get(earlier) else panic("a UID has a message")).history.take()
+  }
+
+  _ = @placed.put(uid, serial)
+  edit message = @messages.get_or_insert(serial, Message {})
+  history.append(message.history.take())
+  message = Message { uid, history }
+}
+
+// Says why a position can't be given a UID that it doesn't have yet.
+fn Mailbox.objection(self, position: Position, uid: Uid) -> Text? {
+  require position <= @count()
+
+  if @uid_at(position) is some(other) { return "it's UID {other}" }
+  if @placed.get(uid) is some(other) { return "that's at position {@position_of(other)}" }
+  if @by_uid.get(uid) is some(earlier) and @message(earlier).removal() is some(removal) {
+    return "that was removed on line {removal.line}"
+  }
+
+  (after, before) = @neighbors(uid)
+  if position <= after or (before is some(next) and position >= next) {
+    return "UIDs rise with position"
+  }
+
+  none
+}
+
+// Returns the positions of the nearest placed UIDs below and above this one. The first is 0 if
+// there's none below.
+pub fn Mailbox.neighbors(self, uid: Uid) -> (Count, Position?) {
+  below = @placed.iter().less_than(uid).descending().first()
+  above = @placed.iter().greater_than(uid).first()
+  (
+    if below is some(entry) { @position_of(entry.value) } else { 0 },
+    if above is some(entry) { @position_of(entry.value) } else { none },
+  )
+}
+
+// For a serial from `placed`.
+pub fn Mailbox.position_of(self, serial: Serial) -> Position {
+  @positions.position_of(serial) else panic("a placed message has a position")
+}
+
+// For a serial from `by_uid`.
+pub fn Mailbox.message(self, serial: Serial) -> read Message {
+  @messages.get(serial) else panic("a UID has a message")
+}
