@@ -14,3 +14,12 @@ pub fn Message.removal(self) -> read Event? {
   last = try @history.last()
   if last.action is :removed { last } else { none }
 }
+
+// The last flags that the message was known to have.
+pub fn Message.flags(self) -> FlagSet? {
+  for event in reverse @history {
+    if event.action is :reported(flags) { return flags }
+  }
+
+  none
+}

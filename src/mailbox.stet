@@ -1,6 +1,7 @@
 // One mailbox under one validity number: its messages, their positions and their UIDs.
 import sorted { SortedMap }
 import ./history { Event, Message }
+import ./note { Note, Remark }
 import ./numbers { Count, Position, Uid }
 import ./positions { Positions, Serial }
 import ./problem { Problem }
@@ -15,11 +16,16 @@ pub type Mailbox {
   pub readonly by_uid: SortedMap<Uid, Serial> = SortedMap.new(),
   // The part of `by_uid` whose messages have positions now.
   pub readonly placed: SortedMap<Uid, Serial> = SortedMap.new(),
+  pub readonly notes: List<Note> = [],
 }
 
 pub fn Mailbox.new() -> Mailbox { Mailbox {} }
 
 pub fn Mailbox.count(self) -> Count { @positions.count }
+
+pub fn Mailbox.note(edit self, line: Int, take remark: Remark) {
+  @notes.push(Note { line, remark })
+}
 
 // Takes in an EXISTS response. Only a removal can lower the count.
 pub fn Mailbox.set_count(edit self, count: Count) {

@@ -1,0 +1,128 @@
+// Writes out each mailbox as the session left it, and the history of each message.
+import printf
+import ./flags { FlagSet }
+import ./history { Event, Message }
+import ./mailbox { Mailbox }
+import ./note { Note }
+import ./positions { Serial }
+import ./session { Folder }
+
+pub fn render(folders: [Folder]) -> Text {
+  var out = ""
+  for folder in folders {
+    add_heading(edit out, "Mailbox{validity_of(folder.mailbox)}: {size_of(folder.mailbox)}")
+    add_positions(edit out, folder.mailbox)
+    add_past(edit out, folder.mailbox, "")
+    for earlier in reverse folder.forgotten {
+      suffix = "{validity_of(earlier.mailbox)}, whose UIDs were forgotten on line {earlier.line}"
+      add_past(edit out, earlier.mailbox, suffix)
+    }
+  }
+
+  out
+}
+
+fn add_heading(edit out: Text, heading: Str) {
+  if not out.is_empty() { out.push('\n') }
+  out.add("{heading}\n")
+}
+
+fn validity_of(mailbox: Mailbox) -> Text {
+  if mailbox.validity is some(number) { ", UIDVALIDITY {number}" } else { "" }
+}
+
+fn size_of(mailbox: Mailbox) -> Text {
+  size = mailbox.count().with_noun("message", "messages")
+  if mailbox.is_count_known { size } else { "at least {size}" }
+}
+
+fn add_positions(edit out: Text, mailbox: Mailbox) {
+  if mailbox.count() == 0 { return }
+
+  add_row(edit out, "Position", "Message", "Flags")
+  var next = 1
+  for entry in mailbox.messages.iter() {
+    position = mailbox.positions.position_of(entry.key) else continue
+    add_unseen_rows(edit out, next, position - 1)
+    flags = if entry.value.flags() is some(known) { flags_text(known) } else { "unknown" }
+    add_row(edit out, "{position}", label(entry.key, entry.value), flags)
+    next = position + 1
+  }
+
+  add_unseen_rows(edit out, next, mailbox.count())
+}
+
+fn add_unseen_rows(edit out: Text, first: Int, last: Int) {
+  if first > last { return }
+  add_row(edit out, if first == last { "{first}" } else { "{first}-{last}" }, "unknown", "unknown")
+}
+
+fn add_row(edit out: Text, position: Str, message: Str, flags: Str) {
+  out.add("  {position.pad_end(9)} {message.pad_end(14)} {flags}\n")
+}
+
+fn add_past(edit out: Text, mailbox: Mailbox, suffix: Str) {
+  var has_heading = false
+  for entry in mailbox.messages.iter() {
+    if entry.value.uid is some(uid) and mailbox.by_uid.get(uid) != entry.key {
+      continue  // It was found again under a later serial, which has its history.
+    }
+
+    if not has_heading { add_heading(edit out, "History{suffix}") }
+    has_heading = true
+    is_lost = mailbox.positions.position_of(entry.key) is none and entry.value.removal() is none
+    out.add(
+      "  {label(entry.key, entry.value)}{if is_lost { ", position no longer known" } else { "" }}\n"
+    )
+    add_history(edit out, entry.value.history)
+  }
+
+  if not mailbox.notes.is_empty() { add_heading(edit out, "Notes{suffix}") }
+  for note in mailbox.notes { out.add("  line {note.line}: {note_text(note)}\n") }
+}
+
+// Leaves out a report that only repeats the flags, since an app may ask for them again and again.
+fn add_history(edit out: Text, history: [Event]) {
+  if history.is_empty() { out.add("    no flags seen\n") }
+
+  var before: FlagSet? = none
+  for event in history {
+    match event.action {
+      :removed => out.add("    {place_of(event)}: removed\n")
+      :reported(after) => if before != after {
+        out.add("    {place_of(event)}: {flags_text(after)}{difference(before, after)}\n")
+        before = after
+      }
+    }
+  }
+}
+
+fn place_of(event: Event) -> Text {
+  if event.position is some(position) {
+    "line {event.line}, position {position}"
+  } else {
+    "line {event.line}"
+  }
+}
+
+fn difference(before: FlagSet?, after: FlagSet) -> Text {
+  known = before else return ""
+  signed("+", after.without(known)) + signed("-", known.without(after))
+}
+
+fn signed(sign: Str, flags: FlagSet) -> Text {
+  printf.replace_control_chars(flags.names.map(name => " {sign}{name}").join(""))
+}
+
+fn flags_text(flags: FlagSet) -> Text { "({printf.replace_control_chars(flags.names.join(" "))})" }
+
+fn label(serial: Serial, message: Message) -> Text {
+  if message.uid is some(uid) { "UID {uid}" } else { "#{serial}" }
+}
+
+fn note_text(note: Note) -> Text {
+  match note.remark {
+    :count_fell(from, to) =>
+      "the count fell from {from} to {to} with no removal, so earlier positions no longer apply"
+  }
+}
