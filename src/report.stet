@@ -10,7 +10,8 @@ import ./session { Folder }
 pub fn render(folders: [Folder]) -> Text {
   var out = ""
   for folder in folders {
-    add_heading(edit out, "Mailbox{validity_of(folder.mailbox)}: {size_of(folder.mailbox)}")
+    name = if folder.name is some(bytes) { " {printable(bytes)}" } else { "" }
+    add_heading(edit out, "Mailbox{name}{validity_of(folder.mailbox)}: {size_of(folder.mailbox)}")
     add_positions(edit out, folder.mailbox)
     add_past(edit out, folder.mailbox, "")
     for earlier in reverse folder.forgotten {
@@ -26,6 +27,9 @@ fn add_heading(edit out: Text, heading: Str) {
   if not out.is_empty() { out.push('\n') }
   out.add("{heading}\n")
 }
+
+// Keeps a session from sending escape sequences to the reader's terminal.
+fn printable(bytes: [u8]) -> Text { printf.replace_control_chars(bytes.utf8_lossy()) }
 
 fn validity_of(mailbox: Mailbox) -> Text {
   if mailbox.validity is some(number) { ", UIDVALIDITY {number}" } else { "" }
@@ -111,10 +115,10 @@ fn difference(before: FlagSet?, after: FlagSet) -> Text {
 }
 
 fn signed(sign: Str, flags: FlagSet) -> Text {
-  printf.replace_control_chars(flags.names.map(name => " {sign}{name}").join(""))
+  printable(flags.names.map(name => " {sign}{name}").join(""))
 }
 
-fn flags_text(flags: FlagSet) -> Text { "({printf.replace_control_chars(flags.names.join(" "))})" }
+fn flags_text(flags: FlagSet) -> Text { "({printable(flags.names.join(" "))})" }
 
 fn label(serial: Serial, message: Message) -> Text {
   if message.uid is some(uid) { "UID {uid}" } else { "#{serial}" }

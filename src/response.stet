@@ -1,7 +1,7 @@
 // Parses the responses that say something about a mailbox, and passes over the others.
 import ./flags { FlagSet }
 import ./numbers { Count, Position, Uid, parse_count, parse_position, parse_uid }
-import ./statement { Statement, is_status_word }
+import ./statement { Statement }
 import ./tokens { Tokens }
 
 pub type Response =
@@ -14,10 +14,16 @@ pub type Response =
 
 pub data Fetch { position: Position, uid: Uid? = none, flags: FlagSet? = none }
 
-pub data Completion { tag: List<u8>, is_ok: Bool, code: Code }
+pub data Completion { tag: List<u8>, outcome: Outcome, code: Code }
+
+pub type Outcome = ok | no | bad
 
 // What's in the brackets that may follow OK.
-pub type Code = validity(Count) | other
+pub type Code =
+  | validity(Count)
+  | opened  // READ-WRITE or READ-ONLY, which ends a SELECT.
+  | closed  // The responses from here on are about the next mailbox.
+  | other
 
 pub fn parse(statement: Statement) -> Response {
   var tokens = Tokens.new(statement)
@@ -25,15 +31,15 @@ pub fn parse(statement: Statement) -> Response {
   if tag == "+".bytes { return :other }
 
   word = tokens.atom("a response")
-  is_ok = word.equals_no_case_ascii("OK")
   if tag != "*".bytes {
-    if not is_status_word(word) { fail tokens.expected("OK, NO or BAD after a tag") }
-    return :completion(Completion { tag, is_ok, code: parse_code(edit tokens) })
+    outcome = Outcome.from_name(word.lower_ascii().into_text_lossy())
+      else fail tokens.expected("OK, NO or BAD after a tag")
+    return :completion(Completion { tag, outcome, code: parse_code(edit tokens) })
   }
 
   if word[0].is_digit() { return parse_numbered(word, edit tokens) }
   if not word[0].is_letter() { fail tokens.expected("a number or a name after \"*\"") }
-  if is_ok { :status(parse_code(edit tokens)) } else { :other }
+  if word.equals_no_case_ascii("OK") { :status(parse_code(edit tokens)) } else { :other }
 }
 
 fn parse_numbered(number: [u8], edit tokens: Tokens) -> Response {
@@ -97,6 +103,8 @@ fn parse_code(edit tokens: Tokens) -> Code {
       (digits, _) = tokens.atom("a validity number").cut(']')
       :validity(parse_count(digits) else fail tokens.expected("a validity number"))
     }
+    "[READ-WRITE]" | "[READ-ONLY]" => :opened
+    "[CLOSED]" => :closed
     else => :other
   }
 }

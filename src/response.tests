@@ -19,8 +19,8 @@ test parsed {
 
 test "a tagged response ends a command" {
   tag = copy "a1".bytes
-  expect parsed("a1 OK") == :completion(Completion { tag, is_ok: true, code: :other })
-  expect parsed("a1 NO :(") == :completion(Completion { tag, is_ok: false, code: :other })
+  expect parsed("a1 OK") == :completion(Completion { tag, outcome: :ok, code: :other })
+  expect parsed("a1 NO :(") == :completion(Completion { tag, outcome: :no, code: :other })
 }
 
 test "FETCH gives its UID and flags in any order" {

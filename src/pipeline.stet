@@ -1,0 +1,38 @@
+// The commands that the client has sent and the server hasn't finished.
+import ./command { Command }
+
+pub data Pending {
+  command: Command,
+  is_answered: Bool = false,  // Whether the server has begun to respond to it.
+}
+
+pub type Pipeline {
+  queue: Deque<Pending> = Deque(),
+  // A later command has finished before these. They may finish yet, or may have been lost with a
+  // connection, so no more responses are put down to them.
+  overtaken: List<Pending> = [],
+}
+
+pub fn Pipeline.new() -> Pipeline { Pipeline {} }
+
+pub fn Pipeline.send(edit self, take command: Command) { @queue.push_back(Pending { command }) }
+
+// The command that the server is taken to be working on.
+pub fn Pipeline.current(self) -> edit Pending? { @queue.first() }
+
+pub fn Pipeline.is_authenticating(self) -> Bool {
+  @queue.last() is some(pending) and pending.command.request is :authenticate
+}
+
+// Removes the command that a tagged response ends. Returns none if the file doesn't have it.
+pub fn Pipeline.complete(edit self, tag: [u8]) -> Pending? {
+  if not @queue.any(pending => pending.command.tag == tag) {
+    return @overtaken.remove(try @overtaken.find_last_where(pending => pending.command.tag == tag))
+  }
+
+  loop {
+    pending = @queue.pop_front() else panic("the queue has this tag")
+    if pending.command.tag == tag { return pending }
+    @overtaken.push(pending)
+  }
+}

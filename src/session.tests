@@ -1,0 +1,82 @@
+import ./helpers { final_state, replay }
+
+// Lines 1 to 6.
+const inbox = `a SELECT inbox | * 2 EXISTS | * OK [UIDVALIDITY 7] | a OK [READ-WRITE]`
+  + `| * 1 FETCH (UID 10 FLAGS ()) | * 2 FETCH (UID 20 FLAGS (\Seen))`
+
+test "each mailbox has its own messages, even if commands are sent ahead" {
+  expect final_state(
+    "{inbox} | b NOOP | c SELECT \"Sent \\\"x\\\"\" | * 3 EXISTS | b OK | * 1 EXPUNGE"
+      + "| * OK [CLOSED] | * 1 EXISTS | * OK [UIDVALIDITY 7] | * 1 FETCH (UID 10) | c OK"
+  )
+    == [
+      "Mailbox INBOX, UIDVALIDITY 7: 2 messages",
+      `1 UID 20 (\Seen)`,
+      "2 unknown unknown",
+      `Mailbox Sent "x", UIDVALIDITY 7: 1 message`,
+      "1 UID 10 unknown",
+    ]
+}
+
+test "reopening a mailbox keeps its UIDs but not its positions" {
+  lines =
+    "{inbox} | b EXAMINE INBOX | * 2 EXISTS | * OK [UIDVALIDITY 7] | b OK | * 1 FETCH (UID 20)"
+  expect final_state(lines)
+    == ["Mailbox INBOX, UIDVALIDITY 7: 2 messages", `1 UID 20 (\Seen)`, "2 unknown unknown"]
+  expect replay(lines).contains("  UID 10, position no longer known\n")
+}
+
+test "a new validity number forgets the UIDs, even if the old number comes back" {
+  change = each(
+    "* OK [UIDVALIDITY 8] | * OK [UIDVALIDITY 7]",
+    "b SELECT INBOX | * OK [UIDVALIDITY 8] | b OK | c SELECT INBOX | * 2 EXISTS | * OK [UIDVALIDITY 7] | c OK",
+  )
+  lines = "{inbox} | {change} | * 1 FETCH (UID 20)"
+  expect final_state(lines)
+    == ["Mailbox INBOX, UIDVALIDITY 7: 2 messages", "1 UID 20 unknown", "2 unknown unknown"]
+  expect replay(lines).contains("History, UIDVALIDITY 7, whose UIDs were forgotten on line ")
+}
+
+test "a SELECT that fails changes no mailbox" {
+  expect replay(
+    "{inbox} | " + each("b SELECT Nope | b NO", "b SELECT | b BAD", "b SELECT INBOX | b NO")
+  ) == replay(inbox)
+}
+
+test "a command that was lost with its connection doesn't hold up later ones" {
+  expect final_state(
+    "a IDLE | + | * OK hello | b LOGIN me secret | b OK | c SELECT X | * 0 EXISTS | c OK"
+  ) == ["Mailbox X: 0 messages"]
+}
+
+test "lines that continue a command are passed over" {
+  expect replay("{inbox} | b AUTHENTICATE PLAIN | + | AGFiYw== | b OK | c IDLE | + | done | c OK")
+    == replay(inbox)
+}
+
+test "a session that begins partway gives the least count" {
+  expect final_state("* 4 FETCH (UID 9) | * 2 EXPUNGE")
+    == ["Mailbox: at least 3 messages", "1-2 unknown unknown", "3 UID 9 unknown"]
+}
+
+test "a count that falls by itself unties the positions" {
+  lines = "{inbox} | * 1 EXISTS"
+  expect final_state(lines) == ["Mailbox INBOX, UIDVALIDITY 7: 1 message", "1 unknown unknown"]
+  expect replay(lines).contains("line 7: the count fell from 2 to 1 with no removal")
+}
+
+test "what can't be followed is a problem" {
+  (lines, line) = each(
+    ("12:00:01 S: * 1 EXPUNGE", 7),
+    ("< * 1 EXPUNGE", 7),
+    ("stray", 7),
+    ("b SELECT ( | b OK", 8),
+    ("b NOOP | c SELECT X | * 5 EXISTS | c OK", 10),
+  )
+  expect replay("{inbox} | {lines}") fails Problem(problem) and problem.line == line
+}
+
+test "control characters don't reach the terminal" {
+  expect not replay("a SELECT \u{1b}[2J | * 1 EXISTS | a OK | * 1 FETCH (FLAGS (\u{1b}c))")
+    .has('\u{1b}')
+}
