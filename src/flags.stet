@@ -36,6 +36,24 @@ pub fn FlagSet.without(self, other: FlagSet) -> FlagSet {
   FlagSet { names: @names.filter(name => not other.has(name)) }
 }
 
+// What's known of a message's flags. Until it's complete, the message may have others too.
+pub data Flags { set: FlagSet = FlagSet {}, is_complete: Bool = false }
+
+// What a command asks for.
+pub type Change = replace(FlagSet) | add(FlagSet) | remove(FlagSet)
+
+pub fn Flags.after(self, change: Change) -> Flags {
+  match change {
+    // Only the server can change \Recent.
+    :replace(set) => {
+      kept = FlagSet { names: @set.names.filter(name => name == recent) }
+      Flags { set: set.union(kept), is_complete: true }
+    }
+    :add(set) => Flags { ..self, set: @set.union(set) }
+    :remove(set) => Flags { ..self, set: @set.without(set) }
+  }
+}
+
 fn usual_spelling(flag: Str) -> Text {
   system_flags.first_where(name => name.equals_no_case_ascii(flag)) else flag
 }
@@ -51,4 +69,12 @@ test "flags are sorted, and their case doesn't matter" {
   expect flags.names == ["$Junk", `\Seen`, "Work"]
   expect flags.without(FlagSet.of(["WORK", "other"])).names == ["$Junk", `\Seen`]
   expect flags.union(FlagSet.of(["$junk", deleted])).names == ["$Junk", deleted, seen, "Work"]
+}
+
+test "only replacing the flags makes them all known" {
+  work = FlagSet.of(["Work"])
+  partial = Flags {}.after(:add(FlagSet.of([seen, recent])))
+  expect partial.after(:remove(FlagSet.of([recent]))) == Flags { set: FlagSet.of([seen]) }
+  expect partial.after(:replace(work))
+    == Flags { set: FlagSet.of([recent, "Work"]), is_complete: true }
 }

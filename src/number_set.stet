@@ -1,0 +1,73 @@
+// A set of positions or UIDs, as in `2,4:7,9:*`.
+import ./numbers { Position, max_number, parse_position }
+
+pub data Range { low: Position, high: Position } where low <= high
+
+// `*` stands for the last message, whatever its number. So `9:*` is kept as every number from 9
+// up, and also the last message, which it names even if that's below 9.
+pub type NumberSet {
+  pub readonly ranges: List<Range> = [],  // In order, and with gaps between them.
+  pub readonly has_last: Bool = false,
+}
+
+pub fn NumberSet.empty() -> NumberSet { NumberSet {} }
+
+pub fn NumberSet.parse(text: [u8]) -> NumberSet? {
+  var written = List<Range>(), has_last = false
+  for part in text.split(',') {
+    (first, rest) = part.cut(':')
+    var ends = List<Position>()
+    for end in [first, rest else first] {
+      if end == "*".bytes { has_last = true } else { ends.push(try parse_position(end)) }
+    }
+
+    match ends {
+      [low] => written.push(Range { low, high: max_number })
+      [a, b] => written.push(Range { low: min(a, b), high: max(a, b) })
+      else => {}
+    }
+  }
+
+  NumberSet { ranges: merge(written), has_last }
+}
+
+// This leaves `has_last` to the caller, who knows which message is last.
+pub fn NumberSet.has(self, number: Int) -> Bool {
+  @ranges.get(@ranges.partition_point(range => range.high < number)) is some(range)
+    and range.low <= number
+}
+
+fn merge(ranges: [Range]) -> List<Range> {
+  var merged = List<Range>()
+  for range in ranges.sorted_by(range => range.low) {
+    if edit merged.last() is some(last) and range.low <= last.high + 1 {
+      last.high = max(last.high, range.high)
+    } else {
+      merged.push(range)
+    }
+  }
+
+  merged
+}
+
+type Small = Int where 1 <= it <= 12
+
+test "a set has what its ranges cover, in any order" (
+  first: (Small, Small),
+  more: [(Small, Small)],
+) {
+  pairs = more.list() + [first]
+  set = NumberSet.parse(pairs.map(((a, b)) => "{a}:{b}").join(",")) else panic("it's well formed")
+  for number in 0..=13 {
+    expect set.has(number) == pairs.any(((a, b)) => a <= number <= b or b <= number <= a)
+  }
+
+  expect every i in 1..set.ranges.size { set.ranges[i - 1].high + 1 < set.ranges[i].low }
+}
+
+test "a star is the last message, and opens a range" {
+  expect NumberSet.parse(each("*", "*:*")) == NumberSet { has_last: true }
+  expect NumberSet.parse(each("9:*", "*:9"))
+    == NumberSet { ranges: [Range { low: 9, high: max_number }], has_last: true }
+  expect NumberSet.parse(each("", "0", "1,", "1:2:3", "$", "4294967296")) is none
+}
