@@ -1,18 +1,23 @@
 // Parses the client's commands, as far as they affect a mailbox.
+import ./flags { Change, FlagSet }
+import ./history { Cause }
+import ./number_set { NumberSet }
 import ./problem { Problem }
 import ./statement { Statement }
 import ./tokens { Tokens }
 
-// `name` is in capitals, as in "UID STORE".
-pub data Command { line: Int, tag: List<u8>, name: Text, request: Request }
+pub data Command { tag: List<u8>, cause: Frozen<Cause>, request: Request }
 
 pub type Request =
-  | select(List<u8>)
+  | select(name: List<u8>, is_read_only: Bool)
+  | store(Store)
   | unselect
   | authenticate
   // An app may send nonsense. That only matters if the server accepts it.
   | unreadable(Problem)
   | other
+
+pub data Store { numbers: NumberSet, change: Change, is_silent: Bool }
 
 pub fn parse(statement: Statement) -> Command {
   var tokens = Tokens.new(statement)
@@ -23,7 +28,8 @@ pub fn parse(statement: Statement) -> Command {
   if name == "UID" and not tokens.is_at_end() { name = "UID {tokens.keyword(what)}" }
 
   request = parse_request(name, edit tokens) catch problem { Request.unreadable(problem) }
-  Command { line: statement.line, tag, name, request }
+  cause = Frozen.of(Cause { line: statement.line, title: "{tag.utf8_lossy()} {name}" })
+  Command { tag, cause, request }
 }
 
 // This is strict so that a log with a prefix on each line, such as a time, isn't read as a long
@@ -36,10 +42,37 @@ fn parse_request(name: Str, edit tokens: Tokens) -> Request {
   match name {
     "SELECT" | "EXAMINE" => {
       mailbox = tokens.string("a mailbox's name")
-      :select(if mailbox.equals_no_case_ascii("INBOX") { mailbox.upper_ascii() } else { mailbox })
+      is_inbox = mailbox.equals_no_case_ascii("INBOX")
+      :select(if is_inbox { mailbox.upper_ascii() } else { mailbox }, name == "EXAMINE")
     }
+    "STORE" => parse_store(edit tokens)
     "CLOSE" | "UNSELECT" => :unselect
     "AUTHENTICATE" => :authenticate
     else => :other
   }
+}
+
+fn parse_store(edit tokens: Tokens) -> Request {
+  written = tokens.atom("a set of messages")
+  if tokens.is_at_list() { tokens.skip_value() }  // A condition, such as (UNCHANGEDSINCE 5).
+
+  item = tokens.keyword("FLAGS")
+  verb = item.trim_suffix(".SILENT")
+  if verb is not "FLAGS" | "+FLAGS" | "-FLAGS" { return :other }  // Such as Gmail's labels.
+
+  numbers = NumberSet.parse(written) else fail tokens.expected("a set of messages")
+  flags = if tokens.is_at_list() {
+    FlagSet.read_list(edit tokens)
+  } else {
+    FlagSet.read_atoms(edit tokens)
+  }
+
+  tokens.expect_end()
+  change: Change = match verb {
+    "+FLAGS" => :add(flags)
+    "-FLAGS" => :remove(flags)
+    else => :replace(flags)
+  }
+
+  :store(Store { numbers, change, is_silent: item.ends_with(".SILENT") })
 }

@@ -42,15 +42,15 @@ pub data Flags { set: FlagSet = FlagSet {}, is_complete: Bool = false }
 // What a command asks for.
 pub type Change = replace(FlagSet) | add(FlagSet) | remove(FlagSet)
 
-pub fn Flags.after(self, change: Change) -> Flags {
+pub fn Flags.apply(edit self, change: Change) {
   match change {
     // Only the server can change \Recent.
     :replace(set) => {
       kept = FlagSet { names: @set.names.filter(name => name == recent) }
-      Flags { set: set.union(kept), is_complete: true }
+      self = Flags { set: set.union(kept), is_complete: true }
     }
-    :add(set) => Flags { ..self, set: @set.union(set) }
-    :remove(set) => Flags { ..self, set: @set.without(set) }
+    :add(set) => @set = @set.union(set)
+    :remove(set) => @set = @set.without(set)
   }
 }
 
@@ -72,9 +72,10 @@ test "flags are sorted, and their case doesn't matter" {
 }
 
 test "only replacing the flags makes them all known" {
-  work = FlagSet.of(["Work"])
-  partial = Flags {}.after(:add(FlagSet.of([seen, recent])))
-  expect partial.after(:remove(FlagSet.of([recent]))) == Flags { set: FlagSet.of([seen]) }
-  expect partial.after(:replace(work))
-    == Flags { set: FlagSet.of([recent, "Work"]), is_complete: true }
+  var flags = Flags {}
+  flags.apply(:add(FlagSet.of([seen, recent, deleted])))
+  flags.apply(:remove(FlagSet.of([deleted])))
+  expect flags == Flags { set: FlagSet.of([recent, seen]) }
+  flags.apply(:replace(FlagSet.of(["Work"])))
+  expect flags == Flags { set: FlagSet.of([recent, "Work"]), is_complete: true }
 }

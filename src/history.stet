@@ -1,13 +1,31 @@
 // What the session has shown of one message.
-import ./flags { FlagSet }
+import ./flags { Change, FlagSet, Flags }
 import ./numbers { Position, Uid }
 
 pub data Message { uid: Uid? = none, history: List<Event> = [] }
 
-// `position` is where the message was at the time, if the line named it that way.
-pub data Event { line: Int, position: Position?, action: Action }
+pub data Event {
+  line: Int,
+  position: Position?,  // Where the message was at the time, if it was named that way.
+  action: Action,
+  cause: Frozen<Cause>? = none,
+}
 
-pub type Action = reported(FlagSet) | removed
+pub type Action =
+  | reported(FlagSet)
+  | assumed(Change)  // The server accepted a command, and didn't say what came of it.
+  | removed
+
+// A command of the client's. Its title is its tag and its name, as in "a4 STORE".
+pub data Cause { line: Int, title: Text }
+
+pub fn Event.apply_to(self, edit flags: Flags) {
+  match @action {
+    :reported(set) => flags = Flags { set, is_complete: true }
+    :assumed(change) => flags.apply(change)
+    :removed => {}
+  }
+}
 
 // Returns the event that ended the message's life, if it has ended.
 pub fn Message.removal(self) -> read Event? {
@@ -16,10 +34,8 @@ pub fn Message.removal(self) -> read Event? {
 }
 
 // The last flags that the message was known to have.
-pub fn Message.flags(self) -> FlagSet? {
-  for event in reverse @history {
-    if event.action is :reported(flags) { return flags }
-  }
-
-  none
+pub fn Message.flags(self) -> Flags {
+  var flags = Flags {}
+  for event in @history { event.apply_to(edit flags) }
+  flags
 }

@@ -1,9 +1,13 @@
 // The commands that the client has sent and the server hasn't finished.
 import ./command { Command }
+import ./positions { Serial }
 
 pub data Pending {
   command: Command,
-  is_answered: Bool = false,  // Whether the server has begun to respond to it.
+  is_answered: Bool = false,      // Whether the server has begun to respond to it.
+  reported: Set<Serial> = Set(),  // The messages whose flags the server has given in answer to it.
+  first_arrival: Serial? = none,  // The first message that was announced while it ran.
+  met_removal: Bool = false,
 }
 
 pub type Pipeline {

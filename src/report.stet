@@ -1,7 +1,7 @@
 // Writes out each mailbox as the session left it, and the history of each message.
 import printf
-import ./flags { FlagSet }
-import ./history { Event, Message }
+import ./flags { FlagSet, Flags }
+import ./history { Action, Cause, Event, Message }
 import ./mailbox { Mailbox }
 import ./note { Note }
 import ./positions { Serial }
@@ -48,8 +48,7 @@ fn add_positions(edit out: Text, mailbox: Mailbox) {
   for entry in mailbox.messages.iter() {
     position = mailbox.positions.position_of(entry.key) else continue
     add_unseen_rows(edit out, next, position - 1)
-    flags = if entry.value.flags() is some(known) { flags_text(known) } else { "unknown" }
-    add_row(edit out, "{position}", label(entry.key, entry.value), flags)
+    add_row(edit out, "{position}", label(entry.key, entry.value), flags_text(entry.value.flags()))
     next = position + 1
   }
 
@@ -89,17 +88,40 @@ fn add_past(edit out: Text, mailbox: Mailbox, suffix: Str) {
 fn add_history(edit out: Text, history: [Event]) {
   if history.is_empty() { out.add("    no flags seen\n") }
 
-  var before: FlagSet? = none
+  var before = Flags {}
   for event in history {
-    match event.action {
-      :removed => out.add("    {place_of(event)}: removed\n")
-      :reported(after) => if before != after {
-        out.add("    {place_of(event)}: {flags_text(after)}{difference(before, after)}\n")
-        before = after
-      }
+    var after = before
+    event.apply_to(edit after)
+    if event.action is :reported(_) and event.cause is none and after == before { continue }
+
+    out.add("    {place_of(event)}: {action_text(event.action, before, after)}")
+    if event.cause is some(cause) {
+      link = if event.action is :reported(_) { "in answer to" } else { "assumed from" }
+      out.add(", {link} {cause_text(cause)}")
     }
+
+    out.push('\n')
+    before = after
   }
 }
+
+fn action_text(action: Action, before: Flags, after: Flags) -> Text {
+  if action is :removed { return "removed" }
+
+  change = if before.is_complete {
+    signed("+", after.set.without(before.set)) + signed("-", before.set.without(after.set))
+  } else if action is :assumed(:add(set)) {
+    signed("+", set)
+  } else if action is :assumed(:remove(set)) {
+    signed("-", set)
+  } else {
+    ""
+  }
+
+  flags_text(after) + change
+}
+
+fn cause_text(cause: Cause) -> Text { "{printable(cause.title)} on line {cause.line}" }
 
 fn place_of(event: Event) -> Text {
   if event.position is some(position) {
@@ -109,16 +131,20 @@ fn place_of(event: Event) -> Text {
   }
 }
 
-fn difference(before: FlagSet?, after: FlagSet) -> Text {
-  known = before else return ""
-  signed("+", after.without(known)) + signed("-", known.without(after))
-}
-
 fn signed(sign: Str, flags: FlagSet) -> Text {
   printable(flags.names.map(name => " {sign}{name}").join(""))
 }
 
-fn flags_text(flags: FlagSet) -> Text { "({printable(flags.names.join(" "))})" }
+fn flags_text(flags: Flags) -> Text {
+  names = printable(flags.set.names.join(" "))
+  if flags.is_complete {
+    "({names})"
+  } else if names.is_empty() {
+    "unknown"
+  } else {
+    "({names} ...)"
+  }
+}
 
 fn label(serial: Serial, message: Message) -> Text {
   if message.uid is some(uid) { "UID {uid}" } else { "#{serial}" }
@@ -128,5 +154,10 @@ fn note_text(note: Note) -> Text {
   match note.remark {
     :count_fell(from, to) =>
       "the count fell from {from} to {to} with no removal, so earlier positions no longer apply"
+    :unknown_targets(cause) =>
+      "{cause_text(cause)} may also have changed messages that the session doesn't identify"
+    :removal_during(cause) =>
+      "this removal came during {cause_text(cause)}, where IMAP forbids one, so the app and the "
+        + "server may have meant different messages"
   }
 }

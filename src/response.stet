@@ -1,5 +1,6 @@
 // Parses the responses that say something about a mailbox, and passes over the others.
 import ./flags { FlagSet }
+import ./number_set { NumberSet }
 import ./numbers { Count, Position, Uid, parse_count, parse_position, parse_uid }
 import ./statement { Statement }
 import ./tokens { Tokens }
@@ -21,7 +22,8 @@ pub type Outcome = ok | no | bad
 // What's in the brackets that may follow OK.
 pub type Code =
   | validity(Count)
-  | opened  // READ-WRITE or READ-ONLY, which ends a SELECT.
+  | modified(NumberSet)  // The messages that failed a STORE's condition.
+  | access(is_read_only: Bool)
   | closed  // The responses from here on are about the next mailbox.
   | other
 
@@ -103,7 +105,12 @@ fn parse_code(edit tokens: Tokens) -> Code {
       (digits, _) = tokens.atom("a validity number").cut(']')
       :validity(parse_count(digits) else fail tokens.expected("a validity number"))
     }
-    "[READ-WRITE]" | "[READ-ONLY]" => :opened
+    "[MODIFIED" => {
+      (written, _) = tokens.atom("a set of messages").cut(']')
+      :modified(NumberSet.parse(written) else fail tokens.expected("a set of messages"))
+    }
+    "[READ-WRITE]" => :access(false)
+    "[READ-ONLY]" => :access(true)
     "[CLOSED]" => :closed
     else => :other
   }

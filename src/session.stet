@@ -2,11 +2,13 @@
 import ./command
 import ./history { Event }
 import ./mailbox { Mailbox }
-import ./numbers { Count }
+import ./number_set { NumberSet }
+import ./numbers { Count, Position }
 import ./pipeline { Pending, Pipeline }
 import ./problem { Problem }
 import ./response { Completion, Fetch, Response }
 import ./statement { Statement }
+import ./store
 import ./transcript { Transcript }
 
 // A mailbox, and what it was under each validity number that it no longer has.
@@ -21,6 +23,7 @@ pub data Forgotten { line: Int, mailbox: Mailbox }
 pub type Session {
   pub readonly folders: List<Folder> = [],
   selected: Int? = none,  // An index into `folders`.
+  is_read_only: Bool = false,
   by_name: Map<List<u8>, Int> = Map(),
   pipeline: Pipeline = Pipeline.new(),
   transcript: Transcript = Transcript.new(),
@@ -51,21 +54,18 @@ fn Session.send(edit self, statement: Statement) {
 fn Session.receive(edit self, line: Int, received: Response) {
   match received {
     :exists(count) => @receive_count(line, count)
-    :expunge(position) => {
-      edit mailbox = @open_folder().mailbox
-      mailbox.admit(line, position)
-      mailbox.expunge(line, position)
-    }
+    :expunge(position) => @receive_expunge(line, position)
     :fetch(fetch) => @receive_fetch(line, fetch)
     :status(:validity(validity)) => {
       @begin_select()
-      @open_folder().set_validity(line, validity)
+      @folders[@open_index()].set_validity(line, validity)
     }
     :status(:closed) => @begin_select()
     :completion(completion) => if @pipeline.complete(completion.tag) is some(pending) {
       @complete(line, pending, completion)
     }
-    :status(:opened | :other) | :other => {}
+    :status(:access(is_read_only)) => @is_read_only = is_read_only
+    :status(:modified(_) | :other) | :other => {}
   }
 }
 
@@ -73,7 +73,7 @@ fn Session.receive(edit self, line: Int, received: Response) {
 // to the new mailbox, since the SELECT may fail, and news of the old one may still be on its way.
 fn Session.begin_select(edit self) {
   edit pending = @pipeline.current() else return
-  :select(name) = copy pending.command.request else return
+  :select(name, is_read_only) = copy pending.command.request else return
   if pending.is_answered { return }
 
   pending.is_answered = true
@@ -81,17 +81,23 @@ fn Session.begin_select(edit self) {
   if index == @folders.size { @folders.push(Folder { name }) }
   @folders[index].mailbox.lose_positions()
   @selected = index
+  @is_read_only = is_read_only
 }
 
 fn Session.complete(edit self, line: Int, pending: Pending, completion: Completion) {
-  if completion.outcome is :no and pending.command.request is :select(_) { @selected = none }
+  if completion.outcome is :no and pending.command.request is :select(_, _) { @selected = none }
   if completion.outcome is not :ok { return }
+  if completion.code is :access(is_read_only) { @is_read_only = is_read_only }
 
   match pending.command.request {
-    :select(_) => if not pending.is_answered {
-      message = "can't tell which responses answered the {pending.command.name} on line "
-        + "{pending.command.line}, since an earlier command was unfinished or there were none"
+    :select(_, _) => if not pending.is_answered {
+      message = "can't tell which responses answered the command on line "
+        + "{pending.command.cause.line}, since an earlier command was unfinished or there were none"
       fail Problem { line, message }
+    }
+    :store(request) => if not @is_read_only {
+      unchanged = if completion.code is :modified(numbers) { numbers } else { NumberSet.empty() }
+      store.accept(edit @folders[@open_index()].mailbox, line, pending, request, unchanged)
     }
     :unselect => @selected = none
     :unreadable(problem) => {
@@ -106,34 +112,55 @@ fn Session.complete(edit self, line: Int, pending: Pending, completion: Completi
 
 fn Session.receive_count(edit self, line: Int, count: Count) {
   @begin_select()
-  edit mailbox = @open_folder().mailbox
+  edit mailbox = @folders[@open_index()].mailbox
   if count < mailbox.count() {
     mailbox.note(line, :count_fell(mailbox.count(), count))
     mailbox.lose_positions()
   }
 
+  if mailbox.is_count_known
+      and count > mailbox.count()
+      and edit @pipeline.current() is some(pending) {
+    pending.first_arrival = pending.first_arrival else mailbox.positions.next_serial()
+  }
+
   mailbox.set_count(count)
+}
+
+fn Session.receive_expunge(edit self, line: Int, position: Position) {
+  edit mailbox = @folders[@open_index()].mailbox
+  mailbox.admit(line, position)
+  mailbox.expunge(line, position)
+  if edit @pipeline.current() is some(pending) and pending.command.request is :store(_) {
+    if not pending.met_removal { mailbox.note(line, :removal_during(pending.command.cause)) }
+    pending.met_removal = true
+  }
 }
 
 fn Session.receive_fetch(edit self, line: Int, fetch: Fetch) {
   Fetch { position, uid, flags } = fetch
-  edit mailbox = @open_folder().mailbox
+  edit mailbox = @folders[@open_index()].mailbox
   mailbox.admit(line, position)
   if uid is some(known) { mailbox.tie(line, position, known) }
-  if flags is some(reported) {
-    mailbox.record(position, Event { line, position, action: :reported(reported) })
+  var event = Event { line, position, action: :reported(flags else return) }
+  if edit @pipeline.current() is some(pending)
+      and pending.command.request is :store(request)
+      and store.names(mailbox, request.numbers, position) {
+    pending.reported.add(mailbox.positions.serial_at(position))
+    event.cause = pending.command.cause
   }
+
+  mailbox.record(position, event)
 }
 
-// Returns the folder that responses are about. If the session hasn't shown one being selected, it
-// must have been before the file begins.
-fn Session.open_folder(edit self) -> edit Folder {
-  if @selected is none {
-    @selected = @folders.size
-    @folders.push(Folder {})
-  }
+// Returns the index of the folder that responses are about. If the session hasn't shown one being
+// selected, it must have been before the file begins.
+fn Session.open_index(edit self) -> Int {
+  if @selected is some(index) { return index }
 
-  @folders[@selected else panic("a folder has just been selected")]
+  @selected = @folders.size
+  @folders.push(Folder {})
+  @folders.size - 1
 }
 
 fn Folder.set_validity(edit self, line: Int, validity: Count) {

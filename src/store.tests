@@ -1,0 +1,66 @@
+import ./helpers { final_state, replay }
+
+// Lines 1 to 6.
+const inbox = `a SELECT INBOX | * 3 EXISTS | a OK [READ-WRITE]`
+  + `| * 1 FETCH (UID 10 FLAGS ()) | * 2 FETCH (UID 20 FLAGS (x)) | * 3 FETCH (UID 30 FLAGS ())`
+
+// The flags at each position, after some more lines.
+fn flags_after(lines: Str) -> Text {
+  final_state("{inbox} | {lines}")[1..].map(row => row[row.find('(') else row.size - 7..]).join(" ")
+}
+
+test "a silent STORE counts once the server accepts it" {
+  expect flags_after(`b STORE 1:2 +FLAGS.SILENT (\seen) | b OK`) == `(\Seen) (\Seen x) ()`
+  expect flags_after("b store 3,2,2 flags.silent y z | b OK") == "() (y z) (y z)"
+  expect flags_after("b STORE 1:* -FLAGS.SILENT (X) | b OK") == "() () ()"
+  expect flags_after("b STORE 9:* +FLAGS.SILENT (y) | b OK") == "() (x) (y)"
+  expect flags_after("b STORE 1 +FLAGS.SILENT (y)" + each("", "| b NO", "| b BAD")) == "() (x) ()"
+}
+
+test "a STORE changes nothing that the server holds back" {
+  expect flags_after("b STORE 1:3 (UNCHANGEDSINCE 5) FLAGS.SILENT (y) | b OK [MODIFIED 2]")
+    == "(y) (x) (y)"
+  expect flags_after("* OK [READ-ONLY] | b STORE 1 FLAGS.SILENT (y) | b OK") == "() (x) ()"
+  expect flags_after("b STORE 1 +X-GM-LABELS (y) | b OK") == "() (x) ()"
+}
+
+test "the server's word comes before what the client asked for" {
+  expect flags_after("b STORE 1:2 +FLAGS.SILENT (y) | * 1 FETCH (FLAGS (z)) | b OK")
+    == "(z) (x y) ()"
+  expect flags_after("b STORE 1:2 +FLAGS (y) | * 1 FETCH (FLAGS (z)) | b OK") == "(z) (x) ()"
+  expect flags_after("b STORE 1 +FLAGS (y) | * 3 FETCH (FLAGS (z)) | b OK") == "(y) (x) (z)"
+}
+
+test "a removal that crosses a STORE on the wire shifts its target" {
+  expect flags_after("b NOOP | c STORE 2 +FLAGS.SILENT (y) | * 1 EXPUNGE | b OK | c OK")
+    == "(x) (y)"
+  expect flags_after("c STORE 2 +FLAGS.SILENT (y) | * 1 EXPUNGE | c OK") == "(x) (y)"
+}
+
+test "a removal after the server's answer doesn't move a STORE to a second message" {
+  lines =
+    "b STORE 2 {each("FLAGS", "FLAGS.SILENT")} (y) | * 2 FETCH (FLAGS (y)) | * 1 EXPUNGE | b OK"
+  expect flags_after(lines) == "(y) ()"
+  expect replay("{inbox} | {lines}").contains("line 9: this removal came during b STORE on line 7")
+}
+
+test "a message that arrives during a STORE isn't its last" {
+  expect flags_after("b STORE 3:* +FLAGS.SILENT (y) | * 4 EXISTS | b OK") == "() (x) (y) unknown"
+}
+
+test "a STORE shows only some flags of a message that hasn't been seen" {
+  expect final_state("b STORE 2 +FLAGS.SILENT (y) | b OK")
+    == ["Mailbox: at least 2 messages", "1 unknown unknown", "2 #2 (y ...)"]
+  expect replay("b STORE * +FLAGS.SILENT (y) | b OK")
+    .contains("b STORE on line 1 may also have changed")
+}
+
+test "a history names the command behind each change" {
+  lines =
+    "{inbox} | b STORE 2 -FLAGS (x) | * 2 FETCH (FLAGS ()) | b OK | c STORE 2 FLAGS.SILENT y | c OK"
+  expect replay(lines).contains(
+    "  UID 20\n    line 5, position 2: (x)\n"
+      + "    line 8, position 2: () -x, in answer to b STORE on line 7\n"
+      + "    line 11, position 2: (y) +y, assumed from c STORE on line 10\n"
+  )
+}
