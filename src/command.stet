@@ -17,7 +17,9 @@ pub type Request =
   | unreadable(Problem)
   | other
 
-pub data Store { numbers: NumberSet, change: Change, is_silent: Bool }
+pub data Target { numbers: NumberSet, is_by_uid: Bool }
+
+pub data Store { target: Target, change: Change, is_silent: Bool }
 
 pub fn parse(statement: Statement) -> Command {
   var tokens = Tokens.new(statement)
@@ -45,14 +47,14 @@ fn parse_request(name: Str, edit tokens: Tokens) -> Request {
       is_inbox = mailbox.equals_no_case_ascii("INBOX")
       :select(if is_inbox { mailbox.upper_ascii() } else { mailbox }, name == "EXAMINE")
     }
-    "STORE" => parse_store(edit tokens)
+    "STORE" | "UID STORE" => parse_store(edit tokens, is_by_uid: name == "UID STORE")
     "CLOSE" | "UNSELECT" => :unselect
     "AUTHENTICATE" => :authenticate
     else => :other
   }
 }
 
-fn parse_store(edit tokens: Tokens) -> Request {
+fn parse_store(edit tokens: Tokens, is_by_uid: Bool) -> Request {
   written = tokens.atom("a set of messages")
   if tokens.is_at_list() { tokens.skip_value() }  // A condition, such as (UNCHANGEDSINCE 5).
 
@@ -74,5 +76,9 @@ fn parse_store(edit tokens: Tokens) -> Request {
     else => :replace(flags)
   }
 
-  :store(Store { numbers, change, is_silent: item.ends_with(".SILENT") })
+  :store(Store {
+    target: Target { numbers, is_by_uid },
+    change,
+    is_silent: item.ends_with(".SILENT"),
+  })
 }

@@ -30,7 +30,7 @@ pub fn FlagSet.read_atoms(edit tokens: Tokens) -> FlagSet {
 
 pub fn FlagSet.has(self, flag: Str) -> Bool { @names.any(name => name.equals_no_case_ascii(flag)) }
 
-pub fn FlagSet.union(self, other: FlagSet) -> FlagSet { tidy(@names + other.names) }
+fn FlagSet.add_all(edit self, other: FlagSet) { self = tidy(@names.take() + other.names) }
 
 pub fn FlagSet.without(self, other: FlagSet) -> FlagSet {
   FlagSet { names: @names.filter(name => not other.has(name)) }
@@ -46,10 +46,11 @@ pub fn Flags.apply(edit self, change: Change) {
   match change {
     // Only the server can change \Recent.
     :replace(set) => {
-      kept = FlagSet { names: @set.names.filter(name => name == recent) }
-      self = Flags { set: set.union(kept), is_complete: true }
+      @set.names.retain(name => name == recent)
+      @set.add_all(set)
+      @is_complete = true
     }
-    :add(set) => @set = @set.union(set)
+    :add(set) => @set.add_all(set)
     :remove(set) => @set = @set.without(set)
   }
 }
@@ -65,10 +66,11 @@ fn tidy(take names: List<Text>) -> FlagSet {
 }
 
 test "flags are sorted, and their case doesn't matter" {
-  flags = FlagSet.of([`\SEEN`, "Work", "$Junk", "work", `\seen`])
+  var flags = FlagSet.of([`\SEEN`, "Work", "$Junk", "work", `\seen`])
   expect flags.names == ["$Junk", `\Seen`, "Work"]
   expect flags.without(FlagSet.of(["WORK", "other"])).names == ["$Junk", `\Seen`]
-  expect flags.union(FlagSet.of(["$junk", deleted])).names == ["$Junk", deleted, seen, "Work"]
+  flags.add_all(FlagSet.of(["$junk", deleted]))
+  expect flags.names == ["$Junk", deleted, seen, "Work"]
 }
 
 test "only replacing the flags makes them all known" {

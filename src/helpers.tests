@@ -6,7 +6,7 @@ pub fn replay(lines: Str) -> Text {
   var session = Session.new()
   for line in lines.split('|') { session.add_line(line.trim()) }
   session.finish()
-  report.render(session.folders)
+  report.render(session.into_folders())
 }
 
 // Returns each mailbox's heading and rows from that report, with single spaces.

@@ -73,6 +73,12 @@ pub fn Mailbox.record(edit self, position: Position, take event: Event) {
   @messages.get_or_insert(@positions.serial_at(position), Message {}).history.push(event)
 }
 
+// Adds an event that only came to light after later lines had been read.
+pub fn Mailbox.record_late(edit self, serial: Serial, take event: Event) {
+  edit history = @messages.get_or_insert(serial, Message {}).history
+  history.insert(history.partition_point(earlier => earlier.line < event.line), event)
+}
+
 pub fn Mailbox.expunge(edit self, line: Int, position: Position) {
   require position <= @count()
 

@@ -36,7 +36,8 @@ fn main() -> u8 {
   }
 
   // What led up to a problem is still worth seeing, so long as it can't pass for the whole story.
-  var output = report.render(session.folders)
+  folders = session.into_folders()
+  var output = report.render(folders)
   if problem is some(found) and not output.is_empty() {
     output.add("\nIncomplete: the session couldn't be followed from line {found.line} on.\n")
   }
@@ -46,6 +47,6 @@ fn main() -> u8 {
   }
 
   if problem is some(found) { return report_error(1, "line {found.line}: {found.message}") }
-  if session.folders.is_empty() { return report_error(1, "the session never opens a mailbox") }
+  if folders.is_empty() { return report_error(1, "the session never opens a mailbox") }
   0
 }

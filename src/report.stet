@@ -1,11 +1,11 @@
 // Writes out each mailbox as the session left it, and the history of each message.
 import printf
 import ./flags { FlagSet, Flags }
+import ./folder { Folder }
 import ./history { Action, Cause, Event, Message }
 import ./mailbox { Mailbox }
 import ./note { Note }
 import ./positions { Serial }
-import ./session { Folder }
 
 pub fn render(folders: [Folder]) -> Text {
   var out = ""
@@ -81,7 +81,9 @@ fn add_past(edit out: Text, mailbox: Mailbox, suffix: Str) {
   }
 
   if not mailbox.notes.is_empty() { add_heading(edit out, "Notes{suffix}") }
-  for note in mailbox.notes { out.add("  line {note.line}: {note_text(note)}\n") }
+  for note in mailbox.notes.sorted_by(each => each.line) {
+    out.add("  line {note.line}: {note_text(note)}\n")
+  }
 }
 
 // Leaves out a report that only repeats the flags, since an app may ask for them again and again.

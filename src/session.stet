@@ -1,7 +1,7 @@
 // Follows a session a line at a time, and applies each response before it reads the next.
 import ./command
+import ./folder { Folder }
 import ./history { Event }
-import ./mailbox { Mailbox }
 import ./number_set { NumberSet }
 import ./numbers { Count, Position }
 import ./pipeline { Pending, Pipeline }
@@ -11,17 +11,8 @@ import ./statement { Statement }
 import ./store
 import ./transcript { Transcript }
 
-// A mailbox, and what it was under each validity number that it no longer has.
-pub data Folder {
-  name: List<u8>? = none,  // Only the client's SELECT gives this.
-  mailbox: Mailbox = Mailbox.new(),
-  forgotten: List<Forgotten> = [],
-}
-
-pub data Forgotten { line: Int, mailbox: Mailbox }
-
 pub type Session {
-  pub readonly folders: List<Folder> = [],
+  folders: List<Folder> = [],
   selected: Int? = none,  // An index into `folders`.
   is_read_only: Bool = false,
   by_name: Map<List<u8>, Int> = Map(),
@@ -42,6 +33,13 @@ pub fn Session.add_line(edit self, line: [u8]) {
 
 // Call this after the last line.
 pub fn Session.finish(self) { @transcript.finish() }
+
+// Returns all that the session has shown, even if it stopped at a problem.
+pub fn Session.into_folders(take self) -> List<Folder> {
+  var folders = take @folders
+  for edit folder in folders { folder.settle() }
+  folders
+}
 
 fn Session.send(edit self, statement: Statement) {
   // These lines continue a command, and have no tag.
@@ -79,7 +77,7 @@ fn Session.begin_select(edit self) {
   pending.is_answered = true
   index = @by_name.get_or_insert(name, @folders.size)
   if index == @folders.size { @folders.push(Folder { name }) }
-  @folders[index].mailbox.lose_positions()
+  @folders[index].lose_positions()
   @selected = index
   @is_read_only = is_read_only
 }
@@ -97,7 +95,7 @@ fn Session.complete(edit self, line: Int, pending: Pending, completion: Completi
     }
     :store(request) => if not @is_read_only {
       unchanged = if completion.code is :modified(numbers) { numbers } else { NumberSet.empty() }
-      store.accept(edit @folders[@open_index()].mailbox, line, pending, request, unchanged)
+      store.accept(edit @folders[@open_index()], line, pending, request, unchanged)
     }
     :unselect => @selected = none
     :unreadable(problem) => {
@@ -112,12 +110,13 @@ fn Session.complete(edit self, line: Int, pending: Pending, completion: Completi
 
 fn Session.receive_count(edit self, line: Int, count: Count) {
   @begin_select()
-  edit mailbox = @folders[@open_index()].mailbox
-  if count < mailbox.count() {
-    mailbox.note(line, :count_fell(mailbox.count(), count))
-    mailbox.lose_positions()
+  edit folder = @folders[@open_index()]
+  if count < folder.mailbox.count() {
+    folder.mailbox.note(line, :count_fell(folder.mailbox.count(), count))
+    folder.lose_positions()
   }
 
+  edit mailbox = folder.mailbox
   if mailbox.is_count_known
       and count > mailbox.count()
       and edit @pipeline.current() is some(pending) {
@@ -131,7 +130,9 @@ fn Session.receive_expunge(edit self, line: Int, position: Position) {
   edit mailbox = @folders[@open_index()].mailbox
   mailbox.admit(line, position)
   mailbox.expunge(line, position)
-  if edit @pipeline.current() is some(pending) and pending.command.request is :store(_) {
+  if edit @pipeline.current() is some(pending)
+      and pending.command.request is :store(request)
+      and not request.target.is_by_uid {
     if not pending.met_removal { mailbox.note(line, :removal_during(pending.command.cause)) }
     pending.met_removal = true
   }
@@ -145,7 +146,7 @@ fn Session.receive_fetch(edit self, line: Int, fetch: Fetch) {
   var event = Event { line, position, action: :reported(flags else return) }
   if edit @pipeline.current() is some(pending)
       and pending.command.request is :store(request)
-      and store.names(mailbox, request.numbers, position) {
+      and store.names(mailbox, request.target, position) {
     pending.reported.add(mailbox.positions.serial_at(position))
     event.cause = pending.command.cause
   }
@@ -161,10 +162,4 @@ fn Session.open_index(edit self) -> Int {
   @selected = @folders.size
   @folders.push(Folder {})
   @folders.size - 1
-}
-
-fn Folder.set_validity(edit self, line: Int, validity: Count) {
-  if @mailbox.set_validity(validity) is some(mailbox) {
-    @forgotten.push(Forgotten { line, mailbox })
-  }
 }

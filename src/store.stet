@@ -1,21 +1,24 @@
 // Works out which messages a STORE changed, where the server doesn't say.
-import ./command { Store }
+import ./command { Store, Target }
+import ./folder { Folder }
 import ./history { Event }
 import ./mailbox { Mailbox }
 import ./number_set { NumberSet }
 import ./numbers { Count, Position, max_number }
 import ./pipeline { Pending }
+import ./uid_store { UidStore }
 
-// Whether a command's set takes in the message that's at a position now.
-pub fn names(mailbox: Mailbox, numbers: NumberSet, position: Position) -> Bool {
-  numbers.has(position) or (numbers.has_last and position == mailbox.count())
+// Whether a command takes in the message that's at a position now.
+pub fn names(mailbox: Mailbox, target: Target, position: Position) -> Bool {
+  if target.numbers.has_last and position == mailbox.count() { return true }
+  if not target.is_by_uid { return target.numbers.has(position) }
+  mailbox.uid_at(position) is some(uid) and target.numbers.has(uid)
 }
 
-// Applies a STORE that the server has just accepted. `unchanged` has the messages that it refused
-// to change. Positions are read as they are now, and not as they were when the command was sent,
-// because a removal that crossed it on the wire had already happened at the server.
+// Takes in a STORE that the server has just accepted. `unchanged` has the messages that it refused
+// to change.
 pub fn accept(
-  edit mailbox: Mailbox,
+  edit folder: Folder,
   line: Int,
   pending: Pending,
   store: Store,
@@ -24,12 +27,56 @@ pub fn accept(
   // If the server has reported on a STORE, the messages that it left out didn't change. And after
   // a removal that follows its report, the STORE's positions are stale.
   if not pending.reported.is_empty() and (not store.is_silent or pending.met_removal) { return }
+  if not store.target.is_by_uid {
+    return apply_by_position(edit folder.mailbox, line, pending, store, unchanged)
+  }
 
-  if not mailbox.is_count_known and store.numbers.ranges.last() is some(range) {
+  mailbox = folder.mailbox
+  if mailbox.is_count_known and mailbox.count() == 0 { return }
+
+  uids = store.target.numbers
+  last = last_position(mailbox, pending, uids)
+  deferred = UidStore {
+    line,
+    cause: pending.command.cause,
+    action: :assumed(store.change),
+    uids,
+    last: last.map(position => mailbox.positions.serial_at(position)),
+    // Without a count, only naming a UID outright shows that its message had arrived.
+    first_arrival: if mailbox.is_count_known or uids.has_last {
+      pending.first_arrival else mailbox.positions.next_serial()
+    } else {
+      none
+    },
+    unchanged,
+    reported: pending.reported,
+  }
+
+  folder.unsettled.push(deferred)
+}
+
+// Positions are read as they are now, and not as they were when the command was sent, because a
+// removal that crossed it on the wire had already happened at the server.
+fn apply_by_position(
+  edit mailbox: Mailbox,
+  line: Int,
+  pending: Pending,
+  store: Store,
+  unchanged: NumberSet,
+) {
+  numbers = store.target.numbers
+  if not mailbox.is_count_known and numbers.ranges.last() is some(range) {
     mailbox.admit(line, if range.high == max_number { range.low } else { range.high })
   }
 
-  for position in targets(mailbox, store.numbers, count_at_start(mailbox, pending)) {
+  var targets = List<Position>()
+  count = count_at_start(mailbox, pending)
+  for range in numbers.ranges {
+    for position in range.low..=min(range.high, count) { targets.push(position) }
+  }
+
+  if last_position(mailbox, pending, numbers) is some(last) { targets.push_unique(last) }
+  for position in targets {
     if unchanged.has(position) or pending.reported.has(mailbox.positions.serial_at(position)) {
       continue
     }
@@ -38,9 +85,15 @@ pub fn accept(
     mailbox.record(position, event)
   }
 
-  if store.numbers.has_last and not mailbox.is_count_known {
+  if numbers.has_last and not mailbox.is_count_known {
     mailbox.note(line, :unknown_targets(pending.command.cause))
   }
+}
+
+// Returns the position that `*` names, if the set has one and the session shows where that is.
+fn last_position(mailbox: Mailbox, pending: Pending, numbers: NumberSet) -> Position? {
+  if not numbers.has_last or not mailbox.is_count_known { return none }
+  Position.of(count_at_start(mailbox, pending))
 }
 
 // Leaves out the messages that were announced while the command ran.
@@ -51,17 +104,4 @@ fn count_at_start(mailbox: Mailbox, pending: Pending) -> Count {
   }
 
   mailbox.count()
-}
-
-fn targets(mailbox: Mailbox, numbers: NumberSet, count: Count) -> List<Position> {
-  var positions = List<Position>()
-  for range in numbers.ranges {
-    for position in range.low..=min(range.high, count) { positions.push(position) }
-  }
-
-  if numbers.has_last and mailbox.is_count_known and count > 0 and not numbers.has(count) {
-    positions.push(count)
-  }
-
-  positions
 }

@@ -64,3 +64,49 @@ test "a history names the command behind each change" {
       + "    line 11, position 2: (y) +y, assumed from c STORE on line 10\n"
   )
 }
+
+test "a UID STORE isn't moved by a removal" {
+  expect flags_after("b UID STORE 20 +FLAGS.SILENT (y) | * 1 EXPUNGE | b OK") == "(x y) ()"
+  expect flags_after("b UID STORE 5:25,30 FLAGS.SILENT (y) | b OK [MODIFIED 20]") == "(y) (x) (y)"
+  expect flags_after("b UID STORE {each("*", "99:*", "30:*")} +FLAGS.SILENT (y) | b OK")
+    == "() (x) (y)"
+  expect flags_after("b UID STORE 10:20 +FLAGS.SILENT (y) | * 1 FETCH (FLAGS (z)) | b OK")
+    == "(z) (x y) ()"
+}
+
+test "a UID STORE takes its place in the history of a message whose UID comes later" {
+  lines = "{inbox} | * 4 EXISTS | * 4 FETCH (FLAGS (a)) | b UID STORE 40 FLAGS.SILENT (b) | b OK"
+    + "| c STORE 4 +FLAGS.SILENT (c) | c OK | * 4 FETCH (UID 40)"
+  expect replay(lines).ends_with(
+    "  UID 40\n    line 8, position 4: (a)\n"
+      + "    line 10: (b) +b -a, assumed from b UID STORE on line 9\n"
+      + "    line 12, position 4: (b c) +c, assumed from c STORE on line 11\n"
+  )
+}
+
+test "a UID STORE misses messages that had gone, or hadn't come" {
+  lines = "* 1 EXPUNGE | b UID STORE 1:* +FLAGS.SILENT (y) | b OK | * 3 EXISTS | * 3 FETCH (UID 40)"
+  expect flags_after(lines) == "(x y) (y) unknown"
+  expect replay("{inbox} | {lines}").contains("line 7, position 1: removed\n  UID 20")
+}
+
+test "a UID STORE doesn't outlast a validity number" {
+  expect flags_after(
+    "* OK [UIDVALIDITY 1] | b UID STORE 10 +FLAGS.SILENT (y) | b OK"
+      + "| * OK [UIDVALIDITY 2] | * 1 FETCH (UID 10)"
+  ) == "unknown unknown"
+}
+
+test "a UID that's never placed gets a note, unless every message is known" {
+  store = "b UID STORE 40 +FLAGS.SILENT (y) | b OK"
+  expect replay("{inbox} | * 4 EXISTS | {store}")
+    .contains("b UID STORE on line 8 may also have changed")
+  expect replay("{inbox} | {store}") == replay(inbox)
+}
+
+test "without a count, only a UID that's named outright is known to have arrived" {
+  expect final_state("b UID STORE 5 +FLAGS.SILENT (y) | b OK | * 1 FETCH (UID 5)")[1]
+    == "1 UID 5 (y ...)"
+  expect final_state("b UID STORE 1:* +FLAGS.SILENT (y) | b OK | * 1 FETCH (UID 5)")[1]
+    == "1 UID 5 unknown"
+}
