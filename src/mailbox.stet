@@ -5,6 +5,7 @@ import ./note { Note, Remark }
 import ./numbers { Count, Position, Uid }
 import ./positions { Positions, Serial }
 import ./problem { Problem }
+import ./shifts { Shifts, Sighting }
 
 pub type Mailbox {
   pub readonly validity: Count? = none,
@@ -16,6 +17,7 @@ pub type Mailbox {
   pub readonly by_uid: SortedMap<Uid, Serial> = SortedMap.new(),
   // The part of `by_uid` whose messages have positions now.
   pub readonly placed: SortedMap<Uid, Serial> = SortedMap.new(),
+  pub readonly shifts: Shifts = Shifts.new(),
   pub readonly notes: List<Note> = [],
 }
 
@@ -40,6 +42,7 @@ pub fn Mailbox.set_count(edit self, count: Count) {
 pub fn Mailbox.lose_positions(edit self) {
   @positions.remove(1, @count())
   @placed.clear()
+  @shifts = Shifts.new()
   @is_count_known = false
 }
 
@@ -66,6 +69,13 @@ pub fn Mailbox.admit(edit self, line: Int, position: Position) {
   @positions.grow_to(position)
 }
 
+// Remembers that the server has spoken of the message at a position.
+pub fn Mailbox.sight(edit self, line: Int, position: Position) {
+  require position <= @count()
+
+  @shifts.add_sighting(position, Sighting { line, serial: @positions.serial_at(position) })
+}
+
 // Adds to the history of the message that's at a position now.
 pub fn Mailbox.record(edit self, position: Position, take event: Event) {
   require position <= @count()
@@ -85,6 +95,7 @@ pub fn Mailbox.expunge(edit self, line: Int, position: Position) {
   @record(position, Event { line, position, action: :removed })
   if @uid_at(position) is some(uid) { _ = @placed.remove(uid) }
   @positions.remove(position, 1)
+  @shifts.add_removal(line, position)
 }
 
 pub fn Mailbox.uid_at(self, position: Position) -> Uid? {

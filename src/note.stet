@@ -1,10 +1,12 @@
 // Something that the reader should know about a line, other than a change of flags.
 import ./history { Cause }
 import ./numbers { Count }
+import ./shifts { Shift }
 
 pub data Note { line: Int, remark: Remark }
 
 pub type Remark =
   | count_fell(from: Count, to: Count)
+  | shifted(Frozen<Cause>, Shift)
   | unknown_targets(Frozen<Cause>)
   | removal_during(Frozen<Cause>)

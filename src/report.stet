@@ -6,6 +6,7 @@ import ./history { Action, Cause, Event, Message }
 import ./mailbox { Mailbox }
 import ./note { Note }
 import ./positions { Serial }
+import ./shifts { Shift }
 
 pub fn render(folders: [Folder]) -> Text {
   var out = ""
@@ -48,7 +49,7 @@ fn add_positions(edit out: Text, mailbox: Mailbox) {
   for entry in mailbox.messages.iter() {
     position = mailbox.positions.position_of(entry.key) else continue
     add_unseen_rows(edit out, next, position - 1)
-    add_row(edit out, "{position}", label(entry.key, entry.value), flags_text(entry.value.flags()))
+    add_row(edit out, "{position}", label(mailbox, entry.key), flags_text(entry.value.flags()))
     next = position + 1
   }
 
@@ -75,14 +76,14 @@ fn add_past(edit out: Text, mailbox: Mailbox, suffix: Str) {
     has_heading = true
     is_lost = mailbox.positions.position_of(entry.key) is none and entry.value.removal() is none
     out.add(
-      "  {label(entry.key, entry.value)}{if is_lost { ", position no longer known" } else { "" }}\n"
+      "  {label(mailbox, entry.key)}{if is_lost { ", position no longer known" } else { "" }}\n"
     )
     add_history(edit out, entry.value.history)
   }
 
   if not mailbox.notes.is_empty() { add_heading(edit out, "Notes{suffix}") }
   for note in mailbox.notes.sorted_by(each => each.line) {
-    out.add("  line {note.line}: {note_text(note)}\n")
+    out.add("  line {note.line}: {note_text(mailbox, note)}\n")
   }
 }
 
@@ -148,18 +149,30 @@ fn flags_text(flags: Flags) -> Text {
   }
 }
 
-fn label(serial: Serial, message: Message) -> Text {
-  if message.uid is some(uid) { "UID {uid}" } else { "#{serial}" }
+fn label(mailbox: Mailbox, serial: Serial) -> Text {
+  if mailbox.messages.get(serial)?.uid is some(uid) { "UID {uid}" } else { "#{serial}" }
 }
 
-fn note_text(note: Note) -> Text {
+fn note_text(mailbox: Mailbox, note: Note) -> Text {
   match note.remark {
     :count_fell(from, to) =>
       "the count fell from {from} to {to} with no removal, so earlier positions no longer apply"
+    :shifted(cause, shift) => shift_text(mailbox, cause, shift)
     :unknown_targets(cause) =>
       "{cause_text(cause)} may also have changed messages that the session doesn't identify"
     :removal_during(cause) =>
       "this removal came during {cause_text(cause)}, where IMAP forbids one, so the app and the "
         + "server may have meant different messages"
   }
+}
+
+fn shift_text(mailbox: Mailbox, cause: Cause, shift: Shift) -> Text {
+  var text = "{printable(cause.title)} named position {shift.position}"
+  if shift.before is some(before) {
+    text.add(", which had been {label(mailbox, before.serial)} on line {before.line}")
+  }
+
+  text.add(".\n    The removal on line {shift.line}")
+  if shift.line > cause.line { text.add(", which arrived after the command was sent,") }
+  text + " had made it {label(mailbox, shift.now)}."
 }

@@ -1,7 +1,7 @@
 // Follows a session a line at a time, and applies each response before it reads the next.
 import ./command
 import ./folder { Folder }
-import ./history { Event }
+import ./history { Cause, Event }
 import ./number_set { NumberSet }
 import ./numbers { Count, Position }
 import ./pipeline { Pending, Pipeline }
@@ -82,7 +82,7 @@ fn Session.begin_select(edit self) {
   @is_read_only = is_read_only
 }
 
-fn Session.complete(edit self, line: Int, pending: Pending, completion: Completion) {
+fn Session.complete(edit self, line: Int, take pending: Pending, completion: Completion) {
   if completion.outcome is :no and pending.command.request is :select(_, _) { @selected = none }
   if completion.outcome is not :ok { return }
   if completion.code is :access(is_read_only) { @is_read_only = is_read_only }
@@ -95,7 +95,7 @@ fn Session.complete(edit self, line: Int, pending: Pending, completion: Completi
     }
     :store(request) => if not @is_read_only {
       unchanged = if completion.code is :modified(numbers) { numbers } else { NumberSet.empty() }
-      store.accept(edit @folders[@open_index()], line, pending, request, unchanged)
+      store.accept(edit @folders[@open_index()], line, edit pending, request, unchanged)
     }
     :unselect => @selected = none
     :unreadable(problem) => {
@@ -143,15 +143,20 @@ fn Session.receive_fetch(edit self, line: Int, fetch: Fetch) {
   edit mailbox = @folders[@open_index()].mailbox
   mailbox.admit(line, position)
   if uid is some(known) { mailbox.tie(line, position, known) }
-  var event = Event { line, position, action: :reported(flags else return) }
+
+  var cause: Frozen<Cause>? = none
   if edit @pipeline.current() is some(pending)
       and pending.command.request is :store(request)
       and store.names(mailbox, request.target, position) {
-    pending.reported.add(mailbox.positions.serial_at(position))
-    event.cause = pending.command.cause
+    cause = pending.command.cause
+    store.explain(edit mailbox, edit pending, request.target, position)
+    if flags is not none { pending.reported.add(mailbox.positions.serial_at(position)) }
   }
 
-  mailbox.record(position, event)
+  mailbox.sight(line, position)
+  if flags is some(set) {
+    mailbox.record(position, Event { line, position, action: :reported(set), cause })
+  }
 }
 
 // Returns the index of the folder that responses are about. If the session hasn't shown one being

@@ -15,12 +15,24 @@ pub fn names(mailbox: Mailbox, target: Target, position: Position) -> Bool {
   mailbox.uid_at(position) is some(uid) and target.numbers.has(uid)
 }
 
+// Notes the first of a command's positions that may not have meant what the app thought. A set
+// with a `*` in it wasn't aimed at particular messages.
+pub fn explain(edit mailbox: Mailbox, edit pending: Pending, target: Target, position: Position) {
+  if pending.is_explained or target.is_by_uid or target.numbers.has_last { return }
+
+  cause = pending.command.cause
+  now = mailbox.positions.serial_at(position)
+  shift = mailbox.shifts.surprise(position, now, sent: cause.line) else return
+  mailbox.note(cause.line, :shifted(cause, shift))
+  pending.is_explained = true
+}
+
 // Takes in a STORE that the server has just accepted. `unchanged` has the messages that it refused
 // to change.
 pub fn accept(
   edit folder: Folder,
   line: Int,
-  pending: Pending,
+  edit pending: Pending,
   store: Store,
   unchanged: NumberSet,
 ) {
@@ -28,7 +40,7 @@ pub fn accept(
   // a removal that follows its report, the STORE's positions are stale.
   if not pending.reported.is_empty() and (not store.is_silent or pending.met_removal) { return }
   if not store.target.is_by_uid {
-    return apply_by_position(edit folder.mailbox, line, pending, store, unchanged)
+    return apply_by_position(edit folder.mailbox, line, edit pending, store, unchanged)
   }
 
   mailbox = folder.mailbox
@@ -60,7 +72,7 @@ pub fn accept(
 fn apply_by_position(
   edit mailbox: Mailbox,
   line: Int,
-  pending: Pending,
+  edit pending: Pending,
   store: Store,
   unchanged: NumberSet,
 ) {
@@ -81,6 +93,7 @@ fn apply_by_position(
       continue
     }
 
+    explain(edit mailbox, edit pending, store.target, position)
     event = Event { line, position, action: :assumed(store.change), cause: pending.command.cause }
     mailbox.record(position, event)
   }

@@ -1,0 +1,36 @@
+import ./helpers { replay }
+
+// Lines 1 to 6.
+const inbox = "a SELECT INBOX | * 4 EXISTS | a OK"
+  + "| * 1 FETCH (UID 10) | * 2 FETCH (UID 20) | * 3 FETCH (FLAGS ())"
+
+fn notes_after(lines: Str) -> Text { replay("{inbox} | {lines}").cut_text("\nNotes\n").1 else "" }
+
+test "a STORE to a position that has changed hands is explained" {
+  answer = each("", "| * 2 FETCH (FLAGS (y))", "| * 2 FETCH (MODSEQ (4))")
+  expect notes_after(
+    "* 1 EXPUNGE | * 3 EXPUNGE | b STORE 2 FLAGS (y) {answer} | b OK | * 2 FETCH (UID 30)"
+  )
+    == "  line 9: b STORE named position 2, which had been UID 20 on line 5.\n"
+      + "    The removal on line 7 had made it UID 30.\n"
+}
+
+test "a STORE that was sent before a removal arrived is explained" {
+  expect notes_after(
+    "b NOOP | c STORE 2:3 FLAGS (y) | * 2 EXPUNGE | * 2 FETCH (FLAGS ()) | b OK | c OK"
+  )
+    == "  line 8: c STORE named position 2.\n"
+      + "    The removal on line 9, which arrived after the command was sent, had made it #3.\n"
+}
+
+test "a STORE that can't have been misled needs no explaining" {
+  lines = each(
+    "* 3 EXPUNGE | b STORE 2 FLAGS (y) | b OK",
+    "* 1 EXPUNGE | * 2 FETCH (UID 30) | b STORE 2 FLAGS (y) | b OK",
+    "* 1 EXPUNGE | b UID STORE 20 FLAGS (y) | * 1 FETCH (UID 20 FLAGS (y)) | b OK",
+    "* 1 EXPUNGE | b STORE 1:* FLAGS (y) | b OK",
+    "* 1 EXPUNGE | b STORE 2 FLAGS (y) | b NO",
+    "* 1 EXPUNGE | b SELECT INBOX | * 3 EXISTS | b OK | c STORE 2 FLAGS (y) | c OK",
+  )
+  expect notes_after(lines) == ""
+}
