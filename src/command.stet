@@ -3,6 +3,7 @@ import ./flags { Change, FlagSet }
 import ./history { Cause }
 import ./number_set { NumberSet }
 import ./problem { Problem }
+import ./response { is_body }
 import ./statement { Statement }
 import ./tokens { Tokens }
 
@@ -11,6 +12,9 @@ pub data Command { tag: List<u8>, cause: Frozen<Cause>, request: Request }
 pub type Request =
   | select(name: List<u8>, is_read_only: Bool)
   | store(Store)
+  | store_to_search_result  // A STORE to `$`, whose messages only the server knows.
+  | read_body(Target)  // A FETCH that sets \Seen.
+  | close  // This removes the messages that have \Deleted, and the server doesn't list them.
   | unselect
   | authenticate
   // An app may send nonsense. That only matters if the server accepts it.
@@ -20,6 +24,15 @@ pub type Request =
 pub data Target { numbers: NumberSet, is_by_uid: Bool }
 
 pub data Store { target: Target, change: Change, is_silent: Bool }
+
+// The messages whose flags the command changes.
+pub fn Request.target(self) -> read Target? {
+  match self {
+    :store(store) => store.target
+    :read_body(target) => target
+    else => none
+  }
+}
 
 pub fn parse(statement: Statement) -> Command {
   var tokens = Tokens.new(statement)
@@ -48,7 +61,9 @@ fn parse_request(name: Str, edit tokens: Tokens) -> Request {
       :select(if is_inbox { mailbox.upper_ascii() } else { mailbox }, name == "EXAMINE")
     }
     "STORE" | "UID STORE" => parse_store(edit tokens, is_by_uid: name == "UID STORE")
-    "CLOSE" | "UNSELECT" => :unselect
+    "FETCH" | "UID FETCH" => parse_fetch(edit tokens, is_by_uid: name == "UID FETCH")
+    "CLOSE" => :close
+    "UNSELECT" => :unselect
     "AUTHENTICATE" => :authenticate
     else => :other
   }
@@ -61,6 +76,7 @@ fn parse_store(edit tokens: Tokens, is_by_uid: Bool) -> Request {
   item = tokens.keyword("FLAGS")
   verb = item.trim_suffix(".SILENT")
   if verb is not "FLAGS" | "+FLAGS" | "-FLAGS" { return :other }  // Such as Gmail's labels.
+  if written == "$".bytes { return :store_to_search_result }
 
   numbers = NumberSet.parse(written) else fail tokens.expected("a set of messages")
   flags = if tokens.is_at_list() {
@@ -81,4 +97,18 @@ fn parse_store(edit tokens: Tokens, is_by_uid: Bool) -> Request {
     change,
     is_silent: item.ends_with(".SILENT"),
   })
+}
+
+fn parse_fetch(edit tokens: Tokens, is_by_uid: Bool) -> Request {
+  numbers = NumberSet.parse(tokens.atom("a set of messages")) else return :other
+  _ = tokens.eat("(")
+  while not tokens.is_at_end() and not tokens.eat(")") {
+    if tokens.eat_atom() is some(item) {
+      if is_body(item) { return :read_body(Target { numbers, is_by_uid }) }
+    } else {
+      tokens.skip_value()
+    }
+  }
+
+  :other
 }

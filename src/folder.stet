@@ -1,6 +1,8 @@
 // A mailbox through the whole session, across every time that it's opened.
+import ./flags { deleted }
+import ./history { Cause }
 import ./mailbox { Mailbox }
-import ./numbers { Count }
+import ./numbers { Count, Position }
 import ./uid_store { UidStore }
 
 pub data Folder {
@@ -28,4 +30,25 @@ pub fn Folder.set_validity(edit self, line: Int, validity: Count) {
   if @mailbox.set_validity(validity) is some(mailbox) {
     @forgotten.push(Forgotten { line, mailbox })
   }
+}
+
+// Does what CLOSE does, to the messages that are known to have \Deleted.
+pub fn Folder.remove_deleted(edit self, line: Int, cause: Frozen<Cause>) {
+  @settle()
+
+  var doomed = List<Position>(), decided = 0
+  if @mailbox.count() > 0 {
+    for entry in @mailbox.messages.iter().at_least(@mailbox.positions.serial_at(1)) {
+      position = @mailbox.positions.position_of(entry.key) else continue
+      flags = entry.value.flags()
+      if flags.set.has(deleted) { doomed.push(position) }
+      if flags.set.has(deleted) or flags.is_complete { decided += 1 }
+    }
+  }
+
+  if decided < @mailbox.count() or not @mailbox.is_count_known {
+    @mailbox.note(line, :unknown_removals(cause))
+  }
+
+  for position in reverse doomed { @mailbox.expunge(line, position, cause) }
 }

@@ -1,6 +1,6 @@
 // One mailbox under one validity number: its messages, their positions and their UIDs.
 import sorted { SortedMap }
-import ./history { Event, Message }
+import ./history { Cause, Event, Message }
 import ./note { Note, Remark }
 import ./numbers { Count, Position, Uid }
 import ./positions { Positions, Serial }
@@ -89,10 +89,10 @@ pub fn Mailbox.record_late(edit self, serial: Serial, take event: Event) {
   history.insert(history.partition_point(earlier => earlier.line < event.line), event)
 }
 
-pub fn Mailbox.expunge(edit self, line: Int, position: Position) {
+pub fn Mailbox.expunge(edit self, line: Int, position: Position, cause: Frozen<Cause>? = none) {
   require position <= @count()
 
-  @record(position, Event { line, position, action: :removed })
+  @record(position, Event { line, position, action: :removed, cause })
   if @uid_at(position) is some(uid) { _ = @placed.remove(uid) }
   @positions.remove(position, 1)
   @shifts.add_removal(line, position)
@@ -132,7 +132,11 @@ fn Mailbox.objection(self, position: Position, uid: Uid) -> Text? {
 
   if @uid_at(position) is some(other) { return "it's UID {other}" }
   if @placed.get(uid) is some(other) { return "that's at position {@position_of(other)}" }
-  if @by_uid.get(uid) is some(earlier) and @message(earlier).removal() is some(removal) {
+
+  // A removal that has a cause was only assumed from that command, so the server may overrule it.
+  if @by_uid.get(uid) is some(earlier)
+      and @message(earlier).removal() is some(removal)
+      and removal.cause is none {
     return "that was removed on line {removal.line}"
   }
 

@@ -9,4 +9,5 @@ pub type Remark =
   | count_fell(from: Count, to: Count)
   | shifted(Frozen<Cause>, Shift)
   | unknown_targets(Frozen<Cause>)
+  | unknown_removals(Frozen<Cause>)
   | removal_during(Frozen<Cause>)

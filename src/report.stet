@@ -160,6 +160,8 @@ fn note_text(mailbox: Mailbox, note: Note) -> Text {
     :shifted(cause, shift) => shift_text(mailbox, cause, shift)
     :unknown_targets(cause) =>
       "{cause_text(cause)} may also have changed messages that the session doesn't identify"
+    :unknown_removals(cause) =>
+      "{cause_text(cause)} may also have removed messages whose flags the session doesn't show"
     :removal_during(cause) =>
       "this removal came during {cause_text(cause)}, where IMAP forbids one, so the app and the "
         + "server may have meant different messages"

@@ -13,7 +13,12 @@ pub type Response =
   | completion(Completion)  // The tagged response that ends a command.
   | other
 
-pub data Fetch { position: Position, uid: Uid? = none, flags: FlagSet? = none }
+pub data Fetch {
+  position: Position,
+  uid: Uid? = none,
+  flags: FlagSet? = none,
+  has_body: Bool = false,
+}
 
 pub data Completion { tag: List<u8>, outcome: Outcome, code: Code }
 
@@ -77,6 +82,7 @@ fn parse_fetch(position: Position, edit tokens: Tokens) -> Fetch {
       }
       "FLAGS" => fetch.flags = FlagSet.read_list(edit tokens)
       else => {
+        if is_body(name) { fetch.has_body = true }
         if name.has('[') and not name.has(']') { skip_rest_of_section(edit tokens) }
         tokens.skip_value()
       }
@@ -84,6 +90,12 @@ fn parse_fetch(position: Position, edit tokens: Tokens) -> Fetch {
   }
 
   fetch
+}
+
+// Whether asking for this item marks a message as read. BODY.PEEK[] and RFC822.HEADER don't.
+pub fn is_body(item: [u8]) -> Bool {
+  ["BODY[", "BINARY["].any(prefix => item.starts_with_no_case_ascii(prefix))
+    or ["RFC822", "RFC822.TEXT"].any(name => item.equals_no_case_ascii(name))
 }
 
 // An item's name can hold spaces and a list, as BODY[HEADER.FIELDS (To From)]<0> does.

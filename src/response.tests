@@ -36,7 +36,8 @@ test "a UID or flags inside another item aren't the message's" {
     "BODY[HEADER.FIELDS (UID FLAGS \"a]\" \n)]<0> \n",
     "X-LABEL UID",
   )
-  expect parsed("* 2 FETCH ({item} UID 7)") == :fetch(Fetch { position: 2, uid: 7 })
+  expect parsed("* 2 FETCH ({item} UID 7)")
+    == :fetch(Fetch { position: 2, uid: 7, has_body: item.starts_with("BODY") })
 }
 
 test "a malformed response is a problem" {

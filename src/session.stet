@@ -1,7 +1,8 @@
 // Follows a session a line at a time, and applies each response before it reads the next.
 import ./command
+import ./flags { FlagSet, seen }
 import ./folder { Folder }
-import ./history { Cause, Event }
+import ./history { Action, Cause, Event }
 import ./number_set { NumberSet }
 import ./numbers { Count, Position }
 import ./pipeline { Pending, Pipeline }
@@ -97,6 +98,16 @@ fn Session.complete(edit self, line: Int, take pending: Pending, completion: Com
       unchanged = if completion.code is :modified(numbers) { numbers } else { NumberSet.empty() }
       store.accept(edit @folders[@open_index()], line, edit pending, request, unchanged)
     }
+    :store_to_search_result => {
+      @folders[@open_index()].mailbox.note(line, :unknown_targets(pending.command.cause))
+    }
+    :close => {
+      if @selected is some(index) and not @is_read_only {
+        @folders[index].remove_deleted(line, pending.command.cause)
+      }
+
+      @selected = none
+    }
     :unselect => @selected = none
     :unreadable(problem) => {
       fail Problem {
@@ -104,7 +115,7 @@ fn Session.complete(edit self, line: Int, take pending: Pending, completion: Com
         message: "the server accepts line {problem.line}, where we {problem.message}",
       }
     }
-    :authenticate | :other => {}
+    :read_body(_) | :authenticate | :other => {}
   }
 }
 
@@ -131,26 +142,34 @@ fn Session.receive_expunge(edit self, line: Int, position: Position) {
   mailbox.admit(line, position)
   mailbox.expunge(line, position)
   if edit @pipeline.current() is some(pending)
-      and pending.command.request is :store(request)
-      and not request.target.is_by_uid {
+      and pending.command.request.target() is some(target)
+      and not target.is_by_uid {
     if not pending.met_removal { mailbox.note(line, :removal_during(pending.command.cause)) }
     pending.met_removal = true
   }
 }
 
 fn Session.receive_fetch(edit self, line: Int, fetch: Fetch) {
-  Fetch { position, uid, flags } = fetch
+  Fetch { position, uid, flags, has_body } = fetch
   edit mailbox = @folders[@open_index()].mailbox
   mailbox.admit(line, position)
   if uid is some(known) { mailbox.tie(line, position, known) }
 
   var cause: Frozen<Cause>? = none
   if edit @pipeline.current() is some(pending)
-      and pending.command.request is :store(request)
-      and store.names(mailbox, request.target, position) {
+      and pending.command.request.target() is some(target)
+      and store.names(mailbox, target, position) {
     cause = pending.command.cause
-    store.explain(edit mailbox, edit pending, request.target, position)
-    if flags is not none { pending.reported.add(mailbox.positions.serial_at(position)) }
+    store.explain(edit mailbox, edit pending, target, position)
+    serial = mailbox.positions.serial_at(position)
+    if flags is not none { pending.reported.add(serial) }
+
+    // A server should report that reading a message has set \Seen, but it doesn't have to.
+    is_read = has_body and pending.command.request is :read_body(_) and not @is_read_only
+    if is_read and not pending.reported.has(serial) {
+      action = Action.assumed(:add(FlagSet.of([seen])))
+      mailbox.record(position, Event { line, position, action, cause })
+    }
   }
 
   mailbox.sight(line, position)

@@ -110,3 +110,17 @@ test "without a count, only a UID that's named outright is known to have arrived
   expect final_state("b UID STORE 1:* +FLAGS.SILENT (y) | b OK | * 1 FETCH (UID 5)")[1]
     == "1 UID 5 unknown"
 }
+
+test "a STORE to a saved search gets a note" {
+  expect replay("{inbox} | b STORE $ +FLAGS.SILENT (y) | b OK")
+    .contains("b STORE on line 7 may also have")
+}
+
+test "fetching a body marks the message as read, unless it's a peek" {
+  answer = `* 1 FETCH (UID 10 BODY[] "hi") | b OK`
+  read = each("FETCH 1 body[]", "UID FETCH 10 (UID BODY.PEEK[HEADER.FIELDS (To)] RFC822)")
+  expect flags_after("b {read} | {answer}") == `(\Seen) (x) ()`
+  expect flags_after("* OK [READ-ONLY] | b {read} | {answer}") == "() (x) ()"
+  expect flags_after("b {read} | * 1 FETCH (FLAGS (y)) | {answer}") == "(y) (x) ()"
+  expect flags_after("b FETCH 1 (BODY.PEEK[] BODY RFC822.HEADER) | {answer}") == "() (x) ()"
+}

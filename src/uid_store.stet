@@ -47,6 +47,8 @@ fn UidStore.affects(self, mailbox: Mailbox, serial: Serial) -> Bool {
   if @reported.has(serial) { return false }
 
   message = mailbox.messages.get(serial) else return true
-  was_removed = message.removal() is some(removal) and removal.line < @line
+  was_removed = message.removal() is some(removal)
+    and removal.line < @line
+    and mailbox.positions.position_of(serial) is none  // It may have survived a CLOSE.
   not was_removed and not (message.uid is some(uid) and @unchanged.has(uid))
 }
