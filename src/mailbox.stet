@@ -17,6 +17,8 @@ pub type Mailbox {
   pub readonly by_uid: SortedMap<Uid, Serial> = SortedMap.new(),
   // The part of `by_uid` whose messages have positions now.
   pub readonly placed: SortedMap<Uid, Serial> = SortedMap.new(),
+  // Messages with no UID that can no longer be told from their neighbors.
+  pub readonly untracked: List<(Serial, Message)> = [],
   pub readonly shifts: Shifts = Shifts.new(),
   pub readonly notes: List<Note> = [],
 }
@@ -96,6 +98,22 @@ pub fn Mailbox.expunge(edit self, line: Int, position: Position, cause: Frozen<C
   if @uid_at(position) is some(uid) { _ = @placed.remove(uid) }
   @positions.remove(position, 1)
   @shifts.add_removal(line, position)
+}
+
+// Removes `amount` of the messages from `first` to `last`, none of which has a UID, without knowing
+// which. So none of their histories can stay with a position.
+pub fn Mailbox.remove_some(edit self, line: Int, first: Position, last: Position, amount: Count) {
+  require last <= @count(), first - 1 + amount <= last
+
+  low = @positions.serial_at(first)
+  high = @positions.serial_at(last)
+  for serial in @messages.iter().at_least(low).at_most(high).map((serial, _) => serial) {
+    if @positions.position_of(serial) is none { continue }
+    @untracked.push((serial, @messages.remove(serial) else panic("it was just listed")))
+  }
+
+  @positions.remove(first, amount)
+  @shifts.add_removal(line, first)
 }
 
 pub fn Mailbox.uid_at(self, position: Position) -> Uid? {

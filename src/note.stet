@@ -1,6 +1,6 @@
 // Something that the reader should know about a line, other than a change of flags.
 import ./history { Cause }
-import ./numbers { Count }
+import ./numbers { Count, Position, Uid }
 import ./shifts { Shift }
 
 pub data Note { line: Int, remark: Remark }
@@ -8,6 +8,7 @@ pub data Note { line: Int, remark: Remark }
 pub type Remark =
   | count_fell(from: Count, to: Count)
   | shifted(Frozen<Cause>, Shift)
+  | vanished_among(first_uid: Uid, amount: Count, from: Position, to: Position)
   | unknown_targets(Frozen<Cause>)
   | unknown_removals(Frozen<Cause>)
   | removal_during(Frozen<Cause>)

@@ -66,19 +66,24 @@ fn add_row(edit out: Text, position: Str, message: Str, flags: Str) {
 }
 
 fn add_past(edit out: Text, mailbox: Mailbox, suffix: Str) {
-  var has_heading = false
+  if not mailbox.messages.is_empty() or not mailbox.untracked.is_empty() {
+    add_heading(edit out, "History{suffix}")
+  }
+
+  lost = ", position no longer known"
   for entry in mailbox.messages.iter() {
     if entry.value.uid is some(uid) and mailbox.by_uid.get(uid) != entry.key {
       continue  // It was found again under a later serial, which has its history.
     }
 
-    if not has_heading { add_heading(edit out, "History{suffix}") }
-    has_heading = true
-    is_lost = mailbox.positions.position_of(entry.key) is none and entry.value.removal() is none
-    out.add(
-      "  {label(mailbox, entry.key)}{if is_lost { ", position no longer known" } else { "" }}\n"
-    )
+    is_lost = entry.value.removal() is none and mailbox.positions.position_of(entry.key) is none
+    out.add("  {label(mailbox, entry.key)}{if is_lost { lost } else { "" }}\n")
     add_history(edit out, entry.value.history)
+  }
+
+  for (serial, message) in mailbox.untracked {
+    out.add("  #{serial}{lost}\n")
+    add_history(edit out, message.history)
   }
 
   if not mailbox.notes.is_empty() { add_heading(edit out, "Notes{suffix}") }
@@ -158,6 +163,15 @@ fn note_text(mailbox: Mailbox, note: Note) -> Text {
     :count_fell(from, to) =>
       "the count fell from {from} to {to} with no removal, so earlier positions no longer apply"
     :shifted(cause, shift) => shift_text(mailbox, cause, shift)
+    :vanished_among(first_uid, amount, from, to) => {
+      uids = if amount == 1 {
+        "UID {first_uid}"
+      } else {
+        "UIDs {first_uid}-{first_uid + amount - 1}"
+      }
+
+      "{uids} vanished from somewhere in positions {from}-{to}"
+    }
     :unknown_targets(cause) =>
       "{cause_text(cause)} may also have changed messages that the session doesn't identify"
     :unknown_removals(cause) =>

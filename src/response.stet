@@ -8,6 +8,8 @@ import ./tokens { Tokens }
 pub type Response =
   | exists(Count)
   | expunge(Position)
+  | vanished(NumberSet)
+  | vanished_earlier(NumberSet)
   | fetch(Fetch)
   | status(Code)            // An untagged OK.
   | completion(Completion)  // The tagged response that ends a command.
@@ -46,7 +48,23 @@ pub fn parse(statement: Statement) -> Response {
 
   if word[0].is_digit() { return parse_numbered(word, edit tokens) }
   if not word[0].is_letter() { fail tokens.expected("a number or a name after \"*\"") }
-  if word.equals_no_case_ascii("OK") { :status(parse_code(edit tokens)) } else { :other }
+  match word.upper_ascii().into_text_lossy() {
+    "OK" => :status(parse_code(edit tokens))
+    "VANISHED" => parse_vanished(edit tokens)
+    else => :other
+  }
+}
+
+fn parse_vanished(edit tokens: Tokens) -> Response {
+  is_earlier = tokens.eat("(")
+  if is_earlier and not (tokens.keyword("EARLIER") == "EARLIER" and tokens.eat(")")) {
+    fail tokens.expected("(EARLIER)")
+  }
+
+  uids = NumberSet.parse(tokens.atom("a set of UIDs")) else fail tokens.expected("a set of UIDs")
+  if uids.has_last { fail tokens.expected("a set of UIDs with no \"*\"") }
+  tokens.expect_end()
+  if is_earlier { :vanished_earlier(uids) } else { :vanished(uids) }
 }
 
 fn parse_numbered(number: [u8], edit tokens: Tokens) -> Response {

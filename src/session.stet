@@ -11,6 +11,7 @@ import ./response { Completion, Fetch, Response }
 import ./statement { Statement }
 import ./store
 import ./transcript { Transcript }
+import ./vanished
 
 pub type Session {
   folders: List<Folder> = [],
@@ -54,6 +55,9 @@ fn Session.receive(edit self, line: Int, received: Response) {
   match received {
     :exists(count) => @receive_count(line, count)
     :expunge(position) => @receive_expunge(line, position)
+    :vanished(uids) => vanished.remove(edit @folders[@open_index()].mailbox, line, uids)
+    :vanished_earlier(uids) =>
+      vanished.remove_earlier(edit @folders[@open_index()].mailbox, line, uids)
     :fetch(fetch) => @receive_fetch(line, fetch)
     :status(:validity(validity)) => {
       @begin_select()

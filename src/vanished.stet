@@ -1,0 +1,71 @@
+// Applies VANISHED (RFC 7162), which names removed messages by UID and not by position.
+import ./history { Event }
+import ./mailbox { Mailbox }
+import ./number_set { NumberSet }
+import ./numbers { Count, Position, Uid }
+import ./problem { Problem }
+
+pub fn remove(edit mailbox: Mailbox, line: Int, uids: NumberSet) {
+  for range in uids.ranges {
+    var next: Int = range.low
+    while next <= range.high {
+      placed =
+        mailbox.placed.iter().at_least(next).at_most(range.high).first().map(entry => entry.key)
+      if placed == next {
+        mailbox.expunge(
+          line,
+          mailbox.position_of(mailbox.placed.get(next) else panic("it's placed")),
+        )
+        next += 1
+      } else {
+        last = if placed is some(uid) { uid - 1 } else { range.high }
+        remove_unplaced(edit mailbox, line, next, last - next + 1)
+        next = last + 1
+      }
+    }
+  }
+}
+
+// VANISHED (EARLIER) is about messages that went while the mailbox was closed, so nothing shifts.
+pub fn remove_earlier(edit mailbox: Mailbox, line: Int, uids: NumberSet) {
+  for range in uids.ranges {
+    end_unplaced_histories(edit mailbox, line, range.low, range.high)
+  }
+}
+
+// These messages were seen when the mailbox was open before, and haven't been found again.
+fn end_unplaced_histories(edit mailbox: Mailbox, line: Int, low: Uid, high: Uid) {
+  for serial in mailbox.by_uid.iter().at_least(low).at_most(high).map((_, serial) => serial) {
+    if mailbox.message(serial).removal() is none and mailbox.positions.position_of(serial) is none {
+      mailbox.record_late(serial, Event { line, position: none, action: :removed })
+    }
+  }
+}
+
+// Removes a run of UIDs that have no positions. Since UIDs rise with position, they must be in the
+// gap between their placed neighbors.
+fn remove_unplaced(edit mailbox: Mailbox, line: Int, first_uid: Uid, amount: Count) {
+  (below, above) = mailbox.neighbors(first_uid)
+  is_open_ended = above is none and not mailbox.is_count_known
+  last = if above is some(position) { position - 1 } else { mailbox.count() }
+  gap = last - below
+  if amount > gap and not is_open_ended {
+    message = "UID {first_uid} can't vanish, since the mailbox has no position left for it"
+    fail Problem { line, message }
+  }
+
+  if amount == gap and not is_open_ended {
+    for offset in 0..amount {
+      mailbox.tie(line, below + 1, first_uid + offset)
+      mailbox.expunge(line, below + 1)
+    }
+
+    return
+  }
+
+  end_unplaced_histories(edit mailbox, line, first_uid, first_uid + amount - 1)
+  if gap > 0 {
+    mailbox.note(line, :vanished_among(first_uid, amount, below + 1, last))
+    mailbox.remove_some(line, below + 1, last, min(amount, gap))
+  }
+}

@@ -1,0 +1,50 @@
+import ./helpers { final_state, replay }
+
+// Lines 1 to 7.
+const inbox = "a SELECT INBOX | * 6 EXISTS | a OK | * 1 FETCH (UID 10) | * 2 FETCH (FLAGS (x))"
+  + "| * 4 FETCH (UID 13) | * 6 FETCH (UID 60)"
+
+fn rows_after(lines: Str) -> List<Text> { final_state("{inbox} | {lines}")[1..] }
+
+test "a vanished UID shifts the later positions" {
+  expect rows_after("* VANISHED 13,10") == ["1 #2 (x)", "2-3 unknown unknown", "4 UID 60 unknown"]
+}
+
+test "UIDs that fill a gap are tied to it" {
+  expect rows_after("* VANISHED 11:13")
+    == ["1 UID 10 unknown", "2 unknown unknown", "3 UID 60 unknown"]
+  expect replay("{inbox} | * VANISHED 11:13")
+    .contains("  UID 11\n    line 5, position 2: (x)\n    line 8, position 2: removed\n")
+}
+
+test "a history isn't handed to a neighbor when it's unclear which one vanished" {
+  lines = "* VANISHED {each(11, 12)} | * 2 FETCH (FLAGS (y))"
+  expect rows_after(lines)[2] == "3 UID 13 unknown"
+
+  report = replay("{inbox} | {lines}")
+  expect report.contains("  #2, position no longer known\n    line 5, position 2: (x)\n")
+  expect report.contains("  #3\n    line 9, position 2: (y)\n")
+  expect report.contains("vanished from somewhere in positions 2-3")
+}
+
+test "VANISHED (EARLIER) shifts nothing" {
+  lines = "{inbox} | b SELECT INBOX | * 5 EXISTS | * VANISHED (EARLIER) 1:12 | b OK"
+  expect final_state(lines)[0] == "Mailbox INBOX: 5 messages"
+  expect replay(lines).contains("  UID 10\n    line 10: removed\n")
+}
+
+test "a message from an earlier visit can vanish without being found again" {
+  expect replay("{inbox} | b SELECT INBOX | * 6 EXISTS | b OK | * VANISHED 13")
+    .contains("  UID 13\n    line 11: removed\n")
+}
+
+test "a UID can vanish from beyond the positions that have been seen" {
+  expect final_state("* 2 FETCH (UID 5) | * VANISHED 9")[0] == "Mailbox: at least 2 messages"
+}
+
+test "a UID with no room in the mailbox can't vanish" {
+  expect rows_after("* VANISHED {each("5", "61", "20:21", "1:*", "x")}") fails Problem {
+    line: 8,
+    ..,
+  }
+}
