@@ -37,6 +37,8 @@ fn validity_of(mailbox: Mailbox) -> Text {
 }
 
 fn size_of(mailbox: Mailbox) -> Text {
+  if not mailbox.is_count_known and mailbox.count() == 0 { return "size unknown" }
+
   size = mailbox.count().with_noun("message", "messages")
   if mailbox.is_count_known { size } else { "at least {size}" }
 }

@@ -11,8 +11,10 @@ pub type Response =
   | vanished(NumberSet)
   | vanished_earlier(NumberSet)
   | fetch(Fetch)
-  | status(Code)            // An untagged OK.
-  | completion(Completion)  // The tagged response that ends a command.
+  | search(List<Uid>)
+  | validity_of(name: List<u8>, validity: Count)  // From STATUS.
+  | status(Code)                                  // An untagged OK.
+  | completion(Completion)                        // The tagged response that ends a command.
   | other
 
 pub data Fetch {
@@ -50,9 +52,36 @@ pub fn parse(statement: Statement) -> Response {
   if not word[0].is_letter() { fail tokens.expected("a number or a name after \"*\"") }
   match word.upper_ascii().into_text_lossy() {
     "OK" => :status(parse_code(edit tokens))
+    "SEARCH" => parse_search(edit tokens)
+    "STATUS" => parse_mailbox_status(edit tokens)
     "VANISHED" => parse_vanished(edit tokens)
     else => :other
   }
+}
+
+// A list such as (MODSEQ 5) may follow the numbers.
+fn parse_search(edit tokens: Tokens) -> Response {
+  var numbers = List<Uid>()
+  while tokens.eat_atom() is some(word) {
+    numbers.push(parse_uid(word) else fail tokens.expected("a message's number"))
+  }
+
+  :search(numbers)
+}
+
+fn parse_mailbox_status(edit tokens: Tokens) -> Response {
+  name = tokens.mailbox_name()
+  if not tokens.eat("(") { fail tokens.expected("a list after the mailbox's name") }
+  while not tokens.eat(")") {
+    if tokens.keyword("an item's name or \")\"") == "UIDVALIDITY" {
+      what = "a validity number"
+      return :validity_of(name, parse_count(tokens.atom(what)) else fail tokens.expected(what))
+    }
+
+    tokens.skip_value()
+  }
+
+  :other
 }
 
 fn parse_vanished(edit tokens: Tokens) -> Response {

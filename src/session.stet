@@ -4,7 +4,7 @@ import ./flags { FlagSet, seen }
 import ./folder { Folder }
 import ./history { Action, Cause, Event }
 import ./number_set { NumberSet }
-import ./numbers { Count, Position }
+import ./numbers { Count, Position, Uid }
 import ./pipeline { Pending, Pipeline }
 import ./problem { Problem }
 import ./response { Completion, Fetch, Response }
@@ -59,6 +59,10 @@ fn Session.receive(edit self, line: Int, received: Response) {
     :vanished_earlier(uids) =>
       vanished.remove_earlier(edit @folders[@open_index()].mailbox, line, uids)
     :fetch(fetch) => @receive_fetch(line, fetch)
+    :search(numbers) => @receive_search(line, numbers)
+    :validity_of(name, validity) => if @by_name.get(name) is some(index) {
+      @receive_validity_of(line, index, validity)
+    }
     :status(:validity(validity)) => {
       @begin_select()
       @folders[@open_index()].set_validity(line, validity)
@@ -119,7 +123,7 @@ fn Session.complete(edit self, line: Int, take pending: Pending, completion: Com
         message: "the server accepts line {problem.line}, where we {problem.message}",
       }
     }
-    :read_body(_) | :authenticate | :other => {}
+    :read_body(_) | :search_uids | :authenticate | :other => {}
   }
 }
 
@@ -180,6 +184,28 @@ fn Session.receive_fetch(edit self, line: Int, fetch: Fetch) {
   if flags is some(set) {
     mailbox.record(position, Event { line, position, action: :reported(set), cause })
   }
+}
+
+// A UID SEARCH that finds as many messages as there are has listed them all, and UIDs rise with
+// position. That's how many apps learn their UIDs.
+fn Session.receive_search(edit self, line: Int, uids: [Uid]) {
+  if @pipeline.current()?.command.request is not some(:search_uids) { return }
+
+  edit mailbox = @folders[@selected else return].mailbox
+  if not mailbox.is_count_known or uids.size != mailbox.count() { return }
+  for index, uid in uids.sorted() {
+    mailbox.tie(line, index + 1, uid)
+    mailbox.sight(line, index + 1)
+  }
+}
+
+fn Session.receive_validity_of(edit self, line: Int, index: Int, validity: Count) {
+  edit folder = @folders[index]
+  is_changed = folder.mailbox.validity is some(before) and before != validity
+  folder.set_validity(line, validity)
+
+  // The count is from the last visit, and so describes the mailbox that's gone.
+  if is_changed and @selected != index { folder.lose_positions() }
 }
 
 // Returns the index of the folder that responses are about. If the session hasn't shown one being

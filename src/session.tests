@@ -80,3 +80,19 @@ test "control characters don't reach the terminal" {
   expect not replay("a SELECT \u{1b}[2J | * 1 EXISTS | a OK | * 1 FETCH (FLAGS (\u{1b}c))")
     .has('\u{1b}')
 }
+
+test "a UID SEARCH that lists every message ties them all" {
+  lines = "{inbox} | * 3 EXISTS | b UID SEARCH ALL | * SEARCH 30 10 20 (MODSEQ 4) | b OK"
+  expect final_state(lines)[3] == "3 UID 30 unknown"
+
+  search = each("b UID SEARCH UNSEEN | * SEARCH 10 30", "b SEARCH ALL | * SEARCH 1 2 3")
+  expect final_state("{inbox} | * 3 EXISTS | {search} | b OK")[3] == "3 unknown unknown"
+}
+
+test "STATUS can show that a closed mailbox's validity number has changed" {
+  closed = "{inbox} | b UNSELECT | b OK"
+  expect replay("{closed} | * STATUS Inbox (UIDVALIDITY 7) | * STATUS Other (UIDVALIDITY 8)")
+    == replay(inbox)
+  expect final_state("{closed} | * STATUS \{5} | INBOX (MESSAGES 9 UIDVALIDITY 8)")
+    == ["Mailbox INBOX, UIDVALIDITY 8: size unknown"]
+}

@@ -56,6 +56,12 @@ pub fn Tokens.string(edit self, what: Str) -> List<u8> {
   }
 }
 
+// INBOX is the only name whose case doesn't matter.
+pub fn Tokens.mailbox_name(edit self) -> List<u8> {
+  name = @string("a mailbox's name")
+  if name.equals_no_case_ascii("INBOX") { name.upper_ascii() } else { name }
+}
+
 // Passes over one value. It counts parentheses and doesn't recurse, so lists can nest to any depth.
 pub fn Tokens.skip_value(edit self) {
   var depth = 0
