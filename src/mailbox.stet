@@ -27,6 +27,11 @@ pub fn Mailbox.new() -> Mailbox { Mailbox {} }
 
 pub fn Mailbox.count(self) -> Count { @positions.count }
 
+// Whether anything is known about a message that has a position now.
+pub fn Mailbox.has_placed_message(self) -> Bool {
+  @count() > 0 and @messages.iter().at_least(@positions.serial_at(1)).first() is not none
+}
+
 pub fn Mailbox.note(edit self, line: Int, take remark: Remark) {
   @notes.push(Note { line, remark })
 }

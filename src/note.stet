@@ -11,4 +11,6 @@ pub type Remark =
   | vanished_among(first_uid: Uid, amount: Count, from: Position, to: Position)
   | unknown_targets(Frozen<Cause>)
   | unknown_removals(Frozen<Cause>)
+  | unfinished(Frozen<Cause>)
+  | unseen_select
   | removal_during(Frozen<Cause>)

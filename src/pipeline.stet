@@ -4,6 +4,7 @@ import ./positions { Serial }
 
 pub data Pending {
   command: Command,
+  folder: Int?,                   // The one that was selected when it was sent.
   is_answered: Bool = false,      // Whether the server has begun to respond to it.
   reported: Set<Serial> = Set(),  // The messages whose flags the server has given in answer to it.
   first_arrival: Serial? = none,  // The first message that was announced while it ran.
@@ -20,7 +21,9 @@ pub type Pipeline {
 
 pub fn Pipeline.new() -> Pipeline { Pipeline {} }
 
-pub fn Pipeline.send(edit self, take command: Command) { @queue.push_back(Pending { command }) }
+pub fn Pipeline.send(edit self, take pending: Pending) { @queue.push_back(pending) }
+
+pub fn Pipeline.unfinished(self) -> List<Pending> { @overtaken + @queue.map(pending => pending) }
 
 // The command that the server is taken to be working on.
 pub fn Pipeline.current(self) -> edit Pending? { @queue.first() }

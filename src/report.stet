@@ -178,6 +178,8 @@ fn note_text(mailbox: Mailbox, note: Note) -> Text {
       "{cause_text(cause)} may also have changed messages that the session doesn't identify"
     :unknown_removals(cause) =>
       "{cause_text(cause)} may also have removed messages whose flags the session doesn't show"
+    :unfinished(cause) => "{printable(cause.title)} never finished, so its effect may be missing"
+    :unseen_select => "this answers a SELECT that isn't shown, so earlier positions no longer apply"
     :removal_during(cause) =>
       "this removal came during {cause_text(cause)}, where IMAP forbids one, so the app and the "
         + "server may have meant different messages"

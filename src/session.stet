@@ -1,5 +1,5 @@
 // Follows a session a line at a time, and applies each response before it reads the next.
-import ./command
+import ./command { Command }
 import ./flags { FlagSet, seen }
 import ./folder { Folder }
 import ./history { Action, Cause, Event }
@@ -17,6 +17,8 @@ pub type Session {
   folders: List<Folder> = [],
   selected: Int? = none,  // An index into `folders`.
   is_read_only: Bool = false,
+  // A validity number has come since the last completion, while positions were already in use.
+  may_be_reopening: Bool = false,
   by_name: Map<List<u8>, Int> = Map(),
   pipeline: Pipeline = Pipeline.new(),
   transcript: Transcript = Transcript.new(),
@@ -39,6 +41,14 @@ pub fn Session.finish(self) { @transcript.finish() }
 // Returns all that the session has shown, even if it stopped at a problem.
 pub fn Session.into_folders(take self) -> List<Folder> {
   var folders = take @folders
+  for pending in @pipeline.unfinished() {
+    Command { cause, request, .. } = pending.command
+    matters = request.target() is not none or request is :select(_, _) | :close
+    if matters and pending.folder is some(index) {
+      folders[index].mailbox.note(cause.line, :unfinished(cause))
+    }
+  }
+
   for edit folder in folders { folder.settle() }
   folders
 }
@@ -48,7 +58,7 @@ fn Session.send(edit self, statement: Statement) {
   if statement.text.trim().equals_no_case_ascii("DONE") { return }
   if @pipeline.is_authenticating() and not statement.text.trim().has(' ') { return }
 
-  @pipeline.send(command.parse(statement))
+  @pipeline.send(Pending { command: command.parse(statement), folder: @selected })
 }
 
 fn Session.receive(edit self, line: Int, received: Response) {
@@ -65,11 +75,19 @@ fn Session.receive(edit self, line: Int, received: Response) {
     }
     :status(:validity(validity)) => {
       @begin_select()
-      @folders[@open_index()].set_validity(line, validity)
+      edit folder = @folders[@open_index()]
+      folder.set_validity(line, validity)
+      @may_be_reopening = folder.mailbox.has_placed_message()
     }
-    :status(:closed) => @begin_select()
-    :completion(completion) => if @pipeline.complete(completion.tag) is some(pending) {
-      @complete(line, pending, completion)
+    :status(:closed) => @receive_closed()
+    :completion(completion) => {
+      if @pipeline.complete(completion.tag) is some(pending) {
+        @complete(line, pending, completion)
+      } else if @may_be_reopening and completion.code is :access(_) {
+        @complete_unseen_select(line)
+      }
+
+      @may_be_reopening = false
     }
     :status(:access(is_read_only)) => @is_read_only = is_read_only
     :status(:modified(_) | :other) | :other => {}
@@ -89,6 +107,15 @@ fn Session.begin_select(edit self) {
   @folders[index].lose_positions()
   @selected = index
   @is_read_only = is_read_only
+}
+
+fn Session.receive_closed(edit self) {
+  if edit @pipeline.current() is some(pending) and pending.command.request is :select(_, _) {
+    pending.is_answered = false  // Anything before this was about the old mailbox.
+    @selected = none
+  } else if @selected is some(index) {
+    @folders[index].lose_positions()
+  }
 }
 
 fn Session.complete(edit self, line: Int, take pending: Pending, completion: Completion) {
@@ -125,6 +152,16 @@ fn Session.complete(edit self, line: Int, take pending: Pending, completion: Com
     }
     :read_body(_) | :search_uids | :authenticate | :other => {}
   }
+}
+
+// In a file that lacks the client's half, only the last response to a SELECT gives it away. The
+// count that came before that is the new one.
+fn Session.complete_unseen_select(edit self, line: Int) {
+  edit folder = @folders[@open_index()]
+  count = folder.mailbox.count()
+  folder.lose_positions()
+  folder.mailbox.set_count(count)
+  folder.mailbox.note(line, :unseen_select)
 }
 
 fn Session.receive_count(edit self, line: Int, count: Count) {

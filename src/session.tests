@@ -39,7 +39,12 @@ test "a new validity number forgets the UIDs, even if the old number comes back"
 
 test "a SELECT that fails changes no mailbox" {
   expect replay(
-    "{inbox} | " + each("b SELECT Nope | b NO", "b SELECT | b BAD", "b SELECT INBOX | b NO")
+    "{inbox} | " + each(
+      "b SELECT Nope | b NO",
+      "b SELECT Nope | * OK [CLOSED] | b NO",
+      "b SELECT | b BAD",
+      "b SELECT INBOX | b NO",
+    )
   ) == replay(inbox)
 }
 
@@ -95,4 +100,20 @@ test "STATUS can show that a closed mailbox's validity number has changed" {
     == replay(inbox)
   expect final_state("{closed} | * STATUS \{5} | INBOX (MESSAGES 9 UIDVALIDITY 8)")
     == ["Mailbox INBOX, UIDVALIDITY 8: size unknown"]
+}
+
+test "the server's half alone shows that a mailbox was reopened" {
+  opening = "* 2 EXISTS | * OK [UIDVALIDITY 7]"
+  first = "{opening} | * 2 FETCH (UID 20 FLAGS (x)) | a OK [READ-WRITE]"
+  expect final_state(first)[2] == "2 UID 20 (x)"
+  expect final_state("{first} | {opening} | b OK") == final_state(first)
+
+  again = each("", "* OK [CLOSED] |") + "{opening} | b OK [READ-ONLY] | * 1 FETCH (UID 20)"
+  expect final_state("{first} | {again}")[1..] == ["1 UID 20 (x)", "2 unknown unknown"]
+}
+
+test "a change that the server never answered gets a note" {
+  lines = "{inbox} | b STORE 1 +FLAGS (x)" + each("", "| c NOOP | c OK")
+  expect replay(lines).ends_with("line 7: b STORE never finished, so its effect may be missing\n")
+  expect final_state(lines) == final_state(inbox)
 }
