@@ -35,7 +35,9 @@ pub fn Message.removal(self) -> read Event? {
 
 // The last flags that the message was known to have.
 pub fn Message.flags(self) -> Flags {
+  // Every CLOSE asks this, so it mustn't replay what the latest report has replaced.
+  start = @history.find_last_where(event => event.action is :reported(_)) else 0
   var flags = Flags {}
-  for event in @history { event.apply_to(edit flags) }
+  for event in @history[start..] { event.apply_to(edit flags) }
   flags
 }

@@ -1,0 +1,39 @@
+#!/bin/sh
+# Runs sessions that would take minutes, or all of memory, if a step's cost grew with the mailbox.
+set -eu
+
+expect_line() {
+  grep -qE -- "$1" out || { echo "expected '$1', but got: $(head out)"; exit 1; }
+}
+
+# Each removal shifts all that follow it, so removing positions 1, 2, 3 ... takes the odd UIDs.
+awk 'BEGIN {
+  print "* 200000 EXISTS"
+  for (i = 1; i <= 200000; i++) print "* " i " FETCH (UID " i " FLAGS ())"
+  for (i = 1; i <= 100000; i++) print "* " i " EXPUNGE"
+}' | timeout 60 "$PROGRAM" > out
+expect_line '^Mailbox: 100,000 messages$'
+awk '$2 == "UID" { rows++; if ($3 != 2 * $1) wrong++ } END { exit wrong || rows != 100000 }' out
+
+# The largest mailbox that IMAP can describe.
+printf '* 4294967295 EXISTS\n* 4294967295 FETCH (UID 4294967295)\n* 1 EXPUNGE\n' \
+  | timeout 60 "$PROGRAM" > out
+expect_line '^  4294967294 +UID 4294967295 '
+
+# An app that polls by opening the mailbox again and again.
+awk 'BEGIN {
+  for (visit = 0; visit < 20000; visit++) {
+    print "a SELECT INBOX\n* 10 EXISTS\na OK"
+    for (i = 1; i <= 10; i++) print "* " i " FETCH (UID " i " FLAGS (x))"
+    print "b CLOSE\nb OK"
+  }
+}' | timeout 60 "$PROGRAM" > out
+expect_line '^  10 +UID 10 +\(x\)$'
+
+# A counted string that's a million would-be removals.
+awk 'BEGIN {
+  print "* 1 EXISTS\n* 1 FETCH (BODY[] {12000000}"
+  for (i = 0; i < 1000000; i++) print "* 1 EXPUNGE"
+  print ")"
+}' | timeout 60 "$PROGRAM" > out
+expect_line '^Mailbox: 1 message$'
