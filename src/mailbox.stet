@@ -3,7 +3,7 @@ import sorted { SortedMap }
 import ./history { Cause, Event, Message }
 import ./note { Note, Remark }
 import ./numbers { Count, Position, Uid }
-import ./positions { Positions, Serial }
+import ./positions { Positions, Serial, serial_limit }
 import ./problem { Problem }
 import ./shifts { Shifts, Sighting }
 
@@ -21,6 +21,13 @@ pub type Mailbox {
   pub readonly untracked: List<(Serial, Message)> = [],
   pub readonly shifts: Shifts = Shifts.new(),
   pub readonly notes: List<Note> = [],
+}
+  claim @messages.is_valid() and @by_uid.is_valid() and @placed.is_valid()
+
+// What's known of the message at a position, for claims.
+pub spec fn Mailbox.at(self, position: Int) -> Message {
+  serial = @positions.at(position)
+  if 1 <= serial <= serial_limit { @messages.get(serial) else Message {} } else { Message {} }
 }
 
 pub fn Mailbox.new() -> Mailbox { Mailbox {} }
@@ -55,6 +62,19 @@ pub fn Mailbox.lose_positions(edit self) {
 
 // If the number has changed, this becomes a mailbox of strangers, and returns what it was before.
 pub fn Mailbox.set_validity(edit self, validity: Count) -> Mailbox? {
+  spec is_changed = old @validity is some(before) and before != validity
+  claim @validity == validity and @count() == (old self).count()
+  claim if is_changed {
+    every uid: Uid { not @by_uid.has(uid) and not @placed.has(uid) }
+  }
+
+  claim if is_changed { @messages.is_empty() and @untracked.is_empty() }
+  claim if is_changed {
+    every position in 1..=@count() { @at(position) == Message {} }
+  }
+
+  claim if not is_changed { identical(self, Mailbox { ..old self, validity }) }
+
   if @validity is none or @validity == validity {
     @validity = validity
     return none
@@ -86,6 +106,10 @@ pub fn Mailbox.sight(edit self, line: Int, position: Position) {
 // Adds to the history of the message that's at a position now.
 pub fn Mailbox.record(edit self, position: Position, take event: Event) {
   require position <= @count()
+  claim identical(@positions, old @positions)
+  claim @at(position).history == (old self).at(position).history + [old event]
+  claim @at(position).uid == (old self).at(position).uid
+  claim every other in 1..=@count() { other == position or @at(other) == (old self).at(other) }
 
   @messages.get_or_insert(@positions.serial_at(position), Message {}).history.push(event)
 }
@@ -98,6 +122,9 @@ pub fn Mailbox.record_late(edit self, serial: Serial, take event: Event) {
 
 pub fn Mailbox.expunge(edit self, line: Int, position: Position, cause: Frozen<Cause>? = none) {
   require position <= @count()
+  claim @count() == (old self).count() - 1
+  claim every earlier in 1..position { @at(earlier) == (old self).at(earlier) }
+  claim every later in position + 1..=(old self).count() { @at(later - 1) == (old self).at(later) }
 
   @record(position, Event { line, position, action: :removed, cause })
   if @uid_at(position) is some(uid) { _ = @placed.remove(uid) }
@@ -131,6 +158,17 @@ pub fn Mailbox.uid_at(self, position: Position) -> Uid? {
 // the two histories become one.
 pub fn Mailbox.tie(edit self, line: Int, position: Position, uid: Uid) {
   require position <= @count()
+  claim identical(@positions, old @positions)
+  claim if fails { identical(self, old self) }
+  claim if (old self).at(position).uid is some(known) { succeeds == (known == uid) }
+  claim if succeeds { @at(position).uid == uid }
+  claim every other in 1..=@count() {
+    other == position or @at(other).uid == (old self).at(other).uid
+  }
+
+  claim if succeeds and not (old @by_uid).has(uid) {
+    @at(position).history == (old self).at(position).history
+  }
 
   if @uid_at(position) == uid { return }
   if @objection(position, uid) is some(reason) {
@@ -138,15 +176,42 @@ pub fn Mailbox.tie(edit self, line: Int, position: Position, uid: Uid) {
   }
 
   serial = @positions.serial_at(position)
-  var history = List<Event>()
-  if @by_uid.put(uid, serial) is some(earlier) {
-    history = (@messages.get(earlier) else panic("a UID has a message")).history.take()
+  earlier = if @by_uid.put(uid, serial) is some(found) {
+    take_history(edit @messages, found)
+  } else {
+    []
   }
 
   _ = @placed.put(uid, serial)
-  edit message = @messages.get_or_insert(serial, Message {})
-  history.append(message.history.take())
-  message = Message { uid, history }
+  identify(edit @messages, serial, uid, earlier)
+}
+
+fn take_history(edit messages: SortedMap<Serial, Message>, serial: Serial) -> List<Event> {
+  proved require messages.is_valid()
+  claim messages.is_valid()
+  claim every other: Serial { messages.get(other)?.uid == (old messages).get(other)?.uid }
+
+  (messages.get(serial) else panic("a UID has a message")).history.take()
+}
+
+fn identify(
+  edit messages: SortedMap<Serial, Message>,
+  serial: Serial,
+  uid: Uid,
+  take earlier: List<Event>,
+) {
+  proved require messages.is_valid()
+  claim messages.is_valid()
+  claim messages.get(serial) is some(message)
+    and message.uid == uid
+    and message.history == old earlier + ((old messages).get(serial) else Message {}).history
+  claim every other: Serial {
+    other == serial or messages.get(other) == (old messages).get(other)
+  }
+
+  edit message = messages.get_or_insert(serial, Message {})
+  earlier.append(message.history.take())
+  message = Message { uid, history: earlier }
 }
 
 // Says why a position can't be given a UID that it doesn't have yet.

@@ -5,7 +5,7 @@
 // a message until one near it is removed, and no work for each position that a removal shifts.
 import ./numbers { Count, Position }
 
-const serial_limit = 1 << 62
+pub const serial_limit = 1 << 62
 
 // A message's place in the order of arrival. It never changes, and is never used again.
 pub type Serial = Int where 1 <= it <= serial_limit

@@ -17,10 +17,22 @@ pub type Assembler {
   pub readonly asked_to_go_on: Bool = false,
 }
 
+spec fn Assembler.syntax(self) -> [u8] {
+  if @unfinished is some(statement) { statement.text } else { [] }
+}
+
 pub fn Assembler.new() -> Assembler { Assembler {} }
 
 // Takes a line without its LF, and returns the statement if the line completes one.
 pub fn Assembler.add_line(edit self, number: Int, line: [u8]) -> Statement? {
+  // A line that's wholly inside a counted string completes nothing, and adds nothing to the syntax.
+  claim if old @owed > line.size {
+    succeeds
+      and result is none
+      and @owed == old @owed - line.size - 1
+      and @syntax() == (old self).syntax()
+  }
+
   var statement = @unfinished.take() else Statement { line: number, text: [], strings: [] }
   @asked_to_go_on = false
 
@@ -80,3 +92,18 @@ pub fn is_status_word(word: [u8]) -> Bool {
 
 // The first word: a command's tag, the same tag on its completion, `*` or `+`.
 pub fn Statement.tag(self) -> [u8] { @text.cut(' ').0 }
+
+// Where a counted string ends partway through a line, its bytes make no difference to the syntax
+// that follows, or to where the statement ends.
+pub fn counted_bytes_are_inert(take first: Assembler, line: [u8], other: [u8]) -> Bool {
+  require first.owed <= line.size, other.size == line.size
+  require line[first.owed..] == other[first.owed..]
+  claim if succeeds { result }
+
+  var second = copy first
+  a = first.add_line(1, line)
+  b = second.add_line(1, other)
+  a?.text == b?.text
+    and first.unfinished?.text == second.unfinished?.text
+    and first.owed == second.owed
+}
