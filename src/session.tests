@@ -1,4 +1,5 @@
 import ./helpers { final_state, replay }
+import ./report
 
 // Lines 1 to 6.
 const inbox = `a SELECT inbox | * 2 EXISTS | * OK [UIDVALIDITY 7] | a OK [READ-WRITE]`
@@ -116,4 +117,73 @@ test "a change that the server never answered gets a note" {
   lines = "{inbox} | b STORE 1 +FLAGS (x)" + each("", "| c NOOP | c OK")
   expect replay(lines).ends_with("line 7: b STORE never finished, so its effect may be missing\n")
   expect final_state(lines) == final_state(inbox)
+}
+
+type Small = Int where 1 <= it <= 6
+type Tag = a | b
+
+table Verb | text: Str {
+  select   | "SELECT INBOX"
+  examine  | "EXAMINE Other"
+  close    | "CLOSE"
+  search   | "UID SEARCH ALL"
+  read_all | "FETCH 1:* BODY[]"
+  delete   | `STORE 2,* +FLAGS.SILENT (\Deleted)`
+  by_uid   | `UID STORE 3:* +FLAGS.SILENT (\Deleted)`
+}
+
+table Ending | text: Str {
+  ok         | "OK"
+  no         | "NO"
+  opened     | "OK [READ-WRITE]"
+}
+
+type AnyLine =
+  | command(Tag, Verb)
+  | completion(Tag, Ending)
+  | exists(Small)
+  | expunge(Small)
+  | uid(Small, Small)
+  | body(Small)
+  | vanished(Small, Small, is_earlier: Bool)
+  | search(Small, Small)
+  | validity(Bool)
+  | status(Bool)
+  | closed
+
+fn AnyLine.text(self) -> Text {
+  match self {
+    :command(tag, verb) => "{tag.name} {verb.text}"
+    :completion(tag, ending) => "{tag.name} {ending.text}"
+    :exists(count) => "* {count - 1} EXISTS"
+    :expunge(position) => "* {position} EXPUNGE"
+    :uid(position, uid) => "* {position} FETCH (UID {uid})"
+    :body(position) => "* {position} FETCH (BODY[] NIL)"
+    :vanished(a, b, is_earlier) => "* VANISHED {if is_earlier { "(EARLIER) " } else { "" }}{a}:{b}"
+    :search(a, b) => "* SEARCH {a} {b}"
+    :validity(is_second) => "* OK [UIDVALIDITY {1 + Int(is_second)}]"
+    :status(is_second) => "* STATUS INBOX (UIDVALIDITY {1 + Int(is_second)})"
+    :closed => "* OK [CLOSED]"
+  }
+}
+
+// This goes on after a problem, which the tool doesn't, so as to reach deeper states.
+test "no order of lines leaves a UID in two places, or a history out of order" (
+  lines: List<AnyLine>,
+) {
+  var session = Session.new()
+  for line in lines {
+    session.add_line(line.text()) catch _ {}
+  }
+
+  folders = session.into_folders()
+  expect report.render(folders).is_empty() == folders.is_empty()
+  for folder in folders {
+    mailbox = folder.mailbox
+    uids =
+      List.filled_by(mailbox.count(), index => mailbox.uid_at(index + 1)).filter_map(uid => uid)
+    expect uids == mailbox.placed.keys()
+    expect mailbox.messages.iter()
+      .all((_, message) => message.history.is_sorted_by(event => event.line))
+  }
 }
