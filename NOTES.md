@@ -1,8 +1,8 @@
 # Notes
 
 ## Open questions
-- SPEC.md doesn't say how a session is saved. We accept the bytes as they crossed the wire, with or
-  without the client's half, and the RFCs' style, where every line begins with `C: ` or `S: `.
+- SPEC.md doesn't say how a session is saved. We accept the two forms in README.md. A log with other
+  prefixes, such as times, is refused, and has to be stripped first.
 - SPEC.md doesn't say what a new validity number does to the flags that we knew. We take every
   message to be a new one, and print the earlier histories apart, as forgotten.
 
@@ -15,4 +15,32 @@
    and into no other.
 5. A UID that's learned late belongs to the message's whole history, and a message never changes
    its UID.
-6. A session that's damaged or contradicts itself is never passed off as a complete one.
+6. A session that's malformed or contradicts itself is never passed off as a sound one.
+
+## Other rules
+- Each mailbox is reported as it was last seen, with the last flags known for each message.
+- Reopening a mailbox unties its positions and keeps its UIDs, so a history goes on once its UID is
+  seen again. An EXISTS that lowers the count does the same, with a note.
+- Without the client's half, mailboxes have no names, and every SELECT looks like a reopening of the
+  same one.
+- A session may begin partway. Until an EXISTS comes, the count is given as "at least".
+- A position beyond the count stops the session. So does a UID that changes, repeats, is out of
+  order, or comes back after the server removed it.
+- Responses are put down to the oldest unfinished command. A SELECT takes effect at its first
+  EXISTS or UIDVALIDITY, and stops the session if it finishes ahead of an earlier command.
+- A STORE counts when the server accepts it, with positions as they are then. Flags that the server
+  reports for it come before what it asked for. A refused STORE, or one in a read-only mailbox,
+  changes nothing.
+- A UID STORE also reaches a message whose UID is learned later, until the mailbox is next opened.
+  If it may have reached others, there's a note.
+- A command gets a note for the first of its positions that changed hands since the server last
+  named it, or since the command was sent. An app that tracked the removal gets that note too. A set
+  with `*` in it gets none.
+- UIDs are learned from FETCH, from a UID SEARCH that lists every message, and from a VANISHED that
+  fills a gap. ESEARCH is passed over, and UIDFETCH stops the session.
+- If it's unclear which message a VANISHED removed, the histories that have no UID in that gap lose
+  their positions.
+- A history leaves out a report that only repeats the flags, unless it answers a command that could
+  have changed them.
+- Flags are sorted, and their case is ignored. Mailbox names are shown as they were sent, with
+  control characters replaced. No message text or password is printed.

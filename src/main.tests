@@ -70,3 +70,13 @@ test "a reader that goes away ends the tool with 141" with scenarios {
     expect process.wait_for_exit(1m) == 141
   })
 }
+
+const example: [u8] = embed "../examples/wrong-message.imap"
+const readme: [u8] = embed "../README.md"
+
+test "the example prints what the README shows" with scenarios {
+  shown = readme.utf8_lossy().split_text("```\n")[1]
+  with_tool(() => {
+    expect run_command("", input: example.utf8_lossy()) == CommandResult { stdout: shown }
+  })
+}
