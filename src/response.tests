@@ -9,6 +9,7 @@ fn parsed(text: Str) -> Response {
 test parsed {
   "* 0 exists"                       => :exists(0)
   "* 3 EXPUNGE"                      => :expunge(3)
+  "* STATUS INBOX (MESSAGES 3)"      => :other
   "* 2 RECENT"                       => :other
   `* LIST () "/" "unbalanced (`      => :other
   "+ * 1 EXPUNGE"                    => :other
@@ -58,6 +59,11 @@ test "a malformed response is a problem" {
     "* 1 FETCH (FLAGS (a (b)))",
     "* 1 FETCH (BODY[HEADER (a) NIL)",
     "* OK [UIDVALIDITY x]",
+    "* SEARCH x",
+    "* STATUS INBOX",
+    "* STATUS INBOX (UIDVALIDITY x)",
+    "* VANISHED (LATER) 1",
+    "a1 OK [MODIFIED x]",
     "a1 FETCH",
   )
   expect parsed(text) fails Problem { .. }

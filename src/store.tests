@@ -124,3 +124,8 @@ test "fetching a body marks the message as read, unless it's a peek" {
   expect flags_after("b {read} | * 1 FETCH (FLAGS (y)) | {answer}") == "(y) (x) ()"
   expect flags_after("b FETCH 1 (BODY.PEEK[] BODY RFC822.HEADER) | {answer}") == "() (x) ()"
 }
+
+test "a history shows a flag being cleared, even if the others aren't known" {
+  expect replay("b STORE 1 -FLAGS.SILENT (y) | b OK")
+    .ends_with("line 2, position 1: unknown -y, assumed from b STORE on line 1\n")
+}
