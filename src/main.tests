@@ -80,3 +80,13 @@ test "the example prints what the README shows" with scenarios {
     expect run_command("", input: example.utf8_lossy()) == CommandResult { stdout: shown }
   })
 }
+
+test "a validity number that's cut short forgets nothing" with scenarios {
+  with_tool(() => {
+    expect run_command("", input: session_text + "\n* OK [UIDVALIDITY 12") == CommandResult {
+      exit_code: 1,
+      stdout: session_report + "\nIncomplete: the session couldn't be followed from line 11 on.\n",
+      stderr: "mailbox-sync: line 11: expected \"]\" after a status code\n",
+    }
+  })
+}

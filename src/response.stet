@@ -72,16 +72,18 @@ fn parse_search(edit tokens: Tokens) -> Response {
 fn parse_mailbox_status(edit tokens: Tokens) -> Response {
   name = tokens.mailbox_name()
   if not tokens.eat("(") { fail tokens.expected("a list after the mailbox's name") }
+
+  var validity: Count? = none
   while not tokens.eat(")") {
     if tokens.keyword("an item's name or \")\"") == "UIDVALIDITY" {
       what = "a validity number"
-      return :validity_of(name, parse_count(tokens.atom(what)) else fail tokens.expected(what))
+      validity = parse_count(tokens.atom(what)) else fail tokens.expected(what)
+    } else {
+      tokens.skip_value()
     }
-
-    tokens.skip_value()
   }
 
-  :other
+  :validity_of(name, validity else return :other)
 }
 
 fn parse_vanished(edit tokens: Tokens) -> Response {
@@ -159,18 +161,28 @@ fn skip_rest_of_section(edit tokens: Tokens) {
 // Leaves the free text after the code unread, since its quotes and parentheses needn't balance.
 fn parse_code(edit tokens: Tokens) -> Code {
   name = (tokens.eat_atom() else return :other).upper_ascii().utf8_lossy()
+  if name.starts_with("[") and not name.has(']') and not tokens.has_ahead(']') {
+    fail tokens.expected("\"]\" after a status code")
+  }
+
   match name {
     "[UIDVALIDITY" => {
-      (digits, _) = tokens.atom("a validity number").cut(']')
-      :validity(parse_count(digits) else fail tokens.expected("a validity number"))
+      what = "a validity number"
+      :validity(parse_count(code_argument(edit tokens, what)) else fail tokens.expected(what))
     }
     "[MODIFIED" => {
-      (written, _) = tokens.atom("a set of messages").cut(']')
-      :modified(NumberSet.parse(written) else fail tokens.expected("a set of messages"))
+      what = "a set of messages"
+      :modified(NumberSet.parse(code_argument(edit tokens, what)) else fail tokens.expected(what))
     }
     "[READ-WRITE]" => :access(false)
     "[READ-ONLY]" => :access(true)
     "[CLOSED]" => :closed
     else => :other
   }
+}
+
+// Only the bracket shows that a number is whole.
+fn code_argument(edit tokens: Tokens, what: Str) -> List<u8> {
+  (argument, some(_)) = tokens.atom(what).cut(']') else fail tokens.expected("\"]\" after {what}")
+  copy argument
 }

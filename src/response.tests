@@ -68,3 +68,22 @@ test "a malformed response is a problem" {
   )
   expect parsed(text) fails Problem { .. }
 }
+
+test "a code or a list that's cut short is a problem, wherever the cut is" {
+  (start, rest) = each(
+    ("* OK [", "UIDVALIDITY 123]"),
+    ("* OK [", "CLOSED]"),
+    ("* OK [", `PERMANENTFLAGS (\Seen)]`),
+    ("a1 OK [", "READ-ONLY]"),
+    ("a1 OK [", "MODIFIED 12,14]"),
+    ("* STATUS INBOX (", "UIDVALIDITY 123 MESSAGES 4)"),
+  )
+  expect parsed(start + rest) succeeds
+  for size in 0..rest.size { expect parsed(start + rest[..size]) fails Problem { .. } }
+}
+
+test "a later bracket doesn't close a number that's cut short" {
+  expect parsed(
+    each("* OK [UIDVALIDITY 12 * OK [UIDNEXT 4]", "a1 OK [MODIFIED 1 a2 OK [ALERT]")
+  ) fails Problem { .. }
+}

@@ -22,6 +22,8 @@ pub fn Tokens.is_at_end(self) -> Bool { @rest.trim_start_chars(spaces).is_empty(
 
 pub fn Tokens.is_at_list(self) -> Bool { @rest.trim_start_chars(spaces).starts_with("(") }
 
+pub fn Tokens.has_ahead(self, byte: u8) -> Bool { @rest.has(byte) }
+
 pub fn Tokens.expect_end(self) {
   if not @is_at_end() { fail @expected("the end of the line") }
 }
