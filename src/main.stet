@@ -17,7 +17,13 @@ Options is cli.Cli { file as "FILE" }
 
 fn follow(edit session: Session, file: cli.FileOrDash?) {
   var reader = io.reader_or_stdin(file?.path())
-  while reader.read_until('\n') is some(line) { session.add_line(line) }
+  loop {
+    start = reader.position()
+    line = reader.read_until('\n') else break
+    has_ending = reader.position() - start > line.size
+    if has_ending { session.add_line(line) } else { session.add_unended_line(line) }
+  }
+
   session.finish()
 }
 

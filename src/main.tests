@@ -90,3 +90,29 @@ test "a validity number that's cut short forgets nothing" with scenarios {
     }
   })
 }
+
+test "a last line with no ending is refused only if it may be cut short" with scenarios {
+  (last, is_refused) = each(
+    ("* VANISHED 1", true),
+    ("* VANISHED (EARLIER) 1", true),
+    ("* SEARCH 1", true),
+    ("b STORE 1 FLAGS.SILENT (x)\nb OK", true),
+    ("b STORE 1 FLAGS.SILENT (x)\nb OK done", false),
+    ("b STORE 1 FLAGS.SILENT (x)\nb NO", false),
+    ("b STORE 1 FLAGS.SILENT (x)", false),
+    ("b NOOP\nc STORE 1 FLAGS.SILENT (x)\nb OK", false),
+    ("* SEARCH", false),
+    ("* 1 EXPUNGE", false),
+  )
+  with_tool(() => {
+    whole = run_command("", input: "* 2 EXISTS\n{last}\n")
+    expect whole.exit_code == 0 and run_command("", input: "* 2 EXISTS\n{last}\r") == whole
+
+    unended = run_command("", input: "* 2 EXISTS\n{last}")
+    if is_refused {
+      expect unended.exit_code == 1 and unended.stderr.ends_with("may have been cut short\n")
+    } else {
+      expect unended == whole
+    }
+  })
+}

@@ -35,6 +35,35 @@ pub fn Session.add_line(edit self, line: [u8]) {
   }
 }
 
+// Takes a last line that has no LF. Files that are written by hand often end that way, so the line
+// is only refused if a few more bytes could have changed what it does.
+pub fn Session.add_unended_line(edit self, line: [u8]) {
+  if line.ends_with("\r") { return @add_line(line) }
+
+  (side, statement) = @transcript.add_line(line) else return
+  if side is :client { return @send(statement) }
+
+  received = response.parse(statement)
+  if @is_open_ended(statement, received) {
+    message = "this response has no line ending, so it may have been cut short"
+    fail Problem { line: statement.line, message }
+  }
+
+  @receive(statement.line, received)
+}
+
+fn Session.is_open_ended(self, statement: Statement, received: Response) -> Bool {
+  match received {
+    :vanished(_) | :vanished_earlier(_) | :search(_) => statement.text.last() is some('0'..='9')
+    // A bare OK may have lost the code that says which messages its STORE left alone.
+    :completion(completion) => completion.outcome is :ok
+      and statement.text.words().count() == 2
+      and @pipeline.unfinished()
+        .any(sent => sent.command.tag == completion.tag and sent.command.request is :store(_))
+    else => false
+  }
+}
+
 // Call this after the last line.
 pub fn Session.finish(self) { @transcript.finish() }
 

@@ -119,6 +119,70 @@ test "a change that the server never answered gets a note" {
   expect final_state(lines) == final_state(inbox)
 }
 
+// Returns the report on a file's contents, or none if they're refused.
+fn report_on(file: Str) -> Text? {
+  var session = Session.new(), rest = file
+  {
+    while rest.cut('\n') is (line, some(after)) {
+      session.add_line(line)
+      rest = after
+    }
+
+    if not rest.is_empty() { session.add_unended_line(rest) }
+    session.finish()
+  } catch _ {
+    return none
+  }
+
+  report.render(session.into_folders())
+}
+
+// A cut between two lines can't be noticed, so that's the most that any cut may pass for.
+test "a file that's cut at any byte is refused, or reads as one that's cut between lines" {
+  statements = [
+    "a SELECT INBOX",
+    "* 14 EXISTS",
+    "* OK [UIDVALIDITY 123] valid",
+    "a OK [READ-WRITE] done",
+    "* VANISHED 110:119",
+    "b UID SEARCH ALL",
+    "* SEARCH 1 2 12 345",
+    "b OK done",
+    "* 4 FETCH (BODY[] \{11}\n* 1 EXPUNGE FLAGS (Work) UID 345)",
+    "c STORE 1:4 (UNCHANGEDSINCE 5) +FLAGS.SILENT (\\Deleted)",
+    "c OK [MODIFIED 2,3] done",
+    "* OK [UIDVALIDITY 123]",
+    "* STATUS INBOX (UIDVALIDITY 123 MESSAGES 4)",
+    "* VANISHED 12",
+    "* 2 EXPUNGE",
+    "d SELECT INBOX",
+    "* OK [CLOSED]",
+    "* 1 EXISTS",
+    "* VANISHED (EARLIER) 100:345",
+    "d OK [READ-ONLY] done",
+  ]
+
+  (label, ending) = (each("", "S: "), each("\n", "\r\n"))
+  var file = ""
+  for statement in statements {
+    side = if label != "" and statement[0] != '*' and not statement.contains(" OK") {
+      "C: "
+    } else {
+      label
+    }
+
+    line = side + statement.replace("\n", ending + side) + ending
+    (without, with_it) = (report_on(file), report_on(file + line))
+    expect with_it is not none
+    for size in 1..line.size {
+      cut = report_on(file + line[..size])
+      expect cut is none or cut == without or cut == with_it
+    }
+
+    file += line
+  }
+}
+
 type Small = Int where 1 <= it <= 6
 type Tag = a | b
 
