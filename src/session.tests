@@ -103,6 +103,11 @@ test "STATUS can show that a closed mailbox's validity number has changed" {
     == ["Mailbox INBOX, UIDVALIDITY 8: size unknown"]
 }
 
+test "STATUS leaves the open mailbox its count when its validity number changes" {
+  expect final_state("{inbox} | * STATUS INBOX (UIDVALIDITY 8)")
+    == ["Mailbox INBOX, UIDVALIDITY 8: 2 messages", "1-2 unknown unknown"]
+}
+
 test "the server's half alone shows that a mailbox was reopened" {
   opening = "* 2 EXISTS | * OK [UIDVALIDITY 7]"
   first = "{opening} | * 2 FETCH (UID 20 FLAGS (x)) | a OK [READ-WRITE]"

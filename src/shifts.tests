@@ -23,6 +23,13 @@ test "a STORE that was sent before a removal arrived is explained" {
       + "    The removal on line 9, which arrived after the command was sent, had made it #3.\n"
 }
 
+test "a STORE after an unclear VANISHED is explained" {
+  expect notes_after("* VANISHED 30 | b STORE 3 FLAGS (y) | b OK")
+    == "  line 7: UID 30 vanished from somewhere in positions 3-4\n"
+      + "  line 8: b STORE named position 3, which had been #3 on line 6.\n"
+      + "    The removal on line 7 had made it #4.\n"
+}
+
 test "a STORE that can't have been misled needs no explaining" {
   lines = each(
     "* 3 EXPUNGE | b STORE 2 FLAGS (y) | b OK",
