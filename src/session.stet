@@ -94,7 +94,7 @@ fn Session.receive(edit self, line: Int, received: Response) {
   match received {
     :exists(count) => @receive_count(line, count)
     :expunge(position) => @receive_expunge(line, position)
-    :vanished(uids) => vanished.remove(edit @folders[@open_index()].mailbox, line, uids)
+    :vanished(uids) => @receive_vanished(line, uids)
     :vanished_earlier(uids) =>
       vanished.remove_earlier(edit @folders[@open_index()].mailbox, line, uids)
     :fetch(fetch) => @receive_fetch(line, fetch)
@@ -215,11 +215,16 @@ fn Session.receive_expunge(edit self, line: Int, position: Position) {
   edit mailbox = @folders[@open_index()].mailbox
   mailbox.admit(line, position)
   mailbox.expunge(line, position)
-  if edit @pipeline.current() is some(pending)
-      and pending.command.request.target() is some(target)
-      and not target.is_by_uid {
-    if not pending.met_removal { mailbox.note(line, :removal_during(pending.command.cause)) }
-    pending.met_removal = true
+  if edit @pipeline.current() is some(pending) {
+    store.meet_removal(edit mailbox, line, edit pending)
+  }
+}
+
+fn Session.receive_vanished(edit self, line: Int, uids: NumberSet) {
+  edit mailbox = @folders[@open_index()].mailbox
+  vanished.remove(edit mailbox, line, uids)
+  if edit @pipeline.current() is some(pending) {
+    store.meet_removal(edit mailbox, line, edit pending)
   }
 }
 

@@ -27,6 +27,15 @@ pub fn explain(edit mailbox: Mailbox, edit pending: Pending, target: Target, pos
   pending.is_explained = true
 }
 
+// Notes the first removal that comes while the server works on a command that names positions.
+pub fn meet_removal(edit mailbox: Mailbox, line: Int, edit pending: Pending) {
+  target = pending.command.request.target() else return
+  if target.is_by_uid or pending.met_removal { return }
+
+  mailbox.note(line, :removal_during(pending.command.cause))
+  pending.met_removal = true
+}
+
 // Takes in a STORE that the server has just accepted. `unchanged` has the messages that it refused
 // to change.
 pub fn accept(

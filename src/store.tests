@@ -38,8 +38,8 @@ test "a removal that crosses a STORE on the wire shifts its target" {
 }
 
 test "a removal after the server's answer doesn't move a STORE to a second message" {
-  lines =
-    "b STORE 2 {each("FLAGS", "FLAGS.SILENT")} (y) | * 2 FETCH (FLAGS (y)) | * 1 EXPUNGE | b OK"
+  removal = each("* 1 EXPUNGE", "* VANISHED 10")
+  lines = "b STORE 2 {each("FLAGS", "FLAGS.SILENT")} (y) | * 2 FETCH (FLAGS (y)) | {removal} | b OK"
   expect flags_after(lines) == "(y) ()"
   expect replay("{inbox} | {lines}").contains("line 9: this removal came during b STORE on line 7")
 }
