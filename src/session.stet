@@ -157,6 +157,8 @@ fn Session.complete(edit self, line: Int, take pending: Pending, completion: Com
       message = "can't tell which responses answered the command on line "
         + "{pending.command.cause.line}, since an earlier command was unfinished or there were none"
       fail Problem { line, message }
+    } else if completion.code is :validity(validity) {
+      @folders[@open_index()].set_validity(line, validity)
     }
     :store(request) => if not @is_read_only {
       unchanged = if completion.code is :modified(numbers) { numbers } else { NumberSet.empty() }

@@ -30,6 +30,7 @@ test "reopening a mailbox keeps its UIDs but not its positions" {
 test "a new validity number forgets the UIDs, even if the old number comes back" {
   change = each(
     "* OK [UIDVALIDITY 8] | * OK [UIDVALIDITY 7]",
+    "b SELECT INBOX | * 2 EXISTS | b OK [UIDVALIDITY 8] | * OK [UIDVALIDITY 7]",
     "b SELECT INBOX | * OK [UIDVALIDITY 8] | b OK | c SELECT INBOX | * 2 EXISTS | * OK [UIDVALIDITY 7] | c OK",
   )
   lines = "{inbox} | {change} | * 1 FETCH (UID 20)"
