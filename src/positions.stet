@@ -57,6 +57,24 @@ pub fn Positions.position_of(self, serial: Serial) -> Position? {
   none
 }
 
+// Counts the messages that arrived before this one, which may itself have been removed.
+pub fn Positions.count_before(self, serial: Serial) -> Count {
+  claim result <= @count
+  claim every position in 1..=@count { (position <= result) == (@at(position) < serial) }
+
+  var low = 0, high: Int = @count
+  while low < high {
+    invariant 0 <= low <= high <= @count
+    invariant every i in 0..low { item(@tree, i) < serial }
+    invariant every i in high..@count { item(@tree, i) >= serial }
+
+    middle = low + (high - low) / 2
+    if find(@tree, middle) < serial { low = middle + 1 } else { high = middle }
+  }
+
+  low
+}
+
 // Adds new messages at the end.
 pub fn Positions.grow_to(edit self, count: Count) {
   require count >= @count

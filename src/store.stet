@@ -120,10 +120,5 @@ fn last_position(mailbox: Mailbox, pending: Pending, numbers: NumberSet) -> Posi
 
 // Leaves out the messages that were announced while the command ran.
 fn count_at_start(mailbox: Mailbox, pending: Pending) -> Count {
-  if pending.first_arrival is some(serial)
-      and mailbox.positions.position_of(serial) is some(first) {
-    return first - 1
-  }
-
-  mailbox.count()
+  mailbox.positions.count_before(pending.first_arrival else return mailbox.count())
 }

@@ -46,6 +46,8 @@ test "a removal after the server's answer doesn't move a STORE to a second messa
 
 test "a message that arrives during a STORE isn't its last" {
   expect flags_after("b STORE 3:* +FLAGS.SILENT (y) | * 4 EXISTS | b OK") == "() (x) (y) unknown"
+  expect flags_after("b UID STORE * +FLAGS.SILENT (y) | * 5 EXISTS | * 4 EXPUNGE | b OK")
+    == "() (x) (y) unknown"
 }
 
 test "a STORE shows only some flags of a message that hasn't been seen" {
