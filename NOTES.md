@@ -25,7 +25,7 @@
   same one.
 - A session may begin partway. Until an EXISTS comes, the count is given as "at least".
 - A position beyond the count stops the session. So does a UID that changes, repeats, is out of
-  order, or comes back after the server removed it.
+  order, or comes back or vanishes again after the server removed it.
 - A status code with no closing bracket stops the session. So does a last line with no line ending,
   if it's a VANISHED or a SEARCH that ends in a number, or a STORE's OK with nothing after it.
 - Responses are put down to the oldest unfinished command. A SELECT takes effect at its first

@@ -6,6 +6,7 @@ import ./numbers { Count, Position, Uid }
 import ./positions { Positions, Serial, serial_limit }
 import ./problem { Problem }
 import ./shifts { Shifts, Sighting }
+import ./unclear { Unclear }
 
 pub type Mailbox {
   pub readonly validity: Count? = none,
@@ -19,6 +20,7 @@ pub type Mailbox {
   pub readonly placed: SortedMap<Uid, Serial> = SortedMap.new(),
   // Messages with no UID that can no longer be told from their neighbors.
   pub readonly untracked: List<(Serial, Message)> = [],
+  unclear: Unclear = Unclear.new(),
   pub readonly shifts: Shifts = Shifts.new(),
   pub readonly notes: List<Note> = [],
 }
@@ -220,13 +222,7 @@ fn Mailbox.objection(self, position: Position, uid: Uid) -> Text? {
 
   if @uid_at(position) is some(other) { return "it's UID {other}" }
   if @placed.get(uid) is some(other) { return "that's at position {@position_of(other)}" }
-
-  // A removal that has a cause was only assumed from that command, so the server may overrule it.
-  if @by_uid.get(uid) is some(earlier)
-      and @message(earlier).removal() is some(removal)
-      and removal.cause is none {
-    return "that was removed on line {removal.line}"
-  }
+  if @find_removed(uid, uid) is some((_, line)) { return "that was removed on line {line}" }
 
   (after, before) = @neighbors(uid)
   if position <= after or (before is some(next) and position >= next) {
@@ -234,6 +230,23 @@ fn Mailbox.objection(self, position: Position, uid: Uid) -> Text? {
   }
 
   none
+}
+
+// Remembers that the server has removed these UIDs, without showing where they were.
+pub fn Mailbox.retire(edit self, line: Int, first: Uid, last: Uid) {
+  @unclear.add_uids(line, first, last)
+}
+
+// Returns one of the UIDs from `first` to `last` that the server has removed, and on which line.
+pub fn Mailbox.find_removed(self, first: Uid, last: Uid) -> (Uid, Int)? {
+  for entry in @by_uid.iter().at_least(first).at_most(last) {
+    // A removal that has a cause was only assumed from that command, so the server may overrule it.
+    if @message(entry.value).removal() is some(removal) and removal.cause is none {
+      return (entry.key, removal.line)
+    }
+  }
+
+  @unclear.find(first, last)
 }
 
 // Returns the positions of the nearest placed UIDs below and above this one. The first is 0 if

@@ -45,6 +45,11 @@ fn end_unplaced_histories(edit mailbox: Mailbox, line: Int, low: Uid, high: Uid)
 // Removes a run of UIDs that have no positions. Since UIDs rise with position, they must be in the
 // gap between their placed neighbors.
 fn remove_unplaced(edit mailbox: Mailbox, line: Int, first_uid: Uid, amount: Count) {
+  last_uid = first_uid + amount - 1
+  if mailbox.find_removed(first_uid, last_uid) is some((uid, earlier)) {
+    fail Problem { line, message: "UID {uid} can't vanish, since it was removed on line {earlier}" }
+  }
+
   (below, above) = mailbox.neighbors(first_uid)
   is_open_ended = above is none and not mailbox.is_count_known
   last = if above is some(position) { position - 1 } else { mailbox.count() }
@@ -63,7 +68,8 @@ fn remove_unplaced(edit mailbox: Mailbox, line: Int, first_uid: Uid, amount: Cou
     return
   }
 
-  end_unplaced_histories(edit mailbox, line, first_uid, first_uid + amount - 1)
+  end_unplaced_histories(edit mailbox, line, first_uid, last_uid)
+  mailbox.retire(line, first_uid, last_uid)
   if gap > 0 {
     mailbox.note(line, :vanished_among(first_uid, amount, below + 1, last))
     mailbox.remove_some(line, below + 1, last, min(amount, gap))

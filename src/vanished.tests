@@ -48,3 +48,21 @@ test "a UID with no room in the mailbox can't vanish" {
     ..,
   }
 }
+
+test "a UID that the server has removed can't vanish again, or come back" {
+  (lines, ending) = each(
+    ("* 1 EXPUNGE | * VANISHED 10", "UID 10 can't vanish, since it was removed on line 9"),
+    ("* VANISHED 60 | * VANISHED 59:61", "UID 60 can't vanish, since it was removed on line 9"),
+    ("* VANISHED 70:71 | * VANISHED 69:70", "UID 70 can't vanish, since it was removed on line 9"),
+    ("* VANISHED 70:71 | * VANISHED 71:72", "UID 71 can't vanish, since it was removed on line 9"),
+    ("* VANISHED 70:71 | * 8 FETCH (UID 71)", "be UID 71, since that was removed on line 9"),
+  )
+  expect replay("{inbox} | * 12 EXISTS | {lines}") fails Problem { line: 10, message }
+    and message.ends_with(ending)
+}
+
+test "an unclear VANISHED rules out only its own UIDs, under its own validity number" {
+  start = "* OK [UIDVALIDITY 1] | * 12 EXISTS | * VANISHED 70:71"
+  expect rows_after("{start} | * VANISHED 69 | * 9 FETCH (UID 72)").last() == "9 UID 72 unknown"
+  expect rows_after("{start} | * OK [UIDVALIDITY 2] | * 1 FETCH (UID 70)")[0] == "1 UID 70 unknown"
+}
