@@ -41,7 +41,8 @@
 - UIDs are learned from FETCH, from a UID SEARCH that lists every message, and from a VANISHED that
   fills a gap. ESEARCH is passed over, and UIDFETCH stops the session.
 - If it's unclear which message a VANISHED removed, the histories that have no UID in that gap lose
-  their positions.
+  their positions. A note then names those messages by number, and a UID STORE whose last message
+  was among them gets a note in place of that change.
 - A history leaves out a report that only repeats the flags, unless it answers a command that could
   have changed them.
 - Flags are sorted, and their case is ignored. Mailbox names are shown as they were sent, with

@@ -148,6 +148,12 @@ pub fn Mailbox.remove_some(edit self, line: Int, first: Position, last: Position
 
   @positions.remove(first, amount)
   @shifts.add_removal(line, first)
+  @unclear.add_blur(line, low, high)
+}
+
+// Whether a serial may have passed to another message since a line, because of `remove_some`.
+pub fn Mailbox.is_blurred(self, serial: Serial, since: Int) -> Bool {
+  @unclear.has_blur(serial, since, @messages.get(serial)?.removal()?.line else Int.max_value())
 }
 
 pub fn Mailbox.uid_at(self, position: Position) -> Uid? {

@@ -160,6 +160,11 @@ fn label(mailbox: Mailbox, serial: Serial) -> Text {
   if mailbox.messages.get(serial)?.uid is some(uid) { "UID {uid}" } else { "#{serial}" }
 }
 
+// A UID that was learned after an unclear VANISHED may not be that of the message on this line.
+fn label_on(mailbox: Mailbox, serial: Serial, line: Int) -> Text {
+  if mailbox.is_blurred(serial, line) { "#{serial}" } else { label(mailbox, serial) }
+}
+
 fn note_text(mailbox: Mailbox, note: Note) -> Text {
   match note.remark {
     :count_fell(from, to) =>
@@ -189,10 +194,12 @@ fn note_text(mailbox: Mailbox, note: Note) -> Text {
 fn shift_text(mailbox: Mailbox, cause: Cause, shift: Shift) -> Text {
   var text = "{printable(cause.title)} named position {shift.position}"
   if shift.before is some(before) {
-    text.add(", which had been {label(mailbox, before.serial)} on line {before.line}")
+    text.add(
+      ", which had been {label_on(mailbox, before.serial, before.line)} on line {before.line}"
+    )
   }
 
   text.add(".\n    The removal on line {shift.line}")
   if shift.line > cause.line { text.add(", which arrived after the command was sent,") }
-  text + " had made it {label(mailbox, shift.now)}."
+  text + " had made it {label_on(mailbox, shift.now, shift.line)}."
 }

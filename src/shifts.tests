@@ -30,6 +30,22 @@ test "a STORE after an unclear VANISHED is explained" {
       + "    The removal on line 7 had made it #4.\n"
 }
 
+test "a note gives no UID to a message that an unclear VANISHED may have removed" {
+  gap = "* 6 EXISTS | * 5 FETCH (FLAGS ()) | * 6 FETCH (UID 60)"
+  vanish = "* VANISHED 50"
+  store = "b STORE 5 FLAGS (y) | b OK"
+  expect notes_after("{gap} | {vanish} | * 4 FETCH (UID 40) | {store}")
+    .contains("position 5, which had been #5 on line 8.")
+
+  // These UIDs are certain, since one was removed before the VANISHED and the other is outside it.
+  expect notes_after(
+    "{gap} | * 7 EXISTS | * 4 FETCH (UID 40) | * 4 EXPUNGE | {vanish} | b STORE 4 FLAGS (y) | b OK"
+  ).ends_with("had been UID 40 on line 11.\n    The removal on line 13 had made it UID 60.\n")
+
+  later = "* 5 EXISTS | * 1 EXPUNGE | b STORE 3 FLAGS (y) | b OK | {vanish} | * 2 FETCH (UID 30)"
+  expect notes_after(later).contains("The removal on line 8 had made it #4.")
+}
+
 test "a STORE that can't have been misled needs no explaining" {
   lines = each(
     "* 3 EXPUNGE | b STORE 2 FLAGS (y) | b OK",

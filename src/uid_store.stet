@@ -24,13 +24,24 @@ pub fn UidStore.apply(self, edit mailbox: Mailbox) {
     }
   }
 
+  // An unclear VANISHED may have left it open where the mailbox ended when the command ran.
+  last = if @last is some(serial) and not mailbox.is_blurred(serial, @cause.line) {
+    @last
+  } else {
+    none
+  }
+
+  is_end_unclear = @first_arrival is some(first) and mailbox.is_blurred(first, @cause.line)
+
   named = @uids.ranges.sum(range => range.high - range.low + 1)
   has_strangers = not mailbox.is_count_known or mailbox.placed.size < mailbox.count()
-  if (has_strangers and targets.size < named) or (@uids.has_last and @last is none) {
+  if (has_strangers and targets.size < named)
+      or (@uids.has_last and last is none)
+      or is_end_unclear {
     mailbox.note(@line, :unknown_targets(@cause))
   }
 
-  if @last is some(serial) { targets.push_unique(serial) }
+  if last is some(serial) { targets.push_unique(serial) }
   for serial in targets {
     if not @affects(mailbox, serial) { continue }
     mailbox.record_late(serial, Event {

@@ -66,3 +66,16 @@ test "an unclear VANISHED rules out only its own UIDs, under its own validity nu
   expect rows_after("{start} | * VANISHED 69 | * 9 FETCH (UID 72)").last() == "9 UID 72 unknown"
   expect rows_after("{start} | * OK [UIDVALIDITY 2] | * 1 FETCH (UID 70)")[0] == "1 UID 70 unknown"
 }
+
+test "a UID STORE to the last message isn't handed to a neighbor by an unclear VANISHED" {
+  lines = "* 2 EXISTS | b UID STORE * +FLAGS.SILENT (y) | b OK | * VANISHED 20 | * 1 FETCH (UID 10)"
+  expect final_state(lines)[1] == "1 UID 10 unknown"
+  expect replay(lines).contains("b UID STORE on line 2 may also have changed")
+}
+
+test "a UID STORE gets a note if an unclear VANISHED hides which messages came after it" {
+  expect replay(
+    "* 1 EXISTS | b UID STORE 10 +FLAGS.SILENT (y) | b OK | * 2 EXISTS | * VANISHED 20"
+      + "| * 1 FETCH (UID 10)"
+  ).contains("b UID STORE on line 2 may also have changed")
+}
