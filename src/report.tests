@@ -1,201 +1,208 @@
-// Compares whole reports with a model: a plain list of messages that writes the session as it goes.
+// Compares whole reports with a model's. A pretend server writes the session as it goes, and tells
+// the model what each line means.
+import ./model { Effect, Entry, Flag, Model, Verb, Waiting, list_of }
 import ./session { Session }
 
-type Flag = a | b | c
+type Small = Int where 1 <= it <= 7
+type Few = List<Flag> where it.size <= 2
+
+// A set such as `2,5:3` or `2,4:*`, of positions or of UIDs.
+data Numbers { single: Small?, from: Small, to: Small?, is_by_uid: Bool }
+
+data Store { numbers: Numbers, verb: Verb, flags: Few, is_silent: Bool }
 
 type Step =
   | arrive
-  | expunge(u8)
-  | vanish(u8)
-  | fetch(u8, Flag, with_uid: Bool, with_body: Bool)
-  | store(u8, Flag, by_uid: Bool)
+  | expunge(Small)
+  | vanish(Small)
+  | fetch(Small, Few, with_uid: Bool, with_body: Bool)
+  | store(Store, is_refused: Bool)
   | reopen
   | change_validity
 
-// `uid` is the server's, and `is_tied` says whether the session has shown it at this position.
-data Mail { serial: Int, uid: Int, is_tied: Bool = false }
-
-// What the report should say about a message.
-data Record {
-  uid: Int? = none,
-  flags: Text = "unknown",
-  lines: List<Text> = [],
-  is_removed: Bool = false,
+data Sent {
+  line: Int,
+  title: Text,
+  store: Store,
+  first_late_uid: Int? = none,  // The first message that arrived while the server worked on it.
+  reported: List<Int> = [],
+  is_explained: Bool = false,
 }
 
-data Model {
+data Server {
   has_labels: Bool,
   ending: Text,
   wire: List<Text> = [],
-  validity: Int = 1,
-  mails: List<Mail> = [],
-  serials: Int = 0,
-  records: Map<Int, Record> = Map(),
-  forgotten: Text = "",
+  model: Model = Model.new("INBOX"),
+  queue: List<Sent> = [],
 }
 
-fn Model.say(edit self, label: Str, line: Str) {
+const no_end = 4_294_967_295
+
+fn Numbers.text(self) -> Text {
+  first = if @single is some(number) { "{number}," } else { "" }
+  "{first}{@from}:{if @to is some(number) { "{number}" } else { "*" }}"
+}
+
+fn Numbers.ranges(self) -> List<(Int, Int)> {
+  to: Int = @to else no_end
+  var ranges: List<(Int, Int)> = [(min(@from, to), max(@from, to))]
+  if @single is some(number) and not (ranges[0].0 <= number <= ranges[0].1) {
+    ranges.push((number, number))
+  }
+
+  ranges
+}
+
+fn Numbers.has(self, number: Int) -> Bool { @ranges().any(((low, high)) => low <= number <= high) }
+
+fn Sent.cause(self) -> Text { "{@title} on line {@line}" }
+
+// Returns the line's number.
+fn Server.say(edit self, label: Str, line: Str) -> Int {
   @wire.push("{if @has_labels { label } else { "" }}{line}{@ending}")
+  @wire.size
 }
 
-fn Model.open(edit self) {
-  @say("C: ", "s SELECT INBOX")
-  @say("S: ", "* {@mails.size} EXISTS")
-  @say("S: ", "* OK [UIDVALIDITY {@validity}]")
-  @say("S: ", "s OK")
-  @renumber()
+fn Server.open(edit self) {
+  _ = @say("C: ", "s SELECT INBOX")
+  _ = @say("S: ", "* {@model.mails.size} EXISTS")
+  _ = @say("S: ", "* OK [UIDVALIDITY {@model.validity}]")
+  _ = @say("S: ", "s OK")
+  @model.reopen()
 }
 
-fn Model.renumber(edit self) {
-  for edit mail in @mails {
-    @serials += 1
-    mail = Mail { serial: @serials, uid: mail.uid }
-  }
-}
-
-fn Model.record_at(edit self, index: Int) -> edit Record {
-  @records.get_or_insert(@mails[index].serial, Record {})
-}
-
-fn Model.tie(edit self, index: Int) {
-  mail = copy @mails[index]
-  if mail.is_tied { return }
-
-  var record = @records.swap_remove(mail.serial) else Record {}
-  for serial in @records.keys() {
-    if @records[serial].uid != mail.uid { continue }
-    earlier = @records.swap_remove(serial) else panic("it's a key")
-    record.lines = earlier.lines + record.lines
-    if record.flags == "unknown" { record.flags = earlier.flags }
-  }
-
-  @records[mail.serial] = Record { ..record, uid: mail.uid }
-  @mails[index].is_tied = true
-}
-
-fn Model.remove(edit self, index: Int, response: Str) {
-  @say("S: ", response)
-  line = "line {@wire.size}, position {index + 1}: removed"
-  @record_at(index).lines.push(line)
-  @record_at(index).is_removed = true
-  @mails.remove(index)
-}
-
-// Each change has a flag of its own, so that the report never leaves one out as a repeat.
-fn Model.set_flags(edit self, index: Int, place: Str, flags: Str) {
-  @record_at(index).lines.push("{place}: {flags}")
-  @record_at(index).flags = flags
-}
-
-fn Model.take_step(edit self, step: Step) {
-  size = @mails.size
+fn Server.take_step(edit self, step: Step) {
+  size = @model.mails.size
   match step {
     :arrive => {
-      @serials += 1
-      @mails.push(Mail { serial: @serials, uid: 10 * @serials })
-      @say("S: ", "* {size + 1} EXISTS")
+      @model.arrive()
+      _ = @say("S: ", "* {size + 1} EXISTS")
     }
     :reopen => @open()
     :change_validity => {
-      @say("S: ", "* OK [UIDVALIDITY {@validity + 1}]")
-      heading = "History, UIDVALIDITY {@validity}, whose UIDs were forgotten on line {@wire.size}"
-      @forgotten = @histories(heading) + @forgotten
-      @validity += 1
-      @records.clear()
-      @serials = 0
-      @renumber()
-      for edit mail in @mails { mail.uid = 10 * mail.serial }
+      line = @say("S: ", "* OK [UIDVALIDITY {@model.validity + 1}]")
+      @model.change_validity(line)
+    }
+    :store(store, is_refused) => {
+      @send(store)
+      @answer(is_refused)
     }
     _ if size == 0 => {}
-    :expunge(choice) => @remove(Int(choice) % size, "* {Int(choice) % size + 1} EXPUNGE")
-    :vanish(choice) => if @mails[Int(choice) % size].is_tied {
-      @remove(Int(choice) % size, "* VANISHED {@mails[Int(choice) % size].uid}")
+    :expunge(choice) => @remove(choice % size + 1, "* {choice % size + 1} EXPUNGE")
+    :vanish(choice) => if @model.is_tied(choice % size + 1) {
+      @remove(choice % size + 1, "* VANISHED {@model.mails[choice % size].uid}")
     }
-    :fetch(choice, flag, with_uid, with_body) =>
-      @fetch(Int(choice) % size, flag, with_uid, with_body)
-    :store(choice, flag, by_uid) => @store(Int(choice) % size, flag, by_uid)
+    :fetch(choice, flags, with_uid, with_body) =>
+      @fetch(choice % size + 1, flags, with_uid, with_body)
   }
 }
 
-fn Model.fetch(edit self, index: Int, flag: Flag, with_uid: Bool, with_body: Bool) {
+fn Server.remove(edit self, position: Int, response: Str) {
+  line = @say("S: ", response)
+  @model.remove(line, position)
+}
+
+fn Server.fetch(edit self, position: Int, flags: [Flag], with_uid: Bool, with_body: Bool) {
   line = @wire.size + 1
-  flags = "({flag.name}{line})"
-  var start = "* {index + 1} FETCH ("
+  mail = copy @model.mails[position - 1]
+  var start = "* {position} FETCH ("
   if with_body {
     decoys = ["* 1 EXPUNGE", "S: * OK [UIDVALIDITY 99]", "x STORE 1 FLAGS (no) \{5}"]
-    @say("S: ", "{start}BODY[] \{{decoys.sum(decoy => decoy.size + @ending.size + 1)}}")
-    for decoy in decoys { @say("S: ", decoy) }
+    _ = @say("S: ", "{start}BODY[] \{{decoys.sum(decoy => decoy.size + @ending.size + 1)}}")
+    for decoy in decoys { _ = @say("S: ", decoy) }
     start = " "
   }
 
-  @say("S: ", "{start}FLAGS {flags}{if with_uid { " UID {@mails[index].uid}" } else { "" }})")
-  if with_uid { @tie(index) }
-  @set_flags(index, "line {line}, position {index + 1}", flags)
-}
+  _ = @say("S: ", "{start}FLAGS {list_of(flags)}{if with_uid { " UID {mail.uid}" } else { "" }})")
+  if with_uid { @model.tie(position) }
 
-fn Model.store(edit self, index: Int, flag: Flag, by_uid: Bool) {
-  if by_uid and not @mails[index].is_tied { return }
-
-  flags = "({flag.name}{@wire.size + 1})"
-  command = if by_uid { "UID STORE {@mails[index].uid}" } else { "STORE {index + 1}" }
-  @say("C: ", "t {command} FLAGS.SILENT {flags}")
-  @say("S: ", "t OK")
-  @set_flags(index, "line {@wire.size}{if by_uid { "" } else { ", position {index + 1}" }}", flags)
-}
-
-fn Model.label(self, serial: Int) -> Text {
-  if @records[serial].uid is some(uid) { "UID {uid}" } else { "#{serial}" }
-}
-
-fn Model.histories(self, heading: Str) -> Text {
-  if @records.is_empty() { return "" }
-
-  var text = "{heading}\n"
-  for serial in @records.keys().sorted() {
-    is_lost = not @records[serial].is_removed and not @mails.any(mail => mail.serial == serial)
-    text.add("{@label(serial)}{if is_lost { ", position no longer known" } else { "" }}\n")
-    for line in @records[serial].lines { text.add("{line}\n") }
+  var cause = ""
+  if edit @queue.first() is some(sent) and names(@model, sent.store.numbers, position) {
+    cause = sent.cause()
+    explain(edit @model, edit sent, sent.store.numbers, position)
+    sent.reported.push(mail.id)
   }
 
-  text
+  @model.speak_of(line, position)
+  @model.add(line, position, :shown(flags), cause)
 }
 
-fn Model.expected(self) -> Text {
-  var text =
-    "Mailbox INBOX, UIDVALIDITY {@validity}: {@mails.size.with_noun("message", "messages")}\n"
-  for index, mail in @mails {
-    if @records.get(mail.serial) is some(record) {
-      text.add("{index + 1} {@label(mail.serial)} {record.flags}\n")
+// Whether someone who reads the session can tell that a set takes in this position.
+fn names(model: Model, numbers: Numbers, position: Int) -> Bool {
+  if numbers.to is none and position == model.mails.size { return true }
+  if not numbers.is_by_uid { return numbers.has(position) }
+  model.is_tied(position) and numbers.has(model.mails[position - 1].uid)
+}
+
+fn explain(edit model: Model, edit sent: Sent, numbers: Numbers, position: Int) {
+  if sent.is_explained or numbers.is_by_uid or numbers.to is none { return }
+  sent.is_explained = model.explain(sent.title, sent.line, position)
+}
+
+fn Server.send(edit self, store: Store) {
+  title = "t{@wire.size + 1} {if store.numbers.is_by_uid { "UID " } else { "" }}STORE"
+  item = "{store.verb.sign}FLAGS{if store.is_silent { ".SILENT" } else { "" }}"
+  line = @say("C: ", "{title} {store.numbers.text()} {item} {list_of(store.flags)}")
+  @queue.push(Sent { line, title, store })
+}
+
+// Finishes the oldest command.
+fn Server.answer(edit self, is_refused: Bool) {
+  store = copy @queue[0].store
+  if not is_refused and not store.is_silent {
+    for position in 1..=@model.mails.size {
+      if names(@model, store.numbers, position) { @fetch(position, store.flags, false, false) }
     }
   }
 
-  text + @histories("History") + @forgotten
+  var sent = @queue.remove(0)
+  line = @say("S: ", "t{sent.line} {if is_refused { "NO" } else { "OK" }}")
+  if not is_refused { accept(edit @model, line, edit sent, store) }
 }
 
-// Drops the notes, the layout, the rows that say nothing, and what follows each list of flags.
-fn essentials(report: Str) -> Text {
-  var text = ""
-  for section in report.split_text("\n\n") {
-    if section.starts_with("Notes") { continue }
-    for line in section.lines() {
-      words = line[..(line.find(')') else line.size - 1) + 1].words().list().join(" ")
-      if not words.starts_with("Position") and not words.ends_with("unknown unknown") {
-        text.add("{words}\n")
-      }
-    }
+fn accept(edit model: Model, line: Int, edit sent: Sent, store: Store) {
+  if model.mails.is_empty() or (not sent.reported.is_empty() and not store.is_silent) { return }
+
+  numbers = store.numbers
+  effect = Effect.asked(store.verb, store.flags)
+  late_uid = sent.first_late_uid else model.next_uid
+  mails = model.mails.filter(mail => mail.uid < late_uid)
+  last: Int? = if numbers.to is none { mails.last()?.id } else { none }
+  if numbers.is_by_uid {
+    return model.waiting.push(Waiting {
+      entry: Entry { line, position: none, effect, cause: sent.cause() },
+      uids: List.filled_by(late_uid, uid => Int(uid)).filter(uid => numbers.has(uid)),
+      named: numbers.ranges().sum(((low, high)) => high - low + 1),
+      ranges: numbers.ranges(),
+      last,
+      spared: sent.reported,
+    })
   }
 
-  text
+  for index, mail in mails {
+    if (numbers.has(index + 1) or last == mail.id) and not sent.reported.has(mail.id) {
+      explain(edit model, edit sent, numbers, index + 1)
+      model.add(line, index + 1, effect, sent.cause())
+    }
+  }
+}
+
+fn without_layout(report: Str) -> Text {
+  report.lines()
+    .filter(line => line != "")
+    .map(line => line.words().list().join(" ") + "\n")
+    .join("")
 }
 
 test "the report agrees with a plain list" (steps: List<Step>, has_labels: Bool, has_crlf: Bool) {
-  var model = Model { has_labels, ending: if has_crlf { "\r" } else { "" } }
-  model.open()
-  for _ in 0..4 { model.take_step(:arrive) }
-  for step in steps { model.take_step(step) }
+  var server = Server { has_labels, ending: if has_crlf { "\r" } else { "" } }
+  server.open()
+  for _ in 0..4 { server.take_step(:arrive) }
+  for step in steps { server.take_step(step) }
 
   var session = Session.new()
-  for line in model.wire { session.add_line(line) }
+  for line in server.wire { session.add_line(line) }
   session.finish()
-  expect essentials(render(session.into_folders())) == model.expected()
+  expect without_layout(render(session.into_folders())) == server.model.report()
 }

@@ -1,0 +1,292 @@
+// What the report should say about one mailbox, worked out from a plain list of its messages. This
+// follows NOTES.md, and shares no code with the tool. report.tests drives it.
+
+pub table Flag | text: Str {
+  deleted      | `\Deleted`
+  seen         | `\Seen`
+  work         | "work"
+}
+
+pub table Verb | sign: Str {
+  replace      | ""
+  add          | "+"
+  remove       | "-"
+}
+
+pub type Effect = shown(List<Flag>) | asked(Verb, List<Flag>) | removed
+
+// `cause` is empty, or is a command as in "t9 STORE on line 9".
+pub data Entry { line: Int, position: Int?, effect: Effect, cause: Text = "" }
+
+// A message, as the server knows it. `id` indexes `records`, and changes whenever the reader of the
+// session loses track of the message.
+pub data Mail { id: Int, uid: Int }
+
+// What the session has shown of a message. `number` is what the report calls it without a UID.
+data Record { number: Int, uid: Int? = none, entries: List<Entry> = [], is_merged: Bool = false }
+
+// A UID STORE that's waiting for UIDs to be learned.
+pub data Waiting {
+  entry: Entry,
+  uids: List<Int>,  // Those that it names, among the messages that had arrived.
+  named: Int,       // How many it names, whether or not they exist.
+  ranges: List<(Int, Int)>,
+  last: Int?,         // The id that `*` stood for.
+  spared: List<Int>,  // The ids that the server reported on.
+}
+
+type Note =
+  | plain(Text)
+  | shift(title: Text, position: Int, before: (Int, Int)?, removal: Text, now: Int)
+
+pub type Model {
+  pub name: Text,
+  pub validity: Int = 1,
+  pub mails: List<Mail> = [],
+  pub next_uid: Int = 1,
+  pub waiting: List<Waiting> = [],
+  records: List<Record> = [],
+  numbers: Int = 0,
+  spoken: Map<Int, (Int, Int)> = Map(),  // The line and the id, by position.
+  removals: List<(Int, Int)> = [],       // The line and the position.
+  notes: List<(Int, Note)> = [],
+  forgotten: Text = "",
+}
+
+pub fn Model.new(name: Str) -> Model { Model { name } }
+
+fn Model.new_id(edit self) -> Int {
+  @numbers += 1
+  @records.push(Record { number: @numbers })
+  @records.size - 1
+}
+
+pub fn Model.arrive(edit self) {
+  id = @new_id()
+  @mails.push(Mail { id, uid: @next_uid })
+  @next_uid += 1
+}
+
+pub fn Model.reopen(edit self) {
+  @settle()
+  for index in 0..@mails.size {
+    id = @new_id()
+    @mails[index].id = id
+  }
+
+  @spoken.clear()
+  @removals.clear()
+}
+
+// The UIDs begin again at 1, so that an old one that was kept would soon be met.
+pub fn Model.change_validity(edit self, line: Int) {
+  @settle()
+  suffix = ", UIDVALIDITY {@validity}, whose UIDs were forgotten on line {line}"
+  size = @mails.size
+  self = Model { name: @name, validity: @validity + 1, forgotten: @past(suffix) + @forgotten }
+  for _ in 0..size { @arrive() }
+}
+
+pub fn Model.is_tied(self, position: Int) -> Bool {
+  @records[@mails[position - 1].id].uid is not none
+}
+
+pub fn Model.tie(edit self, position: Int) {
+  Mail { id, uid } = copy @mails[position - 1]
+  if @is_tied(position) { return }
+
+  if @records.find_where(record => record.uid == uid and not record.is_merged) is some(earlier) {
+    joined = @records[earlier].entries + @records[id].entries
+    @records[id].entries = joined
+    @records[earlier].is_merged = true
+  }
+
+  @records[id].uid = uid
+}
+
+pub fn Model.speak_of(edit self, line: Int, position: Int) {
+  @spoken[position] = (line, @mails[position - 1].id)
+}
+
+pub fn Model.add(edit self, line: Int, position: Int, take effect: Effect, cause: Str = "") {
+  @records[@mails[position - 1].id].entries.push(Entry { line, position, effect, cause })
+}
+
+pub fn Model.remove(edit self, line: Int, position: Int, cause: Str = "") {
+  @add(line, position, :removed, cause)
+  @mails.remove(position - 1)
+  @removals.push((line, position))
+}
+
+pub fn Model.note(edit self, line: Int, text: Str) { @notes.push((line, :plain(text))) }
+
+// Adds a note, and returns true, if a position that a command named on line `sent` has changed
+// hands.
+pub fn Model.explain(edit self, title: Str, sent: Int, position: Int) -> Bool {
+  (line, _) = copy @removals.last_where(((_, at)) => at <= position) else return false
+  now = @mails[position - 1].id
+  before: (Int, Int)? = if @spoken.get(position) is some(last) and last.1 != now {
+    last
+  } else {
+    none
+  }
+
+  if before is none and line < sent { return false }
+
+  late = if line > sent { ", which arrived after the command was sent," } else { "" }
+  @notes.push((sent, :shift(title, position, before, "{line}{late}", now)))
+  true
+}
+
+pub fn Model.settle(edit self) {
+  has_strangers = @mails.any(mail => @records[mail.id].uid is none)
+  for store in @waiting.take() {
+    var found = 0
+    for id, edit record in @records {
+      if record.is_merged { continue }
+
+      uid = record.uid else 0
+      found += Int(store.ranges.any(((low, high)) => low <= uid <= high))
+      had_gone =
+        record.entries.any(entry => entry.effect is :removed and entry.line < store.entry.line)
+      if (store.uids.has(uid) or store.last == id) and not had_gone and not store.spared.has(id) {
+        record.entries.push(store.entry)
+        record.entries.sort_by(entry => entry.line)
+      }
+    }
+
+    if has_strangers and found < store.named {
+      @note(
+        store.entry.line,
+        "{store.entry.cause} may also have changed messages that the session doesn't identify",
+      )
+    }
+  }
+}
+
+data Known { flags: List<Flag> = [], is_complete: Bool = false }
+
+fn Known.after(self, effect: Effect) -> Known {
+  match effect {
+    :shown(flags) | :asked(:replace, flags) => Known {
+      flags: Flag.all.filter(flag => flags.has(flag)),
+      is_complete: true,
+    }
+    :asked(:add, flags) => Known {
+      ..self,
+      flags: Flag.all.filter(flag => @flags.has(flag) or flags.has(flag)),
+    }
+    :asked(:remove, flags) => Known { ..self, flags: @flags.filter(flag => not flags.has(flag)) }
+    :removed => self
+  }
+}
+
+fn Known.text(self) -> Text {
+  if @is_complete { return list_of(@flags) }
+  if @flags.is_empty() { "unknown" } else { list_of(@flags).replace(")", " ...)") }
+}
+
+pub fn list_of(flags: [Flag]) -> Text { "({flags.map(flag => flag.text).join(" ")})" }
+
+fn signed(sign: Str, is_wanted: fn(Flag) -> Bool) -> Text {
+  Flag.all.filter(is_wanted).map(flag => " {sign}{flag.text}").join("")
+}
+
+fn Record.known(self) -> Known {
+  var known = Known {}
+  for entry in @entries { known = known.after(entry.effect) }
+  known
+}
+
+fn Record.is_mentioned(self) -> Bool { @uid is not none or not @entries.is_empty() }
+
+fn Record.label(self) -> Text {
+  if @uid is some(uid) { "UID {uid}" } else { "#{@number}" }
+}
+
+fn Record.history(self) -> Text {
+  var text = if @entries.is_empty() { "no flags seen\n" } else { "" }, before = Known {}
+  for entry in @entries {
+    after = before.after(entry.effect)
+    is_shown = entry.effect is :shown(_)
+    if is_shown and entry.cause == "" and after == before { continue }
+
+    text.add("line {entry.line}{if entry.position is some(at) { ", position {at}" } else { "" }}: ")
+    text.add(if entry.effect is :removed { "removed" } else { after.text() })
+    if before.is_complete {
+      text.add(signed("+", flag => after.flags.has(flag) and not before.flags.has(flag)))
+      text.add(signed("-", flag => before.flags.has(flag) and not after.flags.has(flag)))
+    } else if entry.effect is :asked(verb, flags) and verb != :replace {
+      text.add(signed(verb.sign, flag => flags.has(flag)))
+    }
+
+    link = if is_shown { "in answer to" } else { "assumed from" }
+    text.add(if entry.cause == "" { "\n" } else { ", {link} {entry.cause}\n" })
+    before = after
+  }
+
+  text
+}
+
+fn Model.note_text(self, note: Note) -> Text {
+  match note {
+    :plain(text) => text
+    :shift(title, position, before, removal, now) => {
+      was = if before is some((line, id)) {
+        ", which had been {@records[id].label()} on line {line}"
+      } else {
+        ""
+      }
+
+      "{title} named position {position}{was}.\n"
+        + "The removal on line {removal} had made it {@records[now].label()}."
+    }
+  }
+}
+
+fn Model.past(self, suffix: Str) -> Text {
+  var histories = "", notes = ""
+  for id, record in @records {
+    if record.is_merged or not record.is_mentioned() { continue }
+
+    is_lost = not @mails.any(mail => mail.id == id) and record.entries.last()?.effect != :removed
+    histories.add("{record.label()}{if is_lost { ", position no longer known" } else { "" }}\n")
+    histories.add(record.history())
+  }
+
+  for (line, note) in @notes.sorted_by(each => each.0) {
+    notes.add("line {line}: {@note_text(note)}\n")
+  }
+
+  section("History{suffix}", histories) + section("Notes{suffix}", notes)
+}
+
+fn section(heading: Str, body: Str) -> Text {
+  if body == "" { "" } else { "{heading}\n{body}" }
+}
+
+fn Model.rows(self) -> Text {
+  var text = "", first = 1
+  for index, mail in @mails {
+    record = @records[mail.id]
+    next = @mails.get(index + 1)
+    if record.is_mentioned() {
+      text.add("{index + 1} {record.label()} {record.known().text()}\n")
+    } else if next is some(other) and not @records[other.id].is_mentioned() {
+      continue
+    } else {
+      text.add("{if first <= index { "{first}-" } else { "" }}{index + 1} unknown unknown\n")
+    }
+
+    first = index + 2
+  }
+
+  section("Position Message Flags", text)
+}
+
+// The mailbox's part of the report, with single spaces and no blank lines.
+pub fn Model.report(take self) -> Text {
+  @settle()
+  size = @mails.size.with_noun("message", "messages")
+  "Mailbox {@name}, UIDVALIDITY {@validity}: {size}\n{@rows()}{@past("")}{@forgotten}"
+}
