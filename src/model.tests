@@ -28,11 +28,12 @@ data Record { number: Int, uid: Int? = none, entries: List<Entry> = [], is_merge
 // A UID STORE that's waiting for UIDs to be learned.
 pub data Waiting {
   entry: Entry,
-  uids: List<Int>,  // Those that it names, among the messages that had arrived.
-  named: Int,       // How many it names, whether or not they exist.
   ranges: List<(Int, Int)>,
-  last: Int?,         // The id that `*` stood for.
-  spared: List<Int>,  // The ids that the server reported on.
+  late_uid: Int,  // This message and those after it hadn't arrived.
+  has_star: Bool,
+  last: Int?,  // The id that `*` stood for.
+  spared_uid: Int,
+  reported: List<Int>,  // The ids that the server gave flags for.
 }
 
 type Note =
@@ -146,16 +147,21 @@ pub fn Model.settle(edit self) {
       if record.is_merged { continue }
 
       uid = record.uid else 0
-      found += Int(store.ranges.any(((low, high)) => low <= uid <= high))
+      is_in_set = store.ranges.any(((low, high)) => low <= uid <= high)
+      found += Int(is_in_set)
       had_gone =
         record.entries.any(entry => entry.effect is :removed and entry.line < store.entry.line)
-      if (store.uids.has(uid) or store.last == id) and not had_gone and not store.spared.has(id) {
+      is_spared = store.reported.has(id) or record.uid == store.spared_uid
+      if ((is_in_set and uid < store.late_uid) or store.last == id)
+          and not had_gone
+          and not is_spared {
         record.entries.push(store.entry)
         record.entries.sort_by(entry => entry.line)
       }
     }
 
-    if has_strangers and found < store.named {
+    named = store.ranges.sum(((low, high)) => high - low + 1)
+    if (has_strangers and found < named) or (store.has_star and store.last is none) {
       @note(
         store.entry.line,
         "{store.entry.cause} may also have changed messages that the session doesn't identify",

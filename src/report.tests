@@ -11,22 +11,33 @@ data Numbers { single: Small?, from: Small, to: Small?, is_by_uid: Bool }
 
 data Store { numbers: Numbers, verb: Verb, flags: Few, is_silent: Bool }
 
+type Command =
+  | store(Store)
+  | read(Numbers)  // A FETCH that isn't a peek.
+  | search
+  | append(is_announced: Bool)  // Whether the client waits for the server's `+`.
+
+type Outcome = ok | refused | spares(Small)  // The last is a STORE's [MODIFIED n].
+
 type Step =
   | arrive
   | expunge(Small)
   | vanish(Small)
-  | fetch(Small, Few, with_uid: Bool, with_body: Bool)
-  | store(Store, is_refused: Bool)
+  | fetch(Small, Few?, with_uid: Bool, with_body: Bool)
+  | run(Command, Outcome)  // Sends a command, and finishes every command.
+  | send(Command)
+  | answer(Outcome)
   | reopen
   | change_validity
 
 data Sent {
   line: Int,
   title: Text,
-  store: Store,
+  command: Command,
   first_late_uid: Int? = none,  // The first message that arrived while the server worked on it.
   reported: List<Int> = [],
   is_explained: Bool = false,
+  met_removal: Bool = false,
 }
 
 data Server {
@@ -72,21 +83,53 @@ fn Server.open(edit self) {
   @model.reopen()
 }
 
+fn Sent.numbers(self) -> Numbers? {
+  match @command {
+    :store(store) => store.numbers
+    :read(numbers) => numbers
+    :search | :append(_) => none
+  }
+}
+
+// Writes a line that ends in a count, and then a counted string that's full of false leads.
+fn Server.say_decoys(edit self, label: Str, start: Str, plus: Str, go_ahead: Str?) {
+  decoys = [
+    "* 1 EXPUNGE",
+    "S: * OK [UIDVALIDITY 99]",
+    "",
+    "C: x CLOSE",
+    "x STORE 1 FLAGS (no) \{5}",
+  ]
+  _ = @say(label, "{start} \{{decoys.sum(decoy => decoy.size + @ending.size + 1)}{plus}}")
+  if go_ahead is some(line) { _ = @say("S: ", line) }
+  for decoy in decoys { _ = @say(label, decoy) }
+}
+
 fn Server.take_step(edit self, step: Step) {
   size = @model.mails.size
   match step {
+    :run(command, outcome) => {
+      @send(command)
+      @answer_all(outcome)
+    }
+    :send(command) => @send(command)
+    :answer(outcome) => if not @queue.is_empty() { @answer(outcome) }
     :arrive => {
+      if edit @queue.first() is some(sent) {
+        sent.first_late_uid = sent.first_late_uid else @model.next_uid
+      }
+
       @model.arrive()
       _ = @say("S: ", "* {size + 1} EXISTS")
     }
-    :reopen => @open()
+    :reopen => {
+      @answer_all(:ok)
+      @open()
+    }
     :change_validity => {
+      @answer_all(:ok)
       line = @say("S: ", "* OK [UIDVALIDITY {@model.validity + 1}]")
       @model.change_validity(line)
-    }
-    :store(store, is_refused) => {
-      @send(store)
-      @answer(is_refused)
     }
     _ if size == 0 => {}
     :expunge(choice) => @remove(choice % size + 1, "* {choice % size + 1} EXPUNGE")
@@ -101,31 +144,47 @@ fn Server.take_step(edit self, step: Step) {
 fn Server.remove(edit self, position: Int, response: Str) {
   line = @say("S: ", response)
   @model.remove(line, position)
+  edit sent = @queue.first() else return
+  if sent.numbers()?.is_by_uid != false or sent.met_removal { return }
+
+  sent.met_removal = true
+  @model.note(
+    line,
+    "this removal came during {sent.cause()}, where IMAP forbids one, so the app and the server "
+      + "may have meant different messages",
+  )
 }
 
-fn Server.fetch(edit self, position: Int, flags: [Flag], with_uid: Bool, with_body: Bool) {
+fn Server.fetch(edit self, position: Int, flags: Few?, with_uid: Bool, with_body: Bool) {
   line = @wire.size + 1
   mail = copy @model.mails[position - 1]
-  var start = "* {position} FETCH ("
+  var text = "* {position} FETCH (MODSEQ (1)"
   if with_body {
-    decoys = ["* 1 EXPUNGE", "S: * OK [UIDVALIDITY 99]", "x STORE 1 FLAGS (no) \{5}"]
-    _ = @say("S: ", "{start}BODY[] \{{decoys.sum(decoy => decoy.size + @ending.size + 1)}}")
-    for decoy in decoys { _ = @say("S: ", decoy) }
-    start = " "
+    @say_decoys("S: ", "{text} BODY[]", "", none)
+    text = ""
   }
 
-  _ = @say("S: ", "{start}FLAGS {list_of(flags)}{if with_uid { " UID {mail.uid}" } else { "" }})")
-  if with_uid { @model.tie(position) }
+  if flags is some(some_flags) { text.add(" FLAGS {list_of(some_flags)}") }
+  if with_uid {
+    text.add(" UID {mail.uid}")
+    @model.tie(position)
+  }
 
+  _ = @say("S: ", "{text})")
   var cause = ""
-  if edit @queue.first() is some(sent) and names(@model, sent.store.numbers, position) {
+  if edit @queue.first() is some(sent)
+      and sent.numbers() is some(numbers)
+      and names(@model, numbers, position) {
     cause = sent.cause()
-    explain(edit @model, edit sent, sent.store.numbers, position)
-    sent.reported.push(mail.id)
+    explain(edit @model, edit sent, numbers, position)
+    if flags is not none { sent.reported.push(mail.id) }
+    if with_body and sent.command is :read(_) and not sent.reported.has(mail.id) {
+      @model.add(line, position, :asked(:add, [:seen]), cause)
+    }
   }
 
   @model.speak_of(line, position)
-  @model.add(line, position, :shown(flags), cause)
+  if flags is some(shown) { @model.add(line, position, :shown(shown), cause) }
 }
 
 // Whether someone who reads the session can tell that a set takes in this position.
@@ -140,29 +199,83 @@ fn explain(edit model: Model, edit sent: Sent, numbers: Numbers, position: Int) 
   sent.is_explained = model.explain(sent.title, sent.line, position)
 }
 
-fn Server.send(edit self, store: Store) {
-  title = "t{@wire.size + 1} {if store.numbers.is_by_uid { "UID " } else { "" }}STORE"
-  item = "{store.verb.sign}FLAGS{if store.is_silent { ".SILENT" } else { "" }}"
-  line = @say("C: ", "{title} {store.numbers.text()} {item} {list_of(store.flags)}")
-  @queue.push(Sent { line, title, store })
+fn Server.send(edit self, command: Command) {
+  line = @wire.size + 1
+  var sent = Sent { line, title: "t{line} ", command }
+  if sent.numbers()?.is_by_uid == true { sent.title.add("UID ") }
+  rest = match command {
+    :store(store) => {
+      sent.title.add("STORE")
+      item = "{store.verb.sign}FLAGS{if store.is_silent { ".SILENT" } else { "" }}"
+      " {store.numbers.text()} {item} {list_of(store.flags)}"
+    }
+    :read(numbers) => {
+      sent.title.add("FETCH")
+      " {numbers.text()} BODY[]"
+    }
+    :search => "UID SEARCH ALL"
+    :append(_) => "APPEND Drafts"
+  }
+
+  if command is :append(is_announced) {
+    go_ahead: Str? = if is_announced { "+ go on" } else { none }
+    @say_decoys("C: ", sent.title + rest, if is_announced { "" } else { "+" }, go_ahead)
+    _ = @say("C: ", "")
+  } else {
+    _ = @say("C: ", sent.title + rest)
+  }
+
+  @queue.push(sent)
+}
+
+fn Server.answer_all(edit self, outcome: Outcome) {
+  while not @queue.is_empty() { @answer(outcome) }
 }
 
 // Finishes the oldest command.
-fn Server.answer(edit self, is_refused: Bool) {
-  store = copy @queue[0].store
-  if not is_refused and not store.is_silent {
-    for position in 1..=@model.mails.size {
-      if names(@model, store.numbers, position) { @fetch(position, store.flags, false, false) }
-    }
-  }
+fn Server.answer(edit self, outcome: Outcome) {
+  if outcome != :refused { @respond(copy @queue[0].command) }
 
   var sent = @queue.remove(0)
-  line = @say("S: ", "t{sent.line} {if is_refused { "NO" } else { "OK" }}")
-  if not is_refused { accept(edit @model, line, edit sent, store) }
+  status = match outcome {
+    :ok => "OK"
+    :refused => "NO"
+    :spares(number) => "OK [MODIFIED {number}]"
+  }
+
+  line = @say("S: ", "t{sent.line} {status} done")
+  if outcome != :refused and copy sent.command is :store(store) {
+    accept(edit @model, line, edit sent, store, if outcome is :spares(number) { number } else { 0 })
+  }
 }
 
-fn accept(edit model: Model, line: Int, edit sent: Sent, store: Store) {
-  if model.mails.is_empty() or (not sent.reported.is_empty() and not store.is_silent) { return }
+fn Server.respond(edit self, command: Command) {
+  size = @model.mails.size
+  match command {
+    :store(store) => for position in 1..=size {
+      if not store.is_silent and names(@model, store.numbers, position) {
+        @fetch(position, store.flags, with_uid: false, with_body: false)
+      }
+    }
+    :read(numbers) => for position in 1..=size {
+      if numbers.has(if numbers.is_by_uid { @model.mails[position - 1].uid } else { position }) {
+        @fetch(position, none, with_uid: numbers.is_by_uid, with_body: true)
+      }
+    }
+    :search => {
+      line = @say("S: ", "* SEARCH{@model.mails.reversed().map(mail => " {mail.uid}").join("")}")
+      for position in 1..=size {
+        @model.tie(position)
+        @model.speak_of(line, position)
+      }
+    }
+    :append(_) => {}
+  }
+}
+
+fn accept(edit model: Model, line: Int, edit sent: Sent, store: Store, spared: Int) {
+  is_answered = not sent.reported.is_empty() and (not store.is_silent or sent.met_removal)
+  if model.mails.is_empty() or is_answered { return }
 
   numbers = store.numbers
   effect = Effect.asked(store.verb, store.flags)
@@ -172,18 +285,29 @@ fn accept(edit model: Model, line: Int, edit sent: Sent, store: Store) {
   if numbers.is_by_uid {
     return model.waiting.push(Waiting {
       entry: Entry { line, position: none, effect, cause: sent.cause() },
-      uids: List.filled_by(late_uid, uid => Int(uid)).filter(uid => numbers.has(uid)),
-      named: numbers.ranges().sum(((low, high)) => high - low + 1),
       ranges: numbers.ranges(),
+      late_uid,
       last,
-      spared: sent.reported,
+      has_star: numbers.to is none,
+      spared_uid: spared,
+      reported: sent.reported,
     })
   }
 
   for index, mail in mails {
-    if (numbers.has(index + 1) or last == mail.id) and not sent.reported.has(mail.id) {
+    is_named = numbers.has(index + 1) or last == mail.id
+    if is_named and index + 1 != spared and not sent.reported.has(mail.id) {
       explain(edit model, edit sent, numbers, index + 1)
       model.add(line, index + 1, effect, sent.cause())
+    }
+  }
+}
+
+// The file ends with these commands unanswered.
+fn Server.hang_up(edit self) {
+  for sent in @queue {
+    if sent.numbers() is not none {
+      @model.note(sent.line, "{sent.title} never finished, so its effect may be missing")
     }
   }
 }
@@ -200,6 +324,7 @@ test "the report agrees with a plain list" (steps: List<Step>, has_labels: Bool,
   server.open()
   for _ in 0..4 { server.take_step(:arrive) }
   for step in steps { server.take_step(step) }
+  server.hang_up()
 
   var session = Session.new()
   for line in server.wire { session.add_line(line) }
