@@ -1,4 +1,4 @@
-// What the report should say about one mailbox, worked out from a plain list of its messages. This
+// What the report should say about a mailbox, worked out from a plain list of its messages. This
 // follows NOTES.md, and shares no code with the tool. report.tests drives it.
 
 pub table Flag | text: Str {
@@ -43,6 +43,7 @@ type Note =
 pub type Model {
   pub name: Text,
   pub validity: Int = 1,
+  pub is_size_known: Bool = true,
   pub mails: List<Mail> = [],
   pub next_uid: Int = 1,
   pub waiting: List<Waiting> = [],
@@ -69,7 +70,7 @@ pub fn Model.arrive(edit self) {
 }
 
 pub fn Model.reopen(edit self) {
-  @settle()
+  @is_size_known = true
   for index in 0..@mails.size {
     id = @new_id()
     @mails[index].id = id
@@ -83,9 +84,10 @@ pub fn Model.reopen(edit self) {
 pub fn Model.change_validity(edit self, line: Int) {
   @settle()
   suffix = ", UIDVALIDITY {@validity}, whose UIDs were forgotten on line {line}"
-  size = @mails.size
+  (size, is_size_known) = (@mails.size, @is_size_known)
   self = Model { name: @name, validity: @validity + 1, forgotten: @past(suffix) + @forgotten }
   for _ in 0..size { @arrive() }
+  if not is_size_known { @numbers = 0 }  // The session hasn't given these messages positions.
 }
 
 pub fn Model.is_tied(self, position: Int) -> Bool {
@@ -117,6 +119,27 @@ pub fn Model.remove(edit self, line: Int, position: Int, cause: Str = "") {
   @add(line, position, :removed, cause)
   @mails.remove(position - 1)
   @removals.push((line, position))
+}
+
+// Takes in the removal of a UID that has no position.
+pub fn Model.end_history(edit self, line: Int, uid: Int) {
+  for edit record in @records {
+    if record.uid == uid {
+      record.entries.push(Entry { line, position: none, effect: :removed })
+    }
+  }
+}
+
+pub fn Model.close(edit self, line: Int, cause: Str) {
+  @settle()
+  known = @mails.map(mail => @records[mail.id].known())
+  if known.any(each => not each.is_complete and not each.flags.has(:deleted)) {
+    @note(line, "{cause} may also have removed messages whose flags the session doesn't show")
+  }
+
+  for index, each in reverse known {
+    if each.flags.has(:deleted) { @remove(line, index + 1, cause) }
+  }
 }
 
 pub fn Model.note(edit self, line: Int, text: Str) { @notes.push((line, :plain(text))) }
@@ -293,6 +316,11 @@ fn Model.rows(self) -> Text {
 // The mailbox's part of the report, with single spaces and no blank lines.
 pub fn Model.report(take self) -> Text {
   @settle()
-  size = @mails.size.with_noun("message", "messages")
-  "Mailbox {@name}, UIDVALIDITY {@validity}: {size}\n{@rows()}{@past("")}{@forgotten}"
+  state = if @is_size_known {
+    "{@mails.size.with_noun("message", "messages")}\n{@rows()}"
+  } else {
+    "size unknown\n"
+  }
+
+  "Mailbox {@name}, UIDVALIDITY {@validity}: {state}{@past("")}{@forgotten}"
 }

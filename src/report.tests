@@ -11,7 +11,21 @@ data Numbers { single: Small?, from: Small, to: Small?, is_by_uid: Bool }
 
 data Store { numbers: Numbers, verb: Verb, flags: Few, is_silent: Bool }
 
+// What happened to a mailbox while it was closed.
+type Meanwhile = nothing | gained | lost(Small, is_listed: Bool) | new_validity
+
+data Select {
+  is_inbox: Bool = true,
+  is_read_only: Bool = false,
+  is_counted: Bool = false,  // Whether the name is a counted string.
+  says_closed: Bool = false,
+  is_count_first: Bool = true,  // Whether EXISTS comes before UIDVALIDITY.
+  meanwhile: Meanwhile = :nothing,
+}
+
 type Command =
+  | select(Select)
+  | close
   | store(Store)
   | read(Numbers)  // A FETCH that isn't a peek.
   | search
@@ -27,13 +41,14 @@ type Step =
   | run(Command, Outcome)  // Sends a command, and finishes every command.
   | send(Command)
   | answer(Outcome)
-  | reopen
   | change_validity
+  | status(is_inbox: Bool, is_changed: Bool)
 
 data Sent {
   line: Int,
   title: Text,
   command: Command,
+  mailbox: Text?,               // The one that was open when it was sent.
   first_late_uid: Int? = none,  // The first message that arrived while the server worked on it.
   reported: List<Int> = [],
   is_explained: Bool = false,
@@ -44,7 +59,10 @@ data Server {
   has_labels: Bool,
   ending: Text,
   wire: List<Text> = [],
-  model: Model = Model.new("INBOX"),
+  model: Model = Model.new("INBOX"),  // The mailbox that was opened last.
+  other: Model = Model.new("Sent"),
+  is_open: Bool = false,
+  is_read_only: Bool = false,
   queue: List<Sent> = [],
 }
 
@@ -75,19 +93,19 @@ fn Server.say(edit self, label: Str, line: Str) -> Int {
   @wire.size
 }
 
-fn Server.open(edit self) {
-  _ = @say("C: ", "s SELECT INBOX")
-  _ = @say("S: ", "* {@model.mails.size} EXISTS")
-  _ = @say("S: ", "* OK [UIDVALIDITY {@model.validity}]")
-  _ = @say("S: ", "s OK")
-  @model.reopen()
+fn name_of(is_inbox: Bool) -> Text {
+  if is_inbox { "INBOX" } else { "Sent" }
+}
+
+fn Server.named(self, name: Str) -> edit Model {
+  if @model.name == name { @model } else { @other }
 }
 
 fn Sent.numbers(self) -> Numbers? {
   match @command {
     :store(store) => store.numbers
     :read(numbers) => numbers
-    :search | :append(_) => none
+    :select(_) | :close | :search | :append(_) => none
   }
 }
 
@@ -106,6 +124,11 @@ fn Server.say_decoys(edit self, label: Str, start: Str, plus: Str, go_ahead: Str
 }
 
 fn Server.take_step(edit self, step: Step) {
+  if not @is_open and @queue.is_empty() {
+    @send(:select(Select {}))
+    @answer(:ok)
+  }
+
   size = @model.mails.size
   match step {
     :run(command, outcome) => {
@@ -114,6 +137,10 @@ fn Server.take_step(edit self, step: Step) {
     }
     :send(command) => @send(command)
     :answer(outcome) => if not @queue.is_empty() { @answer(outcome) }
+    :status(is_inbox, is_changed) => @status(name_of(is_inbox), is_changed)
+    _ if not @is_open => {}
+    // An EXISTS here would be the start of the answer to the SELECT.
+    :arrive if @queue.first()?.command is some(:select(_)) => {}
     :arrive => {
       if edit @queue.first() is some(sent) {
         sent.first_late_uid = sent.first_late_uid else @model.next_uid
@@ -122,12 +149,10 @@ fn Server.take_step(edit self, step: Step) {
       @model.arrive()
       _ = @say("S: ", "* {size + 1} EXISTS")
     }
-    :reopen => {
-      @answer_all(:ok)
-      @open()
-    }
     :change_validity => {
       @answer_all(:ok)
+      if not @is_open { return }
+
       line = @say("S: ", "* OK [UIDVALIDITY {@model.validity + 1}]")
       @model.change_validity(line)
     }
@@ -138,6 +163,46 @@ fn Server.take_step(edit self, step: Step) {
     }
     :fetch(choice, flags, with_uid, with_body) =>
       @fetch(choice % size + 1, flags, with_uid, with_body)
+  }
+}
+
+fn Server.status(edit self, name: Str, is_changed: Bool) {
+  if is_changed and @model.name == name { @answer_all(:ok) }
+
+  is_open = @is_open and @model.name == name
+  validity = @named(name).validity + Int(is_changed)
+  line = @say("S: ", "* STATUS {name} (UIDVALIDITY {validity})")
+  if is_changed {
+    @named(name).change_validity(line)
+    if not is_open { @named(name).is_size_known = false }
+  }
+}
+
+fn Server.open(edit self, select: Select) {
+  if select.says_closed { _ = @say("S: ", "* OK [CLOSED]") }
+  if @model.name != name_of(select.is_inbox) { swap(edit @model, edit @other) }
+  @is_open = true
+  @is_read_only = select.is_read_only
+
+  @model.settle()
+  var lost: Int? = none
+  if select.meanwhile is :lost(choice, is_listed) and not @model.mails.is_empty() {
+    mail = @model.mails.remove(choice % @model.mails.size)
+    if is_listed { lost = mail.uid }
+  }
+
+  @model.reopen()
+  if select.meanwhile is :gained { @model.arrive() }
+
+  exists = "* {@model.mails.size} EXISTS"
+  is_changed = select.meanwhile is :new_validity
+  if select.is_count_first { _ = @say("S: ", exists) }
+  line = @say("S: ", "* OK [UIDVALIDITY {@model.validity + Int(is_changed)}]")
+  if not select.is_count_first { _ = @say("S: ", exists) }
+  if is_changed { @model.change_validity(line) }
+  if lost is some(uid) {
+    listed = @say("S: ", "* VANISHED (EARLIER) {uid}")
+    @model.end_history(listed, uid)
   }
 }
 
@@ -178,7 +243,8 @@ fn Server.fetch(edit self, position: Int, flags: Few?, with_uid: Bool, with_body
     cause = sent.cause()
     explain(edit @model, edit sent, numbers, position)
     if flags is not none { sent.reported.push(mail.id) }
-    if with_body and sent.command is :read(_) and not sent.reported.has(mail.id) {
+    is_read = with_body and sent.command is :read(_) and not @is_read_only
+    if is_read and not sent.reported.has(mail.id) {
       @model.add(line, position, :asked(:add, [:seen]), cause)
     }
   }
@@ -201,9 +267,18 @@ fn explain(edit model: Model, edit sent: Sent, numbers: Numbers, position: Int) 
 
 fn Server.send(edit self, command: Command) {
   line = @wire.size + 1
-  var sent = Sent { line, title: "t{line} ", command }
+  mailbox: Text? = if @is_open { @model.name } else { none }
+  var sent = Sent { line, title: "t{line} ", command, mailbox }
   if sent.numbers()?.is_by_uid == true { sent.title.add("UID ") }
   rest = match command {
+    :select(select) => {
+      sent.title.add(if select.is_read_only { "EXAMINE" } else { "SELECT" })
+      " {name_of(select.is_inbox)}"
+    }
+    :close => {
+      sent.title.add("CLOSE")
+      ""
+    }
     :store(store) => {
       sent.title.add("STORE")
       item = "{store.verb.sign}FLAGS{if store.is_silent { ".SILENT" } else { "" }}"
@@ -221,6 +296,10 @@ fn Server.send(edit self, command: Command) {
     go_ahead: Str? = if is_announced { "+ go on" } else { none }
     @say_decoys("C: ", sent.title + rest, if is_announced { "" } else { "+" }, go_ahead)
     _ = @say("C: ", "")
+  } else if command is :select(select) and select.is_counted {
+    _ = @say("C: ", "{sent.title} \{{rest.trim().size}}")
+    _ = @say("S: ", "+")
+    _ = @say("C: ", rest.trim())
   } else {
     _ = @say("C: ", sent.title + rest)
   }
@@ -233,7 +312,8 @@ fn Server.answer_all(edit self, outcome: Outcome) {
 }
 
 // Finishes the oldest command.
-fn Server.answer(edit self, outcome: Outcome) {
+fn Server.answer(edit self, wanted: Outcome) {
+  outcome = if @is_open or @queue[0].command is :select(_) { wanted } else { :refused }
   if outcome != :refused { @respond(copy @queue[0].command) }
 
   var sent = @queue.remove(0)
@@ -244,7 +324,12 @@ fn Server.answer(edit self, outcome: Outcome) {
   }
 
   line = @say("S: ", "t{sent.line} {status} done")
-  if outcome != :refused and copy sent.command is :store(store) {
+  if outcome == :refused {
+    if sent.command is :select(_) { @is_open = false }
+  } else if sent.command is :close {
+    if not @is_read_only { @model.close(line, sent.cause()) }
+    @is_open = false
+  } else if copy sent.command is :store(store) and not @is_read_only {
     accept(edit @model, line, edit sent, store, if outcome is :spares(number) { number } else { 0 })
   }
 }
@@ -269,7 +354,8 @@ fn Server.respond(edit self, command: Command) {
         @model.speak_of(line, position)
       }
     }
-    :append(_) => {}
+    :select(select) => @open(select)
+    :close | :append(_) => {}
   }
 }
 
@@ -305,9 +391,10 @@ fn accept(edit model: Model, line: Int, edit sent: Sent, store: Store, spared: I
 
 // The file ends with these commands unanswered.
 fn Server.hang_up(edit self) {
-  for sent in @queue {
-    if sent.numbers() is not none {
-      @model.note(sent.line, "{sent.title} never finished, so its effect may be missing")
+  for sent in @queue.take() {
+    matters = sent.numbers() is not none or sent.command is :select(_) | :close
+    if matters and sent.mailbox is some(name) {
+      @named(name).note(sent.line, "{sent.title} never finished, so its effect may be missing")
     }
   }
 }
@@ -321,13 +408,17 @@ fn without_layout(report: Str) -> Text {
 
 test "the report agrees with a plain list" (steps: List<Step>, has_labels: Bool, has_crlf: Bool) {
   var server = Server { has_labels, ending: if has_crlf { "\r" } else { "" } }
-  server.open()
-  for _ in 0..4 { server.take_step(:arrive) }
+  for is_inbox in [false, true] {
+    server.take_step(:run(:select(Select { is_inbox }), :ok))
+    for _ in 0..4 { server.take_step(:arrive) }
+  }
+
   for step in steps { server.take_step(step) }
   server.hang_up()
 
   var session = Session.new()
   for line in server.wire { session.add_line(line) }
   session.finish()
-  expect without_layout(render(session.into_folders())) == server.model.report()
+  expect without_layout(render(session.into_folders()))
+    == server.named("INBOX").report() + server.named("Sent").report()
 }
