@@ -23,7 +23,13 @@ pub data Entry { line: Int, position: Int?, effect: Effect, cause: Text = "" }
 pub data Mail { id: Int, uid: Int }
 
 // What the session has shown of a message. `number` is what the report calls it without a UID.
-data Record { number: Int, uid: Int? = none, entries: List<Entry> = [], is_merged: Bool = false }
+data Record {
+  number: Int,
+  uid: Int? = none,
+  entries: List<Entry> = [],
+  is_merged: Bool = false,  // Into a later record, which has the same UID.
+  blurred_on: Int = 0,      // The line of the unclear VANISHED that took its position away.
+}
 
 // A UID STORE that's waiting for UIDs to be learned.
 pub data Waiting {
@@ -119,6 +125,33 @@ pub fn Model.remove(edit self, line: Int, position: Int, cause: Str = "") {
   @add(line, position, :removed, cause)
   @mails.remove(position - 1)
   @removals.push((line, position))
+}
+
+// Returns the first and last positions where a reader might think that this message's UID is.
+pub fn Model.gap_around(self, position: Int) -> (Int, Int) {
+  var first = position, last = position
+  if not @is_tied(position) {
+    while first > 1 and not @is_tied(first - 1) { first -= 1 }
+    while last < @mails.size and not @is_tied(last + 1) { last += 1 }
+  }
+
+  (first, last)
+}
+
+// Everything in the gap starts again as a stranger, and the gap's first number goes out of use.
+pub fn Model.remove_unclearly(edit self, line: Int, position: Int) {
+  (first, last) = @gap_around(position)
+  ids = @mails[first - 1..last].map(mail => mail.id)
+  uid = @mails.remove(position - 1).uid
+  for id in ids { @records[id].blurred_on = line }
+  for offset, id in ids[1..] {
+    @mails[first - 1 + offset].id = @records.size
+    @records.push(Record { number: @records[id].number })
+  }
+
+  @removals.push((line, first))
+  @end_history(line, uid)
+  @note(line, "UID {uid} vanished from somewhere in positions {first}-{last}")
 }
 
 // Takes in the removal of a UID that has no position.
@@ -275,7 +308,9 @@ fn Model.note_text(self, note: Note) -> Text {
 
 fn Model.past(self, suffix: Str) -> Text {
   var histories = "", notes = ""
-  for id, record in @records {
+  ids = List.filled_by(@records.size, id => Int(id))
+  for id in ids.sorted_by(each => (@records[each].blurred_on, @records[each].number)) {
+    record = @records[id]
     if record.is_merged or not record.is_mentioned() { continue }
 
     is_lost = not @mails.any(mail => mail.id == id) and record.entries.last()?.effect != :removed

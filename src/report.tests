@@ -158,9 +158,7 @@ fn Server.take_step(edit self, step: Step) {
     }
     _ if size == 0 => {}
     :expunge(choice) => @remove(choice % size + 1, "* {choice % size + 1} EXPUNGE")
-    :vanish(choice) => if @model.is_tied(choice % size + 1) {
-      @remove(choice % size + 1, "* VANISHED {@model.mails[choice % size].uid}")
-    }
+    :vanish(choice) => @vanish(choice % size + 1)
     :fetch(choice, flags, with_uid, with_body) =>
       @fetch(choice % size + 1, flags, with_uid, with_body)
   }
@@ -203,6 +201,18 @@ fn Server.open(edit self, select: Select) {
   if lost is some(uid) {
     listed = @say("S: ", "* VANISHED (EARLIER) {uid}")
     @model.end_history(listed, uid)
+  }
+}
+
+fn Server.vanish(edit self, position: Int) {
+  response = "* VANISHED {@model.mails[position - 1].uid}"
+  (first, last) = @model.gap_around(position)
+  if first == last {
+    @model.tie(position)
+    @remove(position, response)
+  } else if @queue.is_empty() and @model.waiting.is_empty() {  // vanished.tests has the other cases.
+    line = @say("S: ", response)
+    @model.remove_unclearly(line, position)
   }
 }
 
@@ -406,7 +416,7 @@ fn without_layout(report: Str) -> Text {
     .join("")
 }
 
-test "the report agrees with a plain list" (steps: List<Step>, has_labels: Bool, has_crlf: Bool) {
+fn compare_with_model(steps: [Step], has_labels: Bool, has_crlf: Bool) {
   var server = Server { has_labels, ending: if has_crlf { "\r" } else { "" } }
   for is_inbox in [false, true] {
     server.take_step(:run(:select(Select { is_inbox }), :ok))
@@ -421,4 +431,13 @@ test "the report agrees with a plain list" (steps: List<Step>, has_labels: Bool,
   session.finish()
   expect without_layout(render(session.into_folders()))
     == server.named("INBOX").report() + server.named("Sent").report()
+}
+
+test "the report agrees with a plain list" (steps: List<Step>, has_labels: Bool, has_crlf: Bool) {
+  compare_with_model(steps, has_labels, has_crlf)
+}
+
+// Most generated lists are too short to reach a note that takes five or six steps to set up.
+test "the report agrees with a plain list on long sessions" (steps: [Step; 80], has_labels: Bool) {
+  compare_with_model(steps, has_labels, has_crlf: true)
 }
