@@ -1,6 +1,7 @@
 // One mailbox under one validity number: its messages, their positions and their UIDs.
 import sorted { SortedMap }
 import ./history { Cause, Event, Message }
+import ./lookup
 import ./note { Note, Remark }
 import ./numbers { Count, Position, Uid }
 import ./positions { Positions, Serial, serial_limit }
@@ -25,6 +26,29 @@ pub type Mailbox {
   pub readonly notes: List<Note> = [],
 }
   claim @messages.is_valid() and @by_uid.is_valid() and @placed.is_valid()
+  // The three maps are in step: each UID leads to a message that has it, and `placed` has just the
+  // UIDs that are at a position.
+  claim every uid: Uid {
+    if @by_uid.get(uid) is some(serial) { @messages.get(serial)?.uid == uid }
+  }
+  claim every uid: Uid {
+    if @placed.get(uid) is some(serial) { @by_uid.get(uid) == serial and @positions.has(serial) }
+  }
+  claim every position in 1..=@positions.count {
+    if @at(position).uid is some(uid) {
+      @placed.get(uid) is some(serial) and serial == @positions.at(position)
+    }
+  }
+  // A message that has yet to arrive has no UID.
+  claim every serial: Serial {
+    @messages.get(serial)?.uid is none or serial < @positions.next()
+  }
+  // UIDs rise with position.
+  claim every low: Uid {
+    every high: Uid {
+      if low < high and @placed.get(low) is some(a) and @placed.get(high) is some(b) { a < b }
+    }
+  }
 
 // What's known of the message at a position, for claims.
 pub spec fn Mailbox.at(self, position: Int) -> Message {
@@ -138,17 +162,50 @@ pub fn Mailbox.expunge(edit self, line: Int, position: Position, cause: Frozen<C
 // which. So none of their histories can stay with a position.
 pub fn Mailbox.remove_some(edit self, line: Int, first: Position, last: Position, amount: Count) {
   require last <= @count(), first - 1 + amount <= last
+  proved require every position in first..=last { @at(position).uid is none }
 
   low = @positions.serial_at(first)
   high = @positions.serial_at(last)
-  for serial in @messages.iter().at_least(low).at_most(high).map((serial, _) => serial) {
-    if @positions.position_of(serial) is none { continue }
-    @untracked.push((serial, @messages.remove(serial) else panic("it was just listed")))
-  }
-
+  @untracked.append(take_placed(edit @messages, @positions, low, high))
   @positions.remove(first, amount)
   @shifts.add_removal(line, first)
   @unclear.add_blur(line, low, high)
+}
+
+// Takes out the messages from `low` to `high` that have positions.
+fn take_placed(
+  edit messages: SortedMap<Serial, Message>,
+  positions: Positions,
+  low: Serial,
+  high: Serial,
+) -> List<(Serial, Message)> {
+  proved require messages.is_valid()
+  claim messages.is_valid()
+  claim every serial: Serial {
+    if low <= serial <= high and positions.has(serial) {
+      not messages.has(serial)
+    } else {
+      messages.get(serial) == (old messages).get(serial)
+    }
+  }
+
+  var taken = List<(Serial, Message)>()
+  serials = lookup.serials_between(messages, low, high)
+  for at, serial in serials {
+    invariant messages.is_valid()
+    invariant every other: Serial {
+      if serials[..at].has(other) and positions.has(other) {
+        not messages.has(other)
+      } else {
+        messages.get(other) == (old messages).get(other)
+      }
+    }
+
+    if positions.position_of(serial) is none { continue }
+    taken.push((serial, messages.remove(serial) else panic("it was just listed")))
+  }
+
+  taken
 }
 
 // Whether a serial may have passed to another message since a line, because of `remove_some`.
@@ -258,16 +315,26 @@ pub fn Mailbox.find_removed(self, first: Uid, last: Uid) -> (Uid, Int)? {
 // Returns the positions of the nearest placed UIDs below and above this one. The first is 0 if
 // there's none below.
 pub fn Mailbox.neighbors(self, uid: Uid) -> (Count, Position?) {
-  below = @placed.iter().less_than(uid).descending().first()
-  above = @placed.iter().greater_than(uid).first()
+  claim every position in 1..=@count() {
+    if @at(position).uid is some(other) and other < uid { position <= result.0 }
+  }
+
+  claim every position in 1..=@count() {
+    if @at(position).uid is some(other) and other > uid {
+      result.1 is some(next) and position >= next
+    }
+  }
+
   (
-    if below is some(entry) { @position_of(entry.value) } else { 0 },
-    if above is some(entry) { @position_of(entry.value) } else { none },
+    if lookup.below(@placed, uid) is some((_, serial)) { @position_of(serial) } else { 0 },
+    if lookup.above(@placed, uid) is some((_, serial)) { @position_of(serial) } else { none },
   )
 }
 
 // For a serial from `placed`.
 pub fn Mailbox.position_of(self, serial: Serial) -> Position {
+  claim result <= @count() and @positions.at(result) == serial
+
   @positions.position_of(serial) else panic("a placed message has a position")
 }
 

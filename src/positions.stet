@@ -26,6 +26,14 @@ pub fn Positions.new() -> Positions {
 // The serial at a position, for claims.
 pub spec fn Positions.at(self, position: Int) -> Int { item(@tree, position - 1) }
 
+// Whether a message has a position, for claims.
+pub spec fn Positions.has(self, serial: Int) -> Bool {
+  any position in 1..=@count { @at(position) == serial }
+}
+
+// The serial that the next message to arrive will get, for claims.
+pub spec fn Positions.next(self) -> Int { @at(@count + 1) }
+
 pub fn Positions.serial_at(self, position: Position) -> Serial {
   require position <= @count
   claim result == @at(position)
@@ -80,6 +88,10 @@ pub fn Positions.grow_to(edit self, count: Count) {
   require count >= @count
   claim @count == count
   claim every position in 1..=old @count { @at(position) == (old self).at(position) }
+  claim every position in old @count + 1..=@count + 1 { @at(position) >= (old self).next() }
+  claim every serial: Serial {
+    if (old self).has(serial) { @has(serial) }
+  }
 
   if count >= size(@tree) { panic("a session can't use up 2^62 serials") }
   @count = count
@@ -93,8 +105,17 @@ pub fn Positions.remove(edit self, first: Position, amount: Count) {
     @at(position) == (old self).at(if position < first { position } else { position + amount })
   }
 
+  claim @next() == (old self).next()
+  claim every position in 1..=old @count {
+    first <= position < first + amount or @has((old self).at(position))
+  }
+
   cut(edit @tree, first - 1, first - 1 + amount)
   @count -= amount
+  prove every position in 1..first { @at(position) == (old self).at(position) }
+  prove every position in first + amount..=old @count {
+    @at(position - amount) == (old self).at(position)
+  }
 }
 
 // A run goes from its first serial up to, but not including, its second. A fork holds its size.

@@ -1,5 +1,6 @@
 // Applies VANISHED (RFC 7162), which names removed messages by UID and not by position.
 import ./history { Event }
+import ./lookup
 import ./mailbox { Mailbox }
 import ./number_set { NumberSet }
 import ./numbers { Count, Position, Uid }
@@ -9,16 +10,12 @@ pub fn remove(edit mailbox: Mailbox, line: Int, uids: NumberSet) {
   for range in uids.ranges {
     var next: Int = range.low
     while next <= range.high {
-      placed =
-        mailbox.placed.iter().at_least(next).at_most(range.high).first().map(entry => entry.key)
-      if placed == next {
-        mailbox.expunge(
-          line,
-          mailbox.position_of(mailbox.placed.get(next) else panic("it's placed")),
-        )
+      if mailbox.placed.get(next) is some(serial) {
+        mailbox.expunge(line, mailbox.position_of(serial))
         next += 1
       } else {
-        last = if placed is some(uid) { uid - 1 } else { range.high }
+        above = lookup.above(mailbox.placed, next)
+        last = if above is some((uid, _)) { min(uid - 1, range.high) } else { range.high }
         remove_unplaced(edit mailbox, line, next, last - next + 1)
         next = last + 1
       }
@@ -35,6 +32,9 @@ pub fn remove_earlier(edit mailbox: Mailbox, line: Int, uids: NumberSet) {
 
 // These messages were seen when the mailbox was open before, and haven't been found again.
 fn end_unplaced_histories(edit mailbox: Mailbox, line: Int, low: Uid, high: Uid) {
+  claim identical(mailbox.positions, old mailbox.positions)
+    and identical(mailbox.placed, old mailbox.placed)
+
   for serial in mailbox.by_uid.iter().at_least(low).at_most(high).map((_, serial) => serial) {
     if mailbox.message(serial).removal() is none and mailbox.positions.position_of(serial) is none {
       mailbox.record_late(serial, Event { line, position: none, action: :removed })
@@ -45,6 +45,8 @@ fn end_unplaced_histories(edit mailbox: Mailbox, line: Int, low: Uid, high: Uid)
 // Removes a run of UIDs that have no positions. Since UIDs rise with position, they must be in the
 // gap between their placed neighbors.
 fn remove_unplaced(edit mailbox: Mailbox, line: Int, first_uid: Uid, amount: Count) {
+  proved require not mailbox.placed.has(first_uid)
+
   last_uid = first_uid + amount - 1
   if mailbox.find_removed(first_uid, last_uid) is some((uid, earlier)) {
     fail Problem { line, message: "UID {uid} can't vanish, since it was removed on line {earlier}" }
