@@ -49,11 +49,62 @@ pub type Mailbox {
       if low < high and @placed.get(low) is some(a) and @placed.get(high) is some(b) { a < b }
     }
   }
+  // A message never changes its UID, and a UID is never forgotten, until the validity number
+  // changes.
+  claim every method except [set_validity] {
+    every serial: Serial {
+      if (old @messages).get(serial)?.uid is some(uid) { @messages.get(serial)?.uid == uid }
+    }
+  }
+  claim every method except [set_validity] {
+    @validity == old @validity and every uid: Uid {
+      if (old @by_uid).has(uid) { @by_uid.has(uid) }
+    }
+  }
 
 // What's known of the message at a position, for claims.
 pub spec fn Mailbox.at(self, position: Int) -> Message {
   serial = @positions.at(position)
   if 1 <= serial <= serial_limit { @messages.get(serial) else Message {} } else { Message {} }
+}
+
+// The history that the report gives for a UID, for claims.
+pub spec fn Mailbox.history_of(self, uid: Uid) -> [Event] {
+  serial = @by_uid.get(uid) else return []
+  (@messages.get(serial) else Message {}).history
+}
+
+// Whether every message is as it was, with or without a position, apart from one.
+pub spec fn Mailbox.differs_only_in(self, before: Mailbox, changed: Int) -> Bool {
+  every serial: Serial {
+    serial == changed or @messages.get(serial) == before.messages.get(serial)
+  }
+}
+
+// Whether this is `before` with the message at a position taken out, and the removal in its
+// history.
+pub spec fn Mailbox.is_after_removal(self, before: Mailbox, removal: Event) -> Bool {
+  position = removal.position else return false
+  serial = before.positions.at(position)
+  @count() == before.count() - 1
+    and (every earlier in 1..position { @at(earlier) == before.at(earlier) })
+    and (every later in position + 1..=before.count() { @at(later - 1) == before.at(later) })
+    and 1 <= serial <= serial_limit
+    and @messages.get(serial) is some(removed)
+    and removed.history == before.at(position).history + [removal]
+    and removed.uid == before.at(position).uid
+    and @differs_only_in(before, serial)
+}
+
+// A position with no UID can take one that hasn't been removed, if that's above the UIDs at earlier
+// positions and below those at later ones.
+pub spec fn Mailbox.can_tie(self, position: Int, uid: Uid) -> Bool {
+  opaque
+  @at(position).uid is none and @find_removed(uid, uid) is none and every other in 1..=@count() {
+    if @at(other).uid is some(known) {
+      if other < position { known < uid } else { known > uid }
+    }
+  }
 }
 
 pub fn Mailbox.new() -> Mailbox { Mailbox {} }
@@ -136,21 +187,22 @@ pub fn Mailbox.record(edit self, position: Position, take event: Event) {
   claim @at(position).history == (old self).at(position).history + [old event]
   claim @at(position).uid == (old self).at(position).uid
   claim every other in 1..=@count() { other == position or @at(other) == (old self).at(other) }
+  claim @differs_only_in(old self, @positions.at(position))
 
   @messages.get_or_insert(@positions.serial_at(position), Message {}).history.push(event)
 }
 
 // Adds an event that only came to light after later lines had been read.
 pub fn Mailbox.record_late(edit self, serial: Serial, take event: Event) {
+  claim @differs_only_in(old self, serial)
+
   edit history = @messages.get_or_insert(serial, Message {}).history
   history.insert(history.partition_point(earlier => earlier.line < event.line), event)
 }
 
 pub fn Mailbox.expunge(edit self, line: Int, position: Position, cause: Frozen<Cause>? = none) {
   require position <= @count()
-  claim @count() == (old self).count() - 1
-  claim every earlier in 1..position { @at(earlier) == (old self).at(earlier) }
-  claim every later in position + 1..=(old self).count() { @at(later - 1) == (old self).at(later) }
+  claim @is_after_removal(old self, Event { line, position, action: :removed, cause })
 
   @record(position, Event { line, position, action: :removed, cause })
   if @uid_at(position) is some(uid) { _ = @placed.remove(uid) }
@@ -163,6 +215,10 @@ pub fn Mailbox.expunge(edit self, line: Int, position: Position, cause: Frozen<C
 pub fn Mailbox.remove_some(edit self, line: Int, first: Position, last: Position, amount: Count) {
   require last <= @count(), first - 1 + amount <= last
   proved require every position in first..=last { @at(position).uid is none }
+  claim @count() == (old self).count() - amount
+  claim every earlier in 1..first { @at(earlier) == (old self).at(earlier) }
+  claim every later in last + 1..=(old self).count() { @at(later - amount) == (old self).at(later) }
+  claim every position in first..=last - amount { @at(position) == Message {} }
 
   low = @positions.serial_at(first)
   high = @positions.serial_at(last)
@@ -227,12 +283,28 @@ pub fn Mailbox.tie(edit self, line: Int, position: Position, uid: Uid) {
   claim if fails { identical(self, old self) }
   claim if (old self).at(position).uid is some(known) { succeeds == (known == uid) }
   claim if succeeds { @at(position).uid == uid }
-  claim every other in 1..=@count() {
-    other == position or @at(other).uid == (old self).at(other).uid
+  claim every other in 1..=@count() { other == position or @at(other) == (old self).at(other) }
+
+  // The UID's history is what it had before, if anything, and then the whole of this message's.
+  spec is_new = (old self).at(position).uid is none
+  claim if succeeds { @history_of(uid) == @at(position).history }
+  claim if succeeds and is_new {
+    @history_of(uid) == (old self).history_of(uid) + (old self).at(position).history
   }
 
-  claim if succeeds and not (old @by_uid).has(uid) {
-    @at(position).history == (old self).at(position).history
+  claim if not is_new { identical(self, old self) }
+  claim if is_new { succeeds == (old self).can_tie(position, uid) }
+
+  // No other history changes, even that of a message which has been removed or has lost its
+  // position.
+  claim every other: Uid {
+    other == uid or @history_of(other) == (old self).history_of(other)
+  }
+
+  claim every serial: Serial {
+    serial == @positions.at(position)
+      or (old @by_uid).get(uid) == serial
+      or @messages.get(serial) == (old @messages).get(serial)
   }
 
   if @uid_at(position) == uid { return }
@@ -241,6 +313,12 @@ pub fn Mailbox.tie(edit self, line: Int, position: Position, uid: Uid) {
   }
 
   serial = @positions.serial_at(position)
+
+  // The message that had this UID has no position, so taking its history disturbs none that has.
+  prove if @by_uid.get(uid) is some(found) {
+    every other in 1..=@count() { @positions.at(other) != found }
+  }
+
   earlier = if @by_uid.put(uid, serial) is some(found) {
     take_history(edit @messages, found)
   } else {
@@ -249,12 +327,22 @@ pub fn Mailbox.tie(edit self, line: Int, position: Position, uid: Uid) {
 
   _ = @placed.put(uid, serial)
   identify(edit @messages, serial, uid, earlier)
+  prove every other: Serial {
+    other == serial
+      or (old @by_uid).get(uid) == other
+      or @messages.get(other) == (old @messages).get(other)
+  }
 }
 
 fn take_history(edit messages: SortedMap<Serial, Message>, serial: Serial) -> List<Event> {
   proved require messages.is_valid()
   claim messages.is_valid()
   claim every other: Serial { messages.get(other)?.uid == (old messages).get(other)?.uid }
+  claim every other: Serial {
+    other == serial or messages.get(other) == (old messages).get(other)
+  }
+
+  claim (old messages).get(serial) is some(message) and result == message.history
 
   (messages.get(serial) else panic("a UID has a message")).history.take()
 }
@@ -282,6 +370,13 @@ fn identify(
 // Says why a position can't be given a UID that it doesn't have yet.
 fn Mailbox.objection(self, position: Position, uid: Uid) -> Text? {
   require position <= @count()
+  claim (result is none) == @can_tie(position, uid)
+  claim if result is none { @at(position).uid is none and not @placed.has(uid) }
+  claim if result is none {
+    every other: Uid {
+      if @placed.get(other) is some(serial) { (other < uid) == (serial < @positions.at(position)) }
+    }
+  }
 
   if @uid_at(position) is some(other) { return "it's UID {other}" }
   if @placed.get(uid) is some(other) { return "that's at position {@position_of(other)}" }
@@ -315,6 +410,11 @@ pub fn Mailbox.find_removed(self, first: Uid, last: Uid) -> (Uid, Int)? {
 // Returns the positions of the nearest placed UIDs below and above this one. The first is 0 if
 // there's none below.
 pub fn Mailbox.neighbors(self, uid: Uid) -> (Count, Position?) {
+  claim result.0 == 0 or (result.0 <= @count() and @at(result.0).uid is some(other) and other < uid)
+  claim if result.1 is some(next) {
+    next <= @count() and @at(next).uid is some(other) and other > uid
+  }
+
   claim every position in 1..=@count() {
     if @at(position).uid is some(other) and other < uid { position <= result.0 }
   }
