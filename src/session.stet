@@ -23,6 +23,39 @@ pub type Session {
   pipeline: Pipeline = Pipeline.new(),
   transcript: Transcript = Transcript.new(),
 }
+  claim if @selected is some(index) { 0 <= index < @folders.size }
+  // Each name has one folder, which `by_name` leads to.
+  claim every name, index in @by_name {
+    0 <= index < @folders.size and @folders[index].name == name
+  }
+  claim every index, folder in @folders {
+    if folder.name is some(name) { @by_name.get(name) == index }
+  }
+
+// The name in a SELECT that the server is working on, and hasn't begun to answer.
+spec fn Session.opening(self) -> List<u8>? {
+  pending = @pipeline.current() else return none
+  if pending.command.request is :select(name, _) and not pending.is_answered { name } else { none }
+}
+
+// The index of the folder that's open, or else of the one that would be added.
+spec fn Session.here(self) -> Int { @selected else @folders.size }
+
+// The index of the folder that a response is about.
+spec fn Session.addressee(self, received: Response) -> Int {
+  if received is :validity_of(name, _) { return @by_name.get(name) else -1 }
+  if received is :exists(_) | :status(:validity(_)) and @opening() is some(name) {
+    return @by_name.get(name) else @folders.size
+  }
+
+  @here()
+}
+
+spec fn Session.keeps_all_but(self, before: Session, changed: Int) -> Bool {
+  @folders.size >= before.folders.size and every index, folder in before.folders {
+    index == changed or identical(@folders[index], folder)
+  }
+}
 
 pub fn Session.new() -> Session { Session {} }
 
@@ -91,6 +124,9 @@ fn Session.send(edit self, statement: Statement) {
 }
 
 fn Session.receive(edit self, line: Int, received: Response) {
+  spec index = (old self).addressee(received)
+  claim @keeps_all_but(old self, index)
+
   match received {
     :exists(count) => @receive_count(line, count)
     :expunge(position) => @receive_expunge(line, position)
@@ -126,6 +162,13 @@ fn Session.receive(edit self, line: Int, received: Response) {
 // Switches mailboxes if the server is working on a SELECT. This waits for a response that belongs
 // to the new mailbox, since the SELECT may fail, and news of the old one may still be on its way.
 fn Session.begin_select(edit self) {
+  claim if (old self).opening() is some(name) {
+    @selected == (old @by_name.get(name) else old @folders.size)
+      and @keeps_all_but(old self, @here())
+  } else {
+    identical(@folders, old @folders) and @selected == old @selected
+  }
+
   edit pending = @pipeline.current() else return
   :select(name, is_read_only) = copy pending.command.request else return
   if pending.is_answered { return }
@@ -139,6 +182,8 @@ fn Session.begin_select(edit self) {
 }
 
 fn Session.receive_closed(edit self) {
+  claim @keeps_all_but(old self, (old self).here())
+
   if edit @pipeline.current() is some(pending) and pending.command.request is :select(_, _) {
     pending.is_answered = false  // Anything before this was about the old mailbox.
     @selected = none
@@ -148,6 +193,8 @@ fn Session.receive_closed(edit self) {
 }
 
 fn Session.complete(edit self, line: Int, take pending: Pending, completion: Completion) {
+  claim @keeps_all_but(old self, (old self).here())
+
   if completion.outcome is :no and pending.command.request is :select(_, _) { @selected = none }
   if completion.outcome is not :ok { return }
   if completion.code is :access(is_read_only) { @is_read_only = is_read_only }
@@ -188,6 +235,8 @@ fn Session.complete(edit self, line: Int, take pending: Pending, completion: Com
 // In a file that lacks the client's half, only the last response to a SELECT gives it away. The
 // count that came before that is the new one.
 fn Session.complete_unseen_select(edit self, line: Int) {
+  claim @keeps_all_but(old self, (old self).here())
+
   edit folder = @folders[@open_index()]
   count = folder.mailbox.count()
   folder.lose_positions()
@@ -196,6 +245,8 @@ fn Session.complete_unseen_select(edit self, line: Int) {
 }
 
 fn Session.receive_count(edit self, line: Int, count: Count) {
+  claim @keeps_all_but(old self, (old self).addressee(:exists(count)))
+
   @begin_select()
   edit folder = @folders[@open_index()]
   if count < folder.mailbox.count() {
@@ -214,6 +265,8 @@ fn Session.receive_count(edit self, line: Int, count: Count) {
 }
 
 fn Session.receive_expunge(edit self, line: Int, position: Position) {
+  claim @keeps_all_but(old self, (old self).here())
+
   edit mailbox = @folders[@open_index()].mailbox
   mailbox.admit(line, position)
   mailbox.expunge(line, position)
@@ -223,6 +276,8 @@ fn Session.receive_expunge(edit self, line: Int, position: Position) {
 }
 
 fn Session.receive_vanished(edit self, line: Int, uids: NumberSet) {
+  claim @keeps_all_but(old self, (old self).here())
+
   edit mailbox = @folders[@open_index()].mailbox
   vanished.remove(edit mailbox, line, uids)
   if edit @pipeline.current() is some(pending) {
@@ -231,6 +286,8 @@ fn Session.receive_vanished(edit self, line: Int, uids: NumberSet) {
 }
 
 fn Session.receive_fetch(edit self, line: Int, fetch: Fetch) {
+  claim @keeps_all_but(old self, (old self).here())
+
   Fetch { position, uid, flags, has_body } = fetch
   edit mailbox = @folders[@open_index()].mailbox
   mailbox.admit(line, position)
@@ -262,6 +319,8 @@ fn Session.receive_fetch(edit self, line: Int, fetch: Fetch) {
 // A UID SEARCH that finds as many messages as there are has listed them all, and UIDs rise with
 // position. That's how many apps learn their UIDs.
 fn Session.receive_search(edit self, line: Int, uids: [Uid]) {
+  claim @keeps_all_but(old self, (old self).here())
+
   if @pipeline.current()?.command.request is not some(:search_uids) { return }
 
   edit mailbox = @folders[@selected else return].mailbox
