@@ -3,6 +3,7 @@ import ./flags { deleted }
 import ./history { Cause }
 import ./mailbox { Mailbox }
 import ./numbers { Count, Position }
+import ./steps
 import ./uid_store { UidStore }
 
 pub data Folder {
@@ -17,15 +18,22 @@ pub data Forgotten { line: Int, mailbox: Mailbox }
 
 // Brings the histories up to date with the UIDs that are known by now.
 pub fn Folder.settle(edit self) {
+  claim @mailbox.validity == old @mailbox.validity
+    and identical(@mailbox.by_uid, old @mailbox.by_uid)
+
   for store in @unsettled.take() { store.apply(edit @mailbox) }
 }
 
 pub fn Folder.lose_positions(edit self) {
+  claim steps.is_reopening(old @mailbox, @mailbox)
+
   @settle()
   @mailbox.lose_positions()
 }
 
 pub fn Folder.set_validity(edit self, line: Int, validity: Count) {
+  claim steps.is_validity(old @mailbox, @mailbox, validity)
+
   if @mailbox.validity is some(before) and before != validity { @settle() }
   if @mailbox.set_validity(validity) is some(mailbox) {
     @forgotten.push(Forgotten { line, mailbox })

@@ -3,12 +3,14 @@ import ./command { Command }
 import ./flags { FlagSet, seen }
 import ./folder { Folder }
 import ./history { Action, Cause, Event }
+import ./mailbox { Mailbox }
 import ./number_set { NumberSet }
 import ./numbers { Count, Position, Uid }
 import ./pipeline { Pending, Pipeline }
 import ./problem { Problem }
 import ./response { Completion, Fetch, Response }
 import ./statement { Statement }
+import ./steps
 import ./store
 import ./transcript { Transcript }
 import ./vanished
@@ -49,6 +51,10 @@ spec fn Session.addressee(self, received: Response) -> Int {
   }
 
   @here()
+}
+
+spec fn Session.mailbox(self, index: Int) -> Mailbox {
+  if 0 <= index < @folders.size { @folders[index].mailbox } else { Mailbox.new() }
 }
 
 spec fn Session.keeps_all_but(self, before: Session, changed: Int) -> Bool {
@@ -125,7 +131,34 @@ fn Session.send(edit self, statement: Statement) {
 
 fn Session.receive(edit self, line: Int, received: Response) {
   spec index = (old self).addressee(received)
+  spec before = (old self).mailbox(index)
   claim @keeps_all_but(old self, index)
+  claim if received is :expunge(position) {
+    succeeds == steps.has_room(before, position)
+      and (fails or steps.is_expunge(before, @mailbox(index), line, position))
+  }
+
+  claim if received is :fetch(fetch) and succeeds {
+    steps.is_fetch(before, @mailbox(index), line, fetch)
+  }
+
+  claim if received is :fetch(fetch) and fetch.uid is none {
+    succeeds == steps.has_room(before, fetch.position)
+  }
+
+  claim if received is :exists(count) {
+    succeeds
+      and @selected == index
+      and steps.is_exists(before, @mailbox(index), count, (old self).opening() is not none)
+  }
+
+  claim if received is :status(:validity(validity)) {
+    succeeds and @selected == index and steps.is_validity(before, @mailbox(index), validity)
+  }
+
+  claim if received is :validity_of(_, validity) and index >= 0 {
+    succeeds and steps.is_validity(before, @mailbox(index), validity)
+  }
 
   match received {
     :exists(count) => @receive_count(line, count)
@@ -138,12 +171,7 @@ fn Session.receive(edit self, line: Int, received: Response) {
     :validity_of(name, validity) => if @by_name.get(name) is some(index) {
       @receive_validity_of(line, index, validity)
     }
-    :status(:validity(validity)) => {
-      @begin_select()
-      edit folder = @folders[@open_index()]
-      folder.set_validity(line, validity)
-      @may_be_reopening = folder.mailbox.has_placed_message()
-    }
+    :status(:validity(validity)) => @receive_validity(line, validity)
     :status(:closed) => @receive_closed()
     :completion(completion) => {
       if @pipeline.complete(completion.tag) is some(pending) {
@@ -167,6 +195,10 @@ fn Session.begin_select(edit self) {
       and @keeps_all_but(old self, @here())
   } else {
     identical(@folders, old @folders) and @selected == old @selected
+  }
+
+  claim if (old self).opening() is not none {
+    steps.is_reopening((old self).mailbox(@here()), @mailbox(@here()))
   }
 
   edit pending = @pipeline.current() else return
@@ -245,7 +277,14 @@ fn Session.complete_unseen_select(edit self, line: Int) {
 }
 
 fn Session.receive_count(edit self, line: Int, count: Count) {
-  claim @keeps_all_but(old self, (old self).addressee(:exists(count)))
+  spec index = (old self).addressee(:exists(count))
+  claim @keeps_all_but(old self, index) and @selected == index
+  claim steps.is_exists(
+    (old self).mailbox(index),
+    @mailbox(index),
+    count,
+    (old self).opening() is not none,
+  )
 
   @begin_select()
   edit folder = @folders[@open_index()]
@@ -265,7 +304,12 @@ fn Session.receive_count(edit self, line: Int, count: Count) {
 }
 
 fn Session.receive_expunge(edit self, line: Int, position: Position) {
-  claim @keeps_all_but(old self, (old self).here())
+  spec index = (old self).here()
+  claim @keeps_all_but(old self, index)
+  claim succeeds == steps.has_room((old self).mailbox(index), position)
+  claim if succeeds {
+    steps.is_expunge((old self).mailbox(index), @mailbox(index), line, position)
+  }
 
   edit mailbox = @folders[@open_index()].mailbox
   mailbox.admit(line, position)
@@ -286,7 +330,15 @@ fn Session.receive_vanished(edit self, line: Int, uids: NumberSet) {
 }
 
 fn Session.receive_fetch(edit self, line: Int, fetch: Fetch) {
-  claim @keeps_all_but(old self, (old self).here())
+  spec index = (old self).here()
+  claim @keeps_all_but(old self, index)
+  claim if fetch.uid is none {
+    succeeds == steps.has_room((old self).mailbox(index), fetch.position)
+  }
+
+  claim if succeeds {
+    steps.is_fetch((old self).mailbox(index), @mailbox(index), line, fetch)
+  }
 
   Fetch { position, uid, flags, has_body } = fetch
   edit mailbox = @folders[@open_index()].mailbox
@@ -331,7 +383,21 @@ fn Session.receive_search(edit self, line: Int, uids: [Uid]) {
   }
 }
 
+fn Session.receive_validity(edit self, line: Int, validity: Count) {
+  spec index = (old self).addressee(:status(:validity(validity)))
+  claim @keeps_all_but(old self, index) and @selected == index
+  claim steps.is_validity((old self).mailbox(index), @mailbox(index), validity)
+
+  @begin_select()
+  edit folder = @folders[@open_index()]
+  folder.set_validity(line, validity)
+  @may_be_reopening = folder.mailbox.has_placed_message()
+}
+
 fn Session.receive_validity_of(edit self, line: Int, index: Int, validity: Count) {
+  claim @keeps_all_but(old self, index)
+  claim steps.is_validity((old self).mailbox(index), @mailbox(index), validity)
+
   edit folder = @folders[index]
   is_changed = folder.mailbox.validity is some(before) and before != validity
   folder.set_validity(line, validity)
