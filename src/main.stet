@@ -20,8 +20,7 @@ fn follow(edit session: Session, file: cli.FileOrDash?) {
   loop {
     start = reader.position()
     line = reader.read_until('\n') else break
-    has_ending = reader.position() - start > line.size
-    if has_ending { session.add_line(line) } else { session.add_unended_line(line) }
+    session.add_line(line, has_lf: reader.position() - start > line.size)
   }
 
   session.finish()

@@ -65,25 +65,28 @@ spec fn Session.keeps_all_but(self, before: Session, changed: Int) -> Bool {
 
 pub fn Session.new() -> Session { Session {} }
 
-// Takes the file's next line, without its LF.
-pub fn Session.add_line(edit self, line: [u8]) {
-  (side, statement) = @transcript.add_line(line) else return
-  match side {
-    :client => @send(statement)
-    :server => @receive(statement.line, response.parse(statement))
+// Takes the file's next line, without its LF. Files that are written by hand often lack the last
+// one, so such a line is only refused if a few more bytes could have changed what it does.
+pub fn Session.add_line(edit self, line: [u8], has_lf: Bool = true) {
+  claim if old @transcript.is_in_string(line) {
+    succeeds and identical(self, Session { ..old self, transcript: @transcript })
   }
-}
 
-// Takes a last line that has no LF. Files that are written by hand often end that way, so the line
-// is only refused if a few more bytes could have changed what it does.
-pub fn Session.add_unended_line(edit self, line: [u8]) {
-  if line.ends_with("\r") { return @add_line(line) }
+  // A response takes its step in the call that reads its last line, and nothing else takes one.
+  claim after Transcript.add_line returned some((:server, _)) { fails or Session.receive called }
+  claim Session.receive.calls.size <= 1
+  claim before Session.receive(_, number, received) {
+    last Transcript.add_line returned some((:server, statement))
+      and number == statement.line
+      and response.parse(statement) returns parsed
+      and identical(received, parsed)
+  }
 
   (side, statement) = @transcript.add_line(line) else return
   if side is :client { return @send(statement) }
 
   received = response.parse(statement)
-  if @is_open_ended(statement, received) {
+  if not has_lf and not line.ends_with("\r") and @is_open_ended(statement, received) {
     message = "this response has no line ending, so it may have been cut short"
     fail Problem { line: statement.line, message }
   }

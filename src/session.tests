@@ -134,7 +134,7 @@ fn report_on(file: Str) -> Text? {
       rest = after
     }
 
-    if not rest.is_empty() { session.add_unended_line(rest) }
+    if not rest.is_empty() { session.add_line(rest, has_lf: false) }
     session.finish()
   } catch _ {
     return none

@@ -16,9 +16,48 @@ pub type Assembler {
   // doesn't after `{n+}`.
   pub readonly asked_to_go_on: Bool = false,
 }
+  claim @owed == 0 or @unfinished is not none
 
 spec fn Assembler.syntax(self) -> [u8] {
   if @unfinished is some(statement) { statement.text } else { [] }
+}
+
+// The number in a `{12}` or a `{12+}` that ends a line.
+spec fn written_count(syntax: [u8]) -> Int? {
+  open = syntax.find_last('{') else return none
+  if syntax[syntax.size - 1] != '}' { return none }
+
+  end = if syntax[syntax.size - 2] == '+' { syntax.size - 2 } else { syntax.size - 1 }
+  digits = syntax[open + 1..end]
+  if digits.size > 0 and every byte in digits { '0' <= byte <= '9' } {
+    value_of_digits(digits, 10)
+  } else {
+    none
+  }
+}
+
+// Whether this is `before` once it has taken a line, and returned `completed`. The bytes that were
+// owed come off the front of the line, and only the rest can end a statement or begin a count.
+pub spec fn Assembler.is_after_line(
+  self,
+  before: Assembler,
+  line: [u8],
+  completed: Statement?,
+) -> Bool {
+  if before.owed > line.size {
+    return completed is none
+      and @owed == before.owed - line.size - 1
+      and @syntax() == before.syntax()
+  }
+
+  syntax = line[before.owed..].strip_suffix("\r") else line[before.owed..]
+  if completed is some(statement) {
+    @unfinished is none
+      and statement.text == before.syntax() + syntax
+      and (written_count(syntax) is none or ends_in_prose(statement.text))
+  } else {
+    @unfinished is not none and written_count(syntax) is some(count) and @owed == count
+  }
 }
 
 pub fn Assembler.new() -> Assembler { Assembler {} }
@@ -32,6 +71,8 @@ pub fn Assembler.add_line(edit self, number: Int, line: [u8]) -> Statement? {
       and @owed == old @owed - line.size - 1
       and @syntax() == (old self).syntax()
   }
+
+  claim if succeeds { @is_after_line(old self, line, result) }
 
   var statement = @unfinished.take() else Statement { line: number, text: [], strings: [] }
   @asked_to_go_on = false
@@ -69,6 +110,12 @@ pub fn Assembler.add_line(edit self, number: Int, line: [u8]) -> Statement? {
 data Count { digits: [u8], has_plus: Bool, width: Int }
 
 fn trailing_count(syntax: [u8]) -> Count? {
+  claim if result is some(count) {
+    written_count(syntax) is some(size) and size == value_of_digits(count.digits, 10)
+  } else {
+    written_count(syntax) is none
+  }
+
   (before, braced) = (try syntax.strip_suffix("}")).cut_last('{')
   inside = try braced
   digits = inside.strip_suffix("+") else inside

@@ -14,11 +14,62 @@ pub type Transcript {
   server: Assembler = Assembler.new(),
   is_client_waiting: Bool = false,  // For the server's `+`, before it sends a counted string.
 }
+  claim @line >= 0 and (@line > 0 or @has_labels is none)
+  claim @has_labels is not none or (@client.unfinished is none and @server.unfinished is none)
+
+spec fn Transcript.assembler(self, side: Side) -> Assembler {
+  match side {
+    :client => @client
+    :server => @server
+  }
+}
+
+// Whether all of a line, with its LF, is owed to a counted string.
+pub spec fn Transcript.is_in_string(self, line: [u8]) -> Bool {
+  if @has_labels == true {
+    return (line.starts_with("S: ") and @server.owed > line.size - 3)
+      or (line.starts_with("C: ") and @client.owed > line.size - 3)
+  }
+
+  @server.owed > line.size
+    or (@client.owed > line.size and not @is_client_waiting and @server.unfinished is none)
+}
+
+// Whose a line is, and how many of its bytes are a label, or none if it's blank or lacks its label.
+spec fn Transcript.sender(self, line: [u8]) -> (Side, Int)? {
+  has_label = line.starts_with("C:") or line.starts_with("S:")
+  if @has_labels else has_label {
+    if not has_label { return none }
+    return (
+      if line[0] == 'C' { :client } else { :server },
+      if line[2..].starts_with(" ") { 3 } else { 2 },
+    )
+  }
+
+  if @server.unfinished is not none { return (:server, 0) }
+  if @client.unfinished is not none and not @is_client_waiting { return (:client, 0) }
+  if line.trim().is_empty() { return none }
+  (if looks_like_response(line) { :server } else { :client }, 0)
+}
 
 pub fn Transcript.new() -> Transcript { Transcript {} }
 
 // Takes the file's next line, without its LF.
 pub fn Transcript.add_line(edit self, line: [u8]) -> (Side, Statement)? {
+  claim if (old self).is_in_string(line) { succeeds and result is none }
+
+  // Its sender gets the line without its label, and the other side is still owed what it was.
+  spec text = if old @line == 0 { line.strip_prefix("\u{feff}") else line } else { line }
+  claim if succeeds and (old self).sender(text) is some((side, label_size)) {
+    @assembler(side).is_after_line((old self).assembler(side), text[label_size..], result?.1)
+      and (result is none or result?.0 == side)
+  }
+
+  claim if succeeds and (old self).sender(text)?.0 != :server { identical(@server, old @server) }
+  claim if succeeds and (old self).sender(text)?.0 != :client and not old @is_client_waiting {
+    identical(@client, old @client)
+  }
+
   @line += 1
   bytes = if @line == 1 { line.strip_prefix("\u{feff}") else line } else { line }
   (side, content) = try @attribute(bytes)
@@ -49,6 +100,21 @@ pub fn Transcript.finish(self) {
 
 // Returns who sent the line and what they sent, or none if it only spaces the file out.
 fn Transcript.attribute(edit self, line: [u8]) -> (Side, [u8])? {
+  proved require @line > 0
+  claim identical(self, Transcript { ..old self, has_labels: @has_labels })
+  claim if (old self).sender(line) is some((side, label_size)) {
+    if succeeds {
+      @has_labels is not none
+        and result is some((found, content))
+        and found == side
+        and content == line[label_size..]
+    }
+  } else {
+    fails or result is none
+  }
+
+  claim if (old self).is_in_string(line) { succeeds }
+
   if @has_labels != true {
     if @server.unfinished is not none { return (:server, line) }
     if @client.unfinished is not none and not @is_client_waiting { return (:client, line) }
