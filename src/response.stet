@@ -26,6 +26,11 @@ pub data Fetch {
 
 pub data Completion { tag: List<u8>, outcome: Outcome, code: Code }
 
+// The messages that a STORE left alone.
+pub fn Completion.unchanged(self) -> NumberSet {
+  if @code is :modified(numbers) { numbers } else { NumberSet.empty() }
+}
+
 pub type Outcome = ok | no | bad
 
 // What's in the brackets that may follow OK.

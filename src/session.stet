@@ -228,7 +228,31 @@ fn Session.receive_closed(edit self) {
 }
 
 fn Session.complete(edit self, line: Int, take pending: Pending, completion: Completion) {
-  claim @keeps_all_but(old self, (old self).here())
+  spec index = (old self).here()
+  claim @keeps_all_but(old self, index)
+  claim if completion.outcome is not :ok { succeeds and identical(@folders, old @folders) }
+  claim if old pending.command.request is :store(_) and @is_read_only {
+    identical(@folders, old @folders)
+  }
+
+  claim if old pending.command.request is :store(request)
+      and not request.target.is_by_uid
+      and completion.outcome is :ok
+      and not @is_read_only
+      and ((old pending).reported.is_empty() or (request.is_silent and not old pending.met_removal))
+      and (old self).mailbox(index).is_count_known {
+    succeeds
+      and store.is_stored(
+        (old self).mailbox(index),
+        @mailbox(index),
+        line,
+        old pending,
+        request,
+        completion.unchanged(),
+      )
+  }
+
+  claim if completion.code is not :access(_) { @is_read_only == old @is_read_only }
 
   if completion.outcome is :no and pending.command.request is :select(_, _) { @selected = none }
   if completion.outcome is not :ok { return }
@@ -243,8 +267,13 @@ fn Session.complete(edit self, line: Int, take pending: Pending, completion: Com
       @folders[@open_index()].set_validity(line, validity)
     }
     :store(request) => if not @is_read_only {
-      unchanged = if completion.code is :modified(numbers) { numbers } else { NumberSet.empty() }
-      store.accept(edit @folders[@open_index()], line, edit pending, request, unchanged)
+      store.accept(
+        edit @folders[@open_index()],
+        line,
+        edit pending,
+        request,
+        completion.unchanged(),
+      )
     }
     :store_to_search_result => {
       @folders[@open_index()].mailbox.note(line, :unknown_targets(pending.command.cause))

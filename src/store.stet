@@ -36,6 +36,46 @@ pub fn meet_removal(edit mailbox: Mailbox, line: Int, edit pending: Pending) {
   pending.met_removal = true
 }
 
+// Whether an accepted STORE by position has yet to reach the message that's at this one. `*` is the
+// last message that had arrived when the server began on it.
+spec fn reaches(
+  mailbox: Mailbox,
+  pending: Pending,
+  store: Store,
+  unchanged: NumberSet,
+  position: Position,
+) -> Bool {
+  numbers = store.target.numbers
+  count = count_at_start(mailbox, pending)
+  is_named = numbers.ranges.any(range => range.low <= position <= range.high)
+    or (numbers.has_last and position == count)
+  is_named
+    and position <= count
+    and not unchanged.has(position)
+    and not pending.reported.has(mailbox.positions.serial_at(position))
+}
+
+// Whether a STORE went into the history of each message that it reaches, and into no other.
+pub spec fn is_stored(
+  before: Mailbox,
+  after: Mailbox,
+  line: Int,
+  pending: Pending,
+  store: Store,
+  unchanged: NumberSet,
+) -> Bool {
+  after.count() == before.count() and every position in 1..=before.count() {
+    if reaches(before, pending, store, unchanged, position) {
+      before.at(position).history.is_prefix_of(after.at(position).history)
+        and after.at(position).history.last() is some(event)
+        and event.line == line
+        and event.action == :assumed(store.change)
+    } else {
+      after.at(position) == before.at(position)
+    }
+  }
+}
+
 // Takes in a STORE that the server has just accepted. `unchanged` has the messages that it refused
 // to change.
 pub fn accept(
@@ -85,19 +125,33 @@ fn apply_by_position(
   store: Store,
   unchanged: NumberSet,
 ) {
+  claim if old mailbox.is_count_known {
+    succeeds and is_stored(old mailbox, mailbox, line, old pending, store, unchanged)
+  }
+
   numbers = store.target.numbers
   if not mailbox.is_count_known and numbers.ranges.last() is some(range) {
     mailbox.admit(line, if range.high == max_number { range.low } else { range.high })
   }
 
-  var targets = List<Position>()
-  count = count_at_start(mailbox, pending)
-  for range in numbers.ranges {
-    for position in range.low..=min(range.high, count) { targets.push(position) }
-  }
+  targets = positions_named(mailbox, pending, numbers)
+  spec start = mailbox
+  for at, position in targets {
+    invariant identical(mailbox.positions, start.positions)
+      and identical(pending.reported, old pending.reported)
+    invariant every other in 1..=start.count() {
+      if targets[..at].has(other)
+          and not unchanged.has(other)
+          and not pending.reported.has(start.positions.serial_at(other)) {
+        start.at(other).history.is_prefix_of(mailbox.at(other).history)
+          and mailbox.at(other).history.last() is some(event)
+          and event.line == line
+          and event.action == :assumed(store.change)
+      } else {
+        mailbox.at(other) == start.at(other)
+      }
+    }
 
-  if last_position(mailbox, pending, numbers) is some(last) { targets.push_unique(last) }
-  for position in targets {
     if unchanged.has(position) or pending.reported.has(mailbox.positions.serial_at(position)) {
       continue
     }
@@ -112,6 +166,38 @@ fn apply_by_position(
   }
 }
 
+fn positions_named(mailbox: Mailbox, pending: Pending, numbers: NumberSet) -> List<Position> {
+  claim every position: Position {
+    result.has(position)
+      == (position <= count_at_start(mailbox, pending)
+        and (numbers.ranges.any(range => range.low <= position <= range.high)
+          or last_position(mailbox, pending, numbers) == position))
+  }
+
+  var targets = List<Position>()
+  count = count_at_start(mailbox, pending)
+  for at, range in numbers.ranges {
+    invariant every other: Position {
+      targets.has(other)
+        == (other <= count and numbers.ranges[..at].any(each => each.low <= other <= each.high))
+    }
+
+    for position in range.low..min(range.high, count) + 1 {
+      invariant every other: Position {
+        targets.has(other)
+          == (other <= count
+            and (range.low <= other < position
+              or numbers.ranges[..at].any(each => each.low <= other <= each.high)))
+      }
+
+      targets.push(position)
+    }
+  }
+
+  if last_position(mailbox, pending, numbers) is some(last) { targets.push_unique(last) }
+  targets
+}
+
 // Returns the position that `*` names, if the set has one and the session shows where that is.
 fn last_position(mailbox: Mailbox, pending: Pending, numbers: NumberSet) -> Position? {
   if not numbers.has_last or not mailbox.is_count_known { return none }
@@ -120,5 +206,11 @@ fn last_position(mailbox: Mailbox, pending: Pending, numbers: NumberSet) -> Posi
 
 // Leaves out the messages that were announced while the command ran.
 fn count_at_start(mailbox: Mailbox, pending: Pending) -> Count {
+  claim result <= mailbox.count()
+  claim every position in 1..=mailbox.count() {
+    (position > result)
+      == (pending.first_arrival is some(first) and mailbox.positions.at(position) >= first)
+  }
+
   mailbox.positions.count_before(pending.first_arrival else return mailbox.count())
 }
