@@ -203,6 +203,9 @@ pub fn Mailbox.record_late(edit self, serial: Serial, take event: Event) {
 pub fn Mailbox.expunge(edit self, line: Int, position: Position, cause: Frozen<Cause>? = none) {
   require position <= @count()
   claim @is_after_removal(old self, Event { line, position, action: :removed, cause })
+  claim every uid: Uid {
+    @placed.has(uid) == ((old @placed).has(uid) and (old self).at(position).uid != uid)
+  }
 
   @record(position, Event { line, position, action: :removed, cause })
   if @uid_at(position) is some(uid) { _ = @placed.remove(uid) }
@@ -283,6 +286,10 @@ pub fn Mailbox.tie(edit self, line: Int, position: Position, uid: Uid) {
   claim if fails { identical(self, old self) }
   claim if (old self).at(position).uid is some(known) { succeeds == (known == uid) }
   claim if succeeds { @at(position).uid == uid }
+  claim every other: Uid {
+    other == uid or @placed.has(other) == (old @placed).has(other)
+  }
+
   claim every other in 1..=@count() { other == position or @at(other) == (old self).at(other) }
 
   // The UID's history is what it had before, if anything, and then the whole of this message's.

@@ -141,6 +141,10 @@ fn Session.receive(edit self, line: Int, received: Response) {
       and (fails or steps.is_expunge(before, @mailbox(index), line, position))
   }
 
+  claim if received is :vanished(uids) and succeeds {
+    vanished.is_vanished(before, @mailbox(index), uids.ranges)
+  }
+
   claim if received is :fetch(fetch) and succeeds {
     steps.is_fetch(before, @mailbox(index), line, fetch)
   }
@@ -352,7 +356,11 @@ fn Session.receive_expunge(edit self, line: Int, position: Position) {
 }
 
 fn Session.receive_vanished(edit self, line: Int, uids: NumberSet) {
-  claim @keeps_all_but(old self, (old self).here())
+  spec index = (old self).here()
+  claim @keeps_all_but(old self, index)
+  claim if succeeds {
+    vanished.is_vanished((old self).mailbox(index), @mailbox(index), uids.ranges)
+  }
 
   edit mailbox = @folders[@open_index()].mailbox
   vanished.remove(edit mailbox, line, uids)

@@ -2,25 +2,59 @@
 import ./history { Event }
 import ./lookup
 import ./mailbox { Mailbox }
-import ./number_set { NumberSet }
+import ./number_set { NumberSet, Range }
 import ./numbers { Count, Position, Uid }
 import ./problem { Problem }
 
+// Whether the UIDs in these ranges have lost their positions, and no others have. Each one lowers
+// a known count by one.
+pub spec fn is_vanished(before: Mailbox, after: Mailbox, ranges: [Range]) -> Bool {
+  after.is_count_known == before.is_count_known
+    and (not before.is_count_known
+      or after.count() == before.count() - ranges.sum(range => range.high - range.low + 1))
+    and every uid: Uid {
+      after.placed.has(uid)
+        == (before.placed.has(uid) and not ranges.any(range => range.low <= uid <= range.high))
+    }
+}
+
 pub fn remove(edit mailbox: Mailbox, line: Int, uids: NumberSet) {
-  for range in uids.ranges {
-    var next: Int = range.low
-    while next <= range.high {
-      if mailbox.placed.get(next) is some(serial) {
-        mailbox.expunge(line, mailbox.position_of(serial))
-        next += 1
-      } else {
-        above = lookup.above(mailbox.placed, next)
-        last = if above is some((uid, _)) { min(uid - 1, range.high) } else { range.high }
-        remove_unplaced(edit mailbox, line, next, last - next + 1)
-        next = last + 1
-      }
+  claim if succeeds { is_vanished(old mailbox, mailbox, uids.ranges) }
+
+  for at, range in uids.ranges {
+    invariant is_vanished(old mailbox, mailbox, uids.ranges[..at])
+
+    remove_range(edit mailbox, line, range)
+  }
+}
+
+fn remove_range(edit mailbox: Mailbox, line: Int, range: Range) {
+  claim if succeeds { is_run_gone(old mailbox, mailbox, range.low, range.high + 1) }
+
+  var next: Int = range.low
+  while next <= range.high {
+    invariant range.low <= next <= range.high + 1
+      and is_run_gone(old mailbox, mailbox, range.low, next)
+
+    if mailbox.placed.get(next) is some(serial) {
+      mailbox.expunge(line, mailbox.position_of(serial))
+      next += 1
+    } else {
+      above = lookup.above(mailbox.placed, next)
+      last = if above is some((uid, _)) { min(uid - 1, range.high) } else { range.high }
+      remove_unplaced(edit mailbox, line, next, last - next + 1)
+      next = last + 1
     }
   }
+}
+
+// The same as `is_vanished`, for the UIDs from `low` up to but not including `end`.
+spec fn is_run_gone(before: Mailbox, after: Mailbox, low: Int, end: Int) -> Bool {
+  after.is_count_known == before.is_count_known
+    and (not before.is_count_known or after.count() == before.count() - (end - low))
+    and every uid: Uid {
+      after.placed.has(uid) == (before.placed.has(uid) and not (low <= uid < end))
+    }
 }
 
 // VANISHED (EARLIER) is about messages that went while the mailbox was closed, so nothing shifts.
@@ -45,7 +79,13 @@ fn end_unplaced_histories(edit mailbox: Mailbox, line: Int, low: Uid, high: Uid)
 // Removes a run of UIDs that have no positions. Since UIDs rise with position, they must be in the
 // gap between their placed neighbors.
 fn remove_unplaced(edit mailbox: Mailbox, line: Int, first_uid: Uid, amount: Count) {
-  proved require not mailbox.placed.has(first_uid)
+  proved require amount > 0 and every uid: Uid {
+    if first_uid <= uid < first_uid + amount { not mailbox.placed.has(uid) }
+  }
+
+  claim if succeeds {
+    is_run_gone(old mailbox, mailbox, first_uid, first_uid + amount)
+  }
 
   last_uid = first_uid + amount - 1
   if mailbox.find_removed(first_uid, last_uid) is some((uid, earlier)) {
@@ -63,6 +103,8 @@ fn remove_unplaced(edit mailbox: Mailbox, line: Int, first_uid: Uid, amount: Cou
 
   if amount == gap and not is_open_ended {
     for offset in 0..amount {
+      invariant is_run_gone(old mailbox, mailbox, first_uid, first_uid + offset)
+
       mailbox.tie(line, below + 1, first_uid + offset)
       mailbox.expunge(line, below + 1)
     }
