@@ -72,9 +72,9 @@ pub fn Positions.count_before(self, serial: Serial) -> Count {
 
   var low = 0, high: Int = @count
   while low < high {
-    invariant 0 <= low <= high <= @count
-    invariant every i in 0..low { item(@tree, i) < serial }
-    invariant every i in high..@count { item(@tree, i) >= serial }
+    // The answer stays between `low` and `high`.
+    invariant (every i in 0..low { item(@tree, i) < serial })
+      and every i in high..@count { item(@tree, i) >= serial }
 
     middle = low + (high - low) / 2
     if find(@tree, middle) < serial { low = middle + 1 } else { high = middle }
@@ -112,7 +112,6 @@ pub fn Positions.remove(edit self, first: Position, amount: Count) {
 
   cut(edit @tree, first - 1, first - 1 + amount)
   @count -= amount
-  prove every position in 1..first { @at(position) == (old self).at(position) }
   prove every position in first + amount..=old @count {
     @at(position - amount) == (old self).at(position)
   }

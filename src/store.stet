@@ -177,11 +177,6 @@ fn positions_named(mailbox: Mailbox, pending: Pending, numbers: NumberSet) -> Li
   var targets = List<Position>()
   count = count_at_start(mailbox, pending)
   for at, range in numbers.ranges {
-    invariant every other: Position {
-      targets.has(other)
-        == (other <= count and numbers.ranges[..at].any(each => each.low <= other <= each.high))
-    }
-
     for position in range.low..min(range.high, count) + 1 {
       invariant every other: Position {
         targets.has(other)

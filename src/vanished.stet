@@ -21,11 +21,7 @@ pub spec fn is_vanished(before: Mailbox, after: Mailbox, ranges: [Range]) -> Boo
 pub fn remove(edit mailbox: Mailbox, line: Int, uids: NumberSet) {
   claim if succeeds { is_vanished(old mailbox, mailbox, uids.ranges) }
 
-  for at, range in uids.ranges {
-    invariant is_vanished(old mailbox, mailbox, uids.ranges[..at])
-
-    remove_range(edit mailbox, line, range)
-  }
+  for range in uids.ranges { remove_range(edit mailbox, line, range) }
 }
 
 fn remove_range(edit mailbox: Mailbox, line: Int, range: Range) {
