@@ -125,6 +125,9 @@ pub fn Session.into_folders(take self) -> List<Folder> {
 }
 
 fn Session.send(edit self, statement: Statement) {
+  // A command changes nothing until the server responds.
+  claim identical(self, Session { ..old self, pipeline: @pipeline })
+
   // These lines continue a command, and have no tag.
   if statement.text.trim().equals_no_case_ascii("DONE") { return }
   if @pipeline.is_authenticating() and not statement.text.trim().has(' ') { return }
@@ -136,6 +139,13 @@ fn Session.receive(edit self, line: Int, received: Response) {
   spec index = (old self).addressee(received)
   spec before = (old self).mailbox(index)
   claim @keeps_all_but(old self, index)
+  claim if received is :other | :status(:other) { succeeds and identical(self, old self) }
+
+  // Only what answers a SELECT or ends a command can change which mailbox is open.
+  spec may_switch = received is :completion(_) | :status(:closed)
+    or (received is :exists(_) | :status(:validity(_)) and (old self).opening() is not none)
+  claim if old @selected is not none and not may_switch { @selected == old @selected }
+
   claim if received is :expunge(position) {
     succeeds == steps.has_room(before, position)
       and (fails or steps.is_expunge(before, @mailbox(index), line, position))
