@@ -5,6 +5,11 @@
   prefixes, such as times, is refused, and has to be stripped first.
 - SPEC.md doesn't say what a new validity number does to the flags that we knew. We take every
   message to be a new one, and print the earlier histories apart, as forgotten.
+- SPEC.md doesn't say which contradictions to look for. Rule 6 covers those under "Other rules". We
+  don't notice UIDs that are too close together for the positions between them, or a VANISHED
+  (EARLIER) for a UID that still has a position.
+- If the validity number changes while a STORE is unfinished, nothing shows which messages it meant.
+  We apply it to the new ones.
 
 ## Rules that must always hold
 1. Each removal lowers every later position by exactly one, and moves no earlier one, before the
@@ -24,8 +29,8 @@
 - Without the client's half, mailboxes have no names, and every SELECT looks like a reopening of the
   same one.
 - A session may begin partway. Until an EXISTS comes, the count is given as "at least".
-- A position beyond the count stops the session. So does a UID that changes, repeats, is out of
-  order, or comes back or vanishes again after the server removed it.
+- A response that names a position beyond the count stops the session. So does a UID that changes,
+  repeats, is out of order, or comes back or vanishes again after the server removed it.
 - A status code with no closing bracket stops the session. So does a last line with no line ending,
   if it's a VANISHED or a SEARCH that ends in a number, or a STORE's OK with nothing after it.
 - Responses are put down to the oldest unfinished command. A SELECT takes effect at its first
@@ -33,6 +38,7 @@
 - A STORE counts when the server accepts it, with positions as they are then. Flags that the server
   reports for it come before what it asked for. A refused STORE, or one in a read-only mailbox,
   changes nothing.
+- An EXPUNGE or a VANISHED during a command that changes flags by position gets a note.
 - A UID STORE also reaches a message whose UID is learned later, until the mailbox is next opened.
   If it may have reached others, there's a note.
 - A command gets a note for the first of its positions that changed hands since the server last
