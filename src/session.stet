@@ -73,6 +73,8 @@ pub fn Session.add_line(edit self, line: [u8], has_lf: Bool = true) {
   }
 
   // A response takes its step in the call that reads its last line, and nothing else takes one.
+  claim Transcript.add_line.calls.size == 1
+  claim before Transcript.add_line(_, given) { given == line }
   claim after Transcript.add_line returned some((:server, _)) { fails or Session.receive called }
   claim Session.receive.calls.size <= 1
   claim before Session.receive(_, number, received) {
