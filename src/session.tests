@@ -19,6 +19,18 @@ test "each mailbox has its own messages, even if commands are sent ahead" {
     ]
 }
 
+test "news of the open mailbox that crosses a SELECT stays with that mailbox" {
+  news = each("* 3 EXISTS | * 1 RECENT", "* 3 EXISTS | * 1 EXPUNGE | * 2 FETCH (UID 30 FLAGS (x))")
+  answer = each(
+    "* OK [CLOSED] | * 1 EXISTS | * OK [UIDVALIDITY 9] | b OK",
+    "* 5 EXISTS | * OK [UIDVALIDITY 9] | b OK",
+    "b NO",
+    "b BAD | c STORE 1 +FLAGS.SILENT (y) | c OK",
+  )
+  expect final_state("{inbox} | b SELECT Sent | {news} | {answer}")
+    == final_state("{inbox} | {news} | b SELECT Sent | {answer}")
+}
+
 test "reopening a mailbox keeps its UIDs but not its positions" {
   lines =
     "{inbox} | b EXAMINE INBOX | * 2 EXISTS | * OK [UIDVALIDITY 7] | b OK | * 1 FETCH (UID 20)"
