@@ -139,8 +139,6 @@ fn Server.take_step(edit self, step: Step) {
     :answer(outcome) => if not @queue.is_empty() { @answer(outcome) }
     :status(is_inbox, is_changed) => @status(name_of(is_inbox), is_changed)
     _ if not @is_open => {}
-    // An EXISTS here would be the start of the answer to the SELECT.
-    :arrive if @queue.first()?.command is some(:select(_)) => {}
     :arrive => {
       if edit @queue.first() is some(sent) {
         sent.first_late_uid = sent.first_late_uid else @model.next_uid
@@ -176,6 +174,11 @@ fn Server.status(edit self, name: Str, is_changed: Bool) {
   }
 }
 
+// Whether mail has arrived in the old mailbox while the server works on a SELECT.
+fn Server.is_select_crossed(self) -> Bool {
+  @queue.first() is some(sent) and sent.command is :select(_) and sent.first_late_uid is not none
+}
+
 fn Server.open(edit self, select: Select) {
   if select.says_closed { _ = @say("S: ", "* OK [CLOSED]") }
   if @model.name != name_of(select.is_inbox) { swap(edit @model, edit @other) }
@@ -194,9 +197,12 @@ fn Server.open(edit self, select: Select) {
 
   exists = "* {@model.mails.size} EXISTS"
   is_changed = select.meanwhile is :new_validity
-  if select.is_count_first { _ = @say("S: ", exists) }
+
+  // Without [CLOSED], only a second count shows that the first was the old mailbox's.
+  is_count_first = select.is_count_first or (@is_select_crossed() and not select.says_closed)
+  if is_count_first { _ = @say("S: ", exists) }
   line = @say("S: ", "* OK [UIDVALIDITY {@model.validity + Int(is_changed)}]")
-  if not select.is_count_first { _ = @say("S: ", exists) }
+  if not is_count_first { _ = @say("S: ", exists) }
   if is_changed { @model.change_validity(line) }
   if lost is some(uid) {
     listed = @say("S: ", "* VANISHED (EARLIER) {uid}")
@@ -401,6 +407,7 @@ fn accept(edit model: Model, line: Int, edit sent: Sent, store: Store, spared: I
 
 // The file ends with these commands unanswered.
 fn Server.hang_up(edit self) {
+  if @is_select_crossed() { @answer(:ok) }  // Or else nothing would show whose its count was.
   for sent in @queue.take() {
     matters = sent.numbers() is not none or sent.command is :select(_) | :close
     if matters and sent.mailbox is some(name) {
