@@ -33,8 +33,12 @@
   repeats, is out of order, or comes back or vanishes again after the server removed it.
 - A status code with no closing bracket stops the session. So does a last line with no line ending,
   if it's a VANISHED or a SEARCH that ends in a number, or a STORE's OK with nothing after it.
-- Responses are put down to the oldest unfinished command. A SELECT takes effect at its first
-  EXISTS or UIDVALIDITY, and stops the session if it finishes ahead of an earlier command.
+- Responses are put down to the oldest unfinished command that no later one has finished before.
+- A SELECT takes effect at its EXISTS or UIDVALIDITY, and stops the session if it finishes ahead of
+  an earlier command.
+- An EXISTS during a SELECT is the old mailbox's if it doesn't lower that count, and if [CLOSED], a
+  refusal, a removal, a FETCH or another EXISTS follows it before any validity number. If that
+  leaves an accepted SELECT with no count, the session stops.
 - A STORE counts when the server accepts it, with positions as they are then. Flags that the server
   reports for it come before what it asked for. A refused STORE, or one in a read-only mailbox,
   changes nothing.

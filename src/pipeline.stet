@@ -9,7 +9,8 @@ pub data Pending {
   reported: Set<Serial> = Set(),  // The messages whose flags the server has given in answer to it.
   first_arrival: Serial? = none,  // The first message that was announced while it ran.
   met_removal: Bool = false,
-  is_explained: Bool = false,  // Whether a note says that one of its positions had shifted.
+  met_late_count: Bool = false,  // For a SELECT, whether an EXISTS went to the old mailbox.
+  is_explained: Bool = false,    // Whether a note says that one of its positions had shifted.
 }
 
 pub type Pipeline {

@@ -15,12 +15,16 @@ import ./store
 import ./transcript { Transcript }
 import ./vanished
 
+// An EXISTS that may begin the answer to a SELECT, or be late news of the mailbox that's open.
+data HeldCount { line: Int, count: Count }
+
 pub type Session {
   folders: List<Folder> = [],
   selected: Int? = none,  // An index into `folders`.
   is_read_only: Bool = false,
   // A validity number has come since the last completion, while positions were already in use.
   may_be_reopening: Bool = false,
+  held: HeldCount? = none,
   by_name: Map<List<u8>, Int> = Map(),
   pipeline: Pipeline = Pipeline.new(),
   transcript: Transcript = Transcript.new(),
@@ -73,9 +77,13 @@ pub fn Session.add_line(edit self, line: [u8], has_lf: Bool = true) {
   }
 
   // A response takes its step in the call that reads its last line, and nothing else takes one.
+  // Only an EXISTS may be held over instead.
   claim Transcript.add_line.calls.size == 1
   claim before Transcript.add_line(_, given) { given == line }
-  claim after Transcript.add_line returned some((:server, _)) { fails or Session.receive called }
+  claim after Transcript.add_line returned some((:server, _)) {
+    fails or Session.receive called or Session.hold_count returned true
+  }
+
   claim Session.receive.calls.size <= 1
   claim before Session.receive(_, number, received) {
     last Transcript.add_line returned some((:server, statement))
@@ -93,7 +101,54 @@ pub fn Session.add_line(edit self, line: [u8], has_lf: Bool = true) {
     fail Problem { line: statement.line, message }
   }
 
-  @receive(statement.line, received)
+  if @held is not none and @owner_shown_by(received) is some(owner) { @release_count(owner) }
+  if not @hold_count(statement.line, received) { @receive(statement.line, received) }
+}
+
+// Keeps back an EXISTS that could be about either mailbox, until a later response shows which.
+fn Session.hold_count(edit self, line: Int, received: Response) -> Bool {
+  claim if result {
+    @opening() is not none and received is :exists(count) and @held?.count == count
+  }
+
+  claim identical(self, Session { ..old self, held: @held })
+
+  :exists(count) = received else return false
+  pending = @pipeline.current() else return false
+  if pending.command.request is not :select(_, _) or pending.is_answered { return false }
+  if count < @folders[@selected else return false].mailbox.count() { return false }
+
+  @held = HeldCount { line, count }
+  true
+}
+
+type Owner = old_mailbox | new_mailbox
+
+// A SELECT's answer has one count, and no removal or FETCH until it has given a validity number.
+fn Session.owner_shown_by(self, received: Response) -> Owner? {
+  match received {
+    :exists(_) | :expunge(_) | :vanished(_) | :fetch(_) | :status(:closed) => :old_mailbox
+    :completion(completion) if completion.outcome is not :ok => :old_mailbox
+    :completion(_) | :status(:validity(_) | :access(_)) | :vanished_earlier(_) => :new_mailbox
+    :search(_) | :validity_of(_, _) | :status(:modified(_) | :other) | :other => none
+  }
+}
+
+fn Session.release_count(edit self, owner: Owner) {
+  claim if old @held is some(held) {
+    is_opening = owner is :new_mailbox and (old self).opening() is not none
+    index = if is_opening { (old self).addressee(:exists(held.count)) } else { (old self).here() }
+    @keeps_all_but(old self, index)
+      and steps.is_exists((old self).mailbox(index), @mailbox(index), held.count, is_opening)
+  }
+
+  HeldCount { line, count } = @held.take() else return
+  match owner {
+    :new_mailbox => @begin_select()
+    :old_mailbox => if edit @pipeline.current() is some(pending) { pending.met_late_count = true }
+  }
+
+  @set_count(line, count)
 }
 
 fn Session.is_open_ended(self, statement: Statement, received: Response) -> Bool {
@@ -113,6 +168,8 @@ pub fn Session.finish(self) { @transcript.finish() }
 
 // Returns all that the session has shown, even if it stopped at a problem.
 pub fn Session.into_folders(take self) -> List<Folder> {
+  @release_count(:new_mailbox)
+
   var folders = take @folders
   for pending in @pipeline.unfinished() {
     Command { cause, request, .. } = pending.command
@@ -275,7 +332,11 @@ fn Session.complete(edit self, line: Int, take pending: Pending, completion: Com
   if completion.code is :access(is_read_only) { @is_read_only = is_read_only }
 
   match pending.command.request {
-    :select(_, _) => if not pending.is_answered {
+    :select(_, _) => if pending.met_late_count
+        and not (pending.is_answered and @folders[@open_index()].mailbox.is_count_known) {
+      message = "can't tell which mailbox the EXISTS after line {pending.command.cause.line} is for"
+      fail Problem { line, message }
+    } else if not pending.is_answered {
       message = "can't tell which responses answered the command on line "
         + "{pending.command.cause.line}, since an earlier command was unfinished or there were none"
       fail Problem { line, message }
@@ -335,6 +396,14 @@ fn Session.receive_count(edit self, line: Int, count: Count) {
   )
 
   @begin_select()
+  @set_count(line, count)
+}
+
+fn Session.set_count(edit self, line: Int, count: Count) {
+  spec index = (old self).here()
+  claim @keeps_all_but(old self, index) and @selected == index
+  claim steps.is_exists((old self).mailbox(index), @mailbox(index), count, false)
+
   edit folder = @folders[@open_index()]
   if count < folder.mailbox.count() {
     folder.mailbox.note(line, :count_fell(folder.mailbox.count(), count))

@@ -91,6 +91,8 @@ test "what can't be followed is a problem" {
     ("stray", 7),
     ("b SELECT ( | b OK", 8),
     ("b NOOP | c SELECT X | * 5 EXISTS | c OK", 10),
+    ("b SELECT X | * 5 EXISTS | * 5 FETCH (FLAGS ()) | b OK", 10),
+    ("b SELECT X | * 5 EXISTS | * 5 FETCH (FLAGS ()) | * OK [UIDVALIDITY 9] | b OK", 11),
   )
   expect replay("{inbox} | {lines}") fails Problem(problem) and problem.line == line
 }
