@@ -11,6 +11,11 @@ test "CLOSE removes the deleted messages" {
   expect replay(lines).ends_with("line 10, position 3: removed, assumed from c CLOSE on line 9\n")
 }
 
+test "a mailbox is reported as it was left, even if the server says [CLOSED]" {
+  start = "a SELECT INBOX | {messages} | c {each("CLOSE", "UNSELECT")}"
+  expect final_state("{start} | * OK [CLOSED] | c OK") == final_state("{start} | c OK")
+}
+
 test "nothing is removed by UNSELECT, or from a read-only mailbox" {
   (open, close) = each(("SELECT", "UNSELECT"), ("EXAMINE", "CLOSE"))
   expect final_state("a {open} INBOX | {messages} | c {close} | c OK")[0]
