@@ -25,7 +25,7 @@ data Select {
 
 type Command =
   | select(Select)
-  | close
+  | close(says_closed: Bool)
   | store(Store)
   | read(Numbers)  // A FETCH that isn't a peek.
   | search
@@ -105,7 +105,7 @@ fn Sent.numbers(self) -> Numbers? {
   match @command {
     :store(store) => store.numbers
     :read(numbers) => numbers
-    :select(_) | :close | :search | :append(_) => none
+    :select(_) | :close(_) | :search | :append(_) => none
   }
 }
 
@@ -291,7 +291,7 @@ fn Server.send(edit self, command: Command) {
       sent.title.add(if select.is_read_only { "EXAMINE" } else { "SELECT" })
       " {name_of(select.is_inbox)}"
     }
-    :close => {
+    :close(_) => {
       sent.title.add("CLOSE")
       ""
     }
@@ -342,7 +342,7 @@ fn Server.answer(edit self, wanted: Outcome) {
   line = @say("S: ", "t{sent.line} {status} done")
   if outcome == :refused {
     if sent.command is :select(_) { @is_open = false }
-  } else if sent.command is :close {
+  } else if sent.command is :close(_) {
     if not @is_read_only { @model.close(line, sent.cause()) }
     @is_open = false
   } else if copy sent.command is :store(store) and not @is_read_only {
@@ -371,7 +371,8 @@ fn Server.respond(edit self, command: Command) {
       }
     }
     :select(select) => @open(select)
-    :close | :append(_) => {}
+    :close(says_closed) => if says_closed { _ = @say("S: ", "* OK [CLOSED]") }
+    :append(_) => {}
   }
 }
 
@@ -409,7 +410,7 @@ fn accept(edit model: Model, line: Int, edit sent: Sent, store: Store, spared: I
 fn Server.hang_up(edit self) {
   if @is_select_crossed() { @answer(:ok) }  // Or else nothing would show whose its count was.
   for sent in @queue.take() {
-    matters = sent.numbers() is not none or sent.command is :select(_) | :close
+    matters = sent.numbers() is not none or sent.command is :select(_) | :close(_)
     if matters and sent.mailbox is some(name) {
       @named(name).note(sent.line, "{sent.title} never finished, so its effect may be missing")
     }
