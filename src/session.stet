@@ -292,6 +292,9 @@ fn Session.begin_select(edit self) {
 fn Session.receive_closed(edit self) {
   claim @keeps_all_but(old self, (old self).here())
 
+  // These take effect when they finish.
+  if @pipeline.current()?.command.request is some(:close | :unselect) { return }
+
   if edit @pipeline.current() is some(pending) and pending.command.request is :select(_, _) {
     pending.is_answered = false  // Anything before this was about the old mailbox.
     @selected = none
