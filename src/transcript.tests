@@ -53,3 +53,13 @@ test "a missing label, go-ahead or ending is a problem" {
   expect split(["* OK", "* 1 FETCH (A \{50}", "short)"]) fails Problem { line: 2, .. }
   expect split(["* OK", "a APPEND X \{50+}", "short"]) fails Problem { line: 2, .. }
 }
+
+test "a bracket in a charset's name doesn't hide the count that follows it" {
+  expect split([`a NO [BADCHARSET ("]" {11}`, "* 1 EXPUNGE)] no"])
+    == [`1 server a NO [BADCHARSET ("]" #)] no <* 1 EXPUNGE>`]
+}
+
+test "an upload isn't read as responses when another command with its tag is refused" {
+  lines = ["a NOOP", "a APPEND X \{11}", "a NO", "+ go", "* 1 EXPUNGE", "a OK"]
+  expect split(lines) fails Problem { line: 4, .. }
+}
