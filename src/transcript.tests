@@ -63,3 +63,37 @@ test "an upload isn't read as responses when another command with its tag is ref
   lines = ["a NOOP", "a APPEND X \{11}", "a NO", "+ go", "* 1 EXPUNGE", "a OK"]
   expect split(lines) fails Problem { line: 4, .. }
 }
+
+table Charset | written: Str {
+  plain       | "UTF-8"
+  bracket     | "x]"
+  quoted      | `")] "`
+  escaped     | `"\")]\\"`
+}
+
+test "a count is heeded anywhere in a list of charsets, and not after it" (names: List<Charset>) {
+  start = "a NO [BADCHARSET (" + names.map(name => "{name.written} ").join("")
+  expect split(["{start}\{11}", "* 1 EXPUNGE)] \{3}", "b NOOP"])
+    == ["1 server {start}#)] \{3} <* 1 EXPUNGE>", "3 client b NOOP"]
+}
+
+table Interruption | line: Str {
+  news             | "* 4 EXISTS"
+  other_refused    | "b NO"
+  other_accepted   | "b OK"
+  twin_refused     | "a NO"
+  twin_accepted    | "a OK"
+}
+
+test "nothing before the go-ahead lets an upload pass for a response" (first: List<Interruption>) {
+  var lines: List<Str> = ["b NOOP", "a NOOP", "a APPEND X \{11}"]
+  for interruption in first { lines.push(interruption.line) }
+  lines.extend(["+ go", "* 1 EXPUNGE"])
+
+  shown = split(lines) catch _ {
+    expect first.has(:twin_refused) or first.has(:twin_accepted)
+    return
+  }
+
+  expect shown.last() == "3 client a APPEND X # <* 1 EXPUNGE>"
+}
