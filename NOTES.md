@@ -33,6 +33,8 @@
   repeats, is out of order, or comes back or vanishes again after the server removed it.
 - A status code with no closing bracket stops the session. So does a last line with no line ending,
   if it's a VANISHED or a SEARCH that ends in a number, or a STORE's OK with nothing after it.
+- A command that's refused while it waits to send a counted string ends there. A go-ahead after
+  that stops the session.
 - Responses are put down to the oldest unfinished command that no later one has finished before.
 - A SELECT takes effect at its EXISTS or UIDVALIDITY, and stops the session if it finishes ahead of
   an earlier command.

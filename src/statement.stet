@@ -130,7 +130,23 @@ fn trailing_count(syntax: [u8]) -> Count? {
 fn ends_in_prose(text: [u8]) -> Bool {
   if text.starts_with("+ ") { return true }
   [_, word, rest] = text.words_n(3) else return false
-  is_status_word(word) and (not rest.starts_with("[") or rest.has(']'))
+  if not is_status_word(word) { return false }
+
+  // This is the one code with strings in it, and they may hold a bracket.
+  if rest.starts_with_no_case_ascii("[BADCHARSET (") { return closes_list(rest) }
+  not rest.starts_with("[") or rest.has(']')
+}
+
+// Whether there's a `)` outside quotes.
+fn closes_list(text: [u8]) -> Bool {
+  var is_quoted = false, is_escaped = false
+  for byte in text {
+    if byte == ')' and not is_quoted { return true }
+    if byte == '"' and not is_escaped { is_quoted = not is_quoted }
+    is_escaped = byte == '\\' and not is_escaped
+  }
+
+  false
 }
 
 pub fn is_status_word(word: [u8]) -> Bool {
