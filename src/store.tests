@@ -131,3 +131,31 @@ test "a history shows a flag being cleared, even if the others aren't known" {
   expect replay("b STORE 1 -FLAGS.SILENT (y) | b OK")
     .ends_with("line 2, position 1: unknown -y, assumed from b STORE on line 1\n")
 }
+
+test "a UID STORE misses a message that went while the mailbox was closed" {
+  (before, after) = each(
+    ("* 1 FETCH (UID 20)", ""),
+    ("", "* 1 FETCH (UID 20)"),
+    ("", "* VANISHED (EARLIER) 10,30 | * 1 FETCH (UID 20)"),
+  )
+  lines = "{inbox} | b SELECT INBOX | * 1 EXISTS | b OK | {before}"
+    + "| c UID STORE 1:* +FLAGS.SILENT (y) | c OK | {after}"
+  expect final_state(lines)[1] == "1 UID 20 (x y)"
+  expect replay(lines).count("assumed from") == 1
+}
+
+test "a UID STORE that comes before any count misses a message that arrives after one" {
+  lines = "b UID STORE 1:100 +FLAGS.SILENT (y) | b OK | * 1 EXISTS | * 2 EXISTS"
+    + "| * 1 FETCH (UID 5) | * 2 FETCH (UID 50)"
+  expect final_state(lines)[1..] == ["1 UID 5 (y ...)", "2 UID 50 unknown"]
+}
+
+test "a UID STORE gets a note if a message is removed before its UID is known" {
+  lines = "* 4 EXISTS | b UID STORE 40 +FLAGS.SILENT (y) | b OK | * 4 EXPUNGE"
+  expect replay("{inbox} | {lines}").contains("b UID STORE on line 8 may also have changed")
+}
+
+test "the server's word on a UID STORE stands, even if the UID is only learned later" {
+  lines = "* 4 EXISTS | b UID STORE 40 +FLAGS (y) | * 4 FETCH (FLAGS (z)) | b OK"
+  expect flags_after("{lines} | * 4 FETCH (UID 40)") == "() (x) () (z)"
+}
