@@ -46,7 +46,8 @@
   changes nothing.
 - An EXPUNGE or a VANISHED during a command that changes flags by position gets a note.
 - A UID STORE also reaches a message whose UID is learned later, until the mailbox is next opened.
-  If it may have reached others, there's a note.
+  If it may have reached others, even ones that have since been removed, there's a note. It reaches
+  a UID from an earlier visit, unless the session shows that this had gone.
 - A command gets a note for the first of its positions that changed hands since the server last
   named it, or since the command was sent. An app that tracked the removal gets that note too. A set
   with `*` in it gets none.

@@ -31,6 +31,18 @@ pub fn Folder.lose_positions(edit self) {
   @mailbox.lose_positions()
 }
 
+// Whatever arrives after the first count came too late for the UID STOREs before it.
+pub fn Folder.set_count(edit self, count: Count) {
+  require count >= @mailbox.count()
+
+  is_first = not @mailbox.is_count_known
+  @mailbox.set_count(count)
+  if not is_first { return }
+
+  next = @mailbox.positions.next_serial()
+  for edit store in @unsettled { store.first_arrival = store.first_arrival else next }
+}
+
 pub fn Folder.set_validity(edit self, line: Int, validity: Count) {
   claim steps.is_validity(old @mailbox, @mailbox, validity)
 

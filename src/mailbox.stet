@@ -21,6 +21,8 @@ pub type Mailbox {
   pub readonly placed: SortedMap<Uid, Serial> = SortedMap.new(),
   // Messages with no UID that can no longer be told from their neighbors.
   pub readonly untracked: List<(Serial, Message)> = [],
+  // The last line that removed a message without showing both its position and its UID, or 0.
+  pub readonly last_blind_removal: Int = 0,
   unclear: Unclear = Unclear.new(),
   pub readonly shifts: Shifts = Shifts.new(),
   pub readonly notes: List<Note> = [],
@@ -208,7 +210,7 @@ pub fn Mailbox.expunge(edit self, line: Int, position: Position, cause: Frozen<C
   }
 
   @record(position, Event { line, position, action: :removed, cause })
-  if @uid_at(position) is some(uid) { _ = @placed.remove(uid) }
+  if @uid_at(position) is some(uid) { _ = @placed.remove(uid) } else { @last_blind_removal = line }
   @positions.remove(position, 1)
   @shifts.add_removal(line, position)
 }
@@ -400,6 +402,7 @@ fn Mailbox.objection(self, position: Position, uid: Uid) -> Text? {
 // Remembers that the server has removed these UIDs, without showing where they were.
 pub fn Mailbox.retire(edit self, line: Int, first: Uid, last: Uid) {
   @unclear.add_uids(line, first, last)
+  @last_blind_removal = line
 }
 
 // Returns one of the UIDs from `first` to `last` that the server has removed, and on which line.

@@ -34,6 +34,7 @@ data Record {
 // A UID STORE that's waiting for UIDs to be learned.
 pub data Waiting {
   entry: Entry,
+  sent_on: Int,
   ranges: List<(Int, Int)>,
   late_uid: Int,  // This message and those after it hadn't arrived.
   has_star: Bool,
@@ -57,6 +58,7 @@ pub type Model {
   numbers: Int = 0,
   spoken: Map<Int, (Int, Int)> = Map(),  // The line and the id, by position.
   removals: List<(Int, Int)> = [],       // The line and the position.
+  stranger_left_on: Int = 0,
   notes: List<(Int, Note)> = [],
   forgotten: Text = "",
 }
@@ -122,6 +124,7 @@ pub fn Model.add(edit self, line: Int, position: Int, take effect: Effect, cause
 }
 
 pub fn Model.remove(edit self, line: Int, position: Int, cause: Str = "") {
+  if not @is_tied(position) { @stranger_left_on = line }
   @add(line, position, :removed, cause)
   @mails.remove(position - 1)
   @removals.push((line, position))
@@ -150,6 +153,7 @@ pub fn Model.remove_unclearly(edit self, line: Int, position: Int) {
   }
 
   @removals.push((line, first))
+  @stranger_left_on = line
   @end_history(line, uid)
   @note(line, "UID {uid} vanished from somewhere in positions {first}-{last}")
 }
@@ -195,9 +199,44 @@ pub fn Model.explain(edit self, title: Str, sent: Int, position: Int) -> Bool {
   true
 }
 
+// Whether a reader might think that this UID is at a position whose own isn't known.
+fn Model.has_room_for(self, uid: Int) -> Bool {
+  var is_open = false
+  for mail in @mails {
+    if @records[mail.id].uid is none {
+      is_open = true
+    } else if mail.uid < uid {
+      is_open = false
+    } else {
+      break
+    }
+  }
+
+  is_open
+}
+
+// The ids from earlier visits that are known not to be in the mailbox now.
+fn Model.absent(self) -> List<Int> {
+  var ids = List<Int>()
+  for id, record in @records {
+    uid = record.uid else continue
+    is_absent = if record.entries.last() is some(entry) and entry.effect is :removed {
+      entry.position is none
+    } else {
+      not @mails.any(mail => mail.id == id) and not @has_room_for(uid)
+    }
+
+    if is_absent { ids.push(id) }
+  }
+
+  ids
+}
+
 pub fn Model.settle(edit self) {
   has_strangers = @mails.any(mail => @records[mail.id].uid is none)
+  absent = @absent()
   for store in @waiting.take() {
+    has_lost_stranger = @stranger_left_on > store.sent_on
     var found = 0
     for id, edit record in @records {
       if record.is_merged { continue }
@@ -205,8 +244,9 @@ pub fn Model.settle(edit self) {
       uid = record.uid else 0
       is_in_set = store.ranges.any(((low, high)) => low <= uid <= high)
       found += Int(is_in_set)
-      had_gone =
-        record.entries.any(entry => entry.effect is :removed and entry.line < store.entry.line)
+      had_gone = record.entries.any(
+        entry => entry.effect is :removed and entry.line < store.entry.line
+      ) or (absent.has(id) and not has_lost_stranger)
       is_spared = store.reported.has(id) or record.uid == store.spared_uid
       if ((is_in_set and uid < store.late_uid) or store.last == id)
           and not had_gone
@@ -217,7 +257,8 @@ pub fn Model.settle(edit self) {
     }
 
     named = store.ranges.sum(((low, high)) => high - low + 1)
-    if (has_strangers and found < named) or (store.has_star and store.last is none) {
+    if ((has_strangers or has_lost_stranger) and found < named)
+        or (store.has_star and store.last is none) {
       @note(
         store.entry.line,
         "{store.entry.cause} may also have changed messages that the session doesn't identify",

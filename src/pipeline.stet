@@ -7,6 +7,8 @@ pub data Pending {
   folder: Int?,                   // The one that was selected when it was sent.
   is_answered: Bool = false,      // Whether the server has begun to respond to it.
   reported: Set<Serial> = Set(),  // The messages whose flags the server has given in answer to it.
+  // Likewise, if their UIDs turn out to be ones that it names.
+  maybe_reported: Set<Serial> = Set(),
   first_arrival: Serial? = none,  // The first message that was announced while it ran.
   met_removal: Bool = false,
   met_late_count: Bool = false,  // For a SELECT, whether an EXISTS went to the old mailbox.

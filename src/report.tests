@@ -51,6 +51,7 @@ data Sent {
   mailbox: Text?,               // The one that was open when it was sent.
   first_late_uid: Int? = none,  // The first message that arrived while the server worked on it.
   reported: List<Int> = [],
+  shown: List<Int> = [],  // Every id whose flags were given while the server worked on it.
   is_explained: Bool = false,
   met_removal: Bool = false,
 }
@@ -265,6 +266,7 @@ fn Server.fetch(edit self, position: Int, flags: Few?, with_uid: Bool, with_body
     }
   }
 
+  if flags is not none and edit @queue.first() is some(sent) { sent.shown.push(mail.id) }
   @model.speak_of(line, position)
   if flags is some(shown) { @model.add(line, position, :shown(shown), cause) }
 }
@@ -388,12 +390,13 @@ fn accept(edit model: Model, line: Int, edit sent: Sent, store: Store, spared: I
   if numbers.is_by_uid {
     return model.waiting.push(Waiting {
       entry: Entry { line, position: none, effect, cause: sent.cause() },
+      sent_on: sent.line,
       ranges: numbers.ranges(),
       late_uid,
       last,
       has_star: numbers.to is none,
       spared_uid: spared,
-      reported: sent.reported,
+      reported: sent.shown,
     })
   }
 

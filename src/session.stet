@@ -413,14 +413,14 @@ fn Session.set_count(edit self, line: Int, count: Count) {
     folder.lose_positions()
   }
 
-  edit mailbox = folder.mailbox
+  mailbox = folder.mailbox
   if mailbox.is_count_known
       and count > mailbox.count()
       and edit @pipeline.current() is some(pending) {
     pending.first_arrival = pending.first_arrival else mailbox.positions.next_serial()
   }
 
-  mailbox.set_count(count)
+  folder.set_count(count)
 }
 
 fn Session.receive_expunge(edit self, line: Int, position: Position) {
@@ -484,6 +484,10 @@ fn Session.receive_fetch(edit self, line: Int, fetch: Fetch) {
       action = Action.assumed(:add(FlagSet.of([seen])))
       mailbox.record(position, Event { line, position, action, cause })
     }
+  } else if flags is not none
+      and edit @pipeline.current() is some(pending)
+      and pending.command.request is :store(_) {
+    pending.maybe_reported.add(mailbox.positions.serial_at(position))
   }
 
   mailbox.sight(line, position)

@@ -110,7 +110,7 @@ pub fn accept(
       none
     },
     unchanged,
-    reported: pending.reported,
+    reported: pending.reported.union(pending.maybe_reported),
   }
 
   folder.unsettled.push(deferred)

@@ -1,6 +1,6 @@
 // Applies a UID STORE that the server accepted without saying what came of it. This is put off for
 // as long as the positions last, since the session may reveal a UID well after a command names it.
-import ./history { Action, Cause, Event }
+import ./history { Action, Cause, Event, Message }
 import ./mailbox { Mailbox }
 import ./number_set { NumberSet }
 import ./positions { Serial }
@@ -34,7 +34,9 @@ pub fn UidStore.apply(self, edit mailbox: Mailbox) {
   is_end_unclear = @first_arrival is some(first) and mailbox.is_blurred(first, @cause.line)
 
   named = @uids.ranges.sum(range => range.high - range.low + 1)
-  has_strangers = not mailbox.is_count_known or mailbox.placed.size < mailbox.count()
+  has_strangers = not mailbox.is_count_known
+    or mailbox.placed.size < mailbox.count()
+    or mailbox.last_blind_removal > @cause.line
   if (has_strangers and targets.size < named)
       or (@uids.has_last and last is none)
       or is_end_unclear {
@@ -58,8 +60,23 @@ fn UidStore.affects(self, mailbox: Mailbox, serial: Serial) -> Bool {
   if @reported.has(serial) { return false }
 
   message = mailbox.messages.get(serial) else return true
-  was_removed = message.removal() is some(removal)
-    and removal.line < @line
-    and mailbox.positions.position_of(serial) is none  // It may have survived a CLOSE.
-  not was_removed and not (message.uid is some(uid) and @unchanged.has(uid))
+  if message.uid is some(uid) and @unchanged.has(uid) { return false }
+
+  // A message that has a position may have survived the CLOSE that seemed to remove it.
+  mailbox.positions.position_of(serial) is not none or not @had_gone(mailbox, message)
+}
+
+// Whether a message that has no position now is known to have gone before this STORE.
+fn UidStore.had_gone(self, mailbox: Mailbox, message: Message) -> Bool {
+  if message.removal() is some(removal) {
+    if removal.line < @line { return true }
+    if removal.position is not none { return false }
+  }
+
+  // It's from an earlier visit, and was never found again.
+  if mailbox.last_blind_removal > @cause.line { return false }
+  if message.removal() is not none { return true }
+
+  (below, above) = mailbox.neighbors(message.uid else return false)
+  above == below + 1 or (mailbox.is_count_known and below == mailbox.count())
 }
