@@ -159,3 +159,12 @@ test "the server's word on a UID STORE stands, even if the UID is only learned l
   lines = "* 4 EXISTS | b UID STORE 40 +FLAGS (y) | * 4 FETCH (FLAGS (z)) | b OK"
   expect flags_after("{lines} | * 4 FETCH (UID 40)") == "() (x) () (z)"
 }
+
+test "a STORE isn't carried over a validity number that changes while it runs" {
+  store =
+    each("UID STORE 10 +FLAGS.SILENT (y)", "STORE 1:2 +FLAGS.SILENT y | * 1 FETCH (FLAGS (y))")
+  change = each("* OK [UIDVALIDITY 2]", "* STATUS INBOX (UIDVALIDITY 2)")
+  lines = "* OK [UIDVALIDITY 1] | b {store} | {change} | b OK | * 2 FETCH (UID 10)"
+  expect flags_after(lines) == "unknown unknown unknown"
+  expect replay("{inbox} | {lines}").contains("STORE on line 8 may also have changed")
+}
