@@ -181,6 +181,10 @@ pub fn Model.close(edit self, line: Int, cause: Str) {
 
 pub fn Model.note(edit self, line: Int, text: Str) { @notes.push((line, :plain(text))) }
 
+pub fn Model.doubt(edit self, line: Int, cause: Str) {
+  @note(line, "{cause} may also have changed messages that the session doesn't identify")
+}
+
 // Adds a note, and returns true, if a position that a command named on line `sent` has changed
 // hands.
 pub fn Model.explain(edit self, title: Str, sent: Int, position: Int) -> Bool {
@@ -259,10 +263,7 @@ pub fn Model.settle(edit self) {
     named = store.ranges.sum(((low, high)) => high - low + 1)
     if ((has_strangers or has_lost_stranger) and found < named)
         or (store.has_star and store.last is none) {
-      @note(
-        store.entry.line,
-        "{store.entry.cause} may also have changed messages that the session doesn't identify",
-      )
+      @doubt(store.entry.line, store.entry.cause)
     }
   }
 }

@@ -54,6 +54,7 @@ data Sent {
   shown: List<Int> = [],  // Every id whose flags were given while the server worked on it.
   is_explained: Bool = false,
   met_removal: Bool = false,
+  is_interrupted: Bool = false,
 }
 
 data Server {
@@ -149,11 +150,13 @@ fn Server.take_step(edit self, step: Step) {
       _ = @say("S: ", "* {size + 1} EXISTS")
     }
     :change_validity => {
-      @answer_all(:ok)
+      // Here it would be the start of the answer to the SELECT.
+      if @queue.first()?.command is some(:select(_)) { @answer_all(:ok) }
       if not @is_open { return }
 
       line = @say("S: ", "* OK [UIDVALIDITY {@model.validity + 1}]")
       @model.change_validity(line)
+      @interrupt()
     }
     _ if size == 0 => {}
     :expunge(choice) => @remove(choice % size + 1, "* {choice % size + 1} EXPUNGE")
@@ -164,15 +167,23 @@ fn Server.take_step(edit self, step: Step) {
 }
 
 fn Server.status(edit self, name: Str, is_changed: Bool) {
-  if is_changed and @model.name == name { @answer_all(:ok) }
+  if is_changed and @model.name == name and @is_select_crossed() { @answer(:ok) }
 
   is_open = @is_open and @model.name == name
   validity = @named(name).validity + Int(is_changed)
   line = @say("S: ", "* STATUS {name} (UIDVALIDITY {validity})")
   if is_changed {
     @named(name).change_validity(line)
-    if not is_open { @named(name).is_size_known = false }
+    if is_open { @interrupt() } else { @named(name).is_size_known = false }
   }
+}
+
+// The command that's running began on messages that are no longer there.
+fn Server.interrupt(edit self) {
+  edit sent = @queue.first() else return
+  sent.is_interrupted = true
+  sent.first_late_uid = none
+  sent.reported.clear()
 }
 
 // Whether mail has arrived in the old mailbox while the server works on a SELECT.
@@ -379,6 +390,8 @@ fn Server.respond(edit self, command: Command) {
 }
 
 fn accept(edit model: Model, line: Int, edit sent: Sent, store: Store, spared: Int) {
+  if sent.is_interrupted { return model.doubt(line, sent.cause()) }
+
   is_answered = not sent.reported.is_empty() and (not store.is_silent or sent.met_removal)
   if model.mails.is_empty() or is_answered { return }
 
