@@ -8,8 +8,9 @@
 - SPEC.md doesn't say which contradictions to look for. Rule 6 covers those under "Other rules". We
   don't notice UIDs that are too close together for the positions between them, or a VANISHED
   (EARLIER) for a UID that still has a position.
-- If the validity number changes while a STORE is unfinished, nothing shows which messages it meant.
-  We apply it to the new ones.
+- If the validity number changes while the server works on a STORE, nothing shows which messages it
+  reached, so it only gets a note. One that was waiting behind another command is applied to the new
+  messages, as the server would. It could get the note instead.
 
 ## Rules that must always hold
 1. Each removal lowers every later position by exactly one, and moves no earlier one, before the

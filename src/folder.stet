@@ -43,10 +43,14 @@ pub fn Folder.set_count(edit self, count: Count) {
   for edit store in @unsettled { store.first_arrival = store.first_arrival else next }
 }
 
+pub fn Folder.is_new_validity(self, validity: Count) -> Bool {
+  @mailbox.validity is some(before) and before != validity
+}
+
 pub fn Folder.set_validity(edit self, line: Int, validity: Count) {
   claim steps.is_validity(old @mailbox, @mailbox, validity)
 
-  if @mailbox.validity is some(before) and before != validity { @settle() }
+  if @is_new_validity(validity) { @settle() }
   if @mailbox.set_validity(validity) is some(mailbox) {
     @forgotten.push(Forgotten { line, mailbox })
   }

@@ -11,6 +11,7 @@ pub data Pending {
   maybe_reported: Set<Serial> = Set(),
   first_arrival: Serial? = none,  // The first message that was announced while it ran.
   met_removal: Bool = false,
+  met_new_validity: Bool = false,
   met_late_count: Bool = false,  // For a SELECT, whether an EXISTS went to the old mailbox.
   is_explained: Bool = false,    // Whether a note says that one of its positions had shifted.
 }
@@ -30,6 +31,15 @@ pub fn Pipeline.unfinished(self) -> List<Pending> { @overtaken + @queue.map(pend
 
 // The command that the server is taken to be working on.
 pub fn Pipeline.current(self) -> edit Pending? { @queue.first() }
+
+// Serials begin again under a new validity number, so the current command mustn't keep any.
+pub fn Pipeline.meet_new_validity(edit self) {
+  edit pending = @current() else return
+  pending.met_new_validity = true
+  pending.reported = Set()
+  pending.maybe_reported = Set()
+  pending.first_arrival = none
+}
 
 pub fn Pipeline.is_authenticating(self) -> Bool {
   @queue.last() is some(pending) and pending.command.request is :authenticate

@@ -315,6 +315,7 @@ fn Session.complete(edit self, line: Int, take pending: Pending, completion: Com
       and not request.target.is_by_uid
       and completion.outcome is :ok
       and not @is_read_only
+      and not old pending.met_new_validity
       and ((old pending).reported.is_empty() or (request.is_silent and not old pending.met_removal))
       and (old self).mailbox(index).is_count_known {
     succeeds
@@ -518,6 +519,7 @@ fn Session.receive_validity(edit self, line: Int, validity: Count) {
 
   @begin_select()
   edit folder = @folders[@open_index()]
+  if folder.is_new_validity(validity) { @pipeline.meet_new_validity() }
   folder.set_validity(line, validity)
   @may_be_reopening = folder.mailbox.has_placed_message()
 }
@@ -527,7 +529,8 @@ fn Session.receive_validity_of(edit self, line: Int, index: Int, validity: Count
   claim steps.is_validity((old self).mailbox(index), @mailbox(index), validity)
 
   edit folder = @folders[index]
-  is_changed = folder.mailbox.validity is some(before) and before != validity
+  is_changed = folder.is_new_validity(validity)
+  if is_changed and @selected == index { @pipeline.meet_new_validity() }
   folder.set_validity(line, validity)
 
   // The count is from the last visit, and so describes the mailbox that's gone.

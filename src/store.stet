@@ -85,6 +85,10 @@ pub fn accept(
   store: Store,
   unchanged: NumberSet,
 ) {
+  if pending.met_new_validity {
+    return folder.mailbox.note(line, :unknown_targets(pending.command.cause))
+  }
+
   // If the server has reported on a STORE, the messages that it left out didn't change. And after
   // a removal that follows its report, the STORE's positions are stale.
   if not pending.reported.is_empty() and (not store.is_silent or pending.met_removal) { return }
