@@ -110,6 +110,13 @@ test "a UID SEARCH that lists every message ties them all" {
   expect final_state("{inbox} | * 3 EXISTS | {search} | b OK")[3] == "3 unknown unknown"
 }
 
+test "the positions that a SEARCH finds aren't taken for UIDs" {
+  answers =
+    each("* SEARCH 20 | * SEARCH 1 2 | b OK | c OK", "* SEARCH 1 2 | c OK | * SEARCH 20 | b OK")
+  expect final_state("* 2 EXISTS | b UID SEARCH UNSEEN | c SEARCH ALL | {answers}")[1]
+    == "1-2 unknown unknown"
+}
+
 test "STATUS can show that a closed mailbox's validity number has changed" {
   closed = "{inbox} | b UNSELECT | b OK"
   expect replay("{closed} | * STATUS Inbox (UIDVALIDITY 7) | * STATUS Other (UIDVALIDITY 8)")

@@ -57,3 +57,10 @@ test "a STORE that can't have been misled needs no explaining" {
   )
   expect notes_after(lines) == ""
 }
+
+test "a SEARCH names positions, as a FETCH does" {
+  (search, store) = ("b SEARCH UNSEEN | * SEARCH 2 4 | b OK", "FLAGS (y) | c OK")
+  expect notes_after("* 5 EXISTS | {search} | * 1 EXPUNGE | c STORE 4 {store}")
+    .starts_with("  line 12: c STORE named position 4, which had been #4 on line 9.\n")
+  expect notes_after("* 5 EXISTS | * 1 EXPUNGE | {search} | c STORE 2 {store}") == ""
+}
