@@ -29,6 +29,7 @@ type Command =
   | store(Store)
   | read(Numbers)  // A FETCH that isn't a peek.
   | search
+  | find(Small)                 // A SEARCH by position, which finds those up to this one.
   | append(is_announced: Bool)  // Whether the client waits for the server's `+`.
 
 type Outcome = ok | refused | spares(Small)  // The last is a STORE's [MODIFIED n].
@@ -107,7 +108,7 @@ fn Sent.numbers(self) -> Numbers? {
   match @command {
     :store(store) => store.numbers
     :read(numbers) => numbers
-    :select(_) | :close(_) | :search | :append(_) => none
+    :select(_) | :close(_) | :search | :find(_) | :append(_) => none
   }
 }
 
@@ -318,6 +319,7 @@ fn Server.send(edit self, command: Command) {
       " {numbers.text()} BODY[]"
     }
     :search => "UID SEARCH ALL"
+    :find(last) => "SEARCH 1:{last}"
     :append(_) => "APPEND Drafts"
   }
 
@@ -378,10 +380,19 @@ fn Server.respond(edit self, command: Command) {
     }
     :search => {
       line = @say("S: ", "* SEARCH{@model.mails.reversed().map(mail => " {mail.uid}").join("")}")
+      if @queue.any(sent => sent.command is :find(_)) { return }
+
       for position in 1..=size {
         @model.tie(position)
         @model.speak_of(line, position)
       }
+    }
+    :find(last) => {
+      found = List.filled_by(min(size, last), index => index + 1)
+      line = @say("S: ", "* SEARCH{found.map(position => " {position}").join("")}")
+      if @queue.any(sent => sent.command is :search) { return }
+
+      for position in found { @model.speak_of(line, position) }
     }
     :select(select) => @open(select)
     :close(says_closed) => if says_closed { _ = @say("S: ", "* OK [CLOSED]") }
