@@ -30,7 +30,7 @@
 - Without the client's half, mailboxes have no names, and every SELECT looks like a reopening of the
   same one.
 - A session may begin partway. Until an EXISTS comes, the count is given as "at least".
-- A response that names a position beyond the count stops the session. So does a UID that changes,
+- A FETCH or an EXPUNGE that's beyond the count stops the session. So does a UID that changes,
   repeats, is out of order, or comes back or vanishes again after the server removed it.
 - A status code with no closing bracket stops the session. So does a last line with no line ending,
   if it's a VANISHED or a SEARCH that ends in a number, or a STORE's OK with nothing after it.
@@ -50,8 +50,10 @@
   If it may have reached others, even ones that have since been removed, there's a note. It reaches
   a UID from an earlier visit, unless the session shows that this had gone.
 - A command gets a note for the first of its positions that changed hands since the server last
-  named it, or since the command was sent. An app that tracked the removal gets that note too. A set
-  with `*` in it gets none.
+  named it in a FETCH or a SEARCH, or since the command was sent. An app that tracked the removal
+  gets that note too. A set with `*` in it gets none.
+- A SEARCH response is passed over while both a SEARCH and a UID SEARCH are waiting for one, and so
+  is a position in it that's beyond the count.
 - UIDs are learned from FETCH, from a UID SEARCH that lists every message, and from a VANISHED that
   fills a gap. ESEARCH is passed over, and UIDFETCH stops the session.
 - If it's unclear which message a VANISHED removed, the histories that have no UID in that gap lose

@@ -15,7 +15,7 @@ pub type Request =
   | store_to_search_result  // A STORE to `$`, whose messages only the server knows.
   | read_body(Target)  // A FETCH that sets \Seen.
   | close  // This removes the messages that have \Deleted, and the server doesn't list them.
-  | search_uids
+  | search(is_by_uid: Bool)
   | unselect
   | authenticate
   // An app may send nonsense. That only matters if the server accepts it.
@@ -57,7 +57,7 @@ fn is_command_name(name: Str) -> Bool {
 fn parse_request(name: Str, edit tokens: Tokens) -> Request {
   match name {
     "SELECT" | "EXAMINE" => :select(tokens.mailbox_name(), name == "EXAMINE")
-    "UID SEARCH" => :search_uids
+    "SEARCH" | "UID SEARCH" => :search(name == "UID SEARCH")
     "STORE" | "UID STORE" => parse_store(edit tokens, is_by_uid: name == "UID STORE")
     "FETCH" | "UID FETCH" => parse_fetch(edit tokens, is_by_uid: name == "UID FETCH")
     "CLOSE" => :close

@@ -18,6 +18,7 @@ pub data Pending {
 
 pub type Pipeline {
   queue: Deque<Pending> = Deque(),
+  searches: [Int; 2] = [0, 0],  // How many in the queue are by position, and how many by UID.
   // A later command has finished before these. They may finish yet, or may have been lost with a
   // connection, so no more responses are put down to them.
   overtaken: List<Pending> = [],
@@ -25,7 +26,10 @@ pub type Pipeline {
 
 pub fn Pipeline.new() -> Pipeline { Pipeline {} }
 
-pub fn Pipeline.send(edit self, take pending: Pending) { @queue.push_back(pending) }
+pub fn Pipeline.send(edit self, take pending: Pending) {
+  if pending.command.request is :search(is_by_uid) { @searches[Int(is_by_uid)] += 1 }
+  @queue.push_back(pending)
+}
 
 pub fn Pipeline.unfinished(self) -> List<Pending> { @overtaken + @queue.map(pending => pending) }
 
@@ -41,6 +45,13 @@ pub fn Pipeline.meet_new_validity(edit self) {
   pending.first_arrival = none
 }
 
+// Whether a SEARCH response now lists UIDs or positions. It has no tag, so this is none unless the
+// current command is a search, and no search of the other kind is waiting.
+pub fn Pipeline.is_searching_by_uid(self) -> Bool? {
+  :search(is_by_uid) = (try @queue.first()).command.request else return none
+  if @searches[Int(not is_by_uid)] > 0 { none } else { is_by_uid }
+}
+
 pub fn Pipeline.is_authenticating(self) -> Bool {
   @queue.last() is some(pending) and pending.command.request is :authenticate
 }
@@ -53,6 +64,7 @@ pub fn Pipeline.complete(edit self, tag: [u8]) -> Pending? {
 
   loop {
     pending = @queue.pop_front() else panic("the queue has this tag")
+    if pending.command.request is :search(is_by_uid) { @searches[Int(is_by_uid)] -= 1 }
     if pending.command.tag == tag { return pending }
     @overtaken.push(pending)
   }

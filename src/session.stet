@@ -373,7 +373,7 @@ fn Session.complete(edit self, line: Int, take pending: Pending, completion: Com
         message: "the server accepts line {problem.line}, where we {problem.message}",
       }
     }
-    :read_body(_) | :search_uids | :authenticate | :other => {}
+    :read_body(_) | :search(_) | :authenticate | :other => {}
   }
 }
 
@@ -499,16 +499,20 @@ fn Session.receive_fetch(edit self, line: Int, fetch: Fetch) {
 
 // A UID SEARCH that finds as many messages as there are has listed them all, and UIDs rise with
 // position. That's how many apps learn their UIDs.
-fn Session.receive_search(edit self, line: Int, uids: [Uid]) {
+fn Session.receive_search(edit self, line: Int, numbers: [Uid]) {
   claim @keeps_all_but(old self, (old self).here())
 
-  if @pipeline.current()?.command.request is not some(:search_uids) { return }
-
+  is_by_uid = @pipeline.is_searching_by_uid() else return
   edit mailbox = @folders[@selected else return].mailbox
-  if not mailbox.is_count_known or uids.size != mailbox.count() { return }
-  for index, uid in uids.sorted() {
-    mailbox.tie(line, index + 1, uid)
-    mailbox.sight(line, index + 1)
+  if not is_by_uid {
+    for position in numbers {
+      if position <= mailbox.count() { mailbox.sight(line, position) }
+    }
+  } else if mailbox.is_count_known and numbers.size == mailbox.count() {
+    for index, uid in numbers.sorted() {
+      mailbox.tie(line, index + 1, uid)
+      mailbox.sight(line, index + 1)
+    }
   }
 }
 
