@@ -52,8 +52,8 @@
 - A command gets a note for the first of its positions that changed hands since the server last
   named it in a FETCH or a SEARCH, or since the command was sent. An app that tracked the removal
   gets that note too. A set with `*` in it gets none.
-- A SEARCH response is passed over while both a SEARCH and a UID SEARCH are waiting for one, and so
-  is a position in it that's beyond the count.
+- While both a SEARCH and a UID SEARCH are waiting, an answer is passed over unless its numbers are
+  too high to be positions. A position that a SEARCH finds beyond the count is passed over too.
 - UIDs are learned from FETCH, from a UID SEARCH that lists every message, and from a VANISHED that
   fills a gap. ESEARCH is passed over, and UIDFETCH stops the session.
 - If it's unclear which message a VANISHED removed, the histories that have no UID in that gap lose

@@ -45,12 +45,8 @@ pub fn Pipeline.meet_new_validity(edit self) {
   pending.first_arrival = none
 }
 
-// Whether a SEARCH response now lists UIDs or positions. It has no tag, so this is none unless the
-// current command is a search, and no search of the other kind is waiting.
-pub fn Pipeline.is_searching_by_uid(self) -> Bool? {
-  :search(is_by_uid) = (try @queue.first()).command.request else return none
-  if @searches[Int(not is_by_uid)] > 0 { none } else { is_by_uid }
-}
+// A SEARCH response has no tag, so then it may list either UIDs or positions.
+pub fn Pipeline.has_both_searches(self) -> Bool { @searches.all(count => count > 0) }
 
 pub fn Pipeline.is_authenticating(self) -> Bool {
   @queue.last() is some(pending) and pending.command.request is :authenticate

@@ -380,7 +380,8 @@ fn Server.respond(edit self, command: Command) {
     }
     :search => {
       line = @say("S: ", "* SEARCH{@model.mails.reversed().map(mail => " {mail.uid}").join("")}")
-      if @queue.any(sent => sent.command is :find(_)) { return }
+      may_be_positions = @model.mails.all(mail => mail.uid <= size)
+      if may_be_positions and @queue.any(sent => sent.command is :find(_)) { return }
 
       for position in 1..=size {
         @model.tie(position)

@@ -502,8 +502,11 @@ fn Session.receive_fetch(edit self, line: Int, fetch: Fetch) {
 fn Session.receive_search(edit self, line: Int, numbers: [Uid]) {
   claim @keeps_all_but(old self, (old self).here())
 
-  is_by_uid = @pipeline.is_searching_by_uid() else return
+  some(:search(is_by_uid)) = @pipeline.current()?.command.request else return
   edit mailbox = @folders[@selected else return].mailbox
+  are_surely_uids = is_by_uid and numbers.any(number => number > mailbox.count())
+  if @pipeline.has_both_searches() and not are_surely_uids { return }
+
   if not is_by_uid {
     for position in numbers {
       if position <= mailbox.count() { mailbox.sight(line, position) }

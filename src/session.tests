@@ -115,6 +115,8 @@ test "the positions that a SEARCH finds aren't taken for UIDs" {
     each("* SEARCH 20 | * SEARCH 1 2 | b OK | c OK", "* SEARCH 1 2 | c OK | * SEARCH 20 | b OK")
   expect final_state("* 2 EXISTS | b UID SEARCH UNSEEN | c SEARCH ALL | {answers}")[1]
     == "1-2 unknown unknown"
+  expect final_state("* 2 EXISTS | b UID SEARCH ALL | c SEARCH ALL | * SEARCH 1 3 | b OK")[2]
+    == "2 UID 3 unknown"
 }
 
 test "STATUS can show that a closed mailbox's validity number has changed" {
