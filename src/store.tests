@@ -168,3 +168,14 @@ test "a STORE isn't carried over a validity number that changes while it runs" {
   expect flags_after(lines) == "unknown unknown unknown"
   expect replay("{inbox} | {lines}").contains("STORE on line 8 may also have changed")
 }
+
+test "a star still names the last message when another arrives before the answer" {
+  expect flags_after(`b FETCH * BODY[] | * 4 EXISTS | * 3 FETCH (BODY[] "hi") | b OK`)
+    == `() (x) (\Seen) unknown`
+  expect flags_after("b STORE * +FLAGS (y) | * 4 EXISTS | * 3 FETCH (FLAGS (z)) | b OK")
+    == "() (x) (z) unknown"
+}
+
+test "fetching the bodies of a saved search marks them as read" {
+  expect flags_after(`b FETCH $ BODY[] | * 1 FETCH (BODY[] "hi") | b OK`) == `(\Seen) (x) ()`
+}
