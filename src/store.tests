@@ -179,3 +179,12 @@ test "a star still names the last message when another arrives before the answer
 test "fetching the bodies of a saved search marks them as read" {
   expect flags_after(`b FETCH $ BODY[] | * 1 FETCH (BODY[] "hi") | b OK`) == `(\Seen) (x) ()`
 }
+
+test "a body that's sent is marked as read, however the command named its message" {
+  command = each("FETCH", "UID FETCH")
+  number = if command == "FETCH" { "3" } else { "30" }
+  set = each("N", "1:N", "N:1", "1,N", "*", "*:*", "1,*", "N:*", "99:*", "$").replace("N", number)
+  news = each("", "* 4 EXISTS", "* 5 EXISTS | * 4 EXPUNGE")
+  expect flags_after("b {command} {set} BODY[] | {news} | * 3 FETCH (UID 30 BODY[] NIL) | b OK")
+    .starts_with(`() (x) (\Seen)`)
+}
