@@ -98,7 +98,10 @@ fn parse_store(edit tokens: Tokens, is_by_uid: Bool) -> Request {
 }
 
 fn parse_fetch(edit tokens: Tokens, is_by_uid: Bool) -> Request {
-  numbers = NumberSet.parse(tokens.atom("a set of messages")) else return :other
+  // A saved search may hold any message, and the bodies that come back show which.
+  written = tokens.atom("a set of messages")
+  numbers =
+    NumberSet.parse(if written == "$".bytes { "1:*".bytes } else { written }) else return :other
   _ = tokens.eat("(")
   while not tokens.is_at_end() and not tokens.eat(")") {
     if tokens.eat_atom() is some(item) {

@@ -268,7 +268,7 @@ fn Server.fetch(edit self, position: Int, flags: Few?, with_uid: Bool, with_body
   var cause = ""
   if edit @queue.first() is some(sent)
       and sent.numbers() is some(numbers)
-      and names(@model, numbers, position) {
+      and names(@model, sent, numbers, position) {
     cause = sent.cause()
     explain(edit @model, edit sent, numbers, position)
     if flags is not none { sent.reported.push(mail.id) }
@@ -284,8 +284,12 @@ fn Server.fetch(edit self, position: Int, flags: Few?, with_uid: Bool, with_body
 }
 
 // Whether someone who reads the session can tell that a set takes in this position.
-fn names(model: Model, numbers: Numbers, position: Int) -> Bool {
-  if numbers.to is none and position == model.mails.size { return true }
+fn names(model: Model, sent: Sent, numbers: Numbers, position: Int) -> Bool {
+  late_uid = sent.first_late_uid else model.next_uid
+  if numbers.to is none and model.mails[position..].all(mail => mail.uid >= late_uid) {
+    return true
+  }
+
   if not numbers.is_by_uid { return numbers.has(position) }
   model.is_tied(position) and numbers.has(model.mails[position - 1].uid)
 }
@@ -369,7 +373,7 @@ fn Server.respond(edit self, command: Command) {
   size = @model.mails.size
   match command {
     :store(store) => for position in 1..=size {
-      if not store.is_silent and names(@model, store.numbers, position) {
+      if not store.is_silent and names(@model, @queue[0], store.numbers, position) {
         @fetch(position, store.flags, with_uid: false, with_body: false)
       }
     }

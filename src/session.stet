@@ -473,7 +473,7 @@ fn Session.receive_fetch(edit self, line: Int, fetch: Fetch) {
   var cause: Frozen<Cause>? = none
   if edit @pipeline.current() is some(pending)
       and pending.command.request.target() is some(target)
-      and store.names(mailbox, target, position) {
+      and store.names(mailbox, pending, target, position) {
     cause = pending.command.cause
     store.explain(edit mailbox, edit pending, target, position)
     serial = mailbox.positions.serial_at(position)

@@ -8,9 +8,10 @@ import ./numbers { Count, Position, max_number }
 import ./pipeline { Pending }
 import ./uid_store { UidStore }
 
-// Whether a command takes in the message that's at a position now.
-pub fn names(mailbox: Mailbox, target: Target, position: Position) -> Bool {
-  if target.numbers.has_last and position == mailbox.count() { return true }
+// Whether a command takes in the message that's at a position now. If messages have been announced
+// as it runs, the server may have taken `*` for any of them, or for the one before.
+pub fn names(mailbox: Mailbox, pending: Pending, target: Target, position: Position) -> Bool {
+  if target.numbers.has_last and position >= count_at_start(mailbox, pending) { return true }
   if not target.is_by_uid { return target.numbers.has(position) }
   mailbox.uid_at(position) is some(uid) and target.numbers.has(uid)
 }
