@@ -148,6 +148,12 @@ test "a change that the server never answered gets a note" {
   expect final_state(lines) == final_state(inbox)
 }
 
+test "an unfinished command that was sent behind a SELECT gets a note in that mailbox" {
+  lines = each("", inbox) + "| b SELECT Sent | c STORE 1 +FLAGS (x) | * 1 EXISTS | b OK"
+  (first, sent) = replay(lines).cut_text("Mailbox Sent")
+  expect (sent else "").contains("c STORE never finished") and not first.contains("Notes")
+}
+
 // Returns the report on a file's contents, or none if they're refused.
 fn report_on(file: Str) -> Text? {
   var session = Session.new(), rest = file
