@@ -443,7 +443,8 @@ fn Server.hang_up(edit self) {
   if @is_select_crossed() { @answer(:ok) }  // Or else nothing would show whose its count was.
   for sent in @queue.take() {
     matters = sent.numbers() is not none or sent.command is :select(_) | :close(_)
-    if matters and sent.mailbox is some(name) {
+    mailbox: Text? = if @is_open { @model.name } else { sent.mailbox }
+    if matters and mailbox is some(name) {
       @named(name).note(sent.line, "{sent.title} never finished, so its effect may be missing")
     }
   }
