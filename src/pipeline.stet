@@ -4,7 +4,7 @@ import ./positions { Serial }
 
 pub data Pending {
   command: Command,
-  folder: Int?,                   // The one that was selected when it was sent.
+  folder: Int?,                   // The one that was selected when it was sent or overtaken.
   is_answered: Bool = false,      // Whether the server has begun to respond to it.
   reported: Set<Serial> = Set(),  // The messages whose flags the server has given in answer to it.
   // Likewise, if their UIDs turn out to be ones that it names.
@@ -31,7 +31,10 @@ pub fn Pipeline.send(edit self, take pending: Pending) {
   @queue.push_back(pending)
 }
 
-pub fn Pipeline.unfinished(self) -> List<Pending> { @overtaken + @queue.map(pending => pending) }
+// Those that are still queued belong to the selected folder, even if they were sent before it was.
+pub fn Pipeline.unfinished(self, selected: Int?) -> List<Pending> {
+  @overtaken + @queue.map(pending => Pending { ..pending, folder: selected else pending.folder })
+}
 
 // The command that the server is taken to be working on.
 pub fn Pipeline.current(self) -> edit Pending? { @queue.first() }
@@ -53,15 +56,17 @@ pub fn Pipeline.is_authenticating(self) -> Bool {
 }
 
 // Removes the command that a tagged response ends. Returns none if the file doesn't have it.
-pub fn Pipeline.complete(edit self, tag: [u8]) -> Pending? {
+pub fn Pipeline.complete(edit self, tag: [u8], selected: Int?) -> Pending? {
   if not @queue.any(pending => pending.command.tag == tag) {
     return @overtaken.remove(try @overtaken.find_last_where(pending => pending.command.tag == tag))
   }
 
   loop {
-    pending = @queue.pop_front() else panic("the queue has this tag")
+    var pending = @queue.pop_front() else panic("the queue has this tag")
     if pending.command.request is :search(is_by_uid) { @searches[Int(is_by_uid)] -= 1 }
     if pending.command.tag == tag { return pending }
+
+    pending.folder = selected else pending.folder
     @overtaken.push(pending)
   }
 }

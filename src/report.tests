@@ -443,8 +443,8 @@ fn Server.hang_up(edit self) {
   if @is_select_crossed() { @answer(:ok) }  // Or else nothing would show whose its count was.
   for sent in @queue.take() {
     matters = sent.numbers() is not none or sent.command is :select(_) | :close(_)
-    mailbox: Text? = if @is_open { @model.name } else { sent.mailbox }
-    if matters and mailbox is some(name) {
+    name: Text = if @is_open { @model.name } else { sent.mailbox else "Sent" }
+    if matters {
       @named(name).note(sent.line, "{sent.title} never finished, so its effect may be missing")
     }
   }

@@ -157,7 +157,7 @@ fn Session.is_open_ended(self, statement: Statement, received: Response) -> Bool
     // A bare OK may have lost the code that says which messages its STORE left alone.
     :completion(completion) => completion.outcome is :ok
       and statement.text.words().count() == 2
-      and @pipeline.unfinished()
+      and @pipeline.unfinished(@selected)
         .any(sent => sent.command.tag == completion.tag and sent.command.request is :store(_))
     else => false
   }
@@ -171,11 +171,11 @@ pub fn Session.into_folders(take self) -> List<Folder> {
   @release_count(:new_mailbox)
 
   var folders = take @folders
-  for pending in @pipeline.unfinished() {
+  for pending in @pipeline.unfinished(@selected) {
     Command { cause, request, .. } = pending.command
     matters = request.target() is not none or request is :select(_, _) | :close
-    if matters and pending.folder is some(index) {
-      folders[index].mailbox.note(cause.line, :unfinished(cause))
+    if matters and not folders.is_empty() {
+      folders[pending.folder else (folders.size - 1)].mailbox.note(cause.line, :unfinished(cause))
     }
   }
 
@@ -250,7 +250,7 @@ fn Session.receive(edit self, line: Int, received: Response) {
     :status(:validity(validity)) => @receive_validity(line, validity)
     :status(:closed) => @receive_closed()
     :completion(completion) => {
-      if @pipeline.complete(completion.tag) is some(pending) {
+      if @pipeline.complete(completion.tag, @selected) is some(pending) {
         @complete(line, pending, completion)
       } else if @may_be_reopening and completion.code is :access(_) {
         @complete_unseen_select(line)

@@ -219,12 +219,16 @@ test "a file that's cut at any byte is refused, or reads as one that's cut betwe
 }
 
 test "wherever a file ends, its report warns once of each change that's outstanding" {
-  commands = ["a SELECT X", "b STORE 1 FLAGS x", "c SELECT Y", "d FETCH 1 BODY[]", "e CLOSE"]
-  responses = ["* 1 EXISTS", "a OK", "b OK", "* OK [CLOSED]", "* 1 EXISTS", "c OK", "d OK", "e OK"]
+  commands = [
+    "a SELECT X", "b STORE 1 FLAGS x", "n NOOP", "c SELECT Y", "d FETCH 1 BODY[]", "e CLOSE",
+  ]
+  responses = [
+    "* 1 EXISTS", "a OK", "b OK", "n OK", "* OK [CLOSED]", "* 1 EXISTS", "c OK", "d OK", "e OK",
+  ]
   lost = each("", "b OK", "d OK")
-  received = responses[..each(1..=8)].filter(line => line != lost)
+  received = responses[..each(1..=9)].filter(line => line != lost)
   shown = replay("{commands.join("|")} | {received.join("|")}")
-  for line in commands {
+  for line in commands.filter(each => each != "n NOOP") {
     words = line.words().list()
     expect shown.count("{words[0]} {words[1]} never finished")
       == Int(not received.any(answer => answer == "{words[0]} OK"))
