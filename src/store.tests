@@ -188,3 +188,13 @@ test "a body that's sent is marked as read, however the command named its messag
   expect flags_after("b {command} {set} BODY[] | {news} | * 3 FETCH (UID 30 BODY[] NIL) | b OK")
     .starts_with(`() (x) (\Seen)`)
 }
+
+test "a STORE can't change \\Recent" {
+  expect flags_after(`* 1 FETCH (FLAGS (\Recent)) | b STORE 1 -FLAGS.SILENT (\Recent) | b OK`)
+    == `(\Recent) (x) ()`
+  expect flags_after(`b STORE 1 FLAGS.SILENT (\Recent \Seen) | b OK`) == `(\Seen) (x) ()`
+}
+
+test "a history leaves out flags that are repeated in another case" {
+  expect replay("{inbox} | * 2 FETCH (FLAGS (X))").contains("position 2: (x)\n  UID 30")
+}
