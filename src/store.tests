@@ -198,3 +198,12 @@ test "a STORE can't change \\Recent" {
 test "a history leaves out flags that are repeated in another case" {
   expect replay("{inbox} | * 2 FETCH (FLAGS (X))").contains("position 2: (x)\n  UID 30")
 }
+
+test "no STORE adds or removes \\Recent, and no spelling adds a line to a history" {
+  start = each("", `\Recent`, "work", `\recent WORK`)
+  store = "STORE 1 {each("", "+", "-")}FLAGS.SILENT ({each("", `\Recent`, "Work", `\RECENT work`)})"
+  lines =
+    "* 1 FETCH (FLAGS ({start})) | * 1 FETCH (FLAGS ({start.upper_ascii()}))" + "| b {store} | b OK"
+  expect final_state(lines)[1].contains(`\Recent`) == start.has('\\')
+  expect replay(lines).count("position 1:") == 2
+}
