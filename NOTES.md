@@ -44,6 +44,7 @@
   leaves an accepted SELECT with no count, the session stops.
 - A command that would change a mailbox and never finishes gets a note, under the one that was open
   for it, or else under the last in the report.
+- A STORE never changes `\Recent`.
 - A STORE counts when the server accepts it, with positions as they are then. Flags that the server
   reports for it come before what it asked for. A refused STORE, or one in a read-only mailbox,
   changes nothing.

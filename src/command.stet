@@ -77,13 +77,14 @@ fn parse_store(edit tokens: Tokens, is_by_uid: Bool) -> Request {
   if written == "$".bytes { return :store_to_search_result }
 
   numbers = NumberSet.parse(written) else fail tokens.expected("a set of messages")
-  flags = if tokens.is_at_list() {
+  named = if tokens.is_at_list() {
     FlagSet.read_list(edit tokens)
   } else {
     FlagSet.read_atoms(edit tokens)
   }
 
   tokens.expect_end()
+  flags = named.storable()
   change: Change = match verb {
     "+FLAGS" => :add(flags)
     "-FLAGS" => :remove(flags)

@@ -36,11 +36,19 @@ pub fn FlagSet.without(self, other: FlagSet) -> FlagSet {
   FlagSet { names: @names.filter(name => not other.has(name)) }
 }
 
+// The flags that a client can change.
+pub fn FlagSet.storable(self) -> FlagSet { @without(FlagSet.of([recent])) }
+
 // What's known of a message's flags. Until it's complete, the message may have others too.
 pub data Flags { set: FlagSet = FlagSet {}, is_complete: Bool = false }
 
 // What a command asks for.
 pub type Change = replace(FlagSet) | add(FlagSet) | remove(FlagSet)
+
+pub fn Flags.is_same_as(self, other: Flags) -> Bool {
+  @is_complete == other.is_complete
+    and @set.names.join(" ").equals_no_case_ascii(other.set.names.join(" "))
+}
 
 pub fn Flags.apply(edit self, change: Change) {
   match change {

@@ -102,7 +102,9 @@ fn add_history(edit out: Text, history: [Event]) {
   for event in history {
     var after = before
     event.apply_to(edit after)
-    if event.action is :reported(_) and event.cause is none and after == before { continue }
+    if event.action is :reported(_) and event.cause is none and after.is_same_as(before) {
+      continue
+    }
 
     out.add("    {place_of(event)}: {action_text(event.action, before, after)}")
     if event.cause is some(cause) {
