@@ -48,6 +48,7 @@ test "a malformed response is a problem" {
     "* -1 EXPUNGE",
     "* 0 EXPUNGE",
     "* 1 EXPUN",
+    "* EXPUNGE 1",
     "* 1 EXPUNGE 2",
     "* 4294967296 EXISTS",
     "* 1 FETCH UID 1",
