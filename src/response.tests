@@ -88,3 +88,9 @@ test "a later bracket doesn't close a number that's cut short" {
     each("* OK [UIDVALIDITY 12 * OK [UIDNEXT 4]", "a1 OK [MODIFIED 1 a2 OK [ALERT]")
   ) fails Problem { .. }
 }
+
+test "a response that needs a number is a problem without one" {
+  body = each("EXISTS", "RECENT", "EXPUNGE", "expunge", "FETCH (UID 1)")
+  expect parsed("* 1 {body}") succeeds
+  expect parsed(each("* {body}", "* {body} 1", "1 {body}", "* 1x {body}")) fails Problem { .. }
+}
