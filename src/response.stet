@@ -60,6 +60,7 @@ pub fn parse(statement: Statement) -> Response {
     "SEARCH" => parse_search(edit tokens)
     "STATUS" => parse_mailbox_status(edit tokens)
     "VANISHED" => parse_vanished(edit tokens)
+    "EXISTS" | "RECENT" | "EXPUNGE" | "FETCH" => fail tokens.expected("a number after \"*\"")
     else => :other
   }
 }
