@@ -71,6 +71,11 @@ test "a UID that contradicts an earlier one is a problem" {
     and message.ends_with(reason)
 }
 
+test "two UIDs have to leave one for each position between them" {
+  expect mailbox_of([10, none, 12]) succeeds
+  expect mailbox_of([10, none, 11]) fails Problem { .. }
+}
+
 test "any position is believed until the count is known" {
   var mailbox = Mailbox.new()
   mailbox.admit(1, 5)
