@@ -76,6 +76,31 @@ test "two UIDs have to leave one for each position between them" {
   expect mailbox_of([10, none, 11]) fails Problem { .. }
 }
 
+type Place = Int where 1 <= it <= 5
+type NearbyUid = Int where 11 <= it <= 17
+
+test "a UID is accepted just when the other positions could still be numbered" (
+  ties: List<(Place, NearbyUid)>,
+) {
+  var mailbox = mailbox_of([none, none, none, none, none]), accepted = List<(Int, Int)>()
+  for (position, uid) in ties {
+    fits = accepted.all(((at, known)) => if at == position {
+      known == uid
+    } else if at < position {
+      known + (position - at) <= uid
+    } else {
+      uid + (at - position) <= known
+    })
+
+    if fits {
+      mailbox.tie(2, position, uid)
+      accepted.push((position, uid))
+    } else {
+      expect mailbox.tie(2, position, uid) fails Problem { .. }
+    }
+  }
+}
+
 test "any position is believed until the count is known" {
   var mailbox = Mailbox.new()
   mailbox.admit(1, 5)
