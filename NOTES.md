@@ -6,8 +6,7 @@
 - SPEC.md doesn't say what a new validity number does to the flags that we knew. We take every
   message to be a new one, and print the earlier histories apart, as forgotten.
 - SPEC.md doesn't say which contradictions to look for. Rule 6 covers those under "Other rules". We
-  don't notice UIDs that are too close together for the positions between them, or a VANISHED
-  (EARLIER) for a UID that still has a position.
+  don't notice a VANISHED (EARLIER) for a UID that still has a position.
 - If the validity number changes while the server works on a STORE, nothing shows which messages it
   reached, so it only gets a note. One that was waiting behind another command is applied to the new
   messages, as the server would. It could get the note instead.
@@ -31,7 +30,8 @@
   same one.
 - A session may begin partway. Until an EXISTS comes, the count is given as "at least".
 - A FETCH or an EXPUNGE that's beyond the count stops the session. So does a UID that changes,
-  repeats, is out of order, or comes back or vanishes again after the server removed it.
+  repeats, is out of order, is too close to another for the positions between them, or comes back or
+  vanishes again after the server removed it.
 - A status code with no closing bracket stops the session. So does a last line with no line ending,
   if it's a VANISHED or a SEARCH that ends in a number, or a STORE's OK with nothing after it.
 - A command that's refused while it waits to send a counted string ends there. A go-ahead after

@@ -51,6 +51,12 @@ pub type Mailbox {
       if low < high and @placed.get(low) is some(a) and @placed.get(high) is some(b) { a < b }
     }
   }
+  // They rise by at least one for each position.
+  claim every low in 1..=@positions.count {
+    every high in low..=@positions.count {
+      if @at(low).uid is some(a) and @at(high).uid is some(b) { b - a >= high - low }
+    }
+  }
   // A message never changes its UID, and a UID is never forgotten, until the validity number
   // changes.
   claim every method except [set_validity] {
@@ -99,12 +105,16 @@ pub spec fn Mailbox.is_after_removal(self, before: Mailbox, removal: Event) -> B
 }
 
 // A position with no UID can take one that hasn't been removed, if that's above the UIDs at earlier
-// positions and below those at later ones.
+// positions and below those at later ones, with a UID to spare for each position between.
 pub spec fn Mailbox.can_tie(self, position: Int, uid: Uid) -> Bool {
   opaque
   @at(position).uid is none and @find_removed(uid, uid) is none and every other in 1..=@count() {
     if @at(other).uid is some(known) {
-      if other < position { known < uid } else { known > uid }
+      if other < position {
+        known - other <= uid - position
+      } else {
+        known - other >= uid - position
+      }
     }
   }
 }
@@ -396,7 +406,19 @@ fn Mailbox.objection(self, position: Position, uid: Uid) -> Text? {
     return "UIDs rise with position"
   }
 
+  if (after > 0 and @is_too_close(after, position, uid))
+      or (before is some(next) and @is_too_close(next, position, uid)) {
+    return "that leaves too few UIDs for the messages beside it"
+  }
+
   none
+}
+
+// Whether fewer UIDs than positions would lie between this message and the one at `other`.
+fn Mailbox.is_too_close(self, other: Position, position: Position, uid: Uid) -> Bool {
+  require other <= @count()
+
+  @uid_at(other) is some(known) and (uid - known).abs() < (position - other).abs()
 }
 
 // Remembers that the server has removed these UIDs, without showing where they were.
