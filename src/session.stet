@@ -44,6 +44,11 @@ spec fn Session.opening(self) -> List<u8>? {
   if pending.command.request is :select(name, _) and not pending.is_answered { name } else { none }
 }
 
+// Whether a body that the server sends now marks its message as read.
+spec fn Session.is_reading(self) -> Bool {
+  not @is_read_only and @pipeline.current()?.command.request is some(:read_body(_))
+}
+
 // The index of the folder that's open, or else of the one that would be added.
 spec fn Session.here(self) -> Int { @selected else @folders.size }
 
@@ -144,11 +149,12 @@ fn Session.release_count(edit self, owner: Owner) {
 
   HeldCount { line, count } = @held.take() else return
   match owner {
-    :new_mailbox => @begin_select()
-    :old_mailbox => if edit @pipeline.current() is some(pending) { pending.met_late_count = true }
+    :new_mailbox => @receive_count(line, count)
+    :old_mailbox => {
+      @set_count(line, count)
+      if edit @pipeline.current() is some(pending) { pending.met_late_count = true }
+    }
   }
-
-  @set_count(line, count)
 }
 
 fn Session.is_open_ended(self, statement: Statement, received: Response) -> Bool {
@@ -220,6 +226,19 @@ fn Session.receive(edit self, line: Int, received: Response) {
 
   claim if received is :fetch(fetch) and fetch.uid is none {
     succeeds == steps.has_room(before, fetch.position)
+  }
+
+  claim if received is :fetch(fetch)
+      and fetch.uid is some(uid)
+      and fetch.position <= before.count() {
+    succeeds == steps.admits_uid(before, fetch.position, uid)
+  }
+
+  // A message isn't shown as read on a guess, unless the app has just read it.
+  claim if received is :fetch(fetch)
+      and succeeds
+      and not (fetch.has_body and (old self).is_reading()) {
+    steps.adds_only_flags(before, @mailbox(index), fetch)
   }
 
   claim if received is :exists(count) {
@@ -463,6 +482,15 @@ fn Session.receive_fetch(edit self, line: Int, fetch: Fetch) {
 
   claim if succeeds {
     steps.is_fetch((old self).mailbox(index), @mailbox(index), line, fetch)
+  }
+
+  spec before = (old self).mailbox(index)
+  claim if fetch.uid is some(given) and fetch.position <= before.count() {
+    succeeds == steps.admits_uid(before, fetch.position, given)
+  }
+
+  claim if succeeds and not (fetch.has_body and (old self).is_reading()) {
+    steps.adds_only_flags(before, @mailbox(index), fetch)
   }
 
   Fetch { position, uid, flags, has_body } = fetch

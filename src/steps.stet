@@ -41,6 +41,18 @@ pub spec fn is_fetch(before: Mailbox, after: Mailbox, line: Int, fetch: Fetch) -
     and (position > before.count() or past_of(before, fetch).is_prefix_of(message.history))
 }
 
+// Whether a FETCH added nothing to its message's history but the flags that it gave.
+pub spec fn adds_only_flags(before: Mailbox, after: Mailbox, fetch: Fetch) -> Bool {
+  fetch.position > before.count()
+    or after.at(fetch.position).history.size
+      == past_of(before, fetch).size + Int(fetch.flags is not none)
+}
+
+// Whether the server may give this UID for a position that's within the count.
+pub spec fn admits_uid(before: Mailbox, position: Position, uid: Uid) -> Bool {
+  before.at(position).uid == uid or before.can_tie(position, uid)
+}
+
 // All that was known of the message that a FETCH names, by its position and by its UID.
 spec fn past_of(before: Mailbox, fetch: Fetch) -> [Event] {
   message = before.at(fetch.position)
@@ -55,6 +67,7 @@ spec fn past_of(before: Mailbox, fetch: Fetch) -> [Event] {
 pub spec fn is_exists(before: Mailbox, after: Mailbox, count: Count, is_opening: Bool) -> Bool {
   after.count() == count
     and after.is_count_known
+    and identical(after.by_uid, before.by_uid)
     and if is_opening or count < before.count() {
       every position in 1..=count { after.at(position).uid is none }
     } else {

@@ -70,6 +70,8 @@ pub spec fn is_stored(
       before.at(position).history.is_prefix_of(after.at(position).history)
         and after.at(position).history.last() is some(event)
         and event.line == line
+        and event.position == position
+        and event.cause == pending.command.cause
         and event.action == :assumed(store.change)
     } else {
       after.at(position) == before.at(position)
@@ -144,6 +146,7 @@ fn apply_by_position(
   for at, position in targets {
     invariant identical(mailbox.positions, start.positions)
       and identical(pending.reported, old pending.reported)
+      and identical(pending.command, old pending.command)
     invariant every other in 1..=start.count() {
       if targets[..at].has(other)
           and not unchanged.has(other)
@@ -151,6 +154,8 @@ fn apply_by_position(
         start.at(other).history.is_prefix_of(mailbox.at(other).history)
           and mailbox.at(other).history.last() is some(event)
           and event.line == line
+          and event.position == other
+          and event.cause == pending.command.cause
           and event.action == :assumed(store.change)
       } else {
         mailbox.at(other) == start.at(other)
