@@ -219,6 +219,10 @@ pub fn Mailbox.expunge(edit self, line: Int, position: Position, cause: Frozen<C
     @placed.has(uid) == ((old @placed).has(uid) and (old self).at(position).uid != uid)
   }
 
+  claim every uid: Uid {
+    (old self).at(position).uid == uid or @history_of(uid) == (old self).history_of(uid)
+  }
+
   @record(position, Event { line, position, action: :removed, cause })
   if @uid_at(position) is some(uid) { _ = @placed.remove(uid) } else { @last_blind_removal = line }
   @positions.remove(position, 1)
@@ -234,6 +238,7 @@ pub fn Mailbox.remove_some(edit self, line: Int, first: Position, last: Position
   claim every earlier in 1..first { @at(earlier) == (old self).at(earlier) }
   claim every later in last + 1..=(old self).count() { @at(later - amount) == (old self).at(later) }
   claim every position in first..=last - amount { @at(position) == Message {} }
+  claim every uid: Uid { @history_of(uid) == (old self).history_of(uid) }
 
   low = @positions.serial_at(first)
   high = @positions.serial_at(last)

@@ -7,11 +7,15 @@ import ./numbers { Count, Position, Uid }
 import ./problem { Problem }
 
 // Whether the UIDs in these ranges have lost their positions, and no others have. Each one lowers
-// a known count by one.
+// a known count by one, and no other UID's history changes.
 pub spec fn is_vanished(before: Mailbox, after: Mailbox, ranges: [Range]) -> Bool {
   after.is_count_known == before.is_count_known
     and (not before.is_count_known
       or after.count() == before.count() - ranges.sum(range => range.high - range.low + 1))
+    and (every uid: Uid {
+      ranges.any(range => range.low <= uid <= range.high)
+        or after.history_of(uid) == before.history_of(uid)
+    })
     and every uid: Uid {
       after.placed.has(uid)
         == (before.placed.has(uid) and not ranges.any(range => range.low <= uid <= range.high))
@@ -48,6 +52,9 @@ fn remove_range(edit mailbox: Mailbox, line: Int, range: Range) {
 spec fn is_run_gone(before: Mailbox, after: Mailbox, low: Int, end: Int) -> Bool {
   after.is_count_known == before.is_count_known
     and (not before.is_count_known or after.count() == before.count() - (end - low))
+    and (every uid: Uid {
+      low <= uid < end or after.history_of(uid) == before.history_of(uid)
+    })
     and every uid: Uid {
       after.placed.has(uid) == (before.placed.has(uid) and not (low <= uid < end))
     }
@@ -64,8 +71,17 @@ pub fn remove_earlier(edit mailbox: Mailbox, line: Int, uids: NumberSet) {
 fn end_unplaced_histories(edit mailbox: Mailbox, line: Int, low: Uid, high: Uid) {
   claim identical(mailbox.positions, old mailbox.positions)
     and identical(mailbox.placed, old mailbox.placed)
+  claim every uid: Uid {
+    low <= uid <= high or mailbox.history_of(uid) == (old mailbox).history_of(uid)
+  }
 
-  for serial in mailbox.by_uid.iter().at_least(low).at_most(high).map((_, serial) => serial) {
+  for gone in mailbox.by_uid.iter().at_least(low).at_most(high).map((uid, _) => uid) {
+    invariant identical(mailbox.by_uid, old mailbox.by_uid)
+    invariant every uid: Uid {
+      low <= uid <= high or mailbox.history_of(uid) == (old mailbox).history_of(uid)
+    }
+
+    serial = mailbox.by_uid.get(gone) else panic("it was just listed")
     if mailbox.message(serial).removal() is none and mailbox.positions.position_of(serial) is none {
       mailbox.record_late(serial, Event { line, position: none, action: :removed })
     }
