@@ -144,9 +144,6 @@ fn apply_by_position(
   targets = positions_named(mailbox, pending, numbers)
   spec start = mailbox
   for at, position in targets {
-    invariant identical(mailbox.positions, start.positions)
-      and identical(pending.reported, old pending.reported)
-      and identical(pending.command, old pending.command)
     invariant every other in 1..=start.count() {
       if targets[..at].has(other)
           and not unchanged.has(other)

@@ -76,7 +76,6 @@ fn end_unplaced_histories(edit mailbox: Mailbox, line: Int, low: Uid, high: Uid)
   }
 
   for gone in mailbox.by_uid.iter().at_least(low).at_most(high).map((uid, _) => uid) {
-    invariant identical(mailbox.by_uid, old mailbox.by_uid)
     invariant every uid: Uid {
       low <= uid <= high or mailbox.history_of(uid) == (old mailbox).history_of(uid)
     }
