@@ -1,12 +1,26 @@
 # Notes
 
 ## Open questions
+- IMAP forbids a removal during a STORE by position. If one comes before the server gives any flags,
+  we take it to have come first, apply the STORE to the shifted position, and add a note. That's the
+  wrong message if the server expunges at once on `\Deleted`, or has answered with only a MODSEQ.
+  Should such a STORE get just the note?
+- A server may answer several commands before it finishes the first. We put all of that down to the
+  first, so a second `FETCH BODY[]` sets no `\Seen` unless the server reports it. We could match each
+  response to any unfinished command that names its message.
+- If a late EXISTS for the old mailbox is followed straight away by the new one's validity number,
+  the old mailbox misses that count. A validity number during a SELECT is always taken as the new
+  mailbox's, even if [CLOSED] follows. Doing better means holding responses until the SELECT ends.
+- We don't read the validity numbers in APPENDUID and COPYUID, or follow DELETE and RENAME. And UIDs
+  that were seen before any validity number are kept when the first one comes. Should any of these
+  forget UIDs?
 - SPEC.md doesn't say how a session is saved. We accept the two forms in README.md. A log with other
   prefixes, such as times, is refused, and has to be stripped first.
 - SPEC.md doesn't say what a new validity number does to the flags that we knew. We take every
   message to be a new one, and print the earlier histories apart, as forgotten.
 - SPEC.md doesn't say which contradictions to look for. Rule 6 covers those under "Other rules". We
-  don't notice a VANISHED (EARLIER) for a UID that still has a position.
+  pass over a VANISHED (EARLIER) for a UID that still has a position or was never seen. A response
+  about a message after CLOSE starts a mailbox with no name. Either could stop the session instead.
 - If the validity number changes while the server works on a STORE, nothing shows which messages it
   reached, so it only gets a note. One that was waiting behind another command is applied to the new
   messages, as the server would. It could get the note instead.
