@@ -1,6 +1,12 @@
 import ./report
 import ./session { Session }
 
+// Lines 1 to 11, which put UIDs 101 to 104 at positions 1 to 4, with no flags.
+pub const four_messages = "a1 SELECT INBOX | * 4 EXISTS | * OK [UIDVALIDITY 123] ok"
+  + "| * OK [UIDNEXT 105] ok | a1 OK [READ-WRITE] done | a2 FETCH 1:* (UID FLAGS)"
+  + "| * 1 FETCH (UID 101 FLAGS ()) | * 2 FETCH (UID 102 FLAGS ())"
+  + "| * 3 FETCH (UID 103 FLAGS ()) | * 4 FETCH (UID 104 FLAGS ()) | a2 OK done"
+
 // Returns the report on a session whose lines are separated by `|`.
 pub fn replay(lines: Str) -> Text {
   var session = Session.new()

@@ -1,4 +1,4 @@
-import ./helpers { final_state, replay }
+import ./helpers { final_state, four_messages, replay }
 
 // Lines 1 to 6.
 const inbox = `a SELECT INBOX | * 3 EXISTS | a OK [READ-WRITE]`
@@ -206,4 +206,89 @@ test "no STORE adds or removes \\Recent, and no spelling adds a line to a histor
     "* 1 FETCH (FLAGS ({start})) | * 1 FETCH (FLAGS ({start.upper_ascii()}))" + "| b {store} | b OK"
   expect final_state(lines)[1].contains(`\Recent`) == start.has('\\')
   expect replay(lines).count("position 1:") == 2
+}
+
+test "a message that slides into a STORE's position isn't deleted" {
+  lines = `a3 STORE 2 +FLAGS.SILENT (\Deleted) | * 2 EXPUNGE | a3 OK done | a4 CLOSE | a4 OK done`
+  expect replay("{four_messages} | {lines}") == """
+    Mailbox INBOX, UIDVALIDITY 123: 3 messages
+      Position  Message        Flags
+      1         UID 101        ()
+      2         UID 103        ()
+      3         UID 104        ()
+
+    History
+      UID 101
+        line 7, position 1: ()
+      UID 102
+        line 8, position 2: ()
+        line 13, position 2: removed
+      UID 103
+        line 9, position 3: ()
+      UID 104
+        line 10, position 4: ()
+
+    Notes
+      line 13: this removal came during a3 STORE on line 12, where IMAP forbids one, so the app and the server may have meant different messages
+      line 14: a3 STORE on line 12 may also have changed messages that the session doesn't identify
+
+    """
+}
+
+test "a STORE that meets a removal changes just what it names both before and after" {
+  lines = `a3 STORE 1,3 +FLAGS.SILENT (\Seen) | * 1 FETCH (UID 101 MODSEQ (55))`
+    + `| * 3 FETCH (UID 103 MODSEQ (55)) | * 2 EXPUNGE | a3 OK done`
+  expect replay("{four_messages} | {lines}") == """
+    Mailbox INBOX, UIDVALIDITY 123: 3 messages
+      Position  Message        Flags
+      1         UID 101        (\\Seen)
+      2         UID 103        ()
+      3         UID 104        ()
+
+    History
+      UID 101
+        line 7, position 1: ()
+        line 16, position 1: (\\Seen) +\\Seen, assumed from a3 STORE on line 12
+      UID 102
+        line 8, position 2: ()
+        line 15, position 2: removed
+      UID 103
+        line 9, position 3: ()
+      UID 104
+        line 10, position 4: ()
+
+    Notes
+      line 15: this removal came during a3 STORE on line 12, where IMAP forbids one, so the app and the server may have meant different messages
+      line 16: a3 STORE on line 12 may also have changed messages that the session doesn't identify
+
+    """
+}
+
+test "a removal leaves no doubt about a STORE to every message" {
+  lines = `a3 STORE 1:* +FLAGS.SILENT (\Seen) | * VANISHED 102 | a3 OK done`
+  expect replay("{four_messages} | {lines}") == """
+    Mailbox INBOX, UIDVALIDITY 123: 3 messages
+      Position  Message        Flags
+      1         UID 101        (\\Seen)
+      2         UID 103        (\\Seen)
+      3         UID 104        (\\Seen)
+
+    History
+      UID 101
+        line 7, position 1: ()
+        line 14, position 1: (\\Seen) +\\Seen, assumed from a3 STORE on line 12
+      UID 102
+        line 8, position 2: ()
+        line 13, position 2: removed
+      UID 103
+        line 9, position 3: ()
+        line 14, position 2: (\\Seen) +\\Seen, assumed from a3 STORE on line 12
+      UID 104
+        line 10, position 4: ()
+        line 14, position 3: (\\Seen) +\\Seen, assumed from a3 STORE on line 12
+
+    Notes
+      line 13: this removal came during a3 STORE on line 12, where IMAP forbids one, so the app and the server may have meant different messages
+
+    """
 }
