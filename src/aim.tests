@@ -1,0 +1,87 @@
+// Holds a STORE by position against the messages that were really at its positions, before and
+// after the removals that came during it.
+import ./helpers { four_messages, replay }
+
+type Small = Int where 1 <= it <= 6
+data Span { from: Small?, to: Small? }  // An end that's none is `*`.
+type Spans = List<Span> where 1 <= it.size <= 3
+data Removal { choice: Small, is_by_uid: Bool }
+type Removals = List<Removal> where 1 <= it.size <= 3
+
+// What comes between the STORE and the removals.
+type Start = nothing | overtaken | flags(Small)
+
+fn end_text(end: Small?) -> Text {
+  if end is some(number) { "{number}" } else { "*" }
+}
+
+fn named_by(spans: [Span], uids: [Int]) -> List<Int> {
+  var named = List<Int>()
+  for index, uid in uids {
+    for span in spans {
+      (from, to) = (Int(span.from else uids.size), Int(span.to else uids.size))
+      if min(from, to) <= index + 1 <= max(from, to) { named.push_unique(uid) }
+    }
+  }
+
+  named
+}
+
+fn marked_in(report: Str) -> List<Int> {
+  report.lines()
+    .filter(line => line.contains(" UID ") and line.ends_with("(y)"))
+    .filter_map(line => line.words().list()[2].to_int())
+}
+
+test "a STORE never reaches a message just because a removal shifted it" (
+  is_counted: Bool,
+  is_hidden: [Bool; 6],
+  spans: Spans,
+  start: Start,
+  removals: Removals,
+) {
+  first: List<Int> = [10, 20, 30, 40, 50, 60]
+  var wire = if is_counted { "* 6 EXISTS" } else { "" }
+  for index, uid in first {
+    if not is_hidden[index] { wire.add("| * {index + 1} FETCH (UID {uid})") }
+  }
+
+  set = spans.map(span => "{end_text(span.from)}:{end_text(span.to)}").join(",")
+  wire.add("| s STORE {set} FLAGS.SILENT (y)")
+  if start is :overtaken { wire.add("| n NOOP | n OK") }
+  if start is :flags(position) { wire.add("| * {position} FETCH (FLAGS (z))") }
+
+  var last = copy first, is_clear = is_counted or not set.has('*')
+  for removal in removals {
+    index = removal.choice % last.size
+    uid = last.remove(index)
+    wire.add(if removal.is_by_uid { "| * VANISHED {uid}" } else { "| * {index + 1} EXPUNGE" })
+    if removal.is_by_uid and is_hidden[uid / 10 - 1] { is_clear = false }
+  }
+
+  for index, uid in last { wire.add("| * {index + 1} FETCH (UID {uid} MODSEQ (5))") }
+  report = replay("{wire} | s OK")
+
+  (before, after) = (named_by(spans, first), named_by(spans, last))
+  reported = if start is :flags(position) { first[position - 1] } else { 0 }
+  expected = after.filter(uid => before.has(uid) and uid != reported)
+  has_one_way = last.any(uid => before.has(uid) != after.has(uid))
+  (marked, has_note) = (marked_in(report), report.contains("may also have changed"))
+  expect marked.all(uid => expected.has(uid))
+  expect has_note or (marked == expected and not has_one_way)
+  expect last.all(uid => expected.has(uid) or not report.contains("had made it UID {uid}"))
+  expect not is_clear or (marked == expected and has_note == has_one_way)
+}
+
+test "a message that a STORE leaves out isn't blamed on the app, unless its flags are reported" {
+  (answer, is_blamed) = each(
+    ("* 1 EXPUNGE | * 2 FETCH (MODSEQ (5))", false),
+    ("* 2 FETCH (MODSEQ (5)) | * 1 EXPUNGE", false),
+    ("* 2 FETCH (MODSEQ (5)) | * 3 EXPUNGE", true),
+    ("* 1 EXPUNGE | * 2 FETCH (FLAGS (y))", true),
+    ("* 2 FETCH (FLAGS (y)) | * 1 EXPUNGE", true),
+  )
+  expect replay("{four_messages} | * 1 EXPUNGE | s STORE 2 FLAGS.SILENT (y) | {answer} | s OK")
+      .contains("had made it")
+    == is_blamed
+}
