@@ -1,10 +1,6 @@
 # Notes
 
 ## Open questions
-- IMAP forbids a removal during a STORE by position. If one comes before the server gives any flags,
-  we take it to have come first, apply the STORE to the shifted position, and add a note. That's the
-  wrong message if the server expunges at once on `\Deleted`, or has answered with only a MODSEQ.
-  Should such a STORE get just the note?
 - A server may answer several commands before it finishes the first. We put all of that down to the
   first, so a second `FETCH BODY[]` sets no `\Seen` unless the server reports it. We could match each
   response to any unfinished command that names its message.
@@ -35,6 +31,8 @@
 5. A UID that's learned late belongs to the message's whole history, and a message never changes
    its UID.
 6. A session that's malformed or contradicts itself is never passed off as a sound one.
+7. A STORE is never assumed to change a message just because a removal during it shifted that
+   message.
 
 ## Other rules
 - Each mailbox is reported as it was last seen, with the last flags known for each message.
@@ -62,7 +60,13 @@
 - A STORE counts when the server accepts it, with positions as they are then. Flags that the server
   reports for it come before what it asked for. A refused STORE, or one in a read-only mailbox,
   changes nothing.
-- An EXPUNGE or a VANISHED during a command that changes flags by position gets a note.
+- If removals come during a STORE by position, its change is assumed only for a message that its set
+  names both before the first and after the last. One that's left out gets no "had made it" note,
+  unless the server reported its flags. If a remaining message is named only one way, or an unclear
+  VANISHED leaves that open, the OK gets the "may also have changed" note.
+- A removal is during a STORE from when no command is ahead of it until it finishes, even if a later
+  one finishes first. A removal while it waits behind another command shifts its target.
+- An EXPUNGE or a VANISHED that's put down to a command that changes flags by position gets a note.
 - A UID STORE also reaches a message whose UID is learned later, until the mailbox is next opened.
   If it may have reached others, even ones that have since been removed, there's a note. It reaches
   a UID from an earlier visit, unless the session shows that this had gone.

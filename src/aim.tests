@@ -65,11 +65,17 @@ test "a STORE never reaches a message just because a removal shifted it" (
   (before, after) = (named_by(spans, first), named_by(spans, last))
   reported = if start is :flags(position) { first[position - 1] } else { 0 }
   expected = after.filter(uid => before.has(uid) and uid != reported)
-  has_one_way = last.any(uid => before.has(uid) != after.has(uid))
+
+  // Without a count, a reader can't rule out that a seventh message has slid into the set.
+  may_name_more =
+    not is_counted and spans.any(span => max(span.from else 1, span.to else 1) > last.size)
+  has_one_way = may_name_more or last.any(uid => before.has(uid) != after.has(uid))
   (marked, has_note) = (marked_in(report), report.contains("may also have changed"))
   expect marked.all(uid => expected.has(uid))
   expect has_note or (marked == expected and not has_one_way)
-  expect last.all(uid => expected.has(uid) or not report.contains("had made it UID {uid}"))
+  expect last.all(
+    uid => expected.has(uid) or uid == reported or not report.contains("had made it UID {uid}")
+  )
   expect not is_clear or (marked == expected and has_note == has_one_way)
 }
 
@@ -84,4 +90,18 @@ test "a message that a STORE leaves out isn't blamed on the app, unless its flag
   expect replay("{four_messages} | * 1 EXPUNGE | s STORE 2 FLAGS.SILENT (y) | {answer} | s OK")
       .contains("had made it")
     == is_blamed
+}
+
+test "a STORE doesn't override reported flags that an unclear VANISHED has untied" {
+  report = replay(
+    "* 2 EXISTS | s STORE 1:* FLAGS.SILENT (y) | * 1 FETCH (FLAGS (z)) | * VANISHED 20 | s OK"
+  )
+  expect not report.contains("assumed") and report.contains("may also have changed")
+}
+
+test "the neighbor of a reported message isn't blamed after an unclear VANISHED" {
+  expect not replay(
+    "* 2 EXISTS | s STORE 1:2 FLAGS.SILENT (y) | * 2 FETCH (FLAGS (z)) | * VANISHED 20"
+      + "| * 1 FETCH (UID 10) | s OK"
+  ).contains("had made it")
 }

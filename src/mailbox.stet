@@ -23,7 +23,7 @@ pub type Mailbox {
   pub readonly untracked: List<(Serial, Message)> = [],
   // The last line that removed a message without showing both its position and its UID, or 0.
   pub readonly last_blind_removal: Int = 0,
-  unclear: Unclear = Unclear.new(),
+  pub readonly unclear: Unclear = Unclear.new(),
   pub readonly shifts: Shifts = Shifts.new(),
   pub readonly notes: List<Note> = [],
 }
@@ -130,6 +130,10 @@ pub fn Mailbox.has_placed_message(self) -> Bool {
 
 pub fn Mailbox.note(edit self, line: Int, take remark: Remark) {
   @notes.push(Note { line, remark })
+}
+
+pub fn Mailbox.withdraw_note(edit self, line: Int) {
+  if @notes.find_last_where(note => note.line == line) is some(index) { @notes.remove(index) }
 }
 
 // Takes in an EXISTS response. Only a removal can lower the count.

@@ -181,6 +181,8 @@ pub fn Model.close(edit self, line: Int, cause: Str) {
 
 pub fn Model.note(edit self, line: Int, text: Str) { @notes.push((line, :plain(text))) }
 
+pub fn Model.drop_notes(edit self, line: Int) { @notes.retain(note => note.0 != line) }
+
 pub fn Model.doubt(edit self, line: Int, cause: Str) {
   @note(line, "{cause} may also have changed messages that the session doesn't identify")
 }

@@ -12,6 +12,8 @@ pub type NumberSet {
 
 pub fn NumberSet.empty() -> NumberSet { NumberSet {} }
 
+pub fn NumberSet.of(ranges: [Range]) -> NumberSet { NumberSet { ranges: merge(ranges) } }
+
 pub fn NumberSet.parse(text: [u8]) -> NumberSet? {
   var written = List<Range>(), has_last = false
   for part in text.split(',') {

@@ -1,4 +1,5 @@
 // The commands that the client has sent and the server hasn't finished.
+import ./aim { Aim }
 import ./command { Command }
 import ./positions { Serial }
 
@@ -11,9 +12,10 @@ pub data Pending {
   maybe_reported: Set<Serial> = Set(),
   first_arrival: Serial? = none,  // The first message that was announced while it ran.
   met_removal: Bool = false,
+  aim: Aim? = none,  // For a STORE by position that has met a removal.
   met_new_validity: Bool = false,
   met_late_count: Bool = false,  // For a SELECT, whether an EXISTS went to the old mailbox.
-  is_explained: Bool = false,    // Whether a note says that one of its positions had shifted.
+  explained: Serial? = none,     // The message that a note says had shifted into its positions.
 }
 
 pub type Pipeline {
@@ -38,6 +40,16 @@ pub fn Pipeline.unfinished(self, selected: Int?) -> List<Pending> {
 
 // The command that the server is taken to be working on.
 pub fn Pipeline.current(self) -> edit Pending? { @queue.first() }
+
+// Call this before a removal. It visits each command that may be running and has met none so far.
+pub fn Pipeline.before_removal(edit self, visit: fn(edit Pending)) {
+  if edit @current() is some(pending) and not pending.met_removal { visit(edit pending) }
+  for edit pending in reverse @overtaken {
+    if pending.met_removal { break }  // So have those that were overtaken before it.
+    visit(edit pending)
+    pending.met_removal = true
+  }
+}
 
 // Serials begin again under a new validity number, so the current command mustn't keep any.
 pub fn Pipeline.meet_new_validity(edit self) {

@@ -44,6 +44,14 @@ pub fn Positions.serial_at(self, position: Position) -> Serial {
 // The serial that the next message to arrive will get.
 pub fn Positions.next_serial(self) -> Serial { find(@tree, @count) }
 
+// The serial that follows the first `count` messages, even if there aren't that many yet.
+pub fn Positions.serial_after(self, count: Count) -> Serial {
+  claim result == @at(count + 1)
+
+  if count >= size(@tree) { panic("a session can't use up 2^62 serials") }
+  find(@tree, count)
+}
+
 // Returns none if the message has been removed, or hasn't arrived.
 pub fn Positions.position_of(self, serial: Serial) -> Position? {
   claim if result is some(position) { position <= @count and @at(position) == serial }

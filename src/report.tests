@@ -52,8 +52,9 @@ data Sent {
   mailbox: Text?,               // The one that was open when it was sent.
   first_late_uid: Int? = none,  // The first message that arrived while the server worked on it.
   reported: List<Int> = [],
-  shown: List<Int> = [],  // Every id whose flags were given while the server worked on it.
-  is_explained: Bool = false,
+  shown: List<Int> = [],        // Every id whose flags were given while the server worked on it.
+  explained: Int? = none,       // The id that its note is about.
+  first_named: List<Int> = [],  // The ids that it named before it met a removal.
   met_removal: Bool = false,
   is_interrupted: Bool = false,
 }
@@ -237,6 +238,12 @@ fn Server.vanish(edit self, position: Int) {
 
 fn Server.remove(edit self, position: Int, response: Str) {
   line = @say("S: ", response)
+  if edit @queue.first() is some(sent)
+      and sent.numbers() is some(numbers)
+      and not sent.met_removal {
+    sent.first_named = ids_named(@model, sent, numbers)
+  }
+
   @model.remove(line, position)
   edit sent = @queue.first() else return
   if sent.numbers()?.is_by_uid != false or sent.met_removal { return }
@@ -270,7 +277,9 @@ fn Server.fetch(edit self, position: Int, flags: Few?, with_uid: Bool, with_body
       and sent.numbers() is some(numbers)
       and names(@model, sent, numbers, position) {
     cause = sent.cause()
-    explain(edit @model, edit sent, numbers, position)
+    is_left_out =
+      sent.command is :store(_) and sent.met_removal and not sent.first_named.has(mail.id)
+    if flags is not none or not is_left_out { explain(edit @model, edit sent, numbers, position) }
     if flags is not none { sent.reported.push(mail.id) }
     is_read = with_body and sent.command is :read(_) and not @is_read_only
     if is_read and not sent.reported.has(mail.id) {
@@ -295,8 +304,23 @@ fn names(model: Model, sent: Sent, numbers: Numbers, position: Int) -> Bool {
 }
 
 fn explain(edit model: Model, edit sent: Sent, numbers: Numbers, position: Int) {
-  if sent.is_explained or numbers.is_by_uid or numbers.to is none { return }
-  sent.is_explained = model.explain(sent.title, sent.line, position)
+  if sent.explained is not none or numbers.is_by_uid or numbers.to is none { return }
+  if model.explain(sent.title, sent.line, position) {
+    sent.explained = model.mails[position - 1].id
+  }
+}
+
+// For a set of positions.
+fn ids_named(model: Model, sent: Sent, numbers: Numbers) -> List<Int> {
+  mails = model.mails.filter(mail => mail.uid < (sent.first_late_uid else model.next_uid))
+  var ids = List<Int>()
+  for index, mail in mails {
+    if numbers.has(index + 1) or (numbers.to is none and index + 1 == mails.size) {
+      ids.push(mail.id)
+    }
+  }
+
+  ids
 }
 
 fn Server.send(edit self, command: Command) {
@@ -408,10 +432,23 @@ fn Server.respond(edit self, command: Command) {
 fn accept(edit model: Model, line: Int, edit sent: Sent, store: Store, spared: Int) {
   if sent.is_interrupted { return model.doubt(line, sent.cause()) }
 
-  is_answered = not sent.reported.is_empty() and (not store.is_silent or sent.met_removal)
+  numbers = store.numbers
+  var named = ids_named(model, sent, numbers)
+  if sent.met_removal {
+    if model.mails.any(mail => named.has(mail.id) != sent.first_named.has(mail.id)) {
+      model.doubt(line, sent.cause())
+    }
+
+    named.retain(id => sent.first_named.has(id))
+    if sent.explained is some(id) and not named.has(id) and not sent.reported.has(id) {
+      model.drop_notes(sent.line)
+      sent.explained = none
+    }
+  }
+
+  is_answered = not sent.reported.is_empty() and not store.is_silent
   if model.mails.is_empty() or is_answered { return }
 
-  numbers = store.numbers
   effect = Effect.asked(store.verb, store.flags)
   late_uid = sent.first_late_uid else model.next_uid
   mails = model.mails.filter(mail => mail.uid < late_uid)
@@ -430,8 +467,7 @@ fn accept(edit model: Model, line: Int, edit sent: Sent, store: Store, spared: I
   }
 
   for index, mail in mails {
-    is_named = numbers.has(index + 1) or last == mail.id
-    if is_named and index + 1 != spared and not sent.reported.has(mail.id) {
+    if named.has(mail.id) and index + 1 != spared and not sent.reported.has(mail.id) {
       explain(edit model, edit sent, numbers, index + 1)
       model.add(line, index + 1, effect, sent.cause())
     }

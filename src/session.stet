@@ -335,7 +335,7 @@ fn Session.complete(edit self, line: Int, take pending: Pending, completion: Com
       and completion.outcome is :ok
       and not @is_read_only
       and not old pending.met_new_validity
-      and ((old pending).reported.is_empty() or (request.is_silent and not old pending.met_removal))
+      and ((old pending).reported.is_empty() or request.is_silent)
       and (old self).mailbox(index).is_count_known {
     succeeds
       and store.is_stored(
@@ -453,6 +453,7 @@ fn Session.receive_expunge(edit self, line: Int, position: Position) {
 
   edit mailbox = @folders[@open_index()].mailbox
   mailbox.admit(line, position)
+  @pipeline.before_removal((edit pending) => store.take_aim(mailbox, line, edit pending))
   mailbox.expunge(line, position)
   if edit @pipeline.current() is some(pending) {
     store.meet_removal(edit mailbox, line, edit pending)
@@ -467,6 +468,7 @@ fn Session.receive_vanished(edit self, line: Int, uids: NumberSet) {
   }
 
   edit mailbox = @folders[@open_index()].mailbox
+  @pipeline.before_removal((edit pending) => store.take_aim(mailbox, line, edit pending))
   vanished.remove(edit mailbox, line, uids)
   if edit @pipeline.current() is some(pending) {
     store.meet_removal(edit mailbox, line, edit pending)
@@ -503,7 +505,10 @@ fn Session.receive_fetch(edit self, line: Int, fetch: Fetch) {
       and pending.command.request.target() is some(target)
       and store.names(mailbox, pending, target, position) {
     cause = pending.command.cause
-    store.explain(edit mailbox, edit pending, target, position)
+    if flags is not none or store.was_named(mailbox, pending, position) {
+      store.explain(edit mailbox, edit pending, target, position)
+    }
+
     serial = mailbox.positions.serial_at(position)
     if flags is not none { pending.reported.add(serial) }
 

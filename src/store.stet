@@ -1,11 +1,13 @@
 // Works out which messages a STORE changed, where the server doesn't say.
+import ./aim { Aim }
 import ./command { Store, Target }
 import ./folder { Folder }
 import ./history { Event }
 import ./mailbox { Mailbox }
-import ./number_set { NumberSet }
+import ./number_set { NumberSet, Range }
 import ./numbers { Count, Position, max_number }
 import ./pipeline { Pending }
+import ./positions { Serial }
 import ./uid_store { UidStore }
 
 // Whether a command takes in the message that's at a position now. If messages have been announced
@@ -19,13 +21,44 @@ pub fn names(mailbox: Mailbox, pending: Pending, target: Target, position: Posit
 // Notes the first of a command's positions that may not have meant what the app thought. A set
 // with a `*` in it wasn't aimed at particular messages.
 pub fn explain(edit mailbox: Mailbox, edit pending: Pending, target: Target, position: Position) {
-  if pending.is_explained or target.is_by_uid or target.numbers.has_last { return }
+  if pending.explained is not none or target.is_by_uid or target.numbers.has_last { return }
 
   cause = pending.command.cause
   now = mailbox.positions.serial_at(position)
   shift = mailbox.shifts.surprise(position, now, sent: cause.line) else return
   mailbox.note(cause.line, :shifted(cause, shift))
-  pending.is_explained = true
+  pending.explained = now
+}
+
+// Takes that note back, if a removal has left the STORE with no effect on its message.
+fn withdraw_explanation(edit mailbox: Mailbox, edit pending: Pending, target: Target) {
+  (some(serial), some(aim)) = (pending.explained, pending.aim) else return
+  is_reached = mailbox.positions.position_of(serial) is some(position)
+    and names(mailbox, pending, target, position)
+    and aim.has(mailbox, position)
+  if is_reached or has_report(mailbox, pending, serial) { return }
+
+  mailbox.withdraw_note(pending.command.cause.line)
+  pending.explained = none
+}
+
+// Whether a message's history has flags that the server gave in answer to a command.
+fn has_report(mailbox: Mailbox, pending: Pending, serial: Serial) -> Bool {
+  history = (mailbox.messages.get(serial) else return false).history
+  cause = pending.command.cause
+  history[history.partition_point(event => event.line < cause.line)..].any(
+    event => event.action is :reported(_) and event.cause == cause
+  )
+}
+
+// Remembers which messages a STORE by position names, before the removal on this line shifts them.
+pub fn take_aim(mailbox: Mailbox, line: Int, edit pending: Pending) {
+  :store(store) = pending.command.request else return
+  if store.target.is_by_uid { return }
+
+  numbers = store.target.numbers
+  named = if mailbox.is_count_known { resolve(mailbox, pending, numbers) } else { numbers }
+  pending.aim = Aim.new(mailbox, line, named.ranges)
 }
 
 // Notes the first removal that comes while the server works on a command that names positions.
@@ -52,8 +85,14 @@ spec fn reaches(
     or (numbers.has_last and position == count)
   is_named
     and position <= count
+    and was_named(mailbox, pending, position)
     and not unchanged.has(position)
     and not pending.reported.has(mailbox.positions.serial_at(position))
+}
+
+// Whether the message at one of a STORE's positions was also at one before any removal during it.
+pub fn was_named(mailbox: Mailbox, pending: Pending, position: Position) -> Bool {
+  (pending.aim else return true).has(mailbox, position)
 }
 
 // Whether a STORE went into the history of each message that it reaches, and into no other.
@@ -92,15 +131,12 @@ pub fn accept(
     return folder.mailbox.note(line, :unknown_targets(pending.command.cause))
   }
 
-  // If the server has reported on a STORE, the messages that it left out didn't change. And after
-  // a removal that follows its report, the STORE's positions are stale.
-  if not pending.reported.is_empty() and (not store.is_silent or pending.met_removal) { return }
   if not store.target.is_by_uid {
-    return apply_by_position(edit folder.mailbox, line, edit pending, store, unchanged)
+    return accept_by_position(edit folder.mailbox, line, edit pending, store, unchanged)
   }
 
   mailbox = folder.mailbox
-  if mailbox.is_count_known and mailbox.count() == 0 { return }
+  if is_spelled_out(pending, store) or (mailbox.is_count_known and mailbox.count() == 0) { return }
 
   uids = store.target.numbers
   last = last_position(mailbox, pending, uids)
@@ -123,8 +159,39 @@ pub fn accept(
   folder.unsettled.push(deferred)
 }
 
+// If the server has reported on a STORE, the messages that it left out didn't change.
+fn is_spelled_out(pending: Pending, store: Store) -> Bool {
+  not pending.reported.is_empty() and not store.is_silent
+}
+
+fn accept_by_position(
+  edit mailbox: Mailbox,
+  line: Int,
+  edit pending: Pending,
+  store: Store,
+  unchanged: NumberSet,
+) {
+  numbers = store.target.numbers
+  has_lost_report = pending.aim is not none
+    and pending.reported.any(serial => not has_report(mailbox, pending, serial))
+  if has_lost_report and edit pending.aim is some(aim) { aim.lose_report() }
+  withdraw_explanation(edit mailbox, edit pending, store.target)
+
+  var is_last_unknown = false
+  if not is_spelled_out(pending, store) {
+    apply_by_position(edit mailbox, line, edit pending, store, unchanged)
+    is_last_unknown = numbers.has_last and not mailbox.is_count_known
+  }
+
+  if is_last_unknown
+      or (pending.aim is some(aim) and not aim.is_at(mailbox, resolve(mailbox, pending, numbers))) {
+    mailbox.note(line, :unknown_targets(pending.command.cause))
+  }
+}
+
 // Positions are read as they are now, and not as they were when the command was sent, because a
-// removal that crossed it on the wire had already happened at the server.
+// removal that crossed it on the wire had already happened at the server. One that came during it
+// may have happened before or after, so a message has to be named both ways.
 fn apply_by_position(
   edit mailbox: Mailbox,
   line: Int,
@@ -142,6 +209,7 @@ fn apply_by_position(
   }
 
   targets = positions_named(mailbox, pending, numbers)
+    .filter(position => was_named(mailbox, pending, position))
   spec start = mailbox
   for at, position in targets {
     invariant every other in 1..=start.count() {
@@ -167,10 +235,19 @@ fn apply_by_position(
     event = Event { line, position, action: :assumed(store.change), cause: pending.command.cause }
     mailbox.record(position, event)
   }
+}
 
-  if numbers.has_last and not mailbox.is_count_known {
-    mailbox.note(line, :unknown_targets(pending.command.cause))
+// The positions that a set names now, with no `*` and none beyond the count.
+fn resolve(mailbox: Mailbox, pending: Pending, numbers: NumberSet) -> NumberSet {
+  count = count_at_start(mailbox, pending)
+  var ranges = numbers.ranges
+    .filter(range => range.low <= count)
+    .map(range => Range { low: range.low, high: min(range.high, count) })
+  if last_position(mailbox, pending, numbers) is some(last) {
+    ranges.push(Range { low: last, high: last })
   }
+
+  NumberSet.of(ranges)
 }
 
 fn positions_named(mailbox: Mailbox, pending: Pending, numbers: NumberSet) -> List<Position> {

@@ -31,10 +31,10 @@ test "the server's word comes before what the client asked for" {
   expect flags_after("b STORE 1 +FLAGS (y) | * 3 FETCH (FLAGS (z)) | b OK") == "(y) (x) (z)"
 }
 
-test "a removal that crosses a STORE on the wire shifts its target" {
+test "a removal that crosses a STORE on the wire shifts its target, but one during it doesn't" {
   expect flags_after("b NOOP | c STORE 2 +FLAGS.SILENT (y) | * 1 EXPUNGE | b OK | c OK")
     == "(x) (y)"
-  expect flags_after("c STORE 2 +FLAGS.SILENT (y) | * 1 EXPUNGE | c OK") == "(x) (y)"
+  expect flags_after("c STORE 2 +FLAGS.SILENT (y) | * 1 EXPUNGE | c OK") == "(x) ()"
 }
 
 test "a removal after the server's answer doesn't move a STORE to a second message" {

@@ -11,12 +11,14 @@ data Blur { line: Int, low: Serial, high: Serial }
 pub type Unclear {
   runs: SortedMap<Uid, Run> = SortedMap.new(),  // By first UID. They don't overlap.
   blurs: List<Blur> = [],                       // In order of line.
+  pub readonly last_line: Int = 0,
 }
 
 pub fn Unclear.new() -> Unclear { Unclear {} }
 
 pub fn Unclear.add_uids(edit self, line: Int, first: Uid, last: Uid) {
   _ = @runs.put(first, Run { last, line })
+  @last_line = line
 }
 
 // Returns one of the UIDs from `first` to `last` that has vanished, and the line that said so.
@@ -33,5 +35,12 @@ pub fn Unclear.add_blur(edit self, line: Int, low: Serial, high: Serial) {
 pub fn Unclear.has_blur(self, serial: Serial, after: Int, until: Int) -> Bool {
   @blurs[@blurs.partition_point(blur => blur.line <= after)..].any(
     blur => blur.line < until and blur.low <= serial <= blur.high
+  )
+}
+
+// Whether one VANISHED since a line has blurred both of these serials.
+pub fn Unclear.has_blur_over(self, low: Int, high: Int, after: Int) -> Bool {
+  @blurs[@blurs.partition_point(blur => blur.line <= after)..].any(
+    blur => blur.low <= low and high <= blur.high
   )
 }
