@@ -51,3 +51,100 @@ test "a PEEK takes the first body of its message, and no more" {
 
     """
 }
+
+type Small = Int where 1 <= it <= 4
+
+table Item    | text: Str                               | is_body: Bool | marks: Bool {
+  body        | "BODY[]"                                | true          | true
+  peek        | "(FLAGS BODY.PEEK[HEADER.FIELDS (To)])" | true          | false
+  binary_peek | "binary.peek[1]"                        | true          | false
+  both        | "(BODY.PEEK[1] RFC822)"                 | true          | true
+  header      | "(BODY RFC822.HEADER)"                  | false         | false
+}
+
+table Other | text: Str {
+  noop      | "NOOP"
+  select    | "SELECT Sent"
+  examine   | "EXAMINE INBOX"
+  close     | "CLOSE"
+  unselect  | "UNSELECT"
+}
+
+data Ask { item: Item, from: Small, to: Small, is_by_uid: Bool }
+
+type Step = ask(Ask) | other(Other) | body(Small) | bodies | finish(Small) | expunge(Small)
+
+data Waiting { line: Int, step: Step, had: List<Int> = [] }
+
+fn Ask.verb(self) -> Text {
+  if @is_by_uid { "UID FETCH" } else { "FETCH" }
+}
+
+fn Waiting.asks_for(self, position: Int, uid: Int) -> Bool {
+  :ask(ask) = @step else return false
+  number = if ask.is_by_uid { uid - 100 } else { position }
+  ask.item.is_body and min(ask.from, ask.to) <= number <= max(ask.from, ask.to)
+}
+
+// Returns the command that a body marks its message as read for, if there is one.
+fn give_body(edit queue: List<Waiting>, position: Int, uid: Int) -> Text? {
+  end = queue.find_where(each => each.step is :other(other) and other != :noop) else queue.size
+  index = queue[..end].find_where(each => each.asks_for(position, uid) and not each.had.has(uid))
+  edit owner = try queue.get(index else 0)
+  if not owner.asks_for(position, uid) { return none }
+
+  owner.had.push(uid)
+  :ask(ask) = owner.step else return none
+  if ask.item.marks { "t{owner.line} {ask.verb()} on line {owner.line}" } else { none }
+}
+
+// The line and the command of each assumed change.
+fn assumed_in(report: Str) -> List<(Int, Text)> {
+  var found = List<(Int, Text)>()
+  for row in report.lines() {
+    (start, some(cause)) = row.cut_text(", assumed from ") else continue
+    found.push((start.cut(',').0.trim().trim_prefix("line ").to_int() else 0, cause))
+  }
+
+  found.sorted()
+}
+
+test "each body goes to the oldest command that still wants one of that message" (
+  steps: [Step; 30],
+) {
+  var lines = List<Text>(), queue = List<Waiting>(), expected = List<(Int, Text)>()
+  var uids: List<Int> = [101, 102, 103, 104]
+  for step in steps {
+    line = 12 + lines.size
+    match step {
+      :ask(ask) => {
+        base = if ask.is_by_uid { 100 } else { 0 }
+        lines.push("t{line} {ask.verb()} {base + ask.from}:{base + ask.to} {ask.item.text}")
+        queue.push(Waiting { line, step })
+      }
+      :other(other) => {
+        lines.push("t{line} {other.text}")
+        queue.push(Waiting { line, step })
+      }
+      :body(_) | :bodies => for index, uid in uids {
+        if step is :body(position) and position != index + 1 { continue }
+        if give_body(edit queue, index + 1, uid) is some(cause) {
+          expected.push((12 + lines.size, cause))
+        }
+
+        lines.push("* {index + 1} FETCH (BODY[] NIL)")
+      }
+      // BAD leaves the mailbox open, whatever the command was.
+      :finish(place) => if place <= queue.size {
+        lines.push("t{queue[place - 1].line} BAD")
+        queue.remove_range(0, place)
+      }
+      :expunge(position) => if position < uids.size - 1 {
+        uids.remove(position - 1)
+        lines.push("* {position} EXPUNGE")
+      }
+    }
+  }
+
+  expect assumed_in(replay("{four_messages} | {lines.join("|")}")) == expected
+}
