@@ -1,9 +1,6 @@
 # Notes
 
 ## Open questions
-- A server may answer several commands before it finishes the first. We put all of that down to the
-  first, so a second `FETCH BODY[]` sets no `\Seen` unless the server reports it. We could match each
-  response to any unfinished command that names its message.
 - If a late EXISTS for the old mailbox is followed straight away by the new one's validity number,
   the old mailbox misses that count. A validity number during a SELECT is always taken as the new
   mailbox's, even if [CLOSED] follows. Doing better means holding responses until the SELECT ends.
@@ -48,7 +45,12 @@
   if it's a VANISHED or a SEARCH that ends in a number, or a STORE's OK with nothing after it.
 - A command that's refused while it waits to send a counted string ends there. A go-ahead after
   that stops the session.
-- Responses are put down to the oldest unfinished command that no later one has finished before.
+- A response with a body belongs to the oldest waiting FETCH or UID FETCH that asks for a body of
+  that message, even by PEEK, and hasn't had one. It never goes to one that waits behind a SELECT,
+  EXAMINE, CLOSE or UNSELECT, or that a later one has finished before. A `*` asks for one message,
+  and `$` for any. RFC822.HEADER isn't a body.
+- Other responses, and bodies that fit no command, are put down to the oldest unfinished command
+  that no later one has finished before.
 - A SELECT takes effect at its EXISTS or UIDVALIDITY, and stops the session if it finishes ahead of
   an earlier command.
 - An EXISTS during a SELECT is the old mailbox's if it doesn't lower that count, and if [CLOSED], a

@@ -148,3 +148,19 @@ test "each body goes to the oldest command that still wants one of that message"
 
   expect assumed_in(replay("{four_messages} | {lines.join("|")}")) == expected
 }
+
+test "a waiting command's star is one message, even if another arrives" {
+  (old_last, new_last) = ("* 4 FETCH (BODY[] NIL)", "* 5 FETCH (BODY[] NIL)")
+  expect assumed_in(
+    replay("{four_messages} | a NOOP | b FETCH * BODY[] | * 5 EXISTS | {each(old_last, new_last)}")
+  ) == [(15, "b FETCH on line 13")]
+
+  lines = "a FETCH * BODY.PEEK[] | b FETCH 4 BODY[] | * 5 EXISTS | {new_last} | {old_last}"
+  expect assumed_in(replay("{four_messages} | {lines}")) == [(16, "b FETCH on line 13")]
+}
+
+test "a waiting command has had no body of the messages under a new validity number" {
+  lines = "a NOOP | b FETCH 1 BODY[] | * 1 FETCH (FLAGS () BODY[] NIL) | * OK [UIDVALIDITY 9]"
+    + "| * 1 FETCH (BODY[] NIL)"
+  expect assumed_in(replay("{four_messages} | {lines}")) == [(16, "b FETCH on line 13")]
+}

@@ -14,6 +14,7 @@ pub type Request =
   | store(Store)
   | store_to_search_result  // A STORE to `$`, whose messages only the server knows.
   | read_body(Target)  // A FETCH that sets \Seen.
+  | peek_body(Target)  // A FETCH that asks for a body, but only by PEEK.
   | close  // This removes the messages that have \Deleted, and the server doesn't list them.
   | search(is_by_uid: Bool)
   | unselect
@@ -103,14 +104,19 @@ fn parse_fetch(edit tokens: Tokens, is_by_uid: Bool) -> Request {
   written = tokens.atom("a set of messages")
   numbers =
     NumberSet.parse(if written == "$".bytes { "1:*".bytes } else { written }) else return :other
+  target = Target { numbers, is_by_uid }
+  var has_peek = false
   _ = tokens.eat("(")
   while not tokens.is_at_end() and not tokens.eat(")") {
     if tokens.eat_atom() is some(item) {
-      if is_body(item) { return :read_body(Target { numbers, is_by_uid }) }
+      if is_body(item) { return :read_body(target) }
+      if ["BODY.PEEK[", "BINARY.PEEK["].any(prefix => item.starts_with_no_case_ascii(prefix)) {
+        has_peek = true
+      }
     } else {
       tokens.skip_value()
     }
   }
 
-  :other
+  if has_peek { :peek_body(target) } else { :other }
 }

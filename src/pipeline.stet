@@ -1,5 +1,6 @@
 // The commands that the client has sent and the server hasn't finished.
 import ./aim { Aim }
+import ./bodies { Bodies, Subject }
 import ./command { Command }
 import ./positions { Serial }
 
@@ -20,6 +21,9 @@ pub data Pending {
 
 pub type Pipeline {
   queue: Deque<Pending> = Deque(),
+  turn: Int = 0,  // That of the first in the queue. Each command gets the next as it's sent.
+  switches: Deque<Int> = Deque(),  // The turns of those in the queue that open or close a mailbox.
+  bodies: Bodies = Bodies.new(),
   searches: [Int; 2] = [0, 0],  // How many in the queue are by position, and how many by UID.
   // A later command has finished before these. They may finish yet, or may have been lost with a
   // connection, so no more responses are put down to them.
@@ -29,7 +33,14 @@ pub type Pipeline {
 pub fn Pipeline.new() -> Pipeline { Pipeline {} }
 
 pub fn Pipeline.send(edit self, take pending: Pending) {
-  if pending.command.request is :search(is_by_uid) { @searches[Int(is_by_uid)] += 1 }
+  turn = @turn + @queue.size
+  match pending.command.request {
+    :search(is_by_uid) => @searches[Int(is_by_uid)] += 1
+    :read_body(target) | :peek_body(target) => @bodies.ask(turn, target)
+    :select(_, _) | :close | :unselect => @switches.push_back(turn)
+    else => {}
+  }
+
   @queue.push_back(pending)
 }
 
@@ -41,6 +52,22 @@ pub fn Pipeline.unfinished(self, selected: Int?) -> List<Pending> {
 // The command that the server is taken to be working on.
 pub fn Pipeline.current(self) -> edit Pending? { @queue.first() }
 
+// The command that has this many ahead of it.
+pub fn Pipeline.at(self, place: Int) -> edit Pending? { @queue.get(place) }
+
+// Whether a command that sets \Seen is waiting, for claims.
+pub spec fn Pipeline.has_reader(self) -> Bool {
+  any place in 0..@queue.size { @queue[place].command.request is :read_body(_) }
+}
+
+// Gives a body to the oldest command that wants it from the open mailbox, and returns its place.
+pub fn Pipeline.give_body(edit self, subject: Subject) -> Int? {
+  claim identical(self, Pipeline { ..old self, bodies: @bodies })
+
+  end = @switches.first() else (@turn + @queue.size)
+  (try @bodies.serve(subject, @turn, end)) - @turn
+}
+
 // Call this before a removal. It visits each command that may be running and has met none so far.
 pub fn Pipeline.before_removal(edit self, visit: fn(edit Pending)) {
   if edit @current() is some(pending) and not pending.met_removal { visit(edit pending) }
@@ -51,8 +78,13 @@ pub fn Pipeline.before_removal(edit self, visit: fn(edit Pending)) {
   }
 }
 
-// Serials begin again under a new validity number, so the current command mustn't keep any.
+// Serials begin again under a new validity number, so no command that has had a response may keep
+// any.
 pub fn Pipeline.meet_new_validity(edit self) {
+  for turn in @bodies.forget_messages() {
+    if edit @at(turn - @turn) is some(served) { served.reported = Set() }
+  }
+
   edit pending = @current() else return
   pending.met_new_validity = true
   pending.reported = Set()
@@ -76,6 +108,9 @@ pub fn Pipeline.complete(edit self, tag: [u8], selected: Int?) -> Pending? {
   loop {
     var pending = @queue.pop_front() else panic("the queue has this tag")
     if pending.command.request is :search(is_by_uid) { @searches[Int(is_by_uid)] -= 1 }
+    if @switches.first() == @turn { @switches.pop_front() }
+    if @queue.is_empty() { @bodies = Bodies.new() }
+    @turn += 1
     if pending.command.tag == tag { return pending }
 
     pending.folder = selected else pending.folder

@@ -55,6 +55,8 @@ data Sent {
   shown: List<Int> = [],        // Every id whose flags were given while the server worked on it.
   explained: Int? = none,       // The id that its note is about.
   first_named: List<Int> = [],  // The ids that it named before it met a removal.
+  bodies: List<Int> = [],       // The ids that it has had a body of.
+  has_had_star: Bool = false,
   met_removal: Bool = false,
   is_interrupted: Bool = false,
 }
@@ -182,10 +184,14 @@ fn Server.status(edit self, name: Str, is_changed: Bool) {
 
 // The command that's running began on messages that are no longer there.
 fn Server.interrupt(edit self) {
+  for edit each in @queue {
+    each.reported.clear()
+    each.bodies.clear()
+  }
+
   edit sent = @queue.first() else return
   sent.is_interrupted = true
   sent.first_late_uid = none
-  sent.reported.clear()
 }
 
 // Whether mail has arrived in the old mailbox while the server works on a SELECT.
@@ -272,10 +278,11 @@ fn Server.fetch(edit self, position: Int, flags: Few?, with_uid: Bool, with_body
   }
 
   _ = @say("S: ", "{text})")
+  asker: Int? = if with_body { @give_body(position) } else { none }
   var cause = ""
-  if edit @queue.first() is some(sent)
+  if edit @queue.get(asker else 0) is some(sent)
       and sent.numbers() is some(numbers)
-      and names(@model, sent, numbers, position) {
+      and (asker is not none or names(@model, sent, numbers, position)) {
     cause = sent.cause()
     is_left_out =
       sent.command is :store(_) and sent.met_removal and not sent.first_named.has(mail.id)
@@ -287,9 +294,32 @@ fn Server.fetch(edit self, position: Int, flags: Few?, with_uid: Bool, with_body
     }
   }
 
-  if flags is not none and edit @queue.first() is some(sent) { sent.shown.push(mail.id) }
+  if flags is not none and edit @queue.get(asker else 0) is some(sent) { sent.shown.push(mail.id) }
   @model.speak_of(line, position)
   if flags is some(shown) { @model.add(line, position, :shown(shown), cause) }
+}
+
+// Returns the index of the command that a body belongs to.
+fn Server.give_body(edit self, position: Int) -> Int? {
+  mail = @model.mails[position - 1]
+  for index in 0..@queue.size {
+    if @queue[index].command is :select(_) | :close(_) { break }
+
+    :read(numbers) = copy @queue[index].command else continue
+    if not names(@model, @queue[0], numbers, position) or @queue[index].bodies.has(mail.id) {
+      continue
+    }
+
+    if not names_by_number(@model, numbers, position) {
+      if @queue[index..].any(sent => sent.has_had_star) { continue }
+      @queue[index].has_had_star = true
+    }
+
+    @queue[index].bodies.push(mail.id)
+    return index
+  }
+
+  none
 }
 
 // Whether someone who reads the session can tell that a set takes in this position.
@@ -299,6 +329,10 @@ fn names(model: Model, sent: Sent, numbers: Numbers, position: Int) -> Bool {
     return true
   }
 
+  names_by_number(model, numbers, position)
+}
+
+fn names_by_number(model: Model, numbers: Numbers, position: Int) -> Bool {
   if not numbers.is_by_uid { return numbers.has(position) }
   model.is_tied(position) and numbers.has(model.mails[position - 1].uid)
 }

@@ -1,4 +1,5 @@
 // Follows a session a line at a time, and applies each response before it reads the next.
+import ./bodies { Subject }
 import ./command { Command }
 import ./flags { FlagSet, seen }
 import ./folder { Folder }
@@ -44,10 +45,8 @@ spec fn Session.opening(self) -> List<u8>? {
   if pending.command.request is :select(name, _) and not pending.is_answered { name } else { none }
 }
 
-// Whether a body that the server sends now marks its message as read.
-spec fn Session.is_reading(self) -> Bool {
-  not @is_read_only and @pipeline.current()?.command.request is some(:read_body(_))
-}
+// Whether a body that the server sends now may mark its message as read.
+spec fn Session.is_reading(self) -> Bool { not @is_read_only and @pipeline.has_reader() }
 
 // The index of the folder that's open, or else of the one that would be added.
 spec fn Session.here(self) -> Int { @selected else @folders.size }
@@ -392,7 +391,7 @@ fn Session.complete(edit self, line: Int, take pending: Pending, completion: Com
         message: "the server accepts line {problem.line}, where we {problem.message}",
       }
     }
-    :read_body(_) | :search(_) | :authenticate | :other => {}
+    :read_body(_) | :peek_body(_) | :search(_) | :authenticate | :other => {}
   }
 }
 
@@ -500,10 +499,12 @@ fn Session.receive_fetch(edit self, line: Int, fetch: Fetch) {
   mailbox.admit(line, position)
   if uid is some(known) { mailbox.tie(line, position, known) }
 
+  asker: Int? = if has_body { give_body(edit @pipeline, mailbox, position) } else { none }
+  place = asker else 0  // Any other response is put down to the current command.
   var cause: Frozen<Cause>? = none
-  if edit @pipeline.current() is some(pending)
+  if edit @pipeline.at(place) is some(pending)
       and pending.command.request.target() is some(target)
-      and store.names(mailbox, pending, target, position) {
+      and (asker is not none or store.names(mailbox, pending, target, position)) {
     cause = pending.command.cause
     if flags is not none or store.was_named(mailbox, pending, position) {
       store.explain(edit mailbox, edit pending, target, position)
@@ -519,7 +520,7 @@ fn Session.receive_fetch(edit self, line: Int, fetch: Fetch) {
       mailbox.record(position, Event { line, position, action, cause })
     }
   } else if flags is not none
-      and edit @pipeline.current() is some(pending)
+      and edit @pipeline.at(place) is some(pending)
       and pending.command.request is :store(_) {
     pending.maybe_reported.add(mailbox.positions.serial_at(position))
   }
@@ -528,6 +529,18 @@ fn Session.receive_fetch(edit self, line: Int, fetch: Fetch) {
   if flags is some(set) {
     mailbox.record(position, Event { line, position, action: :reported(set), cause })
   }
+}
+
+// Returns the place of the command that a body of the message at this position belongs to.
+fn give_body(edit pipeline: Pipeline, mailbox: Mailbox, position: Position) -> Int? {
+  subject = Subject {
+    serial: mailbox.positions.serial_at(position),
+    position,
+    uid: mailbox.uid_at(position),
+    may_be_last: store.may_be_last(mailbox, try pipeline.current(), position),
+  }
+
+  pipeline.give_body(subject)
 }
 
 // A UID SEARCH that finds as many messages as there are has listed them all, and UIDs rise with

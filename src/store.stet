@@ -10,10 +10,15 @@ import ./pipeline { Pending }
 import ./positions { Serial }
 import ./uid_store { UidStore }
 
-// Whether a command takes in the message that's at a position now. If messages have been announced
-// as it runs, the server may have taken `*` for any of them, or for the one before.
+// If messages have been announced as a command runs, the server may have taken `*` for any of them,
+// or for the one before.
+pub fn may_be_last(mailbox: Mailbox, pending: Pending, position: Position) -> Bool {
+  position >= count_at_start(mailbox, pending)
+}
+
+// Whether a command takes in the message that's at a position now.
 pub fn names(mailbox: Mailbox, pending: Pending, target: Target, position: Position) -> Bool {
-  if target.numbers.has_last and position >= count_at_start(mailbox, pending) { return true }
+  if target.numbers.has_last and may_be_last(mailbox, pending, position) { return true }
   if not target.is_by_uid { return target.numbers.has(position) }
   mailbox.uid_at(position) is some(uid) and target.numbers.has(uid)
 }

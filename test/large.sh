@@ -37,3 +37,17 @@ awk 'BEGIN {
   print ")"
 }' | timeout 60 "$PROGRAM" > out
 expect_line '^Mailbox: 1 message$'
+
+# Commands that are all sent ahead. The bodies come last first, and then all for one message.
+awk 'BEGIN {
+  n = 100000
+  print "* " n " EXISTS"
+  for (i = 2; i <= n; i++) print "a" i " FETCH " i " BODY[]"
+  for (i = 1; i <= n; i++) print "b" i " FETCH 1:* " (i < n ? "BODY.PEEK[]" : "BODY[]")
+  for (i = n; i >= 2; i--) print "* " i " FETCH (BODY[] NIL)"
+  for (i = 1; i <= n; i++) print "* 1 FETCH (BODY[] NIL)"
+  for (i = 2; i <= n; i++) print "a" i " OK"
+  for (i = 1; i <= n; i++) print "b" i " OK"
+}' | timeout 60 "$PROGRAM" > out
+expect_line 'position 1: .* assumed from b100000 FETCH'
+[ "$(grep -c 'assumed from' out)" = 100000 ]
