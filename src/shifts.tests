@@ -1,4 +1,4 @@
-import ./helpers { replay }
+import ./helpers { four_messages, replay }
 
 // Lines 1 to 6.
 const inbox = "a SELECT INBOX | * 4 EXISTS | a OK"
@@ -63,4 +63,36 @@ test "a SEARCH names positions, as a FETCH does" {
   expect notes_after("* 5 EXISTS | {search} | * 1 EXPUNGE | c STORE 4 {store}")
     .starts_with("  line 12: c STORE named position 4, which had been #4 on line 9.\n")
   expect notes_after("* 5 EXISTS | * 1 EXPUNGE | {search} | c STORE 2 {store}") == ""
+}
+
+test "a stale STORE is explained when it's answered along with an earlier one" {
+  lines = `a3 NOOP | * 2 EXPUNGE | a3 OK done | a4 STORE 1 +FLAGS (\Flagged)`
+    + `| a5 STORE 3 +FLAGS (\Seen) | * 1 FETCH (FLAGS (\Flagged)) | * 3 FETCH (FLAGS (\Seen))`
+    + `| a4 OK done | a5 OK done`
+  expect replay("{four_messages} | {lines}") == """
+    Mailbox INBOX, UIDVALIDITY 123: 3 messages
+      Position  Message        Flags
+      1         UID 101        (\\Flagged)
+      2         UID 103        ()
+      3         UID 104        (\\Seen)
+
+    History
+      UID 101
+        line 7, position 1: ()
+        line 17, position 1: (\\Flagged) +\\Flagged, in answer to a4 STORE on line 15
+      UID 102
+        line 8, position 2: ()
+        line 13, position 2: removed
+      UID 103
+        line 9, position 3: ()
+      UID 104
+        line 10, position 4: ()
+        line 18, position 3: (\\Seen) +\\Seen
+        line 20, position 3: (\\Seen), assumed from a5 STORE on line 16
+
+    Notes
+      line 16: a5 STORE named position 3, which had been UID 103 on line 9.
+        The removal on line 13 had made it UID 104.
+
+    """
 }
