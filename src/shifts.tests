@@ -96,3 +96,39 @@ test "a stale STORE is explained when it's answered along with an earlier one" {
 
     """
 }
+
+type Place = Int where 1 <= it <= 3
+
+// N stands for a position.
+table Exchange | command: Str                | answer: Str              | changes_flags: Bool {
+  store        | "STORE N +FLAGS (y)"        | "* N FETCH (FLAGS (y))"  | true
+  silent       | "STORE N +FLAGS.SILENT (y)" | "* N FETCH (MODSEQ (5))" | true
+  body         | "FETCH N BODY[]"            | "* N FETCH (BODY[] NIL)" | true
+  flags        | "FETCH N FLAGS"             | "* N FETCH (FLAGS ())"   | false
+  search       | "SEARCH N"                  | "* SEARCH N"             | false
+}
+
+test "commands that are sent together are judged by what the app had seen, however they're answered" (
+  removed: Place,
+  sent: [(Exchange, Place, Bool); 4],
+) {
+  var commands = "", responses = "", held = "", expected = ""
+  for index, (exchange, place, is_ok_held) in sent {
+    commands.add("| t{index} {exchange.command.replace(" N", " {place}")}")
+    responses.add(
+      "| {exchange.answer.words().map(word => if word == "N" { "{place}" } else { "{word}" }).join(" ")}"
+    )
+    held.add("| t{index} OK")
+    if not is_ok_held { responses.add(replace(edit held, "")) }
+    if exchange.changes_flags and place >= removed {
+      expected.add(
+        "  line {13 + index}: t{index} {exchange.command.cut(' ').0} named position {place}, "
+          + "which had been UID {100 + place} on line {6 + place}.\n"
+          + "    The removal on line 12 had made it UID {101 + place}.\n"
+      )
+    }
+  }
+
+  report = replay("{four_messages} | * {removed} EXPUNGE {commands} {responses} {held}")
+  expect (report.cut_text("\nNotes\n").1 else "") == expected
+}
