@@ -73,8 +73,9 @@
   If it may have reached others, even ones that have since been removed, there's a note. It reaches
   a UID from an earlier visit, unless the session shows that this had gone.
 - A command gets a note for the first of its positions that changed hands since the server last
-  named it in a FETCH or a SEARCH, or since the command was sent. An app that tracked the removal
-  gets that note too. A set with `*` in it gets none.
+  named it in a FETCH or a SEARCH, or since the command was sent. A response that came after it was
+  sent doesn't count as naming the position. An app that tracked the removal gets that note too. A
+  set with `*` in it gets none.
 - While both a SEARCH and a UID SEARCH are waiting, an answer is passed over unless its numbers are
   too high to be positions. A position that a SEARCH finds beyond the count is passed over too.
 - UIDs are learned from FETCH, from a UID SEARCH that lists every message, and from a VANISHED that

@@ -36,6 +36,9 @@ pub fn Request.target(self) -> read Target? {
   }
 }
 
+// Whether the command changes flags by position.
+pub fn Request.is_positional(self) -> Bool { @target()?.is_by_uid == false }
+
 pub fn parse(statement: Statement) -> Command {
   var tokens = Tokens.new(statement)
   what = "a command or a response"

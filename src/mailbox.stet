@@ -190,10 +190,14 @@ pub fn Mailbox.admit(edit self, line: Int, position: Position) {
 }
 
 // Remembers that the server has spoken of the message at a position.
-pub fn Mailbox.sight(edit self, line: Int, position: Position) {
+pub fn Mailbox.sight(edit self, line: Int, position: Position, keeps_old: Bool) {
   require position <= @count()
 
-  @shifts.add_sighting(position, Sighting { line, serial: @positions.serial_at(position) })
+  @shifts.add_sighting(
+    position,
+    Sighting { line, serial: @positions.serial_at(position) },
+    keeps_old,
+  )
 }
 
 // Adds to the history of the message that's at a position now.

@@ -56,8 +56,8 @@ pub type Model {
   pub waiting: List<Waiting> = [],
   records: List<Record> = [],
   numbers: Int = 0,
-  spoken: Map<Int, (Int, Int)> = Map(),  // The line and the id, by position.
-  removals: List<(Int, Int)> = [],       // The line and the position.
+  spoken: Map<Int, List<(Int, Int)>> = Map(),  // Each line and id, by position.
+  removals: List<(Int, Int)> = [],             // The line and the position.
   stranger_left_on: Int = 0,
   notes: List<(Int, Note)> = [],
   forgotten: Text = "",
@@ -116,7 +116,7 @@ pub fn Model.tie(edit self, position: Int) {
 }
 
 pub fn Model.speak_of(edit self, line: Int, position: Int) {
-  @spoken[position] = (line, @mails[position - 1].id)
+  @spoken.get_or_insert(position, []).push((line, @mails[position - 1].id))
 }
 
 pub fn Model.add(edit self, line: Int, position: Int, take effect: Effect, cause: Str = "") {
@@ -192,7 +192,9 @@ pub fn Model.doubt(edit self, line: Int, cause: Str) {
 pub fn Model.explain(edit self, title: Str, sent: Int, position: Int) -> Bool {
   (line, _) = copy @removals.last_where(((_, at)) => at <= position) else return false
   now = @mails[position - 1].id
-  before: (Int, Int)? = if @spoken.get(position) is some(last) and last.1 != now {
+  before: (Int, Int)? = if @spoken.get(position) is some(all)
+      and all.last_where(each => each.0 < sent) is some(last)
+      and last.1 != now {
     last
   } else {
     none

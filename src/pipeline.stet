@@ -25,6 +25,7 @@ pub type Pipeline {
   switches: Deque<Int> = Deque(),  // The turns of those in the queue that open or close a mailbox.
   bodies: Bodies = Bodies.new(),
   searches: [Int; 2] = [0, 0],  // How many in the queue are by position, and how many by UID.
+  positional: Int = 0,          // How many unfinished commands change flags by position.
   // A later command has finished before these. They may finish yet, or may have been lost with a
   // connection, so no more responses are put down to them.
   overtaken: List<Pending> = [],
@@ -41,6 +42,7 @@ pub fn Pipeline.send(edit self, take pending: Pending) {
     else => {}
   }
 
+  @positional += Int(pending.command.request.is_positional())
   @queue.push_back(pending)
 }
 
@@ -95,12 +97,20 @@ pub fn Pipeline.meet_new_validity(edit self) {
 // A SEARCH response has no tag, so then it may list either UIDs or positions.
 pub fn Pipeline.has_both_searches(self) -> Bool { @searches.all(count => count > 0) }
 
+pub fn Pipeline.has_positional(self) -> Bool { @positional > 0 }
+
 pub fn Pipeline.is_authenticating(self) -> Bool {
   @queue.last() is some(pending) and pending.command.request is :authenticate
 }
 
 // Removes the command that a tagged response ends. Returns none if the file doesn't have it.
 pub fn Pipeline.complete(edit self, tag: [u8], selected: Int?) -> Pending? {
+  pending = try @remove(tag, selected)
+  @positional -= Int(pending.command.request.is_positional())
+  pending
+}
+
+fn Pipeline.remove(edit self, tag: [u8], selected: Int?) -> Pending? {
   if not @queue.any(pending => pending.command.tag == tag) {
     return @overtaken.remove(try @overtaken.find_last_where(pending => pending.command.tag == tag))
   }

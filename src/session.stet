@@ -525,7 +525,7 @@ fn Session.receive_fetch(edit self, line: Int, fetch: Fetch) {
     pending.maybe_reported.add(mailbox.positions.serial_at(position))
   }
 
-  mailbox.sight(line, position)
+  mailbox.sight(line, position, @pipeline.has_positional())
   if flags is some(set) {
     mailbox.record(position, Event { line, position, action: :reported(set), cause })
   }
@@ -555,12 +555,12 @@ fn Session.receive_search(edit self, line: Int, numbers: [Uid]) {
 
   if not is_by_uid {
     for position in numbers {
-      if position <= mailbox.count() { mailbox.sight(line, position) }
+      if position <= mailbox.count() { mailbox.sight(line, position, @pipeline.has_positional()) }
     }
   } else if mailbox.is_count_known and numbers.size == mailbox.count() {
     for index, uid in numbers.sorted() {
       mailbox.tie(line, index + 1, uid)
-      mailbox.sight(line, index + 1)
+      mailbox.sight(line, index + 1, @pipeline.has_positional())
     }
   }
 }

@@ -19,7 +19,7 @@ test "a STORE that was sent before a removal arrived is explained" {
   expect notes_after(
     "b NOOP | c STORE 2:3 FLAGS (y) | * 2 EXPUNGE | * 2 FETCH (FLAGS ()) | b OK | c OK"
   )
-    == "  line 8: c STORE named position 2.\n"
+    == "  line 8: c STORE named position 2, which had been UID 20 on line 5.\n"
       + "    The removal on line 9, which arrived after the command was sent, had made it #3.\n"
 }
 
