@@ -303,3 +303,46 @@ test "no order of lines leaves a UID in two places, or a history out of order" (
       .all((_, message) => message.history.is_sorted_by(event => event.line))
   }
 }
+
+test "however a session shows that no mailbox is open, no later line starts a nameless one" {
+  closing = each(
+    "b CLOSE | b OK",
+    "b CLOSE | * OK [CLOSED] | b OK",
+    "b UNSELECT | b OK",
+    "b SELECT Nope | b NO",
+    "b EXAMINE Nope | * OK [CLOSED] | b BAD",
+    "b EXAMINE INBOX | * 0 EXISTS | b OK | b CLOSE | b OK",
+  )
+  start =
+    each("{inbox} | {closing}", closing, "b LOGIN me secret | b OK", "b AUTHENTICATE X | b OK")
+  news = each(
+    "* 1 EXISTS",
+    "* 1 EXPUNGE",
+    "* 1 FETCH (UID 10)",
+    "* VANISHED 10",
+    "* VANISHED (EARLIER) 10",
+    "* OK [UIDVALIDITY 7]",
+    "c STORE 1 FLAGS (y) | c OK",
+    "c UID STORE 10 FLAGS (y) | c OK",
+    "c STORE $ FLAGS (y) | c OK",
+    "c SELECT X | * OK [CLOSED] | * 1 FETCH (UID 10)",
+  )
+  lines = "{start} | {news}"
+  expect replay(lines) fails Problem { line, message: "no mailbox is open" }
+    and line == lines.count("|") + 1
+}
+
+test "what needs no mailbox is still read while none is open" {
+  closed = "{inbox} | b UNSELECT | b OK"
+  news = each("* 1 RECENT", "* SEARCH 1", "* OK [CLOSED]", "* BYE", "c STORE 1 FLAGS (y) | c BAD")
+  expect replay("{closed} | {news}") == replay(inbox)
+  expect final_state("{closed} | c SELECT X | * 0 EXISTS | c OK").last() == "Mailbox X: 0 messages"
+
+  unshown = each(
+    "b CLOSE | b NO",
+    "b SELECT X | b BAD",
+    "b LOGIN me secret | b BAD",
+    "* OK [CLOSED] | b OK",
+  )
+  expect final_state("{unshown} | * 0 EXISTS") == ["Mailbox: 0 messages"]
+}
