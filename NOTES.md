@@ -12,8 +12,7 @@
 - SPEC.md doesn't say what a new validity number does to the flags that we knew. We take every
   message to be a new one, and print the earlier histories apart, as forgotten.
 - SPEC.md doesn't say which contradictions to look for. Rule 6 covers those under "Other rules". We
-  pass over a VANISHED (EARLIER) for a UID that still has a position or was never seen. A response
-  about a message after CLOSE starts a mailbox with no name. Either could stop the session instead.
+  pass over a VANISHED (EARLIER) for a UID that still has a position or was never seen.
 - If the validity number changes while the server works on a STORE, nothing shows which messages it
   reached, so it only gets a note. One that was waiting behind another command is applied to the new
   messages, as the server would. It could get the note instead.
@@ -38,6 +37,9 @@
 - Without the client's half, mailboxes have no names, and every SELECT looks like a reopening of the
   same one.
 - A session may begin partway. Until an EXISTS comes, the count is given as "at least".
+- Once the session has shown that no mailbox is open, anything that would start a nameless one stops
+  it with "no mailbox is open", and so does any STORE that's accepted. That's shown by an accepted
+  CLOSE or UNSELECT, a SELECT that gets NO or [CLOSED], or a login before any mailbox.
 - A FETCH or an EXPUNGE that's beyond the count stops the session. So does a UID that changes,
   repeats, is out of order, is too close to another for the positions between them, or comes back or
   vanishes again after the server removed it.

@@ -18,6 +18,7 @@ pub type Request =
   | close  // This removes the messages that have \Deleted, and the server doesn't list them.
   | search(is_by_uid: Bool)
   | unselect
+  | login
   | authenticate
   // An app may send nonsense. That only matters if the server accepts it.
   | unreadable(Problem)
@@ -66,6 +67,7 @@ fn parse_request(name: Str, edit tokens: Tokens) -> Request {
     "FETCH" | "UID FETCH" => parse_fetch(edit tokens, is_by_uid: name == "UID FETCH")
     "CLOSE" => :close
     "UNSELECT" => :unselect
+    "LOGIN" => :login
     "AUTHENTICATE" => :authenticate
     else => :other
   }

@@ -22,6 +22,8 @@ data HeldCount { line: Int, count: Count }
 pub type Session {
   folders: List<Folder> = [],
   selected: Int? = none,  // An index into `folders`.
+  // The session has shown that no mailbox was open, so it also shows each one that's opened since.
+  has_been_closed: Bool = false,
   is_read_only: Bool = false,
   // A validity number has come since the last completion, while positions were already in use.
   may_be_reopening: Bool = false,
@@ -69,6 +71,10 @@ spec fn Session.keeps_all_but(self, before: Session, changed: Int) -> Bool {
   @folders.size >= before.folders.size and every index, folder in before.folders {
     index == changed or identical(@folders[index], folder)
   }
+}
+
+spec fn Session.adds_no_nameless(self, before: Session) -> Bool {
+  every index in before.folders.size..@folders.size { @folders[index].name is not none }
 }
 
 pub fn Session.new() -> Session { Session {} }
@@ -139,7 +145,7 @@ fn Session.owner_shown_by(self, received: Response) -> Owner? {
 }
 
 fn Session.release_count(edit self, owner: Owner) {
-  claim if old @held is some(held) {
+  claim if old @held is some(held) and not (old self).is_closed() {
     is_opening = owner is :new_mailbox and (old self).opening() is not none
     index = if is_opening { (old self).addressee(:exists(held.count)) } else { (old self).here() }
     @keeps_all_but(old self, index)
@@ -173,7 +179,7 @@ pub fn Session.finish(self) { @transcript.finish() }
 
 // Returns all that the session has shown, even if it stopped at a problem.
 pub fn Session.into_folders(take self) -> List<Folder> {
-  @release_count(:new_mailbox)
+  @release_count(:new_mailbox) catch _ { panic("a count is only held while a mailbox is open") }
 
   var folders = take @folders
   for pending in @pipeline.unfinished(@selected) {
@@ -210,8 +216,12 @@ fn Session.receive(edit self, line: Int, received: Response) {
     or (received is :exists(_) | :status(:validity(_)) and (old self).opening() is not none)
   claim if old @selected is not none and not may_switch { @selected == old @selected }
 
+  // No mailbox is invented once the session has shown that none is open.
+  spec is_open = not (old self).is_closed()
+  claim is_open or @adds_no_nameless(old self)
+
   claim if received is :expunge(position) {
-    succeeds == steps.has_room(before, position)
+    succeeds == (is_open and steps.has_room(before, position))
       and (fails or steps.is_expunge(before, @mailbox(index), line, position))
   }
 
@@ -224,7 +234,7 @@ fn Session.receive(edit self, line: Int, received: Response) {
   }
 
   claim if received is :fetch(fetch) and fetch.uid is none {
-    succeeds == steps.has_room(before, fetch.position)
+    succeeds == (is_open and steps.has_room(before, fetch.position))
   }
 
   claim if received is :fetch(fetch)
@@ -240,13 +250,16 @@ fn Session.receive(edit self, line: Int, received: Response) {
     steps.adds_only_flags(before, @mailbox(index), fetch)
   }
 
-  claim if received is :exists(count) {
+  spec has_mailbox = is_open or (old self).opening() is not none
+  claim if received is :exists(_) | :status(:validity(_)) { succeeds == has_mailbox }
+  claim if received is :vanished(_) | :vanished_earlier(_) | :fetch(_) { is_open or fails }
+  claim if received is :exists(count) and has_mailbox {
     succeeds
       and @selected == index
       and steps.is_exists(before, @mailbox(index), count, (old self).opening() is not none)
   }
 
-  claim if received is :status(:validity(validity)) {
+  claim if received is :status(:validity(validity)) and has_mailbox {
     succeeds and @selected == index and steps.is_validity(before, @mailbox(index), validity)
   }
 
@@ -259,7 +272,7 @@ fn Session.receive(edit self, line: Int, received: Response) {
     :expunge(position) => @receive_expunge(line, position)
     :vanished(uids) => @receive_vanished(line, uids)
     :vanished_earlier(uids) =>
-      vanished.remove_earlier(edit @folders[@open_index()].mailbox, line, uids)
+      vanished.remove_earlier(edit @folders[@open_index(line)].mailbox, line, uids)
     :fetch(fetch) => @receive_fetch(line, fetch)
     :search(numbers) => @receive_search(line, numbers)
     :validity_of(name, validity) => if @by_name.get(name) is some(index) {
@@ -315,7 +328,7 @@ fn Session.receive_closed(edit self) {
 
   if edit @pipeline.current() is some(pending) and pending.command.request is :select(_, _) {
     pending.is_answered = false  // Anything before this was about the old mailbox.
-    @selected = none
+    @deselect()
   } else if @selected is some(index) {
     @folders[index].lose_positions()
   }
@@ -349,13 +362,13 @@ fn Session.complete(edit self, line: Int, take pending: Pending, completion: Com
 
   claim if completion.code is not :access(_) { @is_read_only == old @is_read_only }
 
-  if completion.outcome is :no and pending.command.request is :select(_, _) { @selected = none }
+  if completion.outcome is :no and pending.command.request is :select(_, _) { @deselect() }
   if completion.outcome is not :ok { return }
   if completion.code is :access(is_read_only) { @is_read_only = is_read_only }
 
   match pending.command.request {
     :select(_, _) => if pending.met_late_count
-        and not (pending.is_answered and @folders[@open_index()].mailbox.is_count_known) {
+        and not (pending.is_answered and @folders[@open_index(line)].mailbox.is_count_known) {
       message = "can't tell which mailbox the EXISTS after line {pending.command.cause.line} is for"
       fail Problem { line, message }
     } else if not pending.is_answered {
@@ -363,11 +376,13 @@ fn Session.complete(edit self, line: Int, take pending: Pending, completion: Com
         + "{pending.command.cause.line}, since an earlier command was unfinished or there were none"
       fail Problem { line, message }
     } else if completion.code is :validity(validity) {
-      @folders[@open_index()].set_validity(line, validity)
+      @folders[@open_index(line)].set_validity(line, validity)
     }
-    :store(request) => if not @is_read_only {
+    :store(request) => if @is_read_only {
+      @refuse_if_closed(line)
+    } else {
       store.accept(
-        edit @folders[@open_index()],
+        edit @folders[@open_index(line)],
         line,
         edit pending,
         request,
@@ -375,23 +390,24 @@ fn Session.complete(edit self, line: Int, take pending: Pending, completion: Com
       )
     }
     :store_to_search_result => {
-      @folders[@open_index()].mailbox.note(line, :unknown_targets(pending.command.cause))
+      @folders[@open_index(line)].mailbox.note(line, :unknown_targets(pending.command.cause))
     }
     :close => {
       if @selected is some(index) and not @is_read_only {
         @folders[index].remove_deleted(line, pending.command.cause)
       }
 
-      @selected = none
+      @deselect()
     }
-    :unselect => @selected = none
+    :unselect => @deselect()
     :unreadable(problem) => {
       fail Problem {
         line,
         message: "the server accepts line {problem.line}, where we {problem.message}",
       }
     }
-    :read_body(_) | :peek_body(_) | :search(_) | :authenticate | :other => {}
+    :login | :authenticate => @has_been_closed = true
+    :read_body(_) | :peek_body(_) | :search(_) | :other => {}
   }
 }
 
@@ -400,7 +416,7 @@ fn Session.complete(edit self, line: Int, take pending: Pending, completion: Com
 fn Session.complete_unseen_select(edit self, line: Int) {
   claim @keeps_all_but(old self, (old self).here())
 
-  edit folder = @folders[@open_index()]
+  edit folder = @folders[@open_index(line)]
   count = folder.mailbox.count()
   folder.lose_positions()
   folder.mailbox.set_count(count)
@@ -409,13 +425,13 @@ fn Session.complete_unseen_select(edit self, line: Int) {
 
 fn Session.receive_count(edit self, line: Int, count: Count) {
   spec index = (old self).addressee(:exists(count))
-  claim @keeps_all_but(old self, index) and @selected == index
-  claim steps.is_exists(
-    (old self).mailbox(index),
-    @mailbox(index),
-    count,
-    (old self).opening() is not none,
-  )
+  spec is_opening = (old self).opening() is not none
+  claim @keeps_all_but(old self, index)
+  claim fails == ((old self).is_closed() and not is_opening)
+  claim if succeeds {
+    @selected == index
+      and steps.is_exists((old self).mailbox(index), @mailbox(index), count, is_opening)
+  }
 
   @begin_select()
   @set_count(line, count)
@@ -423,10 +439,13 @@ fn Session.receive_count(edit self, line: Int, count: Count) {
 
 fn Session.set_count(edit self, line: Int, count: Count) {
   spec index = (old self).here()
-  claim @keeps_all_but(old self, index) and @selected == index
-  claim steps.is_exists((old self).mailbox(index), @mailbox(index), count, false)
+  claim @keeps_all_but(old self, index)
+  claim fails == (old self).is_closed()
+  claim if succeeds {
+    @selected == index and steps.is_exists((old self).mailbox(index), @mailbox(index), count, false)
+  }
 
-  edit folder = @folders[@open_index()]
+  edit folder = @folders[@open_index(line)]
   if count < folder.mailbox.count() {
     folder.mailbox.note(line, :count_fell(folder.mailbox.count(), count))
     folder.lose_positions()
@@ -450,7 +469,7 @@ fn Session.receive_expunge(edit self, line: Int, position: Position) {
     steps.is_expunge((old self).mailbox(index), @mailbox(index), line, position)
   }
 
-  edit mailbox = @folders[@open_index()].mailbox
+  edit mailbox = @folders[@open_index(line)].mailbox
   mailbox.admit(line, position)
   @pipeline.before_removal((edit pending) => store.take_aim(mailbox, line, edit pending))
   mailbox.expunge(line, position)
@@ -466,7 +485,7 @@ fn Session.receive_vanished(edit self, line: Int, uids: NumberSet) {
     vanished.is_vanished((old self).mailbox(index), @mailbox(index), uids.ranges)
   }
 
-  edit mailbox = @folders[@open_index()].mailbox
+  edit mailbox = @folders[@open_index(line)].mailbox
   @pipeline.before_removal((edit pending) => store.take_aim(mailbox, line, edit pending))
   vanished.remove(edit mailbox, line, uids)
   if edit @pipeline.current() is some(pending) {
@@ -495,7 +514,7 @@ fn Session.receive_fetch(edit self, line: Int, fetch: Fetch) {
   }
 
   Fetch { position, uid, flags, has_body } = fetch
-  edit mailbox = @folders[@open_index()].mailbox
+  edit mailbox = @folders[@open_index(line)].mailbox
   mailbox.admit(line, position)
   if uid is some(known) { mailbox.tie(line, position, known) }
 
@@ -567,11 +586,14 @@ fn Session.receive_search(edit self, line: Int, numbers: [Uid]) {
 
 fn Session.receive_validity(edit self, line: Int, validity: Count) {
   spec index = (old self).addressee(:status(:validity(validity)))
-  claim @keeps_all_but(old self, index) and @selected == index
-  claim steps.is_validity((old self).mailbox(index), @mailbox(index), validity)
+  claim @keeps_all_but(old self, index)
+  claim fails == ((old self).is_closed() and (old self).opening() is none)
+  claim if succeeds {
+    @selected == index and steps.is_validity((old self).mailbox(index), @mailbox(index), validity)
+  }
 
   @begin_select()
-  edit folder = @folders[@open_index()]
+  edit folder = @folders[@open_index(line)]
   if folder.is_new_validity(validity) { @pipeline.meet_new_validity() }
   folder.set_validity(line, validity)
   @may_be_reopening = folder.mailbox.has_placed_message()
@@ -590,9 +612,21 @@ fn Session.receive_validity_of(edit self, line: Int, index: Int, validity: Count
   if is_changed and @selected != index { folder.lose_positions() }
 }
 
+fn Session.deselect(edit self) {
+  @selected = none
+  @has_been_closed = true
+}
+
+fn Session.is_closed(self) -> Bool { @has_been_closed and @selected is none }
+
+fn Session.refuse_if_closed(self, line: Int) {
+  if @is_closed() { fail Problem { line, message: "no mailbox is open" } }
+}
+
 // Returns the index of the folder that responses are about. If the session hasn't shown one being
 // selected, it must have been before the file begins.
-fn Session.open_index(edit self) -> Int {
+fn Session.open_index(edit self, line: Int) -> Int {
+  @refuse_if_closed(line)
   if @selected is some(index) { return index }
 
   @selected = @folders.size
