@@ -1,4 +1,4 @@
-import ./helpers { final_state, replay }
+import ./helpers { final_state, four_messages, replay }
 
 // Lines 1 to 7.
 const inbox = "a SELECT INBOX | * 6 EXISTS | a OK | * 1 FETCH (UID 10) | * 2 FETCH (FLAGS (x))"
@@ -78,4 +78,31 @@ test "a UID STORE gets a note if an unclear VANISHED hides which messages came a
     "* 1 EXISTS | b UID STORE 10 +FLAGS.SILENT (y) | b OK | * 2 EXISTS | * VANISHED 20"
       + "| * 1 FETCH (UID 10)"
   ).contains("b UID STORE on line 2 may also have changed")
+}
+
+test "VANISHED (EARLIER) gets a note if a UID still has a position" {
+  lines = `a3 UID FETCH 1:* (FLAGS) (CHANGEDSINCE 5 VANISHED)`
+    + `| * VANISHED (EARLIER) 90:100,102:103 | * VANISHED 102:103 | a3 OK done`
+  expect replay("{four_messages} | {lines}") == """
+    Mailbox INBOX, UIDVALIDITY 123: 2 messages
+      Position  Message        Flags
+      1         UID 101        ()
+      2         UID 104        ()
+
+    History
+      UID 101
+        line 7, position 1: ()
+      UID 102
+        line 8, position 2: ()
+        line 14, position 2: removed
+      UID 103
+        line 9, position 3: ()
+        line 14, position 2: removed
+      UID 104
+        line 10, position 4: ()
+
+    Notes
+      line 13: UID 102 is said to have vanished earlier, but still has position 2
+
+    """
 }
