@@ -106,3 +106,31 @@ test "VANISHED (EARLIER) gets a note if a UID still has a position" {
 
     """
 }
+
+type Near = Int where 8 <= it <= 15
+
+test "VANISHED (EARLIER) keeps every message, and notes the lowest UID that has a position" (
+  is_shown: [Bool; 4],
+  is_first_gone: Bool,
+  spans: [(Near, Near); 3],
+) {
+  var lines = "* 4 EXISTS", placed = List<Int>()
+  for uid in 10..14 {
+    if not is_shown[uid - 10] { continue }
+    lines.add("| * {uid - 9} FETCH (UID {uid})")
+    if uid > 10 or not is_first_gone { placed.push(uid) }
+  }
+
+  if is_first_gone { lines.add("| * 1 EXPUNGE") }
+  var expected = replay(lines)
+  if placed.first_where(each => spans.any(((a, b)) => min(a, b) <= each <= max(a, b)))
+      is some(uid) {
+    expected.add(
+      "\nNotes\n  line {lines.count("|") + 2}: UID {uid} is said to have vanished earlier, "
+        + "but still has position {uid - 9 - Int(is_first_gone)}\n"
+    )
+  }
+
+  set = spans.map(((a, b)) => "{a}:{b}").join(",")
+  expect replay("{lines} | * VANISHED (EARLIER) {set}") == expected
+}
