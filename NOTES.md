@@ -11,8 +11,6 @@
   prefixes, such as times, is refused, and has to be stripped first.
 - SPEC.md doesn't say what a new validity number does to the flags that we knew. We take every
   message to be a new one, and print the earlier histories apart, as forgotten.
-- SPEC.md doesn't say which contradictions to look for. Rule 6 covers those under "Other rules". We
-  pass over a VANISHED (EARLIER) for a UID that still has a position or was never seen.
 - If the validity number changes while the server works on a STORE, nothing shows which messages it
   reached, so it only gets a note. One that was waiting behind another command is applied to the new
   messages, as the server would. It could get the note instead.
@@ -43,6 +41,8 @@
 - A FETCH or an EXPUNGE that's beyond the count stops the session. So does a UID that changes,
   repeats, is out of order, is too close to another for the positions between them, or comes back or
   vanishes again after the server removed it.
+- A VANISHED (EARLIER) leaves a message that still has a position where it is, and gets one note,
+  about the lowest such UID. UIDs that were never seen get none.
 - A status code with no closing bracket stops the session. So does a last line with no line ending,
   if it's a VANISHED or a SEARCH that ends in a number, or a STORE's OK with nothing after it.
 - A command that's refused while it waits to send a counted string ends there. A go-ahead after

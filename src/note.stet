@@ -9,6 +9,7 @@ pub type Remark =
   | count_fell(from: Count, to: Count)
   | shifted(Frozen<Cause>, Shift)
   | vanished_among(first_uid: Uid, amount: Count, from: Position, to: Position)
+  | still_placed(Uid, Position)
   | unknown_targets(Frozen<Cause>)
   | unknown_removals(Frozen<Cause>)
   | unfinished(Frozen<Cause>)

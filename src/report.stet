@@ -181,6 +181,8 @@ fn note_text(mailbox: Mailbox, note: Note) -> Text {
 
       "{uids} vanished from somewhere in positions {from}-{to}"
     }
+    :still_placed(uid, position) =>
+      "UID {uid} is said to have vanished earlier, but still has position {position}"
     :unknown_targets(cause) =>
       "{cause_text(cause)} may also have changed messages that the session doesn't identify"
     :unknown_removals(cause) =>

@@ -61,9 +61,15 @@ spec fn is_run_gone(before: Mailbox, after: Mailbox, low: Int, end: Int) -> Bool
 }
 
 // VANISHED (EARLIER) is about messages that went while the mailbox was closed, so nothing shifts.
+// One that still has a position keeps it, since its ordinary removal may yet follow.
 pub fn remove_earlier(edit mailbox: Mailbox, line: Int, uids: NumberSet) {
   for range in uids.ranges {
     end_unplaced_histories(edit mailbox, line, range.low, range.high)
+  }
+
+  for range in uids.ranges {
+    lowest = mailbox.placed.iter().at_least(range.low).at_most(range.high).first() else continue
+    return mailbox.note(line, :still_placed(lowest.key, mailbox.position_of(lowest.value)))
   }
 }
 
