@@ -348,6 +348,7 @@ fn Session.complete(edit self, line: Int, take pending: Pending, completion: Com
       and not @is_read_only
       and not old pending.met_new_validity
       and ((old pending).reported.is_empty() or request.is_silent)
+      and not store.has_lost_report((old self).mailbox(index), old pending)
       and (old self).mailbox(index).is_count_known {
     succeeds
       and store.is_stored(
@@ -464,7 +465,8 @@ fn Session.set_count(edit self, line: Int, count: Count) {
 fn Session.receive_expunge(edit self, line: Int, position: Position) {
   spec index = (old self).here()
   claim @keeps_all_but(old self, index)
-  claim succeeds == steps.has_room((old self).mailbox(index), position)
+  claim succeeds
+    == (not (old self).is_closed() and steps.has_room((old self).mailbox(index), position))
   claim if succeeds {
     steps.is_expunge((old self).mailbox(index), @mailbox(index), line, position)
   }
@@ -497,7 +499,8 @@ fn Session.receive_fetch(edit self, line: Int, fetch: Fetch) {
   spec index = (old self).here()
   claim @keeps_all_but(old self, index)
   claim if fetch.uid is none {
-    succeeds == steps.has_room((old self).mailbox(index), fetch.position)
+    succeeds
+      == (not (old self).is_closed() and steps.has_room((old self).mailbox(index), fetch.position))
   }
 
   claim if succeeds {

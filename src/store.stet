@@ -56,6 +56,12 @@ fn has_report(mailbox: Mailbox, pending: Pending, serial: Serial) -> Bool {
   )
 }
 
+// Whether an unclear VANISHED during a STORE has untied any of the flags that were reported for it.
+pub fn has_lost_report(mailbox: Mailbox, pending: Pending) -> Bool {
+  pending.aim is not none
+    and pending.reported.any(serial => not has_report(mailbox, pending, serial))
+}
+
 // Remembers which messages a STORE by position names, before the removal on this line shifts them.
 pub fn take_aim(mailbox: Mailbox, line: Int, edit pending: Pending) {
   :store(store) = pending.command.request else return
@@ -176,10 +182,14 @@ fn accept_by_position(
   store: Store,
   unchanged: NumberSet,
 ) {
+  claim if old mailbox.is_count_known
+      and not is_spelled_out(old pending, store)
+      and not has_lost_report(old mailbox, old pending) {
+    succeeds and is_stored(old mailbox, mailbox, line, old pending, store, unchanged)
+  }
+
   numbers = store.target.numbers
-  has_lost_report = pending.aim is not none
-    and pending.reported.any(serial => not has_report(mailbox, pending, serial))
-  if has_lost_report and edit pending.aim is some(aim) { aim.lose_report() }
+  if has_lost_report(mailbox, pending) and edit pending.aim is some(aim) { aim.lose_report() }
   withdraw_explanation(edit mailbox, edit pending, store.target)
 
   var is_last_unknown = false
