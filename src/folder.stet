@@ -16,6 +16,15 @@ pub data Folder {
 // What a mailbox was until its validity number changed, on `line`.
 pub data Forgotten { line: Int, mailbox: Mailbox }
 
+// Whether every history is the same, along with the UID STOREs that have yet to go into them.
+pub spec fn Folder.has_histories_of(self, before: Folder) -> Bool {
+  identical(@mailbox.messages, before.mailbox.messages)
+    and identical(@mailbox.by_uid, before.mailbox.by_uid)
+    and identical(@mailbox.untracked, before.mailbox.untracked)
+    and identical(@forgotten, before.forgotten)
+    and identical(@unsettled, before.unsettled)
+}
+
 // Brings the histories up to date with the UIDs that are known by now.
 pub fn Folder.settle(edit self) {
   claim @mailbox.validity == old @mailbox.validity

@@ -361,6 +361,14 @@ fn Session.complete(edit self, line: Int, take pending: Pending, completion: Com
       )
   }
 
+  // Nothing shows which messages such a STORE reached, so it changes no history, now or later.
+  claim if old pending.command.request is :store(_) | :store_to_search_result
+      and old pending.met_new_validity {
+    every at, folder in @folders {
+      folder.has_histories_of((old @folders).get(at) else Folder {})
+    }
+  }
+
   claim if completion.code is not :access(_) { @is_read_only == old @is_read_only }
 
   if completion.outcome is :no and pending.command.request is :select(_, _) { @deselect() }
