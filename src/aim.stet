@@ -14,7 +14,16 @@ pub type Aim {
   has_lost_report: Bool = false,
 }
 
+pub spec fn Aim.covers(self, serial: Int) -> Bool {
+  @runs.any(run => run.first <= serial < run.end)
+}
+
 pub fn Aim.new(mailbox: Mailbox, line: Int, ranges: [Range]) -> Aim {
+  claim every position in 1..=mailbox.count() {
+    result.covers(mailbox.positions.at(position))
+      == ranges.any(range => range.low <= position <= range.high)
+  }
+
   runs = ranges.map(range => Run {
     range,
     first: mailbox.positions.serial_after(range.low - 1),
@@ -30,6 +39,9 @@ pub fn Aim.lose_report(edit self) { @has_lost_report = true }
 
 // Whether the message that's at a position now is sure to be one of them.
 pub fn Aim.has(self, mailbox: Mailbox, position: Position) -> Bool {
+  // No shift brings a message in.
+  claim if result { @covers(mailbox.positions.at(position)) }
+
   serial = mailbox.positions.serial_at(position)
   run = @runs.get(@runs.partition_point(each => each.end <= serial)) else return false
   if not (run.first <= serial < run.end) { return false }
