@@ -31,6 +31,12 @@ pub fn Bodies.ask(edit self, turn: Int, target: Target) {
   }
 }
 
+// Gives a body to one turn, if its target has that message's number and it hasn't had one.
+pub fn Bodies.offer(edit self, subject: Subject, turn: Int, target: Target) -> Bool {
+  number = if target.is_by_uid { subject.uid else return false } else { subject.position }
+  target.numbers.has(number) and @served.add((turn, subject.serial))
+}
+
 // Gives a body to the first turn in `from..end` that wants it, and returns that turn.
 pub fn Bodies.serve(edit self, subject: Subject, from: Int, end: Int) -> Int? {
   var keys = blocks_around(subject.position).map(block => Key.positions(block))

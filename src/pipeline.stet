@@ -66,6 +66,13 @@ pub spec fn Pipeline.has_reader(self) -> Bool {
 pub fn Pipeline.give_body(edit self, subject: Subject) -> Int? {
   claim identical(self, Pipeline { ..old self, bodies: @bodies })
 
+  // It's usually the current command's, which takes no search.
+  if @queue.first() is some(first)
+      and first.command.request is :read_body(target) | :peek_body(target)
+      and @bodies.offer(subject, @turn, target) {
+    return 0
+  }
+
   end = @switches.first() else (@turn + @queue.size)
   (try @bodies.serve(subject, @turn, end)) - @turn
 }
