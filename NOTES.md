@@ -1,19 +1,15 @@
 # Notes
 
 ## Open questions
-- If a late EXISTS for the old mailbox is followed straight away by the new one's validity number,
-  the old mailbox misses that count. A validity number during a SELECT is always taken as the new
-  mailbox's, even if [CLOSED] follows. Doing better means holding responses until the SELECT ends.
-- We don't read the validity numbers in APPENDUID and COPYUID, or follow DELETE and RENAME. And UIDs
-  that were seen before any validity number are kept when the first one comes. Should any of these
-  forget UIDs?
-- SPEC.md doesn't say how a session is saved. We accept the two forms in README.md. A log with other
-  prefixes, such as times, is refused, and has to be stripped first.
-- SPEC.md doesn't say what a new validity number does to the flags that we knew. We take every
-  message to be a new one, and print the earlier histories apart, as forgotten.
-- If the validity number changes while the server works on a STORE, nothing shows which messages it
-  reached, so it only gets a note. One that was waiting behind another command is applied to the new
-  messages, as the server would. It could get the note instead.
+- If two STOREs are sent together and a removal comes before either OK, we take it to be during the
+  first alone. The second's target shifts, with a "had made it" note. That's the wrong message if the
+  server ran both before it answered. Should the removal count as during both?
+- A STORE that meets a removal gets the "may also have changed" note even if the server reported
+  its flags in full. Should such a report silence it?
+- Before any EXISTS, an accepted STORE still raises the "at least" count to its highest position,
+  even if it met a removal. That's too high if the STORE came first. Should it be lowered?
+- We take an accepted login to show that no mailbox is open. So a log that keeps its LOGIN but has
+  had its SELECT cut out is refused. Should it be read as beginning partway?
 
 ## Rules that must always hold
 1. Each removal lowers every later position by exactly one, and moves no earlier one, before the
@@ -32,6 +28,10 @@
 - Each mailbox is reported as it was last seen, with the last flags known for each message.
 - Reopening a mailbox unties its positions and keeps its UIDs, so a history goes on once its UID is
   seen again. An EXISTS that lowers the count does the same, with a note.
+- Under a new validity number, every message is a new one, with no flags known. The earlier
+  histories are printed apart, as forgotten. A mailbox's first validity number forgets nothing.
+- If the validity number changes while a STORE is the current command, it changes no history, and
+  gets a note. One that was waiting behind another command is applied to the new messages.
 - Without the client's half, mailboxes have no names, and every SELECT looks like a reopening of the
   same one.
 - A session may begin partway. Until an EXISTS comes, the count is given as "at least".
@@ -58,6 +58,7 @@
 - An EXISTS during a SELECT is the old mailbox's if it doesn't lower that count, and if [CLOSED], a
   refusal, a removal, a FETCH or another EXISTS follows it before any validity number. If that
   leaves an accepted SELECT with no count, the session stops.
+- A validity number during a SELECT is the new mailbox's, even if [CLOSED] follows.
 - A command that would change a mailbox and never finishes gets a note, under the one that was open
   for it, or else under the last in the report.
 - A STORE never changes `\Recent`.
