@@ -1,15 +1,8 @@
 # Notes
 
 ## Open questions
-- If two STOREs are sent together and a removal comes before either OK, we take it to be during the
-  first alone. The second's target shifts, with a "had made it" note. That's the wrong message if the
-  server ran both before it answered. Should the removal count as during both?
-- A STORE that meets a removal gets the "may also have changed" note even if the server reported
-  its flags in full. Should such a report silence it?
-- Before any EXISTS, an accepted STORE still raises the "at least" count to its highest position,
-  even if it met a removal. That's too high if the STORE came first. Should it be lowered?
-- We take an accepted login to show that no mailbox is open. So a log that keeps its LOGIN but has
-  had its SELECT cut out is refused. Should it be read as beginning partway?
+- A command that never becomes the current one and never finishes has no line to be judged on, so a
+  trace leaves it out. Should it be listed as `(unfinished)` on the line where it was sent?
 
 ## Rules that must always hold
 1. Each removal lowers every later position by exactly one, and moves no earlier one, before the
@@ -23,6 +16,9 @@
 6. A session that's malformed or contradicts itself is never passed off as a sound one.
 7. A STORE is never assumed to change a message just because a removal during it shifted that
    message.
+8. Every position in a trace follows from the start and the moves above it, and agrees with the
+   report.
+9. A trace's section never mixes two messages, even ones that share a UID.
 
 ## Other rules
 - Each mailbox is reported as it was last seen, with the last flags known for each message.
@@ -34,7 +30,8 @@
   gets a note. One that was waiting behind another command is applied to the new messages.
 - Without the client's half, mailboxes have no names, and every SELECT looks like a reopening of the
   same one.
-- A session may begin partway. Until an EXISTS comes, the count is given as "at least".
+- A session may begin partway. Until an EXISTS comes, the count is given as "at least". An accepted
+  STORE raises that to its highest position, even if it met a removal.
 - Once the session has shown that no mailbox is open, anything that would start a nameless one stops
   it with "no mailbox is open", and so does any STORE that's accepted. That's shown by an accepted
   CLOSE or UNSELECT, a SELECT that gets NO or [CLOSED], or a login before any mailbox.
@@ -68,7 +65,8 @@
 - If removals come during a STORE by position, its change is assumed only for a message that its set
   names both before the first and after the last. One that's left out gets no "had made it" note,
   unless the server reported its flags. If a remaining message is named only one way, or an unclear
-  VANISHED leaves that open, the OK gets the "may also have changed" note.
+  VANISHED leaves that open, the OK gets the "may also have changed" note, even if the server
+  reported the STORE's flags in full.
 - A removal is during a STORE from when no command is ahead of it until it finishes, even if a later
   one finishes first. A removal while it waits behind another command shifts its target.
 - An EXPUNGE or a VANISHED that's put down to a command that changes flags by position gets a note.
@@ -90,3 +88,26 @@
   have changed them.
 - Flags are sorted, and their case is ignored. Mailbox names are shown as they were sent, with
   control characters replaced. No message text or password is printed.
+
+## Rules of a trace
+- There's a section for each history that the report has for the UID, in the report's order. Its
+  notes are that mailbox's, under that validity number, without the "had made it" ones. Other
+  messages are named as the notes name them.
+- The heading says that it was forgotten, or else where it ends, or else that it was removed or has
+  no known position. So one that's found again after a CLOSE seemed to remove it ends at a position.
+- Lines are in the file's order. For one line, starts and moves come first, then history, then
+  commands in the order that they were sent.
+- A message starts on the line that gave it a position, even if its UID is learned later, and again
+  after each loss of positions, if it's identified again. A new validity number, or an unclear
+  VANISHED in its gap, starts it on that line, and nothing is traced back across it.
+- Each removal of an earlier message, by EXPUNGE, VANISHED or CLOSE, moves it. Moves with no other
+  line of the trace between them are joined. One removal names its message, by the UID that it gave
+  if it's an unclear VANISHED, and several are counted.
+- Every FETCH, STORE, COPY and MOVE is considered, with their UID forms, unless its set has `*` or
+  `$`. It's judged where it becomes the current command, or where it finishes if that's sooner, in
+  the mailbox that's open after that line. One that takes several lines counts as sent on the first.
+- A command gets one line at most. A UID form names the UID, even if the message has no position.
+  Any other names its position, or else the lowest that it has left since its start, by moves or by
+  its own removal. A loss of positions ends that.
+- If the report has no history for the UID, nothing is printed, and the error says that the session
+  "never shows" it. A problem in the session is reported in place of that.
