@@ -1,5 +1,8 @@
+import ./folder { Folder }
+import ./numbers { Uid }
 import ./report
 import ./session { Session }
+import ./story
 
 // Lines 1 to 11, which put UIDs 101 to 104 at positions 1 to 4, with no flags.
 pub const four_messages = "a1 SELECT INBOX | * 4 EXISTS | * OK [UIDVALIDITY 123] ok"
@@ -7,12 +10,18 @@ pub const four_messages = "a1 SELECT INBOX | * 4 EXISTS | * OK [UIDVALIDITY 123]
   + "| * 1 FETCH (UID 101 FLAGS ()) | * 2 FETCH (UID 102 FLAGS ())"
   + "| * 3 FETCH (UID 103 FLAGS ()) | * 4 FETCH (UID 104 FLAGS ()) | a2 OK done"
 
-// Returns the report on a session whose lines are separated by `|`.
-pub fn replay(lines: Str) -> Text {
-  var session = Session.new()
+fn follow(take session: Session, lines: Str) -> List<Folder> {
   for line in lines.split('|') { session.add_line(line.trim()) }
   session.finish()
-  report.render(session.into_folders())
+  session.into_folders()
+}
+
+// Returns the report on a session whose lines are separated by `|`.
+pub fn replay(lines: Str) -> Text { report.render(follow(Session.new(), lines)) }
+
+// Returns the lines of a trace through such a session, without their indents.
+pub fn trace_of(uid: Uid, lines: Str) -> List<Text> {
+  story.render(follow(Session.new(), lines), uid).lines().map(line => copy line.trim())
 }
 
 // Returns each mailbox's heading and rows from that report, with single spaces.

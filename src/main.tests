@@ -151,3 +151,37 @@ test "a removal after CLOSE stops the session" with scenarios {
     }
   })
 }
+
+test "a trace is read from a file or from standard input" with scenarios {
+  stdout = """
+    Mailbox, UIDVALIDITY 7: UID 10 ends at position 1
+      line 4, position 1: ()
+
+    """
+  with_tool(() => {
+    expect run_command(each("--trace 10 in", "in --trace=10", "--trace 10"), input: session_text)
+      == CommandResult { stdout }
+  })
+}
+
+test "a UID with no history has no trace" with scenarios {
+  (input, message) = each(
+    (session_text, "the session never shows UID 999"),
+    ("* 3 EXISTS\n* VANISHED 999\n", "the session never shows UID 999"),
+    ("* OK ready\n", "the session never opens a mailbox, so it never shows UID 999"),
+    ("* 1 EXISTS\n* 2 EXPUNGE\n", "line 2: there is no position 2 in a mailbox of 1"),
+  )
+  with_tool(() => {
+    expect run_command("--trace 999", input: input)
+      == CommandResult { exit_code: 1, stderr: "mailbox-sync: {message}\n" }
+  })
+}
+
+test "only a UID can be traced" with scenarios {
+  with_tool(() => {
+    refused =
+      run_command("in --trace {each("0", "4294967296", "-1", "x", "1.0", "1:2", "1_0", "")}")
+    expect refused.exit_code == 2 and refused.stdout == ""
+    expect run_command("in --trace {each(1, 4294967295)}").stderr.contains("never shows")
+  })
+}

@@ -11,8 +11,7 @@ import ./shifts { Shift }
 pub fn render(folders: [Folder]) -> Text {
   var out = ""
   for folder in folders {
-    name = if folder.name is some(bytes) { " {printable(bytes)}" } else { "" }
-    add_heading(edit out, "Mailbox{name}{validity_of(folder.mailbox)}: {size_of(folder.mailbox)}")
+    add_heading(edit out, "{title_of(folder, folder.mailbox)}: {size_of(folder.mailbox)}")
     add_positions(edit out, folder.mailbox)
     add_past(edit out, folder.mailbox, "")
     for earlier in reverse folder.forgotten {
@@ -24,13 +23,18 @@ pub fn render(folders: [Folder]) -> Text {
   out
 }
 
-fn add_heading(edit out: Text, heading: Str) {
+pub fn add_heading(edit out: Text, heading: Str) {
   if not out.is_empty() { out.push('\n') }
   out.add("{heading}\n")
 }
 
 // Keeps a session from sending escape sequences to the reader's terminal.
 fn printable(bytes: [u8]) -> Text { printf.replace_control_chars(bytes.utf8_lossy()) }
+
+pub fn title_of(folder: Folder, mailbox: Mailbox) -> Text {
+  name = if folder.name is some(bytes) { " {printable(bytes)}" } else { "" }
+  "Mailbox{name}{validity_of(mailbox)}"
+}
 
 fn validity_of(mailbox: Mailbox) -> Text {
   if mailbox.validity is some(number) { ", UIDVALIDITY {number}" } else { "" }
@@ -88,16 +92,24 @@ fn add_past(edit out: Text, mailbox: Mailbox, suffix: Str) {
     add_history(edit out, message.history)
   }
 
-  if not mailbox.notes.is_empty() { add_heading(edit out, "Notes{suffix}") }
-  for note in mailbox.notes.sorted_by(each => each.line) {
+  add_notes(edit out, mailbox, mailbox.notes, "Notes{suffix}")
+}
+
+pub fn add_notes(edit out: Text, mailbox: Mailbox, notes: [Note], heading: Str) {
+  if not notes.is_empty() { add_heading(edit out, heading) }
+  for note in notes.sorted_by(each => each.line) {
     out.add("  line {note.line}: {note_text(mailbox, note)}\n")
   }
 }
 
-// Leaves out a report that only repeats the flags, since an app may ask for them again and again.
 fn add_history(edit out: Text, history: [Event]) {
   if history.is_empty() { out.add("    no flags seen\n") }
+  each_history_line(history, (_, text) => out.add("    {text}\n"))
+}
 
+// Passes on each line's number and text. Leaves out a report that only repeats the flags, since an
+// app may ask for them again and again.
+pub fn each_history_line(history: [Event], handle: fn(Int, Str)) {
   var before = Flags {}
   for event in history {
     var after = before
@@ -106,13 +118,13 @@ fn add_history(edit out: Text, history: [Event]) {
       continue
     }
 
-    out.add("    {place_of(event)}: {action_text(event.action, before, after)}")
+    var text = "{place_of(event)}: {action_text(event.action, before, after)}"
     if event.cause is some(cause) {
       link = if event.action is :reported(_) { "in answer to" } else { "assumed from" }
-      out.add(", {link} {cause_text(cause)}")
+      text.add(", {link} {cause_text(cause)}")
     }
 
-    out.push('\n')
+    handle(event.line, text)
     before = after
   }
 }
