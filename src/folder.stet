@@ -33,19 +33,19 @@ pub fn Folder.settle(edit self) {
   for store in @unsettled.take() { store.apply(edit @mailbox) }
 }
 
-pub fn Folder.lose_positions(edit self) {
+pub fn Folder.lose_positions(edit self, line: Int) {
   claim steps.is_reopening(old @mailbox, @mailbox)
 
   @settle()
-  @mailbox.lose_positions()
+  @mailbox.lose_positions(line)
 }
 
 // Whatever arrives after the first count came too late for the UID STOREs before it.
-pub fn Folder.set_count(edit self, count: Count) {
+pub fn Folder.set_count(edit self, line: Int, count: Count) {
   require count >= @mailbox.count()
 
   is_first = not @mailbox.is_count_known
-  @mailbox.set_count(count)
+  @mailbox.set_count(line, count)
   if not is_first { return }
 
   next = @mailbox.positions.next_serial()
@@ -60,7 +60,7 @@ pub fn Folder.set_validity(edit self, line: Int, validity: Count) {
   claim steps.is_validity(old @mailbox, @mailbox, validity)
 
   if @is_new_validity(validity) { @settle() }
-  if @mailbox.set_validity(validity) is some(mailbox) {
+  if @mailbox.set_validity(line, validity) is some(mailbox) {
     @forgotten.push(Forgotten { line, mailbox })
   }
 }

@@ -21,7 +21,9 @@ pub fn replay(lines: Str) -> Text { report.render(follow(Session.new(), lines)) 
 
 // Returns the lines of a trace through such a session, without their indents.
 pub fn trace_of(uid: Uid, lines: Str) -> List<Text> {
-  story.render(follow(Session.new(), lines), uid).lines().map(line => copy line.trim())
+  story.render(follow(Session.new(is_traced: true), lines), uid)
+    .lines()
+    .map(line => copy line.trim())
 }
 
 // Returns each mailbox's heading and rows from that report, with single spaces.

@@ -1,6 +1,7 @@
 // One mailbox under one validity number: its messages, their positions and their UIDs.
 import sorted { SortedMap }
 import ./history { Cause, Event, Message }
+import ./journal { Gap, Journal, Removal }
 import ./lookup
 import ./note { Note, Remark }
 import ./numbers { Count, Position, Uid }
@@ -26,6 +27,7 @@ pub type Mailbox {
   pub readonly unclear: Unclear = Unclear.new(),
   pub readonly shifts: Shifts = Shifts.new(),
   pub readonly notes: List<Note> = [],
+  pub readonly journal: Journal,  // Every change to `positions` goes through this.
 }
   claim @messages.is_valid() and @by_uid.is_valid() and @placed.is_valid()
   // The three maps are in step: each UID leads to a message that has it, and `placed` has just the
@@ -119,7 +121,9 @@ pub spec fn Mailbox.can_tie(self, position: Int, uid: Uid) -> Bool {
   }
 }
 
-pub fn Mailbox.new() -> Mailbox { Mailbox {} }
+pub fn Mailbox.new(is_traced: Bool = false) -> Mailbox {
+  Mailbox { journal: Journal.new(is_traced) }
+}
 
 pub fn Mailbox.count(self) -> Count { @positions.count }
 
@@ -137,24 +141,24 @@ pub fn Mailbox.withdraw_note(edit self, line: Int) {
 }
 
 // Takes in an EXISTS response. Only a removal can lower the count.
-pub fn Mailbox.set_count(edit self, count: Count) {
+pub fn Mailbox.set_count(edit self, line: Int, count: Count) {
   require count >= @count()
 
-  @positions.grow_to(count)
+  @journal.apply(edit @positions, line, :growth(count))
   @is_count_known = true
 }
 
 // Unties every message from its position, for when the server may have renumbered them unseen.
 // A message keeps its UID, by which it can be found again.
-pub fn Mailbox.lose_positions(edit self) {
-  @positions.remove(1, @count())
+pub fn Mailbox.lose_positions(edit self, line: Int) {
+  @journal.apply(edit @positions, line, :loss)
   @placed.clear()
   @shifts = Shifts.new()
   @is_count_known = false
 }
 
 // If the number has changed, this becomes a mailbox of strangers, and returns what it was before.
-pub fn Mailbox.set_validity(edit self, validity: Count) -> Mailbox? {
+pub fn Mailbox.set_validity(edit self, line: Int, validity: Count) -> Mailbox? {
   spec is_changed = old @validity is some(before) and before != validity
   claim @validity == validity and @count() == (old self).count()
   claim if is_changed {
@@ -173,9 +177,9 @@ pub fn Mailbox.set_validity(edit self, validity: Count) -> Mailbox? {
     return none
   }
 
-  var positions = Positions.new()
-  positions.grow_to(@count())
-  fresh = Mailbox { validity, positions, is_count_known: @is_count_known }
+  var positions = Positions.new(), journal = Journal.new(@journal.is_kept)
+  journal.apply(edit positions, line, :growth(@count()))
+  fresh = Mailbox { validity, positions, journal, is_count_known: @is_count_known }
   replace(edit self, fresh)
 }
 
@@ -186,7 +190,7 @@ pub fn Mailbox.admit(edit self, line: Int, position: Position) {
     fail Problem { line, message: "there is no position {position} in a mailbox of {@count()}" }
   }
 
-  @positions.grow_to(position)
+  @journal.apply(edit @positions, line, :growth(position))
 }
 
 // Remembers that the server has spoken of the message at a position.
@@ -233,13 +237,20 @@ pub fn Mailbox.expunge(edit self, line: Int, position: Position, cause: Frozen<C
 
   @record(position, Event { line, position, action: :removed, cause })
   if @uid_at(position) is some(uid) { _ = @placed.remove(uid) } else { @last_blind_removal = line }
-  @positions.remove(position, 1)
+  @journal.apply(edit @positions, line, :removal(Removal { first: position }))
   @shifts.add_removal(line, position)
 }
 
 // Removes `amount` of the messages from `first` to `last`, none of which has a UID, without knowing
 // which. So none of their histories can stay with a position.
-pub fn Mailbox.remove_some(edit self, line: Int, first: Position, last: Position, amount: Count) {
+pub fn Mailbox.remove_some(
+  edit self,
+  line: Int,
+  first: Position,
+  last: Position,
+  first_uid: Uid,
+  amount: Count,
+) {
   require last <= @count(), first - 1 + amount <= last
   proved require every position in first..=last { @at(position).uid is none }
   claim @count() == (old self).count() - amount
@@ -251,7 +262,8 @@ pub fn Mailbox.remove_some(edit self, line: Int, first: Position, last: Position
   low = @positions.serial_at(first)
   high = @positions.serial_at(last)
   @untracked.append(take_placed(edit @messages, @positions, low, high))
-  @positions.remove(first, amount)
+  removal = Removal { first, amount, unclear: Gap { last, first_uid } }
+  @journal.apply(edit @positions, line, :removal(removal))
   @shifts.add_removal(line, first)
   @unclear.add_blur(line, low, high)
 }

@@ -2,8 +2,8 @@ import ./flags { FlagSet }
 
 fn mailbox_of(uids: [Uid?]) -> Mailbox {
   var mailbox = Mailbox.new()
-  _ = mailbox.set_validity(1)
-  mailbox.set_count(uids.size)
+  _ = mailbox.set_validity(1, 1)
+  mailbox.set_count(1, uids.size)
   for index, uid in uids {
     if uid is some(known) { mailbox.tie(1, index + 1, known) }
   }
@@ -39,8 +39,8 @@ test "a UID that's learned after a shift gets the earlier history" {
 test "a message that lost its position is found again by its UID" {
   var mailbox = mailbox_of([10, 20])
   mailbox.report_flags(2, 2)
-  mailbox.lose_positions()
-  mailbox.set_count(2)
+  mailbox.lose_positions(3)
+  mailbox.set_count(3, 2)
   mailbox.report_flags(3, 1)
   expect mailbox.uids() == [none, none]
   mailbox.tie(4, 1, 20)
@@ -50,8 +50,8 @@ test "a message that lost its position is found again by its UID" {
 test "only a new validity number forgets the UIDs" {
   var mailbox = mailbox_of([10, 20])
   mailbox.report_flags(2, 2)
-  expect mailbox.set_validity(1) is none and mailbox.uids() == [10, 20]
-  expect mailbox.set_validity(2) is some(before) and before.lines_of(20) == [2]
+  expect mailbox.set_validity(3, 1) is none and mailbox.uids() == [10, 20]
+  expect mailbox.set_validity(4, 2) is some(before) and before.lines_of(20) == [2]
   expect mailbox.uids() == [none, none]
   mailbox.tie(3, 1, 20)
   expect mailbox.lines_of(20).is_empty()
@@ -105,6 +105,6 @@ test "any position is believed until the count is known" {
   var mailbox = Mailbox.new()
   mailbox.admit(1, 5)
   expect mailbox.count() == 5
-  mailbox.set_count(6)
+  mailbox.set_count(1, 6)
   expect mailbox.admit(3, 7) fails Problem { line: 3, .. }
 }

@@ -35,7 +35,7 @@ fn report_error(exit_code: u8, message: Str) -> u8 {
 
 fn main() -> u8 {
   options = cli.read<Options>("mailbox-sync") catch e { return cli.report(e) }
-  var session = Session.new(), problem: Problem? = none
+  var session = Session.new(is_traced: options.trace is not none), problem: Problem? = none
   follow(edit session, options.file) catch e {
     match e {
       Problem(found) => problem = found

@@ -155,6 +155,7 @@ test "a removal after CLOSE stops the session" with scenarios {
 test "a trace is read from a file or from standard input" with scenarios {
   stdout = """
     Mailbox, UIDVALIDITY 7: UID 10 ends at position 1
+      line 2: starts at position 1
       line 4, position 1: ()
 
     """

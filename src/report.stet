@@ -170,7 +170,7 @@ fn flags_text(flags: Flags) -> Text {
   }
 }
 
-fn label(mailbox: Mailbox, serial: Serial) -> Text {
+pub fn label(mailbox: Mailbox, serial: Serial) -> Text {
   if mailbox.messages.get(serial)?.uid is some(uid) { "UID {uid}" } else { "#{serial}" }
 }
 

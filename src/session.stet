@@ -20,6 +20,7 @@ import ./vanished
 data HeldCount { line: Int, count: Count }
 
 pub type Session {
+  is_traced: Bool,  // Whether to keep what only a trace needs.
   folders: List<Folder> = [],
   selected: Int? = none,  // An index into `folders`.
   // The session has shown that no mailbox was open, so it also shows each one that's opened since.
@@ -77,7 +78,7 @@ spec fn Session.adds_no_nameless(self, before: Session) -> Bool {
   every index in before.folders.size..@folders.size { @folders[index].name is not none }
 }
 
-pub fn Session.new() -> Session { Session {} }
+pub fn Session.new(is_traced: Bool = false) -> Session { Session { is_traced } }
 
 // Takes the file's next line, without its LF. Files that are written by hand often lack the last
 // one, so such a line is only refused if a few more bytes could have changed what it does.
@@ -279,7 +280,7 @@ fn Session.receive(edit self, line: Int, received: Response) {
       @receive_validity_of(line, index, validity)
     }
     :status(:validity(validity)) => @receive_validity(line, validity)
-    :status(:closed) => @receive_closed()
+    :status(:closed) => @receive_closed(line)
     :completion(completion) => {
       if @pipeline.complete(completion.tag, @selected) is some(pending) {
         @complete(line, pending, completion)
@@ -296,7 +297,7 @@ fn Session.receive(edit self, line: Int, received: Response) {
 
 // Switches mailboxes if the server is working on a SELECT. This waits for a response that belongs
 // to the new mailbox, since the SELECT may fail, and news of the old one may still be on its way.
-fn Session.begin_select(edit self) {
+fn Session.begin_select(edit self, line: Int) {
   claim if (old self).opening() is some(name) {
     @selected == (old @by_name.get(name) else old @folders.size)
       and @keeps_all_but(old self, @here())
@@ -314,13 +315,16 @@ fn Session.begin_select(edit self) {
 
   pending.is_answered = true
   index = @by_name.get_or_insert(name, @folders.size)
-  if index == @folders.size { @folders.push(Folder { name }) }
-  @folders[index].lose_positions()
+  if index == @folders.size {
+    @folders.push(Folder { name, mailbox: Mailbox.new(@is_traced) })
+  }
+
+  @folders[index].lose_positions(line)
   @selected = index
   @is_read_only = is_read_only
 }
 
-fn Session.receive_closed(edit self) {
+fn Session.receive_closed(edit self, line: Int) {
   claim @keeps_all_but(old self, (old self).here())
 
   // These take effect when they finish.
@@ -330,7 +334,7 @@ fn Session.receive_closed(edit self) {
     pending.is_answered = false  // Anything before this was about the old mailbox.
     @deselect()
   } else if @selected is some(index) {
-    @folders[index].lose_positions()
+    @folders[index].lose_positions(line)
   }
 }
 
@@ -427,8 +431,8 @@ fn Session.complete_unseen_select(edit self, line: Int) {
 
   edit folder = @folders[@open_index(line)]
   count = folder.mailbox.count()
-  folder.lose_positions()
-  folder.mailbox.set_count(count)
+  folder.lose_positions(line)
+  folder.mailbox.set_count(line, count)
   folder.mailbox.note(line, :unseen_select)
 }
 
@@ -442,7 +446,7 @@ fn Session.receive_count(edit self, line: Int, count: Count) {
       and steps.is_exists((old self).mailbox(index), @mailbox(index), count, is_opening)
   }
 
-  @begin_select()
+  @begin_select(line)
   @set_count(line, count)
 }
 
@@ -457,7 +461,7 @@ fn Session.set_count(edit self, line: Int, count: Count) {
   edit folder = @folders[@open_index(line)]
   if count < folder.mailbox.count() {
     folder.mailbox.note(line, :count_fell(folder.mailbox.count(), count))
-    folder.lose_positions()
+    folder.lose_positions(line)
   }
 
   mailbox = folder.mailbox
@@ -467,7 +471,7 @@ fn Session.set_count(edit self, line: Int, count: Count) {
     pending.first_arrival = pending.first_arrival else mailbox.positions.next_serial()
   }
 
-  folder.set_count(count)
+  folder.set_count(line, count)
 }
 
 fn Session.receive_expunge(edit self, line: Int, position: Position) {
@@ -603,7 +607,7 @@ fn Session.receive_validity(edit self, line: Int, validity: Count) {
     @selected == index and steps.is_validity((old self).mailbox(index), @mailbox(index), validity)
   }
 
-  @begin_select()
+  @begin_select(line)
   edit folder = @folders[@open_index(line)]
   if folder.is_new_validity(validity) { @pipeline.meet_new_validity() }
   folder.set_validity(line, validity)
@@ -620,7 +624,7 @@ fn Session.receive_validity_of(edit self, line: Int, index: Int, validity: Count
   folder.set_validity(line, validity)
 
   // The count is from the last visit, and so describes the mailbox that's gone.
-  if is_changed and @selected != index { folder.lose_positions() }
+  if is_changed and @selected != index { folder.lose_positions(line) }
 }
 
 fn Session.deselect(edit self) {
@@ -641,6 +645,6 @@ fn Session.open_index(edit self, line: Int) -> Int {
   if @selected is some(index) { return index }
 
   @selected = @folders.size
-  @folders.push(Folder {})
+  @folders.push(Folder { mailbox: Mailbox.new(@is_traced) })
   @folders.size - 1
 }

@@ -49,3 +49,102 @@ test "history lines are the report's" {
   expect trace_of(104, lines).filter(line => line.contains(", position"))
     == ["line 10, position 4: ()", "line 13, position 4: (x) +x"]
 }
+
+// Leaves out the headings and the notes.
+fn story_of(uid: Uid, lines: Str) -> List<Text> {
+  var story = List<Text>(), is_note = false
+  for line in trace_of(uid, lines) {
+    if line.starts_with("line") {
+      if not is_note { story.push(line) }
+    } else {
+      is_note = line == "Notes"
+    }
+  }
+
+  story
+}
+
+test "a message starts where it got a position, however late its UID is learned" {
+  expect story_of(9, "* 1 EXISTS | * 3 EXISTS | * 4 EXISTS | * 1 EXPUNGE | * 2 FETCH (UID 9)")
+    == ["line 2: starts at position 3", "line 4: moves from position 3 to 2, as #1 is removed"]
+
+  // Without a count, any line that names a later position gives it one.
+  naming = each("* 3 FETCH (FLAGS ())", "* 3 EXPUNGE", "a OK")
+  expect story_of(9, "a STORE 3:* FLAGS.SILENT () | {naming} | * 2 FETCH (UID 9)")
+    == ["line 2: starts at position 2"]
+}
+
+test "moves are joined until another line comes between them" {
+  lines = "* 9 EXISTS | * 9 FETCH (UID 9 FLAGS ()) | * 1 EXPUNGE | * 8 FETCH (FLAGS ())"
+    + "| * 7 EXPUNGE | * 7 FETCH (FLAGS (x)) | * 1 FETCH (UID 2) | * 1 EXPUNGE | * 7 EXISTS"
+    + "| * 7 EXPUNGE | * 6 FETCH (FLAGS ())"
+  expect story_of(9, lines) == [
+    "line 1: starts at position 9",
+    "line 2, position 9: ()",
+    "lines 3-5: moves from position 9 to 7, as 2 messages are removed",
+    "line 6, position 7: (x) +x",
+    "line 8: moves from position 7 to 6, as UID 2 is removed",
+    "line 11, position 6: () -x",
+  ]
+}
+
+test "a message that goes with others is removed where the report says" {
+  expect story_of(103, "{four_messages} | * VANISHED 101:104")[2..] == [
+    "line 12: moves from position 3 to 1, as 2 messages are removed",
+    "line 12, position 1: removed",
+  ]
+
+  closing = `b STORE 1:3 +FLAGS.SILENT (\Deleted) | b OK | c CLOSE | c OK`
+  expect story_of(103, "{four_messages} | {closing}")[3..]
+    == ["line 15, position 3: removed, assumed from c CLOSE on line 14"]
+  expect story_of(104, "{four_messages} | {closing}")[2..]
+    == ["line 15: moves from position 4 to 1, as 3 messages are removed"]
+}
+
+test "a message starts again after a loss of positions, if it's identified again" {
+  (loss, line) = each(
+    ("a SELECT INBOX | * 4 EXISTS | * OK [UIDVALIDITY 123] | a OK", 13),
+    ("* 3 EXISTS | * 4 EXISTS", 12),
+    ("* OK [CLOSED] | * 4 EXISTS", 13),
+    ("* 4 EXISTS | * OK [UIDVALIDITY 123] | a OK [READ-WRITE]", 14),
+  )
+  lines = "{four_messages} | {loss} | * 1 EXPUNGE"
+  expect story_of(103, lines).size == 2
+
+  again = story_of(103, "{lines} | * 1 FETCH (UID 103)")[2..].list()
+  expect again.size == 2 and again[0] == "line {line}: starts at position 2"
+  expect again[1].ends_with("moves from position 2 to 1, as #5 is removed")
+}
+
+test "nothing is traced back across a new validity number" {
+  (change, line) = each(
+    ("* OK [UIDVALIDITY 5]", 13),
+    ("a SELECT INBOX | * 3 EXISTS | * OK [UIDVALIDITY 5] | a OK", 15),
+    ("a SELECT INBOX | * OK [UIDVALIDITY 5] | * 3 EXISTS | a OK", 15),
+    ("a SELECT INBOX | * 3 EXISTS | * STATUS INBOX (UIDVALIDITY 5) | a OK", 15),
+  )
+  expect story_of(9, "{four_messages} | * 1 EXPUNGE | {change} | * 2 FETCH (UID 9)")
+    == ["line {line}: starts at position 2"]
+}
+
+test "an unclear VANISHED starts a message in its gap, and moves one beyond it" {
+  lines = "* 7 EXISTS | * 1 EXPUNGE | * 5 FETCH (UID 50) | * VANISHED 10 | * VANISHED 20"
+    + "| * 2 FETCH (UID 40 FLAGS ()) | * VANISHED 30"
+  expect story_of(40, lines) == [
+    "line 5: starts at position 2",
+    "line 6, position 2: ()",
+    "line 7: moves from position 2 to 1, as UID 30 is removed",
+  ]
+  expect story_of(50, "* 6 EXISTS | * 5 FETCH (UID 50) | * VANISHED 10")
+    == ["line 1: starts at position 5", "line 3: moves from position 5 to 4, as UID 10 is removed"]
+  expect story_of(50, lines)[1..]
+    == ["lines 2-7: moves from position 6 to 2, as 4 messages are removed"]
+}
+
+test "one VANISHED can start a message, move it and remove it" {
+  expect story_of(8, "* 4 EXISTS | * VANISHED 1,3,7:8") == [
+    "line 2: starts at position 2",
+    "line 2: moves from position 2 to 1, as UID 7 is removed",
+    "line 2, position 1: removed",
+  ]
+}

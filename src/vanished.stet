@@ -133,6 +133,6 @@ fn remove_unplaced(edit mailbox: Mailbox, line: Int, first_uid: Uid, amount: Cou
   mailbox.retire(line, first_uid, last_uid)
   if gap > 0 {
     mailbox.note(line, :vanished_among(first_uid, amount, below + 1, last))
-    mailbox.remove_some(line, below + 1, last, min(amount, gap))
+    mailbox.remove_some(line, below + 1, last, first_uid, min(amount, gap))
   }
 }
