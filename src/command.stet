@@ -42,15 +42,35 @@ pub fn Request.is_positional(self) -> Bool { @target()?.is_by_uid == false }
 
 pub fn parse(statement: Statement) -> Command {
   var tokens = Tokens.new(statement)
+  (tag, name) = parse_start(edit tokens)
+  request = parse_request(name, edit tokens) catch problem { Request.unreadable(problem) }
+  Command { tag, cause: cause_of(statement, tag, name), request }
+}
+
+// Returns the messages that a FETCH, STORE, COPY or MOVE names, whatever it does with them, unless
+// its set has `*` or `$`.
+pub fn parse_mention(statement: Statement) -> (Frozen<Cause>, Target)? {
+  var tokens = Tokens.new(statement)
+  (tag, name) = parse_start(edit tokens) catch _ { return none }
+  if name.trim_prefix("UID ") is not "FETCH" | "STORE" | "COPY" | "MOVE" { return none }
+
+  numbers = try NumberSet.parse(try tokens.eat_atom())
+  if numbers.has_last { return none }
+  (cause_of(statement, tag, name), Target { numbers, is_by_uid: name.starts_with("UID ") })
+}
+
+// Returns a command's tag and name.
+fn parse_start(edit tokens: Tokens) -> (List<u8>, Text) {
   what = "a command or a response"
   tag = tokens.atom(what)
   var name = tokens.keyword(what)
   if not is_command_name(name) { fail tokens.expected(what) }
   if name == "UID" and not tokens.is_at_end() { name = "UID {tokens.keyword(what)}" }
+  (tag, name)
+}
 
-  request = parse_request(name, edit tokens) catch problem { Request.unreadable(problem) }
-  cause = Frozen.of(Cause { line: statement.line, title: "{tag.utf8_lossy()} {name}" })
-  Command { tag, cause, request }
+fn cause_of(statement: Statement, tag: [u8], name: Str) -> Frozen<Cause> {
+  Frozen.of(Cause { line: statement.line, title: "{tag.utf8_lossy()} {name}" })
 }
 
 // This is strict so that a log with a prefix on each line, such as a time, isn't read as a long

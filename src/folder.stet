@@ -2,6 +2,7 @@
 import ./flags { deleted }
 import ./history { Cause }
 import ./mailbox { Mailbox }
+import ./mentions { Mention }
 import ./numbers { Count, Position }
 import ./steps
 import ./uid_store { UidStore }
@@ -11,6 +12,7 @@ pub data Folder {
   mailbox: Mailbox = Mailbox.new(),
   forgotten: List<Forgotten> = [],
   unsettled: List<UidStore> = [],
+  mentions: List<Mention> = [],  // For a trace, in order of line, under every validity number.
 }
 
 // What a mailbox was until its validity number changed, on `line`.

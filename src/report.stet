@@ -29,7 +29,7 @@ pub fn add_heading(edit out: Text, heading: Str) {
 }
 
 // Keeps a session from sending escape sequences to the reader's terminal.
-fn printable(bytes: [u8]) -> Text { printf.replace_control_chars(bytes.utf8_lossy()) }
+pub fn printable(bytes: [u8]) -> Text { printf.replace_control_chars(bytes.utf8_lossy()) }
 
 pub fn title_of(folder: Folder, mailbox: Mailbox) -> Text {
   name = if folder.name is some(bytes) { " {printable(bytes)}" } else { "" }
@@ -145,7 +145,7 @@ fn action_text(action: Action, before: Flags, after: Flags) -> Text {
   flags_text(after) + change
 }
 
-fn cause_text(cause: Cause) -> Text { "{printable(cause.title)} on line {cause.line}" }
+pub fn cause_text(cause: Cause) -> Text { "{printable(cause.title)} on line {cause.line}" }
 
 fn place_of(event: Event) -> Text {
   if event.position is some(position) {

@@ -5,6 +5,7 @@ import ./flags { FlagSet, seen }
 import ./folder { Folder }
 import ./history { Action, Cause, Event }
 import ./mailbox { Mailbox }
+import ./mentions { Mentions, Place }
 import ./number_set { NumberSet }
 import ./numbers { Count, Position, Uid }
 import ./pipeline { Pending, Pipeline }
@@ -32,6 +33,7 @@ pub type Session {
   by_name: Map<List<u8>, Int> = Map(),
   pipeline: Pipeline = Pipeline.new(),
   transcript: Transcript = Transcript.new(),
+  mentions: Mentions = Mentions.new(),
 }
   claim if @selected is some(index) { 0 <= index < @folders.size }
   // Each name has one folder, which `by_name` leads to.
@@ -191,19 +193,41 @@ pub fn Session.into_folders(take self) -> List<Folder> {
     }
   }
 
+  nameless = folders.find_where(folder => folder.name is none)
+  for (place, mention) in take @mentions.into_judged() {
+    match place {
+      :folder(index) => folders[index].mentions.push(mention)
+      :nameless => if nameless is some(index) { folders[index].mentions.push(mention) }
+      :closed => {}
+    }
+  }
+
   for edit folder in folders { folder.settle() }
   folders
 }
 
 fn Session.send(edit self, statement: Statement) {
   // A command changes nothing until the server responds.
-  claim identical(self, Session { ..old self, pipeline: @pipeline })
+  claim identical(self, Session { ..old self, pipeline: @pipeline, mentions: @mentions })
 
   // These lines continue a command, and have no tag.
   if statement.text.trim().equals_no_case_ascii("DONE") { return }
   if @pipeline.is_authenticating() and not statement.text.trim().has(' ') { return }
 
   @pipeline.send(Pending { command: command.parse(statement), folder: @selected })
+  if @is_traced { @mentions.send(statement) }
+  @judge_current(statement.line)
+}
+
+fn Session.judge_current(edit self, line: Int) {
+  if @is_traced {
+    @mentions.set_current(line, @pipeline.current()?.command.cause, @place())
+  }
+}
+
+fn Session.place(self) -> Place {
+  if @selected is some(index) { return :folder(index) }
+  if @has_been_closed { :closed } else { :nameless }
 }
 
 fn Session.receive(edit self, line: Int, received: Response) {
@@ -283,7 +307,9 @@ fn Session.receive(edit self, line: Int, received: Response) {
     :status(:closed) => @receive_closed(line)
     :completion(completion) => {
       if @pipeline.complete(completion.tag, @selected) is some(pending) {
+        @mentions.finish(line, pending.command.cause, completion.outcome, @place())
         @complete(line, pending, completion)
+        @judge_current(line)
       } else if @may_be_reopening and completion.code is :access(_) {
         @complete_unseen_select(line)
       }

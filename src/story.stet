@@ -1,21 +1,23 @@
 // Writes out one message's story, which `--trace` prints in place of the report.
 import ./course { Move }
-import ./folder { Folder }
+import ./folder { Folder, Forgotten }
 import ./history { Message }
 import ./mailbox { Mailbox }
+import ./mentions { Mention }
 import ./numbers { Position, Uid }
 import ./positions { Serial }
 import ./report
 
 data Entry { line: Int, fact: Fact }
 
-type Fact = start(Position) | move(Move) | history(Text)
+type Fact = start(Position) | move(Move) | history(Text) | command(Text)
 
 // The order of the facts on one line of the file.
 fn Fact.rank(self) -> Int {
   match self {
     :start(_) | :move(_) => 0
     :history(_) => 1
+    :command(_) => 2
   }
 }
 
@@ -23,23 +25,33 @@ fn Fact.rank(self) -> Int {
 pub fn render(folders: [Folder], uid: Uid) -> Text {
   var out = ""
   for folder in folders {
-    add_section(edit out, folder, folder.mailbox, uid, forgotten_on: none)
-    for earlier in reverse folder.forgotten {
-      add_section(edit out, folder, earlier.mailbox, uid, forgotten_on: earlier.line)
-    }
+    for index in reverse 0..folder.forgotten.size + 1 { add_section(edit out, folder, index, uid) }
   }
 
   out
 }
 
-fn add_section(edit out: Text, folder: Folder, mailbox: Mailbox, uid: Uid, forgotten_on: Int?) {
+// The section is about the mailbox as it was after this many changes of its validity number.
+fn add_section(edit out: Text, folder: Folder, changes: Int, uid: Uid) {
+  forgotten: read Forgotten? = folder.forgotten.get(changes)
+  mailbox = if forgotten is some(earlier) { earlier.mailbox } else { folder.mailbox }
   serial = mailbox.by_uid.get(uid) else return
-  fate = fate_of(mailbox, serial, forgotten_on)
+  fate = fate_of(mailbox, serial, forgotten?.line)
   report.add_heading(edit out, "{report.title_of(folder, mailbox)}: UID {uid} {fate}")
-  add_entries(edit out, mailbox, entries_of(mailbox, uid, mailbox.message(serial)))
+
+  mentions =
+    mentions_between(folder.mentions, folder.forgotten.get(changes - 1)?.line, forgotten?.line)
+  add_entries(edit out, mailbox, entries_of(mailbox, uid, mailbox.message(serial), mentions))
 
   notes = mailbox.notes.filter(note => note.remark is not :shifted(_, _))
   report.add_notes(edit out, mailbox, notes, "Notes")
+}
+
+// Returns those that were judged from one line up to, but not including, another.
+fn mentions_between(mentions: [Mention], first: Int?, end: Int?) -> [Mention] {
+  from = mentions.partition_point(mention => first is some(line) and mention.line < line)
+  to = mentions.partition_point(mention => not (end is some(line) and mention.line >= line))
+  mentions[from..to]
 }
 
 // The position comes before the removal, since a message may be found again after a CLOSE seemed to
@@ -53,7 +65,7 @@ fn fate_of(mailbox: Mailbox, serial: Serial, forgotten_on: Int?) -> Text {
   if mailbox.message(serial).removal() is none { "has no known position" } else { "was removed" }
 }
 
-fn entries_of(mailbox: Mailbox, uid: Uid, message: Message) -> List<Entry> {
+fn entries_of(mailbox: Mailbox, uid: Uid, message: Message, mentions: [Mention]) -> List<Entry> {
   var entries = List<Entry>()
   for stay in course.stays_of(mailbox, uid) {
     entries.push(Entry { line: stay.line, fact: :start(stay.start) })
@@ -64,6 +76,12 @@ fn entries_of(mailbox: Mailbox, uid: Uid, message: Message) -> List<Entry> {
     line,
     fact: :history(text),
   }))
+
+  for mention in mentions {
+    if mention.target.is_by_uid and mention.target.numbers.has(uid) {
+      entries.push(Entry { line: mention.line, fact: :command(command_text(mention, "its UID")) })
+    }
+  }
 
   entries.sort_by(entry => (entry.line, entry.fact.rank()))
   entries
@@ -83,7 +101,7 @@ fn add_entries(edit out: Text, mailbox: Mailbox, entries: [Entry]) {
 
         moves_text(mailbox, first, move)
       }
-      :history(line) => line
+      :history(line) | :command(line) => line
     }
 
     out.add("  {text}\n")
@@ -105,4 +123,21 @@ fn moves_text(mailbox: Mailbox, first: Move, last: Move) -> Text {
   }
 
   "{lines}: moves from position {first.from} to {last.to}, as {removed} removed"
+}
+
+fn command_text(mention: Mention, named: Str) -> Text {
+  cause = mention.cause
+  command = if cause.line < mention.line {
+    report.cause_text(cause)
+  } else {
+    report.printable(cause.title)
+  }
+
+  ending = match mention.outcome {
+    some(:ok) => ""
+    some(:no | :bad) => " (refused)"
+    none => " (unfinished)"
+  }
+
+  "line {mention.line}: {command} names {named}{ending}"
 }

@@ -148,3 +148,87 @@ test "one VANISHED can start a message, move it and remove it" {
     "line 2, position 1: removed",
   ]
 }
+
+fn commands_of(uid: Uid, lines: Str) -> List<Text> {
+  story_of(uid, lines).filter(line => line.contains(" names "))
+}
+
+test "a command by UID is listed, even if the message has no position" {
+  (name, rest) = each(
+    ("FETCH", "FLAGS"),
+    ("FETCH", "BODY[]"),
+    ("STORE", "+FLAGS (x)"),
+    ("STORE", "+X-GM-LABELS (x)"),
+    ("COPY", "Sent"),
+    ("MOVE", "Sent"),
+  )
+  before = each("x NOOP | x OK | * OK | * OK", "* 3 EXPUNGE | * OK | * OK | * OK", reopening)
+  expect commands_of(
+    103,
+    "{four_messages} | {before} | b uid {name.lower_ascii()} 7,104:102 {rest} | b OK",
+  ) == ["line 16: b UID {name} names its UID"]
+}
+
+test "other commands and sets with a star or a dollar aren't listed" {
+  command = each(
+    "UID FETCH 103:* FLAGS",
+    "UID FETCH 103,* BODY[]",
+    "UID FETCH $ BODY[]",
+    "UID COPY 103,$ Sent",
+    "UID STORE $ FLAGS ()",
+    "UID FETCH 3,102,104 FLAGS",
+    "UID EXPUNGE 103",
+    "UID SEARCH 103",
+    "UID COPY",
+    "FETCH 103 FLAGS",
+  )
+  expect commands_of(103, "{four_messages} | b {command} | b OK").is_empty()
+}
+
+test "a command is listed where it becomes current, or finishes if that's sooner" {
+  sent = "{four_messages} | b NOOP | c UID COPY 103 x | d UID MOVE 103 x | e UID STORE 103 FLAGS ("
+  expect commands_of(103, "{sent} | b OK | c NO | d OK | e BAD") == [
+    "line 16: c UID COPY on line 13 names its UID (refused)",
+    "line 17: d UID MOVE on line 14 names its UID",
+    "line 18: e UID STORE on line 15 names its UID (refused)",
+  ]
+  expect commands_of(103, "{sent} | d OK | * OK | c OK") == [
+    "line 16: d UID MOVE on line 14 names its UID",
+    "line 16: e UID STORE on line 15 names its UID (unfinished)",
+    "line 18: c UID COPY on line 13 names its UID",
+  ]
+  expect commands_of(103, sent).is_empty()
+}
+
+test "a command that takes several lines is listed on the first, unless it has to wait" {
+  sent = "b NOOP | c UID COPY 103 \{4}"
+  expect commands_of(103, "{four_messages} | b NOOP | b OK | c UID COPY 103 \{4} | + | Sent | c OK")
+    == ["line 14: c UID COPY names its UID"]
+  expect commands_of(103, "{four_messages} | {sent} | b OK | + | Sent | c OK")
+    == ["line 14: c UID COPY on line 13 names its UID"]
+}
+
+test "a command belongs to the mailbox and the validity number that are open when it's judged" {
+  ahead = each(
+    "b SELECT Work | c UID COPY 103 x | * 1 EXISTS | * OK [UIDVALIDITY 123] | b OK",
+    "b SELECT INBOX | c UID COPY 103 x | * 1 EXISTS | * OK | b OK [UIDVALIDITY 5]",
+    "b NOOP | c UID COPY 103 x | * OK | * OK [UIDVALIDITY 5] | b OK",
+  )
+  sections = trace_of(103, "{four_messages} | {ahead} | * 1 FETCH (UID 103) | c OK")
+    .split_where(line => line == "")
+    .map(section => section.join("\n"))
+  expect sections.size == 2
+  for section in sections {
+    expect section.contains("line 16: c UID COPY on line 13") == not section.contains("line 2: ")
+  }
+
+  closing = each("b CLOSE | c UID COPY 103 x | b OK", "b SELECT x | b NO | c UID COPY 103 x")
+  expect commands_of(103, "{four_messages} | {closing} | c BAD | {reopening}").is_empty()
+}
+
+test "a command before the first response is about the mailbox that was already open" {
+  expect story_of(9, "a UID FETCH 9 UID | * 2 FETCH (UID 9) | a OK")
+    == ["line 1: a UID FETCH names its UID", "line 2: starts at position 2"]
+  expect story_of(9, "a UID FETCH 9 UID | a BAD | {reopening} | * 2 FETCH (UID 9)")
+    == ["line 4: starts at position 2"]
+}
