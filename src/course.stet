@@ -1,6 +1,9 @@
-// Goes back over a mailbox's journal, to find where one message was on each line.
+// Goes back over a mailbox's journal, to find where one message was on each line, and what each
+// command's positions meant for it.
 import ./journal { Removal, Step }
 import ./mailbox { Mailbox }
+import ./mentions { Mention }
+import ./number_set { NumberSet }
 import ./numbers { Position, Uid }
 import ./positions { Positions, Serial }
 
@@ -10,12 +13,20 @@ pub type Removed = by_serial(Serial) | by_uid(Uid)
 // `removed` is the first of the messages whose removal moved it.
 pub data Move { line: Int, from: Position, to: Position, removed: Removed }
 
+// This message had the traced one's position until that moved there, on `line`.
+pub data Former { serial: Serial, line: Int }
+
+// A position in a command's set, which the message has or once had. `now` is none beyond the count.
+pub type Naming = held(Position, Former?) | left(Position, line: Int, now: Serial?)
+
 // A message's time in the mailbox, from its start until the positions are next lost.
 pub type Stay {
   serial: Serial,
   pub readonly line: Int,
   pub readonly start: Position,
   pub readonly moves: List<Move> = [],
+  pub readonly namings: List<(Int, Naming)> = [],  // Each with the index of its command.
+  former: Former? = none,
   removed_on: Int? = none,
 }
 
@@ -26,17 +37,38 @@ type Course {
   ended: List<Stay> = [],
 }
 
-pub fn stays_of(mailbox: Mailbox, uid: Uid) -> List<Stay> {
+pub fn stays_of(mailbox: Mailbox, uid: Uid, mentions: [Mention]) -> List<Stay> {
   // A message gets a new serial after each loss of positions, and the old one keeps its UID.
   var serials = List<Serial>()
   for entry in mailbox.messages.iter() {
     if entry.value.uid == uid { serials.push(entry.key) }
   }
 
-  var course = Course { serials }
-  for step in mailbox.journal.steps { course.take_step(step) }
+  // A command is judged by the positions that its line leaves.
+  var course = Course { serials }, steps: [Step] = mailbox.journal.steps
+  for index, mention in mentions {
+    done = steps.partition_point(step => step.line <= mention.line)
+    course.take_lines(steps[..done])
+    steps = steps[done..]
+    if not mention.target.is_by_uid { course.judge(index, mention.target.numbers) }
+  }
+
+  course.take_lines(steps)
   course.end_stay()
   take course.ended
+}
+
+fn Course.take_lines(edit self, steps: [Step]) {
+  for same_line in steps.chunks_by(step => step.line) {
+    if edit @stay is some(stay) { stay.find_former(same_line, @positions) }
+    for step in same_line { @take_step(step) }
+  }
+}
+
+fn Course.judge(edit self, index: Int, numbers: NumberSet) {
+  if edit @stay is some(stay) and stay.naming(numbers, @positions) is some(naming) {
+    stay.namings.push((index, naming))
+  }
 }
 
 fn Course.take_step(edit self, step: Step) {
@@ -94,4 +126,37 @@ fn Stay.meet(edit self, line: Int, removal: Removal, positions: Positions) {
       @moves.push(Move { line, from, to, removed })
     }
   }
+}
+
+// If a line is about to move the message, this looks at who is still in the place where it'll land.
+fn Stay.find_former(edit self, same_line: [Step], positions: Positions) {
+  if @removed_on is not none { return }
+
+  var to = @position()
+  for step in same_line {
+    if step.change is :removal(removal) { to = removal.shift(to) else return }
+  }
+
+  if to < @position() {
+    @former = Former { serial: positions.serial_at(to), line: same_line[0].line }
+  }
+}
+
+// Finds the message's position in a set, or else the lowest that it has left.
+fn Stay.naming(self, numbers: NumberSet, positions: Positions) -> Naming? {
+  // It has passed through every position from its start down to its own.
+  position = try numbers.first_from(@position())
+  if position > @start { return none }
+
+  line = if position > @position() {
+    @moves[@moves.partition_point(move => move.to >= position)].line
+  } else {
+    @removed_on else return :held(position, @former)
+  }
+
+  :left(
+    position,
+    line,
+    if position <= positions.count { positions.serial_at(position) } else { none },
+  )
 }

@@ -167,7 +167,7 @@ test "a trace is read from a file or from standard input" with scenarios {
 
 test "a UID with no history has no trace" with scenarios {
   (input, message) = each(
-    (session_text, "the session never shows UID 999"),
+    (stale_position, "the session never shows UID 999"),
     ("* 3 EXISTS\n* VANISHED 999\n", "the session never shows UID 999"),
     ("* OK ready\n", "the session never opens a mailbox, so it never shows UID 999"),
     ("* 1 EXISTS\n* 2 EXPUNGE\n", "line 2: there is no position 2 in a mailbox of 1"),
@@ -184,5 +184,62 @@ test "only a UID can be traced" with scenarios {
       run_command("in --trace {each("0", "4294967296", "-1", "x", "1.0", "1:2", "1_0", "")}")
     expect refused.exit_code == 2 and refused.stdout == ""
     expect run_command("in --trace {each(1, 4294967295)}").stderr.contains("never shows")
+  })
+}
+
+const first_lines = """
+  C: a1 SELECT INBOX
+  S: * 4 EXISTS
+  S: * OK [UIDVALIDITY 123] ok
+  S: * OK [UIDNEXT 105] ok
+  S: a1 OK [READ-WRITE] done
+  C: a2 FETCH 1:* (UID FLAGS)
+  S: * 1 FETCH (UID 101 FLAGS ())
+  S: * 2 FETCH (UID 102 FLAGS ())
+  S: * 3 FETCH (UID 103 FLAGS ())
+  S: * 4 FETCH (UID 104 FLAGS ())
+  S: a2 OK done
+
+  """
+
+const stale_position = first_lines + """
+  S: * 2 EXPUNGE
+  C: a3 FETCH 3 (BODY.PEEK[])
+  S: * 3 FETCH (BODY[] "x")
+  S: a3 OK done
+  C: a4 STORE 3 +FLAGS (\\Seen)
+  S: * 3 FETCH (FLAGS (\\Seen))
+  S: a4 OK done
+
+  """
+
+test "a trace shows the wrong message being opened and marked" with scenarios {
+  stdout = """
+    Mailbox INBOX, UIDVALIDITY 123: UID 104 ends at position 3
+      line 2: starts at position 4
+      line 10, position 4: ()
+      line 12: moves from position 4 to 3, as UID 102 is removed
+      line 13: a3 FETCH names it as position 3, which was UID 103 until line 12
+      line 16: a4 STORE names it as position 3, which was UID 103 until line 12
+      line 17, position 3: (\\Seen) +\\Seen, in answer to a4 STORE on line 16
+
+    """
+  with_tool(() => {
+    expect run_command("--trace 104", input: stale_position) == CommandResult { stdout }
+  })
+}
+
+test "a trace shows the commands missing the message that was meant" with scenarios {
+  stdout = """
+    Mailbox INBOX, UIDVALIDITY 123: UID 103 ends at position 2
+      line 2: starts at position 3
+      line 9, position 3: ()
+      line 12: moves from position 3 to 2, as UID 102 is removed
+      line 13: a3 FETCH names position 3, which it left on line 12; that is now UID 104
+      line 16: a4 STORE names position 3, which it left on line 12; that is now UID 104
+
+    """
+  with_tool(() => {
+    expect run_command("--trace 103", input: stale_position) == CommandResult { stdout }
   })
 }

@@ -39,6 +39,12 @@ pub fn NumberSet.has(self, number: Int) -> Bool {
     and range.low <= number
 }
 
+// Returns the lowest number in the set that's at least this one.
+pub fn NumberSet.first_from(self, number: Position) -> Position? {
+  range = try @ranges.get(@ranges.partition_point(each => each.high < number))
+  max(range.low, number)
+}
+
 fn merge(ranges: [Range]) -> List<Range> {
   var merged = List<Range>()
   for range in ranges.sorted_by(range => range.low) {
@@ -62,6 +68,11 @@ test "a set has what its ranges cover, in any order" (
   set = NumberSet.parse(pairs.map(((a, b)) => "{a}:{b}").join(",")) else panic("it's well formed")
   for number in 0..=13 {
     expect set.has(number) == pairs.any(((a, b)) => a <= number <= b or b <= number <= a)
+  }
+
+  for number in 1..=13 {
+    expect set.first_from(number)
+      == List.filled_by(14, at => at).find_where(at => at >= number and set.has(at))
   }
 
   expect every i in 1..set.ranges.size { set.ranges[i - 1].high + 1 < set.ranges[i].low }

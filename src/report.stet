@@ -175,7 +175,7 @@ pub fn label(mailbox: Mailbox, serial: Serial) -> Text {
 }
 
 // A UID that was learned after an unclear VANISHED may not be that of the message on this line.
-fn label_on(mailbox: Mailbox, serial: Serial, line: Int) -> Text {
+pub fn label_on(mailbox: Mailbox, serial: Serial, line: Int) -> Text {
   if mailbox.is_blurred(serial, line) { "#{serial}" } else { label(mailbox, serial) }
 }
 

@@ -1,5 +1,5 @@
 // Writes out one message's story, which `--trace` prints in place of the report.
-import ./course { Move }
+import ./course { Move, Naming }
 import ./folder { Folder, Forgotten }
 import ./history { Message }
 import ./mailbox { Mailbox }
@@ -10,14 +10,14 @@ import ./report
 
 data Entry { line: Int, fact: Fact }
 
-type Fact = start(Position) | move(Move) | history(Text) | command(Text)
+type Fact = start(Position) | move(Move) | history(Text) | command(sent_on: Int, Text)
 
 // The order of the facts on one line of the file.
-fn Fact.rank(self) -> Int {
+fn Fact.rank(self) -> (Int, Int) {
   match self {
-    :start(_) | :move(_) => 0
-    :history(_) => 1
-    :command(_) => 2
+    :start(_) | :move(_) => (0, 0)
+    :history(_) => (1, 0)
+    :command(sent_on, _) => (2, sent_on)
   }
 }
 
@@ -67,9 +67,13 @@ fn fate_of(mailbox: Mailbox, serial: Serial, forgotten_on: Int?) -> Text {
 
 fn entries_of(mailbox: Mailbox, uid: Uid, message: Message, mentions: [Mention]) -> List<Entry> {
   var entries = List<Entry>()
-  for stay in course.stays_of(mailbox, uid) {
+  for stay in course.stays_of(mailbox, uid, mentions) {
     entries.push(Entry { line: stay.line, fact: :start(stay.start) })
     for move in stay.moves { entries.push(Entry { line: move.line, fact: :move(move) }) }
+    for (index, naming) in stay.namings {
+      mention = mentions[index]
+      entries.push(command_entry(mention, naming_text(mailbox, mention.line, naming)))
+    }
   }
 
   report.each_history_line(message.history, (line, text) => entries.push(Entry {
@@ -79,7 +83,7 @@ fn entries_of(mailbox: Mailbox, uid: Uid, message: Message, mentions: [Mention])
 
   for mention in mentions {
     if mention.target.is_by_uid and mention.target.numbers.has(uid) {
-      entries.push(Entry { line: mention.line, fact: :command(command_text(mention, "its UID")) })
+      entries.push(command_entry(mention, "its UID"))
     }
   }
 
@@ -101,7 +105,7 @@ fn add_entries(edit out: Text, mailbox: Mailbox, entries: [Entry]) {
 
         moves_text(mailbox, first, move)
       }
-      :history(line) | :command(line) => line
+      :history(line) | :command(_, line) => line
     }
 
     out.add("  {text}\n")
@@ -125,7 +129,7 @@ fn moves_text(mailbox: Mailbox, first: Move, last: Move) -> Text {
   "{lines}: moves from position {first.from} to {last.to}, as {removed} removed"
 }
 
-fn command_text(mention: Mention, named: Str) -> Text {
+fn command_entry(mention: Mention, named: Str) -> Entry {
   cause = mention.cause
   command = if cause.line < mention.line {
     report.cause_text(cause)
@@ -139,5 +143,25 @@ fn command_text(mention: Mention, named: Str) -> Text {
     none => " (unfinished)"
   }
 
-  "line {mention.line}: {command} names {named}{ending}"
+  text = "line {mention.line}: {command} names {named}{ending}"
+  Entry { line: mention.line, fact: :command(cause.line, text) }
+}
+
+fn naming_text(mailbox: Mailbox, line: Int, naming: Naming) -> Text {
+  match naming {
+    :held(position, none) => "it as position {position}"
+    :held(position, some(former)) => {
+      other = report.label_on(mailbox, former.serial, former.line - 1)
+      "it as position {position}, which was {other} until line {former.line}"
+    }
+    :left(position, left_on, now) => {
+      other = if now is some(serial) {
+        report.label_on(mailbox, serial, line)
+      } else {
+        "beyond the known count"
+      }
+
+      "position {position}, which it left on line {left_on}; that is now {other}"
+    }
+  }
 }

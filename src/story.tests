@@ -95,8 +95,11 @@ test "a message that goes with others is removed where the report says" {
   ]
 
   closing = `b STORE 1:3 +FLAGS.SILENT (\Deleted) | b OK | c CLOSE | c OK`
-  expect story_of(103, "{four_messages} | {closing}")[3..]
-    == ["line 15, position 3: removed, assumed from c CLOSE on line 14"]
+  expect story_of(103, "{four_messages} | {closing}")[2..] == [
+    "line 12: b STORE names it as position 3",
+    `line 13, position 3: (\Deleted) +\Deleted, assumed from b STORE on line 12`,
+    "line 15, position 3: removed, assumed from c CLOSE on line 14",
+  ]
   expect story_of(104, "{four_messages} | {closing}")[2..]
     == ["line 15: moves from position 4 to 1, as 3 messages are removed"]
 }
@@ -231,4 +234,57 @@ test "a command before the first response is about the mailbox that was already 
     == ["line 1: a UID FETCH names its UID", "line 2: starts at position 2"]
   expect story_of(9, "a UID FETCH 9 UID | a BAD | {reopening} | * 2 FETCH (UID 9)")
     == ["line 4: starts at position 2"]
+}
+
+test "a command by position names the message, or else the lowest position that it has left" {
+  moved = "* 9 EXISTS | * 7 FETCH (UID 70) | * 1 EXPUNGE | * 1 EXPUNGE | * 1 EXPUNGE"
+  (set, named) = each(
+    ("1:9", "it as position 4, which was #6 until line 5"),
+    ("7,5", "position 5, which it left on line 5; that is now #8"),
+    ("3,6:9", "position 6, which it left on line 4; that is now #9"),
+    ("7", "position 7, which it left on line 3; that is now beyond the known count"),
+  )
+  expect commands_of(70, "{moved} | a COPY {set} x | a OK") == ["line 6: a COPY names {named}"]
+  expect commands_of(70, "{moved} | a COPY {each("1:3,8:9", "4:*", "4,$")} x | a OK").is_empty()
+}
+
+test "a message's own removal leaves its position, until the positions are lost" {
+  lines = "{four_messages} | * 1 EXPUNGE | * 2 EXPUNGE | a COPY 1:4 x | a OK | * 1 EXPUNGE"
+    + "| b COPY 3 x | b NO | {each("* 0 EXISTS", "* OK [CLOSED]", reopening)} | c COPY 1:4 x | c OK"
+  expect commands_of(103, lines) == [
+    "line 14: a COPY names position 2, which it left on line 13; that is now UID 104",
+    "line 17: b COPY names position 3, which it left on line 12; that is now beyond the known count (refused)",
+  ]
+}
+
+test "a command before an unclear VANISHED isn't put down to a message in its gap" {
+  lines = "* 5 EXISTS | * 1 EXPUNGE | a COPY 1:4 x | a OK | b UID COPY 30 x | b OK | * VANISHED 20"
+    + "| c COPY 2:4 x | c OK | d COPY 3:4 x | d OK | * 2 FETCH (UID 30)"
+  expect story_of(30, lines) == [
+    "line 5: b UID COPY names its UID",
+    "line 7: starts at position 2",
+    "line 8: c COPY names it as position 2",
+  ]
+}
+
+test "a neighbor isn't given a UID that was learned across an unclear VANISHED" {
+  before =
+    "* 4 EXISTS | * 3 FETCH (UID 30) | * VANISHED 10 | a COPY 2 x | a OK | * 1 FETCH (UID 20)"
+  expect commands_of(30, before)
+    == ["line 4: a COPY names it as position 2, which was #2 until line 3"]
+
+  after = "* 5 EXISTS | * 3 FETCH (UID 30) | * 1 EXPUNGE | * 1 EXPUNGE | a COPY 3 x | a OK"
+    + "| * VANISHED 40 | b COPY 2 x | b OK | * 2 FETCH (UID 50)"
+  expect commands_of(30, after) == [
+    "line 5: a COPY names position 3, which it left on line 3; that is now #5",
+    "line 8: b COPY names position 2, which it left on line 4; that is now UID 50",
+  ]
+}
+
+test "commands that are judged on one line come in the order that they were sent" {
+  expect commands_of(103, "{four_messages} | a NOOP | b UID COPY 103 x | c COPY 3 x | b OK | c OK")
+    == [
+      "line 15: b UID COPY on line 13 names its UID",
+      "line 15: c COPY on line 14 names it as position 3",
+    ]
 }
