@@ -52,6 +52,15 @@ pub fn Mentions.finish(edit self, line: Int, cause: Cause, outcome: Outcome, pla
   sent.outcome = outcome
 }
 
+// Takes in a command that ended as it waited to send a counted string, and so was never whole.
+pub fn Mentions.refuse(edit self, line: Int, statement: Statement, outcome: Outcome, place: Place) {
+  (cause, target) = command.parse_mention(statement) else return
+  if @find(cause) is not none { return }
+
+  start = if @idle_since is some(idle) { max(cause.line, idle) } else { line }
+  @sent.push(Sent { cause, target, turn: (start, place), outcome })
+}
+
 fn Mentions.find(self, cause: Cause) -> edit Sent? {
   at = @sent.partition_point(sent => sent.cause.line < cause.line)
   if @sent.get(at)?.cause.line != cause.line { return none }

@@ -312,6 +312,8 @@ fn Session.receive(edit self, line: Int, received: Response) {
         @judge_current(line)
       } else if @may_be_reopening and completion.code is :access(_) {
         @complete_unseen_select(line)
+      } else if @is_traced and @transcript.refused is some(sent) and sent.tag() == completion.tag {
+        @mentions.refuse(line, sent, completion.outcome, @place())
       }
 
       @may_be_reopening = false

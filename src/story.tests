@@ -288,3 +288,14 @@ test "commands that are judged on one line come in the order that they were sent
       "line 15: c COPY on line 14 names it as position 3",
     ]
 }
+
+test "a command that's refused before its counted string is listed once" {
+  (lines, listed) = each(
+    ("b COPY 3 \{4} | b NO | b NO", "line 12: b COPY"),
+    ("b COPY 3 \{4} | * 1 EXPUNGE | b BAD", "line 12: b COPY"),
+    ("a NOOP | b COPY 3 \{4} | a OK | b NO", "line 14: b COPY on line 13"),
+    ("a NOOP | b COPY 3 \{4} | * OK | b NO | a OK", "line 15: b COPY on line 13"),
+  )
+  expect commands_of(103, "{four_messages} | {lines}")
+    == ["{listed} names it as position 3 (refused)"]
+}

@@ -13,7 +13,8 @@ pub type Transcript {
   client: Assembler = Assembler.new(),
   server: Assembler = Assembler.new(),
   is_client_waiting: Bool = false,  // For the server's `+`, before it sends a counted string.
-  is_client_refused: Bool = false,  // It was refused as it waited, and has sent nothing since.
+  // The command that was refused as it waited, if the client has sent nothing since.
+  pub readonly refused: Statement? = none,
 }
   claim @line >= 0 and (@line > 0 or @has_labels is none)
   claim @has_labels is not none or (@client.unfinished is none and @server.unfinished is none)
@@ -78,14 +79,14 @@ pub fn Transcript.add_line(edit self, line: [u8]) -> (Side, Statement)? {
     :client => {
       statement = @client.add_line(@line, content)
       @is_client_waiting = @client.asked_to_go_on
-      @is_client_refused = false
+      @refused = none
       (side, try statement)
     }
     :server => {
       statement = try @server.add_line(@line, content)
 
       // The refusal must have been of another command with the same tag.
-      if @is_client_refused and statement.tag() == "+".bytes {
+      if @refused is not none and statement.tag() == "+".bytes {
         fail Problem { line: @line, message: "the server asks for the rest of a refused command" }
       }
 
@@ -155,7 +156,7 @@ fn Transcript.answer_waiting_client(edit self, response: Statement) {
     }
 
     @is_client_waiting = false
-    @is_client_refused = true
+    @refused = command
     @client = Assembler.new()
   }
 }
