@@ -1,5 +1,5 @@
-// What the report should say about a mailbox, worked out from a plain list of its messages. This
-// follows NOTES.md, and shares no code with the tool. report.tests drives it.
+// What the report and a trace should say about a mailbox, worked out from a plain list of its
+// messages. This follows NOTES.md, and shares no code with the tool. report.tests drives it.
 
 pub table Flag | text: Str {
   deleted      | `\Deleted`
@@ -29,7 +29,16 @@ data Record {
   entries: List<Entry> = [],
   is_merged: Bool = false,  // Into a later record, which has the same UID.
   blurred_on: Int = 0,      // The line of the unclear VANISHED that took its position away.
+  beats: List<Beat> = [],
+  left: List<(Int, Int)> = [],  // Each position that it has left, and the line.
+  former: (Int, Int)? = none,   // The id that had its position before its last move, and that line.
 }
+
+// A line of a trace, other than history. `other` is the id that's named in place of a `%`.
+data Beat { line: Int, text: Text, other: Int? = none, sent: Int? = none, move_from: Int? = none }
+
+// A command with no `*`, on the line where it's judged.
+pub data Judged { line: Int, sent: Int, title: Text, ranges: List<(Int, Int)>, is_by_uid: Bool }
 
 // A UID STORE that's waiting for UIDs to be learned.
 pub data Waiting {
@@ -61,6 +70,9 @@ pub type Model {
   stranger_left_on: Int = 0,
   notes: List<(Int, Note)> = [],
   forgotten: Text = "",
+  earlier: List<(Int, Model)> = [],  // What it was until each line, the latest first.
+  by_uid: List<Judged> = [],
+  line_began_with: (Int, List<Mail>) = (0, []),
 }
 
 pub fn Model.new(name: Str) -> Model { Model { name } }
@@ -84,6 +96,7 @@ pub fn Model.reopen(edit self) {
     @mails[index].id = id
   }
 
+  for edit record in @records { record.left.clear() }
   @spoken.clear()
   @removals.clear()
 }
@@ -93,7 +106,15 @@ pub fn Model.change_validity(edit self, line: Int) {
   @settle()
   suffix = ", UIDVALIDITY {@validity}, whose UIDs were forgotten on line {line}"
   (size, is_size_known) = (@mails.size, @is_size_known)
-  self = Model { name: @name, validity: @validity + 1, forgotten: @past(suffix) + @forgotten }
+  var earlier: List<(Int, Model)> = [(line, Model { ..self, earlier: [] })]
+  earlier.extend(@earlier)
+  self = Model {
+    name: @name,
+    validity: @validity + 1,
+    forgotten: @past(suffix) + @forgotten,
+    earlier,
+  }
+
   for _ in 0..size { @arrive() }
   if not is_size_known { @numbers = 0 }  // The session hasn't given these messages positions.
 }
@@ -126,6 +147,9 @@ pub fn Model.add(edit self, line: Int, position: Int, take effect: Effect, cause
 pub fn Model.remove(edit self, line: Int, position: Int, cause: Str = "") {
   if not @is_tied(position) { @stranger_left_on = line }
   @add(line, position, :removed, cause)
+  id = @mails[position - 1].id
+  @records[id].left.push((position, line))
+  @move_those_after(line, position, "%", id)
   @mails.remove(position - 1)
   @removals.push((line, position))
 }
@@ -145,6 +169,7 @@ pub fn Model.gap_around(self, position: Int) -> (Int, Int) {
 pub fn Model.remove_unclearly(edit self, line: Int, position: Int) {
   (first, last) = @gap_around(position)
   ids = @mails[first - 1..last].map(mail => mail.id)
+  @move_those_after(line, last, "UID {@mails[position - 1].uid}", none)
   uid = @mails.remove(position - 1).uid
   for id in ids { @records[id].blurred_on = line }
   for offset, id in ids[1..] {
@@ -152,6 +177,7 @@ pub fn Model.remove_unclearly(edit self, line: Int, position: Int) {
     @records.push(Record { number: @records[id].number })
   }
 
+  @start_new(line)
   @removals.push((line, first))
   @stranger_left_on = line
   @end_history(line, uid)
@@ -313,13 +339,22 @@ fn Record.label(self) -> Text {
 }
 
 fn Record.history(self) -> Text {
-  var text = if @entries.is_empty() { "no flags seen\n" } else { "" }, before = Known {}
+  if @entries.is_empty() {
+    "no flags seen\n"
+  } else {
+    @history_lines().map(each => each.1).join("")
+  }
+}
+
+fn Record.history_lines(self) -> List<(Int, Text)> {
+  var lines = List<(Int, Text)>(), before = Known {}
   for entry in @entries {
     after = before.after(entry.effect)
     is_shown = entry.effect is :shown(_)
     if is_shown and entry.cause == "" and after == before { continue }
 
-    text.add("line {entry.line}{if entry.position is some(at) { ", position {at}" } else { "" }}: ")
+    var text =
+      "line {entry.line}{if entry.position is some(at) { ", position {at}" } else { "" }}: "
     text.add(if entry.effect is :removed { "removed" } else { after.text() })
     if before.is_complete {
       text.add(signed("+", flag => after.flags.has(flag) and not before.flags.has(flag)))
@@ -330,10 +365,11 @@ fn Record.history(self) -> Text {
 
     link = if is_shown { "in answer to" } else { "assumed from" }
     text.add(if entry.cause == "" { "\n" } else { ", {link} {entry.cause}\n" })
+    lines.push((entry.line, text))
     before = after
   }
 
-  text
+  lines
 }
 
 fn Model.note_text(self, note: Note) -> Text {
@@ -404,4 +440,107 @@ pub fn Model.report(take self) -> Text {
   }
 
   "Mailbox {@name}, UIDVALIDITY {@validity}: {state}{@past("")}{@forgotten}"
+}
+
+// Call this on a line that gives positions.
+pub fn Model.start_new(edit self, line: Int) {
+  for index, mail in @mails {
+    edit beats = @records[mail.id].beats
+    if beats.is_empty() {
+      beats.push(Beat { line, text: "starts at position {index + 1}" })
+    }
+  }
+}
+
+fn Model.move_those_after(edit self, line: Int, position: Int, text: Str, other: Int?) {
+  if @line_began_with.0 != line { @line_began_with = (line, @mails) }
+  for from in position + 1..=@mails.size {
+    edit record = @records[@mails[from - 1].id]
+    record.beats.push(Beat { line, text, other, move_from: from })
+    record.left.push((from, line))
+    record.former = (@line_began_with.1[from - 2].id, line)
+  }
+}
+
+fn Judged.has(self, number: Int) -> Bool { @ranges.any(((low, high)) => low <= number <= high) }
+
+fn Judged.beat(self, named: Str, other: Int?) -> Beat {
+  sent = if @sent == @line { "" } else { " on line {@sent}" }
+  Beat { line: @line, text: "{@title}{sent} names {named}", other, sent: @sent }
+}
+
+// Tells every message's story at once, since any of them may be traced.
+pub fn Model.judge(edit self, command: Judged) {
+  if command.is_by_uid { return @by_uid.push(command) }
+
+  for id, edit record in @records {
+    if @mails.find_where(mail => mail.id == id) is some(index) and command.has(index + 1) {
+      until = if record.former is some((_, line)) { ", which was % until line {line}" } else { "" }
+      record.beats.push(command.beat("it as position {index + 1}{until}", record.former?.0))
+    } else if record.left.filter(each => command.has(each.0)).min() is some((position, line)) {
+      now = @mails.get(position - 1)?.id
+      there = if now is none { "beyond the known count" } else { "%" }
+      named = "position {position}, which it left on line {line}; that is now {there}"
+      record.beats.push(command.beat(named, now))
+    }
+  }
+}
+
+fn Model.beats_text(self, beats: [Beat], endings: Map<Int, Text>) -> Text {
+  var text = "", joined = List<Beat>()
+  for index, beat in beats {
+    var words = if beat.other is some(id) {
+      beat.text.replace("%", @records[id].label())
+    } else {
+      beat.text
+    }
+
+    var lines = "line {beat.line}"
+    if beat.move_from is some(from) {
+      joined.push(beat)
+      if beats.get(index + 1)?.move_from is not none { continue }
+
+      if joined[0].line != beat.line { lines = "lines {joined[0].line}-{beat.line}" }
+      removed = if joined.size == 1 { "{words} is" } else { "{joined.size} messages are" }
+      words = "moves from position {from + joined.size - 1} to {from - 1}, as {removed} removed"
+      joined.clear()
+    }
+
+    if beat.sent is some(sent) { words.add(endings.get(sent) else " (unfinished)") }
+    text.add(if words.starts_with("line ") { words } else { "{lines}: {words}\n" })
+  }
+
+  text
+}
+
+fn Model.story(self, uid: Int, forgotten_on: Int?, endings: Map<Int, Text>) -> Text {
+  record = @records.first_where(each => each.uid == uid and not each.is_merged) else return ""
+  fate = if forgotten_on is some(line) {
+    "was forgotten on line {line}"
+  } else if @mails.find_where(mail => @records[mail.id].uid == uid) is some(index) {
+    "ends at position {index + 1}"
+  } else if record.entries.last()?.effect == :removed {
+    "was removed"
+  } else {
+    "has no known position"
+  }
+
+  var beats = @records.filter(each => each.uid == uid).flat_map(each => each.beats)
+  beats.append(record.history_lines().map(((line, text)) => Beat { line, text }))
+  beats.append(@by_uid.filter(each => each.has(uid)).map(each => each.beat("its UID", none)))
+  beats.sort_by(beat => (beat.line, beat.sent else 0))
+
+  var notes = ""
+  for (line, note) in @notes.sorted_by(each => each.0) {
+    if note is :plain(text) { notes.add("line {line}: {text}\n") }
+  }
+
+  "Mailbox {@name}, UIDVALIDITY {@validity}: UID {uid} {fate}\n{@beats_text(beats, endings)}"
+    + section("Notes", notes)
+}
+
+// The mailbox's part of a trace. `endings` has what follows each finished command, by its line.
+pub fn Model.stories(take self, uid: Int, endings: Map<Int, Text>) -> Text {
+  @settle()
+  @story(uid, none, endings) + @earlier.map(((line, was)) => was.story(uid, line, endings)).join("")
 }

@@ -1,7 +1,8 @@
-// Compares whole reports with a model's. A pretend server writes the session as it goes, and tells
-// the model what each line means.
-import ./model { Effect, Entry, Flag, Model, Verb, Waiting, list_of }
+// Compares whole reports and traces with a model's. A pretend server writes the session as it goes,
+// and tells the model what each line means.
+import ./model { Effect, Entry, Flag, Judged, Model, Verb, Waiting, list_of }
 import ./session { Session }
+import ./story
 
 type Small = Int where 1 <= it <= 7
 type Few = List<Flag> where it.size <= 2
@@ -70,6 +71,7 @@ data Server {
   is_open: Bool = false,
   is_read_only: Bool = false,
   queue: List<Sent> = [],
+  endings: Map<Int, Text> = Map(),  // What a trace says of each finished command, by its line.
 }
 
 const no_end = 4_294_967_295
@@ -151,7 +153,8 @@ fn Server.take_step(edit self, step: Step) {
       }
 
       @model.arrive()
-      _ = @say("S: ", "* {size + 1} EXISTS")
+      line = @say("S: ", "* {size + 1} EXISTS")
+      @model.start_new(line)
     }
     :change_validity => {
       // Here it would be the start of the answer to the SELECT.
@@ -160,6 +163,7 @@ fn Server.take_step(edit self, step: Step) {
 
       line = @say("S: ", "* OK [UIDVALIDITY {@model.validity + 1}]")
       @model.change_validity(line)
+      @model.start_new(line)
       @interrupt()
     }
     _ if size == 0 => {}
@@ -178,6 +182,7 @@ fn Server.status(edit self, name: Str, is_changed: Bool) {
   line = @say("S: ", "* STATUS {name} (UIDVALIDITY {validity})")
   if is_changed {
     @named(name).change_validity(line)
+    @named(name).start_new(line)
     if is_open { @interrupt() } else { @named(name).is_size_known = false }
   }
 }
@@ -224,6 +229,7 @@ fn Server.open(edit self, select: Select) {
   line = @say("S: ", "* OK [UIDVALIDITY {@model.validity + Int(is_changed)}]")
   if not is_count_first { _ = @say("S: ", exists) }
   if is_changed { @model.change_validity(line) }
+  @model.start_new(if not is_count_first { line + 1 } else if is_changed { line } else { line - 1 })
   if lost is some(uid) {
     listed = @say("S: ", "* VANISHED (EARLIER) {uid}")
     @model.end_history(listed, uid)
@@ -398,6 +404,21 @@ fn Server.send(edit self, command: Command) {
   }
 
   @queue.push(sent)
+  if @queue.size == 1 { @judge_first(line) }
+}
+
+fn Server.judge_first(edit self, line: Int) {
+  sent = @queue.first() else return
+  numbers = sent.numbers() else return
+  if not @is_open or numbers.to is none { return }
+
+  @model.judge(Judged {
+    line,
+    sent: sent.line,
+    title: sent.title,
+    ranges: numbers.ranges(),
+    is_by_uid: numbers.is_by_uid,
+  })
 }
 
 fn Server.answer_all(edit self, outcome: Outcome) {
@@ -425,6 +446,9 @@ fn Server.answer(edit self, wanted: Outcome) {
   } else if copy sent.command is :store(store) and not @is_read_only {
     accept(edit @model, line, edit sent, store, if outcome is :spares(number) { number } else { 0 })
   }
+
+  @endings[sent.line] = if outcome == :refused { " (refused)" } else { "" }
+  @judge_first(line)
 }
 
 fn Server.respond(edit self, command: Command) {
@@ -537,11 +561,20 @@ fn compare_with_model(steps: [Step], has_labels: Bool, has_crlf: Bool) {
   for step in steps { server.take_step(step) }
   server.hang_up()
 
-  var session = Session.new()
-  for line in server.wire { session.add_line(line) }
-  session.finish()
-  expect without_layout(render(session.into_folders()))
-    == server.named("INBOX").report() + server.named("Sent").report()
+  (inbox, sent) = (server.named("INBOX"), server.named("Sent"))
+  for is_traced in [false, true] {
+    var session = Session.new(is_traced)
+    for line in server.wire { session.add_line(line) }
+    session.finish()
+    folders = session.into_folders()
+    expect without_layout(render(folders)) == inbox.report() + sent.report()
+    if not is_traced { continue }
+
+    for uid in 1..=9 {
+      expect without_layout(story.render(folders, uid))
+        == inbox.stories(uid, server.endings) + sent.stories(uid, server.endings)
+    }
+  }
 }
 
 test "the report agrees with a plain list" (steps: List<Step>, has_labels: Bool, has_crlf: Bool) {
