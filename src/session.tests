@@ -1,5 +1,6 @@
 import ./helpers { final_state, replay }
 import ./report
+import ./story
 
 // Lines 1 to 6.
 const inbox = `a SELECT inbox | * 2 EXISTS | * OK [UIDVALIDITY 7] | a OK [READ-WRITE]`
@@ -246,6 +247,8 @@ table Verb | text: Str {
   read_all | "FETCH 1:* BODY[]"
   delete   | `STORE 2,* +FLAGS.SILENT (\Deleted)`
   by_uid   | `UID STORE 3:* +FLAGS.SILENT (\Deleted)`
+  flag     | "STORE 3 +FLAGS.SILENT (x)"
+  move     | "MOVE 2:4 Other"
 }
 
 table Ending | text: Str {
@@ -301,6 +304,63 @@ test "no order of lines leaves a UID in two places, or a history out of order" (
     expect uids == mailbox.placed.keys()
     expect mailbox.messages.iter()
       .all((_, message) => message.history.is_sorted_by(event => event.line))
+  }
+}
+
+// The number that follows these words, if a line has them.
+fn number_after(line: Str, words: Str) -> Int? {
+  rest = try line.cut_text(words).1
+  rest[..rest.skip(0, ascii_set("0123456789"))].to_int()
+}
+
+// Reads a section of a trace as a developer would, keeping track of where the message is.
+fn expect_positions_to_follow(section: Str, shown: Str) {
+  var start = 0, position = 0, is_removed = false, last_line = 0
+  for line in section.lines()[1..] {
+    number = number_after(line.replace("  lines ", "  line "), "  line ")
+    expect number is some(found) and found >= last_line
+    last_line = number else 0
+
+    if number_after(line, "starts at position ") is some(at) {
+      (start, position, is_removed) = (at, at, false)
+    } else if number_after(line, "moves from position ") is some(from) {
+      to = number_after(line, " to ") else 0
+      expect from == position and from - to == (number_after(line, ", as ") else 1)
+      expect not is_removed
+      position = to
+    } else if number_after(line, "names it as position ") is some(at) {
+      expect at == position and not is_removed and line.contains("which was") == (position < start)
+    } else if number_after(line, "names position ") is some(at) {
+      expect at <= start and (at > position or (at == position and is_removed))
+    } else if number_after(line, ", position ") is some(at) {
+      expect at == position and not is_removed and shown.contains("  {line}\n")
+      is_removed = line.contains(": removed")
+    }
+  }
+
+  if number_after(section, "ends at position ") is some(at) {
+    expect at == position and not is_removed
+    expect shown.contains("  {"{at}".pad_end(9)} UID {number_after(section, ": UID ") else 0} ")
+  }
+}
+
+// This too goes on after a problem.
+test "in any order of lines, a trace's positions follow from its moves and agree with the report" (
+  lines: [AnyLine; 60],
+) {
+  var session = Session.new(is_traced: true)
+  for count, line in lines {
+    session.add_line(line.text()) catch _ {}
+    if count % 10 != 9 { continue }
+
+    folders = (copy session).into_folders()
+    shown = report.render(folders)
+    for uid in 1..=6 {
+      sections =
+        story.render(folders, uid).split_text("\n\n").filter(each => each.starts_with("Mailbox"))
+      expect sections.size == shown.count("\n  UID {uid}\n") + shown.count("\n  UID {uid}, ")
+      for section in sections { expect_positions_to_follow(section, shown) }
+    }
   }
 }
 
