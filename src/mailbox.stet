@@ -24,7 +24,7 @@ pub type Mailbox {
   pub readonly untracked: List<(Serial, Message)> = [],
   // The last line that removed a message without showing both its position and its UID, or 0.
   pub readonly last_blind_removal: Int = 0,
-  pub readonly unclear: Unclear = Unclear.new(),
+  pub readonly unclear: Unclear,
   pub readonly shifts: Shifts = Shifts.new(),
   pub readonly notes: List<Note> = [],
   pub readonly journal: Journal,  // Every change to `positions` goes through this.
@@ -122,7 +122,7 @@ pub spec fn Mailbox.can_tie(self, position: Int, uid: Uid) -> Bool {
 }
 
 pub fn Mailbox.new(is_traced: Bool = false) -> Mailbox {
-  Mailbox { journal: Journal.new(is_traced) }
+  Mailbox { unclear: Unclear.new(is_traced), journal: Journal.new(is_traced) }
 }
 
 pub fn Mailbox.count(self) -> Count { @positions.count }
@@ -177,9 +177,10 @@ pub fn Mailbox.set_validity(edit self, line: Int, validity: Count) -> Mailbox? {
     return none
   }
 
-  var positions = Positions.new(), journal = Journal.new(@journal.is_kept)
-  journal.apply(edit positions, line, :growth(@count()))
-  fresh = Mailbox { validity, positions, journal, is_count_known: @is_count_known }
+  var fresh = Mailbox.new(is_traced: @journal.is_kept)
+  fresh.set_count(line, @count())
+  fresh.validity = validity
+  fresh.is_count_known = @is_count_known
   replace(edit self, fresh)
 }
 

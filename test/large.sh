@@ -51,3 +51,26 @@ awk 'BEGIN {
 }' | timeout 60 "$PROGRAM" > out
 expect_line 'position 1: .* assumed from b100000 FETCH'
 [ "$(grep -c 'assumed from' out)" = 100000 ]
+
+# A trace of the first session above, with a command after each removal.
+awk 'BEGIN {
+  print "* 200000 EXISTS"
+  for (i = 1; i <= 200000; i++) print "* " i " FETCH (UID " i " FLAGS ())"
+  for (i = 1; i <= 100000; i++) print "* " i " EXPUNGE\na COPY 150000 x\na OK"
+}' | timeout 60 "$PROGRAM" --trace 200000 > out
+expect_line '^Mailbox: UID 200000 ends at position 100000$'
+expect_line 'names it as position 150000, which was UID 199999 until line 349999$'
+expect_line 'names position 150000, which it left on line 350002; that is now beyond the known count$'
+
+# Each command names a neighbor, whose UID is only good if no later unclear VANISHED reaches it.
+awk 'BEGIN {
+  print "* 1000000 EXISTS\n* 999999 FETCH (UID 999999)\n* 1000000 FETCH (UID 1000000)"
+  for (i = 1; i <= 500000; i++) print "* VANISHED " i "\na COPY 1:1000000 x\na OK"
+}' | timeout 60 "$PROGRAM" --trace 1000000 > out
+[ "$(grep -c 'which was UID 999999 until' out)" = 500000 ]
+
+# The last message of the largest mailbox passes through every position.
+printf '* 4294967295 EXISTS\n* 4294967295 FETCH (UID 4294967295)\n* VANISHED 1:4294967293\na COPY 9 x\n' \
+  | timeout 60 "$PROGRAM" --trace 4294967295 > out
+expect_line 'from position 4294967295 to 2, as 4,294,967,293 messages are removed$'
+expect_line 'a COPY names position 9, which it left on line 3;'
