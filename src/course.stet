@@ -29,6 +29,16 @@ pub type Stay {
   former: Former? = none,
   removed_on: Int? = none,
 }
+  // Each move begins where the last one ended, or at the start.
+  claim every index, move in @moves {
+    move.from == (if index == 0 { @start } else { @moves[index - 1].to }) and move.to <= move.from
+  }
+
+// Whether the message is where its start and its moves say, unless it has been removed.
+spec fn Stay.is_in_step(self, positions: Positions) -> Bool {
+  @removed_on is not none
+    or (@position() <= positions.count and positions.at(@position()) == @serial)
+}
 
 type Course {
   positions: Positions = Positions.new(),
@@ -36,6 +46,8 @@ type Course {
   stay: Stay? = none,
   ended: List<Stay> = [],
 }
+  // A stay never passes to another message.
+  claim if @stay is some(stay) { stay.is_in_step(@positions) }
 
 pub fn stays_of(mailbox: Mailbox, uid: Uid, mentions: [Mention]) -> List<Stay> {
   // A message gets a new serial after each loss of positions, and the old one keeps its UID.
@@ -107,6 +119,26 @@ fn Stay.position(self) -> Position { @moves.last()?.to else @start }
 
 // Takes in a removal that `positions` has yet to go through.
 fn Stay.meet(edit self, line: Int, removal: Removal, positions: Positions) {
+  spec before = (old self).position()
+  spec is_present = old @removed_on is none
+  claim @serial == old @serial
+
+  // It's taken to be removed just if its position goes.
+  claim if is_present {
+    (@removed_on is not none) == (removal.first <= before < removal.first + removal.amount)
+  } else {
+    identical(self, old self)
+  }
+
+  // Nothing is kept from before an unclear VANISHED in its gap, and nothing else restarts it.
+  claim if @removed_on is none
+      and removal.unclear is some(gap)
+      and removal.first <= before <= gap.last {
+    @line == line and @moves.is_empty() and @namings.is_empty() and @former is none
+  } else {
+    @line == old @line and @start == old @start and (old @moves).is_prefix_of(@moves)
+  }
+
   if @removed_on is not none { return }
 
   from = @position()
@@ -144,6 +176,31 @@ fn Stay.find_former(edit self, same_line: [Step], positions: Positions) {
 
 // Finds the message's position in a set, or else the lowest that it has left.
 fn Stay.naming(self, numbers: NumberSet, positions: Positions) -> Naming? {
+  proved require @is_in_step(positions)
+  claim (result is some(:held(_, _)))
+    == (@removed_on is none and numbers.first_from(@position()) == @position())
+  claim if result is some(:left(left, left_on, _)) {
+    if left == @position() {
+      @removed_on == left_on
+    } else {
+      @moves.any(move => move.line == left_on and move.to < left <= move.from)
+    }
+  }
+
+  claim if result is some(:held(held, _)) {
+    held <= positions.count and positions.at(held) == @serial
+  }
+
+  claim if result is some(:left(left, _, now)) {
+    @position() <= left <= @start
+      and (left > @position() or @removed_on is not none)
+      and (if left <= positions.count {
+        now is some(serial) and serial == positions.at(left)
+      } else {
+        now is none
+      })
+  }
+
   // It has passed through every position from its start down to its own.
   position = try numbers.first_from(@position())
   if position > @start { return none }
