@@ -82,6 +82,15 @@ test "the example prints what the README shows" with scenarios {
   })
 }
 
+test "the example's traces are what the README shows" with scenarios {
+  (uid, block) = each((104, 3), (103, 5))
+  shown = readme.utf8_lossy().split_text("```\n")[block]
+  with_tool(() => {
+    expect run_command("--trace {uid}", input: example.utf8_lossy())
+      == CommandResult { stdout: shown }
+  })
+}
+
 test "a validity number that's cut short forgets nothing" with scenarios {
   with_tool(() => {
     expect run_command("", input: session_text + "\n* OK [UIDVALIDITY 12") == CommandResult {
