@@ -1,8 +1,10 @@
 # Notes
 
 ## Open questions
-- A command that never becomes the current one and never finishes has no line to be judged on, so a
-  trace leaves it out. Should it be listed as `(unfinished)` on the line where it was sent?
+- Some loggers put one time before a whole response, and none inside its counted strings. In a plain
+  log of that kind, a line of mail that begins with a time looks just like a line that the logger
+  timed. Where the string could end in either place, the session stops, since a wrong guess could
+  break rule 2. Should the string be taken as it stands in the file instead?
 
 ## Rules that must always hold
 1. Each removal lowers every later position by exactly one, and moves no earlier one, before the
@@ -19,8 +21,17 @@
 8. Every position in a trace follows from the start and the moves above it, and agrees with the
    report.
 9. A trace's section never mixes two messages, even ones that share a UID.
+10. A log with times gives the same report and the same traces as that log would without them.
 
 ## Other rules
+- A log begins with a time if its first command or response has one. A line with nothing but a time
+  decides nothing. In any other log, a time is skipped where there is one, and none is needed.
+- Only the first line of a command or response needs a time. `DONE` and the server's `+` need one.
+- A time on a later line is skipped too, and doesn't count toward a counted string. But in a plain
+  log, such lines are taken as they are until some command or response has had a time.
+- In a plain log, a counted string with times on only some of its lines stops the session if,
+  counted with those times, it would end where the rest of its command or response could begin.
+  Blank lines don't count as lacking one.
 - Each mailbox is reported as it was last seen, with the last flags known for each message.
 - Reopening a mailbox unties its positions and keeps its UIDs, so a history goes on once its UID is
   seen again. An EXISTS that lowers the count does the same, with a note.
@@ -106,6 +117,7 @@
 - Every FETCH, STORE, COPY and MOVE is considered, with their UID forms, unless its set has `*` or
   `$`. It's judged where it becomes the current command, or where it finishes if that's sooner, in
   the mailbox that's open after that line. One that takes several lines counts as sent on the first.
+- A command that never becomes current and never finishes is left out.
 - A command gets one line at most. A UID form names the UID, even if the message has no position.
   Any other names its position, or else the lowest that it has left since its start, by moves or by
   its own removal. A loss of positions ends that.
