@@ -73,7 +73,7 @@ fn cause_of(statement: Statement, tag: [u8], name: Str) -> Frozen<Cause> {
   Frozen.of(Cause { line: statement.line, title: "{tag.utf8_lossy()} {name}" })
 }
 
-// This is strict so that a log with a prefix on each line, such as a time, isn't read as a long
+// This is strict so that a log with a prefix on each line, such as `9:15`, isn't read as a long
 // list of commands that do nothing.
 fn is_command_name(name: Str) -> Bool {
   name.bytes[0].is_letter() and name.bytes.all(byte => byte is 'A'..='Z' | '0'..='9' | '-' | '_')

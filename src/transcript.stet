@@ -1,6 +1,7 @@
 // Works out who sent each line of a saved session, and returns whole statements in order.
 import ./problem { Problem }
 import ./statement { Assembler, Statement, is_status_word }
+import ./timestamp
 
 pub table Side | label: Str {
   client       | "C:"
@@ -9,7 +10,8 @@ pub table Side | label: Str {
 
 pub type Transcript {
   line: Int = 0,
-  has_labels: Bool? = none,  // The first line that isn't blank decides this.
+  has_had_time: Bool = false,  // Whether any command or response has begun with one.
+  has_labels: Bool? = none,    // The first line that isn't blank decides this.
   client: Assembler = Assembler.new(),
   server: Assembler = Assembler.new(),
   is_client_waiting: Bool = false,  // For the server's `+`, before it sends a counted string.
@@ -74,7 +76,7 @@ pub fn Transcript.add_line(edit self, line: [u8]) -> (Side, Statement)? {
 
   @line += 1
   bytes = if @line == 1 { line.strip_prefix("\u{feff}") else line } else { line }
-  (side, content) = try @attribute(bytes)
+  (side, content) = try @attribute(@skip_time(bytes))
   match side {
     :client => {
       statement = @client.add_line(@line, content)
@@ -107,6 +109,24 @@ pub fn Transcript.finish(self) {
   }
 }
 
+// Returns the line as it would be in a log without times.
+fn Transcript.skip_time(edit self, line: [u8]) -> [u8] {
+  rest = timestamp.strip(line) else return line
+  if @has_labels != true and @side_under_way() is not none {
+    // With no label in front of it, what looks like a time may be someone's mail.
+    return if @has_had_time { rest } else { line }
+  }
+
+  if not rest.trim().is_empty() { @has_had_time = true }
+  rest
+}
+
+// In a plain log, the side whose command or response goes on in the next line.
+fn Transcript.side_under_way(self) -> Side? {
+  if @server.unfinished is not none { return :server }
+  if @client.unfinished is not none and not @is_client_waiting { :client } else { none }
+}
+
 // Returns who sent the line and what they sent, or none if it only spaces the file out.
 fn Transcript.attribute(edit self, line: [u8]) -> (Side, [u8])? {
   proved require @line > 0
@@ -124,11 +144,7 @@ fn Transcript.attribute(edit self, line: [u8]) -> (Side, [u8])? {
 
   claim if (old self).is_in_string(line) { succeeds }
 
-  if @has_labels != true {
-    if @server.unfinished is not none { return (:server, line) }
-    if @client.unfinished is not none and not @is_client_waiting { return (:client, line) }
-  }
-
+  if @has_labels != true and @side_under_way() is some(side) { return (side, line) }
   if line.trim().is_empty() { return none }
 
   labeled = split_label(line)

@@ -97,3 +97,34 @@ test "nothing before the go-ahead lets an upload pass for a response" (first: Li
 
   expect shown.last() == "3 client a APPEND X # <* 1 EXPUNGE>"
 }
+
+test "times aren't part of a counted string, but the line endings after them are" {
+  (time, label) = (each("09:15:02", "[2027-01-07 09:15:02.5Z]"), each("", "S: "))
+  lines = ["* 1 FETCH (A \{27}\r", "\r", "09:15:03 x\r", "* 1 EXPUNGE\r", ")\r"]
+  timed = lines.map(line => "{time} {label}{line}")
+  expect split(timed.map(line => line[..]))
+    == ["1 server * 1 FETCH (A #) <\r\n09:15:03 x\r\n* 1 EXPUNGE\r\n>"]
+}
+
+test "a time by itself is a blank line, even in a counted string" {
+  expect split([
+    "\u{feff}09:15:02",
+    "09:15:02 a APPEND X \{3+}",
+    "09:15:02\r",
+    "09:15:02",
+    "09:15:02",
+  ]) == ["2 client a APPEND X # <\r\n\n>"]
+  expect split(["09:15:02 C: a APPEND X \{1+}", "09:15:02", "09:15:02 C: x"])
+    == ["1 client a APPEND X # <x>"]
+}
+
+test "mail that begins with a time is left alone in a log without times" {
+  expect split(["09:15:02", "* 1 FETCH (A \{21}", "09:15:02 * 1 EXPUNGE", ")", "* 2 EXPUNGE"])
+    == ["2 server * 1 FETCH (A #) <09:15:02 * 1 EXPUNGE\n>", "5 server * 2 EXPUNGE"]
+  expect split(["C: a APPEND X \{10+}", "C: 09:15:02 x"]) == ["1 client a APPEND X # <09:15:02 x>"]
+}
+
+test "a log may begin without a time and have them later" {
+  expect split(["* OK hi", "09:15:02 a APPEND X \{11}", "+", "09:15:03 * 1 EXPUNGE", "a OK"])
+    == ["1 server * OK hi", "3 server +", "2 client a APPEND X # <* 1 EXPUNGE>", "5 server a OK"]
+}
