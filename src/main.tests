@@ -662,3 +662,42 @@ test "a prefix that isn't a time is refused" with scenarios {
     }
   })
 }
+
+test "a response that lacks its time stops the session" with scenarios {
+  input = """
+    09:15:02 C: a1 SELECT INBOX
+    09:15:02 S: * 3 EXISTS
+    09:15:02 S: * OK [UIDVALIDITY 123] ok
+    09:15:02 S: a1 OK [READ-WRITE] done
+    09:15:02 C: a2 FETCH 1:* (UID FLAGS)
+    09:15:02 S: * 1 FETCH (UID 101 FLAGS ())
+    09:15:02 S: * 2 FETCH (UID 102 FLAGS ())
+    09:15:02 S: * 3 FETCH (UID 103 FLAGS ())
+    09:15:02 S: a2 OK done
+    S: * 1 EXPUNGE
+    09:15:03 S: * 1 EXPUNGE
+
+    """
+  stdout = """
+    Mailbox INBOX, UIDVALIDITY 123: 3 messages
+      Position  Message        Flags
+      1         UID 101        ()
+      2         UID 102        ()
+      3         UID 103        ()
+
+    History
+      UID 101
+        line 6, position 1: ()
+      UID 102
+        line 7, position 2: ()
+      UID 103
+        line 8, position 3: ()
+
+    Incomplete: the session couldn't be followed from line 10 on.
+
+    """
+  with_tool(() => {
+    expect run_command("", input: input)
+      == CommandResult { exit_code: 1, stdout, stderr: "mailbox-sync: line 10: expected a time\n" }
+  })
+}

@@ -8,10 +8,13 @@ pub table Side | label: Str {
   server       | "S:"
 }
 
+// Whether the first command or response had a time, or only a later one, or none so far.
+type Times = required | optional | unseen
+
 pub type Transcript {
   line: Int = 0,
-  has_had_time: Bool = false,  // Whether any command or response has begun with one.
-  has_labels: Bool? = none,    // The first line that isn't blank decides this.
+  times: Times = :unseen,
+  has_labels: Bool? = none,  // The first line that isn't blank decides this.
   client: Assembler = Assembler.new(),
   server: Assembler = Assembler.new(),
   is_client_waiting: Bool = false,  // For the server's `+`, before it sends a counted string.
@@ -21,7 +24,7 @@ pub type Transcript {
   claim @line >= 0 and (@line > 0 or @has_labels is none)
   claim @has_labels is not none or (@client.unfinished is none and @server.unfinished is none)
 
-spec fn Transcript.assembler(self, side: Side) -> Assembler {
+fn Transcript.assembler(self, side: Side) -> read Assembler {
   match side {
     :client => @client
     :server => @server
@@ -111,14 +114,30 @@ pub fn Transcript.finish(self) {
 
 // Returns the line as it would be in a log without times.
 fn Transcript.skip_time(edit self, line: [u8]) -> [u8] {
-  rest = timestamp.strip(line) else return line
+  rest = timestamp.strip(line)
   if @has_labels != true and @side_under_way() is not none {
     // With no label in front of it, what looks like a time may be someone's mail.
-    return if @has_had_time { rest } else { line }
+    return if @times is :unseen { line } else { rest else line }
   }
 
-  if not rest.trim().is_empty() { @has_had_time = true }
-  rest
+  if rest is some(text) {
+    if @times is :unseen and not text.trim().is_empty() {
+      @times = if @has_labels is none { :required } else { :optional }
+    }
+
+    return text
+  }
+
+  if @times is :required and not line.trim().is_empty() and not @is_labeled_continuation(line) {
+    fail Problem { line: @line, message: "expected a time" }
+  }
+
+  line
+}
+
+fn Transcript.is_labeled_continuation(self, line: [u8]) -> Bool {
+  (side, _) = split_label(line) else return false
+  @has_labels == true and @assembler(side).unfinished is not none
 }
 
 // In a plain log, the side whose command or response goes on in the next line.

@@ -128,3 +128,26 @@ test "a log may begin without a time and have them later" {
   expect split(["* OK hi", "09:15:02 a APPEND X \{11}", "+", "09:15:03 * 1 EXPUNGE", "a OK"])
     == ["1 server * OK hi", "3 server +", "2 client a APPEND X # <* 1 EXPUNGE>", "5 server a OK"]
 }
+
+test "once a log begins with a time, every command and response needs one" {
+  lines: List<Str> = each(
+    ["", "09:15:02 a IDLE", " \r", each("* 1 EXPUNGE", "+", "DONE", "9:15 b NOOP", "S: a OK")],
+    ["", "09:15:02 C: a IDLE", " \r", each("S: * 1 EXPUNGE", "C: DONE", "* 1 EXPUNGE")],
+    ["09:15:02 * 1 FETCH (A \{1}", "", ")", "* 1 EXPUNGE"],
+    ["09:15:02 a APPEND X \{9}", "09:15:02 * OK", "", "+"],
+    ["09:15:02 S: * 1 FETCH (A \{9}", "S: x", "", "C: b NOOP"],
+  )
+  expect split(lines) fails Problem { line: 4, message: "expected a time" }
+}
+
+test "a time by itself doesn't make the log one that begins with a time" {
+  expect split(["09:15:02", "* OK", "a NOOP"]) == ["2 server * OK", "3 client a NOOP"]
+}
+
+test "the later lines of a command or a response need no time" {
+  (label, last_time) = (each("", "S: "), each("", "09:15:03 "))
+  expect split(["09:15:02 {label}* 1 FETCH (A \{12}", "{label}* 1 EXPUNGE", "{last_time}{label})"])
+    == ["1 server * 1 FETCH (A #) <* 1 EXPUNGE\n>"]
+  expect split(["09:15:02 a APPEND X \{11}", "09:15:03 +", "* 1 EXPUNGE"])
+    == ["2 server +", "1 client a APPEND X # <* 1 EXPUNGE>"]
+}
