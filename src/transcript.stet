@@ -11,9 +11,16 @@ pub table Side | label: Str {
 // Whether the first command or response had a time, or only a later one, or none so far.
 type Times = required | optional | unseen
 
+// What the lines of a plain log's current counted string have shown so far.
+data StringTimes {
+  skipped: Int = 0,  // The bytes that were taken for times.
+  has_untimed_line: Bool = false,
+}
+
 pub type Transcript {
   line: Int = 0,
   times: Times = :unseen,
+  string_times: StringTimes = StringTimes {},
   has_labels: Bool? = none,  // The first line that isn't blank decides this.
   client: Assembler = Assembler.new(),
   server: Assembler = Assembler.new(),
@@ -115,9 +122,13 @@ pub fn Transcript.finish(self) {
 // Returns the line as it would be in a log without times.
 fn Transcript.skip_time(edit self, line: [u8]) -> [u8] {
   rest = timestamp.strip(line)
-  if @has_labels != true and @side_under_way() is not none {
-    // With no label in front of it, what looks like a time may be someone's mail.
-    return if @times is :unseen { line } else { rest else line }
+  if @has_labels != true and @side_under_way() is some(side) {
+    // With no label after it, what looks like a time may be someone's mail.
+    if @times is :unseen { return line }
+
+    text = rest else line
+    @check_string_times(side, line, text)
+    return text
   }
 
   if rest is some(text) {
@@ -133,6 +144,36 @@ fn Transcript.skip_time(edit self, line: [u8]) -> [u8] {
   }
 
   line
+}
+
+// A logger that leaves a line of a counted string untimed may have timed none of them, and then
+// what was skipped was mail. This fails if the string would also end well when it's read that way.
+fn Transcript.check_string_times(edit self, side: Side, line: [u8], text: [u8]) {
+  owed = @assembler(side).owed
+  skipped = @string_times.skipped + line.size - text.size
+  has_untimed_line =
+    @string_times.has_untimed_line or (text.size == line.size and not line.trim().is_empty())
+
+  other_end = owed - @string_times.skipped
+  if owed > 0 and skipped > 0 and has_untimed_line and 0 <= other_end <= line.size {
+    if can_follow_mail(side, if other_end == 0 { text } else { line[other_end..] }) {
+      statement = @assembler(side).unfinished else panic("a counted string is in a statement")
+      message = "a counted string has times on only some of its lines, so its end is unclear"
+      fail Problem { line: statement.line, message }
+    }
+  }
+
+  @string_times = if owed > text.size {
+    StringTimes { skipped, has_untimed_line }
+  } else {
+    StringTimes {}
+  }
+}
+
+// Mail may end a command. Otherwise its line goes on, to the end of a list or to another count.
+fn can_follow_mail(side: Side, rest: [u8]) -> Bool {
+  if rest.trim().is_empty() { return side is :client }
+  rest[0] is ' ' | ')' and rest.trim().last() is some(')' | '}')
 }
 
 fn Transcript.is_labeled_continuation(self, line: [u8]) -> Bool {

@@ -151,3 +151,67 @@ test "the later lines of a command or a response need no time" {
   expect split(["09:15:02 a APPEND X \{11}", "09:15:03 +", "* 1 EXPUNGE"])
     == ["2 server +", "1 client a APPEND X # <* 1 EXPUNGE>"]
 }
+
+test "a counted string that ends well with or without its times is a problem" {
+  // Without its time, this string would swallow the removal, and the FETCH would still be whole.
+  swallowing: List<Str> = [
+    "09:15:02 * 1 FETCH (A \{28}",
+    "[2027-01-07 09:15:02,12] hi",
+    ")",
+    "09:15:02 * 1 EXPUNGE",
+    "09:15:02 * 1 FETCH (B (NIL) UID 9)",
+  ]
+  lines: List<Str> = each(
+    swallowing,
+    ["09:15:02 a APPEND X \{14+}", "Hi", "09:15:02 x", "", "09:15:02 * 2 EXISTS"],
+    ["09:15:02 * 1 FETCH (A \{14}", "Hi", "09:15:02 x", each("09:15:02 )", " B \{1}")],
+    ["09:15:02 * 1 FETCH (A \{13}", "Hi", "09:15:02 x)"],
+  )
+  expect split(lines) fails Problem { line: 1, message } and message.ends_with("end is unclear")
+}
+
+test "a counted string with times on some lines is read if it can only end without them" {
+  times = [each("", "09:15:02 "), each("", "09:15:02 "), each("", "09:15:02 ")]
+  expect split([
+    "09:15:02 * 1 FETCH (A \{18}",
+    "{times[0]}Hello",
+    "{times[1]}* 1 EXPUNGE",
+    "{times[2]})",
+  ]) == ["1 server * 1 FETCH (A #) <Hello\n* 1 EXPUNGE\n>"]
+}
+
+test "blank lines and an earlier string don't make a counted string's end unclear" {
+  expect split([
+    "09:15:02 a APPEND X \{4+}",
+    "Hi",
+    "! \{11+}",
+    "09:15:02 x",
+    "",
+    "09:15:02 12345678",
+  ]) == ["1 client a APPEND X # # <Hi\n!> <x\n\n12345678>"]
+}
+
+// The logger here writes a whole statement at a time, and the mail quotes a log.
+test "mail that begins with a time is never miscounted beside a line that doesn't" (
+  quoted: List<Bool>,
+  untimed_at: Size,
+  is_upload: Bool,
+  has_last_lf: Bool,
+) {
+  var lines = quoted.map(is_quoted => if is_quoted { "09:15:02 * 1 EXPUNGE" } else { "" })
+  lines.insert(untimed_at % (lines.size + 1), "Hello")
+  mail = lines.join("\n") + if has_last_lf { "\n" } else { "" }
+  (start, end) = if is_upload {
+    ("a APPEND X \{{mail.size}+}", "")
+  } else {
+    ("* 1 FETCH (A \{{mail.size}}", ")")
+  }
+
+  file = "09:15:02 {start}\n{mail}{end}\n09:15:03 * 1 EXPUNGE"
+  if quoted.has(true) {
+    expect split(file.lines()) fails Problem { line: 1, message } and message.ends_with("unclear")
+  } else {
+    expect split(file.lines())
+      == split(file.replace("09:15:02 ", "").replace("09:15:03 ", "").lines())
+  }
+}
