@@ -62,7 +62,16 @@ data Sent {
   is_interrupted: Bool = false,
 }
 
+table Time  | text: Str {
+  short     | "09:15:02"
+  fine      | "09:15:02.123456"
+  dated     | "2027-01-07 09:15:02,123"
+  zoned     | "2027-01-07T09:15:02.5Z"
+  bracketed | "[2027-01-07 09:15:02+01:00]"
+}
+
 data Server {
+  times: List<Time>,  // The lines take these in turn. It's empty for a log without times.
   has_labels: Bool,
   ending: Text,
   wire: List<Text> = [],
@@ -97,7 +106,13 @@ fn Sent.cause(self) -> Text { "{@title} on line {@line}" }
 
 // Returns the line's number.
 fn Server.say(edit self, label: Str, line: Str) -> Int {
-  @wire.push("{if @has_labels { label } else { "" }}{line}{@ending}")
+  var text = "{if @has_labels { label } else { "" }}{line}"
+  if not @times.is_empty() {
+    time = @times[@wire.size % @times.size].text
+    text = if text != "" { "{time} {text}" } else { ["", time, "{time} "][@wire.size % 3] }
+  }
+
+  @wire.push(text + @ending)
   @wire.size
 }
 
@@ -124,6 +139,8 @@ fn Server.say_decoys(edit self, label: Str, start: Str, plus: Str, go_ahead: Str
     "S: * OK [UIDVALIDITY 99]",
     "",
     "C: x CLOSE",
+    "09:15:02 * 1 EXPUNGE",
+    "09:15:02",
     "x STORE 1 FLAGS (no) \{5}",
   ]
   _ = @say(label, "{start} \{{decoys.sum(decoy => decoy.size + @ending.size + 1)}{plus}}")
@@ -551,8 +568,8 @@ fn without_layout(report: Str) -> Text {
     .join("")
 }
 
-fn compare_with_model(steps: [Step], has_labels: Bool, has_crlf: Bool) {
-  var server = Server { has_labels, ending: if has_crlf { "\r" } else { "" } }
+fn compare_with_model(steps: [Step], has_labels: Bool, has_crlf: Bool, times: [Time] = []) {
+  var server = Server { times, has_labels, ending: if has_crlf { "\r" } else { "" } }
   for is_inbox in [false, true] {
     server.take_step(:run(:select(Select { is_inbox }), :ok))
     for _ in 0..4 { server.take_step(:arrive) }
@@ -584,4 +601,14 @@ test "the report agrees with a plain list" (steps: List<Step>, has_labels: Bool,
 // Most generated lists are too short to reach a note that takes five or six steps to set up.
 test "the report agrees with a plain list on long sessions" (steps: [Step; 80], has_labels: Bool) {
   compare_with_model(steps, has_labels, has_crlf: true)
+}
+
+test "times change neither the report nor a trace" (
+  steps: [Step; 30],
+  has_labels: Bool,
+  has_crlf: Bool,
+  time: Time,
+  other_times: List<Time>,
+) {
+  compare_with_model(steps, has_labels, has_crlf, [time] + other_times)
 }

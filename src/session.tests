@@ -198,7 +198,7 @@ test "a file that's cut at any byte is refused, or reads as one that's cut betwe
     "d OK [READ-ONLY] done",
   ]
 
-  (label, ending) = (each("", "S: "), each("\n", "\r\n"))
+  (time, label, ending) = (each("", "[09:15:02.5] "), each("", "S: "), each("\n", "\r\n"))
   var file = ""
   for statement in statements {
     side = if label != "" and statement[0] != '*' and not statement.contains(" OK") {
@@ -207,7 +207,7 @@ test "a file that's cut at any byte is refused, or reads as one that's cut betwe
       label
     }
 
-    line = side + statement.replace("\n", ending + side) + ending
+    line = time + side + statement.replace("\n", ending + time + side) + ending
     (without, with_it) = (report_on(file), report_on(file + line))
     expect with_it is not none
     for size in 1..line.size {
@@ -305,6 +305,25 @@ test "no order of lines leaves a UID in two places, or a history out of order" (
     expect mailbox.messages.iter()
       .all((_, message) => message.history.is_sorted_by(event => event.line))
   }
+}
+
+// Returns what each line was refused for, and then the report and the traces.
+fn outcome_of(lines: [AnyLine], time: Str) -> List<Text> {
+  var session = Session.new(is_traced: true), shown = List<Text>()
+  for line in lines {
+    session.add_line(time + line.text()) catch problem {
+      shown.push("line {problem.line}: {problem.message}")
+    }
+  }
+
+  folders = session.into_folders()
+  shown.push(report.render(folders))
+  for uid in 1..=6 { shown.push(story.render(folders, uid)) }
+  shown
+}
+
+test "in any order of lines, times change no problem, report or trace" (lines: List<AnyLine>) {
+  expect outcome_of(lines, "2027-01-07 09:15:02,123 ") == outcome_of(lines, "")
 }
 
 // The number that follows these words, if a line has them.

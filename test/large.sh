@@ -11,9 +11,14 @@ awk 'BEGIN {
   print "* 200000 EXISTS"
   for (i = 1; i <= 200000; i++) print "* " i " FETCH (UID " i " FLAGS ())"
   for (i = 1; i <= 100000; i++) print "* " i " EXPUNGE"
-}' | timeout 60 "$PROGRAM" > out
+}' > removals
+timeout 60 "$PROGRAM" removals > out
 expect_line '^Mailbox: 100,000 messages$'
 awk '$2 == "UID" { rows++; if ($3 != 2 * $1) wrong++ } END { exit wrong || rows != 100000 }' out
+
+# The same session with a time on each line.
+sed 's/^/[2027-01-07 09:15:02.123456+01:00] /' removals | timeout 60 "$PROGRAM" > timed
+cmp out timed
 
 # The largest mailbox that IMAP can describe.
 printf '* 4294967295 EXISTS\n* 4294967295 FETCH (UID 4294967295)\n* 1 EXPUNGE\n' \
@@ -35,8 +40,11 @@ awk 'BEGIN {
   print "* 1 EXISTS\n* 1 FETCH (BODY[] {12000000}"
   for (i = 0; i < 1000000; i++) print "* 1 EXPUNGE"
   print ")"
-}' | timeout 60 "$PROGRAM" > out
+}' > string
+timeout 60 "$PROGRAM" string > out
 expect_line '^Mailbox: 1 message$'
+sed 's/^/09:15:02 /' string | timeout 60 "$PROGRAM" > timed
+cmp out timed
 
 # Commands that are all sent ahead. The bodies come last first, and then all for one message.
 awk 'BEGIN {
