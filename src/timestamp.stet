@@ -12,6 +12,9 @@ pub fn strip(line: [u8]) -> [u8]? {
   if rest.is_empty() or rest == "\r".bytes { rest } else { rest.strip_prefix(" ") }
 }
 
+// A quick test, which is true of every line that has a time.
+pub fn may_begin(line: [u8]) -> Bool { line is ['0'..='9' | '[', ..] }
+
 const digits = ascii_set("0123456789")
 
 fn after_time(text: [u8]) -> [u8]? {

@@ -86,7 +86,10 @@ pub fn Transcript.add_line(edit self, line: [u8]) -> (Side, Statement)? {
 
   @line += 1
   bytes = if @line == 1 { line.strip_prefix("\u{feff}") else line } else { line }
-  (side, content) = try @attribute(@skip_time(bytes))
+
+  // A log without times only pays for a look at each line's first byte.
+  may_skip = @times is not :unseen or timestamp.may_begin(bytes)
+  (side, content) = try @attribute(if may_skip { @skip_time(bytes) } else { bytes })
   match side {
     :client => {
       statement = @client.add_line(@line, content)
