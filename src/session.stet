@@ -86,7 +86,8 @@ pub fn Session.new(is_traced: Bool = false) -> Session { Session { is_traced } }
 // one, so such a line is only refused if a few more bytes could have changed what it does.
 pub fn Session.add_line(edit self, line: [u8], has_lf: Bool = true) {
   claim if old @transcript.is_in_string(line) {
-    succeeds and identical(self, Session { ..old self, transcript: @transcript })
+    (succeeds or old @transcript.has_patchy_times(line))
+      and identical(self, Session { ..old self, transcript: @transcript })
   }
 
   // A response takes its step in the call that reads its last line, and nothing else takes one.

@@ -38,8 +38,30 @@ fn Transcript.assembler(self, side: Side) -> read Assembler {
   }
 }
 
-// Whether all of a line, with its LF, is owed to a counted string.
-pub spec fn Transcript.is_in_string(self, line: [u8]) -> Bool {
+// What a line would be in a log without times.
+spec fn Transcript.without_time(self, line: [u8]) -> [u8] {
+  if @times is :unseen and @is_mid_statement() { line } else { timestamp.strip(line) else line }
+}
+
+// Whether the next line of a plain log goes on with a command or a response.
+spec fn Transcript.is_mid_statement(self) -> Bool {
+  @has_labels != true
+    and (@server.unfinished is not none
+      or (@client.unfinished is not none and not @is_client_waiting))
+}
+
+// Whether a plain log has times, but this line or an earlier one of its counted string lacks one.
+pub spec fn Transcript.has_patchy_times(self, line: [u8]) -> Bool {
+  @has_labels != true
+    and @times is not :unseen
+    and (@string_times.has_untimed_line
+      or (timestamp.strip(line) is none and not line.trim().is_empty()))
+}
+
+// Whether all of a line after its time, with its LF, is owed to a counted string.
+pub spec fn Transcript.is_in_string(self, line: [u8]) -> Bool { @owes_all(@without_time(line)) }
+
+spec fn Transcript.owes_all(self, line: [u8]) -> Bool {
   if @has_labels == true {
     return (line.starts_with("S: ") and @server.owed > line.size - 3)
       or (line.starts_with("C: ") and @client.owed > line.size - 3)
@@ -66,14 +88,31 @@ spec fn Transcript.sender(self, line: [u8]) -> (Side, Int)? {
   (if looks_like_response(line) { :server } else { :client }, 0)
 }
 
+// Whether a line may leave the log with these `times`, and be refused or not.
+spec fn Transcript.keeps_rules_of_times(self, line: [u8], times: Times, is_refused: Bool) -> Bool {
+  has_time = timestamp.strip(line) is not none
+  is_blank = @without_time(line).trim().is_empty()
+  begins_with_time = @has_labels is none and has_time and not is_blank
+  goes_on = @sender(line) is some((side, _)) and @assembler(side).unfinished is not none
+
+  // Once a log has begun with a time, no command or response begins without one. Nothing in a plain
+  // log's counted string can make it a log with times.
+  (times is :required) == (@times is :required or begins_with_time)
+    and (if @times is :required and not has_time and not is_blank { is_refused or goes_on })
+    and (if not has_time or @is_mid_statement() { times == @times })
+}
+
 pub fn Transcript.new() -> Transcript { Transcript {} }
 
 // Takes the file's next line, without its LF.
 pub fn Transcript.add_line(edit self, line: [u8]) -> (Side, Statement)? {
-  claim if (old self).is_in_string(line) { succeeds and result is none }
+  claim if (old self).is_in_string(line) {
+    if succeeds { result is none } else { (old self).has_patchy_times(line) }
+  }
 
-  // Its sender gets the line without its label, and the other side is still owed what it was.
-  spec text = if old @line == 0 { line.strip_prefix("\u{feff}") else line } else { line }
+  // Its sender gets the line without its time and label. The other side is still owed what it was.
+  spec written = if old @line == 0 { line.strip_prefix("\u{feff}") else line } else { line }
+  spec text = (old self).without_time(written)
   claim if succeeds and (old self).sender(text) is some((side, label_size)) {
     @assembler(side).is_after_line((old self).assembler(side), text[label_size..], result?.1)
       and (result is none or result?.0 == side)
@@ -83,6 +122,8 @@ pub fn Transcript.add_line(edit self, line: [u8]) -> (Side, Statement)? {
   claim if succeeds and (old self).sender(text)?.0 != :client and not old @is_client_waiting {
     identical(@client, old @client)
   }
+
+  claim (old self).keeps_rules_of_times(written, @times, fails)
 
   @line += 1
   bytes = if @line == 1 { line.strip_prefix("\u{feff}") else line } else { line }
@@ -124,6 +165,11 @@ pub fn Transcript.finish(self) {
 
 // Returns the line as it would be in a log without times.
 fn Transcript.skip_time(edit self, line: [u8]) -> [u8] {
+  claim identical(self, Transcript { ..old self, times: @times, string_times: @string_times })
+  claim if succeeds { result == (old self).without_time(line) }
+  claim if fails and (old self).is_in_string(line) { (old self).has_patchy_times(line) }
+  claim (old self).keeps_rules_of_times(line, @times, fails)
+
   rest = timestamp.strip(line)
   if @has_labels != true and @side_under_way() is some(side) {
     // With no label after it, what looks like a time may be someone's mail.
@@ -135,7 +181,7 @@ fn Transcript.skip_time(edit self, line: [u8]) -> [u8] {
   }
 
   if rest is some(text) {
-    if @times is :unseen and not text.trim().is_empty() {
+    if @times is not :required and not text.trim().is_empty() {
       @times = if @has_labels is none { :required } else { :optional }
     }
 
@@ -205,7 +251,7 @@ fn Transcript.attribute(edit self, line: [u8]) -> (Side, [u8])? {
     fails or result is none
   }
 
-  claim if (old self).is_in_string(line) { succeeds }
+  claim if (old self).owes_all(line) { succeeds }
 
   if @has_labels != true and @side_under_way() is some(side) { return (side, line) }
   if line.trim().is_empty() { return none }
