@@ -701,3 +701,47 @@ test "a response that lacks its time stops the session" with scenarios {
       == CommandResult { exit_code: 1, stdout, stderr: "mailbox-sync: line 10: expected a time\n" }
   })
 }
+
+test "mail that quotes a log is read in a log with one time for each command or response"
+    with scenarios {
+  input = """
+    09:15:02 a1 SELECT INBOX
+    09:15:02 * 3 EXISTS
+    09:15:02 * OK [UIDVALIDITY 7] ok
+    09:15:02 a1 OK done
+    09:15:02 a2 FETCH 1 (UID BODY.PEEK[])
+    09:15:02 * 1 FETCH (UID 101 BODY[] \{61}
+    Subject: nightly job
+
+    02:00:01 started
+    02:00:07 finished
+    )
+    09:15:02 a2 OK done
+    09:15:02 a3 APPEND Sent \{61+}
+    Subject: nightly job
+
+    02:00:01 started
+    02:00:07 finished
+
+    09:15:02 * 1 EXPUNGE
+    09:15:02 a3 OK done
+    09:15:02 * 1 FETCH (UID 102 FLAGS (\\Seen))
+
+    """.replace("\n", "\r\n")
+  stdout = """
+    Mailbox INBOX, UIDVALIDITY 7: 2 messages
+      Position  Message        Flags
+      1         UID 102        (\\Seen)
+      2         unknown        unknown
+
+    History
+      UID 101
+        line 19, position 1: removed
+      UID 102
+        line 21, position 1: (\\Seen)
+
+    """
+  with_tool(() => {
+    expect run_command("", input: input) == CommandResult { stdout }
+  })
+}
