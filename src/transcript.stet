@@ -30,6 +30,9 @@ pub type Transcript {
 }
   claim @line >= 0 and (@line > 0 or @has_labels is none)
   claim @has_labels is not none or (@client.unfinished is none and @server.unfinished is none)
+  claim @string_times.skipped >= 0
+  // Each counted string is judged afresh.
+  claim @string_times == StringTimes {} or (@is_mid_statement() and @times is not :unseen)
 
 fn Transcript.assembler(self, side: Side) -> read Assembler {
   match side {
@@ -40,7 +43,17 @@ fn Transcript.assembler(self, side: Side) -> read Assembler {
 
 // What a line would be in a log without times.
 spec fn Transcript.without_time(self, line: [u8]) -> [u8] {
-  if @times is :unseen and @is_mid_statement() { line } else { timestamp.strip(line) else line }
+  if @times is :unseen and @is_mid_statement() { return line }
+  if @is_untimed_string(line) { line } else { timestamp.strip(line) else line }
+}
+
+// Whether a line begins inside a plain log's counted string, whose first line that isn't white
+// space has no time. That may be this line, or may be still to come if this one is white space.
+spec fn Transcript.is_untimed_string(self, line: [u8]) -> Bool {
+  @is_mid_statement()
+    and (if @server.unfinished is not none { @server.owed } else { @client.owed }) > 0
+    and @string_times.skipped == 0
+    and (@string_times.has_untimed_line or timestamp.strip(line) is none)
 }
 
 // Whether the next line of a plain log goes on with a command or a response.
@@ -50,10 +63,11 @@ spec fn Transcript.is_mid_statement(self) -> Bool {
       or (@client.unfinished is not none and not @is_client_waiting))
 }
 
-// Whether a plain log has times, but this line or an earlier one of its counted string lacks one.
+// Whether a plain log's counted string began with a time, but this line or an earlier one lacks
+// one.
 pub spec fn Transcript.has_patchy_times(self, line: [u8]) -> Bool {
   @has_labels != true
-    and @times is not :unseen
+    and @string_times.skipped > 0
     and (@string_times.has_untimed_line
       or (timestamp.strip(line) is none and not line.trim().is_empty()))
 }
@@ -102,6 +116,18 @@ spec fn Transcript.keeps_rules_of_times(self, line: [u8], times: Times, is_refus
     and (if not has_time or @is_mid_statement() { times == @times })
 }
 
+// Whether a line may leave this as what its counted string has shown. The first line that isn't
+// white space decides whether the string is untimed, and that lasts until the string ends.
+spec fn Transcript.keeps_rules_of_strings(self, line: [u8], after: StringTimes) -> Bool {
+  if @times is :unseen or not @is_mid_statement() or not @is_in_string(line) {
+    return after == StringTimes {}
+  }
+
+  if not @is_untimed_string(line) { return after.skipped > 0 }
+  after.skipped == 0
+    and after.has_untimed_line == (@string_times.has_untimed_line or not line.trim().is_empty())
+}
+
 pub fn Transcript.new() -> Transcript { Transcript {} }
 
 // Takes the file's next line, without its LF.
@@ -124,6 +150,7 @@ pub fn Transcript.add_line(edit self, line: [u8]) -> (Side, Statement)? {
   }
 
   claim (old self).keeps_rules_of_times(written, @times, fails)
+  claim if succeeds { (old self).keeps_rules_of_strings(written, @string_times) }
 
   @line += 1
   bytes = if @line == 1 { line.strip_prefix("\u{feff}") else line } else { line }
@@ -169,6 +196,7 @@ fn Transcript.skip_time(edit self, line: [u8]) -> [u8] {
   claim if succeeds { result == (old self).without_time(line) }
   claim if fails and (old self).is_in_string(line) { (old self).has_patchy_times(line) }
   claim (old self).keeps_rules_of_times(line, @times, fails)
+  claim if succeeds { (old self).keeps_rules_of_strings(line, @string_times) }
 
   rest = timestamp.strip(line)
   if @has_labels != true and @side_under_way() is some(side) {
@@ -198,6 +226,8 @@ fn Transcript.skip_time(edit self, line: [u8]) -> [u8] {
 // A logger that leaves a line of a counted string untimed may have timed none of them, and then
 // what was skipped was mail. This fails if the string would also end well when it's read that way.
 fn Transcript.check_string_times(edit self, side: Side, line: [u8], text: [u8]) {
+  proved require @is_mid_statement() and @times is not :unseen and text.size <= line.size
+
   owed = @assembler(side).owed
   skipped = @string_times.skipped + line.size - text.size
   has_untimed_line =
@@ -272,6 +302,8 @@ fn Transcript.attribute(edit self, line: [u8]) -> (Side, [u8])? {
 
 // The server either asks for the counted string, or refuses the command without hearing the rest.
 fn Transcript.answer_waiting_client(edit self, response: Statement) {
+  proved require @string_times == StringTimes {}
+
   command = @client.unfinished else panic("a waiting client is partway through a command")
   if response.tag() == "+".bytes {
     @is_client_waiting = false

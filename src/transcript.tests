@@ -215,3 +215,39 @@ test "mail that begins with a time is never miscounted beside a line that doesn'
       == split(file.replace("09:15:02 ", "").replace("09:15:03 ", "").lines())
   }
 }
+
+table MailLine | text: Str {
+  empty        | ""
+  spaces       | " \t"
+  words        | "Hello"
+  logged       | "02:00:01 started"
+  removal      | "[2027-01-07 02:00:01] * 1 EXPUNGE"
+  closing      | "02:00:01 )"
+  only_time    | "02:00:01"
+}
+
+data Mail { blank_lines: List<Bool>, rest: List<MailLine>, has_last_ending: Bool }
+
+fn Mail.text(self, ending: Str) -> Text {
+  blanks = @blank_lines.map(is_empty => if is_empty { MailLine.empty } else { :spaces })
+  (blanks + [MailLine.words] + @rest).map(line => line.text).join(ending)
+    + if @has_last_ending { ending } else { "" }
+}
+
+// The logger here writes a whole statement at a time.
+test "mail whose first line has no time is read as it would be in a log without times" (
+  first: Mail,
+  second: Mail,
+  has_crlf: Bool,
+) {
+  ending = if has_crlf { "\r\n" } else { "\n" }
+  (one, two) = (first.text(ending), second.text(ending))
+  statements: List<Text> = [
+    "* 1 FETCH (A \{{one.size}}{ending}{one} B \{{two.size}}{ending}{two})",
+    "a APPEND X \{{one.size}+}{ending}{one}",
+    "* 1 EXPUNGE",
+  ]
+
+  timed = statements.map(statement => "09:15:02 {statement}").join(ending)
+  expect split(timed.split('\n').list()) == split(statements.join(ending).split('\n').list())
+}
