@@ -1,10 +1,7 @@
 # Notes
 
 ## Open questions
-- Some loggers put one time before a whole response, and none inside its counted strings. In a plain
-  log of that kind, a line of mail that begins with a time looks just like a line that the logger
-  timed. Where the string could end in either place, the session stops, since a wrong guess could
-  break rule 2. Should the string be taken as it stands in the file instead?
+None.
 
 ## Rules that must always hold
 1. Each removal lowers every later position by exactly one, and moves no earlier one, before the
@@ -29,9 +26,11 @@
 - Only the first line of a command or response needs a time. `DONE` and the server's `+` need one.
 - A time on a later line is skipped too, and doesn't count toward a counted string. But in a plain
   log, such lines are taken as they are until some command or response has had a time.
-- In a plain log, a counted string with times on only some of its lines stops the session if,
-  counted with those times, it would end where the rest of its command or response could begin.
-  Blank lines don't count as lacking one.
+- In a plain log, a counted string's first line that isn't empty or white space decides how it's
+  read. If that has no time, the whole string is taken as it stands. A time by itself counts as one.
+- If that line has a time and a later one has none, the string stops the session if, counted with
+  its times, it would end where the rest of its command or response could begin. Blank lines don't
+  count as lacking one.
 - Each mailbox is reported as it was last seen, with the last flags known for each message.
 - Reopening a mailbox unties its positions and keeps its UIDs, so a history goes on once its UID is
   seen again. An EXISTS that lowers the count does the same, with a note.

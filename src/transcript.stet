@@ -17,6 +17,9 @@ data StringTimes {
   has_untimed_line: Bool = false,
 }
 
+// Whether the first line that isn't white space had no time. Then the logger timed none of them.
+fn StringTimes.began_untimed(self) -> Bool { @has_untimed_line and @skipped == 0 }
+
 pub type Transcript {
   line: Int = 0,
   times: Times = :unseen,
@@ -203,7 +206,12 @@ fn Transcript.skip_time(edit self, line: [u8]) -> [u8] {
     // With no label after it, what looks like a time may be someone's mail.
     if @times is :unseen { return line }
 
-    text = rest else line
+    text = if @assembler(side).owed > 0 and @string_times.began_untimed() {
+      line
+    } else {
+      rest else line
+    }
+
     @check_string_times(side, line, text)
     return text
   }
@@ -223,8 +231,9 @@ fn Transcript.skip_time(edit self, line: [u8]) -> [u8] {
   line
 }
 
-// A logger that leaves a line of a counted string untimed may have timed none of them, and then
-// what was skipped was mail. This fails if the string would also end well when it's read that way.
+// If a counted string began with a time and a later line has none, the logger may have timed none
+// of them, and then what was skipped was mail. This fails if it would also end well when read that
+// way.
 fn Transcript.check_string_times(edit self, side: Side, line: [u8], text: [u8]) {
   proved require @is_mid_statement() and @times is not :unseen and text.size <= line.size
 

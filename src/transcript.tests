@@ -163,21 +163,33 @@ test "a counted string that ends well with or without its times is a problem" {
   ]
   lines: List<Str> = each(
     swallowing,
-    ["09:15:02 a APPEND X \{14+}", "Hi", "09:15:02 x", "", "09:15:02 * 2 EXISTS"],
-    ["09:15:02 * 1 FETCH (A \{14}", "Hi", "09:15:02 x", each("09:15:02 )", " B \{1}")],
-    ["09:15:02 * 1 FETCH (A \{13}", "Hi", "09:15:02 x)"],
+    ["09:15:02 a APPEND X \{14+}", "09:15:02 x", "Hi", "", "09:15:02 * 2 EXISTS"],
+    ["09:15:02 * 1 FETCH (A \{14}", "09:15:02 x", "Hi", each("09:15:02 )", " B \{1}")],
+    ["09:15:02 * 1 FETCH (A \{13}", "09:15:02 x", "Hi)"],
   )
   expect split(lines) fails Problem { line: 1, message } and message.ends_with("end is unclear")
 }
 
 test "a counted string with times on some lines is read if it can only end without them" {
-  times = [each("", "09:15:02 "), each("", "09:15:02 "), each("", "09:15:02 ")]
+  first = each("", "09:15:02 ")
+  times = [first, each("", first), each("", "09:15:02 ")]
   expect split([
     "09:15:02 * 1 FETCH (A \{18}",
     "{times[0]}Hello",
     "{times[1]}* 1 EXPUNGE",
     "{times[2]})",
   ]) == ["1 server * 1 FETCH (A #) <Hello\n* 1 EXPUNGE\n>"]
+}
+
+test "a counted string's first line that isn't white space decides, in a plain log alone" {
+  (blank, time) = (each("", " \t"), "09:15:02 ")
+  start = "{time}* 1 FETCH (A \{{blank.size + 15}}"
+  expect split([start, blank, "Hi", "{time}x", ")"])
+    == ["1 server * 1 FETCH (A #) <{blank}\nHi\n{time}x\n>"]
+  expect split([start, blank, "{time}Hi", "{time}* 1 EXPUNGE)"])
+    == ["1 server * 1 FETCH (A #) <{blank}\nHi\n* 1 EXPUNGE>"]
+  expect split(["{time}S: * 1 FETCH (A \{4}", "S: Hi", "{time}S: x)"])
+    == ["1 server * 1 FETCH (A #) <Hi\nx>"]
 }
 
 test "blank lines and an earlier string don't make a counted string's end unclear" {
@@ -208,11 +220,10 @@ test "mail that begins with a time is never miscounted beside a line that doesn'
   }
 
   file = "09:15:02 {start}\n{mail}{end}\n09:15:03 * 1 EXPUNGE"
-  if quoted.has(true) {
+  if mail.trim().starts_with("09:15:02") {
     expect split(file.lines()) fails Problem { line: 1, message } and message.ends_with("unclear")
   } else {
-    expect split(file.lines())
-      == split(file.replace("09:15:02 ", "").replace("09:15:03 ", "").lines())
+    expect split(file.lines()) == split("{start}\n{mail}{end}\n* 1 EXPUNGE".lines())
   }
 }
 
