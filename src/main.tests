@@ -745,3 +745,113 @@ test "mail that quotes a log is read in a log with one time for each command or 
     expect run_command("", input: input) == CommandResult { stdout }
   })
 }
+
+test "a STORE that finishes in another mailbox stops the session" with scenarios {
+  input = """
+    a SELECT INBOX
+    * 1 EXISTS
+    a OK done
+    * 1 FETCH (UID 101 FLAGS (\\Seen))
+    b STORE 1 +FLAGS.SILENT (\\Deleted)
+    c NOOP
+    c OK done
+    d SELECT Sent
+    * 1 EXISTS
+    * OK [UIDVALIDITY 9] ok
+    d OK done
+    b OK done
+
+    """
+  stdout = """
+    Mailbox INBOX: 1 message
+      Position  Message        Flags
+      1         UID 101        (\\Seen)
+
+    History
+      UID 101
+        line 4, position 1: (\\Seen)
+
+    Mailbox Sent, UIDVALIDITY 9: 1 message
+      Position  Message        Flags
+      1         unknown        unknown
+
+    Incomplete: the session couldn't be followed from line 12 on.
+
+    """
+  with_tool(() => {
+    expect run_command("", input: input) == CommandResult {
+      exit_code: 1,
+      stdout,
+      stderr: "mailbox-sync: line 12: a mailbox was opened while the STORE on line 5 was running\n",
+    }
+  })
+}
+
+test "a slow UID STORE doesn't outlast its validity number" with scenarios {
+  input = """
+    a SELECT INBOX
+    * 1 EXISTS
+    * OK [UIDVALIDITY 7] ok
+    a OK done
+    * 1 FETCH (UID 5 FLAGS ())
+    b UID STORE 5 +FLAGS.SILENT (\\Seen)
+    c NOOP
+    c OK done
+    * OK [UIDVALIDITY 8] ok
+    * 1 FETCH (UID 5 FLAGS ())
+    b OK done
+
+    """
+  stdout = """
+    Mailbox INBOX, UIDVALIDITY 8: 1 message
+      Position  Message        Flags
+      1         UID 5          ()
+
+    History
+      UID 5
+        line 10, position 1: ()
+
+    Notes
+      line 11: b UID STORE on line 6 may also have changed messages that the session doesn't identify
+
+    History, UIDVALIDITY 7, whose UIDs were forgotten on line 9
+      UID 5
+        line 5, position 1: ()
+
+    """
+  with_tool(() => {
+    expect run_command("", input: input) == CommandResult { stdout }
+  })
+}
+
+test "a slow SEARCH's positions aren't taken for UIDs" with scenarios {
+  input = """
+    a SELECT INBOX
+    * 2 EXISTS
+    a OK done
+    b SEARCH TEXT x
+    c NOOP
+    d UID SEARCH UNSEEN
+    c OK done
+    * SEARCH 1 2
+    b OK done
+    * SEARCH 102
+    d OK done
+    * 1 FETCH (UID 101 FLAGS (\\Seen))
+
+    """
+  stdout = """
+    Mailbox INBOX: 2 messages
+      Position  Message        Flags
+      1         UID 101        (\\Seen)
+      2         unknown        unknown
+
+    History
+      UID 101
+        line 12, position 1: (\\Seen)
+
+    """
+  with_tool(() => {
+    expect run_command("", input: input) == CommandResult { stdout }
+  })
+}
