@@ -1,7 +1,9 @@
 # Notes
 
 ## Open questions
-None.
+- Two more rules miss a command that a later one has finished before. Such a STORE also changes a
+  message that's announced while it runs, which the current command doesn't. And such a CLOSE acts
+  on whichever mailbox is open at its OK. Should they follow the rules for a running STORE?
 
 ## Rules that must always hold
 1. Each removal lowers every later position by exactly one, and moves no earlier one, before the
@@ -19,6 +21,8 @@ None.
    report.
 9. A trace's section never mixes two messages, even ones that share a UID.
 10. A log with times gives the same report and the same traces as that log would without them.
+11. A STORE never changes a message of a mailbox that was opened, or a validity number that began,
+    while it was running.
 
 ## Other rules
 - A log begins with a time if its first command or response has one. A line with nothing but a time
@@ -36,8 +40,13 @@ None.
   seen again. An EXISTS that lowers the count does the same, with a note.
 - Under a new validity number, every message is a new one, with no flags known. The earlier
   histories are printed apart, as forgotten. A mailbox's first validity number forgets nothing.
-- If the validity number changes while a STORE is the current command, it changes no history, and
-  gets a note. One that was waiting behind another command is applied to the new messages.
+- A command is running from when none is ahead of it until it finishes. Once a later one has
+  finished before it, it's running, and is ahead of no other.
+- If the validity number changes while a STORE is running, it changes no history, and gets a note.
+  One that was waiting behind another command is applied to the new messages.
+- If a mailbox, even the same one, is opened while a STORE is running, the STORE's OK stops the
+  session with "opened while". It changes no history and gets no note. A [CLOSED] while no SELECT is
+  current counts as an opening, unless a CLOSE or an UNSELECT is the next to switch mailboxes.
 - Without the client's half, mailboxes have no names, and every SELECT looks like a reopening of the
   same one.
 - A session may begin partway. Until an EXISTS comes, the count is given as "at least". An accepted
@@ -77,8 +86,8 @@ None.
   unless the server reported its flags. If a remaining message is named only one way, or an unclear
   VANISHED leaves that open, the OK gets the "may also have changed" note, even if the server
   reported the STORE's flags in full.
-- A removal is during a STORE from when no command is ahead of it until it finishes, even if a later
-  one finishes first. A removal while it waits behind another command shifts its target.
+- A removal is during a STORE if the STORE is running. A removal while it waits behind another
+  command shifts its target.
 - An EXPUNGE or a VANISHED that's put down to a command that changes flags by position gets a note.
 - A UID STORE also reaches a message whose UID is learned later, until the mailbox is next opened.
   If it may have reached others, even ones that have since been removed, there's a note. It reaches
@@ -87,8 +96,9 @@ None.
   named it in a FETCH or a SEARCH, or since the command was sent. A response that came after it was
   sent doesn't count as naming the position. An app that tracked the removal gets that note too. A
   set with `*` in it gets none.
-- While both a SEARCH and a UID SEARCH are waiting, an answer is passed over unless its numbers are
-  too high to be positions. A position that a SEARCH finds beyond the count is passed over too.
+- While both a SEARCH and a UID SEARCH are waiting or running, an answer is passed over unless its
+  numbers are too high to be positions. A position that a SEARCH finds beyond the count is passed
+  over too.
 - UIDs are learned from FETCH, from a UID SEARCH that lists every message, and from a VANISHED that
   fills a gap. ESEARCH is passed over, and UIDFETCH stops the session.
 - If it's unclear which message a VANISHED removed, the histories that have no UID in that gap lose

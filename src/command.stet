@@ -37,6 +37,8 @@ pub fn Request.target(self) -> read Target? {
   }
 }
 
+pub fn Request.is_store(self) -> Bool { self is :store(_) | :store_to_search_result }
+
 // Whether the command changes flags by position.
 pub fn Request.is_positional(self) -> Bool { @target()?.is_by_uid == false }
 

@@ -7,6 +7,7 @@ import ./positions { Serial }
 pub data Pending {
   command: Command,
   folder: Int?,                   // The one that was selected when it was sent or overtaken.
+  is_overtaken: Bool = false,     // Whether a later command has finished before it.
   is_answered: Bool = false,      // Whether the server has begun to respond to it.
   reported: Set<Serial> = Set(),  // The messages whose flags the server has given in answer to it.
   // Likewise, if their UIDs turn out to be ones that it names.
@@ -15,6 +16,7 @@ pub data Pending {
   met_removal: Bool = false,
   aim: Aim? = none,  // For a STORE by position that has met a removal.
   met_new_validity: Bool = false,
+  met_opening: Bool = false,
   met_late_count: Bool = false,  // For a SELECT, whether an EXISTS went to the old mailbox.
   explained: Serial? = none,     // The message that a note says had shifted into its positions.
 }
@@ -24,10 +26,10 @@ pub type Pipeline {
   turn: Int = 0,  // That of the first in the queue. Each command gets the next as it's sent.
   switches: Deque<Int> = Deque(),  // The turns of those in the queue that open or close a mailbox.
   bodies: Bodies = Bodies.new(),
-  searches: [Int; 2] = [0, 0],  // How many in the queue are by position, and how many by UID.
+  searches: [Int; 2] = [0, 0],  // How many unfinished ones are by position, and how many by UID.
   positional: Int = 0,          // How many unfinished commands change flags by position.
   // A later command has finished before these. They may finish yet, or may have been lost with a
-  // connection, so no more responses are put down to them.
+  // connection, so no more responses are put down to them. Like the current one, they're running.
   overtaken: List<Pending> = [],
 }
 
@@ -87,11 +89,22 @@ pub fn Pipeline.before_removal(edit self, visit: fn(edit Pending)) {
   }
 }
 
+pub fn Pipeline.meet_opening(edit self) {
+  if edit @current() is some(pending) { pending.met_opening = true }
+  for edit pending in reverse @overtaken {
+    if replace(edit pending.met_opening, true) { break }  // So have all before it.
+  }
+}
+
 // Serials begin again under a new validity number, so no command that has had a response may keep
 // any.
 pub fn Pipeline.meet_new_validity(edit self) {
   for turn in @bodies.forget_messages() {
     if edit @at(turn - @turn) is some(served) { served.reported = Set() }
+  }
+
+  for edit overtaken in reverse @overtaken {
+    if replace(edit overtaken.met_new_validity, true) { break }  // So have all before it.
   }
 
   edit pending = @current() else return
@@ -104,6 +117,11 @@ pub fn Pipeline.meet_new_validity(edit self) {
 // A SEARCH response has no tag, so then it may list either UIDs or positions.
 pub fn Pipeline.has_both_searches(self) -> Bool { @searches.all(count => count > 0) }
 
+// Whether the next command to switch mailboxes is a CLOSE or an UNSELECT.
+pub fn Pipeline.is_closing(self) -> Bool {
+  @at((@switches.first() else return false) - @turn)?.command.request is some(:close | :unselect)
+}
+
 pub fn Pipeline.has_positional(self) -> Bool { @positional > 0 }
 
 pub fn Pipeline.is_authenticating(self) -> Bool {
@@ -113,6 +131,7 @@ pub fn Pipeline.is_authenticating(self) -> Bool {
 // Removes the command that a tagged response ends. Returns none if the file doesn't have it.
 pub fn Pipeline.complete(edit self, tag: [u8], selected: Int?) -> Pending? {
   pending = try @remove(tag, selected)
+  if pending.command.request is :search(is_by_uid) { @searches[Int(is_by_uid)] -= 1 }
   @positional -= Int(pending.command.request.is_positional())
   pending
 }
@@ -124,12 +143,12 @@ fn Pipeline.remove(edit self, tag: [u8], selected: Int?) -> Pending? {
 
   loop {
     var pending = @queue.pop_front() else panic("the queue has this tag")
-    if pending.command.request is :search(is_by_uid) { @searches[Int(is_by_uid)] -= 1 }
     if @switches.first() == @turn { @switches.pop_front() }
     if @queue.is_empty() { @bodies = Bodies.new() }
     @turn += 1
     if pending.command.tag == tag { return pending }
 
+    pending.is_overtaken = true
     pending.folder = selected else pending.folder
     @overtaken.push(pending)
   }

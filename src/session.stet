@@ -343,6 +343,7 @@ fn Session.begin_select(edit self, line: Int) {
   if pending.is_answered { return }
 
   pending.is_answered = true
+  @pipeline.meet_opening()
   index = @by_name.get_or_insert(name, @folders.size)
   if index == @folders.size {
     @folders.push(Folder { name, mailbox: Mailbox.new(@is_traced) })
@@ -362,8 +363,10 @@ fn Session.receive_closed(edit self, line: Int) {
   if edit @pipeline.current() is some(pending) and pending.command.request is :select(_, _) {
     pending.is_answered = false  // Anything before this was about the old mailbox.
     @deselect()
-  } else if @selected is some(index) {
-    @folders[index].lose_positions(line)
+  } else {
+    // What follows is about another mailbox, though its SELECT isn't current or isn't shown.
+    if not @pipeline.is_closing() { @pipeline.meet_opening() }
+    if @selected is some(index) { @folders[index].lose_positions(line) }
   }
 }
 
@@ -380,6 +383,7 @@ fn Session.complete(edit self, line: Int, take pending: Pending, completion: Com
       and completion.outcome is :ok
       and not @is_read_only
       and not old pending.met_new_validity
+      and not old pending.met_opening
       and ((old pending).reported.is_empty() or request.is_silent)
       and not store.has_lost_report((old self).mailbox(index), old pending)
       and (old self).mailbox(index).is_count_known {
@@ -402,10 +406,22 @@ fn Session.complete(edit self, line: Int, take pending: Pending, completion: Com
     }
   }
 
+  claim if (old pending).command.request.is_store() and old pending.met_opening {
+    fails == (completion.outcome is :ok) and identical(@folders, old @folders)
+  }
+
   claim if completion.code is not :access(_) { @is_read_only == old @is_read_only }
 
   if completion.outcome is :no and pending.command.request is :select(_, _) { @deselect() }
   if completion.outcome is not :ok { return }
+  if pending.command.request.is_store() and pending.met_opening {
+    sent = pending.command.cause.line
+    fail Problem {
+      line,
+      message: "a mailbox was opened while the STORE on line {sent} was running",
+    }
+  }
+
   if completion.code is :access(is_read_only) { @is_read_only = is_read_only }
 
   match pending.command.request {
@@ -418,7 +434,11 @@ fn Session.complete(edit self, line: Int, take pending: Pending, completion: Com
         + "{pending.command.cause.line}, since an earlier command was unfinished or there were none"
       fail Problem { line, message }
     } else if completion.code is :validity(validity) {
-      @folders[@open_index(line)].set_validity(line, validity)
+      edit folder = @folders[@open_index(line)]
+
+      // Otherwise the next command has been waiting until this line.
+      if pending.is_overtaken and folder.is_new_validity(validity) { @pipeline.meet_new_validity() }
+      folder.set_validity(line, validity)
     }
     :store(request) => if @is_read_only {
       @refuse_if_closed(line)
@@ -463,6 +483,7 @@ fn Session.complete_unseen_select(edit self, line: Int) {
   folder.lose_positions(line)
   folder.mailbox.set_count(line, count)
   folder.mailbox.note(line, :unseen_select)
+  @pipeline.meet_opening()
 }
 
 fn Session.receive_count(edit self, line: Int, count: Count) {
