@@ -1,0 +1,1 @@
+// What FETCHes did to each message, or showed of it, while an earlier STORE was unfinished.
