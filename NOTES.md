@@ -23,6 +23,7 @@
 10. A log with times gives the same report and the same traces as that log would without them.
 11. A STORE never changes a message of a mailbox that was opened, or a validity number that began,
     while it was running.
+12. A STORE never undoes what a FETCH that was sent after it did or showed.
 
 ## Other rules
 - A log begins with a time if its first command or response has one. A line with nothing but a time
@@ -81,6 +82,12 @@
 - A STORE counts when the server accepts it, with positions as they are then. Flags that the server
   reports for it come before what it asked for. A refused STORE, or one in a read-only mailbox,
   changes nothing.
+- When a body answers a FETCH, any unfinished STORE or UID STORE that was sent before that FETCH
+  came first for that message. If flags came with the body, they stand, and the STORE adds no line
+  to that history. If none came, its change is assumed at its OK, but leaves any `\Seen` that the
+  FETCH set. Flags with no body stand too, if they're put down to a later FETCH of that message.
+- If an unclear VANISHED during a STORE by position unties a message where the STORE could undo such
+  a FETCH, nothing is assumed in its gap, and the OK gets the "may also have changed" note.
 - If removals come during a STORE by position, its change is assumed only for a message that its set
   names both before the first and after the last. One that's left out gets no "had made it" note,
   unless the server reported its flags. If a remaining message is named only one way, or an unclear

@@ -13,8 +13,9 @@ pub type Request =
   | select(name: List<u8>, is_read_only: Bool)
   | store(Store)
   | store_to_search_result  // A STORE to `$`, whose messages only the server knows.
-  | read_body(Target)  // A FETCH that sets \Seen.
-  | peek_body(Target)  // A FETCH that asks for a body, but only by PEEK.
+  | read_body(Target)       // A FETCH that sets \Seen.
+  | peek_body(Target)       // A FETCH that asks for a body, but only by PEEK.
+  | fetch_no_body(Target)
   | close  // This removes the messages that have \Deleted, and the server doesn't list them.
   | search(is_by_uid: Bool)
   | unselect
@@ -33,6 +34,14 @@ pub fn Request.target(self) -> read Target? {
   match self {
     :store(store) => store.target
     :read_body(target) => target
+    else => none
+  }
+}
+
+// The messages that a FETCH asks about.
+pub fn Request.fetched(self) -> read Target? {
+  match self {
+    :read_body(target) | :peek_body(target) | :fetch_no_body(target) => target
     else => none
   }
 }
@@ -145,5 +154,5 @@ fn parse_fetch(edit tokens: Tokens, is_by_uid: Bool) -> Request {
     }
   }
 
-  if has_peek { :peek_body(target) } else { :other }
+  if has_peek { :peek_body(target) } else { :fetch_no_body(target) }
 }

@@ -43,7 +43,16 @@ pub fn FlagSet.storable(self) -> FlagSet { @without(FlagSet.of([recent])) }
 pub data Flags { set: FlagSet = FlagSet {}, is_complete: Bool = false }
 
 // What a command asks for.
-pub type Change = replace(FlagSet) | add(FlagSet) | remove(FlagSet)
+pub type Change = replace(FlagSet) | replace_but_seen(FlagSet) | add(FlagSet) | remove(FlagSet)
+
+// The same change, except that it doesn't clear \Seen.
+pub fn Change.leaving_seen(self) -> Change {
+  match self {
+    :replace(set) if not set.has(seen) => :replace_but_seen(set)
+    :remove(set) => :remove(set.without(FlagSet.of([seen])))
+    :replace(_) | :replace_but_seen(_) | :add(_) => self
+  }
+}
 
 pub fn Flags.is_same_as(self, other: Flags) -> Bool {
   @is_complete == other.is_complete
@@ -53,8 +62,8 @@ pub fn Flags.is_same_as(self, other: Flags) -> Bool {
 pub fn Flags.apply(edit self, change: Change) {
   match change {
     // Only the server can change \Recent.
-    :replace(set) => {
-      @set.names.retain(name => name == recent)
+    :replace(set) | :replace_but_seen(set) => {
+      @set.names.retain(name => name == recent or (name == seen and change is :replace_but_seen(_)))
       @set.add_all(set)
       @is_complete = true
     }

@@ -1,5 +1,6 @@
 // One mailbox under one validity number: its messages, their positions and their UIDs.
 import sorted { SortedMap }
+import ./fetches { Fetched, Fetches }
 import ./history { Cause, Event, Message }
 import ./journal { Gap, Journal, Removal }
 import ./lookup
@@ -26,6 +27,7 @@ pub type Mailbox {
   pub readonly last_blind_removal: Int = 0,
   pub readonly unclear: Unclear,
   pub readonly shifts: Shifts = Shifts.new(),
+  pub readonly fetches: Fetches = Fetches.new(),
   pub readonly notes: List<Note> = [],
   pub readonly journal: Journal,  // Every change to `positions` goes through this.
 }
@@ -205,6 +207,13 @@ pub fn Mailbox.sight(edit self, line: Int, position: Position, keeps_old: Bool) 
   )
 }
 
+// Remembers what a FETCH has done to the message at a position, so that no earlier STORE undoes it.
+pub fn Mailbox.add_fetched(edit self, line: Int, position: Position, fetched: Fetched) {
+  require position <= @count()
+
+  @fetches.add(line, @positions.serial_at(position), fetched)
+}
+
 // Adds to the history of the message that's at a position now.
 pub fn Mailbox.record(edit self, position: Position, take event: Event) {
   require position <= @count()
@@ -262,7 +271,9 @@ pub fn Mailbox.remove_some(
 
   low = @positions.serial_at(first)
   high = @positions.serial_at(last)
-  @untracked.append(take_placed(edit @messages, @positions, low, high))
+  taken = take_placed(edit @messages, @positions, low, high)
+  for (serial, _) in taken { @fetches.untie(serial) }
+  @untracked.append(taken)
   removal = Removal { first, amount, unclear: Gap { last, first_uid } }
   @journal.apply(edit @positions, line, :removal(removal))
   @shifts.add_removal(line, first)

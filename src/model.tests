@@ -13,7 +13,20 @@ pub table Verb | sign: Str {
   remove       | "-"
 }
 
-pub type Effect = shown(List<Flag>) | asked(Verb, List<Flag>) | removed
+pub type Effect =
+  | shown(List<Flag>)
+  | asked(Verb, List<Flag>)
+  | replaced_but_seen(List<Flag>)
+  | removed
+
+// What a STORE does to a message that a later FETCH has read.
+pub fn Effect.after_reading(self) -> Effect {
+  match self {
+    :asked(:replace, flags) => :replaced_but_seen(flags)
+    :asked(:remove, flags) => :asked(:remove, flags.filter(flag => flag != :seen))
+    else => self
+  }
+}
 
 // `cause` is empty, or is a command as in "t9 STORE on line 9".
 pub data Entry { line: Int, position: Int?, effect: Effect, cause: Text = "" }
@@ -50,6 +63,7 @@ pub data Waiting {
   last: Int?,  // The id that `*` stood for.
   spared_uid: Int,
   reported: List<Int>,  // The ids that the server gave flags for.
+  read: List<Int>,      // The ids that a later FETCH had read.
 }
 
 type Note =
@@ -285,8 +299,10 @@ pub fn Model.settle(edit self) {
       if ((is_in_set and uid < store.late_uid) or store.last == id)
           and not had_gone
           and not is_spared {
-        record.entries.push(store.entry)
-        record.entries.sort_by(entry => entry.line)
+        var entry = store.entry
+        if store.read.has(id) { entry.effect = entry.effect.after_reading() }
+        record.entries.push(entry)
+        record.entries.sort_by(each => each.line)
       }
     }
 
@@ -306,6 +322,7 @@ fn Known.after(self, effect: Effect) -> Known {
       flags: Flag.all.filter(flag => flags.has(flag)),
       is_complete: true,
     }
+    :replaced_but_seen(flags) => @after(:shown(flags + @flags.filter(flag => flag == :seen)))
     :asked(:add, flags) => Known {
       ..self,
       flags: Flag.all.filter(flag => @flags.has(flag) or flags.has(flag)),

@@ -1,7 +1,7 @@
 // The commands that the client has sent and the server hasn't finished.
 import ./aim { Aim }
 import ./bodies { Bodies, Subject }
-import ./command { Command }
+import ./command { Command, Request }
 import ./positions { Serial }
 
 pub data Pending {
@@ -28,6 +28,7 @@ pub type Pipeline {
   bodies: Bodies = Bodies.new(),
   searches: [Int; 2] = [0, 0],  // How many unfinished ones are by position, and how many by UID.
   positional: Int = 0,          // How many unfinished commands change flags by position.
+  stores: Int = 0,              // How many are STOREs of any kind.
   // A later command has finished before these. They may finish yet, or may have been lost with a
   // connection, so no more responses are put down to them. Like the current one, they're running.
   overtaken: List<Pending> = [],
@@ -38,14 +39,20 @@ pub fn Pipeline.new() -> Pipeline { Pipeline {} }
 pub fn Pipeline.send(edit self, take pending: Pending) {
   turn = @turn + @queue.size
   match pending.command.request {
-    :search(is_by_uid) => @searches[Int(is_by_uid)] += 1
     :read_body(target) | :peek_body(target) => @bodies.ask(turn, target)
     :select(_, _) | :close | :unselect => @switches.push_back(turn)
     else => {}
   }
 
-  @positional += Int(pending.command.request.is_positional())
+  @tally(pending.command.request, 1)
   @queue.push_back(pending)
+}
+
+// Keeps the counts of unfinished commands, as one is sent or ends.
+fn Pipeline.tally(edit self, request: Request, step: Int) {
+  if request is :search(is_by_uid) { @searches[Int(is_by_uid)] += step }
+  if request.is_positional() { @positional += step }
+  if request.is_store() { @stores += step }
 }
 
 // Those that are still queued belong to the selected folder, even if they were sent before it was.
@@ -124,6 +131,8 @@ pub fn Pipeline.is_closing(self) -> Bool {
 
 pub fn Pipeline.has_positional(self) -> Bool { @positional > 0 }
 
+pub fn Pipeline.has_store(self) -> Bool { @stores > 0 }
+
 pub fn Pipeline.is_authenticating(self) -> Bool {
   @queue.last() is some(pending) and pending.command.request is :authenticate
 }
@@ -131,8 +140,7 @@ pub fn Pipeline.is_authenticating(self) -> Bool {
 // Removes the command that a tagged response ends. Returns none if the file doesn't have it.
 pub fn Pipeline.complete(edit self, tag: [u8], selected: Int?) -> Pending? {
   pending = try @remove(tag, selected)
-  if pending.command.request is :search(is_by_uid) { @searches[Int(is_by_uid)] -= 1 }
-  @positional -= Int(pending.command.request.is_positional())
+  @tally(pending.command.request, -1)
   pending
 }
 

@@ -54,6 +54,8 @@ data Sent {
   first_late_uid: Int? = none,  // The first message that arrived while the server worked on it.
   reported: List<Int> = [],
   shown: List<Int> = [],        // Every id whose flags were given while the server worked on it.
+  shown_later: List<Int> = [],  // The ids whose flags came with a later FETCH's body.
+  read_later: List<Int> = [],   // Those that such a FETCH has read.
   explained: Int? = none,       // The id that its note is about.
   first_named: List<Int> = [],  // The ids that it named before it met a removal.
   bodies: List<Int> = [],       // The ids that it has had a body of.
@@ -209,6 +211,8 @@ fn Server.interrupt(edit self) {
   for edit each in @queue {
     each.reported.clear()
     each.bodies.clear()
+    each.shown_later.clear()
+    each.read_later.clear()
   }
 
   edit sent = @queue.first() else return
@@ -318,6 +322,11 @@ fn Server.fetch(edit self, position: Int, flags: Few?, with_uid: Bool, with_body
   }
 
   if flags is not none and edit @queue.get(asker else 0) is some(sent) { sent.shown.push(mail.id) }
+  for edit earlier in @queue[..asker else 0] {
+    if flags is not none { earlier.shown_later.push(mail.id) }
+    if not @is_read_only { earlier.read_later.push(mail.id) }
+  }
+
   @model.speak_of(line, position)
   if flags is some(shown) { @model.add(line, position, :shown(shown), cause) }
 }
@@ -537,14 +546,18 @@ fn accept(edit model: Model, line: Int, edit sent: Sent, store: Store, spared: I
       last,
       has_star: numbers.to is none,
       spared_uid: spared,
-      reported: sent.shown,
+      reported: sent.shown + sent.shown_later,
+      read: sent.read_later,
     })
   }
 
   for index, mail in mails {
     if named.has(mail.id) and index + 1 != spared and not sent.reported.has(mail.id) {
       explain(edit model, edit sent, numbers, index + 1)
-      model.add(line, index + 1, effect, sent.cause())
+      if sent.shown_later.has(mail.id) { continue }
+
+      left = if sent.read_later.has(mail.id) { effect.after_reading() } else { effect }
+      model.add(line, index + 1, left, sent.cause())
     }
   }
 }

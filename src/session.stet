@@ -1,6 +1,7 @@
 // Follows a session a line at a time, and applies each response before it reads the next.
 import ./bodies { Subject }
 import ./command { Command }
+import ./fetches { Fetched }
 import ./flags { FlagSet, seen }
 import ./folder { Folder }
 import ./history { Action, Cause, Event }
@@ -385,7 +386,7 @@ fn Session.complete(edit self, line: Int, take pending: Pending, completion: Com
       and not old pending.met_new_validity
       and not old pending.met_opening
       and ((old pending).reported.is_empty() or request.is_silent)
-      and not store.has_lost_report((old self).mailbox(index), old pending)
+      and not store.has_lost_report((old self).mailbox(index), old pending, request)
       and (old self).mailbox(index).is_count_known {
     succeeds
       and store.is_stored(
@@ -469,7 +470,7 @@ fn Session.complete(edit self, line: Int, take pending: Pending, completion: Com
       }
     }
     :login | :authenticate => @has_been_closed = true
-    :read_body(_) | :peek_body(_) | :search(_) | :other => {}
+    :read_body(_) | :peek_body(_) | :fetch_no_body(_) | :search(_) | :other => {}
   }
 }
 
@@ -585,6 +586,8 @@ fn Session.receive_fetch(edit self, line: Int, fetch: Fetch) {
 
   asker: Int? = if has_body { give_body(edit @pipeline, mailbox, position) } else { none }
   place = asker else 0  // Any other response is put down to the current command.
+  is_read =
+    has_body and @pipeline.at(place)?.command.request is some(:read_body(_)) and not @is_read_only
   var cause: Frozen<Cause>? = none
   if edit @pipeline.at(place) is some(pending)
       and pending.command.request.target() is some(target)
@@ -598,7 +601,6 @@ fn Session.receive_fetch(edit self, line: Int, fetch: Fetch) {
     if flags is not none { pending.reported.add(serial) }
 
     // A server should report that reading a message has set \Seen, but it doesn't have to.
-    is_read = has_body and pending.command.request is :read_body(_) and not @is_read_only
     if is_read and not pending.reported.has(serial) {
       action = Action.assumed(:add(FlagSet.of([seen])))
       mailbox.record(position, Event { line, position, action, cause })
@@ -607,6 +609,18 @@ fn Session.receive_fetch(edit self, line: Int, fetch: Fetch) {
       and edit @pipeline.at(place) is some(pending)
       and pending.command.request is :store(_) {
     pending.maybe_reported.add(mailbox.positions.serial_at(position))
+  }
+
+  if @pipeline.has_store()
+      and @pipeline.at(place) is some(pending)
+      and pending.command.request.fetched() is some(target)
+      and (asker is not none or store.names(mailbox, pending, target, position)) {
+    sent = pending.command.cause.line
+    if flags is not none {
+      mailbox.add_fetched(line, position, Fetched { shown_by: sent })
+    } else if is_read {
+      mailbox.add_fetched(line, position, Fetched { read_by: sent })
+    }
   }
 
   mailbox.sight(line, position, @pipeline.has_positional())

@@ -1,6 +1,7 @@
 // Works out which messages a STORE changed, where the server doesn't say.
 import ./aim { Aim }
 import ./command { Store, Target }
+import ./flags { Change }
 import ./folder { Folder }
 import ./history { Event }
 import ./mailbox { Mailbox }
@@ -56,10 +57,24 @@ fn has_report(mailbox: Mailbox, pending: Pending, serial: Serial) -> Bool {
   )
 }
 
-// Whether an unclear VANISHED during a STORE has untied any of the flags that were reported for it.
-pub fn has_lost_report(mailbox: Mailbox, pending: Pending) -> Bool {
+// Whether an unclear VANISHED during a STORE has untied any of the flags that were reported for it,
+// or a message where it could undo a later FETCH.
+pub fn has_lost_report(mailbox: Mailbox, pending: Pending, store: Store) -> Bool {
   pending.aim is not none
-    and pending.reported.any(serial => not has_report(mailbox, pending, serial))
+    and (pending.reported.any(serial => not has_report(mailbox, pending, serial))
+      or mailbox.fetches.untied.remainder(store.change, pending.command.cause.line) != store.change)
+}
+
+// What a STORE that's accepted on this line has left to do to the message at a position.
+fn remainder(
+  mailbox: Mailbox,
+  line: Int,
+  pending: Pending,
+  store: Store,
+  position: Position,
+) -> Change? {
+  mailbox.fetches.before(line, mailbox.positions.serial_at(position))
+    .remainder(store.change, pending.command.cause.line)
 }
 
 // Remembers which messages a STORE by position names, before the removal on this line shifts them.
@@ -116,13 +131,14 @@ pub spec fn is_stored(
   unchanged: NumberSet,
 ) -> Bool {
   after.count() == before.count() and every position in 1..=before.count() {
-    if reaches(before, pending, store, unchanged, position) {
+    if reaches(before, pending, store, unchanged, position)
+        and remainder(before, line, pending, store, position) is some(change) {
       before.at(position).history.is_prefix_of(after.at(position).history)
         and after.at(position).history.last() is some(event)
         and event.line == line
         and event.position == position
         and event.cause == pending.command.cause
-        and event.action == :assumed(store.change)
+        and event.action == :assumed(change)
     } else {
       after.at(position) == before.at(position)
     }
@@ -154,7 +170,7 @@ pub fn accept(
   deferred = UidStore {
     line,
     cause: pending.command.cause,
-    action: :assumed(store.change),
+    change: store.change,
     uids,
     last: last.map(position => mailbox.positions.serial_at(position)),
     // Without a count, only naming a UID outright shows that its message had arrived.
@@ -184,12 +200,15 @@ fn accept_by_position(
 ) {
   claim if old mailbox.is_count_known
       and not is_spelled_out(old pending, store)
-      and not has_lost_report(old mailbox, old pending) {
+      and not has_lost_report(old mailbox, old pending, store) {
     succeeds and is_stored(old mailbox, mailbox, line, old pending, store, unchanged)
   }
 
   numbers = store.target.numbers
-  if has_lost_report(mailbox, pending) and edit pending.aim is some(aim) { aim.lose_report() }
+  if has_lost_report(mailbox, pending, store) and edit pending.aim is some(aim) {
+    aim.lose_report()
+  }
+
   withdraw_explanation(edit mailbox, edit pending, store.target)
 
   var is_last_unknown = false
@@ -230,13 +249,14 @@ fn apply_by_position(
     invariant every other in 1..=start.count() {
       if targets[..at].has(other)
           and not unchanged.has(other)
-          and not pending.reported.has(start.positions.serial_at(other)) {
+          and not pending.reported.has(start.positions.serial_at(other))
+          and remainder(start, line, pending, store, other) is some(change) {
         start.at(other).history.is_prefix_of(mailbox.at(other).history)
           and mailbox.at(other).history.last() is some(event)
           and event.line == line
           and event.position == other
           and event.cause == pending.command.cause
-          and event.action == :assumed(store.change)
+          and event.action == :assumed(change)
       } else {
         mailbox.at(other) == start.at(other)
       }
@@ -247,7 +267,8 @@ fn apply_by_position(
     }
 
     explain(edit mailbox, edit pending, store.target, position)
-    event = Event { line, position, action: :assumed(store.change), cause: pending.command.cause }
+    change = remainder(mailbox, line, pending, store, position) else continue
+    event = Event { line, position, action: :assumed(change), cause: pending.command.cause }
     mailbox.record(position, event)
   }
 }

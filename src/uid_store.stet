@@ -1,6 +1,7 @@
 // Applies a UID STORE that the server accepted without saying what came of it. This is put off for
 // as long as the positions last, since the session may reveal a UID well after a command names it.
-import ./history { Action, Cause, Event, Message }
+import ./flags { Change }
+import ./history { Cause, Event, Message }
 import ./mailbox { Mailbox }
 import ./number_set { NumberSet }
 import ./positions { Serial }
@@ -8,7 +9,7 @@ import ./positions { Serial }
 pub data UidStore {
   line: Int,
   cause: Frozen<Cause>,
-  action: Action,
+  change: Change,
   uids: NumberSet,
   last: Serial?,           // The message that `*` named.
   first_arrival: Serial?,  // This message and those after it came too late.
@@ -46,10 +47,12 @@ pub fn UidStore.apply(self, edit mailbox: Mailbox) {
   if last is some(serial) { targets.push_unique(serial) }
   for serial in targets {
     if not @affects(mailbox, serial) { continue }
+
+    change = mailbox.fetches.before(@line, serial).remainder(@change, @cause.line) else continue
     mailbox.record_late(serial, Event {
       line: @line,
       position: none,
-      action: @action,
+      action: :assumed(change),
       cause: @cause,
     })
   }
