@@ -891,3 +891,72 @@ test "a STORE doesn't undo the FETCH that was sent after it" with scenarios {
     expect run_command("", input: input) == CommandResult { stdout }
   })
 }
+
+test "an app may log in again with the same tag" with scenarios {
+  input = """
+    * OK ready
+    a1 LOGIN u p
+    * OK ready
+    a1 LOGIN u p
+    a1 OK done
+    a2 SELECT INBOX
+    * 1 EXISTS
+    a2 OK done
+    * 1 FETCH (UID 5 FLAGS ())
+    a3 LOGOUT
+    * BYE bye
+    a3 OK done
+
+    """
+  stdout = """
+    Mailbox INBOX: 1 message
+      Position  Message        Flags
+      1         UID 5          ()
+
+    History
+      UID 5
+        line 9, position 1: ()
+
+    """
+  with_tool(() => {
+    expect run_command("", input: input) == CommandResult { stdout }
+  })
+}
+
+test "a STORE that was lost with its connection takes no later OK" with scenarios {
+  input = """
+    . SELECT INBOX
+    * 1 EXISTS
+    . OK done
+    * 1 FETCH (UID 5 FLAGS ())
+    . STORE 1 +FLAGS.SILENT (\\Deleted)
+    * BYE busy
+    * OK ready
+    . CAPABILITY
+    * CAPABILITY IMAP4rev1
+    . OK done
+    . LOGIN u p
+    . OK done
+    . SELECT INBOX
+    * 1 EXISTS
+    . OK done
+    * 1 FETCH (UID 5)
+
+    """
+  stdout = """
+    Mailbox INBOX: 1 message
+      Position  Message        Flags
+      1         UID 5          ()
+
+    History
+      UID 5
+        line 4, position 1: ()
+
+    Notes
+      line 5: . STORE never finished, so its effect may be missing
+
+    """
+  with_tool(() => {
+    expect run_command("", input: input) == CommandResult { stdout }
+  })
+}
