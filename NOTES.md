@@ -24,6 +24,7 @@
 11. A STORE never changes a message of a mailbox that was opened, or a validity number that began,
     while it was running.
 12. A STORE never undoes what a FETCH that was sent after it did or showed.
+13. A lost command changes no history after it's lost.
 
 ## Other rules
 - A log begins with a time if its first command or response has one. A line with nothing but a time
@@ -41,8 +42,13 @@
   seen again. An EXISTS that lowers the count does the same, with a note.
 - Under a new validity number, every message is a new one, with no flags known. The earlier
   histories are printed apart, as forgotten. A mailbox's first validity number forgets nothing.
-- A command is running from when none is ahead of it until it finishes. Once a later one has
-  finished before it, it's running, and is ahead of no other.
+- A command is running from when none is ahead of it until it finishes or is lost. Once a later one
+  has finished before it, it's running, and is ahead of no other.
+- A command is lost if it was unfinished at a `* BYE`, once any `* OK` follows that, or if it's
+  unfinished at a `* PREAUTH` or when a LOGIN or AUTHENTICATE is sent. No later response or OK
+  belongs to it, and it holds up no other. The mailbox that was open stays open.
+- A command that's lost before all of its counted string is sent ends there, with no note. A
+  go-ahead after that, and before the client's next line, stops the session.
 - If the validity number changes while a STORE is running, it changes no history, and gets a note.
   One that was waiting behind another command is applied to the new messages.
 - If a mailbox, even the same one, is opened while a STORE is running, the STORE's OK stops the
@@ -76,8 +82,8 @@
   refusal, a removal, a FETCH or another EXISTS follows it before any validity number. If that
   leaves an accepted SELECT with no count, the session stops.
 - A validity number during a SELECT is the new mailbox's, even if [CLOSED] follows.
-- A command that would change a mailbox and never finishes gets a note, under the one that was open
-  for it, or else under the last in the report.
+- A command that would change a mailbox, and is lost or never finishes, gets a note. That's under
+  the one that was open for it, or else under the last in the report.
 - A STORE never changes `\Recent`.
 - A STORE counts when the server accepts it, with positions as they are then. Flags that the server
   reports for it come before what it asked for. A refused STORE, or one in a read-only mailbox,

@@ -46,6 +46,8 @@ pub fn Request.fetched(self) -> read Target? {
   }
 }
 
+pub fn Request.is_login(self) -> Bool { self is :login | :authenticate }
+
 pub fn Request.is_store(self) -> Bool { self is :store(_) | :store_to_search_result }
 
 // Whether the command changes flags by position.

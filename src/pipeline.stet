@@ -6,7 +6,7 @@ import ./positions { Serial }
 
 pub data Pending {
   command: Command,
-  folder: Int?,                   // The one that was selected when it was sent or overtaken.
+  folder: Int?,                   // The one that was selected when it was sent, overtaken or lost.
   is_overtaken: Bool = false,     // Whether a later command has finished before it.
   is_answered: Bool = false,      // Whether the server has begun to respond to it.
   reported: Set<Serial> = Set(),  // The messages whose flags the server has given in answer to it.
@@ -29,9 +29,10 @@ pub type Pipeline {
   searches: [Int; 2] = [0, 0],  // How many unfinished ones are by position, and how many by UID.
   positional: Int = 0,          // How many unfinished commands change flags by position.
   stores: Int = 0,              // How many are STOREs of any kind.
-  // A later command has finished before these. They may finish yet, or may have been lost with a
-  // connection, so no more responses are put down to them. Like the current one, they're running.
+  // A later command has finished before these, so no more responses are put down to them. Like the
+  // current one, they're running.
   overtaken: List<Pending> = [],
+  pub readonly lost: List<Pending> = [],  // These went with a connection, and will never finish.
 }
 
 pub fn Pipeline.new() -> Pipeline { Pipeline {} }
@@ -149,15 +150,32 @@ fn Pipeline.remove(edit self, tag: [u8], selected: Int?) -> Pending? {
     return @overtaken.remove(try @overtaken.find_last_where(pending => pending.command.tag == tag))
   }
 
-  loop {
-    var pending = @queue.pop_front() else panic("the queue has this tag")
-    if @switches.first() == @turn { @switches.pop_front() }
-    if @queue.is_empty() { @bodies = Bodies.new() }
-    @turn += 1
-    if pending.command.tag == tag { return pending }
+  while @current()?.command.tag != tag { @overtake(selected) }
+  @advance()
+}
 
-    pending.is_overtaken = true
-    pending.folder = selected else pending.folder
-    @overtaken.push(pending)
-  }
+// Gives up on the commands that were sent before this line.
+pub fn Pipeline.lose(edit self, line: Int, selected: Int?) {
+  while @current() is some(pending) and pending.command.cause.line < line { @overtake(selected) }
+
+  kept = @overtaken.split_off(@overtaken.partition_point(each => each.command.cause.line < line))
+  gone = replace(edit @overtaken, kept)
+  for pending in gone { @tally(pending.command.request, -1) }
+  @lost.append(gone)
+}
+
+fn Pipeline.overtake(edit self, selected: Int?) {
+  var pending = @advance()
+  pending.is_overtaken = true
+  pending.folder = selected else pending.folder
+  @overtaken.push(pending)
+}
+
+// Takes the current command out of the queue.
+fn Pipeline.advance(edit self) -> Pending {
+  pending = @queue.pop_front() else panic("a command is current")
+  if @switches.first() == @turn { @switches.pop_front() }
+  if @queue.is_empty() { @bodies = Bodies.new() }
+  @turn += 1
+  pending
 }

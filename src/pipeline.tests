@@ -221,7 +221,13 @@ test "a running STORE meets the validity number in a slow SELECT's OK" {
 }
 
 fn any_reconnection() -> Str {
-  each("* BYE | * OK ready", "* bye | * OK [CAPABILITY X]", "* PREAUTH", "b LOGIN me secret | b OK")
+  each(
+    "* BYE | * OK ready",
+    "* bye | * OK [CAPABILITY X]",
+    "* PREAUTH",
+    "b LOGIN me secret | b OK",
+    "b LOGIN \{2} | b NO",
+  )
 }
 
 test "a session that ends in a reconnection reads as if the file had ended before it" {

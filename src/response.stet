@@ -15,6 +15,8 @@ pub type Response =
   | validity_of(name: List<u8>, validity: Count)  // From STATUS.
   | status(Code)                                  // An untagged OK.
   | completion(Completion)                        // The tagged response that ends a command.
+  | bye
+  | preauth
   | other
 
 pub data Fetch {
@@ -57,6 +59,8 @@ pub fn parse(statement: Statement) -> Response {
   if not word[0].is_letter() { fail tokens.expected("a number or a name after \"*\"") }
   match word.upper_ascii().into_text_lossy() {
     "OK" => :status(parse_code(edit tokens))
+    "BYE" => :bye
+    "PREAUTH" => :preauth
     "SEARCH" => parse_search(edit tokens)
     "STATUS" => parse_mailbox_status(edit tokens)
     "VANISHED" => parse_vanished(edit tokens)

@@ -31,6 +31,7 @@ pub type Session {
   // A validity number has come since the last completion, while positions were already in use.
   may_be_reopening: Bool = false,
   held: HeldCount? = none,
+  bye_line: Int? = none,  // That of the last BYE, until a `* OK` follows it.
   by_name: Map<List<u8>, Int> = Map(),
   pipeline: Pipeline = Pipeline.new(),
   transcript: Transcript = Transcript.new(),
@@ -116,8 +117,38 @@ pub fn Session.add_line(edit self, line: [u8], has_lf: Bool = true) {
     fail Problem { line: statement.line, message }
   }
 
+  @watch_connection(statement.line, received)
   if @held is not none and @owner_shown_by(received) is some(owner) { @release_count(owner) }
   if not @hold_count(statement.line, received) { @receive(statement.line, received) }
+}
+
+// A BYE alone loses no command, since the server may still finish some, as it does a LOGOUT.
+fn Session.watch_connection(edit self, line: Int, received: Response) {
+  if received is :bye { @bye_line = line }
+  ended_on = match received {
+    :status(_) => @bye_line.take() else return
+    :preauth => line
+    // A login has been sent, even if it's refused as it waits to send a counted string.
+    :completion(_) if @transcript.refused is some(sent) and starts_login(sent) => sent.line
+    else => return
+  }
+
+  @transcript.lose_command(ended_on)
+  @lose_commands(ended_on)
+  @judge_current(line)
+}
+
+fn starts_login(statement: Statement) -> Bool {
+  (command.parse(statement) catch _ { return false }).request.is_login()
+}
+
+// Leaves the commands that were sent before this line as they would be at the file's end.
+fn Session.lose_commands(edit self, line: Int) {
+  if @pipeline.current() is some(pending) and pending.command.cause.line < line {
+    @release_count(:new_mailbox)
+  }
+
+  @pipeline.lose(line, @selected)
 }
 
 // Keeps back an EXISTS that could be about either mailbox, until a later response shows which.
@@ -145,7 +176,8 @@ fn Session.owner_shown_by(self, received: Response) -> Owner? {
     :exists(_) | :expunge(_) | :vanished(_) | :fetch(_) | :status(:closed) => :old_mailbox
     :completion(completion) if completion.outcome is not :ok => :old_mailbox
     :completion(_) | :status(:validity(_) | :access(_)) | :vanished_earlier(_) => :new_mailbox
-    :search(_) | :validity_of(_, _) | :status(:modified(_) | :other) | :other => none
+    :search(_) | :validity_of(_, _) | :status(:modified(_) | :other) | :bye | :preauth | :other =>
+      none
   }
 }
 
@@ -187,7 +219,7 @@ pub fn Session.into_folders(take self) -> List<Folder> {
   @release_count(:new_mailbox) catch _ { panic("a count is only held while a mailbox is open") }
 
   var folders = take @folders
-  for pending in @pipeline.unfinished(@selected) {
+  for pending in @pipeline.lost + @pipeline.unfinished(@selected) {
     Command { cause, request, .. } = pending.command
     matters = request.target() is not none or request is :select(_, _) | :close
     if matters and not folders.is_empty() {
@@ -209,14 +241,17 @@ pub fn Session.into_folders(take self) -> List<Folder> {
 }
 
 fn Session.send(edit self, statement: Statement) {
-  // A command changes nothing until the server responds.
+  // A command changes nothing until the server responds, though a login may release a held count.
   claim identical(self, Session { ..old self, pipeline: @pipeline, mentions: @mentions })
+    or (Session.lose_commands called and old @held is not none and @held is none)
 
   // These lines continue a command, and have no tag.
   if statement.text.trim().equals_no_case_ascii("DONE") { return }
   if @pipeline.is_authenticating() and not statement.text.trim().has(' ') { return }
 
-  @pipeline.send(Pending { command: command.parse(statement), folder: @selected })
+  sent = command.parse(statement)
+  if sent.request.is_login() { @lose_commands(statement.line) }
+  @pipeline.send(Pending { command: sent, folder: @selected })
   if @is_traced { @mentions.send(statement) }
   @judge_current(statement.line)
 }
@@ -236,7 +271,9 @@ fn Session.receive(edit self, line: Int, received: Response) {
   spec index = (old self).addressee(received)
   spec before = (old self).mailbox(index)
   claim @keeps_all_but(old self, index)
-  claim if received is :other | :status(:other) { succeeds and identical(self, old self) }
+  claim if received is :bye | :preauth | :other | :status(:other) {
+    succeeds and identical(self, old self)
+  }
 
   // Only what answers a SELECT or ends a command can change which mailbox is open.
   spec may_switch = received is :completion(_) | :status(:closed)
@@ -321,7 +358,7 @@ fn Session.receive(edit self, line: Int, received: Response) {
       @may_be_reopening = false
     }
     :status(:access(is_read_only)) => @is_read_only = is_read_only
-    :status(:modified(_) | :other) | :other => {}
+    :status(:modified(_) | :other) | :bye | :preauth | :other => {}
   }
 }
 

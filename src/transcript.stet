@@ -30,6 +30,7 @@ pub type Transcript {
   is_client_waiting: Bool = false,  // For the server's `+`, before it sends a counted string.
   // The command that was refused as it waited, if the client has sent nothing since.
   pub readonly refused: Statement? = none,
+  has_lost_command: Bool = false,  // Likewise, whether one was lost before all of it was sent.
 }
   claim @line >= 0 and (@line > 0 or @has_labels is none)
   claim @has_labels is not none or (@client.unfinished is none and @server.unfinished is none)
@@ -166,6 +167,7 @@ pub fn Transcript.add_line(edit self, line: [u8]) -> (Side, Statement)? {
       statement = @client.add_line(@line, content)
       @is_client_waiting = @client.asked_to_go_on
       @refused = none
+      @has_lost_command = false
       (side, try statement)
     }
     :server => {
@@ -176,10 +178,24 @@ pub fn Transcript.add_line(edit self, line: [u8]) -> (Side, Statement)? {
         fail Problem { line: @line, message: "the server asks for the rest of a refused command" }
       }
 
+      if @has_lost_command and statement.tag() == "+".bytes {
+        fail Problem { line: @line, message: "the server asks for the rest of a lost command" }
+      }
+
       if @is_client_waiting { @answer_waiting_client(statement) }
       (side, statement)
     }
   }
+}
+
+// Gives up on a command that began before this line, since the rest of it will never come.
+pub fn Transcript.lose_command(edit self, line: Int) {
+  if not (@client.unfinished is some(command) and command.line < line) { return }
+
+  @client = Assembler.new()
+  @string_times = StringTimes {}
+  @is_client_waiting = false
+  @has_lost_command = true
 }
 
 // Fails if the file ended partway through a statement.
