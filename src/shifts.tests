@@ -132,3 +132,63 @@ test "commands that are sent together are judged by what the app had seen, howev
   report = replay("{four_messages} | * {removed} EXPUNGE {commands} {responses} {held}")
   expect (report.cut_text("\nNotes\n").1 else "") == expected
 }
+
+type Wide = Int where 1 <= it <= 6
+type Some = List<Wide> where it.size <= 4
+
+test "a STORE's note is for its first position that changed hands, whichever the server reports" (
+  has_count: Bool,
+  is_seen: [Bool; 8],
+  removed: [Wide; 2],
+  seen_again: Some,
+  spans: [(Wide, Wide); 2],
+  is_silent: Bool,
+  reported: Some,
+) {
+  var lines: List<Text> = [if has_count { "* 8 EXISTS" } else { "* OK" }]
+  var uids: List<Int> = [1, 2, 3, 4, 5, 6, 7, 8], heard = Map<Int, Int>()
+  for uid in uids {
+    if not is_seen[uid - 1] { continue }
+    lines.push("* {uid} FETCH (UID {uid})")
+    heard[uid] = uid
+  }
+
+  for position in removed {
+    lines.push("* {position} EXPUNGE")
+    uids.remove(position - 1)
+  }
+
+  for position in seen_again {
+    lines.push("* {position} FETCH (FLAGS ())")
+    heard[position] = uids[position - 1]
+  }
+
+  named = [1, 2, 3, 4, 5, 6].filter(at => spans.any(((a, b)) => min(a, b) <= at <= max(a, b)))
+  set = spans.map(((a, b)) => "{a}:{b}").join(",")
+  lines.push("b STORE {set} +FLAGS{if is_silent { ".SILENT" } else { "" }} (y)")
+  answers = reported.map(position => "* {position} FETCH (FLAGS (y))").join("|")
+  notes = replay("{lines.join("|")} | {answers} | b OK").cut_text("\nNotes\n").1 else ""
+  expect notes == (replay("{lines.join("|")} | b OK").cut_text("\nNotes\n").1 else "")
+
+  if named.first_where(at => heard.get(at) is some(uid) and uid != uids[at - 1]) is some(first) {
+    expect notes.contains("named position {first}, which had been UID {first} ")
+    expect notes.count("had made it") == 1
+  } else {
+    expect notes == ""
+  }
+}
+
+test "a STORE that waited through a removal is explained, though that message isn't reported" {
+  expect notes_after(
+    "b NOOP | c STORE 1,3 FLAGS (y) | * 3 EXPUNGE | b OK | * 1 FETCH (FLAGS (y)) | c OK"
+  ).ends_with("on line 9, which arrived after the command was sent, had made it #4.\n")
+}
+
+test "a message that the server refused to change, or had changed before a removal, isn't blamed" {
+  lines = each(
+    "* 2 EXPUNGE | b STORE 1,3 FLAGS (y) | * 1 FETCH (FLAGS (y)) | b OK [MODIFIED 3]",
+    "b STORE 1,3 FLAGS (y) | * 1 FETCH (FLAGS (y)) | * 2 EXPUNGE | b OK",
+    "b STORE 1:2 FLAGS (y) | * 2 FETCH (FLAGS (y)) | * 1 EXPUNGE | b OK",
+  )
+  expect not notes_after(lines).contains("had made it")
+}
