@@ -57,7 +57,8 @@
 - Without the client's half, mailboxes have no names, and every SELECT looks like a reopening of the
   same one.
 - A session may begin partway. Until an EXISTS comes, the count is given as "at least". An accepted
-  STORE raises that to its highest position, even if it met a removal.
+  STORE raises that to its highest position, even if it met a removal. If it isn't silent and the
+  server reported flags for it, it only raises that to the position in its "had made it" note.
 - Once the session has shown that no mailbox is open, anything that would start a nameless one stops
   it with "no mailbox is open", and so does any STORE that's accepted. That's shown by an accepted
   CLOSE or UNSELECT, a SELECT that gets NO or [CLOSED], or a login before any mailbox.
@@ -109,6 +110,9 @@
   named it in a FETCH or a SEARCH, or since the command was sent. A response that came after it was
   sent doesn't count as naming the position. An app that tracked the removal gets that note too. A
   set with `*` in it gets none.
+- For an accepted STORE, that's its lowest such position, whichever messages the server reports. A
+  message in its [MODIFIED] gets the note only if a response during the STORE named it, and one
+  that was reported before a removal during it is judged as it was then.
 - While both a SEARCH and a UID SEARCH are waiting or running, an answer is passed over unless its
   numbers are too high to be positions. A position that a SEARCH finds beyond the count is passed
   over too.

@@ -530,6 +530,20 @@ fn accept(edit model: Model, line: Int, edit sent: Sent, store: Store, spared: I
     }
   }
 
+  for index, mail in copy model.mails {
+    was_judged = sent.met_removal and sent.reported.has(mail.id)
+    if numbers.is_by_uid or not named.has(mail.id) or index + 1 == spared or was_judged { continue }
+
+    // The note is for the first of these that has one, unless it's already for an earlier message.
+    if sent.explained is some(id) and id <= mail.id { break }
+    var trial = model
+    trial.drop_notes(sent.line)
+    if numbers.to is not none and trial.explain(sent.title, sent.line, index + 1) {
+      model = trial
+      break
+    }
+  }
+
   is_answered = not sent.reported.is_empty() and not store.is_silent
   if model.mails.is_empty() or is_answered { return }
 
@@ -553,7 +567,6 @@ fn accept(edit model: Model, line: Int, edit sent: Sent, store: Store, spared: I
 
   for index, mail in mails {
     if named.has(mail.id) and index + 1 != spared and not sent.reported.has(mail.id) {
-      explain(edit model, edit sent, numbers, index + 1)
       if sent.shown_later.has(mail.id) { continue }
 
       left = if sent.read_later.has(mail.id) { effect.after_reading() } else { effect }

@@ -1,4 +1,5 @@
 // Remembers what a position used to mean, to show how an app could have named the wrong message.
+import sorted { SortedMap }
 import ./numbers { Position }
 import ./positions { Serial }
 
@@ -11,7 +12,7 @@ pub data Shift { line: Int, position: Position, before: Sighting?, now: Serial }
 data Removal { line: Int, position: Position }
 
 pub type Shifts {
-  sightings: Map<Position, Sighting> = Map(),  // The latest of each position.
+  sightings: SortedMap<Position, Sighting> = SortedMap.new(),  // The latest of each position.
   // Those that were replaced while a command that may have relied on them was unfinished, in order.
   replaced: Map<Position, List<Sighting>> = Map(),
   // A removal is dropped when a later one shifts all that it did, so both fields rise.
@@ -21,11 +22,9 @@ pub type Shifts {
 pub fn Shifts.new() -> Shifts { Shifts {} }
 
 pub fn Shifts.add_sighting(edit self, position: Position, sighting: Sighting, keeps_old: Bool) {
-  if keeps_old and @sightings.get(position) is some(latest) {
+  if @sightings.put(position, sighting) is some(latest) and keeps_old {
     @replaced.get_or_insert(position, []).push(latest)
   }
-
-  @sightings[position] = sighting
 }
 
 pub fn Shifts.add_removal(edit self, line: Int, position: Position) {
@@ -42,10 +41,33 @@ fn Shifts.sighting_before(self, position: Position, sent: Int) -> Sighting? {
   earlier.get(earlier.partition_point(sighting => sighting.line < sent) - 1)
 }
 
+fn Shifts.latest_removal(self, position: Position) -> Removal? {
+  @removals.get(@removals.partition_point(removal => removal.position <= position) - 1)
+}
+
+// Returns the first position from `low` to `high` that has a surprise for the command on line
+// `sent`. A range may be far larger than the session, so this only goes through the sightings.
+pub fn Shifts.first_surprise(self, low: Position, high: Position, sent: Int) -> Position? {
+  first = max(low, (try @removals.first()).position)
+
+  // Every position from this one on has shifted since the command was sent.
+  crossed: Position? = @removals.get(@removals.partition_point(removal => removal.line < sent))
+    .map(removal => max(first, removal.position))
+  for entry in @sightings.iter().at_least(first).at_most(min(high, crossed else high)) {
+    if @sighting_before(entry.key, sent) is some(last)
+        and @latest_removal(entry.key) is some(removal)
+        and removal.line > last.line {
+      return entry.key
+    }
+  }
+
+  if crossed is some(position) and position <= high { position } else { none }
+}
+
 // Returns the latest shift of a position, where `now` is, if it came after the command on line
 // `sent` named that position, or after the last that the app had heard of it by then.
 pub fn Shifts.surprise(self, position: Position, now: Serial, sent: Int) -> Shift? {
-  latest = try @removals.get(@removals.partition_point(removal => removal.position <= position) - 1)
+  latest = try @latest_removal(position)
   before = if @sighting_before(position, sent) is some(last) and last.serial != now {
     last
   } else {

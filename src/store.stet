@@ -36,6 +36,61 @@ pub fn explain(edit mailbox: Mailbox, edit pending: Pending, target: Target, pos
   pending.explained = now
 }
 
+// Moves that note to the first such position that an accepted STORE reached, since the server may
+// report its messages in any order, and may leave out those that didn't change.
+fn explain_first(
+  edit mailbox: Mailbox,
+  line: Int,
+  edit pending: Pending,
+  target: Target,
+  unchanged: NumberSet,
+) {
+  if target.numbers.has_last { return }
+
+  position = first_surprise(mailbox, pending, target.numbers, unchanged) else return
+  mailbox.admit(line, position)
+  if pending.explained is some(serial) {
+    if serial <= mailbox.positions.serial_at(position) { return }
+    mailbox.withdraw_note(pending.command.cause.line)
+    pending.explained = none
+  }
+
+  explain(edit mailbox, edit pending, target, position)
+}
+
+fn first_surprise(
+  mailbox: Mailbox,
+  pending: Pending,
+  numbers: NumberSet,
+  unchanged: NumberSet,
+) -> Position? {
+  var last = count_at_start(mailbox, pending)
+  if not mailbox.is_count_known and pending.aim is none {
+    last = max(last, highest(numbers) else 0)
+  }
+
+  for range in numbers.ranges {
+    high = try Position.of(min(range.high, last))
+    var low = range.low
+    while mailbox.shifts.first_surprise(low, high, pending.command.cause.line) is some(position) {
+      // One that was reported may have been changed before a removal during the STORE.
+      is_reached = pending.aim is none
+        or (was_named(mailbox, pending, position)
+          and not pending.reported.has(mailbox.positions.serial_at(position)))
+      if is_reached and not unchanged.has(position) { return position }
+      low = Position.of(position + 1) else break
+    }
+  }
+
+  none
+}
+
+// The highest position that a set shows the mailbox to have, if the server accepts it.
+fn highest(numbers: NumberSet) -> Position? {
+  range = try numbers.ranges.last()
+  if range.high == max_number { range.low } else { range.high }
+}
+
 // Takes that note back, if a removal has left the STORE with no effect on its message.
 fn withdraw_explanation(edit mailbox: Mailbox, edit pending: Pending, target: Target) {
   (some(serial), some(aim)) = (pending.explained, pending.aim) else return
@@ -217,6 +272,7 @@ fn accept_by_position(
     is_last_unknown = numbers.has_last and not mailbox.is_count_known
   }
 
+  explain_first(edit mailbox, line, edit pending, store.target, unchanged)
   if is_last_unknown
       or (pending.aim is some(aim) and not aim.is_at(mailbox, resolve(mailbox, pending, numbers))) {
     mailbox.note(line, :unknown_targets(pending.command.cause))
@@ -238,9 +294,7 @@ fn apply_by_position(
   }
 
   numbers = store.target.numbers
-  if not mailbox.is_count_known and numbers.ranges.last() is some(range) {
-    mailbox.admit(line, if range.high == max_number { range.low } else { range.high })
-  }
+  if not mailbox.is_count_known and highest(numbers) is some(last) { mailbox.admit(line, last) }
 
   targets = positions_named(mailbox, pending, numbers)
     .filter(position => was_named(mailbox, pending, position))
@@ -266,7 +320,6 @@ fn apply_by_position(
       continue
     }
 
-    explain(edit mailbox, edit pending, store.target, position)
     change = remainder(mailbox, line, pending, store, position) else continue
     event = Event { line, position, action: :assumed(change), cause: pending.command.cause }
     mailbox.record(position, event)
