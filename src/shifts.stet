@@ -18,6 +18,7 @@ pub type Shifts {
   // A removal is dropped when a later one shifts all that it did, so both fields rise.
   removals: List<Removal> = [],
 }
+  claim @sightings.is_valid()
 
 pub fn Shifts.new() -> Shifts { Shifts {} }
 
@@ -48,6 +49,8 @@ fn Shifts.latest_removal(self, position: Position) -> Removal? {
 // Returns the first position from `low` to `high` that has a surprise for the command on line
 // `sent`. A range may be far larger than the session, so this only goes through the sightings.
 pub fn Shifts.first_surprise(self, low: Position, high: Position, sent: Int) -> Position? {
+  claim if result is some(position) { position <= high }
+
   first = max(low, (try @removals.first()).position)
 
   // Every position from this one on has shifted since the command was sent.

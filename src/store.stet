@@ -45,6 +45,12 @@ fn explain_first(
   target: Target,
   unchanged: NumberSet,
 ) {
+  claim if old mailbox.is_count_known {
+    succeeds
+      and identical(mailbox.positions, old mailbox.positions)
+      and identical(mailbox.messages, old mailbox.messages)
+  }
+
   if target.numbers.has_last { return }
 
   position = first_surprise(mailbox, pending, target.numbers, unchanged) else return
@@ -64,6 +70,8 @@ fn first_surprise(
   numbers: NumberSet,
   unchanged: NumberSet,
 ) -> Position? {
+  claim if mailbox.is_count_known and result is some(position) { position <= mailbox.count() }
+
   var last = count_at_start(mailbox, pending)
   if not mailbox.is_count_known and pending.aim is none {
     last = max(last, highest(numbers) else 0)
