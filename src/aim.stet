@@ -57,6 +57,17 @@ pub fn Aim.has(self, mailbox: Mailbox, position: Position) -> Bool {
   is_still_inside or not mailbox.unclear.has_blur_over(run.first - 1, serial, @since)
 }
 
+// Returns a later position, before which `has` gives the same answer as for this one.
+pub fn Aim.next_edge(self, mailbox: Mailbox, position: Position) -> Int {
+  serial = mailbox.positions.serial_at(position)
+  run = @runs.get(@runs.partition_point(each => each.end <= serial)) else return mailbox.count() + 1
+  edges = mailbox.unclear.edges_since(@since) + [run.first, @first_unseen]
+  next = mailbox.positions.count_before(
+    edges.filter(edge => serial < edge < run.end).min() else run.end
+  ) + 1
+  if position < run.range.low { min(next, run.range.low) } else { next }
+}
+
 // Whether those that remain are sure to be at just these positions.
 pub fn Aim.is_at(self, mailbox: Mailbox, positions: NumberSet) -> Bool {
   if @has_lost_report { return false }

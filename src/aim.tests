@@ -105,3 +105,28 @@ test "the neighbor of a reported message isn't blamed after an unclear VANISHED"
       + "| * 1 FETCH (UID 10) | s OK"
   ).contains("had made it")
 }
+
+test "no position before the next edge has a different answer" (
+  count: Small,
+  ends: [(Small, Small); 2],
+  gaps: [(Small, Small); 2],
+  has_lost_report: Bool,
+) {
+  var mailbox = Mailbox.new()
+  mailbox.admit(1, count)
+  ranges = ends.map(((a, b)) => Range { low: min(a, b), high: max(a, b) })
+  var aim = Aim.new(mailbox, 2, NumberSet.of(ranges).ranges)
+  if has_lost_report { aim.lose_report() }
+
+  mailbox.set_count(2, 8)
+  for index, (a, b) in gaps {
+    mailbox.remove_some(3 + index, min(a, b), max(a, b), 1 + index, 1)
+    mailbox.retire(3 + index, 1 + index, 1 + index)
+  }
+
+  for position in 1..=6 {
+    next = aim.next_edge(mailbox, position)
+    expect next > position
+    for later in position..next { expect aim.has(mailbox, later) == aim.has(mailbox, position) }
+  }
+}

@@ -45,6 +45,12 @@ pub fn NumberSet.first_from(self, number: Position) -> Position? {
   max(range.low, number)
 }
 
+// Returns the lowest number that's at least this one and isn't in the set.
+pub fn NumberSet.first_outside(self, number: Position) -> Int {
+  range = @ranges.get(@ranges.partition_point(each => each.high < number)) else return number
+  if range.low <= number { range.high + 1 } else { number }
+}
+
 fn merge(ranges: [Range]) -> List<Range> {
   var merged = List<Range>()
   for range in ranges.sorted_by(range => range.low) {
@@ -73,6 +79,8 @@ test "a set has what its ranges cover, in any order" (
   for number in 1..=13 {
     expect set.first_from(number)
       == List.filled_by(14, at => at).find_where(at => at >= number and set.has(at))
+    expect set.first_outside(number)
+      == List.filled_by(14, at => at).find_where(at => at >= number and not set.has(at))
   }
 
   expect every i in 1..set.ranges.size { set.ranges[i - 1].high + 1 < set.ranges[i].low }

@@ -81,16 +81,28 @@ fn first_surprise(
     high = try Position.of(min(range.high, last))
     var low = range.low
     while mailbox.shifts.first_surprise(low, high, pending.command.cause.line) is some(position) {
-      // One that was reported may have been changed before a removal during the STORE.
-      is_reached = pending.aim is none
-        or (was_named(mailbox, pending, position)
-          and not pending.reported.has(mailbox.positions.serial_at(position)))
-      if is_reached and not unchanged.has(position) { return position }
-      low = Position.of(position + 1) else break
+      next = first_candidate(mailbox, pending, unchanged, position)
+      if next == position { return position }
+      low = Position.of(next) else break
     }
   }
 
   none
+}
+
+// Returns this position if the note can be about it, or else the next that it might be about.
+fn first_candidate(
+  mailbox: Mailbox,
+  pending: Pending,
+  unchanged: NumberSet,
+  position: Position,
+) -> Int {
+  aim = pending.aim else return unchanged.first_outside(position)
+  if not aim.has(mailbox, position) { return aim.next_edge(mailbox, position) }
+
+  // The STORE may have changed it before the removal.
+  if pending.reported.has(mailbox.positions.serial_at(position)) { return position + 1 }
+  unchanged.first_outside(position)
 }
 
 // The highest position that a set shows the mailbox to have, if the server accepts it.

@@ -65,6 +65,16 @@ pub fn Unclear.has_blur_over(self, low: Int, high: Int, after: Int) -> Bool {
   )
 }
 
+// The serials that begin or follow each blur since a line.
+pub fn Unclear.edges_since(self, after: Int) -> List<Serial> {
+  var edges = List<Serial>()
+  for blur in @blurs[@blurs.partition_point(each => each.line <= after)..] {
+    edges.extend([blur.low, blur.high + 1])
+  }
+
+  edges
+}
+
 type Small = Int where 1 <= it <= 8
 
 test "a serial is blurred just if a blur between those lines covers it" (

@@ -60,6 +60,34 @@ awk 'BEGIN {
 expect_line 'position 1: .* assumed from b100000 FETCH'
 [ "$(grep -c 'assumed from' out)" = 100000 ]
 
+# STOREs that are each followed by a FETCH, whose body comes before any OK.
+awk 'BEGIN {
+  n = 100000
+  print "* 1 EXISTS\n* 1 FETCH (UID 1)"
+  for (i = 1; i <= n; i++) print "a" i (i % 2 ? " UID" : "") " STORE 1 FLAGS.SILENT (x)\nb" i " FETCH 1 BODY[]"
+  for (i = 1; i <= n; i++) print "* 1 FETCH (BODY[] NIL)"
+  for (i = 1; i <= n; i++) print "a" i " OK\nb" i " OK"
+}' | timeout 60 "$PROGRAM" > out
+expect_line '^  1 +UID 1 +\(\\Seen x\)$'
+
+# STOREs that stay running through every later SELECT, until a reconnection loses them all.
+awk 'BEGIN {
+  for (i = 1; i <= 100000; i++) print "s SELECT X\n* 1 EXISTS\ns OK\na STORE 1 FLAGS (x)\nn NOOP\nn OK"
+  print "* BYE\n* OK\na OK"
+}' | timeout 60 "$PROGRAM" > out
+[ "$(grep -c 'never finished' out)" = 100000 ]
+
+# A STORE of billions of positions, of which the server reports one, and which then rules most out.
+store='b STORE 1:4294967293 +FLAGS (x)\n* 1 FETCH (FLAGS (x))'
+printf "* 4294967295 EXISTS\n* 4000000000 FETCH (UID 4000000000)\n* 1 EXPUNGE\n$store\nb OK done\n" \
+  | timeout 60 "$PROGRAM" > out
+expect_line 'named position 4000000000, which had been UID 4000000000 on line 2'
+printf "* 4294967295 EXISTS\n$store\n* VANISHED 5\nb OK done\n" | timeout 60 "$PROGRAM" > out
+expect_line 'may also have changed'
+printf "* 4294967295 EXISTS\n$store\n* 2 EXPUNGE\nb OK [MODIFIED 2:3999999999]\n" \
+  | timeout 60 "$PROGRAM" > out
+expect_line 'named position 4000000000\.'
+
 # A trace of the first session above, with a command after each removal.
 awk 'BEGIN {
   print "* 200000 EXISTS"
