@@ -7,9 +7,9 @@
 - Rule 12 can only be kept for a response that's known to be a FETCH's. Flags with no body that come
   while an earlier command is current may be that command's, so a waiting STORE is still assumed on
   top of them. Should that get a note?
-- A reconnection ends an upload that a labeled log shows only partly sent, so the client's next lines
-  are read as commands. If a server sent `* BYE` and `* OK` and kept the connection, they would be
-  the upload's text, against rule 2. Should such a session stop instead?
+- A reconnection ends an upload that a labeled log shows only partly sent, so the client's next
+  lines are read as commands. If a server sent `* BYE` and `* OK` and kept the connection, they
+  would be the upload's text, against rule 2. Should such a session stop instead?
 
 ## Rules that must always hold
 1. Each removal lowers every later position by exactly one, and moves no earlier one, before the
