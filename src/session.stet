@@ -535,7 +535,6 @@ fn Session.receive_count(edit self, line: Int, count: Count) {
   }
 
   @begin_select(line)
-  prove if is_opening { @selected == index and @mailbox(index).count() == 0 }
   @set_count(line, count)
 }
 
