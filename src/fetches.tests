@@ -1,6 +1,8 @@
 // Holds the report against a server that runs STOREs and FETCHes in the order that they were sent,
 // but holds back their OKs. Unlike model.tests, this knows nothing of how a reader should work.
+import server/scenarios { CommandResult }
 import ./helpers { final_state, four_messages, replay }
+import ./main { run_tool }
 import ./model { Flag, Verb, list_of }
 
 type Place = Int where 1 <= it <= 2
@@ -133,4 +135,38 @@ test "a STORE doesn't undo a FETCH whose message an unclear VANISHED has untied"
   )
   expect report.contains("assumed from b") != is_undoing
   expect report.contains("may also have changed") == is_undoing
+}
+
+test "flags with no body stand against an overtaken UID STORE" with scenarios {
+  input = """
+    a SELECT INBOX
+    * 2 EXISTS
+    a OK done
+    * 1 FETCH (UID 10 FLAGS ())
+    * 2 FETCH (UID 20 FLAGS ())
+    b UID STORE 10:20 FLAGS.SILENT (\\Flagged)
+    c NOOP
+    c OK done
+    d FETCH 1 (FLAGS)
+    * 1 FETCH (FLAGS (\\Flagged Work))
+    d OK done
+    b OK done
+
+    """
+  stdout = """
+    Mailbox INBOX: 2 messages
+      Position  Message        Flags
+      1         UID 10         (\\Flagged Work)
+      2         UID 20         (\\Flagged)
+
+    History
+      UID 10
+        line 4, position 1: ()
+        line 10, position 1: (\\Flagged Work) +\\Flagged +Work
+      UID 20
+        line 5, position 2: ()
+        line 12: (\\Flagged) +\\Flagged, assumed from b UID STORE on line 6
+
+    """
+  expect run_tool("", input) == CommandResult { stdout }
 }

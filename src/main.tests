@@ -37,6 +37,13 @@ fn with_tool(scene: fn()) {
   scenarios.run(main, autostart: false, files: [("in", session_text)], scene)
 }
 
+// Runs the whole tool once, for the tests of any topic.
+pub fn run_tool(arguments: Str, input: Str) -> CommandResult {
+  var ended: CommandResult? = none
+  with_tool(() => { ended = run_command(arguments, input: input) })
+  ended else panic("the scene has run")
+}
+
 test "a session is read from a file or from standard input" with scenarios {
   with_tool(() => {
     expect run_command(each("in", "-", ""), input: session_text)
@@ -152,13 +159,8 @@ test "a removal after CLOSE stops the session" with scenarios {
     Incomplete: the session couldn't be followed from line 14 on.
 
     """
-  with_tool(() => {
-    expect run_command("", input: input) == CommandResult {
-      exit_code: 1,
-      stdout,
-      stderr: "mailbox-sync: line 14: no mailbox is open\n",
-    }
-  })
+  expect run_tool("", input)
+    == CommandResult { exit_code: 1, stdout, stderr: "mailbox-sync: line 14: no mailbox is open\n" }
 }
 
 test "a trace is read from a file or from standard input" with scenarios {
@@ -181,10 +183,8 @@ test "a UID with no history has no trace" with scenarios {
     ("* OK ready\n", "the session never opens a mailbox, so it never shows UID 999"),
     ("* 1 EXISTS\n* 2 EXPUNGE\n", "line 2: there is no position 2 in a mailbox of 1"),
   )
-  with_tool(() => {
-    expect run_command("--trace 999", input: input)
-      == CommandResult { exit_code: 1, stderr: "mailbox-sync: {message}\n" }
-  })
+  expect run_tool("--trace 999", input)
+    == CommandResult { exit_code: 1, stderr: "mailbox-sync: {message}\n" }
 }
 
 test "only a UID can be traced" with scenarios {
@@ -233,9 +233,7 @@ test "a trace shows the wrong message being opened and marked" with scenarios {
       line 17, position 3: (\\Seen) +\\Seen, in answer to a4 STORE on line 16
 
     """
-  with_tool(() => {
-    expect run_command("--trace 104", input: stale_position) == CommandResult { stdout }
-  })
+  expect run_tool("--trace 104", stale_position) == CommandResult { stdout }
 }
 
 test "a trace shows the commands missing the message that was meant" with scenarios {
@@ -248,9 +246,7 @@ test "a trace shows the commands missing the message that was meant" with scenar
       line 16: a4 STORE names position 3, which it left on line 12; that is now UID 104
 
     """
-  with_tool(() => {
-    expect run_command("--trace 103", input: stale_position) == CommandResult { stdout }
-  })
+  expect run_tool("--trace 103", stale_position) == CommandResult { stdout }
 }
 
 test "a trace goes back to before the UID was learned" with scenarios {
@@ -293,9 +289,7 @@ test "a trace goes back to before the UID was learned" with scenarios {
       line 23: a6 CLOSE on line 22 may also have removed messages whose flags the session doesn't show
 
     """
-  with_tool(() => {
-    expect run_command("--trace 106", input: input) == CommandResult { stdout }
-  })
+  expect run_tool("--trace 106", input) == CommandResult { stdout }
 }
 
 test "a trace shows commands that wait, are refused or never finish" with scenarios {
@@ -327,9 +321,7 @@ test "a trace shows commands that wait, are refused or never finish" with scenar
       line 23: a8 UID MOVE names its UID (unfinished)
 
     """
-  with_tool(() => {
-    expect run_command("--trace 104", input: input) == CommandResult { stdout }
-  })
+  expect run_tool("--trace 104", input) == CommandResult { stdout }
 }
 
 test "a trace goes on after its message is removed, until the mailbox is reopened" with scenarios {
@@ -364,9 +356,7 @@ test "a trace goes on after its message is removed, until the mailbox is reopene
       line 14: a3 STORE on line 12 may also have changed messages that the session doesn't identify
 
     """
-  with_tool(() => {
-    expect run_command("--trace 102", input: input) == CommandResult { stdout }
-  })
+  expect run_tool("--trace 102", input) == CommandResult { stdout }
 }
 
 test "a trace has a section for each mailbox and validity number" with scenarios {
@@ -419,9 +409,7 @@ test "a trace has a section for each mailbox and validity number" with scenarios
       line 17, position 1: (Work)
 
     """
-  with_tool(() => {
-    expect run_command("--trace 103", input: input) == CommandResult { stdout }
-  })
+  expect run_tool("--trace 103", input) == CommandResult { stdout }
 }
 
 test "a problem is reported after the trace so far" with scenarios {
@@ -455,13 +443,11 @@ test "a problem is reported after the trace so far" with scenarios {
     Incomplete: the session couldn't be followed from line 15 on.
 
     """
-  with_tool(() => {
-    expect run_command("--trace 107", input: input) == CommandResult {
-      exit_code: 1,
-      stdout,
-      stderr: "mailbox-sync: line 15: there is no position 9 in a mailbox of 3\n",
-    }
-  })
+  expect run_tool("--trace 107", input) == CommandResult {
+    exit_code: 1,
+    stdout,
+    stderr: "mailbox-sync: line 15: there is no position 9 in a mailbox of 3\n",
+  }
 }
 
 test "a labeled log with times is reported" with scenarios {
@@ -504,9 +490,7 @@ test "a labeled log with times is reported" with scenarios {
         The removal on line 11 had made it UID 103.
 
     """
-  with_tool(() => {
-    expect run_command("", input: input) == CommandResult { stdout }
-  })
+  expect run_tool("", input) == CommandResult { stdout }
 }
 
 test "a log with times in brackets is traced" with scenarios {
@@ -536,9 +520,7 @@ test "a log with times in brackets is traced" with scenarios {
       line 13: a4 STORE names position 2, which it left on line 11; that is now UID 103
 
     """
-  with_tool(() => {
-    expect run_command("--trace 102", input: input) == CommandResult { stdout }
-  })
+  expect run_tool("--trace 102", input) == CommandResult { stdout }
 }
 
 test "a plain log with times and CR LF is reported" with scenarios {
@@ -573,9 +555,7 @@ test "a plain log with times and CR LF is reported" with scenarios {
         line 8, position 3: ()
 
     """
-  with_tool(() => {
-    expect run_command("", input: input) == CommandResult { stdout }
-  })
+  expect run_tool("", input) == CommandResult { stdout }
 }
 
 test "times may be mixed, impossible or alone on a line" with scenarios {
@@ -604,9 +584,7 @@ test "times may be mixed, impossible or alone on a line" with scenarios {
         line 9, position 1: (\\Seen) +\\Seen
 
     """
-  with_tool(() => {
-    expect run_command("", input: input) == CommandResult { stdout }
-  })
+  expect run_tool("", input) == CommandResult { stdout }
 }
 
 test "a problem in a log with times is reported after the trace so far" with scenarios {
@@ -633,13 +611,11 @@ test "a problem in a log with times is reported after the trace so far" with sce
     Incomplete: the session couldn't be followed from line 11 on.
 
     """
-  with_tool(() => {
-    expect run_command("--trace 103", input: input) == CommandResult {
-      exit_code: 1,
-      stdout,
-      stderr: "mailbox-sync: line 11: there is no position 3 in a mailbox of 2\n",
-    }
-  })
+  expect run_tool("--trace 103", input) == CommandResult {
+    exit_code: 1,
+    stdout,
+    stderr: "mailbox-sync: line 11: there is no position 3 in a mailbox of 2\n",
+  }
 }
 
 test "a prefix that isn't a time is refused" with scenarios {
@@ -655,12 +631,10 @@ test "a prefix that isn't a time is refused" with scenarios {
     9:15 S: a2 OK done
 
     """
-  with_tool(() => {
-    expect run_command("", input: input) == CommandResult {
-      exit_code: 1,
-      stderr: "mailbox-sync: line 1: expected a command or a response\n",
-    }
-  })
+  expect run_tool("", input) == CommandResult {
+    exit_code: 1,
+    stderr: "mailbox-sync: line 1: expected a command or a response\n",
+  }
 }
 
 test "a response that lacks its time stops the session" with scenarios {
@@ -696,10 +670,8 @@ test "a response that lacks its time stops the session" with scenarios {
     Incomplete: the session couldn't be followed from line 10 on.
 
     """
-  with_tool(() => {
-    expect run_command("", input: input)
-      == CommandResult { exit_code: 1, stdout, stderr: "mailbox-sync: line 10: expected a time\n" }
-  })
+  expect run_tool("", input)
+    == CommandResult { exit_code: 1, stdout, stderr: "mailbox-sync: line 10: expected a time\n" }
 }
 
 test "mail that quotes a log is read in a log with one time for each command or response"
@@ -741,9 +713,7 @@ test "mail that quotes a log is read in a log with one time for each command or 
         line 21, position 1: (\\Seen)
 
     """
-  with_tool(() => {
-    expect run_command("", input: input) == CommandResult { stdout }
-  })
+  expect run_tool("", input) == CommandResult { stdout }
 }
 
 test "a STORE that finishes in another mailbox stops the session" with scenarios {
@@ -778,13 +748,11 @@ test "a STORE that finishes in another mailbox stops the session" with scenarios
     Incomplete: the session couldn't be followed from line 12 on.
 
     """
-  with_tool(() => {
-    expect run_command("", input: input) == CommandResult {
-      exit_code: 1,
-      stdout,
-      stderr: "mailbox-sync: line 12: a mailbox was opened while the STORE on line 5 was running\n",
-    }
-  })
+  expect run_tool("", input) == CommandResult {
+    exit_code: 1,
+    stdout,
+    stderr: "mailbox-sync: line 12: a mailbox was opened while the STORE on line 5 was running\n",
+  }
 }
 
 test "a slow UID STORE doesn't outlast its validity number" with scenarios {
@@ -819,9 +787,7 @@ test "a slow UID STORE doesn't outlast its validity number" with scenarios {
         line 5, position 1: ()
 
     """
-  with_tool(() => {
-    expect run_command("", input: input) == CommandResult { stdout }
-  })
+  expect run_tool("", input) == CommandResult { stdout }
 }
 
 test "a slow SEARCH's positions aren't taken for UIDs" with scenarios {
@@ -851,9 +817,7 @@ test "a slow SEARCH's positions aren't taken for UIDs" with scenarios {
         line 12, position 1: (\\Seen)
 
     """
-  with_tool(() => {
-    expect run_command("", input: input) == CommandResult { stdout }
-  })
+  expect run_tool("", input) == CommandResult { stdout }
 }
 
 test "a STORE doesn't undo the FETCH that was sent after it" with scenarios {
@@ -887,9 +851,7 @@ test "a STORE doesn't undo the FETCH that was sent after it" with scenarios {
         line 10, position 2: (\\Flagged \\Seen) +\\Flagged, assumed from b STORE on line 6
 
     """
-  with_tool(() => {
-    expect run_command("", input: input) == CommandResult { stdout }
-  })
+  expect run_tool("", input) == CommandResult { stdout }
 }
 
 test "an app may log in again with the same tag" with scenarios {
@@ -918,9 +880,7 @@ test "an app may log in again with the same tag" with scenarios {
         line 9, position 1: ()
 
     """
-  with_tool(() => {
-    expect run_command("", input: input) == CommandResult { stdout }
-  })
+  expect run_tool("", input) == CommandResult { stdout }
 }
 
 test "a STORE that was lost with its connection takes no later OK" with scenarios {
@@ -956,9 +916,7 @@ test "a STORE that was lost with its connection takes no later OK" with scenario
       line 5: . STORE never finished, so its effect may be missing
 
     """
-  with_tool(() => {
-    expect run_command("", input: input) == CommandResult { stdout }
-  })
+  expect run_tool("", input) == CommandResult { stdout }
 }
 
 test "a STORE of the wrong message is explained when only its others are reported" with scenarios {
@@ -1000,7 +958,5 @@ test "a STORE of the wrong message is explained when only its others are reporte
         The removal on line 8 had made it UID 104.
 
     """
-  with_tool(() => {
-    expect run_command("", input: input) == CommandResult { stdout }
-  })
+  expect run_tool("", input) == CommandResult { stdout }
 }

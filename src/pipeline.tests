@@ -1,5 +1,7 @@
 // Holds the report against a plain list of the unfinished commands, which may finish in any order.
+import server/scenarios { CommandResult }
 import ./helpers { final_state, replay, trace_of }
+import ./main { run_tool }
 import ./problem { Problem }
 
 type Small = Int where 0 <= it <= 3
@@ -289,4 +291,72 @@ test "a lost command's counted string isn't read as responses if the server asks
 test "a counted string doesn't show a reconnection" {
   lines = "b STORE 1 FLAGS (x) | * 1 FETCH (A \{30} | * BYE | * OK | * PREAUTH | a LOGIN u) | b OK"
   expect final_state("{inbox} | {lines}")[1] == "1 UID 5 (x)"
+}
+
+test "a go-ahead for a command that was refused stops the session" with scenarios {
+  input = """
+    a SELECT INBOX
+    * 1 EXISTS
+    * OK [UIDVALIDITY 7] ok
+    a OK done
+    * 1 FETCH (UID 10 FLAGS ())
+    b APPEND Sent \{11}
+    b NO [TRYCREATE] no such mailbox
+    + go ahead
+    * 1 EXPUNGE
+
+    """
+  stdout = """
+    Mailbox INBOX, UIDVALIDITY 7: 1 message
+      Position  Message        Flags
+      1         UID 10         ()
+
+    History
+      UID 10
+        line 5, position 1: ()
+
+    Incomplete: the session couldn't be followed from line 8 on.
+
+    """
+  expect run_tool("", input) == CommandResult {
+    exit_code: 1,
+    stdout,
+    stderr: "mailbox-sync: line 8: the server asks for the rest of a refused command\n",
+  }
+}
+
+test "a go-ahead for a command that was lost stops the session" with scenarios {
+  input = """
+    a SELECT INBOX
+    * 1 EXISTS
+    * OK [UIDVALIDITY 7] ok
+    a OK done
+    * 1 FETCH (UID 10 FLAGS ())
+    b STORE 1 +FLAGS.SILENT (\\Deleted)
+    c APPEND Sent \{11}
+    * PREAUTH hello
+    + go ahead
+    * 1 EXPUNGE
+
+    """
+  stdout = """
+    Mailbox INBOX, UIDVALIDITY 7: 1 message
+      Position  Message        Flags
+      1         UID 10         ()
+
+    History
+      UID 10
+        line 5, position 1: ()
+
+    Notes
+      line 6: b STORE never finished, so its effect may be missing
+
+    Incomplete: the session couldn't be followed from line 9 on.
+
+    """
+  expect run_tool("", input) == CommandResult {
+    exit_code: 1,
+    stdout,
+    stderr: "mailbox-sync: line 9: the server asks for the rest of a lost command\n",
+  }
 }

@@ -1,4 +1,6 @@
+import server/scenarios { CommandResult }
 import ./helpers { final_state, replay }
+import ./main { run_tool }
 import ./report
 import ./story
 
@@ -424,4 +426,93 @@ test "what needs no mailbox is still read while none is open" {
     "* OK [CLOSED] | b OK",
   )
   expect final_state("{unshown} | * 0 EXISTS") == ["Mailbox: 0 messages"]
+}
+
+test "a count before [CLOSED] is the old mailbox's" with scenarios {
+  input = """
+    a SELECT INBOX
+    * 1 EXISTS
+    * OK [UIDVALIDITY 7] ok
+    a OK done
+    * 1 FETCH (UID 10 FLAGS ())
+    b SELECT Sent
+    * 2 EXISTS
+    * OK [CLOSED] ok
+    * 5 EXISTS
+    * OK [UIDVALIDITY 9] ok
+    b OK done
+
+    """
+  stdout = """
+    Mailbox INBOX, UIDVALIDITY 7: 2 messages
+      Position  Message        Flags
+      1         UID 10         ()
+      2         unknown        unknown
+
+    History
+      UID 10
+        line 5, position 1: ()
+
+    Mailbox Sent, UIDVALIDITY 9: 5 messages
+      Position  Message        Flags
+      1-5       unknown        unknown
+
+    """
+  expect run_tool("", input) == CommandResult { stdout }
+}
+
+test "a closed mailbox's histories are printed apart once STATUS gives a new validity number"
+    with scenarios {
+  input = """
+    a SELECT INBOX
+    * 1 EXISTS
+    * OK [UIDVALIDITY 7] ok
+    a OK done
+    * 1 FETCH (UID 10 FLAGS ())
+    b UNSELECT
+    b OK done
+    c STATUS INBOX (UIDVALIDITY)
+    * STATUS INBOX (UIDVALIDITY 8)
+    c OK done
+
+    """
+  stdout = """
+    Mailbox INBOX, UIDVALIDITY 8: size unknown
+
+    History, UIDVALIDITY 7, whose UIDs were forgotten on line 9
+      UID 10
+        line 5, position 1: ()
+
+    """
+  expect run_tool("", input) == CommandResult { stdout }
+}
+
+test "a SELECT that isn't shown gets a note, and a history goes on after it" with scenarios {
+  input = """
+    * 2 EXISTS
+    * OK [UIDVALIDITY 7] ok
+    a OK [READ-WRITE] done
+    * 2 FETCH (UID 20 FLAGS ())
+    * 2 EXISTS
+    * OK [UIDVALIDITY 7] ok
+    b OK [READ-WRITE] done
+    * 1 FETCH (UID 20 FLAGS (\\Seen))
+
+    """
+  stdout = """
+    Mailbox, UIDVALIDITY 7: 2 messages
+      Position  Message        Flags
+      1         UID 20         (\\Seen)
+      2         unknown        unknown
+
+    History
+      UID 20
+        line 4, position 2: ()
+        line 8, position 1: (\\Seen) +\\Seen
+
+    Notes
+      line 7: this answers a SELECT that isn't shown, so earlier positions no longer apply
+
+    """
+  expect run_tool("", input) == CommandResult { stdout }
 }

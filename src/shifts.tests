@@ -1,4 +1,6 @@
+import server/scenarios { CommandResult }
 import ./helpers { four_messages, replay }
+import ./main { run_tool }
 
 // Lines 1 to 6.
 const inbox = "a SELECT INBOX | * 4 EXISTS | a OK"
@@ -191,4 +193,49 @@ test "a message that the server refused to change, or had changed before a remov
     "b STORE 1:2 FLAGS (y) | * 2 FETCH (FLAGS (y)) | * 1 EXPUNGE | b OK",
   )
   expect not notes_after(lines).contains("had made it")
+}
+
+test "a STORE that's answered from the top down is explained by its lowest position"
+    with scenarios {
+  input = """
+    a SELECT INBOX
+    * 4 EXISTS
+    a OK done
+    * 1 FETCH (UID 101 FLAGS ())
+    * 2 FETCH (UID 102 FLAGS ())
+    * 3 FETCH (UID 103 FLAGS ())
+    * 4 FETCH (UID 104 FLAGS ())
+    * 1 EXPUNGE
+    b STORE 2:3 +FLAGS (\\Seen)
+    * 3 FETCH (FLAGS (\\Seen))
+    * 2 FETCH (FLAGS (\\Seen))
+    b OK done
+
+    """
+  stdout = """
+    Mailbox INBOX: 3 messages
+      Position  Message        Flags
+      1         UID 102        ()
+      2         UID 103        (\\Seen)
+      3         UID 104        (\\Seen)
+
+    History
+      UID 101
+        line 4, position 1: ()
+        line 8, position 1: removed
+      UID 102
+        line 5, position 2: ()
+      UID 103
+        line 6, position 3: ()
+        line 11, position 2: (\\Seen) +\\Seen, in answer to b STORE on line 9
+      UID 104
+        line 7, position 4: ()
+        line 10, position 3: (\\Seen) +\\Seen, in answer to b STORE on line 9
+
+    Notes
+      line 9: b STORE named position 2, which had been UID 102 on line 5.
+        The removal on line 8 had made it UID 103.
+
+    """
+  expect run_tool("", input) == CommandResult { stdout }
 }

@@ -1,4 +1,6 @@
+import server/scenarios { CommandResult }
 import ./helpers { final_state, four_messages, replay }
+import ./main { run_tool }
 
 // Lines 1 to 6.
 const inbox = `a SELECT INBOX | * 3 EXISTS | a OK [READ-WRITE]`
@@ -291,4 +293,37 @@ test "a removal leaves no doubt about a STORE to every message" {
       line 13: this removal came during a3 STORE on line 12, where IMAP forbids one, so the app and the server may have meant different messages
 
     """
+}
+
+test "a silent STORE skips what's in [MODIFIED], though the UIDs are only learned later"
+    with scenarios {
+  input = """
+    a SELECT INBOX
+    * 3 EXISTS
+    * OK [UIDVALIDITY 7] ok
+    a OK done
+    b STORE 1:3 (UNCHANGEDSINCE 9) +FLAGS.SILENT (\\Seen)
+    b OK [MODIFIED 2] done
+    c UID SEARCH ALL
+    * SEARCH 30 10 20
+    c OK done
+
+    """
+  stdout = """
+    Mailbox INBOX, UIDVALIDITY 7: 3 messages
+      Position  Message        Flags
+      1         UID 10         (\\Seen ...)
+      2         UID 20         unknown
+      3         UID 30         (\\Seen ...)
+
+    History
+      UID 10
+        line 6, position 1: (\\Seen ...) +\\Seen, assumed from b STORE on line 5
+      UID 20
+        no flags seen
+      UID 30
+        line 6, position 3: (\\Seen ...) +\\Seen, assumed from b STORE on line 5
+
+    """
+  expect run_tool("", input) == CommandResult { stdout }
 }
