@@ -5,17 +5,17 @@ import ./numbers { Position, max_number }
 import ./positions { Serial }
 
 // The positions in `range` had the serials from `first` up to, but not including, `end`.
-data Run { range: Range, first: Serial, end: Serial }
+data Stretch { range: Range, first: Serial, end: Serial }
 
 pub type Aim {
   since: Int,  // The line before that removal.
-  runs: List<Run>,
+  stretches: List<Stretch>,
   first_unseen: Serial,  // Without a count, a STORE can name messages that have no position yet.
   has_lost_report: Bool = false,
 }
 
 pub spec fn Aim.covers(self, serial: Int) -> Bool {
-  @runs.any(run => run.first <= serial < run.end)
+  @stretches.any(stretch => stretch.first <= serial < stretch.end)
 }
 
 pub fn Aim.new(mailbox: Mailbox, line: Int, ranges: [Range]) -> Aim {
@@ -24,13 +24,13 @@ pub fn Aim.new(mailbox: Mailbox, line: Int, ranges: [Range]) -> Aim {
       == ranges.any(range => range.low <= position <= range.high)
   }
 
-  runs = ranges.map(range => Run {
+  stretches = ranges.map(range => Stretch {
     range,
     first: mailbox.positions.serial_after(range.low - 1),
     end: mailbox.positions.serial_after(range.high),
   })
 
-  Aim { since: line - 1, runs, first_unseen: mailbox.positions.next_serial() }
+  Aim { since: line - 1, stretches, first_unseen: mailbox.positions.next_serial() }
 }
 
 // An unclear VANISHED has untied flags that the server reported, so any message in its gap may be
@@ -43,29 +43,30 @@ pub fn Aim.has(self, mailbox: Mailbox, position: Position) -> Bool {
   claim if result { @covers(mailbox.positions.at(position)) }
 
   serial = mailbox.positions.serial_at(position)
-  run = @runs.get(@runs.partition_point(each => each.end <= serial)) else return false
-  if not (run.first <= serial < run.end) { return false }
+  stretch = @stretches.get(@stretches.partition_point(each => each.end <= serial)) else return false
+  if not (stretch.first <= serial < stretch.end) { return false }
   if @has_lost_report and mailbox.is_blurred(serial, @since) { return false }
 
   // An unclear VANISHED may have shifted an unseen message further than its serial shows, and one
   // in its gap less far.
-  is_still_inside = position >= run.range.low
+  is_still_inside = position >= stretch.range.low
   if serial >= @first_unseen and mailbox.unclear.last_line > @since {
-    return is_still_inside and run.range.high == max_number and not @has_lost_report
+    return is_still_inside and stretch.range.high == max_number and not @has_lost_report
   }
 
-  is_still_inside or not mailbox.unclear.has_blur_over(run.first - 1, serial, @since)
+  is_still_inside or not mailbox.unclear.has_blur_over(stretch.first - 1, serial, @since)
 }
 
 // Returns a later position, before which `has` gives the same answer as for this one.
 pub fn Aim.next_edge(self, mailbox: Mailbox, position: Position) -> Int {
   serial = mailbox.positions.serial_at(position)
-  run = @runs.get(@runs.partition_point(each => each.end <= serial)) else return mailbox.count() + 1
-  edges = mailbox.unclear.edges_since(@since) + [run.first, @first_unseen]
+  stretch = @stretches.get(@stretches.partition_point(each => each.end <= serial))
+    else return mailbox.count() + 1
+  edges = mailbox.unclear.edges_since(@since) + [stretch.first, @first_unseen]
   next = mailbox.positions.count_before(
-    edges.filter(edge => serial < edge < run.end).min() else run.end
+    edges.filter(edge => serial < edge < stretch.end).min() else stretch.end
   ) + 1
-  if position < run.range.low { min(next, run.range.low) } else { next }
+  if position < stretch.range.low { min(next, stretch.range.low) } else { next }
 }
 
 // Whether those that remain are sure to be at just these positions.
@@ -73,14 +74,16 @@ pub fn Aim.is_at(self, mailbox: Mailbox, positions: NumberSet) -> Bool {
   if @has_lost_report { return false }
 
   var ranges = List<Range>()
-  for run in @runs {
-    if run.end > @first_unseen and mailbox.unclear.last_line > @since { return false }
-    if [run.first, run.end].any(edge => mailbox.unclear.has_blur_over(edge - 1, edge, @since)) {
+  for stretch in @stretches {
+    if stretch.end > @first_unseen and mailbox.unclear.last_line > @since { return false }
+    if [stretch.first, stretch.end].any(
+      edge => mailbox.unclear.has_blur_over(edge - 1, edge, @since)
+    ) {
       return false
     }
 
-    low = mailbox.positions.count_before(run.first) + 1
-    high = mailbox.positions.count_before(run.end)
+    low = mailbox.positions.count_before(stretch.first) + 1
+    high = mailbox.positions.count_before(stretch.end)
     if low <= high { ranges.push(Range { low, high }) }
   }
 

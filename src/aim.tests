@@ -5,8 +5,8 @@ import ./helpers { four_messages, replay }
 type Small = Int where 1 <= it <= 6
 data Span { from: Small?, to: Small? }  // An end that's none is `*`.
 type Spans = List<Span> where 1 <= it.size <= 3
-data Removal { choice: Small, is_by_uid: Bool }
-type Removals = List<Removal> where 1 <= it.size <= 3
+data Departure { choice: Small, is_by_uid: Bool }
+type Departures = List<Departure> where 1 <= it.size <= 3
 
 // What comes between the STORE and the removals.
 type Start = nothing | overtaken | flags(Small)
@@ -38,7 +38,7 @@ test "a STORE never reaches a message just because a removal shifted it" (
   is_hidden: [Bool; 6],
   spans: Spans,
   start: Start,
-  removals: Removals,
+  removals: Departures,
 ) {
   first: List<Int> = [10, 20, 30, 40, 50, 60]
   var wire = if is_counted { "* 6 EXISTS" } else { "" }

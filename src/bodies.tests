@@ -99,7 +99,7 @@ fn give_body(edit queue: List<Waiting>, position: Int, uid: Int) -> Text? {
 }
 
 // The line and the command of each assumed change.
-fn assumed_in(report: Str) -> List<(Int, Text)> {
+fn assumed_changes_in(report: Str) -> List<(Int, Text)> {
   var found = List<(Int, Text)>()
   for row in report.lines() {
     (start, some(cause)) = row.cut_text(", assumed from ") else continue
@@ -146,21 +146,21 @@ test "each body goes to the oldest command that still wants one of that message"
     }
   }
 
-  expect assumed_in(replay("{four_messages} | {lines.join("|")}")) == expected
+  expect assumed_changes_in(replay("{four_messages} | {lines.join("|")}")) == expected
 }
 
 test "a waiting command's star is one message, even if another arrives" {
   (old_last, new_last) = ("* 4 FETCH (BODY[] NIL)", "* 5 FETCH (BODY[] NIL)")
-  expect assumed_in(
+  expect assumed_changes_in(
     replay("{four_messages} | a NOOP | b FETCH * BODY[] | * 5 EXISTS | {each(old_last, new_last)}")
   ) == [(15, "b FETCH on line 13")]
 
   lines = "a FETCH * BODY.PEEK[] | b FETCH 4 BODY[] | * 5 EXISTS | {new_last} | {old_last}"
-  expect assumed_in(replay("{four_messages} | {lines}")) == [(16, "b FETCH on line 13")]
+  expect assumed_changes_in(replay("{four_messages} | {lines}")) == [(16, "b FETCH on line 13")]
 }
 
 test "a waiting command has had no body of the messages under a new validity number" {
   lines = "a NOOP | b FETCH 1 BODY[] | * 1 FETCH (FLAGS () BODY[] NIL) | * OK [UIDVALIDITY 9]"
     + "| * 1 FETCH (BODY[] NIL)"
-  expect assumed_in(replay("{four_messages} | {lines}")) == [(16, "b FETCH on line 13")]
+  expect assumed_changes_in(replay("{four_messages} | {lines}")) == [(16, "b FETCH on line 13")]
 }

@@ -3,9 +3,9 @@
 import ./numbers { Count, Position, Uid }
 import ./positions { Positions }
 
-pub data Step { line: Int, change: Change }
+pub data Step { line: Int, change: PositionChange }
 
-pub type Change = growth(Count) | removal(Removal) | loss
+pub type PositionChange = growth(Count) | removal(Removal) | loss
 
 // `amount` positions go, from `first` on.
 pub data Removal { first: Position, amount: Count = 1, unclear: Gap? = none }
@@ -19,7 +19,7 @@ pub type Journal { pub readonly is_kept: Bool, pub readonly steps: List<Step> = 
 pub fn Journal.new(is_kept: Bool) -> Journal { Journal { is_kept } }
 
 // Changes the positions, and remembers how.
-pub fn Journal.apply(edit self, edit positions: Positions, line: Int, change: Change) {
+pub fn Journal.apply(edit self, edit positions: Positions, line: Int, change: PositionChange) {
   change.apply_to(edit positions)
   if not @is_kept { return }
 
@@ -28,7 +28,7 @@ pub fn Journal.apply(edit self, edit positions: Positions, line: Int, change: Ch
   @steps.push(Step { line: max(line, @steps.last()?.line else line), change })
 }
 
-pub fn Change.apply_to(self, edit positions: Positions) {
+pub fn PositionChange.apply_to(self, edit positions: Positions) {
   match self {
     :growth(count) => positions.grow_to(count)
     :removal(removal) => positions.remove(removal.first, removal.amount)

@@ -17,7 +17,7 @@ pub type Place = folder(index: Int) | nameless | closed
 data Sent {
   cause: Frozen<Cause>,
   target: Target,
-  turn: (Int, Place)? = none,
+  judged_at: (Int, Place)? = none,  // The line, and the mailbox that was open after it.
   outcome: Outcome? = none,
 }
 
@@ -43,12 +43,12 @@ pub fn Mentions.set_current(edit self, line: Int, current: Frozen<Cause>?, place
   // A command that takes several lines may have begun while an earlier one was unfinished.
   start = max(line, @idle_since.take() else line)
   edit sent = @find(cause) else return
-  sent.turn = sent.turn else (start, place)
+  sent.judged_at = sent.judged_at else (start, place)
 }
 
 pub fn Mentions.finish(edit self, line: Int, cause: Cause, outcome: Outcome, place: Place) {
   edit sent = @find(cause) else return
-  sent.turn = sent.turn else (line, place)
+  sent.judged_at = sent.judged_at else (line, place)
   sent.outcome = outcome
 }
 
@@ -58,7 +58,7 @@ pub fn Mentions.refuse(edit self, line: Int, statement: Statement, outcome: Outc
   if @find(cause) is not none { return }
 
   start = if @idle_since is some(idle) { max(cause.line, idle) } else { line }
-  @sent.push(Sent { cause, target, turn: (start, place), outcome })
+  @sent.push(Sent { cause, target, judged_at: (start, place), outcome })
 }
 
 fn Mentions.find(self, cause: Cause) -> edit Sent? {
@@ -71,8 +71,8 @@ fn Mentions.find(self, cause: Cause) -> edit Sent? {
 pub fn Mentions.into_judged(take self) -> List<(Place, Mention)> {
   var judged = List<(Place, Mention)>()
   for each_sent in take @sent {
-    Sent { cause, target, turn, outcome } = take each_sent
-    (line, place) = turn else continue
+    Sent { cause, target, judged_at, outcome } = take each_sent
+    (line, place) = judged_at else continue
     judged.push((place, Mention { cause, target, line, outcome }))
   }
 

@@ -9,14 +9,14 @@ pub data Sighting { line: Int, serial: Serial }
 // A position that changed hands at the removal on `line`.
 pub data Shift { line: Int, position: Position, before: Sighting?, now: Serial }
 
-data Removal { line: Int, position: Position }
+data RemovedPosition { line: Int, position: Position }
 
 pub type Shifts {
   sightings: SortedMap<Position, Sighting> = SortedMap.new(),  // The latest of each position.
   // Those that were replaced while a command that may have relied on them was unfinished, in order.
   replaced: Map<Position, List<Sighting>> = Map(),
   // A removal is dropped when a later one shifts all that it did, so both fields rise.
-  removals: List<Removal> = [],
+  removals: List<RemovedPosition> = [],
 }
   claim @sightings.is_valid()
 
@@ -30,7 +30,7 @@ pub fn Shifts.add_sighting(edit self, position: Position, sighting: Sighting, ke
 
 pub fn Shifts.add_removal(edit self, line: Int, position: Position) {
   @removals.truncate(@removals.partition_point(removal => removal.position < position))
-  @removals.push(Removal { line, position })
+  @removals.push(RemovedPosition { line, position })
 }
 
 // The last that the app had heard of a position when it sent a command on this line.
@@ -42,7 +42,7 @@ fn Shifts.sighting_before(self, position: Position, sent: Int) -> Sighting? {
   earlier.get(earlier.partition_point(sighting => sighting.line < sent) - 1)
 }
 
-fn Shifts.latest_removal(self, position: Position) -> Removal? {
+fn Shifts.latest_removal(self, position: Position) -> RemovedPosition? {
   @removals.get(@removals.partition_point(removal => removal.position <= position) - 1)
 }
 

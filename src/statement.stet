@@ -107,9 +107,9 @@ pub fn Assembler.add_line(edit self, number: Int, line: [u8]) -> Statement? {
 }
 
 // A count as it's written: `{12}`, `{12+}` or, for binary data, `~{12}`.
-data Count { digits: [u8], has_plus: Bool, width: Int }
+data WrittenCount { digits: [u8], has_plus: Bool, width: Int }
 
-fn trailing_count(syntax: [u8]) -> Count? {
+fn trailing_count(syntax: [u8]) -> WrittenCount? {
   claim if result is some(count) {
     written_count(syntax) is some(size) and size == value_of_digits(count.digits, 10)
   } else {
@@ -122,7 +122,7 @@ fn trailing_count(syntax: [u8]) -> Count? {
   if digits.is_empty() or not digits.all(byte => byte.is_digit()) { return none }
 
   width = syntax.size - before.size + Int(before.ends_with("~"))
-  Count { digits, has_plus: inside.ends_with("+"), width }
+  WrittenCount { digits, has_plus: inside.ends_with("+"), width }
 }
 
 // A status response or a continuation request ends in free text, where `{3}` announces nothing.

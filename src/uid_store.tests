@@ -34,7 +34,7 @@ fn Server.show_uids(edit self) {
 }
 
 // The UIDs whose histories have the STORE as an assumed change.
-fn assumed_in(report: Str) -> List<Int> {
+fn uids_changed_in(report: Str) -> List<Int> {
   report.split_text("\n  UID ")[1..]
     .filter(history => history.contains("assumed from s UID STORE"))
     .filter_map(history => history.lines()[0].cut(',').0.to_int())
@@ -69,7 +69,7 @@ test "a UID STORE is shown on just the messages that it changed, or else gets a 
   server.show_uids()
 
   report = replay(server.wire)
-  assumed = assumed_in(report)
+  assumed = uids_changed_in(report)
   expect unreported.all(uid => assumed.has(uid)) or report.contains("may also have changed")
 
   // Only a later removal can hide which UIDs were there.
@@ -82,5 +82,5 @@ test "a UID STORE in a session that begins partway misses later arrivals" (after
   server.show_uids()
   server.take_steps(after)
   server.show_uids()
-  expect assumed_in(replay(server.wire)) == [1, 2]
+  expect uids_changed_in(replay(server.wire)) == [1, 2]
 }

@@ -3,14 +3,14 @@ import sorted { SortedMap }
 import ./numbers { Uid }
 import ./positions { Serial }
 
-data Run { last: Uid, line: Int }
+data VanishedUids { last: Uid, line: Int }
 
 // From this line on, each of these serials may stand for a neighbor of the message that had it.
 data Blur { line: Int, low: Serial, high: Serial }
 
 pub type Unclear {
-  runs: SortedMap<Uid, Run> = SortedMap.new(),  // By first UID. They don't overlap.
-  blurs: List<Blur> = [],                       // In order of line.
+  vanished: SortedMap<Uid, VanishedUids> = SortedMap.new(),  // By first UID. They don't overlap.
+  blurs: List<Blur> = [],                                    // In order of line.
   // A trace asks about a blur for each command, so it can't go through them each time.
   is_indexed: Bool,
   // If so, the line of the last blur of the serials from each key up to the next, or 0.
@@ -21,13 +21,13 @@ pub type Unclear {
 pub fn Unclear.new(is_indexed: Bool) -> Unclear { Unclear { is_indexed } }
 
 pub fn Unclear.add_uids(edit self, line: Int, first: Uid, last: Uid) {
-  _ = @runs.put(first, Run { last, line })
+  _ = @vanished.put(first, VanishedUids { last, line })
   @last_line = line
 }
 
 // Returns one of the UIDs from `first` to `last` that has vanished, and the line that said so.
 pub fn Unclear.find(self, first: Uid, last: Uid) -> (Uid, Int)? {
-  entry = try @runs.iter().at_most(last).descending().first()
+  entry = try @vanished.iter().at_most(last).descending().first()
   if entry.value.last >= first { (max(entry.key, first), entry.value.line) } else { none }
 }
 
