@@ -129,17 +129,13 @@ fn Session.watch_connection(edit self, line: Int, received: Response) {
     :status(_) => @bye_line.take() else return
     :preauth => line
     // A login has been sent, even if it's refused as it waits to send a counted string.
-    :completion(_) if @transcript.refused is some(sent) and starts_login(sent) => sent.line
+    :completion(_) => @transcript.refused_login() else return
     else => return
   }
 
   @transcript.lose_command(ended_on)
   @lose_commands(ended_on)
   @judge_current(line)
-}
-
-fn starts_login(statement: Statement) -> Bool {
-  (command.parse(statement) catch _ { return false }).request.is_login()
 }
 
 // Leaves the commands that were sent before this line as they would be at the file's end.
@@ -351,7 +347,7 @@ fn Session.receive(edit self, line: Int, received: Response) {
         @judge_current(line)
       } else if @may_be_reopening and completion.code is :access(_) {
         @complete_unseen_select(line)
-      } else if @is_traced and @transcript.refused is some(sent) and sent.tag() == completion.tag {
+      } else if @is_traced and @transcript.refused_with_tag(completion.tag) is some(sent) {
         @mentions.refuse(line, sent, completion.outcome, @place())
       }
 

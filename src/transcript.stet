@@ -1,4 +1,5 @@
 // Works out who sent each line of a saved session, and returns whole statements in order.
+import ./command
 import ./problem { Problem }
 import ./statement { Assembler, Statement, is_status_word }
 import ./timestamp
@@ -20,6 +21,10 @@ data StringTimes {
 // Whether the first line that isn't white space had no time. Then the logger timed none of them.
 fn StringTimes.began_untimed(self) -> Bool { @has_untimed_line and @skipped == 0 }
 
+// A command that ended before all of it was sent.
+data CutOff { sent: Statement, reason: Reason }
+type Reason = refused | lost
+
 pub type Transcript {
   line: Int = 0,
   times: Times = :unseen,
@@ -28,9 +33,7 @@ pub type Transcript {
   client: Assembler = Assembler.new(),
   server: Assembler = Assembler.new(),
   is_client_waiting: Bool = false,  // For the server's `+`, before it sends a counted string.
-  // The command that was refused as it waited, if the client has sent nothing since.
-  pub readonly refused: Statement? = none,
-  has_lost_command: Bool = false,  // Likewise, whether one was lost before all of it was sent.
+  cut_off: CutOff? = none,          // This lasts until the client's next line.
 }
   claim @line >= 0 and (@line > 0 or @has_labels is none)
   claim @has_labels is not none or (@client.unfinished is none and @server.unfinished is none)
@@ -166,20 +169,16 @@ pub fn Transcript.add_line(edit self, line: [u8]) -> (Side, Statement)? {
     :client => {
       statement = @client.add_line(@line, content)
       @is_client_waiting = @client.asked_to_go_on
-      @refused = none
-      @has_lost_command = false
+      @cut_off = none
       (side, try statement)
     }
     :server => {
       statement = try @server.add_line(@line, content)
 
-      // The refusal must have been of another command with the same tag.
-      if @refused is not none and statement.tag() == "+".bytes {
-        fail Problem { line: @line, message: "the server asks for the rest of a refused command" }
-      }
-
-      if @has_lost_command and statement.tag() == "+".bytes {
-        fail Problem { line: @line, message: "the server asks for the rest of a lost command" }
+      // So the command didn't end after all. A refusal may have been of another with the same tag.
+      if @cut_off is some(cut_off) and statement.tag() == "+".bytes {
+        message = "the server asks for the rest of a {cut_off.reason.name} command"
+        fail Problem { line: @line, message }
       }
 
       if @is_client_waiting { @answer_waiting_client(statement) }
@@ -190,12 +189,27 @@ pub fn Transcript.add_line(edit self, line: [u8]) -> (Side, Statement)? {
 
 // Gives up on a command that began before this line, since the rest of it will never come.
 pub fn Transcript.lose_command(edit self, line: Int) {
-  if not (@client.unfinished is some(command) and command.line < line) { return }
+  if @client.unfinished is some(sent) and sent.line < line { @cut_off_command(:lost) }
+}
 
+fn Transcript.cut_off_command(edit self, reason: Reason) {
+  sent = copy @client.unfinished else panic("the client is partway through a command")
+  @cut_off = CutOff { sent, reason }
   @client = Assembler.new()
   @string_times = StringTimes {}
   @is_client_waiting = false
-  @has_lost_command = true
+}
+
+// The line of a login that was refused as it waited to send a counted string.
+pub fn Transcript.refused_login(self) -> Int? {
+  some(CutOff { sent, reason: :refused }) = @cut_off else return none
+  if (command.parse(sent) catch _ { return none }).request.is_login() { sent.line } else { none }
+}
+
+// As much as was sent of a command with this tag, if it was refused as it waited.
+pub fn Transcript.refused_with_tag(self, tag: [u8]) -> read Statement? {
+  some(CutOff { sent, reason: :refused }) = @cut_off else return none
+  if sent.tag() == tag { sent } else { none }
 }
 
 // Fails if the file ended partway through a statement.
@@ -329,17 +343,15 @@ fn Transcript.attribute(edit self, line: [u8]) -> (Side, [u8])? {
 fn Transcript.answer_waiting_client(edit self, response: Statement) {
   proved require @string_times == StringTimes {}
 
-  command = @client.unfinished else panic("a waiting client is partway through a command")
+  sent = @client.unfinished else panic("a waiting client is partway through a command")
   if response.tag() == "+".bytes {
     @is_client_waiting = false
-  } else if response.tag() == command.tag() {
+  } else if response.tag() == sent.tag() {
     if response.text.words().get(1) is some(status) and status.equals_no_case_ascii("OK") {
       fail Problem { line: response.line, message: "the server accepts an unfinished command" }
     }
 
-    @is_client_waiting = false
-    @refused = command
-    @client = Assembler.new()
+    @cut_off_command(:refused)
   }
 }
 
