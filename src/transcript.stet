@@ -1,7 +1,10 @@
 // Works out who sent each line of a saved session, and returns whole statements in order.
+part transcript/rules
+
 import ./command
 import ./problem { Problem }
 import ./statement { Assembler, Statement, is_status_word }
+import ./times { Presence, StringTimes, Times }
 import ./timestamp
 
 pub table Side | label: Str {
@@ -9,26 +12,13 @@ pub table Side | label: Str {
   server       | "S:"
 }
 
-// Whether the first command or response had a time, or only a later one, or none so far.
-type Times = required | optional | unseen
-
-// What the lines of a plain log's current counted string have shown so far.
-data StringTimes {
-  skipped: Int = 0,  // The bytes that were taken for times.
-  has_untimed_line: Bool = false,
-}
-
-// Whether the first line that isn't white space had no time. Then the logger timed none of them.
-fn StringTimes.began_untimed(self) -> Bool { @has_untimed_line and @skipped == 0 }
-
 // A command that ended before all of it was sent.
 data CutOff { sent: Statement, reason: Reason }
 type Reason = refused | lost
 
 pub type Transcript {
   line: Int = 0,
-  times: Times = :unseen,
-  string_times: StringTimes = StringTimes {},
+  times: Times = Times.new(),
   has_labels: Bool? = none,  // The first line that isn't blank decides this.
   client: Assembler = Assembler.new(),
   server: Assembler = Assembler.new(),
@@ -37,102 +27,14 @@ pub type Transcript {
 }
   claim @line >= 0 and (@line > 0 or @has_labels is none)
   claim @has_labels is not none or (@client.unfinished is none and @server.unfinished is none)
-  claim @string_times.skipped >= 0
   // Each counted string is judged afresh.
-  claim @string_times == StringTimes {} or (@is_mid_statement() and @times is not :unseen)
+  claim @times.string == StringTimes {} or @is_mid_statement()
 
 fn Transcript.assembler(self, side: Side) -> read Assembler {
   match side {
     :client => @client
     :server => @server
   }
-}
-
-// What a line would be in a log without times.
-spec fn Transcript.without_time(self, line: [u8]) -> [u8] {
-  if @times is :unseen and @is_mid_statement() { return line }
-  if @is_untimed_string(line) { line } else { timestamp.strip(line) else line }
-}
-
-// Whether a line begins inside a plain log's counted string, whose first line that isn't white
-// space has no time. That may be this line, or may be still to come if this one is white space.
-spec fn Transcript.is_untimed_string(self, line: [u8]) -> Bool {
-  @is_mid_statement()
-    and (if @server.unfinished is not none { @server.owed } else { @client.owed }) > 0
-    and @string_times.skipped == 0
-    and (@string_times.has_untimed_line or timestamp.strip(line) is none)
-}
-
-// Whether the next line of a plain log goes on with a command or a response.
-spec fn Transcript.is_mid_statement(self) -> Bool {
-  @has_labels != true
-    and (@server.unfinished is not none
-      or (@client.unfinished is not none and not @is_client_waiting))
-}
-
-// Whether a plain log's counted string began with a time, but this line or an earlier one lacks
-// one.
-pub spec fn Transcript.has_patchy_times(self, line: [u8]) -> Bool {
-  @has_labels != true
-    and @string_times.skipped > 0
-    and (@string_times.has_untimed_line
-      or (timestamp.strip(line) is none and not line.trim().is_empty()))
-}
-
-// Whether all of a line after its time, with its LF, is owed to a counted string.
-pub spec fn Transcript.is_in_string(self, line: [u8]) -> Bool { @owes_all(@without_time(line)) }
-
-spec fn Transcript.owes_all(self, line: [u8]) -> Bool {
-  if @has_labels == true {
-    return (line.starts_with("S: ") and @server.owed > line.size - 3)
-      or (line.starts_with("C: ") and @client.owed > line.size - 3)
-  }
-
-  @server.owed > line.size
-    or (@client.owed > line.size and not @is_client_waiting and @server.unfinished is none)
-}
-
-// Whose a line is, and how many of its bytes are a label, or none if it's blank or lacks its label.
-spec fn Transcript.sender(self, line: [u8]) -> (Side, Int)? {
-  has_label = line.starts_with("C:") or line.starts_with("S:")
-  if @has_labels else has_label {
-    if not has_label { return none }
-    return (
-      if line[0] == 'C' { :client } else { :server },
-      if line[2..].starts_with(" ") { 3 } else { 2 },
-    )
-  }
-
-  if @server.unfinished is not none { return (:server, 0) }
-  if @client.unfinished is not none and not @is_client_waiting { return (:client, 0) }
-  if line.trim().is_empty() { return none }
-  (if looks_like_response(line) { :server } else { :client }, 0)
-}
-
-// Whether a line may leave the log with these `times`, and be refused or not.
-spec fn Transcript.keeps_rules_of_times(self, line: [u8], times: Times, is_refused: Bool) -> Bool {
-  has_time = timestamp.strip(line) is not none
-  is_blank = @without_time(line).trim().is_empty()
-  begins_with_time = @has_labels is none and has_time and not is_blank
-  goes_on = @sender(line) is some((side, _)) and @assembler(side).unfinished is not none
-
-  // Once a log has begun with a time, no command or response begins without one. Nothing in a plain
-  // log's counted string can make it a log with times.
-  (times is :required) == (@times is :required or begins_with_time)
-    and (if @times is :required and not has_time and not is_blank { is_refused or goes_on })
-    and (if not has_time or @is_mid_statement() { times == @times })
-}
-
-// Whether a line may leave this as what its counted string has shown. The first line that isn't
-// white space decides whether the string is untimed, and that lasts until the string ends.
-spec fn Transcript.keeps_rules_of_strings(self, line: [u8], after: StringTimes) -> Bool {
-  if @times is :unseen or not @is_mid_statement() or not @is_in_string(line) {
-    return after == StringTimes {}
-  }
-
-  if not @is_untimed_string(line) { return after.skipped > 0 }
-  after.skipped == 0
-    and after.has_untimed_line == (@string_times.has_untimed_line or not line.trim().is_empty())
 }
 
 pub fn Transcript.new() -> Transcript { Transcript {} }
@@ -156,15 +58,12 @@ pub fn Transcript.add_line(edit self, line: [u8]) -> (Side, Statement)? {
     identical(@client, old @client)
   }
 
-  claim (old self).keeps_rules_of_times(written, @times, fails)
-  claim if succeeds { (old self).keeps_rules_of_strings(written, @string_times) }
+  claim (old self).keeps_rules_of_times(written, @times.presence, fails)
+  claim if succeeds { (old self).keeps_rules_of_strings(written, @times.string) }
 
   @line += 1
   bytes = if @line == 1 { line.strip_prefix("\u{feff}") else line } else { line }
-
-  // A log without times only pays for a look at each line's first byte.
-  may_skip = @times is not :unseen or timestamp.may_begin(bytes)
-  (side, content) = try @attribute(if may_skip { @skip_time(bytes) } else { bytes })
+  (side, content) = try @attribute(if @times.may_skip(bytes) { @skip_time(bytes) } else { bytes })
   match side {
     :client => {
       statement = @client.add_line(@line, content)
@@ -196,7 +95,7 @@ fn Transcript.cut_off_command(edit self, reason: Reason) {
   sent = copy @client.unfinished else panic("the client is partway through a command")
   @cut_off = CutOff { sent, reason }
   @client = Assembler.new()
-  @string_times = StringTimes {}
+  @times.end_string()
   @is_client_waiting = false
 }
 
@@ -225,73 +124,22 @@ pub fn Transcript.finish(self) {
 
 // Returns the line as it would be in a log without times.
 fn Transcript.skip_time(edit self, line: [u8]) -> [u8] {
-  claim identical(self, Transcript { ..old self, times: @times, string_times: @string_times })
+  claim identical(self, Transcript { ..old self, times: @times })
   claim if succeeds { result == (old self).without_time(line) }
   claim if fails and (old self).is_in_string(line) { (old self).has_patchy_times(line) }
-  claim (old self).keeps_rules_of_times(line, @times, fails)
-  claim if succeeds { (old self).keeps_rules_of_strings(line, @string_times) }
+  claim (old self).keeps_rules_of_times(line, @times.presence, fails)
+  claim if succeeds { (old self).keeps_rules_of_strings(line, @times.string) }
 
-  rest = timestamp.strip(line)
   if @has_labels != true and @side_under_way() is some(side) {
-    // With no label after it, what looks like a time may be someone's mail.
-    if @times is :unseen { return line }
-
-    text = if @assembler(side).owed > 0 and @string_times.began_untimed() {
-      line
-    } else {
-      rest else line
-    }
-
-    @check_string_times(side, line, text)
-    return text
+    return @times.skip_mid_statement(line, @assembler(side), is_command: side is :client)
   }
 
-  if rest is some(text) {
-    if @times is not :required and not text.trim().is_empty() {
-      @times = if @has_labels is none { :required } else { :optional }
-    }
-
-    return text
-  }
-
-  if @times is :required and not line.trim().is_empty() and not @is_labeled_continuation(line) {
+  if @times.skip(line, is_first: @has_labels is none) is some(rest) { return rest }
+  if @times.is_needed_by(line) and not @is_labeled_continuation(line) {
     fail Problem { line: @line, message: "expected a time" }
   }
 
   line
-}
-
-// If a counted string began with a time and a later line has none, the logger may have timed none
-// of them, and then what was skipped was mail. This fails if it would also end well when read that
-// way.
-fn Transcript.check_string_times(edit self, side: Side, line: [u8], text: [u8]) {
-  proved require @is_mid_statement() and @times is not :unseen and text.size <= line.size
-
-  owed = @assembler(side).owed
-  skipped = @string_times.skipped + line.size - text.size
-  has_untimed_line =
-    @string_times.has_untimed_line or (text.size == line.size and not line.trim().is_empty())
-
-  other_end = owed - @string_times.skipped
-  if owed > 0 and skipped > 0 and has_untimed_line and 0 <= other_end <= line.size {
-    if can_follow_mail(side, if other_end == 0 { text } else { line[other_end..] }) {
-      statement = @assembler(side).unfinished else panic("a counted string is in a statement")
-      message = "a counted string has times on only some of its lines, so its end is unclear"
-      fail Problem { line: statement.line, message }
-    }
-  }
-
-  @string_times = if owed > text.size {
-    StringTimes { skipped, has_untimed_line }
-  } else {
-    StringTimes {}
-  }
-}
-
-// Mail may end a command. Otherwise its line goes on, to the end of a list or to another count.
-fn can_follow_mail(side: Side, rest: [u8]) -> Bool {
-  if rest.trim().is_empty() { return side is :client }
-  rest[0] is ' ' | ')' and rest.trim().last() is some(')' | '}')
 }
 
 fn Transcript.is_labeled_continuation(self, line: [u8]) -> Bool {
@@ -341,7 +189,7 @@ fn Transcript.attribute(edit self, line: [u8]) -> (Side, [u8])? {
 
 // The server either asks for the counted string, or refuses the command without hearing the rest.
 fn Transcript.answer_waiting_client(edit self, response: Statement) {
-  proved require @string_times == StringTimes {}
+  proved require @times.string == StringTimes {}
 
   sent = @client.unfinished else panic("a waiting client is partway through a command")
   if response.tag() == "+".bytes {
