@@ -1,25 +1,7 @@
 // The commands that the client has sent and the server hasn't finished.
-import ./aim { Aim }
 import ./bodies { Bodies, Subject }
-import ./command { Command, Request }
-import ./positions { Serial }
-
-pub data Pending {
-  command: Command,
-  folder: Int?,                   // The one that was selected when it was sent, overtaken or lost.
-  is_overtaken: Bool = false,     // Whether a later command has finished before it.
-  is_answered: Bool = false,      // Whether the server has begun to respond to it.
-  reported: Set<Serial> = Set(),  // The messages whose flags the server has given in answer to it.
-  // Likewise, if their UIDs turn out to be ones that it names.
-  maybe_reported: Set<Serial> = Set(),
-  first_arrival: Serial? = none,  // The first message that was announced while it ran.
-  met_removal: Bool = false,
-  aim: Aim? = none,  // For a STORE by position that has met a removal.
-  met_new_validity: Bool = false,
-  met_opening: Bool = false,
-  met_late_count: Bool = false,  // For a SELECT, whether an EXISTS went to the old mailbox.
-  explained: Serial? = none,     // The message that a note says had shifted into its positions.
-}
+import ./command { Request }
+import ./pending { Interruption, Pending }
 
 pub type Pipeline {
   queue: Deque<Pending> = Deque(),
@@ -87,38 +69,35 @@ pub fn Pipeline.give_body(edit self, subject: Subject) -> Int? {
   (try @bodies.serve(subject, @turn, end)) - @turn
 }
 
-// Call this before a removal. It visits each command that may be running and has met none so far.
-pub fn Pipeline.before_removal(edit self, visit: fn(edit Pending)) {
-  if edit @current() is some(pending) and not pending.met_removal { visit(edit pending) }
+// Marks every running command, which is the current one and all that are overtaken, and visits
+// those that hadn't met this kind of interruption before.
+fn Pipeline.interrupt(edit self, interruption: Interruption, visit: fn(edit Pending)) {
+  if edit @current() is some(pending) and pending.meet(interruption) { visit(edit pending) }
   for edit pending in reverse @overtaken {
-    if pending.met_removal { break }  // So have those that were overtaken before it.
+    // If this one has met it, so have the older ones, which were running at the time.
+    if not pending.meet(interruption) { break }
     visit(edit pending)
-    pending.met_removal = true
   }
 }
+
+// Call this before the positions shift. It visits each running command that has met no removal yet.
+pub fn Pipeline.meet_removal(edit self, visit: fn(edit Pending)) { @interrupt(:removal, visit) }
 
 pub fn Pipeline.meet_opening(edit self) {
-  if edit @current() is some(pending) { pending.met_opening = true }
-  for edit pending in reverse @overtaken {
-    if replace(edit pending.met_opening, true) { break }  // So have all before it.
-  }
+  @interrupt(:opening, (edit _) => {})
 }
 
-// Serials begin again under a new validity number, so no command that has had a response may keep
-// any.
 pub fn Pipeline.meet_new_validity(edit self) {
+  @interrupt(:new_validity, (edit _) => {})
+
+  // Serials begin again, so a command that can still get a response mustn't keep any.
   for turn in @bodies.forget_messages() {
     if edit @at(turn - @turn) is some(served) { served.reported = Set() }
   }
 
-  for edit overtaken in reverse @overtaken {
-    if replace(edit overtaken.met_new_validity, true) { break }  // So have all before it.
-  }
-
   edit pending = @current() else return
-  pending.met_new_validity = true
   pending.reported = Set()
-  pending.maybe_reported = Set()
+  pending.store.maybe_reported = Set()
   pending.first_arrival = none
 }
 
@@ -150,25 +129,32 @@ fn Pipeline.remove(edit self, tag: [u8], selected: Int?) -> Pending? {
     return @overtaken.remove(try @overtaken.find_last_where(pending => pending.command.tag == tag))
   }
 
-  while @current()?.command.tag != tag { @overtake(selected) }
+  while @current()?.command.tag != tag {
+    var overtaken = @pass_over(selected)
+    overtaken.is_overtaken = true
+    @overtaken.push(overtaken)
+  }
+
   @advance()
 }
 
 // Gives up on the commands that were sent before this line.
 pub fn Pipeline.lose(edit self, line: Int, selected: Int?) {
-  while @current() is some(pending) and pending.command.cause.line < line { @overtake(selected) }
-
   kept = @overtaken.split_off(@overtaken.partition_point(each => each.command.cause.line < line))
-  gone = replace(edit @overtaken, kept)
+  var gone = replace(edit @overtaken, kept)
+  while @current() is some(pending) and pending.command.cause.line < line {
+    gone.push(@pass_over(selected))
+  }
+
   for pending in gone { @tally(pending.command.request, -1) }
   @lost.append(gone)
 }
 
-fn Pipeline.overtake(edit self, selected: Int?) {
+// Takes the current command out of the queue unfinished. It stays with the folder that's selected.
+fn Pipeline.pass_over(edit self, selected: Int?) -> Pending {
   var pending = @advance()
-  pending.is_overtaken = true
   pending.folder = selected else pending.folder
-  @overtaken.push(pending)
+  pending
 }
 
 // Takes the current command out of the queue.

@@ -9,7 +9,8 @@ import ./mailbox { Mailbox }
 import ./mentions { Mentions, Place }
 import ./number_set { NumberSet }
 import ./numbers { Count, Position, Uid }
-import ./pipeline { Pending, Pipeline }
+import ./pending { Pending }
+import ./pipeline { Pipeline }
 import ./problem { Problem }
 import ./response { Completion, Fetch, Response }
 import ./statement { Statement }
@@ -49,7 +50,11 @@ pub type Session {
 // The name in a SELECT that the server is working on, and hasn't begun to answer.
 spec fn Session.opening(self) -> List<u8>? {
   pending = @pipeline.current() else return none
-  if pending.command.request is :select(name, _) and not pending.is_answered { name } else { none }
+  if pending.command.request is :select(name, _) and not pending.select.is_answered {
+    name
+  } else {
+    none
+  }
 }
 
 // Whether a body that the server sends now may mark its message as read.
@@ -157,7 +162,7 @@ fn Session.hold_count(edit self, line: Int, received: Response) -> Bool {
 
   :exists(count) = received else return false
   pending = @pipeline.current() else return false
-  if pending.command.request is not :select(_, _) or pending.is_answered { return false }
+  if pending.command.request is not :select(_, _) or pending.select.is_answered { return false }
   if count < @folders[@selected else return false].mailbox.count() { return false }
 
   @held = HeldCount { line, count }
@@ -190,7 +195,7 @@ fn Session.release_count(edit self, owner: Owner) {
     :new_mailbox => @receive_count(line, count)
     :old_mailbox => {
       @set_count(line, count)
-      if edit @pipeline.current() is some(pending) { pending.met_late_count = true }
+      if edit @pipeline.current() is some(pending) { pending.select.met_late_count = true }
     }
   }
 }
@@ -374,9 +379,9 @@ fn Session.begin_select(edit self, line: Int) {
 
   edit pending = @pipeline.current() else return
   :select(name, is_read_only) = copy pending.command.request else return
-  if pending.is_answered { return }
+  if pending.select.is_answered { return }
 
-  pending.is_answered = true
+  pending.select.is_answered = true
   @pipeline.meet_opening()
   index = @by_name.get_or_insert(name, @folders.size)
   if index == @folders.size {
@@ -395,7 +400,7 @@ fn Session.receive_closed(edit self, line: Int) {
   if @pipeline.current()?.command.request is some(:close | :unselect) { return }
 
   if edit @pipeline.current() is some(pending) and pending.command.request is :select(_, _) {
-    pending.is_answered = false  // Anything before this was about the old mailbox.
+    pending.select.is_answered = false  // Anything before this was about the old mailbox.
     @deselect()
   } else {
     // What follows is about another mailbox, though its SELECT isn't current or isn't shown.
@@ -416,8 +421,8 @@ fn Session.complete(edit self, line: Int, take pending: Pending, completion: Com
       and not request.target.is_by_uid
       and completion.outcome is :ok
       and not @is_read_only
-      and not old pending.met_new_validity
-      and not old pending.met_opening
+      and not (old pending).has_met(:new_validity)
+      and not (old pending).has_met(:opening)
       and ((old pending).reported.is_empty() or request.is_silent)
       and not store.has_lost_report((old self).mailbox(index), old pending, request)
       and (old self).mailbox(index).is_count_known {
@@ -434,13 +439,13 @@ fn Session.complete(edit self, line: Int, take pending: Pending, completion: Com
 
   // Nothing shows which messages such a STORE reached, so it changes no history, now or later.
   claim if old pending.command.request is :store(_) | :store_to_search_result
-      and old pending.met_new_validity {
+      and (old pending).has_met(:new_validity) {
     every at, folder in @folders {
       folder.has_histories_of((old @folders).get(at) else Folder {})
     }
   }
 
-  claim if (old pending).command.request.is_store() and old pending.met_opening {
+  claim if (old pending).command.request.is_store() and (old pending).has_met(:opening) {
     fails == (completion.outcome is :ok) and identical(@folders, old @folders)
   }
 
@@ -448,7 +453,7 @@ fn Session.complete(edit self, line: Int, take pending: Pending, completion: Com
 
   if completion.outcome is :no and pending.command.request is :select(_, _) { @deselect() }
   if completion.outcome is not :ok { return }
-  if pending.command.request.is_store() and pending.met_opening {
+  if pending.command.request.is_store() and pending.has_met(:opening) {
     sent = pending.command.cause.line
     fail Problem {
       line,
@@ -459,11 +464,12 @@ fn Session.complete(edit self, line: Int, take pending: Pending, completion: Com
   if completion.code is :access(is_read_only) { @is_read_only = is_read_only }
 
   match pending.command.request {
-    :select(_, _) => if pending.met_late_count
-        and not (pending.is_answered and @folders[@open_index(line)].mailbox.is_count_known) {
+    :select(_, _) => if pending.select.met_late_count
+        and not (pending.select.is_answered
+          and @folders[@open_index(line)].mailbox.is_count_known) {
       message = "can't tell which mailbox the EXISTS after line {pending.command.cause.line} is for"
       fail Problem { line, message }
-    } else if not pending.is_answered {
+    } else if not pending.select.is_answered {
       message = "can't tell which responses answered the command on line "
         + "{pending.command.cause.line}, since an earlier command was unfinished or there were none"
       fail Problem { line, message }
@@ -569,11 +575,9 @@ fn Session.receive_expunge(edit self, line: Int, position: Position) {
 
   edit mailbox = @folders[@open_index(line)].mailbox
   mailbox.admit(line, position)
-  @pipeline.before_removal((edit pending) => store.take_aim(mailbox, line, edit pending))
+  interrupted = before_removal(edit @pipeline, mailbox, line)
   mailbox.expunge(line, position)
-  if edit @pipeline.current() is some(pending) {
-    store.meet_removal(edit mailbox, line, edit pending)
-  }
+  if interrupted is some(cause) { mailbox.note(line, :removal_during(cause)) }
 }
 
 fn Session.receive_vanished(edit self, line: Int, uids: NumberSet) {
@@ -584,11 +588,23 @@ fn Session.receive_vanished(edit self, line: Int, uids: NumberSet) {
   }
 
   edit mailbox = @folders[@open_index(line)].mailbox
-  @pipeline.before_removal((edit pending) => store.take_aim(mailbox, line, edit pending))
+  interrupted = before_removal(edit @pipeline, mailbox, line)
   vanished.remove(edit mailbox, line, uids)
-  if edit @pipeline.current() is some(pending) {
-    store.meet_removal(edit mailbox, line, edit pending)
-  }
+  if interrupted is some(cause) { mailbox.note(line, :removal_during(cause)) }
+}
+
+// Tells the running commands of the removal on this line. Returns the current one if it changes
+// flags by position and this is its first, since that gets a note.
+fn before_removal(edit pipeline: Pipeline, mailbox: Mailbox, line: Int) -> Frozen<Cause>? {
+  var interrupted: Frozen<Cause>? = none
+  pipeline.meet_removal((edit pending) => {
+    store.take_aim(mailbox, line, edit pending)
+    if pending.command.request.is_positional() and not pending.is_overtaken {
+      interrupted = pending.command.cause
+    }
+  })
+
+  interrupted
 }
 
 fn Session.receive_fetch(edit self, line: Int, fetch: Fetch) {
@@ -641,7 +657,7 @@ fn Session.receive_fetch(edit self, line: Int, fetch: Fetch) {
   } else if flags is not none
       and edit @pipeline.at(place) is some(pending)
       and pending.command.request is :store(_) {
-    pending.maybe_reported.add(mailbox.positions.serial_at(position))
+    pending.store.maybe_reported.add(mailbox.positions.serial_at(position))
   }
 
   if @pipeline.has_store()

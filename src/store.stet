@@ -7,7 +7,7 @@ import ./history { Event }
 import ./mailbox { Mailbox }
 import ./number_set { NumberSet, Range }
 import ./numbers { Count, Position, max_number }
-import ./pipeline { Pending }
+import ./pending { Pending }
 import ./positions { Serial }
 import ./uid_store { UidStore }
 
@@ -73,7 +73,7 @@ fn first_surprise(
   claim if mailbox.is_count_known and result is some(position) { position <= mailbox.count() }
 
   var last = count_at_start(mailbox, pending)
-  if not mailbox.is_count_known and pending.aim is none {
+  if not mailbox.is_count_known and pending.store.aim is none {
     last = max(last, highest(numbers) else 0)
   }
 
@@ -97,7 +97,7 @@ fn first_candidate(
   unchanged: NumberSet,
   position: Position,
 ) -> Int {
-  aim = pending.aim else return unchanged.first_outside(position)
+  aim = pending.store.aim else return unchanged.first_outside(position)
   if not aim.has(mailbox, position) { return aim.next_edge(mailbox, position) }
 
   // The STORE may have changed it before the removal.
@@ -113,7 +113,7 @@ fn highest(numbers: NumberSet) -> Position? {
 
 // Takes that note back, if a removal has left the STORE with no effect on its message.
 fn withdraw_explanation(edit mailbox: Mailbox, edit pending: Pending, target: Target) {
-  (some(serial), some(aim)) = (pending.explained, pending.aim) else return
+  (some(serial), some(aim)) = (pending.explained, pending.store.aim) else return
   is_reached = mailbox.positions.position_of(serial) is some(position)
     and names(mailbox, pending, target, position)
     and aim.has(mailbox, position)
@@ -135,7 +135,7 @@ fn has_report(mailbox: Mailbox, pending: Pending, serial: Serial) -> Bool {
 // Whether an unclear VANISHED during a STORE has untied any of the flags that were reported for it,
 // or a message where it could undo a later FETCH.
 pub fn has_lost_report(mailbox: Mailbox, pending: Pending, store: Store) -> Bool {
-  pending.aim is not none
+  pending.store.aim is not none
     and (pending.reported.any(serial => not has_report(mailbox, pending, serial))
       or mailbox.fetches.untied.remainder(store.change, pending.command.cause.line) != store.change)
 }
@@ -159,16 +159,7 @@ pub fn take_aim(mailbox: Mailbox, line: Int, edit pending: Pending) {
 
   numbers = store.target.numbers
   named = if mailbox.is_count_known { resolve(mailbox, pending, numbers) } else { numbers }
-  pending.aim = Aim.new(mailbox, line, named.ranges)
-}
-
-// Notes the first removal that comes while the server works on a command that names positions.
-pub fn meet_removal(edit mailbox: Mailbox, line: Int, edit pending: Pending) {
-  target = pending.command.request.target() else return
-  if target.is_by_uid or pending.met_removal { return }
-
-  mailbox.note(line, :removal_during(pending.command.cause))
-  pending.met_removal = true
+  pending.store.aim = Aim.new(mailbox, line, named.ranges)
 }
 
 // Whether an accepted STORE by position has yet to reach the message that's at this one. `*` is the
@@ -193,7 +184,7 @@ spec fn reaches(
 
 // Whether the message at one of a STORE's positions was also at one before any removal during it.
 pub fn was_named(mailbox: Mailbox, pending: Pending, position: Position) -> Bool {
-  (pending.aim else return true).has(mailbox, position)
+  (pending.store.aim else return true).has(mailbox, position)
 }
 
 // Whether a STORE went into the history of each message that it reaches, and into no other.
@@ -229,7 +220,7 @@ pub fn accept(
   store: Store,
   unchanged: NumberSet,
 ) {
-  if pending.met_new_validity {
+  if pending.has_met(:new_validity) {
     return folder.mailbox.note(line, :unknown_targets(pending.command.cause))
   }
 
@@ -255,7 +246,7 @@ pub fn accept(
       none
     },
     unchanged,
-    reported: pending.reported.union(pending.maybe_reported),
+    reported: pending.reported.union(pending.store.maybe_reported),
   }
 
   folder.unsettled.push(deferred)
@@ -280,7 +271,7 @@ fn accept_by_position(
   }
 
   numbers = store.target.numbers
-  if has_lost_report(mailbox, pending, store) and edit pending.aim is some(aim) {
+  if has_lost_report(mailbox, pending, store) and edit pending.store.aim is some(aim) {
     aim.lose_report()
   }
 
@@ -294,7 +285,8 @@ fn accept_by_position(
 
   explain_first(edit mailbox, line, edit pending, store.target, unchanged)
   if is_last_unknown
-      or (pending.aim is some(aim) and not aim.is_at(mailbox, resolve(mailbox, pending, numbers))) {
+      or (pending.store.aim is some(aim)
+        and not aim.is_at(mailbox, resolve(mailbox, pending, numbers))) {
     mailbox.note(line, :unknown_targets(pending.command.cause))
   }
 }
