@@ -29,29 +29,26 @@ pub data Target { numbers: NumberSet, is_by_uid: Bool }
 
 pub data Store { target: Target, change: Change, is_silent: Bool }
 
-// The messages whose flags the command changes.
+// The messages that a STORE or a FETCH names.
 pub fn Request.target(self) -> read Target? {
   match self {
     :store(store) => store.target
-    :read_body(target) => target
-    else => none
-  }
-}
-
-// The messages that a FETCH asks about.
-pub fn Request.fetched(self) -> read Target? {
-  match self {
     :read_body(target) | :peek_body(target) | :fetch_no_body(target) => target
     else => none
   }
 }
+
+// Whether the command changes the flags of its target.
+pub fn Request.changes_target(self) -> Bool { self is :store(_) | :read_body(_) }
+
+pub fn Request.is_fetch(self) -> Bool { self is :read_body(_) | :peek_body(_) | :fetch_no_body(_) }
 
 pub fn Request.is_login(self) -> Bool { self is :login | :authenticate }
 
 pub fn Request.is_store(self) -> Bool { self is :store(_) | :store_to_search_result }
 
 // Whether the command changes flags by position.
-pub fn Request.is_positional(self) -> Bool { @target()?.is_by_uid == false }
+pub fn Request.is_positional(self) -> Bool { @changes_target() and @target()?.is_by_uid == false }
 
 pub fn parse(statement: Statement) -> Command {
   var tokens = Tokens.new(statement)

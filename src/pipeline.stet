@@ -47,14 +47,14 @@ pub fn Pipeline.unfinished(self, selected: Int?) -> List<Pending> {
 pub fn Pipeline.current(self) -> edit Pending? { @queue.first() }
 
 // The command that has this many ahead of it.
-pub fn Pipeline.at(self, place: Int) -> edit Pending? { @queue.get(place) }
+pub fn Pipeline.at(self, index: Int) -> edit Pending? { @queue.get(index) }
 
 // Whether a command that sets \Seen is waiting, for claims.
 pub spec fn Pipeline.has_reader(self) -> Bool {
-  any place in 0..@queue.size { @queue[place].command.request is :read_body(_) }
+  any index in 0..@queue.size { @queue[index].command.request is :read_body(_) }
 }
 
-// Gives a body to the oldest command that wants it from the open mailbox, and returns its place.
+// Gives a body to the oldest command that wants it from the open mailbox, and returns its index.
 pub fn Pipeline.give_body(edit self, subject: Subject) -> Int? {
   claim identical(self, Pipeline { ..old self, bodies: @bodies })
 

@@ -12,6 +12,7 @@ import ./numbers { Count, Position, Uid }
 import ./pending { Pending }
 import ./pipeline { Pipeline }
 import ./problem { Problem }
+import ./reach
 import ./response { Completion, Fetch, Response }
 import ./statement { Statement }
 import ./steps
@@ -222,7 +223,7 @@ pub fn Session.into_folders(take self) -> List<Folder> {
   var folders = take @folders
   for pending in @pipeline.lost + @pipeline.unfinished(@selected) {
     Command { cause, request, .. } = pending.command
-    matters = request.target() is not none or request is :select(_, _) | :close
+    matters = request.changes_target() or request is :select(_, _) | :close
     if matters and not folders.is_empty() {
       folders[pending.folder else (folders.size - 1)].mailbox.note(cause.line, :unfinished(cause))
     }
@@ -633,43 +634,23 @@ fn Session.receive_fetch(edit self, line: Int, fetch: Fetch) {
   mailbox.admit(line, position)
   if uid is some(known) { mailbox.tie(line, position, known) }
 
-  asker: Int? = if has_body { give_body(edit @pipeline, mailbox, position) } else { none }
-  place = asker else 0  // Any other response is put down to the current command.
-  is_read =
-    has_body and @pipeline.at(place)?.command.request is some(:read_body(_)) and not @is_read_only
   var cause: Frozen<Cause>? = none
-  if edit @pipeline.at(place) is some(pending)
-      and pending.command.request.target() is some(target)
-      and (asker is not none or store.names(mailbox, pending, target, position)) {
-    cause = pending.command.cause
-    if flags is not none or store.was_named(mailbox, pending, position) {
-      store.explain(edit mailbox, edit pending, target, position)
+  if answered_by(edit @pipeline, mailbox, fetch) is some(index) {
+    has_store = @pipeline.has_store()
+    edit pending = @pipeline.at(index) else panic("it was just found")
+    is_read = has_body and pending.command.request is :read_body(_) and not @is_read_only
+    if pending.command.request.changes_target() {
+      cause = pending.command.cause
+      take_answer(edit mailbox, line, edit pending, fetch, is_read)
     }
 
-    serial = mailbox.positions.serial_at(position)
-    if flags is not none { pending.reported.add(serial) }
-
-    // A server should report that reading a message has set \Seen, but it doesn't have to.
-    if is_read and not pending.reported.has(serial) {
-      action = Action.assumed(:add(FlagSet.of([seen])))
-      mailbox.record(position, Event { line, position, action, cause })
+    if has_store and pending.command.request.is_fetch() {
+      guard_from_stores(edit mailbox, line, pending.command.cause.line, fetch, is_read)
     }
   } else if flags is not none
-      and edit @pipeline.at(place) is some(pending)
+      and edit @pipeline.current() is some(pending)
       and pending.command.request is :store(_) {
     pending.store.maybe_reported.add(mailbox.positions.serial_at(position))
-  }
-
-  if @pipeline.has_store()
-      and @pipeline.at(place) is some(pending)
-      and pending.command.request.fetched() is some(target)
-      and (asker is not none or store.names(mailbox, pending, target, position)) {
-    sent = pending.command.cause.line
-    if flags is not none {
-      mailbox.add_fetched(line, position, Fetched { shown_by: sent })
-    } else if is_read {
-      mailbox.add_fetched(line, position, Fetched { read_by: sent })
-    }
   }
 
   mailbox.sight(line, position, @pipeline.has_positional())
@@ -678,16 +659,60 @@ fn Session.receive_fetch(edit self, line: Int, fetch: Fetch) {
   }
 }
 
-// Returns the place of the command that a body of the message at this position belongs to.
+// Returns the index in the queue of the command that a FETCH response answers. That's the one that
+// wants its body, or else the current one, if that names its message.
+fn answered_by(edit pipeline: Pipeline, mailbox: Mailbox, fetch: Fetch) -> Int? {
+  if fetch.has_body and give_body(edit pipeline, mailbox, fetch.position) is some(index) {
+    return index
+  }
+
+  // Looking a message up takes time, so it's skipped if nothing could depend on the answer.
+  current = try pipeline.current()
+  matters = current.command.request.changes_target() or pipeline.has_store()
+  if matters and reach.names(mailbox, current, fetch.position) { 0 } else { none }
+}
+
 fn give_body(edit pipeline: Pipeline, mailbox: Mailbox, position: Position) -> Int? {
   subject = Subject {
     serial: mailbox.positions.serial_at(position),
     position,
     uid: mailbox.uid_at(position),
-    may_be_last: store.may_be_last(mailbox, try pipeline.current(), position),
+    may_be_last: reach.may_be_last(mailbox, try pipeline.current(), position),
   }
 
   pipeline.give_body(subject)
+}
+
+// Takes in a response to a command that changes its message's flags.
+fn take_answer(
+  edit mailbox: Mailbox,
+  line: Int,
+  edit pending: Pending,
+  fetch: Fetch,
+  is_read: Bool,
+) {
+  position = fetch.position
+  if fetch.flags is not none or reach.was_named(mailbox, pending, position) {
+    store.explain(edit mailbox, edit pending, position)
+  }
+
+  serial = mailbox.positions.serial_at(position)
+  if fetch.flags is not none { pending.reported.add(serial) }
+
+  // A server should report that reading a message has set \Seen, but it doesn't have to.
+  if is_read and not pending.reported.has(serial) {
+    action = Action.assumed(:add(FlagSet.of([seen])))
+    mailbox.record(position, Event { line, position, action, cause: pending.command.cause })
+  }
+}
+
+// Remembers what the FETCH on line `sent` has shown or done, so that no earlier STORE undoes it.
+fn guard_from_stores(edit mailbox: Mailbox, line: Int, sent: Int, fetch: Fetch, is_read: Bool) {
+  if fetch.flags is not none {
+    mailbox.add_fetched(line, fetch.position, Fetched { shown_by: sent })
+  } else if is_read {
+    mailbox.add_fetched(line, fetch.position, Fetched { read_by: sent })
+  }
 }
 
 // A UID SEARCH that finds as many messages as there are has listed them all, and UIDs rise with

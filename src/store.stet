@@ -5,28 +5,17 @@ import ./flags { Change }
 import ./folder { Folder }
 import ./history { Event }
 import ./mailbox { Mailbox }
-import ./number_set { NumberSet, Range }
-import ./numbers { Count, Position, max_number }
+import ./number_set { NumberSet }
+import ./numbers { Position }
 import ./pending { Pending }
 import ./positions { Serial }
+import ./reach { count_at_start, highest, last_position, names, resolve, was_named }
 import ./uid_store { UidStore }
-
-// If messages have been announced as a command runs, the server may have taken `*` for any of them,
-// or for the one before.
-pub fn may_be_last(mailbox: Mailbox, pending: Pending, position: Position) -> Bool {
-  position >= count_at_start(mailbox, pending)
-}
-
-// Whether a command takes in the message that's at a position now.
-pub fn names(mailbox: Mailbox, pending: Pending, target: Target, position: Position) -> Bool {
-  if target.numbers.has_last and may_be_last(mailbox, pending, position) { return true }
-  if not target.is_by_uid { return target.numbers.has(position) }
-  mailbox.uid_at(position) is some(uid) and target.numbers.has(uid)
-}
 
 // Notes the first of a command's positions that may not have meant what the app thought. A set
 // with a `*` in it wasn't aimed at particular messages.
-pub fn explain(edit mailbox: Mailbox, edit pending: Pending, target: Target, position: Position) {
+pub fn explain(edit mailbox: Mailbox, edit pending: Pending, position: Position) {
+  target = pending.command.request.target() else return
   if pending.explained is not none or target.is_by_uid or target.numbers.has_last { return }
 
   cause = pending.command.cause
@@ -61,7 +50,7 @@ fn explain_first(
     pending.explained = none
   }
 
-  explain(edit mailbox, edit pending, target, position)
+  explain(edit mailbox, edit pending, position)
 }
 
 fn first_surprise(
@@ -105,17 +94,11 @@ fn first_candidate(
   unchanged.first_outside(position)
 }
 
-// The highest position that a set shows the mailbox to have, if the server accepts it.
-fn highest(numbers: NumberSet) -> Position? {
-  range = try numbers.ranges.last()
-  if range.high == max_number { range.low } else { range.high }
-}
-
 // Takes that note back, if a removal has left the STORE with no effect on its message.
-fn withdraw_explanation(edit mailbox: Mailbox, edit pending: Pending, target: Target) {
+fn withdraw_explanation(edit mailbox: Mailbox, edit pending: Pending) {
   (some(serial), some(aim)) = (pending.explained, pending.store.aim) else return
   is_reached = mailbox.positions.position_of(serial) is some(position)
-    and names(mailbox, pending, target, position)
+    and names(mailbox, pending, position)
     and aim.has(mailbox, position)
   if is_reached or has_report(mailbox, pending, serial) { return }
 
@@ -180,11 +163,6 @@ spec fn reaches(
     and was_named(mailbox, pending, position)
     and not unchanged.has(position)
     and not pending.reported.has(mailbox.positions.serial_at(position))
-}
-
-// Whether the message at one of a STORE's positions was also at one before any removal during it.
-pub fn was_named(mailbox: Mailbox, pending: Pending, position: Position) -> Bool {
-  (pending.store.aim else return true).has(mailbox, position)
 }
 
 // Whether a STORE went into the history of each message that it reaches, and into no other.
@@ -275,7 +253,7 @@ fn accept_by_position(
     aim.lose_report()
   }
 
-  withdraw_explanation(edit mailbox, edit pending, store.target)
+  withdraw_explanation(edit mailbox, edit pending)
 
   var is_last_unknown = false
   if not is_spelled_out(pending, store) {
@@ -338,19 +316,6 @@ fn apply_by_position(
   }
 }
 
-// The positions that a set names now, with no `*` and none beyond the count.
-fn resolve(mailbox: Mailbox, pending: Pending, numbers: NumberSet) -> NumberSet {
-  count = count_at_start(mailbox, pending)
-  var ranges = numbers.ranges
-    .filter(range => range.low <= count)
-    .map(range => Range { low: range.low, high: min(range.high, count) })
-  if last_position(mailbox, pending, numbers) is some(last) {
-    ranges.push(Range { low: last, high: last })
-  }
-
-  NumberSet.of(ranges)
-}
-
 fn positions_named(mailbox: Mailbox, pending: Pending, numbers: NumberSet) -> List<Position> {
   claim every position: Position {
     result.has(position)
@@ -376,21 +341,4 @@ fn positions_named(mailbox: Mailbox, pending: Pending, numbers: NumberSet) -> Li
 
   if last_position(mailbox, pending, numbers) is some(last) { targets.push_unique(last) }
   targets
-}
-
-// Returns the position that `*` names, if the set has one and the session shows where that is.
-fn last_position(mailbox: Mailbox, pending: Pending, numbers: NumberSet) -> Position? {
-  if not numbers.has_last or not mailbox.is_count_known { return none }
-  Position.of(count_at_start(mailbox, pending))
-}
-
-// Leaves out the messages that were announced while the command ran.
-fn count_at_start(mailbox: Mailbox, pending: Pending) -> Count {
-  claim result <= mailbox.count()
-  claim every position in 1..=mailbox.count() {
-    (position > result)
-      == (pending.first_arrival is some(first) and mailbox.positions.at(position) >= first)
-  }
-
-  mailbox.positions.count_before(pending.first_arrival else return mailbox.count())
 }
