@@ -11,7 +11,7 @@ pub type Aim {
   since: Int,  // The line before that removal.
   stretches: List<Stretch>,
   first_unseen: Serial,  // Without a count, a STORE can name messages that have no position yet.
-  has_lost_report: Bool = false,
+  distrusts_gaps: Bool = false,
 }
 
 pub spec fn Aim.covers(self, serial: Int) -> Bool {
@@ -33,9 +33,9 @@ pub fn Aim.new(mailbox: Mailbox, line: Int, ranges: [Range]) -> Aim {
   Aim { since: line - 1, stretches, first_unseen: mailbox.positions.next_serial() }
 }
 
-// An unclear VANISHED has untied flags that the server reported, so any message in its gap may be
-// the one that had them.
-pub fn Aim.lose_report(edit self) { @has_lost_report = true }
+// Call this if an unclear VANISHED has untied flags that the STORE has to leave alone, since any
+// message in its gap may be the one that had them.
+pub fn Aim.distrust_gaps(edit self) { @distrusts_gaps = true }
 
 // Whether the message that's at a position now is sure to be one of them.
 pub fn Aim.has(self, mailbox: Mailbox, position: Position) -> Bool {
@@ -45,13 +45,13 @@ pub fn Aim.has(self, mailbox: Mailbox, position: Position) -> Bool {
   serial = mailbox.positions.serial_at(position)
   stretch = @stretches.get(@stretches.partition_point(each => each.end <= serial)) else return false
   if not (stretch.first <= serial < stretch.end) { return false }
-  if @has_lost_report and mailbox.is_blurred(serial, @since) { return false }
+  if @distrusts_gaps and mailbox.is_blurred(serial, @since) { return false }
 
   // An unclear VANISHED may have shifted an unseen message further than its serial shows, and one
   // in its gap less far.
   is_still_inside = position >= stretch.range.low
   if serial >= @first_unseen and mailbox.unclear.last_line > @since {
-    return is_still_inside and stretch.range.high == max_number and not @has_lost_report
+    return is_still_inside and stretch.range.high == max_number and not @distrusts_gaps
   }
 
   is_still_inside or not mailbox.unclear.has_blur_over(stretch.first - 1, serial, @since)
@@ -71,7 +71,7 @@ pub fn Aim.next_edge(self, mailbox: Mailbox, position: Position) -> Int {
 
 // Whether those that remain are sure to be at just these positions.
 pub fn Aim.is_at(self, mailbox: Mailbox, positions: NumberSet) -> Bool {
-  if @has_lost_report { return false }
+  if @distrusts_gaps { return false }
 
   var ranges = List<Range>()
   for stretch in @stretches {

@@ -110,13 +110,13 @@ test "no position before the next edge has a different answer" (
   count: Small,
   ends: [(Small, Small); 2],
   gaps: [(Small, Small); 2],
-  has_lost_report: Bool,
+  distrusts_gaps: Bool,
 ) {
   var mailbox = Mailbox.new()
   mailbox.admit(1, count)
   ranges = ends.map(((a, b)) => Range { low: min(a, b), high: max(a, b) })
   var aim = Aim.new(mailbox, 2, NumberSet.of(ranges).ranges)
-  if has_lost_report { aim.lose_report() }
+  if distrusts_gaps { aim.distrust_gaps() }
 
   mailbox.set_count(2, 8)
   for index, (a, b) in gaps {

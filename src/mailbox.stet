@@ -138,8 +138,17 @@ pub fn Mailbox.note(edit self, line: Int, take remark: Remark) {
   @notes.push(Note { line, remark })
 }
 
-pub fn Mailbox.withdraw_note(edit self, line: Int) {
-  if @notes.find_last_where(note => note.line == line) is some(index) { @notes.remove(index) }
+pub fn Mailbox.withdraw_shift_note(edit self, cause: Frozen<Cause>) {
+  index = @notes.find_last_where(note => note.remark is :shifted(noted, _) and noted == cause)
+  @notes.remove(index else return)
+}
+
+// Whether a message's history has flags that the server gave in answer to a command.
+pub fn Mailbox.has_report(self, serial: Serial, cause: Frozen<Cause>) -> Bool {
+  history = (@messages.get(serial) else return false).history
+  history[history.partition_point(event => event.line < cause.line)..].any(
+    event => event.action is :reported(_) and event.cause == cause
+  )
 }
 
 // Takes in an EXISTS response. Only a removal can lower the count.

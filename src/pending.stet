@@ -10,7 +10,7 @@ pub data Pending {
   met: [Bool; 3] = [false; 3],    // For each Interruption, whether one came while it ran.
   first_arrival: Serial? = none,  // The first message that was announced while it was current.
   reported: Set<Serial> = Set(),  // The messages whose flags the server has given in answer to it.
-  explained: Serial? = none,      // The message that a note says had shifted into its positions.
+  noted: Serial? = none,          // The message that its "had made it" note is about.
   store: StoreProgress = StoreProgress {},
   select: SelectProgress = SelectProgress {},
 }

@@ -14,6 +14,7 @@ import ./pipeline { Pipeline }
 import ./problem { Problem }
 import ./reach
 import ./response { Completion, Fetch, Response }
+import ./shift_note
 import ./statement { Statement }
 import ./steps
 import ./store
@@ -425,7 +426,7 @@ fn Session.complete(edit self, line: Int, take pending: Pending, completion: Com
       and not (old pending).has_met(:new_validity)
       and not (old pending).has_met(:opening)
       and ((old pending).reported.is_empty() or request.is_silent)
-      and not store.has_lost_report((old self).mailbox(index), old pending, request)
+      and not store.has_untied_flags((old self).mailbox(index), old pending, request)
       and (old self).mailbox(index).is_count_known {
     succeeds
       and store.is_stored(
@@ -693,7 +694,7 @@ fn take_answer(
 ) {
   position = fetch.position
   if fetch.flags is not none or reach.was_named(mailbox, pending, position) {
-    store.explain(edit mailbox, edit pending, position)
+    shift_note.consider(edit mailbox, edit pending, position)
   }
 
   serial = mailbox.positions.serial_at(position)

@@ -1,6 +1,6 @@
 // Works out which messages a STORE changed, where the server doesn't say.
 import ./aim { Aim }
-import ./command { Store, Target }
+import ./command { Store }
 import ./flags { Change }
 import ./folder { Folder }
 import ./history { Event }
@@ -8,118 +8,15 @@ import ./mailbox { Mailbox }
 import ./number_set { NumberSet }
 import ./numbers { Position }
 import ./pending { Pending }
-import ./positions { Serial }
-import ./reach { count_at_start, highest, last_position, names, resolve, was_named }
+import ./reach { count_at_start, highest, last_position, resolve, was_named }
+import ./shift_note
 import ./uid_store { UidStore }
-
-// Notes the first of a command's positions that may not have meant what the app thought. A set
-// with a `*` in it wasn't aimed at particular messages.
-pub fn explain(edit mailbox: Mailbox, edit pending: Pending, position: Position) {
-  target = pending.command.request.target() else return
-  if pending.explained is not none or target.is_by_uid or target.numbers.has_last { return }
-
-  cause = pending.command.cause
-  now = mailbox.positions.serial_at(position)
-  shift = mailbox.shifts.surprise(position, now, sent: cause.line) else return
-  mailbox.note(cause.line, :shifted(cause, shift))
-  pending.explained = now
-}
-
-// Moves that note to the first such position that an accepted STORE reached, since the server may
-// report its messages in any order, and may leave out those that didn't change.
-fn explain_first(
-  edit mailbox: Mailbox,
-  line: Int,
-  edit pending: Pending,
-  target: Target,
-  unchanged: NumberSet,
-) {
-  claim if old mailbox.is_count_known {
-    succeeds
-      and identical(mailbox.positions, old mailbox.positions)
-      and identical(mailbox.messages, old mailbox.messages)
-  }
-
-  if target.numbers.has_last { return }
-
-  position = first_surprise(mailbox, pending, target.numbers, unchanged) else return
-  mailbox.admit(line, position)
-  if pending.explained is some(serial) {
-    if serial <= mailbox.positions.serial_at(position) { return }
-    mailbox.withdraw_note(pending.command.cause.line)
-    pending.explained = none
-  }
-
-  explain(edit mailbox, edit pending, position)
-}
-
-fn first_surprise(
-  mailbox: Mailbox,
-  pending: Pending,
-  numbers: NumberSet,
-  unchanged: NumberSet,
-) -> Position? {
-  claim if mailbox.is_count_known and result is some(position) { position <= mailbox.count() }
-
-  var last = count_at_start(mailbox, pending)
-  if not mailbox.is_count_known and pending.store.aim is none {
-    last = max(last, highest(numbers) else 0)
-  }
-
-  for range in numbers.ranges {
-    high = try Position.of(min(range.high, last))
-    var low = range.low
-    while mailbox.shifts.first_surprise(low, high, pending.command.cause.line) is some(position) {
-      next = first_candidate(mailbox, pending, unchanged, position)
-      if next == position { return position }
-      low = Position.of(next) else break
-    }
-  }
-
-  none
-}
-
-// Returns this position if the note can be about it, or else the next that it might be about.
-fn first_candidate(
-  mailbox: Mailbox,
-  pending: Pending,
-  unchanged: NumberSet,
-  position: Position,
-) -> Int {
-  aim = pending.store.aim else return unchanged.first_outside(position)
-  if not aim.has(mailbox, position) { return aim.next_edge(mailbox, position) }
-
-  // The STORE may have changed it before the removal.
-  if pending.reported.has(mailbox.positions.serial_at(position)) { return position + 1 }
-  unchanged.first_outside(position)
-}
-
-// Takes that note back, if a removal has left the STORE with no effect on its message.
-fn withdraw_explanation(edit mailbox: Mailbox, edit pending: Pending) {
-  (some(serial), some(aim)) = (pending.explained, pending.store.aim) else return
-  is_reached = mailbox.positions.position_of(serial) is some(position)
-    and names(mailbox, pending, position)
-    and aim.has(mailbox, position)
-  if is_reached or has_report(mailbox, pending, serial) { return }
-
-  mailbox.withdraw_note(pending.command.cause.line)
-  pending.explained = none
-}
-
-// Whether a message's history has flags that the server gave in answer to a command.
-fn has_report(mailbox: Mailbox, pending: Pending, serial: Serial) -> Bool {
-  history = (mailbox.messages.get(serial) else return false).history
-  cause = pending.command.cause
-  history[history.partition_point(event => event.line < cause.line)..].any(
-    event => event.action is :reported(_) and event.cause == cause
-  )
-}
 
 // Whether an unclear VANISHED during a STORE has untied any of the flags that were reported for it,
 // or a message where it could undo a later FETCH.
-pub fn has_lost_report(mailbox: Mailbox, pending: Pending, store: Store) -> Bool {
+pub fn has_untied_flags(mailbox: Mailbox, pending: Pending, store: Store) -> Bool {
   pending.store.aim is not none
-    and (pending.reported.any(serial => not has_report(mailbox, pending, serial))
+    and (pending.reported.any(serial => not mailbox.has_report(serial, pending.command.cause))
       or mailbox.fetches.untied.remainder(store.change, pending.command.cause.line) != store.change)
 }
 
@@ -244,24 +141,24 @@ fn accept_by_position(
 ) {
   claim if old mailbox.is_count_known
       and not is_spelled_out(old pending, store)
-      and not has_lost_report(old mailbox, old pending, store) {
+      and not has_untied_flags(old mailbox, old pending, store) {
     succeeds and is_stored(old mailbox, mailbox, line, old pending, store, unchanged)
   }
 
   numbers = store.target.numbers
-  if has_lost_report(mailbox, pending, store) and edit pending.store.aim is some(aim) {
-    aim.lose_report()
+  if has_untied_flags(mailbox, pending, store) and edit pending.store.aim is some(aim) {
+    aim.distrust_gaps()
   }
 
-  withdraw_explanation(edit mailbox, edit pending)
-
+  // This reads the histories, so it comes before the STORE goes into them.
+  standing = shift_note.standing(mailbox, pending)
   var is_last_unknown = false
   if not is_spelled_out(pending, store) {
     apply_by_position(edit mailbox, line, edit pending, store, unchanged)
     is_last_unknown = numbers.has_last and not mailbox.is_count_known
   }
 
-  explain_first(edit mailbox, line, edit pending, store.target, unchanged)
+  shift_note.revise(edit mailbox, line, pending, store.target, unchanged, standing)
   if is_last_unknown
       or (pending.store.aim is some(aim)
         and not aim.is_at(mailbox, resolve(mailbox, pending, numbers))) {
