@@ -1,5 +1,5 @@
 // A set of positions or UIDs, as in `2,4:7,9:*`.
-import ./numbers { Position, max_number, parse_position }
+import ./numbers { Count, Position, max_number, parse_position }
 
 pub data Range { low: Position, high: Position } where low <= high
 
@@ -8,6 +8,11 @@ pub data Range { low: Position, high: Position } where low <= high
 pub type NumberSet {
   pub readonly ranges: List<Range> = [],  // In order, and with gaps between them.
   pub readonly has_last: Bool = false,
+}
+
+// Whether one of the ranges has a number, for claims.
+pub spec fn NumberSet.covers(self, number: Int) -> Bool {
+  @ranges.any(range => range.low <= number <= range.high)
 }
 
 pub fn NumberSet.empty() -> NumberSet { NumberSet {} }
@@ -51,6 +56,51 @@ pub fn NumberSet.first_outside(self, number: Position) -> Int {
   if range.low <= number { range.high + 1 } else { number }
 }
 
+// Returns the numbers up to `end`, with no `*`. If `end` is the last message's, a `*` names it.
+pub fn NumberSet.up_to(self, end: Count, is_last: Bool) -> NumberSet {
+  claim every number: Position {
+    result.covers(number)
+      == (number <= end and (@covers(number) or (@has_last and is_last and number == end)))
+  }
+
+  var ranges = List<Range>()
+  for range in @ranges {
+    if range.low <= end {
+      ranges.push(Range { low: range.low, high: min(range.high, end) })
+    }
+  }
+
+  if @has_last and is_last and end > 0 {
+    if edit ranges.last() is some(highest) and highest.high + 1 >= end {
+      highest.high = end
+    } else {
+      ranges.push(Range { low: end, high: end })
+    }
+  }
+
+  NumberSet { ranges }
+}
+
+// Every number in the ranges, in order.
+pub fn NumberSet.list(self) -> List<Position> {
+  claim every number: Position { result.has(number) == @covers(number) }
+
+  var numbers = List<Position>()
+  for at, range in @ranges {
+    for number in range.low..range.high + 1 {
+      invariant every other: Position {
+        numbers.has(other)
+          == (range.low <= other < number
+            or @ranges[..at].any(each => each.low <= other <= each.high))
+      }
+
+      numbers.push(number)
+    }
+  }
+
+  numbers
+}
+
 fn merge(ranges: [Range]) -> List<Range> {
   var merged = List<Range>()
   for range in ranges.sorted_by(range => range.low) {
@@ -91,4 +141,16 @@ test "a star is the last message, and opens a range" {
   expect NumberSet.parse(each("9:*", "*:9"))
     == NumberSet { ranges: [Range { low: 9, high: max_number }], has_last: true }
   expect NumberSet.parse(each("", "0", "1,", "1:2:3", "$", "4294967296")) is none
+}
+
+test "a set that's cut off at the last message is the one that names just those numbers" (
+  pairs: [(Small, Small)],
+  has_last: Bool,
+  end: Small,
+) {
+  ranges = merge(pairs.map(((a, b)) => Range { low: min(a, b), high: max(a, b) }))
+  set = NumberSet { ranges, has_last }
+  named = List.filled_by(end, at => at + 1).filter(at => set.has(at) or (has_last and at == end))
+  expect set.up_to(end, is_last: true) == NumberSet.of(named.map(at => Range { low: at, high: at }))
+  expect set.up_to(end, is_last: true).list().map(number => Int(number)) == named
 }

@@ -1,6 +1,6 @@
 // Works out which messages a command's set names, as they arrive and go while it runs.
 import ./mailbox { Mailbox }
-import ./number_set { NumberSet, Range }
+import ./number_set { NumberSet }
 import ./numbers { Count, Position, max_number }
 import ./pending { Pending }
 
@@ -25,15 +25,13 @@ pub fn may_be_last(mailbox: Mailbox, pending: Pending, position: Position) -> Bo
 
 // The positions that a set names now, with no `*` and none beyond the count.
 pub fn resolve(mailbox: Mailbox, pending: Pending, numbers: NumberSet) -> NumberSet {
-  count = count_at_start(mailbox, pending)
-  var ranges = numbers.ranges
-    .filter(range => range.low <= count)
-    .map(range => Range { low: range.low, high: min(range.high, count) })
-  if last_position(mailbox, pending, numbers) is some(last) {
-    ranges.push(Range { low: last, high: last })
+  claim every position: Position {
+    result.covers(position)
+      == (position <= count_at_start(mailbox, pending)
+        and (numbers.covers(position) or last_position(mailbox, pending, numbers) == position))
   }
 
-  NumberSet.of(ranges)
+  numbers.up_to(count_at_start(mailbox, pending), is_last: mailbox.is_count_known)
 }
 
 // Returns the position that `*` names, if the set has one and the session shows where that is.

@@ -183,8 +183,8 @@ fn apply_by_position(
   numbers = store.target.numbers
   if not mailbox.is_count_known and highest(numbers) is some(last) { mailbox.admit(line, last) }
 
-  targets = positions_named(mailbox, pending, numbers)
-    .filter(position => was_named(mailbox, pending, position))
+  var targets = resolve(mailbox, pending, numbers).list()
+  targets.retain(position => was_named(mailbox, pending, position))
   spec start = mailbox
   for at, position in targets {
     invariant every other in 1..=start.count() {
@@ -211,31 +211,4 @@ fn apply_by_position(
     event = Event { line, position, action: :assumed(change), cause: pending.command.cause }
     mailbox.record(position, event)
   }
-}
-
-fn positions_named(mailbox: Mailbox, pending: Pending, numbers: NumberSet) -> List<Position> {
-  claim every position: Position {
-    result.has(position)
-      == (position <= count_at_start(mailbox, pending)
-        and (numbers.ranges.any(range => range.low <= position <= range.high)
-          or last_position(mailbox, pending, numbers) == position))
-  }
-
-  var targets = List<Position>()
-  count = count_at_start(mailbox, pending)
-  for at, range in numbers.ranges {
-    for position in range.low..min(range.high, count) + 1 {
-      invariant every other: Position {
-        targets.has(other)
-          == (other <= count
-            and (range.low <= other < position
-              or numbers.ranges[..at].any(each => each.low <= other <= each.high)))
-      }
-
-      targets.push(position)
-    }
-  }
-
-  if last_position(mailbox, pending, numbers) is some(last) { targets.push_unique(last) }
-  targets
 }
