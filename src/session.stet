@@ -1,4 +1,6 @@
 // Follows a session a line at a time, and applies each response before it reads the next.
+part session/held_count, session/select
+
 import ./bodies { Subject }
 import ./command { Command }
 import ./fetches { Fetched }
@@ -9,20 +11,17 @@ import ./mailbox { Mailbox }
 import ./mentions { Mentions, Place }
 import ./number_set { NumberSet }
 import ./numbers { Count, Position, Uid }
-import ./pending { Pending }
+import ./pending { Pending, SelectProgress }
 import ./pipeline { Pipeline }
 import ./problem { Problem }
 import ./reach
-import ./response { Completion, Fetch, Response }
+import ./response { Code, Completion, Fetch, Response }
 import ./shift_note
 import ./statement { Statement }
 import ./steps
 import ./store
 import ./transcript { Transcript }
 import ./vanished
-
-// An EXISTS that may begin the answer to a SELECT, or be late news of the mailbox that's open.
-data HeldCount { line: Int, count: Count }
 
 pub type Session {
   is_traced: Bool,  // Whether to keep what only a trace needs.
@@ -152,54 +151,6 @@ fn Session.lose_commands(edit self, line: Int) {
   }
 
   @pipeline.lose(line, @selected)
-}
-
-// Keeps back an EXISTS that could be about either mailbox, until a later response shows which.
-fn Session.hold_count(edit self, line: Int, received: Response) -> Bool {
-  claim if result {
-    @opening() is not none and received is :exists(count) and @held?.count == count
-  }
-
-  claim identical(self, Session { ..old self, held: @held })
-
-  :exists(count) = received else return false
-  pending = @pipeline.current() else return false
-  if pending.command.request is not :select(_, _) or pending.select.is_answered { return false }
-  if count < @folders[@selected else return false].mailbox.count() { return false }
-
-  @held = HeldCount { line, count }
-  true
-}
-
-type Owner = old_mailbox | new_mailbox
-
-// A SELECT's answer has one count, and no removal or FETCH until it has given a validity number.
-fn Session.owner_shown_by(self, received: Response) -> Owner? {
-  match received {
-    :exists(_) | :expunge(_) | :vanished(_) | :fetch(_) | :status(:closed) => :old_mailbox
-    :completion(completion) if completion.outcome is not :ok => :old_mailbox
-    :completion(_) | :status(:validity(_) | :access(_)) | :vanished_earlier(_) => :new_mailbox
-    :search(_) | :validity_of(_, _) | :status(:modified(_) | :other) | :bye | :preauth | :other =>
-      none
-  }
-}
-
-fn Session.release_count(edit self, owner: Owner) {
-  claim if old @held is some(held) and not (old self).is_closed() {
-    is_opening = owner is :new_mailbox and (old self).opening() is not none
-    index = if is_opening { (old self).addressee(:exists(held.count)) } else { (old self).here() }
-    @keeps_all_but(old self, index)
-      and steps.is_exists((old self).mailbox(index), @mailbox(index), held.count, is_opening)
-  }
-
-  HeldCount { line, count } = @held.take() else return
-  match owner {
-    :new_mailbox => @receive_count(line, count)
-    :old_mailbox => {
-      @set_count(line, count)
-      if edit @pipeline.current() is some(pending) { pending.select.met_late_count = true }
-    }
-  }
 }
 
 fn Session.is_open_ended(self, statement: Statement, received: Response) -> Bool {
@@ -365,52 +316,6 @@ fn Session.receive(edit self, line: Int, received: Response) {
   }
 }
 
-// Switches mailboxes if the server is working on a SELECT. This waits for a response that belongs
-// to the new mailbox, since the SELECT may fail, and news of the old one may still be on its way.
-fn Session.begin_select(edit self, line: Int) {
-  claim if (old self).opening() is some(name) {
-    @selected == (old @by_name.get(name) else old @folders.size)
-      and @keeps_all_but(old self, @here())
-  } else {
-    identical(@folders, old @folders) and @selected == old @selected
-  }
-
-  claim if (old self).opening() is not none {
-    steps.is_reopening((old self).mailbox(@here()), @mailbox(@here()))
-  }
-
-  edit pending = @pipeline.current() else return
-  :select(name, is_read_only) = copy pending.command.request else return
-  if pending.select.is_answered { return }
-
-  pending.select.is_answered = true
-  @pipeline.meet_opening()
-  index = @by_name.get_or_insert(name, @folders.size)
-  if index == @folders.size {
-    @folders.push(Folder { name, mailbox: Mailbox.new(@is_traced) })
-  }
-
-  @folders[index].lose_positions(line)
-  @selected = index
-  @is_read_only = is_read_only
-}
-
-fn Session.receive_closed(edit self, line: Int) {
-  claim @keeps_all_but(old self, (old self).here())
-
-  // These take effect when they finish.
-  if @pipeline.current()?.command.request is some(:close | :unselect) { return }
-
-  if edit @pipeline.current() is some(pending) and pending.command.request is :select(_, _) {
-    pending.select.is_answered = false  // Anything before this was about the old mailbox.
-    @deselect()
-  } else {
-    // What follows is about another mailbox, though its SELECT isn't current or isn't shown.
-    if not @pipeline.is_closing() { @pipeline.meet_opening() }
-    if @selected is some(index) { @folders[index].lose_positions(line) }
-  }
-}
-
 fn Session.complete(edit self, line: Int, take pending: Pending, completion: Completion) {
   spec index = (old self).here()
   claim @keeps_all_but(old self, index)
@@ -466,22 +371,7 @@ fn Session.complete(edit self, line: Int, take pending: Pending, completion: Com
   if completion.code is :access(is_read_only) { @is_read_only = is_read_only }
 
   match pending.command.request {
-    :select(_, _) => if pending.select.met_late_count
-        and not (pending.select.is_answered
-          and @folders[@open_index(line)].mailbox.is_count_known) {
-      message = "can't tell which mailbox the EXISTS after line {pending.command.cause.line} is for"
-      fail Problem { line, message }
-    } else if not pending.select.is_answered {
-      message = "can't tell which responses answered the command on line "
-        + "{pending.command.cause.line}, since an earlier command was unfinished or there were none"
-      fail Problem { line, message }
-    } else if completion.code is :validity(validity) {
-      edit folder = @folders[@open_index(line)]
-
-      // Otherwise the next command has been waiting until this line.
-      if pending.is_overtaken and folder.is_new_validity(validity) { @pipeline.meet_new_validity() }
-      folder.set_validity(line, validity)
-    }
+    :select(_, _) => @complete_select(line, pending, completion.code)
     :store(request) => if @is_read_only {
       @refuse_if_closed(line)
     } else {
@@ -513,19 +403,6 @@ fn Session.complete(edit self, line: Int, take pending: Pending, completion: Com
     :login | :authenticate => @has_been_closed = true
     :read_body(_) | :peek_body(_) | :fetch_no_body(_) | :search(_) | :other => {}
   }
-}
-
-// In a file that lacks the client's half, only the last response to a SELECT gives it away. The
-// count that came before that is the new one.
-fn Session.complete_unseen_select(edit self, line: Int) {
-  claim @keeps_all_but(old self, (old self).here())
-
-  edit folder = @folders[@open_index(line)]
-  count = folder.mailbox.count()
-  folder.lose_positions(line)
-  folder.mailbox.set_count(line, count)
-  folder.mailbox.note(line, :unseen_select)
-  @pipeline.meet_opening()
 }
 
 fn Session.receive_count(edit self, line: Int, count: Count) {
@@ -764,26 +641,4 @@ fn Session.receive_validity_of(edit self, line: Int, index: Int, validity: Count
 
   // The count is from the last visit, and so describes the mailbox that's gone.
   if is_changed and @selected != index { folder.lose_positions(line) }
-}
-
-fn Session.deselect(edit self) {
-  @selected = none
-  @has_been_closed = true
-}
-
-fn Session.is_closed(self) -> Bool { @has_been_closed and @selected is none }
-
-fn Session.refuse_if_closed(self, line: Int) {
-  if @is_closed() { fail Problem { line, message: "no mailbox is open" } }
-}
-
-// Returns the index of the folder that responses are about. If the session hasn't shown one being
-// selected, it must have been before the file begins.
-fn Session.open_index(edit self, line: Int) -> Int {
-  @refuse_if_closed(line)
-  if @selected is some(index) { return index }
-
-  @selected = @folders.size
-  @folders.push(Folder { mailbox: Mailbox.new(@is_traced) })
-  @folders.size - 1
 }
