@@ -1,5 +1,5 @@
 // Follows a session a line at a time, and applies each response before it reads the next.
-part session/held_count, session/select
+part session/held_count, session/reconnection, session/select, session/tracing
 
 import ./bodies { Subject }
 import ./command { Command }
@@ -128,31 +128,6 @@ pub fn Session.add_line(edit self, line: [u8], has_lf: Bool = true) {
   if not @hold_count(statement.line, received) { @receive(statement.line, received) }
 }
 
-// A BYE alone loses no command, since the server may still finish some, as it does a LOGOUT.
-fn Session.watch_connection(edit self, line: Int, received: Response) {
-  if received is :bye { @bye_line = line }
-  ended_on = match received {
-    :status(_) => @bye_line.take() else return
-    :preauth => line
-    // A login has been sent, even if it's refused as it waits to send a counted string.
-    :completion(_) => @transcript.refused_login() else return
-    else => return
-  }
-
-  @transcript.lose_command(ended_on)
-  @lose_commands(ended_on)
-  @judge_current(line)
-}
-
-// Leaves the commands that were sent before this line as they would be at the file's end.
-fn Session.lose_commands(edit self, line: Int) {
-  if @pipeline.current() is some(pending) and pending.command.cause.line < line {
-    @release_count(:new_mailbox)
-  }
-
-  @pipeline.lose(line, @selected)
-}
-
 fn Session.is_open_ended(self, statement: Statement, received: Response) -> Bool {
   match received {
     :vanished(_) | :vanished_earlier(_) | :search(_) => statement.text.last() is some('0'..='9')
@@ -181,15 +156,7 @@ pub fn Session.into_folders(take self) -> List<Folder> {
     }
   }
 
-  nameless = folders.find_where(folder => folder.name is none)
-  for (place, mention) in take @mentions.into_judged() {
-    match place {
-      :folder(index) => folders[index].mentions.push(mention)
-      :nameless => if nameless is some(index) { folders[index].mentions.push(mention) }
-      :closed => {}
-    }
-  }
-
+  hand_out_mentions(edit folders, take @mentions)
   for edit folder in folders { folder.settle() }
   folders
 }
@@ -206,19 +173,7 @@ fn Session.send(edit self, statement: Statement) {
   sent = command.parse(statement)
   if sent.request.is_login() { @lose_commands(statement.line) }
   @pipeline.send(Pending { command: sent, folder: @selected })
-  if @is_traced { @mentions.send(statement) }
-  @judge_current(statement.line)
-}
-
-fn Session.judge_current(edit self, line: Int) {
-  if @is_traced {
-    @mentions.set_current(line, @pipeline.current()?.command.cause, @place())
-  }
-}
-
-fn Session.place(self) -> Place {
-  if @selected is some(index) { return :folder(index) }
-  if @has_been_closed { :closed } else { :nameless }
+  @trace_sent(statement)
 }
 
 fn Session.receive(edit self, line: Int, received: Response) {
@@ -300,13 +255,13 @@ fn Session.receive(edit self, line: Int, received: Response) {
     :status(:closed) => @receive_closed(line)
     :completion(completion) => {
       if @pipeline.complete(completion.tag, @selected) is some(pending) {
-        @mentions.finish(line, pending.command.cause, completion.outcome, @place())
+        @trace_finished(line, pending, completion)
         @complete(line, pending, completion)
-        @judge_current(line)
+        @trace_current(line)
       } else if @may_be_reopening and completion.code is :access(_) {
         @complete_unseen_select(line)
-      } else if @is_traced and @transcript.refused_with_tag(completion.tag) is some(sent) {
-        @mentions.refuse(line, sent, completion.outcome, @place())
+      } else {
+        @trace_refused(line, completion)
       }
 
       @may_be_reopening = false
