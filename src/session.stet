@@ -1,5 +1,6 @@
 // Follows a session a line at a time, and applies each response before it reads the next.
-part session/held_count, session/reconnection, session/select, session/tracing
+part session/fetch, session/held_count, session/reconnection, session/responses
+part session/rules, session/select, session/tracing
 
 import ./bodies { Subject }
 import ./command { Command }
@@ -47,46 +48,6 @@ pub type Session {
   claim every index, folder in @folders {
     if folder.name is some(name) { @by_name.get(name) == index }
   }
-
-// The name in a SELECT that the server is working on, and hasn't begun to answer.
-spec fn Session.opening(self) -> List<u8>? {
-  pending = @pipeline.current() else return none
-  if pending.command.request is :select(name, _) and not pending.select.is_answered {
-    name
-  } else {
-    none
-  }
-}
-
-// Whether a body that the server sends now may mark its message as read.
-spec fn Session.is_reading(self) -> Bool { not @is_read_only and @pipeline.has_reader() }
-
-// The index of the folder that's open, or else of the one that would be added.
-spec fn Session.here(self) -> Int { @selected else @folders.size }
-
-// The index of the folder that a response is about.
-spec fn Session.addressee(self, received: Response) -> Int {
-  if received is :validity_of(name, _) { return @by_name.get(name) else -1 }
-  if received is :exists(_) | :status(:validity(_)) and @opening() is some(name) {
-    return @by_name.get(name) else @folders.size
-  }
-
-  @here()
-}
-
-spec fn Session.mailbox(self, index: Int) -> Mailbox {
-  if 0 <= index < @folders.size { @folders[index].mailbox } else { Mailbox.new() }
-}
-
-spec fn Session.keeps_all_but(self, before: Session, changed: Int) -> Bool {
-  @folders.size >= before.folders.size and every index, folder in before.folders {
-    index == changed or identical(@folders[index], folder)
-  }
-}
-
-spec fn Session.adds_no_nameless(self, before: Session) -> Bool {
-  every index in before.folders.size..@folders.size { @folders[index].name is not none }
-}
 
 pub fn Session.new(is_traced: Bool = false) -> Session { Session { is_traced } }
 
@@ -358,242 +319,4 @@ fn Session.complete(edit self, line: Int, take pending: Pending, completion: Com
     :login | :authenticate => @has_been_closed = true
     :read_body(_) | :peek_body(_) | :fetch_no_body(_) | :search(_) | :other => {}
   }
-}
-
-fn Session.receive_count(edit self, line: Int, count: Count) {
-  spec index = (old self).addressee(:exists(count))
-  spec is_opening = (old self).opening() is not none
-  claim @keeps_all_but(old self, index)
-  claim fails == ((old self).is_closed() and not is_opening)
-  claim if succeeds {
-    @selected == index
-      and steps.is_exists((old self).mailbox(index), @mailbox(index), count, is_opening)
-  }
-
-  @begin_select(line)
-  @set_count(line, count)
-}
-
-fn Session.set_count(edit self, line: Int, count: Count) {
-  spec index = (old self).here()
-  claim @keeps_all_but(old self, index)
-  claim fails == (old self).is_closed()
-  claim if succeeds {
-    @selected == index and steps.is_exists((old self).mailbox(index), @mailbox(index), count, false)
-  }
-
-  edit folder = @folders[@open_index(line)]
-  if count < folder.mailbox.count() {
-    folder.mailbox.note(line, :count_fell(folder.mailbox.count(), count))
-    folder.lose_positions(line)
-  }
-
-  mailbox = folder.mailbox
-  if mailbox.is_count_known
-      and count > mailbox.count()
-      and edit @pipeline.current() is some(pending) {
-    pending.first_arrival = pending.first_arrival else mailbox.positions.next_serial()
-  }
-
-  folder.set_count(line, count)
-}
-
-fn Session.receive_expunge(edit self, line: Int, position: Position) {
-  spec index = (old self).here()
-  claim @keeps_all_but(old self, index)
-  claim succeeds
-    == (not (old self).is_closed() and steps.has_room((old self).mailbox(index), position))
-  claim if succeeds {
-    steps.is_expunge((old self).mailbox(index), @mailbox(index), line, position)
-  }
-
-  edit mailbox = @folders[@open_index(line)].mailbox
-  mailbox.admit(line, position)
-  interrupted = before_removal(edit @pipeline, mailbox, line)
-  mailbox.expunge(line, position)
-  if interrupted is some(cause) { mailbox.note(line, :removal_during(cause)) }
-}
-
-fn Session.receive_vanished(edit self, line: Int, uids: NumberSet) {
-  spec index = (old self).here()
-  claim @keeps_all_but(old self, index)
-  claim if succeeds {
-    vanished.is_vanished((old self).mailbox(index), @mailbox(index), uids.ranges)
-  }
-
-  edit mailbox = @folders[@open_index(line)].mailbox
-  interrupted = before_removal(edit @pipeline, mailbox, line)
-  vanished.remove(edit mailbox, line, uids)
-  if interrupted is some(cause) { mailbox.note(line, :removal_during(cause)) }
-}
-
-// Tells the running commands of the removal on this line. Returns the current one if it changes
-// flags by position and this is its first, since that gets a note.
-fn before_removal(edit pipeline: Pipeline, mailbox: Mailbox, line: Int) -> Frozen<Cause>? {
-  var interrupted: Frozen<Cause>? = none
-  pipeline.meet_removal((edit pending) => {
-    store.take_aim(mailbox, line, edit pending)
-    if pending.command.request.is_positional() and not pending.is_overtaken {
-      interrupted = pending.command.cause
-    }
-  })
-
-  interrupted
-}
-
-fn Session.receive_fetch(edit self, line: Int, fetch: Fetch) {
-  spec index = (old self).here()
-  claim @keeps_all_but(old self, index)
-  claim if fetch.uid is none {
-    succeeds
-      == (not (old self).is_closed() and steps.has_room((old self).mailbox(index), fetch.position))
-  }
-
-  claim if succeeds {
-    steps.is_fetch((old self).mailbox(index), @mailbox(index), line, fetch)
-  }
-
-  spec before = (old self).mailbox(index)
-  claim if fetch.uid is some(given) and fetch.position <= before.count() {
-    succeeds == steps.admits_uid(before, fetch.position, given)
-  }
-
-  claim if succeeds and not (fetch.has_body and (old self).is_reading()) {
-    steps.adds_only_flags(before, @mailbox(index), fetch)
-  }
-
-  Fetch { position, uid, flags, has_body } = fetch
-  edit mailbox = @folders[@open_index(line)].mailbox
-  mailbox.admit(line, position)
-  if uid is some(known) { mailbox.tie(line, position, known) }
-
-  var cause: Frozen<Cause>? = none
-  if answered_by(edit @pipeline, mailbox, fetch) is some(index) {
-    has_store = @pipeline.has_store()
-    edit pending = @pipeline.at(index) else panic("it was just found")
-    is_read = has_body and pending.command.request is :read_body(_) and not @is_read_only
-    if pending.command.request.changes_target() {
-      cause = pending.command.cause
-      take_answer(edit mailbox, line, edit pending, fetch, is_read)
-    }
-
-    if has_store and pending.command.request.is_fetch() {
-      guard_from_stores(edit mailbox, line, pending.command.cause.line, fetch, is_read)
-    }
-  } else if flags is not none
-      and edit @pipeline.current() is some(pending)
-      and pending.command.request is :store(_) {
-    pending.store.maybe_reported.add(mailbox.positions.serial_at(position))
-  }
-
-  mailbox.sight(line, position, @pipeline.has_positional())
-  if flags is some(set) {
-    mailbox.record(position, Event { line, position, action: :reported(set), cause })
-  }
-}
-
-// Returns the index in the queue of the command that a FETCH response answers. That's the one that
-// wants its body, or else the current one, if that names its message.
-fn answered_by(edit pipeline: Pipeline, mailbox: Mailbox, fetch: Fetch) -> Int? {
-  if fetch.has_body and give_body(edit pipeline, mailbox, fetch.position) is some(index) {
-    return index
-  }
-
-  // Looking a message up takes time, so it's skipped if nothing could depend on the answer.
-  current = try pipeline.current()
-  matters = current.command.request.changes_target() or pipeline.has_store()
-  if matters and reach.names(mailbox, current, fetch.position) { 0 } else { none }
-}
-
-fn give_body(edit pipeline: Pipeline, mailbox: Mailbox, position: Position) -> Int? {
-  subject = Subject {
-    serial: mailbox.positions.serial_at(position),
-    position,
-    uid: mailbox.uid_at(position),
-    may_be_last: reach.may_be_last(mailbox, try pipeline.current(), position),
-  }
-
-  pipeline.give_body(subject)
-}
-
-// Takes in a response to a command that changes its message's flags.
-fn take_answer(
-  edit mailbox: Mailbox,
-  line: Int,
-  edit pending: Pending,
-  fetch: Fetch,
-  is_read: Bool,
-) {
-  position = fetch.position
-  if fetch.flags is not none or reach.was_named(mailbox, pending, position) {
-    shift_note.consider(edit mailbox, edit pending, position)
-  }
-
-  serial = mailbox.positions.serial_at(position)
-  if fetch.flags is not none { pending.reported.add(serial) }
-
-  // A server should report that reading a message has set \Seen, but it doesn't have to.
-  if is_read and not pending.reported.has(serial) {
-    action = Action.assumed(:add(FlagSet.of([seen])))
-    mailbox.record(position, Event { line, position, action, cause: pending.command.cause })
-  }
-}
-
-// Remembers what the FETCH on line `sent` has shown or done, so that no earlier STORE undoes it.
-fn guard_from_stores(edit mailbox: Mailbox, line: Int, sent: Int, fetch: Fetch, is_read: Bool) {
-  if fetch.flags is not none {
-    mailbox.add_fetched(line, fetch.position, Fetched { shown_by: sent })
-  } else if is_read {
-    mailbox.add_fetched(line, fetch.position, Fetched { read_by: sent })
-  }
-}
-
-// A UID SEARCH that finds as many messages as there are has listed them all, and UIDs rise with
-// position. That's how many apps learn their UIDs.
-fn Session.receive_search(edit self, line: Int, numbers: [Uid]) {
-  claim @keeps_all_but(old self, (old self).here())
-
-  some(:search(is_by_uid)) = @pipeline.current()?.command.request else return
-  edit mailbox = @folders[@selected else return].mailbox
-  are_surely_uids = is_by_uid and numbers.any(number => number > mailbox.count())
-  if @pipeline.has_both_searches() and not are_surely_uids { return }
-
-  if not is_by_uid {
-    for position in numbers {
-      if position <= mailbox.count() { mailbox.sight(line, position, @pipeline.has_positional()) }
-    }
-  } else if mailbox.is_count_known and numbers.size == mailbox.count() {
-    for index, uid in numbers.sorted() {
-      mailbox.tie(line, index + 1, uid)
-      mailbox.sight(line, index + 1, @pipeline.has_positional())
-    }
-  }
-}
-
-fn Session.receive_validity(edit self, line: Int, validity: Count) {
-  spec index = (old self).addressee(:status(:validity(validity)))
-  claim @keeps_all_but(old self, index)
-  claim fails == ((old self).is_closed() and (old self).opening() is none)
-  claim if succeeds {
-    @selected == index and steps.is_validity((old self).mailbox(index), @mailbox(index), validity)
-  }
-
-  @begin_select(line)
-  edit folder = @folders[@open_index(line)]
-  if folder.is_new_validity(validity) { @pipeline.meet_new_validity() }
-  folder.set_validity(line, validity)
-  @may_be_reopening = folder.mailbox.has_placed_message()
-}
-
-fn Session.receive_validity_of(edit self, line: Int, index: Int, validity: Count) {
-  claim @keeps_all_but(old self, index)
-  claim steps.is_validity((old self).mailbox(index), @mailbox(index), validity)
-
-  edit folder = @folders[index]
-  is_changed = folder.is_new_validity(validity)
-  if is_changed and @selected == index { @pipeline.meet_new_validity() }
-  folder.set_validity(line, validity)
-
-  // The count is from the last visit, and so describes the mailbox that's gone.
-  if is_changed and @selected != index { folder.lose_positions(line) }
 }
