@@ -124,8 +124,10 @@ pub fn Session.into_folders(take self) -> List<Folder> {
 
 fn Session.send(edit self, statement: Statement) {
   // A command changes nothing until the server responds, though a login may release a held count.
-  claim identical(self, Session { ..old self, pipeline: @pipeline, mentions: @mentions })
-    or (Session.lose_commands called and old @held is not none and @held is none)
+  claim @differs_only_in_commands(old self)
+    or (command.parse(statement) returns parsed
+      and parsed.request.is_login()
+      and @is_after_release(old self))
 
   // These lines continue a command, and have no tag.
   if statement.text.trim().equals_no_case_ascii("DONE") { return }

@@ -42,6 +42,9 @@ fn Session.release_count(edit self, owner: Owner) {
       and steps.is_exists((old self).mailbox(index), @mailbox(index), held.count, is_opening)
   }
 
+  claim if old @held is none { identical(self, old self) }
+  claim if old @held is not none and owner is :new_mailbox { @is_after_release(old self) }
+
   HeldCount { line, count } = @held.take() else return
   match owner {
     :new_mailbox => @receive_count(line, count)

@@ -19,6 +19,8 @@ fn Session.watch_connection(edit self, line: Int, received: Response) {
 
 // Leaves the commands that were sent before this line as they would be at the file's end.
 fn Session.lose_commands(edit self, line: Int) {
+  claim @differs_only_in_commands(old self) or @is_after_release(old self)
+
   if @pipeline.current() is some(pending) and pending.command.cause.line < line {
     @release_count(:new_mailbox)
   }

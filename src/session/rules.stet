@@ -40,3 +40,35 @@ spec fn Session.keeps_all_but(self, before: Session, changed: Int) -> Bool {
 spec fn Session.adds_no_nameless(self, before: Session) -> Bool {
   every index in before.folders.size..@folders.size { @folders[index].name is not none }
 }
+
+// Whether only the commands differ, along with what a trace keeps of them.
+spec fn Session.differs_only_in_commands(self, before: Session) -> Bool {
+  identical(self, Session { ..before, pipeline: @pipeline, mentions: @mentions })
+}
+
+// Whether a held count has gone to its mailbox, which the current SELECT has opened if there is
+// one, and nothing else has changed but the commands.
+spec fn Session.is_after_release(self, before: Session) -> Bool {
+  held = before.held else return false
+  rest = Session { ..before, held: none }
+  is_opening = before.opening() is not none
+  if before.is_closed() and not is_opening { return @differs_only_in_commands(rest) }
+
+  index = before.addressee(:exists(held.count))
+  is_read_only = if is_opening { before.is_examining() } else { before.is_read_only }
+  @differs_only_in_commands(Session {
+    ..rest,
+    folders: @folders,
+    by_name: @by_name,
+    selected: index,
+    is_read_only,
+  })
+    and @folders.size == max(before.folders.size, index + 1)
+    and @keeps_all_but(before, index)
+    and @mailbox(index).validity == before.mailbox(index).validity
+    and steps.is_exists(before.mailbox(index), @mailbox(index), held.count, is_opening)
+}
+
+spec fn Session.is_examining(self) -> Bool {
+  @pipeline.current()?.command.request is some(:select(_, true))
+}
