@@ -153,8 +153,9 @@ fn Transcript.side_under_way(self) -> Side? {
   if @client.unfinished is not none and not @is_client_waiting { :client } else { none }
 }
 
-// Returns who sent the line and what they sent, or none if it only spaces the file out.
-fn Transcript.attribute(edit self, line: [u8]) -> (Side, [u8])? {
+// Returns who sent the line and what they sent, or none if it only spaces the file out. Every line
+// comes here, and a call would add 5% to the work on a long counted string.
+inline fn Transcript.attribute(edit self, line: [u8]) -> (Side, [u8])? {
   proved require @line > 0
   claim identical(self, Transcript { ..old self, has_labels: @has_labels })
   claim if (old self).sender(line) is some((side, label_size)) {
