@@ -185,6 +185,12 @@ fn apply_by_position(
 
   var targets = resolve(mailbox, pending, numbers).list()
   targets.retain(position => was_named(mailbox, pending, position))
+  prove every position in 1..=mailbox.count() {
+    targets.has(position)
+      == (resolve(mailbox, pending, numbers).covers(position)
+        and was_named(mailbox, pending, position))
+  }
+
   spec start = mailbox
   for at, position in targets {
     invariant every other in 1..=start.count() {

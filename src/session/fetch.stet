@@ -32,6 +32,7 @@ fn Session.receive_fetch(edit self, line: Int, fetch: Fetch) {
     has_store = @pipeline.has_store()
     edit pending = @pipeline.at(index) else panic("it was just found")
     is_read = has_body and pending.command.request is :read_body(_) and not @is_read_only
+    prove if is_read { (old self).is_reading() }
     if pending.command.request.changes_target() {
       cause = pending.command.cause
       take_answer(edit mailbox, line, edit pending, fetch, is_read)
