@@ -10,6 +10,20 @@ pub const four_messages = "a1 SELECT INBOX | * 4 EXISTS | * OK [UIDVALIDITY 123]
   + "| * 1 FETCH (UID 101 FLAGS ()) | * 2 FETCH (UID 102 FLAGS ())"
   + "| * 3 FETCH (UID 103 FLAGS ()) | * 4 FETCH (UID 104 FLAGS ()) | a2 OK done"
 
+// Turns lines that are separated by `|` into a file's contents.
+pub fn plain_file(lines: Str) -> Text { lines.split('|').map(line => "{line.trim()}\n").join("") }
+
+// The same with labels, for lines where the server's all begin with `*` or have an OK.
+pub fn labeled_file(lines: Str) -> Text {
+  var file = ""
+  for line in plain_file(lines).lines() {
+    label = if line.starts_with("*") or line.contains(" OK") { "S:" } else { "C:" }
+    file.add("{label} {line}\n")
+  }
+
+  file
+}
+
 fn follow(take session: Session, lines: Str) -> List<Folder> {
   for line in lines.split('|') { session.add_line(line.trim()) }
   session.finish()

@@ -1,4 +1,6 @@
-import ./helpers { four_messages, replay, trace_of }
+import server/scenarios { CommandResult }
+import ./helpers { four_messages, labeled_file, replay, trace_of }
+import ./main { run_tool }
 
 const reopening = "s SELECT INBOX | * 4 EXISTS | * OK [UIDVALIDITY 123] | s OK"
 
@@ -298,4 +300,254 @@ test "a command that's refused before its counted string is listed once" {
   )
   expect commands_of(103, "{four_messages} | {lines}")
     == ["{listed} names it as position 3 (refused)"]
+}
+
+const stale_position = labeled_file(four_messages) + """
+  S: * 2 EXPUNGE
+  C: a3 FETCH 3 (BODY.PEEK[])
+  S: * 3 FETCH (BODY[] "x")
+  S: a3 OK done
+  C: a4 STORE 3 +FLAGS (\\Seen)
+  S: * 3 FETCH (FLAGS (\\Seen))
+  S: a4 OK done
+
+  """
+
+test "a trace shows the wrong message being opened and marked" with scenarios {
+  stdout = """
+    Mailbox INBOX, UIDVALIDITY 123: UID 104 ends at position 3
+      line 2: starts at position 4
+      line 10, position 4: ()
+      line 12: moves from position 4 to 3, as UID 102 is removed
+      line 13: a3 FETCH names it as position 3, which was UID 103 until line 12
+      line 16: a4 STORE names it as position 3, which was UID 103 until line 12
+      line 17, position 3: (\\Seen) +\\Seen, in answer to a4 STORE on line 16
+
+    """
+  expect run_tool("--trace 104", stale_position) == CommandResult { stdout }
+}
+
+test "a trace shows the commands missing the message that was meant" with scenarios {
+  stdout = """
+    Mailbox INBOX, UIDVALIDITY 123: UID 103 ends at position 2
+      line 2: starts at position 3
+      line 9, position 3: ()
+      line 12: moves from position 3 to 2, as UID 102 is removed
+      line 13: a3 FETCH names position 3, which it left on line 12; that is now UID 104
+      line 16: a4 STORE names position 3, which it left on line 12; that is now UID 104
+
+    """
+  expect run_tool("--trace 103", stale_position) == CommandResult { stdout }
+}
+
+test "a UID with no history has no trace" with scenarios {
+  (input, message) = each(
+    (stale_position, "the session never shows UID 999"),
+    ("* 3 EXISTS\n* VANISHED 999\n", "the session never shows UID 999"),
+    ("* OK ready\n", "the session never opens a mailbox, so it never shows UID 999"),
+    ("* 1 EXISTS\n* 2 EXPUNGE\n", "line 2: there is no position 2 in a mailbox of 1"),
+  )
+  expect run_tool("--trace 999", input)
+    == CommandResult { exit_code: 1, stderr: "mailbox-sync: {message}\n" }
+}
+
+test "a trace goes back to before the UID was learned" with scenarios {
+  input = """
+    C: a1 SELECT INBOX
+    S: * 5 EXISTS
+    S: * OK [UIDVALIDITY 123] ok
+    S: a1 OK [READ-WRITE] done
+    C: a2 IDLE
+    S: + idling
+    S: * 6 EXISTS
+    S: * 1 EXPUNGE
+    S: * 7 EXISTS
+    S: * 2 EXPUNGE
+    S: * 6 EXPUNGE
+    C: DONE
+    S: a2 OK done
+    C: a3 STORE 4 +FLAGS.SILENT (\\Seen)
+    S: a3 OK done
+    C: a4 UID FETCH 106:* (FLAGS)
+    S: * 4 FETCH (UID 106 FLAGS (\\Seen Work))
+    S: * 5 FETCH (UID 107 FLAGS ())
+    S: a4 OK done
+    C: a5 STORE 1 +FLAGS.SILENT (\\Deleted)
+    S: a5 OK done
+    C: a6 CLOSE
+    S: a6 OK done
+
+    """
+  stdout = """
+    Mailbox INBOX, UIDVALIDITY 123: UID 106 ends at position 3
+      line 7: starts at position 6
+      lines 8-10: moves from position 6 to 4, as 2 messages are removed
+      line 14: a3 STORE names it as position 4, which was #5 until line 10
+      line 15, position 4: (\\Seen ...) +\\Seen, assumed from a3 STORE on line 14
+      line 17, position 4: (\\Seen Work)
+      line 23: moves from position 4 to 3, as #2 is removed
+
+    Notes
+      line 23: a6 CLOSE on line 22 may also have removed messages whose flags the session doesn't show
+
+    """
+  expect run_tool("--trace 106", input) == CommandResult { stdout }
+}
+
+test "a trace shows commands that wait, are refused or never finish" with scenarios {
+  input = labeled_file(four_messages) + """
+    C: a3 NOOP
+    C: a4 STORE 4 +FLAGS.SILENT (\\Seen)
+    S: * VANISHED 101:102
+    S: a3 OK done
+    S: a4 BAD no such message
+    C: a5 STORE 2 +FLAGS.SILENT (\\Flagged)
+    C: a6 COPY 4,2 Archive
+    S: a5 OK done
+    S: a6 NO no such message
+    C: a7 FETCH 4:3 (FLAGS)
+    S: a7 BAD no such message
+    C: a8 UID MOVE 100:110 Trash
+
+    """
+  stdout = """
+    Mailbox INBOX, UIDVALIDITY 123: UID 104 ends at position 2
+      line 2: starts at position 4
+      line 10, position 4: ()
+      line 14: moves from position 4 to 2, as 2 messages are removed
+      line 15: a4 STORE on line 13 names position 4, which it left on line 14; that is now beyond the known count (refused)
+      line 17: a5 STORE names it as position 2, which was UID 102 until line 14
+      line 19, position 2: (\\Flagged) +\\Flagged, assumed from a5 STORE on line 17
+      line 19: a6 COPY on line 18 names it as position 2, which was UID 102 until line 14 (refused)
+      line 21: a7 FETCH names position 3, which it left on line 14; that is now beyond the known count (refused)
+      line 23: a8 UID MOVE names its UID (unfinished)
+
+    """
+  expect run_tool("--trace 104", input) == CommandResult { stdout }
+}
+
+test "a trace goes on after its message is removed, until the mailbox is reopened" with scenarios {
+  input = labeled_file(four_messages) + """
+    C: a3 STORE 2 +FLAGS.SILENT (\\Deleted)
+    S: * 2 EXPUNGE
+    S: a3 OK done
+    C: a4 MOVE 2 Trash
+    S: * 2 EXPUNGE
+    S: a4 OK done
+    C: a5 UID STORE 102 +FLAGS.SILENT (\\Seen)
+    S: a5 OK done
+    C: a6 SELECT INBOX
+    S: * 2 EXISTS
+    S: * OK [UIDVALIDITY 123] ok
+    S: a6 OK [READ-WRITE] done
+    C: a7 COPY 2 Archive
+    S: a7 OK done
+
+    """
+  stdout = """
+    Mailbox INBOX, UIDVALIDITY 123: UID 102 was removed
+      line 2: starts at position 2
+      line 8, position 2: ()
+      line 12: a3 STORE names it as position 2
+      line 13, position 2: removed
+      line 15: a4 MOVE names position 2, which it left on line 13; that is now UID 103
+      line 18: a5 UID STORE names its UID
+
+    Notes
+      line 13: this removal came during a3 STORE on line 12, where IMAP forbids one, so the app and the server may have meant different messages
+      line 14: a3 STORE on line 12 may also have changed messages that the session doesn't identify
+
+    """
+  expect run_tool("--trace 102", input) == CommandResult { stdout }
+}
+
+test "a trace has a section for each mailbox and validity number" with scenarios {
+  input = labeled_file(four_messages) + """
+    C: a3 SELECT Work
+    S: * 1 EXISTS
+    S: * OK [UIDVALIDITY 9] ok
+    S: a3 OK [READ-WRITE] done
+    C: a4 UID FETCH 103 (FLAGS)
+    S: * 1 FETCH (UID 103 FLAGS (Work))
+    S: a4 OK done
+    C: a5 SELECT INBOX
+    S: * 3 EXISTS
+    S: * OK [UIDVALIDITY 123] ok
+    S: a5 OK [READ-WRITE] done
+    C: a6 COPY 3 Archive
+    S: a6 OK done
+    C: a7 FETCH 2 (UID FLAGS)
+    S: * 2 FETCH (UID 103 FLAGS (\\Seen))
+    S: a7 OK done
+    C: a8 SELECT INBOX
+    S: * 2 EXISTS
+    S: * OK [UIDVALIDITY 124] ok
+    S: a8 OK [READ-WRITE] done
+    C: a9 UID FETCH 103 (FLAGS)
+    S: * 1 FETCH (UID 103 FLAGS ())
+    S: a9 OK done
+    C: a10 EXAMINE Work
+    S: * 1 EXISTS
+    S: * OK [UIDVALIDITY 9] ok
+    S: a10 OK [READ-ONLY] done
+
+    """
+  stdout = """
+    Mailbox INBOX, UIDVALIDITY 124: UID 103 ends at position 1
+      line 30: starts at position 1
+      line 32: a9 UID FETCH names its UID
+      line 33, position 1: ()
+
+    Mailbox INBOX, UIDVALIDITY 123: UID 103 was forgotten on line 30
+      line 2: starts at position 3
+      line 9, position 3: ()
+      line 20: starts at position 2
+      line 25: a7 FETCH names it as position 2
+      line 26, position 2: (\\Seen) +\\Seen
+
+    Mailbox Work, UIDVALIDITY 9: UID 103 has no known position
+      line 13: starts at position 1
+      line 16: a4 UID FETCH names its UID
+      line 17, position 1: (Work)
+
+    """
+  expect run_tool("--trace 103", input) == CommandResult { stdout }
+}
+
+test "a problem is reported after the trace so far" with scenarios {
+  input = """
+    C: a1 SELECT INBOX
+    S: * 4 EXISTS
+    S: * OK [UIDVALIDITY 123] ok
+    S: a1 OK [READ-WRITE] done
+    C: a2 FETCH 1,4 (UID)
+    S: * 1 FETCH (UID 101)
+    S: * 4 FETCH (UID 110)
+    S: a2 OK done
+    C: a3 STORE 2:3 +FLAGS.SILENT (\\Flagged)
+    S: a3 OK done
+    S: * VANISHED 105
+    C: a4 FETCH 2 (UID FLAGS)
+    S: * 2 FETCH (UID 107 FLAGS (\\Flagged))
+    S: a4 OK done
+    S: * 9 EXPUNGE
+
+    """
+  stdout = """
+    Mailbox INBOX, UIDVALIDITY 123: UID 107 ends at position 2
+      line 11: starts at position 2
+      line 12: a4 FETCH names it as position 2
+      line 13, position 2: (\\Flagged)
+
+    Notes
+      line 11: UID 105 vanished from somewhere in positions 2-3
+
+    Incomplete: the session couldn't be followed from line 15 on.
+
+    """
+  expect run_tool("--trace 107", input) == CommandResult {
+    exit_code: 1,
+    stdout,
+    stderr: "mailbox-sync: line 15: there is no position 9 in a mailbox of 3\n",
+  }
 }
