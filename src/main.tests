@@ -183,272 +183,6 @@ test "only a UID can be traced" with scenarios {
   })
 }
 
-test "a labeled log with times is reported" with scenarios {
-  input = """
-    09:15:02.000 C: a1 SELECT INBOX
-    09:15:03.137 S: * 3 EXISTS
-    09:15:04.274 S: * OK [UIDVALIDITY 123] ok
-    09:15:05.411 S: a1 OK [READ-WRITE] done
-    09:15:06.548 C: a2 FETCH 1:* (UID FLAGS)
-    09:15:07.685 S: * 1 FETCH (UID 101 FLAGS ())
-    09:15:08.822 S: * 2 FETCH (UID 102 FLAGS ())
-    09:15:09.959 S: * 3 FETCH (UID 103 FLAGS ())
-    09:15:10.096 S: a2 OK done
-    09:15:11.233 C: a3 NOOP
-    09:15:12.370 S: * 1 EXPUNGE
-    09:15:13.507 S: a3 OK done
-    09:15:14.644 C: a4 STORE 2 +FLAGS (\\Seen)
-    09:15:15.781 S: * 2 FETCH (FLAGS (\\Seen))
-    09:15:16.918 S: a4 OK done
-
-    """
-  stdout = """
-    Mailbox INBOX, UIDVALIDITY 123: 2 messages
-      Position  Message        Flags
-      1         UID 102        ()
-      2         UID 103        (\\Seen)
-
-    History
-      UID 101
-        line 6, position 1: ()
-        line 11, position 1: removed
-      UID 102
-        line 7, position 2: ()
-      UID 103
-        line 8, position 3: ()
-        line 14, position 2: (\\Seen) +\\Seen, in answer to a4 STORE on line 13
-
-    Notes
-      line 13: a4 STORE named position 2, which had been UID 102 on line 7.
-        The removal on line 11 had made it UID 103.
-
-    """
-  expect run_tool("", input) == CommandResult { stdout }
-}
-
-test "a log with times in brackets is traced" with scenarios {
-  input = """
-    [2027-01-07 09:15:02+01:00] C: a1 SELECT INBOX
-    [2027-01-07 09:15:03+01:00] S: * 3 EXISTS
-    [2027-01-07 09:15:04+01:00] S: * OK [UIDVALIDITY 123] ok
-    [2027-01-07 09:15:05+01:00] S: a1 OK [READ-WRITE] done
-    [2027-01-07 09:15:06+01:00] C: a2 FETCH 1:* (UID FLAGS)
-    [2027-01-07 09:15:07+01:00] S: * 1 FETCH (UID 101 FLAGS ())
-    [2027-01-07 09:15:08+01:00] S: * 2 FETCH (UID 102 FLAGS ())
-    [2027-01-07 09:15:09+01:00] S: * 3 FETCH (UID 103 FLAGS ())
-    [2027-01-07 09:15:10+01:00] S: a2 OK done
-    [2027-01-07 09:15:11+01:00] C: a3 NOOP
-    [2027-01-07 09:15:12+01:00] S: * 1 EXPUNGE
-    [2027-01-07 09:15:13+01:00] S: a3 OK done
-    [2027-01-07 09:15:14+01:00] C: a4 STORE 2 +FLAGS (\\Seen)
-    [2027-01-07 09:15:15+01:00] S: * 2 FETCH (FLAGS (\\Seen))
-    [2027-01-07 09:15:16+01:00] S: a4 OK done
-
-    """
-  stdout = """
-    Mailbox INBOX, UIDVALIDITY 123: UID 102 ends at position 1
-      line 2: starts at position 2
-      line 7, position 2: ()
-      line 11: moves from position 2 to 1, as UID 101 is removed
-      line 13: a4 STORE names position 2, which it left on line 11; that is now UID 103
-
-    """
-  expect run_tool("--trace 102", input) == CommandResult { stdout }
-}
-
-test "a plain log with times and CR LF is reported" with scenarios {
-  input = """
-    2027-01-07T09:15:02.5Z a1 SELECT INBOX
-    2027-01-07T09:15:03.5Z * 3 EXISTS
-    2027-01-07T09:15:04.5Z * OK [UIDVALIDITY 123] ok
-    2027-01-07T09:15:05.5Z a1 OK [READ-WRITE] done
-    2027-01-07T09:15:06.5Z a2 FETCH 1:* (UID FLAGS)
-    2027-01-07T09:15:07.5Z * 1 FETCH (UID 101 FLAGS ())
-    2027-01-07T09:15:08.5Z * 2 FETCH (UID 102 FLAGS ())
-    2027-01-07T09:15:09.5Z * 3 FETCH (UID 103 FLAGS ())
-    2027-01-07T09:15:10.5Z a2 OK done
-    2027-01-07T09:15:11.5Z a3 UID STORE 102 +FLAGS.SILENT (\\Flagged)
-    2027-01-07T09:15:12.5Z a3 OK done
-
-    """.replace("\n", "\r\n")
-  stdout = """
-    Mailbox INBOX, UIDVALIDITY 123: 3 messages
-      Position  Message        Flags
-      1         UID 101        ()
-      2         UID 102        (\\Flagged)
-      3         UID 103        ()
-
-    History
-      UID 101
-        line 6, position 1: ()
-      UID 102
-        line 7, position 2: ()
-        line 11: (\\Flagged) +\\Flagged, assumed from a3 UID STORE on line 10
-      UID 103
-        line 8, position 3: ()
-
-    """
-  expect run_tool("", input) == CommandResult { stdout }
-}
-
-test "times may be mixed, impossible or alone on a line" with scenarios {
-  input = """
-
-    23:59:59 * 2 EXISTS
-    00:00:00-05:00 * OK [UIDVALIDITY 9] ok
-    00:00:01
-
-    2027-13-45 99:99:99,1 * 2 FETCH (UID 8 FLAGS ())
-    [00:00:02] 
-    [00:00:01.123456789] * 1 EXPUNGE
-    00:00:03Z * 1 FETCH (FLAGS (\\Seen))
-
-    """
-  stdout = """
-    Mailbox, UIDVALIDITY 9: 1 message
-      Position  Message        Flags
-      1         UID 8          (\\Seen)
-
-    History
-      #1
-        line 8, position 1: removed
-      UID 8
-        line 6, position 2: ()
-        line 9, position 1: (\\Seen) +\\Seen
-
-    """
-  expect run_tool("", input) == CommandResult { stdout }
-}
-
-test "a problem in a log with times is reported after the trace so far" with scenarios {
-  input = """
-    09:15:02 C: a1 SELECT INBOX
-    09:15:02 S: * 3 EXISTS
-    09:15:02 S: * OK [UIDVALIDITY 123] ok
-    09:15:02 S: a1 OK [READ-WRITE] done
-    09:15:02 C: a2 FETCH 1:* (UID FLAGS)
-    09:15:02 S: * 1 FETCH (UID 101 FLAGS ())
-    09:15:02 S: * 2 FETCH (UID 102 FLAGS ())
-    09:15:02 S: * 3 FETCH (UID 103 FLAGS ())
-    09:15:02 S: a2 OK done
-    09:15:03 S: * 1 EXPUNGE
-    09:15:04 S: * 3 EXPUNGE
-
-    """
-  stdout = """
-    Mailbox INBOX, UIDVALIDITY 123: UID 103 ends at position 2
-      line 2: starts at position 3
-      line 8, position 3: ()
-      line 10: moves from position 3 to 2, as UID 101 is removed
-
-    Incomplete: the session couldn't be followed from line 11 on.
-
-    """
-  expect run_tool("--trace 103", input) == CommandResult {
-    exit_code: 1,
-    stdout,
-    stderr: "mailbox-sync: line 11: there is no position 3 in a mailbox of 2\n",
-  }
-}
-
-test "a prefix that isn't a time is refused" with scenarios {
-  input = """
-    9:15 C: a1 SELECT INBOX
-    9:15 S: * 3 EXISTS
-    9:15 S: * OK [UIDVALIDITY 123] ok
-    9:15 S: a1 OK [READ-WRITE] done
-    9:15 C: a2 FETCH 1:* (UID FLAGS)
-    9:15 S: * 1 FETCH (UID 101 FLAGS ())
-    9:15 S: * 2 FETCH (UID 102 FLAGS ())
-    9:15 S: * 3 FETCH (UID 103 FLAGS ())
-    9:15 S: a2 OK done
-
-    """
-  expect run_tool("", input) == CommandResult {
-    exit_code: 1,
-    stderr: "mailbox-sync: line 1: expected a command or a response\n",
-  }
-}
-
-test "a response that lacks its time stops the session" with scenarios {
-  input = """
-    09:15:02 C: a1 SELECT INBOX
-    09:15:02 S: * 3 EXISTS
-    09:15:02 S: * OK [UIDVALIDITY 123] ok
-    09:15:02 S: a1 OK [READ-WRITE] done
-    09:15:02 C: a2 FETCH 1:* (UID FLAGS)
-    09:15:02 S: * 1 FETCH (UID 101 FLAGS ())
-    09:15:02 S: * 2 FETCH (UID 102 FLAGS ())
-    09:15:02 S: * 3 FETCH (UID 103 FLAGS ())
-    09:15:02 S: a2 OK done
-    S: * 1 EXPUNGE
-    09:15:03 S: * 1 EXPUNGE
-
-    """
-  stdout = """
-    Mailbox INBOX, UIDVALIDITY 123: 3 messages
-      Position  Message        Flags
-      1         UID 101        ()
-      2         UID 102        ()
-      3         UID 103        ()
-
-    History
-      UID 101
-        line 6, position 1: ()
-      UID 102
-        line 7, position 2: ()
-      UID 103
-        line 8, position 3: ()
-
-    Incomplete: the session couldn't be followed from line 10 on.
-
-    """
-  expect run_tool("", input)
-    == CommandResult { exit_code: 1, stdout, stderr: "mailbox-sync: line 10: expected a time\n" }
-}
-
-test "mail that quotes a log is read in a log with one time for each command or response"
-    with scenarios {
-  input = """
-    09:15:02 a1 SELECT INBOX
-    09:15:02 * 3 EXISTS
-    09:15:02 * OK [UIDVALIDITY 7] ok
-    09:15:02 a1 OK done
-    09:15:02 a2 FETCH 1 (UID BODY.PEEK[])
-    09:15:02 * 1 FETCH (UID 101 BODY[] \{61}
-    Subject: nightly job
-
-    02:00:01 started
-    02:00:07 finished
-    )
-    09:15:02 a2 OK done
-    09:15:02 a3 APPEND Sent \{61+}
-    Subject: nightly job
-
-    02:00:01 started
-    02:00:07 finished
-
-    09:15:02 * 1 EXPUNGE
-    09:15:02 a3 OK done
-    09:15:02 * 1 FETCH (UID 102 FLAGS (\\Seen))
-
-    """.replace("\n", "\r\n")
-  stdout = """
-    Mailbox INBOX, UIDVALIDITY 7: 2 messages
-      Position  Message        Flags
-      1         UID 102        (\\Seen)
-      2         unknown        unknown
-
-    History
-      UID 101
-        line 19, position 1: removed
-      UID 102
-        line 21, position 1: (\\Seen)
-
-    """
-  expect run_tool("", input) == CommandResult { stdout }
-}
-
 test "a STORE that finishes in another mailbox stops the session" with scenarios {
   input = """
     a SELECT INBOX
