@@ -170,3 +170,37 @@ test "flags with no body stand against an overtaken UID STORE" with scenarios {
     """
   expect run_tool("", input) == CommandResult { stdout }
 }
+
+test "a STORE doesn't undo the FETCH that was sent after it" with scenarios {
+  input = """
+    a SELECT INBOX
+    * 2 EXISTS
+    a OK done
+    * 1 FETCH (UID 5 FLAGS ())
+    * 2 FETCH (UID 6 FLAGS ())
+    b STORE 1:2 FLAGS.SILENT (\\Flagged)
+    c FETCH 1:2 BODY[]
+    * 1 FETCH (FLAGS (\\Flagged \\Seen) BODY[] "hi")
+    * 2 FETCH (BODY[] "hi")
+    b OK done
+    c OK done
+
+    """
+  stdout = """
+    Mailbox INBOX: 2 messages
+      Position  Message        Flags
+      1         UID 5          (\\Flagged \\Seen)
+      2         UID 6          (\\Flagged \\Seen)
+
+    History
+      UID 5
+        line 4, position 1: ()
+        line 8, position 1: (\\Flagged \\Seen) +\\Flagged +\\Seen, in answer to c FETCH on line 7
+      UID 6
+        line 5, position 2: ()
+        line 9, position 2: (\\Seen) +\\Seen, assumed from c FETCH on line 7
+        line 10, position 2: (\\Flagged \\Seen) +\\Flagged, assumed from b STORE on line 6
+
+    """
+  expect run_tool("", input) == CommandResult { stdout }
+}

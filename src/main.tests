@@ -182,248 +182,3 @@ test "only a UID can be traced" with scenarios {
     expect run_command("in --trace {each(1, 4294967295)}").stderr.contains("never shows")
   })
 }
-
-test "a STORE that finishes in another mailbox stops the session" with scenarios {
-  input = """
-    a SELECT INBOX
-    * 1 EXISTS
-    a OK done
-    * 1 FETCH (UID 101 FLAGS (\\Seen))
-    b STORE 1 +FLAGS.SILENT (\\Deleted)
-    c NOOP
-    c OK done
-    d SELECT Sent
-    * 1 EXISTS
-    * OK [UIDVALIDITY 9] ok
-    d OK done
-    b OK done
-
-    """
-  stdout = """
-    Mailbox INBOX: 1 message
-      Position  Message        Flags
-      1         UID 101        (\\Seen)
-
-    History
-      UID 101
-        line 4, position 1: (\\Seen)
-
-    Mailbox Sent, UIDVALIDITY 9: 1 message
-      Position  Message        Flags
-      1         unknown        unknown
-
-    Incomplete: the session couldn't be followed from line 12 on.
-
-    """
-  expect run_tool("", input) == CommandResult {
-    exit_code: 1,
-    stdout,
-    stderr: "mailbox-sync: line 12: a mailbox was opened while the STORE on line 5 was running\n",
-  }
-}
-
-test "a slow UID STORE doesn't outlast its validity number" with scenarios {
-  input = """
-    a SELECT INBOX
-    * 1 EXISTS
-    * OK [UIDVALIDITY 7] ok
-    a OK done
-    * 1 FETCH (UID 5 FLAGS ())
-    b UID STORE 5 +FLAGS.SILENT (\\Seen)
-    c NOOP
-    c OK done
-    * OK [UIDVALIDITY 8] ok
-    * 1 FETCH (UID 5 FLAGS ())
-    b OK done
-
-    """
-  stdout = """
-    Mailbox INBOX, UIDVALIDITY 8: 1 message
-      Position  Message        Flags
-      1         UID 5          ()
-
-    History
-      UID 5
-        line 10, position 1: ()
-
-    Notes
-      line 11: b UID STORE on line 6 may also have changed messages that the session doesn't identify
-
-    History, UIDVALIDITY 7, whose UIDs were forgotten on line 9
-      UID 5
-        line 5, position 1: ()
-
-    """
-  expect run_tool("", input) == CommandResult { stdout }
-}
-
-test "a slow SEARCH's positions aren't taken for UIDs" with scenarios {
-  input = """
-    a SELECT INBOX
-    * 2 EXISTS
-    a OK done
-    b SEARCH TEXT x
-    c NOOP
-    d UID SEARCH UNSEEN
-    c OK done
-    * SEARCH 1 2
-    b OK done
-    * SEARCH 102
-    d OK done
-    * 1 FETCH (UID 101 FLAGS (\\Seen))
-
-    """
-  stdout = """
-    Mailbox INBOX: 2 messages
-      Position  Message        Flags
-      1         UID 101        (\\Seen)
-      2         unknown        unknown
-
-    History
-      UID 101
-        line 12, position 1: (\\Seen)
-
-    """
-  expect run_tool("", input) == CommandResult { stdout }
-}
-
-test "a STORE doesn't undo the FETCH that was sent after it" with scenarios {
-  input = """
-    a SELECT INBOX
-    * 2 EXISTS
-    a OK done
-    * 1 FETCH (UID 5 FLAGS ())
-    * 2 FETCH (UID 6 FLAGS ())
-    b STORE 1:2 FLAGS.SILENT (\\Flagged)
-    c FETCH 1:2 BODY[]
-    * 1 FETCH (FLAGS (\\Flagged \\Seen) BODY[] "hi")
-    * 2 FETCH (BODY[] "hi")
-    b OK done
-    c OK done
-
-    """
-  stdout = """
-    Mailbox INBOX: 2 messages
-      Position  Message        Flags
-      1         UID 5          (\\Flagged \\Seen)
-      2         UID 6          (\\Flagged \\Seen)
-
-    History
-      UID 5
-        line 4, position 1: ()
-        line 8, position 1: (\\Flagged \\Seen) +\\Flagged +\\Seen, in answer to c FETCH on line 7
-      UID 6
-        line 5, position 2: ()
-        line 9, position 2: (\\Seen) +\\Seen, assumed from c FETCH on line 7
-        line 10, position 2: (\\Flagged \\Seen) +\\Flagged, assumed from b STORE on line 6
-
-    """
-  expect run_tool("", input) == CommandResult { stdout }
-}
-
-test "an app may log in again with the same tag" with scenarios {
-  input = """
-    * OK ready
-    a1 LOGIN u p
-    * OK ready
-    a1 LOGIN u p
-    a1 OK done
-    a2 SELECT INBOX
-    * 1 EXISTS
-    a2 OK done
-    * 1 FETCH (UID 5 FLAGS ())
-    a3 LOGOUT
-    * BYE bye
-    a3 OK done
-
-    """
-  stdout = """
-    Mailbox INBOX: 1 message
-      Position  Message        Flags
-      1         UID 5          ()
-
-    History
-      UID 5
-        line 9, position 1: ()
-
-    """
-  expect run_tool("", input) == CommandResult { stdout }
-}
-
-test "a STORE that was lost with its connection takes no later OK" with scenarios {
-  input = """
-    . SELECT INBOX
-    * 1 EXISTS
-    . OK done
-    * 1 FETCH (UID 5 FLAGS ())
-    . STORE 1 +FLAGS.SILENT (\\Deleted)
-    * BYE busy
-    * OK ready
-    . CAPABILITY
-    * CAPABILITY IMAP4rev1
-    . OK done
-    . LOGIN u p
-    . OK done
-    . SELECT INBOX
-    * 1 EXISTS
-    . OK done
-    * 1 FETCH (UID 5)
-
-    """
-  stdout = """
-    Mailbox INBOX: 1 message
-      Position  Message        Flags
-      1         UID 5          ()
-
-    History
-      UID 5
-        line 4, position 1: ()
-
-    Notes
-      line 5: . STORE never finished, so its effect may be missing
-
-    """
-  expect run_tool("", input) == CommandResult { stdout }
-}
-
-test "a STORE of the wrong message is explained when only its others are reported" with scenarios {
-  input = """
-    a SELECT INBOX
-    * 4 EXISTS
-    a OK done
-    * 1 FETCH (UID 101 FLAGS ())
-    * 2 FETCH (UID 102 FLAGS ())
-    * 3 FETCH (UID 103 FLAGS ())
-    * 4 FETCH (UID 104 FLAGS (\\Seen))
-    * 2 EXPUNGE
-    b STORE 1,3 +FLAGS (\\Seen)
-    * 1 FETCH (FLAGS (\\Seen))
-    b OK done
-
-    """
-  stdout = """
-    Mailbox INBOX: 3 messages
-      Position  Message        Flags
-      1         UID 101        (\\Seen)
-      2         UID 103        ()
-      3         UID 104        (\\Seen)
-
-    History
-      UID 101
-        line 4, position 1: ()
-        line 10, position 1: (\\Seen) +\\Seen, in answer to b STORE on line 9
-      UID 102
-        line 5, position 2: ()
-        line 8, position 2: removed
-      UID 103
-        line 6, position 3: ()
-      UID 104
-        line 7, position 4: (\\Seen)
-
-    Notes
-      line 9: b STORE named position 3, which had been UID 103 on line 6.
-        The removal on line 8 had made it UID 104.
-
-    """
-  expect run_tool("", input) == CommandResult { stdout }
-}

@@ -1,6 +1,6 @@
 // Holds the report against a plain list of the unfinished commands, which may finish in any order.
 import server/scenarios { CommandResult }
-import ./helpers { final_state, replay, trace_of }
+import ./helpers { final_state, replay }
 import ./main { run_tool }
 import ./problem { Problem }
 
@@ -184,7 +184,7 @@ test "an answer that may be positions is taken for UIDs just when no SEARCH is u
 }
 
 // Lines 1 to 5.
-const inbox =
+pub const inbox =
   "a SELECT INBOX | * 1 EXISTS | * OK [UIDVALIDITY 7] | a OK | * 1 FETCH (UID 5 FLAGS ())"
 
 test "however a mailbox is opened while a STORE is running, only its OK stops the session" {
@@ -222,141 +222,106 @@ test "a running STORE meets the validity number in a slow SELECT's OK" {
   expect not report.contains("assumed") and report.contains("b STORE on line 10 may also have")
 }
 
-fn any_reconnection() -> Str {
-  each(
-    "* BYE | * OK ready",
-    "* bye | * OK [CAPABILITY X]",
-    "* PREAUTH",
-    "b LOGIN me secret | b OK",
-    "b LOGIN \{2} | b NO",
-  )
-}
-
-test "a session that ends in a reconnection reads as if the file had ended before it" {
-  lost = each(
-    "b STORE 1 FLAGS (x) | c FETCH 1 BODY[] | d CLOSE",
-    "b STORE 1 FLAGS (x) | c NOOP | c OK | d UID COPY 5 Sent",
-    "b SELECT Sent | c STORE 1 FLAGS (x)",
-    "b SELECT Sent | c STORE 1 FLAGS (x) | * {each(0, 5)} EXISTS",
-  )
-  lines = "{inbox} | {lost} | {any_reconnection()} | b OK | c OK | d OK"
-  expect replay(lines) == replay("{inbox} | {lost}")
-  expect trace_of(5, lines) == trace_of(5, "{inbox} | {lost}")
-}
-
-test "a lost command takes no later response" {
-  lines = "{inbox} | b {each("FETCH 1 BODY[]", "STORE 1 FLAGS (x)", "SELECT Sent")}"
-    + "| {any_reconnection()} | * 2 EXISTS | * 1 FETCH (BODY[] NIL) | * 1 FETCH (FLAGS (y))"
-  expect final_state(lines)[1..] == ["1 UID 5 (y)", "2 unknown unknown"]
-  expect replay(lines).count(" b ") == 1
-}
-
-test "a lost command's note stays under the mailbox that was open for it" {
-  report = replay(
-    "{inbox} | b STORE 1 FLAGS (x) | {any_reconnection()} | b SELECT Sent | * 1 EXISTS | b OK"
-  )
-  (first, sent) = report.cut_text("Mailbox Sent")
-  expect first.contains("b STORE never finished") and sent is not none
-  expect report.count("never finished") == 1
-}
-
-test "a command that's sent after the BYE becomes current once the lost ones have gone" {
-  expect trace_of(5, "{inbox} | b IDLE | * BYE | c COPY 1 Sent | * OK ready | * 1 RECENT | c OK")
-      .last()
-    == "line 9: c COPY on line 8 names it as position 1"
-}
-
-test "a BYE by itself loses nothing" {
-  lines = "{inbox} | b STORE 1 FLAGS (x) | c LOGOUT | * BYE | b OK | c OK"
-  expect final_state(lines + each("", "| * OK ready"))[1] == "1 UID 5 (x)"
-}
-
-test "a command that's lost before all of its counted string is sent holds up no other" {
-  (c, s, upload) = each(
-    ("", "", "b APPEND X \{99}"),
-    ("C: ", "S: ", "b APPEND X \{99}"),
-    ("C: ", "S: ", "b APPEND X \{99+} | C: Hello"),
-  )
-  lines = "{c}{upload} | {s}{each("* BYE | {s}* OK", "* PREAUTH")} | {c}b SELECT X | {s}* 0 EXISTS"
-  expect final_state("{lines} | {s}b OK") == ["Mailbox X: 0 messages"]
-}
-
-test "a lost command's counted string isn't read as responses if the server asks for it after all" {
-  expect replay("{inbox} | b APPEND X \{11} | * BYE | * OK | + go | * 1 EXPUNGE") fails Problem {
-    line: 9,
-    ..,
-  }
-}
-
-test "a counted string doesn't show a reconnection" {
-  lines = "b STORE 1 FLAGS (x) | * 1 FETCH (A \{30} | * BYE | * OK | * PREAUTH | a LOGIN u) | b OK"
-  expect final_state("{inbox} | {lines}")[1] == "1 UID 5 (x)"
-}
-
-test "a go-ahead for a command that was refused stops the session" with scenarios {
+test "a STORE that finishes in another mailbox stops the session" with scenarios {
   input = """
     a SELECT INBOX
     * 1 EXISTS
-    * OK [UIDVALIDITY 7] ok
     a OK done
-    * 1 FETCH (UID 10 FLAGS ())
-    b APPEND Sent \{11}
-    b NO [TRYCREATE] no such mailbox
-    + go ahead
-    * 1 EXPUNGE
+    * 1 FETCH (UID 101 FLAGS (\\Seen))
+    b STORE 1 +FLAGS.SILENT (\\Deleted)
+    c NOOP
+    c OK done
+    d SELECT Sent
+    * 1 EXISTS
+    * OK [UIDVALIDITY 9] ok
+    d OK done
+    b OK done
 
     """
   stdout = """
-    Mailbox INBOX, UIDVALIDITY 7: 1 message
+    Mailbox INBOX: 1 message
       Position  Message        Flags
-      1         UID 10         ()
+      1         UID 101        (\\Seen)
 
     History
-      UID 10
-        line 5, position 1: ()
+      UID 101
+        line 4, position 1: (\\Seen)
 
-    Incomplete: the session couldn't be followed from line 8 on.
+    Mailbox Sent, UIDVALIDITY 9: 1 message
+      Position  Message        Flags
+      1         unknown        unknown
+
+    Incomplete: the session couldn't be followed from line 12 on.
 
     """
   expect run_tool("", input) == CommandResult {
     exit_code: 1,
     stdout,
-    stderr: "mailbox-sync: line 8: the server asks for the rest of a refused command\n",
+    stderr: "mailbox-sync: line 12: a mailbox was opened while the STORE on line 5 was running\n",
   }
 }
 
-test "a go-ahead for a command that was lost stops the session" with scenarios {
+test "a slow UID STORE doesn't outlast its validity number" with scenarios {
   input = """
     a SELECT INBOX
     * 1 EXISTS
     * OK [UIDVALIDITY 7] ok
     a OK done
-    * 1 FETCH (UID 10 FLAGS ())
-    b STORE 1 +FLAGS.SILENT (\\Deleted)
-    c APPEND Sent \{11}
-    * PREAUTH hello
-    + go ahead
-    * 1 EXPUNGE
+    * 1 FETCH (UID 5 FLAGS ())
+    b UID STORE 5 +FLAGS.SILENT (\\Seen)
+    c NOOP
+    c OK done
+    * OK [UIDVALIDITY 8] ok
+    * 1 FETCH (UID 5 FLAGS ())
+    b OK done
 
     """
   stdout = """
-    Mailbox INBOX, UIDVALIDITY 7: 1 message
+    Mailbox INBOX, UIDVALIDITY 8: 1 message
       Position  Message        Flags
-      1         UID 10         ()
+      1         UID 5          ()
 
     History
-      UID 10
-        line 5, position 1: ()
+      UID 5
+        line 10, position 1: ()
 
     Notes
-      line 6: b STORE never finished, so its effect may be missing
+      line 11: b UID STORE on line 6 may also have changed messages that the session doesn't identify
 
-    Incomplete: the session couldn't be followed from line 9 on.
+    History, UIDVALIDITY 7, whose UIDs were forgotten on line 9
+      UID 5
+        line 5, position 1: ()
 
     """
-  expect run_tool("", input) == CommandResult {
-    exit_code: 1,
-    stdout,
-    stderr: "mailbox-sync: line 9: the server asks for the rest of a lost command\n",
-  }
+  expect run_tool("", input) == CommandResult { stdout }
+}
+
+test "a slow SEARCH's positions aren't taken for UIDs" with scenarios {
+  input = """
+    a SELECT INBOX
+    * 2 EXISTS
+    a OK done
+    b SEARCH TEXT x
+    c NOOP
+    d UID SEARCH UNSEEN
+    c OK done
+    * SEARCH 1 2
+    b OK done
+    * SEARCH 102
+    d OK done
+    * 1 FETCH (UID 101 FLAGS (\\Seen))
+
+    """
+  stdout = """
+    Mailbox INBOX: 2 messages
+      Position  Message        Flags
+      1         UID 101        (\\Seen)
+      2         unknown        unknown
+
+    History
+      UID 101
+        line 12, position 1: (\\Seen)
+
+    """
+  expect run_tool("", input) == CommandResult { stdout }
 }

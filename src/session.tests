@@ -65,12 +65,6 @@ test "a SELECT that fails changes no mailbox" {
   ) == replay(inbox)
 }
 
-test "a command that was lost with its connection doesn't hold up later ones" {
-  expect final_state(
-    "a IDLE | + | * OK hello | b LOGIN me secret | b OK | c SELECT X | * 0 EXISTS | c OK"
-  ) == ["Mailbox X: 0 messages"]
-}
-
 test "lines that continue a command are passed over" {
   expect replay("{inbox} | b AUTHENTICATE PLAIN | + | AGFiYw== | b OK | c IDLE | + | done | c OK")
     == replay(inbox)

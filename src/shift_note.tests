@@ -239,3 +239,45 @@ test "a STORE that's answered from the top down is explained by its lowest posit
     """
   expect run_tool("", input) == CommandResult { stdout }
 }
+
+test "a STORE of the wrong message is explained when only its others are reported" with scenarios {
+  input = """
+    a SELECT INBOX
+    * 4 EXISTS
+    a OK done
+    * 1 FETCH (UID 101 FLAGS ())
+    * 2 FETCH (UID 102 FLAGS ())
+    * 3 FETCH (UID 103 FLAGS ())
+    * 4 FETCH (UID 104 FLAGS (\\Seen))
+    * 2 EXPUNGE
+    b STORE 1,3 +FLAGS (\\Seen)
+    * 1 FETCH (FLAGS (\\Seen))
+    b OK done
+
+    """
+  stdout = """
+    Mailbox INBOX: 3 messages
+      Position  Message        Flags
+      1         UID 101        (\\Seen)
+      2         UID 103        ()
+      3         UID 104        (\\Seen)
+
+    History
+      UID 101
+        line 4, position 1: ()
+        line 10, position 1: (\\Seen) +\\Seen, in answer to b STORE on line 9
+      UID 102
+        line 5, position 2: ()
+        line 8, position 2: removed
+      UID 103
+        line 6, position 3: ()
+      UID 104
+        line 7, position 4: (\\Seen)
+
+    Notes
+      line 9: b STORE named position 3, which had been UID 103 on line 6.
+        The removal on line 8 had made it UID 104.
+
+    """
+  expect run_tool("", input) == CommandResult { stdout }
+}

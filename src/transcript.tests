@@ -1,3 +1,6 @@
+import server/scenarios { CommandResult }
+import ./main { run_tool }
+
 // Shows each statement as "LINE SIDE TEXT", with `#` for a counted string, and then those strings.
 pub fn split(lines: [Str]) -> List<Text> {
   var transcript = Transcript.new(), shown = List<Text>()
@@ -96,4 +99,36 @@ test "nothing before the go-ahead lets an upload pass for a response" (first: Li
   }
 
   expect shown.last() == "3 client a APPEND X # <* 1 EXPUNGE>"
+}
+
+test "a go-ahead for a command that was refused stops the session" with scenarios {
+  input = """
+    a SELECT INBOX
+    * 1 EXISTS
+    * OK [UIDVALIDITY 7] ok
+    a OK done
+    * 1 FETCH (UID 10 FLAGS ())
+    b APPEND Sent \{11}
+    b NO [TRYCREATE] no such mailbox
+    + go ahead
+    * 1 EXPUNGE
+
+    """
+  stdout = """
+    Mailbox INBOX, UIDVALIDITY 7: 1 message
+      Position  Message        Flags
+      1         UID 10         ()
+
+    History
+      UID 10
+        line 5, position 1: ()
+
+    Incomplete: the session couldn't be followed from line 8 on.
+
+    """
+  expect run_tool("", input) == CommandResult {
+    exit_code: 1,
+    stdout,
+    stderr: "mailbox-sync: line 8: the server asks for the rest of a refused command\n",
+  }
 }
