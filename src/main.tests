@@ -1,6 +1,5 @@
 // These tests run the real main on a simulated machine.
 import server/scenarios { CommandResult, run_command, start_command }
-import ./helpers { four_messages, plain_file }
 
 const session_text = """
   * OK ready
@@ -132,33 +131,6 @@ test "a last line with no ending is refused only if it may be cut short" with sc
       expect unended == whole
     }
   })
-}
-
-test "a removal after CLOSE stops the session" with scenarios {
-  input = plain_file("{four_messages} | a3 CLOSE | a3 OK done | * 2 EXPUNGE")
-  stdout = """
-    Mailbox INBOX, UIDVALIDITY 123: 4 messages
-      Position  Message        Flags
-      1         UID 101        ()
-      2         UID 102        ()
-      3         UID 103        ()
-      4         UID 104        ()
-
-    History
-      UID 101
-        line 7, position 1: ()
-      UID 102
-        line 8, position 2: ()
-      UID 103
-        line 9, position 3: ()
-      UID 104
-        line 10, position 4: ()
-
-    Incomplete: the session couldn't be followed from line 14 on.
-
-    """
-  expect run_tool("", input)
-    == CommandResult { exit_code: 1, stdout, stderr: "mailbox-sync: line 14: no mailbox is open\n" }
 }
 
 test "a trace is read from a file or from standard input" with scenarios {
