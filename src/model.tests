@@ -1,5 +1,6 @@
 // What the report and a trace should say about a mailbox, worked out from a plain list of its
-// messages. This follows NOTES.md, and shares no code with the tool. report.tests drives it.
+// messages. This follows NOTES.md and README.md, and shares no code with the tool.
+// model_comparison.tests drives it.
 
 pub table Flag | text: Str {
   deleted      | `\Deleted`

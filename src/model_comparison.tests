@@ -1,6 +1,7 @@
 // Compares whole reports and traces with a model's. A pretend server writes the session as it goes,
 // and tells the model what each line means.
 import ./model { Effect, Entry, Flag, Judged, Model, Verb, Waiting, list_of }
+import ./report
 import ./session { Session }
 import ./story
 
@@ -610,7 +611,7 @@ fn compare_with_model(steps: [Step], has_labels: Bool, has_crlf: Bool, times: [T
     for line in server.wire { session.add_line(line) }
     session.finish()
     folders = session.into_folders()
-    expect without_layout(render(folders)) == inbox.report() + sent.report()
+    expect without_layout(report.render(folders)) == inbox.report() + sent.report()
     if not is_traced { continue }
 
     for uid in 1..=9 {
