@@ -28,8 +28,8 @@ Each exception here is one of the limits in README.md.
     exception is a plain log in which mail is mistaken for a time.
 11. A STORE never changes a message of a mailbox that was opened, or a validity number that began,
     while it was running. This has rule 3's exception.
-12. A STORE never undoes what a FETCH that was sent after it did or showed. The exception is flags
-    with no body that come while an earlier command is current.
+12. A STORE never undoes what a FETCH that was sent after it did or showed. The exceptions are flags
+    with no body that come while an earlier command is current, and a FETCH that's overtaken.
 13. A lost command changes no history after it's lost.
 
 ## Other rules
@@ -102,11 +102,12 @@ README.md explains *current*, *overtaken*, *running*, *gap* and *unclear*.
   that its set names both before the first and after the last. Its OK gets the "may also have
   changed" note if a remaining message is named only one way, or an unclear VANISHED leaves that
   open, even if the server reported the STORE's flags in full.
-- A STORE or UID STORE came before any FETCH that was sent after it. Where a response to that FETCH
-  gives a message's flags, they stand, and the STORE adds no line to that history. Where it gives
-  only a body, the STORE's change is assumed at its OK, but leaves any `\Seen` that the FETCH set.
-  If an unclear VANISHED during a STORE by position unties a message where it could undo such a
-  FETCH, nothing is assumed in the gap, and the OK gets the "may also have changed" note.
+- A STORE or UID STORE came before any FETCH that was sent after it. Where a response that's put
+  down to that FETCH gives a message's flags, they stand, and the STORE adds no line to that
+  history. Where it gives only a body, the STORE's change is assumed at its OK, but leaves any
+  `\Seen` that the FETCH set. If an unclear VANISHED during a STORE by position unties a message
+  where it could undo such a FETCH, nothing is assumed in the gap, and the OK gets the "may also
+  have changed" note.
 - A running STORE that meets a new validity number changes no history, and gets a note. One that was
   still waiting is applied to the new messages. If it meets the opening of a mailbox, even the same
   one, it gets no note, and its OK stops the session with "opened while". A [CLOSED] while no SELECT
