@@ -70,6 +70,20 @@ test "there's no report without a session" with scenarios {
   })
 }
 
+test "a session with no mailbox exits with 1, even if a command finishes" with scenarios {
+  expect run_tool("", "S: * OK ready\r\nC: a1 NOOP\r\nS: a1 OK done\r\n")
+    == CommandResult { exit_code: 1, stderr: "mailbox-sync: the session never opens a mailbox\n" }
+}
+
+test "a bad option or a file that can't be read exits with 2" with scenarios {
+  (arguments, message) = each(
+    ("--tracing 5", "unknown option --tracing (see --help)"),
+    ("missing.imap", "\"missing.imap\": no such file or folder"),
+  )
+  expect run_tool(arguments, "")
+    == CommandResult { exit_code: 2, stderr: "mailbox-sync: {message}\n" }
+}
+
 test "a reader that goes away ends the tool with 141" with scenarios {
   with_tool(() => {
     process = start_command("in")

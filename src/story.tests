@@ -551,3 +551,20 @@ test "a problem is reported after the trace so far" with scenarios {
     stderr: "mailbox-sync: line 15: there is no position 9 in a mailbox of 3\n",
   }
 }
+
+test "a trace with no notes is marked as incomplete too" with scenarios {
+  input = "S: * 1 EXISTS\r\nS: * 1 FETCH (UID 5 FLAGS ())\r\nS: * 2 EXPUNGE\r\n"
+  stdout = """
+    Mailbox: UID 5 ends at position 1
+      line 1: starts at position 1
+      line 2, position 1: ()
+
+    Incomplete: the session couldn't be followed from line 3 on.
+
+    """
+  expect run_tool("--trace 5", input) == CommandResult {
+    exit_code: 1,
+    stdout,
+    stderr: "mailbox-sync: line 3: there is no position 2 in a mailbox of 1\n",
+  }
+}
